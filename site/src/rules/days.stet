@@ -1,0 +1,7 @@
+pub const week_length = 7
+pub const last_day = week_length - 1
+
+// One of the week's nights, counted from its first. Days outside the week are plain Ints.
+pub type Day = Int where 0 <= it <= last_day
+
+pub type KeepingTime = Int where 0 <= it <= 999, "Enter from 0 to 999 days."

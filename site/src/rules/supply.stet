@@ -1,0 +1,144 @@
+// Follows one food through the week, package by package, and buys more of it as it runs out.
+// Amounts are in hundredths of the food's unit, and days are counted from the week's first night.
+import ./days { Day, KeepingTime }
+
+pub data Packaging { size: Size, keeps_sealed: KeepingTime, keeps_opened: KeepingTime }
+  where size > 0
+
+pub data Use { day: Day, amount: Size }
+
+pub type Origin = open_at_home | sealed_at_home | bought(day: Int)
+
+// Some of a food that shares a date. It's one package at home, or all that's bought for one dinner.
+pub type Lot {
+  pub readonly origin: Origin,
+  pub readonly amount: Size,
+  pub readonly left: Size,
+  pub readonly uses: List<Use>,
+  use_by: Int,
+  keeps_opened: KeepingTime,
+}
+  // Nothing is used twice, before it's bought or after it has spoiled.
+  claim @amount == @left + @uses.sum(use => use.amount)
+  claim every use in @uses { use.day <= @good_until() }
+  claim if @origin is :bought(day) {
+    every use in @uses { day <= use.day }
+  }
+
+pub fn Lot.new(origin: Origin, amount: Size, use_by: Int, packaging: Packaging) -> Lot {
+  Lot { origin, amount, left: amount, uses: [], use_by, keeps_opened: packaging.keeps_opened }
+}
+
+// Opening a package can shorten its life. The date on one that was already open allows for that.
+pub fn Lot.good_until(self) -> Int {
+  if @origin == :open_at_home or @uses.is_empty() { return @use_by }
+  min(@use_by, @uses[0].day + @keeps_opened)
+}
+
+pub fn Lot.is_open_before(self, day: Int) -> Bool {
+  @origin == :open_at_home or @uses.any(use => use.day < day)
+}
+
+pub fn Lot.usable_on(self, day: Int) -> Size {
+  if @origin is :bought(trip) and day < trip { return 0 }
+  if day <= @good_until() { @left } else { 0 }
+}
+
+// Uses as much of what's wanted as this lot can give, and returns how much that was.
+fn Lot.draw(edit self, day: Day, wanted: Size) -> Size {
+  claim result == min(wanted, (old self).usable_on(day)) and @left == old @left - result
+  claim @origin == old @origin and @amount == old @amount
+
+  amount = min(wanted, @usable_on(day))
+  if amount > 0 {
+    @uses.push(Use { day, amount })
+    @left -= amount
+  }
+
+  amount
+}
+
+pub type Supply {
+  pub readonly packaging: Packaging,
+  pub readonly lots: List<Lot>,
+  pub readonly shortages: List<Use>,
+}
+
+pub fn Supply.new(packaging: Packaging, take at_home: List<Lot>) -> Supply {
+  Supply { packaging, lots: at_home, shortages: [] }
+}
+
+// Finds what one dinner needs. `trip` is the last shopping day up to that night, if there is one.
+pub fn Supply.provide(edit self, day: Day, need: Size, trip: Day?) {
+  spec missing = need - (old @lots).sum(lot => lot.usable_on(day))
+  spec will_keep = trip is some(on) and on <= day <= on + old @packaging.keeps_sealed
+  spec is_bought = missing > 0 and will_keep
+
+  // Food is bought just when what's usable at home falls short, and the trip's will still be good.
+  claim @lots.size == old @lots.size + if is_bought { 1 } else { 0 }
+
+  // What's at home is subtracted first, and the rest is rounded up to the fewest whole packages.
+  claim if is_bought {
+    bought = @lots[old @lots.size]
+    bought.origin is :bought(on)
+      and trip == on
+      and bought.amount % @packaging.size == 0
+      and missing <= bought.amount < missing + @packaging.size
+      and bought.left == bought.amount - missing
+  }
+
+  // Whatever can't be found or bought is reported.
+  claim if missing > 0 and not is_bought {
+    any shortage in @shortages { shortage.day == day and shortage.amount == missing }
+  } else {
+    @shortages == old @shortages
+  }
+
+  lacking = draw_from(edit @lots, day, need)
+  if lacking == 0 { return }
+  if trip is some(on) and on <= day <= on + @packaging.keeps_sealed {
+    amount = lacking.ceil_div(@packaging.size) * @packaging.size
+    var lot = Lot(:bought(on), amount, on + @packaging.keeps_sealed, @packaging)
+    _ = lot.draw(day, lacking)
+    @lots.push(lot)
+  } else {
+    @shortages.push(Use { day, amount: lacking })
+  }
+}
+
+// Uses the lots that will spoil soonest, open ones first, and returns how much is still lacking.
+fn draw_from(edit lots: List<Lot>, day: Day, need: Size) -> Size {
+  claim result == max(0, need - (old lots).sum(lot => lot.usable_on(day)))
+  claim lots.size == old lots.size
+
+  lots.sort_by(lot => (lot.good_until(), not lot.is_open_before(day)))
+  var lacking = need
+  spec sorted = lots
+  for at in 0..lots.size {
+    invariant lots.size == sorted.size and lots[at..] == sorted[at..]
+    invariant lacking == max(0, need - sorted[..at].sum(lot => lot.usable_on(day)))
+
+    lacking -= lots[at].draw(day, lacking)
+  }
+
+  lacking
+}
+
+// What one trip has to get of a food. `at_home` is the part of `needed` that's already there by
+// then, whether it's from before the week or from an earlier trip.
+pub data Purchase { needed: Int, at_home: Int, packages: Int }
+
+// The trip on day `trip` has to last until the day `next_trip`.
+pub fn Supply.purchase(self, trip: Int, next_trip: Int) -> Purchase {
+  bought = @lots.filter(lot => lot.origin == :bought(trip))
+  others = @lots.filter(lot => lot.origin != :bought(trip))
+  Purchase {
+    needed: used_during(@lots, trip, next_trip),
+    at_home: used_during(others, trip, next_trip),
+    packages: bought.sum(lot => lot.amount / @packaging.size),
+  }
+}
+
+pub fn used_during(lots: [Lot], from: Int, until: Int) -> Int {
+  lots.flat_map(lot => lot.uses).filter(use => from <= use.day < until).sum(use => use.amount)
+}

@@ -1,0 +1,45 @@
+const cream = Packaging { size: 250, keeps_sealed: 4, keeps_opened: 2 }
+
+test "what's at home is subtracted before rounding up" {
+  var supply = Supply(cream, [Lot(:open_at_home, 60, 3, cream)])
+  supply.provide(1, 300, 0)
+  expect supply.purchase(0, 7) == Purchase { needed: 300, at_home: 60, packages: 1 }
+}
+
+test "food that will have spoiled isn't subtracted" {
+  var supply = Supply(cream, [Lot(:open_at_home, 60, 0, cream)])
+  supply.provide(1, 300, 0)
+  expect supply.purchase(0, 7) == Purchase { needed: 300, at_home: 0, packages: 2 }
+}
+
+test "two dinners share a package for as long as it keeps once it's open" {
+  (second_day, packages) = each((2, 1), (3, 2))
+  var supply = Supply(cream, [])
+  supply.provide(0, 100, 0)
+  supply.provide(second_day, 150, 0)
+  expect supply.purchase(0, 7).packages == packages
+}
+
+test "opening one package at home leaves the others sealed" {
+  sealed = Lot(:sealed_at_home, 250, 9, cream)
+  var supply = Supply(cream, [sealed, sealed])
+  for (day, need) in [(0, 100), (1, 100), (6, 250)] { supply.provide(day, need, none) }
+  expect supply.shortages.is_empty()
+  expect supply.lots.map(lot => (lot.left, lot.good_until())) == [(50, 2), (0, 8)]
+}
+
+test "a later trip counts what's left from an earlier one" {
+  var supply = Supply(cream, [])
+  supply.provide(2, 100, 0)
+  supply.provide(4, 400, 3)
+  expect supply.purchase(0, 3) == Purchase { needed: 100, at_home: 0, packages: 1 }
+  expect supply.purchase(3, 7) == Purchase { needed: 400, at_home: 150, packages: 1 }
+}
+
+test "food runs short if there's no trip, or if it wouldn't keep from the last one" {
+  trip: Int? = each(none, some(0))
+  var supply = Supply(cream, [Lot(:open_at_home, 30, 6, cream)])
+  supply.provide(5, 100, trip)
+  expect supply.shortages == [Use { day: 5, amount: 70 }]
+  expect supply.purchase(0, 7).packages == 0
+}
