@@ -1,3 +1,5 @@
+import time
+
 pub const week_length = 7
 pub const last_day = week_length - 1
 
@@ -5,3 +7,4 @@ pub const last_day = week_length - 1
 pub type Day = Int where 0 <= it <= last_day
 
 pub type KeepingTime = Int where 0 <= it <= 999, "Enter from 0 to 999 days."
+pub type Date = time.Date where 2000 <= it.year <= 2999, "Enter a year from 2000 to 2999."

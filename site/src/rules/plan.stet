@@ -1,0 +1,121 @@
+// Everything that a family has told the page. The rest is worked out from this, in forecast.stet.
+import json { Json }
+import time
+import ./cookbook { Amount, Count, Food, Recipe, Scale }
+import ./days { Date, Day, week_length }
+
+pub data Person { key id: Int, name: Text }
+
+pub table Pace    | minutes: Int? | label: Str {
+  quarter_hour    | 15            | "15 min"
+  half_hour       | 30            | "30 min"
+  three_quarters  | 45            | "45 min"
+  hour            | 60            | "1 hour"
+  hour_and_a_half | 90            | "1½ hours"
+  unhurried       | none          | "No rush"
+}
+
+pub fn Pace.allows(self, recipe: Recipe) -> Bool { recipe.minutes <= (@minutes else return true) }
+
+pub data Cooking { recipe: Int, scale: Scale = :single, freezes_rest: Bool = false }
+pub type Dinner = cook(Cooking) | leftovers(recipe: Int) | out
+
+pub fn Dinner.dish(self) -> Int? {
+  match self {
+    :cook(cooking) => cooking.recipe
+    :leftovers(recipe) => recipe
+    :out => none
+  }
+}
+
+pub const max_guests = 20
+pub type Guests = Int where 0 <= it <= max_guests
+
+// A tick on a shopping list remembers how much was bought, so it lapses if more is needed.
+pub data Tick { food: Int, packages: Int }
+
+pub data Night {
+  away: List<Int> = [],
+  guests: Guests = 0,
+  pace: Pace = :unhurried,
+  is_shopping_day: Bool = false,
+  ticks: List<Tick> = [],
+  dinner: Dinner? = none,
+}
+
+// Groceries that are at home as the week begins.
+pub type Holding = opened(Amount) | sealed(packages: Count)
+pub data Stock { key id: Int, food: Int, holding: Holding, use_by: Date }
+
+// Cooked portions that are at home as the week begins.
+pub data Stash { key id: Int, recipe: Int, portions: Count, cooked_on: Date, is_frozen: Bool }
+
+pub data Plan {
+  starts_on: Date,
+  nights: List<Night> = List.filled(week_length, Night {}),
+  people: List<Person> = [],
+  foods: List<Food> = [],
+  recipes: List<Recipe> = [],
+  stock: List<Stock> = [],
+  stash: List<Stash> = [],
+  next_id: Int = 1,
+} where nights.size == week_length
+
+pub Plan is Json
+
+pub fn Plan.new_id(edit self) -> Int {
+  @next_id += 1
+  @next_id - 1
+}
+
+pub fn Plan.recipe(self, id: Int) -> Recipe? { @recipes.first_where(recipe => recipe.id == id) }
+pub fn Plan.food(self, id: Int) -> Food? { @foods.first_where(food => food.id == id) }
+
+pub fn Plan.date_of(self, day: Int) -> time.Date {
+  @starts_on.plus_days(day) else panic("no food keeps for thousands of years")
+}
+
+pub fn Plan.day_of(self, date: time.Date) -> Int {
+  Int(date.day_number()) - @starts_on.day_number()
+}
+
+pub fn Plan.diners(self, day: Day) -> Size {
+  @people.count(person => not @nights[day].away.has(person.id)) + @nights[day].guests
+}
+
+// Shopping is done before dinner, so a trip counts for its own night.
+pub fn Plan.last_trip(self, day: Day) -> Day? {
+  claim if result is some(trip) { trip <= day and @nights[trip].is_shopping_day }
+  claim every later in (result else -1) + 1..=day { not @nights[later].is_shopping_day }
+
+  for trip in reverse 0..=day {
+    if @nights[trip].is_shopping_day { return trip }
+  }
+
+  none
+}
+
+// A dinner of this recipe, as it's written or else scaled up to feed everyone who's home.
+pub fn Plan.cooking_for(self, day: Day, recipe: Recipe) -> Dinner {
+  scale = recipe.scale_for(max(@diners(day), recipe.portions)) else Scale.quadruple
+  :cook(Cooking { recipe: recipe.id, scale })
+}
+
+pub fn Plan.swap_dinners(edit self, from: Day, to: Day) {
+  moved = copy @nights[from].dinner
+  @nights[from].dinner = copy @nights[to].dinner
+  @nights[to].dinner = moved
+}
+
+pub fn Plan.set_home(edit self, day: Day, person: Int, is_home: Bool) {
+  @nights[day].away.retain(id => id != person)
+  if not is_home { @nights[day].away.push(person) }
+}
+
+pub fn Plan.set_scale(edit self, day: Day, scale: Scale) {
+  if edit @nights[day].dinner is some(:cook(cooking)) { cooking.scale = scale }
+}
+
+pub fn Plan.set_freezing(edit self, day: Day, freezes_rest: Bool) {
+  if edit @nights[day].dinner is some(:cook(cooking)) { cooking.freezes_rest = freezes_rest }
+}
