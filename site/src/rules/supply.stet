@@ -125,17 +125,20 @@ fn draw_from(edit lots: List<Lot>, day: Day, need: Size) -> Size {
 }
 
 // What one trip has to get of a food. `at_home` is the part of `needed` that's already there by
-// then, whether it's from before the week or from an earlier trip.
-pub data Purchase { needed: Int, at_home: Int, packages: Int }
+// then, whether it's from before the week or from an earlier trip. `short` is the part that's
+// needed too late for this trip's food to keep.
+pub data Purchase { needed: Int, at_home: Int, packages: Int, short: Int = 0 }
 
 // The trip on day `trip` has to last until the day `next_trip`.
 pub fn Supply.purchase(self, trip: Int, next_trip: Int) -> Purchase {
   bought = @lots.filter(lot => lot.origin == :bought(trip))
   others = @lots.filter(lot => lot.origin != :bought(trip))
+  short = @shortages.filter(lack => trip <= lack.day < next_trip).sum(lack => lack.amount)
   Purchase {
-    needed: used_during(@lots, trip, next_trip),
+    needed: used_during(@lots, trip, next_trip) + short,
     at_home: used_during(others, trip, next_trip),
     packages: bought.sum(lot => lot.amount / @packaging.size),
+    short,
   }
 }
 

@@ -41,5 +41,5 @@ test "food runs short if there's no trip, or if it wouldn't keep from the last o
   var supply = Supply(cream, [Lot(:open_at_home, 30, 6, cream)])
   supply.provide(5, 100, trip)
   expect supply.shortages == [Use { day: 5, amount: 70 }]
-  expect supply.purchase(0, 7).packages == 0
+  expect supply.purchase(0, 7) == Purchase { needed: 100, at_home: 30, packages: 0, short: 70 }
 }

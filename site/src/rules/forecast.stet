@@ -1,0 +1,98 @@
+// Plays a plan through, night by night, to see what becomes of the food.
+import ./cookbook { Food }
+import ./days { Day, last_day, week_length }
+import ./plan { Plan }
+import ./portions { Batch, Helping, Ledger, serve }
+import ./supply { Lot, Packaging, Supply }
+
+pub data Grocery { food: Food, supply: Supply }
+pub data Forecast { ledger: Ledger, groceries: List<Grocery> }
+
+pub fn Forecast.of(plan: Plan) -> Forecast {
+  var batches = stashed_batches(plan), helpings = List<Helping>()
+  for day in 0..week_length {
+    if batch_on(plan, day) is some(batch) { batches.push(batch) }
+    helpings += helpings_on(plan, day)
+  }
+
+  Forecast {
+    ledger: serve(batches, helpings, last_day),
+    groceries: plan.foods.map(food => Grocery { food, supply: follow(plan, food) }),
+  }
+}
+
+fn stashed_batches(plan: Plan) -> List<Batch> {
+  plan.stash.filter_map(stash => {
+    cooked_on = plan.day_of(stash.cooked_on)
+    Batch {
+      source: :home(stash.id),
+      dish: stash.recipe,
+      portions: stash.portions,
+      cooked_on,
+      fridge_until: cooked_on + (try plan.recipe(stash.recipe)).keeps,
+      is_frozen: stash.is_frozen,
+    }
+  })
+}
+
+fn batch_on(plan: Plan, day: Day) -> Batch? {
+  some(:cook(cooking)) = plan.nights[day].dinner else return none
+  recipe = try plan.recipe(cooking.recipe)
+  Batch {
+    source: :dinner,
+    dish: recipe.id,
+    portions: cooking.scale.makes(recipe.portions),
+    cooked_on: day,
+    fridge_until: day + recipe.keeps,
+    is_frozen: cooking.freezes_rest,
+  }
+}
+
+fn helpings_on(plan: Plan, day: Day) -> List<Helping> {
+  diners = plan.diners(day)
+  match plan.nights[day].dinner {
+    some(:leftovers(dish)) => [Helping { day, dish, portions: diners, serving: :reheated }]
+    some(:cook(cooking)) => {
+      fresh = Helping { day, dish: cooking.recipe, portions: diners, serving: :fresh }
+      base = plan.recipe(cooking.recipe)?.base else return [fresh]
+      needed = cooking.scale.takes(base.portions)
+      [Helping { day, dish: base.recipe, portions: needed, serving: :ingredient }, fresh]
+    }
+    else => []
+  }
+}
+
+fn follow(plan: Plan, food: Food) -> Supply {
+  packaging = Packaging {
+    size: food.package_size.units,
+    keeps_sealed: food.keeps_sealed,
+    keeps_opened: food.keeps_opened,
+  }
+
+  var held = Supply(packaging, lots_at_home(plan, food.id, packaging))
+  for day in 0..week_length {
+    some(:cook(cooking)) = plan.nights[day].dinner else continue
+    recipe = plan.recipe(cooking.recipe) else continue
+    held.provide(day, cooking.scale.takes(recipe.amount_of(food.id)), plan.last_trip(day))
+  }
+
+  held
+}
+
+fn lots_at_home(plan: Plan, food: Int, packaging: Packaging) -> List<Lot> {
+  plan.stock.filter(stock => stock.food == food).flat_map(stock => {
+    use_by = plan.day_of(stock.use_by)
+    match stock.holding {
+      :opened(amount) => List.filled(1, Lot(:open_at_home, amount.units, use_by, packaging))
+      :sealed(count) => List.filled(count, Lot(:sealed_at_home, packaging.size, use_by, packaging))
+    }
+  })
+}
+
+// A lot spoils this week if some of it is left, and it won't be good on next week's first night.
+pub fn will_spoil(lot: Lot) -> Bool { lot.left > 0 and lot.good_until() <= last_day }
+
+// The place in the ledger of the batch that's cooked for this night's dinner.
+pub fn Forecast.batch_cooked_on(self, day: Day) -> Size? {
+  @ledger.batches.find_where(batch => batch.source == :dinner and batch.cooked_on == day)
+}

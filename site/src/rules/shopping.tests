@@ -1,0 +1,77 @@
+import ./cookbook { Hundredths, Scale }
+import ./kitchen { cook, cream, january, pasta, small_plan }
+import ./plan { Stock }
+
+fn trips_of(plan: Plan) -> List<Trip> { trips(plan, Forecast.of(plan)) }
+
+test "a tick lapses when more is needed than was bought" {
+  var plan = small_plan()
+  plan.nights[1].dinner = cook(pasta)
+  set_ticked(edit plan, 0, trips_of(plan)[0].to_buy[0], true)
+  expect trips_of(plan)[0].to_buy[0].is_ticked
+  plan.nights[2].dinner = cook(pasta)
+  expect not trips_of(plan)[0].to_buy[0].is_ticked
+}
+
+type HalfCups = Int where 1 <= it <= 9
+data Evening { shops: Bool, scale: Scale? }
+
+// A plain model, which keeps the last good day of each quarter of a cup in the fridge, and sends
+// for a package whenever there's none left. It returns how many are bought on each day.
+fn spoon_by_spoon(evenings: [Evening], tubs: [(HalfCups, Day)], keeps_opened: Int) -> List<Int> {
+  var fridge = tubs.flat_map(((half_cups, day)) => List.filled(half_cups * 2, Int(day)))
+  var bought = List.filled(7, 0), trip: Int? = none
+  for day, evening in evenings {
+    if evening.shops { trip = day }
+    fridge.retain(good_until => good_until >= day)
+    fridge.sort_by(good_until => -good_until)
+    for _ in 0..3 * (evening.scale?.halves else 0) {
+      if fridge.is_empty() {
+        bought[trip else break] += 1
+        fridge = List.filled(8, day + keeps_opened)
+      }
+
+      _ = fridge.pop()
+    }
+  }
+
+  bought
+}
+
+test "each list is what's needed, less what's at home, in the fewest whole packages" (
+  evenings: [Evening; 7],
+  tubs: [(HalfCups, Day); 2],
+  keeps_opened: Day,
+) {
+  var plan = small_plan()
+  plan.foods[1].keeps_opened = keeps_opened
+  for (half_cups, day) in tubs {
+    amount = Hundredths.units(half_cups * 50)
+    plan.stock.push(Stock {
+      id: plan.new_id(),
+      food: cream,
+      holding: :opened(amount),
+      use_by: january(11 + day),
+    })
+  }
+
+  for day, evening in evenings {
+    plan.nights[day].is_shopping_day = evening.shops
+    plan.nights[day].dinner = evening.scale.map(scale => cook(pasta, scale: scale))
+  }
+
+  // A batch of pasta takes 1.5 of cream, which comes in 2s and keeps all week while it's sealed.
+  bought = spoon_by_spoon(evenings, tubs, keeps_opened)
+  for trip in trips_of(plan) {
+    needed = evenings[trip.day..=trip.until].sum(evening => 75 * (evening.scale?.halves else 0))
+    lines = trip.to_buy + trip.at_home
+    at_home = lines.sum(line => line.purchase.at_home)
+    expect lines.sum(line => line.purchase.needed) == needed
+    expect trip.packages() == bought[trip.day]
+
+    // More than this is needed only if an open package spoils between two of the trip's dinners.
+    if keeps_opened >= trip.until - trip.day {
+      expect trip.packages() == (needed - at_home).ceil_div(200)
+    }
+  }
+}
