@@ -1,0 +1,122 @@
+// What will go wrong on a night, and the change that would put it right.
+import ./cookbook { Food, Scale }
+import ./days { Day }
+import ./forecast { Forecast }
+import ./plan { Plan }
+import ./portions { Batch, Helping, Ledger }
+
+// Why a helping can't have all of its portions.
+pub type Cause = past_keeping(Batch) | used_up(Batch) | not_yet_cooked(Batch) | never_cooked
+pub data Shortfall { helping: Helping, missing: Int, cause: Cause }
+
+// `trip` is the last shopping day before the food is needed, if there is one.
+pub data Lack { food: Food, amount: Size, trip: Day? }
+
+pub type Warning = too_slow(minutes: Int) | nobody_home | too_few(Shortfall) | runs_short(Lack)
+
+pub fn warnings_on(plan: Plan, forecast: Forecast, day: Day) -> List<Warning> {
+  // Nobody is left without a portion that they were counting on, unless they're warned.
+  claim every at in 0..forecast.ledger.helpings.size {
+    forecast.ledger.helpings[at].day != day or is_served_or_warned(forecast.ledger, at, result)
+  }
+
+  about_the_evening(plan, day)
+    + about_portions(forecast.ledger, day)
+    + about_groceries(plan, forecast, day)
+}
+
+spec fn is_served_or_warned(ledger: Ledger, at: Size, warnings: [Warning]) -> Bool {
+  missing = ledger.helpings[at].portions - ledger.served(at)
+  missing <= 0 or any warning in warnings {
+    warning is :too_few(short) and short.helping == ledger.helpings[at] and short.missing == missing
+  }
+}
+
+fn about_the_evening(plan: Plan, day: Day) -> List<Warning> {
+  night = plan.nights[day]
+  recipe = plan.recipe(night.dinner?.dish() else return []) else return []
+  var warnings = List<Warning>()
+  if night.dinner is some(:cook(_)) and not night.pace.allows(recipe) {
+    warnings.push(:too_slow(recipe.minutes))
+  }
+
+  if plan.diners(day) == 0 { warnings.push(:nobody_home) }
+  warnings
+}
+
+fn about_portions(ledger: Ledger, day: Day) -> List<Warning> {
+  claim every at in 0..ledger.helpings.size {
+    ledger.helpings[at].day != day or is_served_or_warned(ledger, at, result)
+  }
+
+  var warnings = List<Warning>()
+  for done, helping in ledger.helpings {
+    invariant every at in 0..done {
+      ledger.helpings[at].day != day or is_served_or_warned(ledger, at, warnings)
+    }
+
+    if helping.day != day { continue }
+    missing = Int(helping.portions) - ledger.served(done)
+    if missing > 0 {
+      warnings.push(:too_few(Shortfall { helping, missing, cause: cause_of(ledger, helping) }))
+    }
+  }
+
+  warnings
+}
+
+// If several batches are to blame, this names the one that's easiest to do something about.
+fn cause_of(ledger: Ledger, helping: Helping) -> Cause {
+  for portion in ledger.portions {
+    batch = ledger.batches[portion.batch]
+    if portion.fate == :wasted
+        and batch.dish == helping.dish
+        and batch.good_until() < helping.day
+        and helping.serving != :fresh {
+      return :past_keeping(batch)
+    }
+  }
+
+  batches =
+    ledger.batches.filter(batch => batch.dish == helping.dish).sorted_by(batch => batch.cooked_on)
+  if batches.last_where(batch => batch.can_feed(helping)) is some(batch) { return :used_up(batch) }
+  if batches.first_where(batch => batch.cooked_on >= helping.day) is some(batch) {
+    return :not_yet_cooked(batch)
+  }
+
+  :past_keeping(batches.last() else return :never_cooked)
+}
+
+fn about_groceries(plan: Plan, forecast: Forecast, day: Day) -> List<Warning> {
+  forecast.groceries.filter_map(grocery => {
+    shortage = try grocery.supply.shortages.first_where(use => use.day == day)
+    Warning.runs_short(Lack {
+      food: grocery.food,
+      amount: shortage.amount,
+      trip: plan.last_trip(day),
+    })
+  })
+}
+
+pub type Remedy = cook_more(day: Day, scale: Scale) | freeze(day: Day) | shop(day: Day)
+
+pub fn remedy_for(plan: Plan, day: Day, warning: Warning) -> Remedy? {
+  if warning is :runs_short(_) { return Remedy.shop(day) }
+  :too_few(shortfall) = warning else return none
+  match shortfall.cause {
+    :past_keeping(batch) if batch.source == :dinner => Remedy.freeze(batch.cooked_on)
+    :used_up(batch) if batch.source == :dinner => {
+      recipe = try plan.recipe(batch.dish)
+      Remedy.cook_more(batch.cooked_on, try recipe.scale_for(batch.portions + shortfall.missing))
+    }
+    else => none
+  }
+}
+
+pub fn Remedy.apply(self, edit plan: Plan) {
+  match self {
+    :cook_more(day, scale) => plan.set_scale(day, scale)
+    :freeze(day) => plan.set_freezing(day, true)
+    :shop(day) => plan.nights[day].is_shopping_day = true
+  }
+}
