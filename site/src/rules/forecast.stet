@@ -96,3 +96,11 @@ pub fn will_spoil(lot: Lot) -> Bool { lot.left > 0 and lot.good_until() <= last_
 pub fn Forecast.batch_cooked_on(self, day: Day) -> Size? {
   @ledger.batches.find_where(batch => batch.source == :dinner and batch.cooked_on == day)
 }
+
+// How many portions of a dish no night eats, and would be good to reheat on this one.
+pub fn Forecast.spare_portions(self, dish: Int, day: Day) -> Size {
+  helping = Helping { day, dish, portions: 1, serving: :reheated }
+  @ledger.portions.count(portion => {
+    portion.fate is not :eaten(_) and @ledger.batches[portion.batch].can_feed(helping)
+  })
+}

@@ -15,7 +15,7 @@ pub type Lot {
   pub readonly amount: Size,
   pub readonly left: Size,
   pub readonly uses: List<Use>,
-  use_by: Int,
+  pub readonly use_by: Int,
   keeps_opened: KeepingTime,
 }
   // Nothing is used twice, before it's bought or after it has spoiled.

@@ -1,0 +1,49 @@
+import ./cookbook { Amount }
+import ./kitchen { cook, cream, january, pasta, roast, small_plan, soup }
+import ./plan { Stock }
+
+fn offered(plan: Plan, day: Day) -> List<Offer> { offers_for(plan, Forecast.of(plan), day) }
+
+// The cream is good until Wednesday.
+fn with_open_cream(amount: Amount) -> Plan {
+  var plan = small_plan()
+  plan.stock = [Stock { id: 30, food: cream, holding: :opened(amount), use_by: january(13) }]
+  plan
+}
+
+expect offered(small_plan(), 1).is_empty()
+
+test "a recipe that finishes an open package is offered for as long as that's good" {
+  plan = with_open_cream(1.50)
+  [offer] = offered(plan, 2) else panic("there should be one offer")
+  expect offer.dinner == cook(pasta) and offer.extra_packages == 0
+  expect offer.savings == [:finishes("Cream", true)]
+  expect offered(plan, 3).is_empty()
+}
+
+test "an offer says if it leaves some, or needs another package" {
+  expect offered(with_open_cream(1.75), 1)[0].savings == [:uses_some("Cream")]
+  expect offered(with_open_cream(1.00), 1)[0].extra_packages == 1
+}
+
+test "the dinner that saves the most comes first" {
+  var plan = with_open_cream(0.50)
+  plan.nights[0].dinner = cook(roast)
+  expect offered(plan, 1).map(offer => offer.dinner) == [cook(soup), :leftovers(roast), cook(pasta)]
+}
+
+test "nothing is offered that's too slow, or that wouldn't feed everyone" {
+  var plan = with_open_cream(1.50)
+  plan.nights[0].dinner = cook(roast)
+  plan.nights[1].pace = :quarter_hour
+  expect offered(plan, 1).map(offer => offer.dinner) == [:leftovers(roast)]
+  plan.nights[1].guests = 2
+  expect offered(plan, 1).is_empty()
+}
+
+test "nothing is offered that takes a later night's portions" {
+  var plan = small_plan()
+  plan.nights[0].dinner = cook(roast)
+  plan.nights[2].dinner = cook(soup)
+  expect offered(plan, 1).is_empty()
+}
