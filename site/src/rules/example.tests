@@ -1,0 +1,9 @@
+import ./forecast { Forecast }
+import ./kitchen { january }
+import ./warnings { warnings_on }
+
+test "the example's only warning is about Friday's chili" {
+  plan = example_plan(january(11))
+  day = each(0..7)
+  expect warnings_on(plan, Forecast.of(plan), day).size == if day == 4 { 1 } else { 0 }
+}
