@@ -1,0 +1,15 @@
+// Helpers for the page's tests. Their clock starts on Monday, March 1, 2027, and so does the week.
+import test_tabs { BrowserTab, css }
+
+pub fn on_night(tab: BrowserTab, day: Int, selector: Str) -> List<Text> {
+  tab.texts(css("#night-{day} {selector}"))
+}
+
+pub fn warnings(tab: BrowserTab, day: Int) -> List<Text> { on_night(tab, day, ".note p") }
+pub fn outcomes(tab: BrowserTab, day: Int) -> List<Text> { on_night(tab, day, ".outcomes li") }
+pub fn totals(tab: BrowserTab) -> Text { tab.texts(css(".totals li")).join(", ") }
+
+// The dinner on each night, with "-" for none.
+pub fn menu(tab: BrowserTab) -> List<Text> {
+  List.filled_by(7, day => on_night(tab, day, "h4").first() else "-")
+}

@@ -1,0 +1,50 @@
+// The plan, which is saved in the browser, and what follows from it.
+import locale
+import storage
+import time
+import extra/undo
+import ./rules/days { Day, week_length }
+import ./rules/example { example_plan }
+import ./rules/forecast { Forecast }
+import ./rules/plan { Dinner, Plan }
+import ./wording
+
+var example = example_plan(coming_monday())
+
+// Undoing past another tab's change would erase it.
+live saved = storage.slot("plan", @example, on.outside_change: @history.clear())
+var history = undo.History<Plan>.new(max_steps: 100)
+
+pub live plan = @saved.value
+pub live forecast = Forecast.of(@plan)
+pub live is_unreadable = @saved.is_unreadable
+pub live can_undo = @history.can_undo()
+pub live can_redo = @history.can_redo()
+
+pub fn today() -> time.Date { locale.local_date(Clock.now()) else time.date(Clock.now()) }
+
+fn coming_monday() -> time.Date { (today().plus_days(week_length - 1) else today()).monday() }
+
+pub fn change(make_change: pure fn(edit Plan)) {
+  before = @saved.change(latest => {
+    was = copy latest
+    make_change(edit latest)
+    was
+  })
+
+  if before != @plan { @history.record(before) }
+}
+
+pub fn step_back() {
+  var earlier = copy @plan
+  if @history.undo(edit earlier) { @saved.set(earlier) }
+}
+
+pub fn step_forward() {
+  var later = copy @plan
+  if @history.redo(edit later) { @saved.set(later) }
+}
+
+pub fn set_dinner(day: Day, dinner: Dinner?) { change(it => it.nights[day].dinner = copy dinner) }
+
+pub fn day_name(day: Int) -> Text { wording.day_name(@plan, day) }

@@ -1,0 +1,52 @@
+import test_tabs { css, open_tab }
+import ../reading { menu, on_night, outcomes, totals, warnings }
+
+with test_tabs
+
+test "each dinner shows where its portions come from and go" {
+  tab = open_tab("/")
+  expect tab.is_visible("Mar 1 to Mar 7")
+  expect menu(tab)
+    == ["Roast chicken", "Mushroom pasta", "Chicken soup", "-", "Beef chili", "Chicken soup", "-"]
+  expect outcomes(tab, 0) == ["4 tonight", "2 later", "2 wasted"]
+  expect outcomes(tab, 4) == ["3 tonight", "5 frozen"]
+  expect (tab.count(css("#night-0 .dots .dot")), tab.count(css("#night-0 .dots .wasted"))) == (8, 2)
+  expect on_night(tab, 2, ".arrival") == ["2 portions of Roast chicken from Monday"]
+  expect on_night(tab, 5, ".arrival") == ["2 portions from Wednesday"]
+
+  // These count the four portions of ziti that are already in the freezer.
+  expect totals(tab) == "30 cooked, 19 eaten, 9 frozen, 2 wasted"
+}
+
+test "a slow dish is warned of until the evening has time for it" {
+  tab = open_tab("/")
+  expect warnings(tab, 4) == ["This takes 75 min, and you have 30 min."]
+  tab.type("Time to cook on Friday", "1½ hours")
+  expect warnings(tab, 4).is_empty()
+}
+
+test "another person at home leaves the leftovers short, and cooking more mends that" {
+  tab = open_tab("/")
+  tab.click("Lily is home on Saturday")
+  expect warnings(tab, 5) == ["Short by 1 portion. Chicken soup from Wednesday runs out."]
+  tab.click("Cook more on Wednesday")
+  expect warnings(tab, 5).is_empty()
+  expect outcomes(tab, 2) == ["4 tonight", "3 later", "2 wasted"]
+  expect outcomes(tab, 0) == ["4 tonight", "3 later", "1 wasted"]
+}
+
+test "guests eat portions too" {
+  tab = open_tab("/")
+  tab.type("Guests on Tuesday", "+3")
+  expect warnings(tab, 1) == ["Short by 3 portions. This makes only 4."]
+  tab.type("How much to cook on Tuesday", "2 batches")
+  expect outcomes(tab, 1) == ["7 tonight", "1 wasted"]
+}
+
+test "without Friday's trip, the beef wouldn't keep" {
+  tab = open_tab("/")
+  tab.click("Shop on Friday")
+  expect warnings(tab, 4)[1..] == ["Ground beef: short by 2 lb. It won't keep from Monday's trip."]
+  tab.click("Add a trip on Friday")
+  expect warnings(tab, 4).size == 1
+}

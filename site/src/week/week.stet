@@ -1,0 +1,32 @@
+// The main screen, which has the week's seven nights.
+import ../rules/days { last_day, week_length }
+import ../rules/portions { tally }
+import ../state
+import ../wording
+import ./night { NightCard }
+
+pub view Week() {
+  <header class="screen-header">
+    <hgroup>
+      <h2>"{wording.date(state.plan, 0)} to {wording.date(state.plan, last_day)}"</h2>
+      <p>"Put a dinner on a night, and see where its leftovers go."</p>
+    </hgroup>
+    <Totals/>
+  </header>
+  <div class="board">
+    <ol class="nights" aria-label="Nights">
+      for day in 0..week_length { <NightCard day={day}/> }
+    </ol>
+  </div>
+}
+
+view Totals() {
+  counts = tally(state.forecast.ledger.portions)
+
+  <ul class="totals" aria-label="The week's portions">
+    <li><b>"{counts.cooked}"</b> " cooked"</li>
+    <li><b>"{counts.eaten}"</b> " eaten"</li>
+    <li class.ice={counts.frozen > 0}><b>"{counts.frozen}"</b> " frozen"</li>
+    <li class.waste={counts.wasted > 0}><b>"{counts.wasted}"</b> " wasted"</li>
+  </ul>
+}

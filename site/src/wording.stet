@@ -1,0 +1,102 @@
+// How days, amounts and warnings are put into words.
+import ./rules/cookbook { Food, Unit }
+import ./rules/days { Day, last_day }
+import ./rules/plan { Plan }
+import ./rules/portions { Batch }
+import ./rules/warnings { Lack, Remedy, Shortfall, Warning }
+
+const weekdays: List<Text> = [
+  "Monday", "Tuesday", "Wednesday", "Thursday", "Friday", "Saturday", "Sunday",
+]
+
+const months: List<Text> = [
+  "Jan", "Feb", "Mar", "Apr", "May", "Jun", "Jul", "Aug", "Sep", "Oct", "Nov", "Dec",
+]
+
+pub fn date(plan: Plan, day: Int) -> Text {
+  found = plan.date_of(day)
+  year = if day.abs() > 180 { ", {found.year}" } else { "" }
+  "{months[found.month - 1]} {found.day}{year}"
+}
+
+// A day outside the week goes by its date, so that it isn't taken for one of the week's.
+pub fn day_name(plan: Plan, day: Int) -> Text {
+  if 0 <= day <= last_day { weekdays[plan.date_of(day).weekday() - 1] } else { date(plan, day) }
+}
+
+pub fn dish_name(plan: Plan, dish: Int) -> Text { plan.recipe(dish)?.name else "Unknown dish" }
+
+pub fn portions(count: Int) -> Text { count.with_noun("portion", "portions") }
+
+// Writes a number of hundredths as a cook would.
+fn number(hundredths: Int) -> Text {
+  (whole, part) = (hundredths / 100, hundredths % 100)
+  fraction = match part {
+    0 => return whole.with_commas()
+    25 => "¼"
+    50 => "½"
+    75 => "¾"
+    else =>
+      return "{whole.with_commas()}.{if part % 10 == 0 { "{part / 10}" } else { part.zero_pad(2) }}"
+  }
+
+  if whole == 0 { fraction } else { "{whole.with_commas()}{fraction}" }
+}
+
+pub fn amount(hundredths: Int, unit: Unit) -> Text {
+  "{number(hundredths)} {if hundredths > 100 { unit.many } else { unit.one }}".trim()
+}
+
+pub fn packages(count: Int, food: Food) -> Text {
+  one = food.container.name
+  match food.container {
+    :loose => amount(count * food.package_size.units, food.unit)
+    :box | :bunch => count.with_noun(one, "{one}es")
+    else => count.with_noun(one, "{one}s")
+  }
+}
+
+pub fn warning(plan: Plan, day: Day, about: Warning) -> Text {
+  match about {
+    :too_slow(minutes) => "This takes {minutes} min, and you have {plan.nights[day].pace.label}."
+    :nobody_home => "Nobody is home to eat this."
+    :too_few(short) => "Short by {portions(short.missing)}. {cause(plan, short)}"
+    :runs_short(lack) => shortage(plan, lack)
+  }
+}
+
+fn cause(plan: Plan, short: Shortfall) -> Text {
+  dish = dish_name(plan, short.helping.dish)
+  match short.cause {
+    :used_up(batch) if short.helping.serving == :fresh => "This makes only {batch.portions}."
+    :used_up(batch) => "{dish} from {origin(plan, batch)} runs out."
+    :past_keeping(batch) => "{dish} keeps only until {day_name(plan, batch.good_until())}."
+    :not_yet_cooked(batch) => "{dish} isn't cooked until {day_name(plan, batch.cooked_on)}."
+    :never_cooked => "No night cooks {dish}."
+  }
+}
+
+pub fn origin(plan: Plan, batch: Batch) -> Text {
+  if batch.source == :dinner { return day_name(plan, batch.cooked_on) }
+  if batch.is_frozen { "the freezer" } else { "the fridge" }
+}
+
+fn shortage(plan: Plan, lack: Lack) -> Text {
+  reason = match lack.trip {
+    some(trip) => "It won't keep from {day_name(plan, trip)}'s trip."
+    none => "There's no shopping trip by then."
+  }
+
+  "{lack.food.name}: short by {amount(lack.amount, lack.food.unit)}. {reason}"
+}
+
+pub fn remedy(plan: Plan, change: Remedy) -> Text {
+  match change {
+    :cook_more(day, _) => "Cook more on {day_name(plan, day)}"
+    :freeze(day) => "Freeze it on {day_name(plan, day)}"
+    :shop(day) => "Add a trip on {day_name(plan, day)}"
+  }
+}
+
+expect [5, 25, 110, 150, 120_000].map(n => number(n)) == ["0.05", "¼", "1.1", "1½", "1,200"]
+expect [amount(100, :cup), amount(125, :cup), amount(300, :item)] == ["1 cup", "1¼ cups", "3"]
