@@ -16,7 +16,8 @@
   --toggle-size: 1.5rem;
 }
 
-body { background: var(--paper) }
+:root, body { background: var(--paper) }
+h2, h3 { font-family: var(--font-heading) }
 :root:has(:modal) { overflow: hidden }
 
 /* Anything that stands for a dish sets --hue, and gets that dish's colors. */
@@ -46,6 +47,6 @@ body { background: var(--paper) }
 
 @media print {
   @page { size: landscape }
-  body { background: none; print-color-adjust: exact }
+  :root, body { background: none; print-color-adjust: exact }
   .screen-only { display: none !important }
 }

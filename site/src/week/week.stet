@@ -4,6 +4,7 @@ import ../rules/portions { tally }
 import ../state
 import ../wording
 import ./night { NightCard }
+import ./traces { Traces }
 
 pub view Week() {
   <header class="screen-header">
@@ -17,6 +18,7 @@ pub view Week() {
     <ol class="nights" aria-label="Nights">
       for day in 0..week_length { <NightCard day={day}/> }
     </ol>
+    <Traces/>
   </div>
 }
 
