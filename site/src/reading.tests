@@ -13,3 +13,13 @@ pub fn totals(tab: BrowserTab) -> Text { tab.texts(css(".totals li")).join(", ")
 pub fn menu(tab: BrowserTab) -> List<Text> {
   List.filled_by(7, day => on_night(tab, day, "h4").first() else "-")
 }
+
+pub fn cook(tab: BrowserTab, day: Str, dish: Str) {
+  tab.click("Choose dinner for {day}")
+  tab.click(css(".cook strong", text: dish))
+}
+
+pub fn reheat(tab: BrowserTab, day: Str, dish: Str) {
+  tab.click("Choose dinner for {day}")
+  tab.click(css(".reheat strong", text: dish))
+}

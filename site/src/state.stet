@@ -2,6 +2,7 @@
 import locale
 import storage
 import time
+import unicode
 import extra/undo
 import ./rules/days { Day, week_length }
 import ./rules/example { example_plan }
@@ -17,6 +18,7 @@ var history = undo.History<Plan>.new(max_steps: 100)
 
 pub live plan = @saved.value
 pub live forecast = Forecast.of(@plan)
+pub live recipes = @plan.recipes.sorted_by(recipe => unicode.name_key(recipe.name))
 pub live is_unreadable = @saved.is_unreadable
 pub live can_undo = @history.can_undo()
 pub live can_redo = @history.can_redo()

@@ -1,7 +1,7 @@
 // How days, amounts and warnings are put into words.
 import ./rules/cookbook { Food, Unit }
 import ./rules/days { Day, last_day }
-import ./rules/plan { Plan }
+import ./rules/plan { Dinner, Plan }
 import ./rules/portions { Batch }
 import ./rules/warnings { Lack, Remedy, Shortfall, Warning }
 
@@ -25,6 +25,19 @@ pub fn day_name(plan: Plan, day: Int) -> Text {
 }
 
 pub fn dish_name(plan: Plan, dish: Int) -> Text { plan.recipe(dish)?.name else "Unknown dish" }
+
+pub fn dinner(plan: Plan, planned: Dinner) -> Text {
+  match planned {
+    :cook(cooking) => dish_name(plan, cooking.recipe)
+    :leftovers(dish) => "{dish_name(plan, dish)} leftovers"
+    :out => "Eating out"
+  }
+}
+
+pub fn list(items: [Text]) -> Text {
+  if items.size < 2 { return items.join("") }
+  "{items[..items.size - 1].join(", ")} and {items[items.size - 1]}"
+}
 
 pub fn portions(count: Int) -> Text { count.with_noun("portion", "portions") }
 

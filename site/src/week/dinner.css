@@ -12,6 +12,7 @@
   overflow-wrap: anywhere;
 }
 
+.corner { position: absolute; top: 0.2rem; right: 0.2rem }
 .picture { display: block; font-size: 2.1rem; line-height: 1.25 }
 h4 { margin: 0; font: 700 1rem/1.15 var(--font-heading) }
 small { color: inherit; font-size: inherit; opacity: 0.75 }

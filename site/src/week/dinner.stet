@@ -7,12 +7,14 @@ import ../rules/portions { Fate, Flow, Ledger, tally }
 import ../state
 import ../wording
 
-pub view DinnerTile(day: Day, dinner: Dinner) {
+// The children go in the tile's top corner.
+pub view DinnerTile(day: Day, dinner: Dinner, children: view()) {
   live recipe = state.plan.recipes.first_where(recipe => dinner.dish() == recipe.id)
   live arrivals = state.forecast.ledger.flows()
     .filter(flow => { flow.helping.day == day and flow.helping.serving != :fresh })
 
   <div class="dinner" class.dish={@recipe is not none} style.--hue={@recipe?.picture.hue}>
+    <div class="corner screen-only">children()</div>
     <div class="title">
       <span class="picture" aria-hidden="true">{@recipe?.picture.emoji else "🥡"}</span>
       <h4>{@recipe?.name else "Eating out"}</h4>

@@ -1,13 +1,17 @@
 // One night's card, with its evening, its dinner and its warnings.
 import icons { Icon }
-import ../rules/days { Day }
+import widgets/menus
+import ../rules/days { Day, week_length }
 import ../rules/warnings { Warning, remedy_for, warnings_on }
 import ../state
 import ../wording
+import ./chooser { Chooser }
 import ./dinner { DinnerTile }
+import ./empty_night { EmptyNight }
 import ./evening { ShoppingToggle, TimeToCook, WhoIsHome }
 
 pub view NightCard(day: Day) {
+  var is_choosing = false
   live warnings = warnings_on(state.plan, state.forecast, day)
 
   <li class="night" id="night-{day}" tabindex="-1" class.has-warning={not @warnings.is_empty()}>
@@ -17,10 +21,30 @@ pub view NightCard(day: Day) {
     </header>
     <div class="evening"><WhoIsHome day={day}/> <TimeToCook day={day}/></div>
     if state.plan.nights[day].dinner is some(planned) {
-      <DinnerTile day={day} dinner={planned}/>
+      <DinnerTile day={day} dinner={planned}>
+        <DinnerMenu day={day} on.choose={@is_choosing = true}/>
+      </DinnerTile>
+    } else {
+      <EmptyNight day={day} on.choose={@is_choosing = true}/>
     }
     for at, warning in @warnings key at { <WarningNote day={day} warning={warning}/> }
+    if @is_choosing { <Chooser day={day} on.close={@is_choosing = false}/> }
   </li>
+}
+
+view DinnerMenu(day: Day, on.choose) {
+  <menus.Menu class="ghost icon small" aria-label="Change {state.day_name(day)}'s dinner">
+    view label() { <Icon name={icons.ellipsis}/> }
+    <menus.MenuItem on.click={on.choose()}>"Choose another"</menus.MenuItem>
+    <menus.MenuItem on.click={state.set_dinner(day, none)}>"Remove"</menus.MenuItem>
+    <hr/>
+    for other in 0..week_length if other != day {
+      <menus.MenuItem on.click={state.change(plan => plan.swap_dinners(day, other))}>
+        if state.plan.nights[other].dinner is none { "Move to " } else { "Swap with " }
+        {state.day_name(other)}
+      </menus.MenuItem>
+    }
+  </menus.Menu>
 }
 
 view WarningNote(day: Day, warning: Warning) {
