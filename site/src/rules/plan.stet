@@ -69,6 +69,7 @@ pub fn Plan.new_id(edit self) -> Int {
 }
 
 pub fn Plan.recipe(self, id: Int) -> Recipe? { @recipes.first_where(recipe => recipe.id == id) }
+pub fn Plan.recipe_of(self, dinner: Dinner) -> Recipe? { @recipe(try dinner.dish()) }
 pub fn Plan.food(self, id: Int) -> Food? { @foods.first_where(food => food.id == id) }
 
 pub fn Plan.date_of(self, day: Int) -> time.Date {

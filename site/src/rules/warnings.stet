@@ -34,7 +34,7 @@ spec fn is_served_or_warned(ledger: Ledger, at: Size, warnings: [Warning]) -> Bo
 
 fn about_the_evening(plan: Plan, day: Day) -> List<Warning> {
   night = plan.nights[day]
-  recipe = plan.recipe(night.dinner?.dish() else return []) else return []
+  recipe = plan.recipe_of(night.dinner else return []) else return []
   var warnings = List<Warning>()
   if night.dinner is some(:cook(_)) and not night.pace.allows(recipe) {
     warnings.push(:too_slow(recipe.minutes))

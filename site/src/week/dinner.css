@@ -13,6 +13,8 @@
 }
 
 .corner { position: absolute; top: 0.2rem; right: 0.2rem }
+.title { flex: 1; cursor: grab; user-select: none }
+.title:has(+ .arrival) { flex: none }
 .picture { display: block; font-size: 2.1rem; line-height: 1.25 }
 h4 { margin: 0; font: 700 1rem/1.15 var(--font-heading) }
 small { color: inherit; font-size: inherit; opacity: 0.75 }

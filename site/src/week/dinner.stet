@@ -6,16 +6,17 @@ import ../rules/plan { Cooking, Dinner }
 import ../rules/portions { Fate, Flow, Ledger, tally }
 import ../state
 import ../wording
+import ./carrying { Load }
 
 // The children go in the tile's top corner.
 pub view DinnerTile(day: Day, dinner: Dinner, children: view()) {
-  live recipe = state.plan.recipes.first_where(recipe => dinner.dish() == recipe.id)
+  live recipe = state.plan.recipe_of(dinner)
   live arrivals = state.forecast.ledger.flows()
     .filter(flow => { flow.helping.day == day and flow.helping.serving != :fresh })
 
   <div class="dinner" class.dish={@recipe is not none} style.--hue={@recipe?.picture.hue}>
     <div class="corner screen-only">children()</div>
-    <div class="title">
+    <div class="title" on.pointerdown={carrying.press(Load { dinner, from: day }, event)}>
       <span class="picture" aria-hidden="true">{@recipe?.picture.emoji else "🥡"}</span>
       <h4>{@recipe?.name else "Eating out"}</h4>
       match dinner {

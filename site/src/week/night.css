@@ -14,6 +14,24 @@
 }
 
 .has-warning { border-color: var(--caution) }
+.is-target { border-color: var(--primary); box-shadow: 0 0 0 3px var(--primary) }
+.is-rushed { background: var(--caution-tint) }
+.is-rushed.is-target { border-color: var(--caution); box-shadow: 0 0 0 3px var(--caution) }
+
+.is-rushed::before {
+  position: absolute;
+  top: -0.75rem;
+  left: 50%;
+  padding-inline: 0.5rem;
+  border-radius: 1rem;
+  background: var(--caution);
+  color: var(--card);
+  content: "Too rushed";
+  font-size: 0.72rem;
+  font-weight: 600;
+  translate: -50%;
+  white-space: nowrap;
+}
 
 header { display: flex; justify-content: space-between; padding-inline: 0.15rem }
 h3 { margin: 0; font-size: 1.05rem; line-height: 1.2 }

@@ -5,6 +5,7 @@ import ../rules/days { Day, week_length }
 import ../rules/warnings { Warning, remedy_for, warnings_on }
 import ../state
 import ../wording
+import ./carrying
 import ./chooser { Chooser }
 import ./dinner { DinnerTile }
 import ./empty_night { EmptyNight }
@@ -14,7 +15,14 @@ pub view NightCard(day: Day) {
   var is_choosing = false
   live warnings = warnings_on(state.plan, state.forecast, day)
 
-  <li class="night" id="night-{day}" tabindex="-1" class.has-warning={not @warnings.is_empty()}>
+  <li
+    class="night"
+    id="night-{day}"
+    tabindex="-1"
+    class.has-warning={not @warnings.is_empty()}
+    class.is-target={carrying.target == day}
+    class.is-rushed={carrying.is_too_slow_for(day)}
+  >
     <header>
       <h3>{state.day_name(day)} <small>{wording.date(state.plan, day)}</small></h3>
       <ShoppingToggle day={day}/>

@@ -3,22 +3,26 @@ import ../rules/days { last_day, week_length }
 import ../rules/portions { tally }
 import ../state
 import ../wording
+import ./carrying { HeldDish }
 import ./night { NightCard }
+import ./shelf { Shelf }
 import ./traces { Traces }
 
 pub view Week() {
   <header class="screen-header">
     <hgroup>
       <h2>"{wording.date(state.plan, 0)} to {wording.date(state.plan, last_day)}"</h2>
-      <p>"Put a dinner on a night, and see where its leftovers go."</p>
+      <p>"Drop a dish on a night, and see where its leftovers go."</p>
     </hgroup>
     <Totals/>
   </header>
-  <div class="board">
+  <div class="board" on.touchmove={if carrying.held is not none { event.prevent_default() }}>
+    <Shelf/>
     <ol class="nights" aria-label="Nights">
       for day in 0..week_length { <NightCard day={day}/> }
     </ol>
     <Traces/>
+    <HeldDish/>
   </div>
 }
 
