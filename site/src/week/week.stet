@@ -5,6 +5,7 @@ import ../state
 import ../wording
 import ./carrying { HeldDish }
 import ./night { NightCard }
+import ./packages { Packages }
 import ./shelf { Shelf }
 import ./traces { Traces }
 
@@ -24,6 +25,7 @@ pub view Week() {
     <Traces/>
     <HeldDish/>
   </div>
+  <Packages/>
 }
 
 view Totals() {

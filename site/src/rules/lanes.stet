@@ -1,0 +1,77 @@
+// The packages that are worth watching this week, with how much is in each from night to night.
+import ./cookbook { Food }
+import ./days { Day, week_length }
+import ./forecast { Forecast, will_spoil }
+import ./supply { Lot, Use, used_during }
+
+// What's in a package after one night's dinner.
+pub data Level { used: Int, left: Int, is_open: Bool }
+
+pub type Ending =
+  | runs_short(Use)
+  | spoils(left: Int, after: Int)
+  | finished(day: Day)
+  | keeps(left: Int)
+
+// A night has no level if the package isn't at home, or is empty or spoiled. `count` is how many
+// packages have just this story.
+pub data Lane { food: Food, amount: Int, levels: List<Level?>, ending: Ending, count: Int = 1 }
+
+table urgency(ending: Ending) -> Int {
+  :runs_short(_) => 0
+  :spoils(_, _)  => 1
+  :keeps(_)      => 2
+  :finished(_)   => 3
+}
+
+pub fn lanes_of(forecast: Forecast) -> List<Lane> {
+  var lanes = List<Lane>()
+  for grocery in forecast.groceries {
+    for shortage in grocery.supply.shortages {
+      levels: List<Level?> = List.filled(week_length, none)
+      lanes.push(Lane {
+        food: grocery.food,
+        amount: shortage.amount,
+        levels,
+        ending: :runs_short(shortage),
+      })
+    }
+
+    lots = grocery.supply.lots.filter(is_worth_watching)
+    for at, lot in lots {
+      if lots[..at].has(lot) { continue }
+      lanes.push(Lane {
+        food: grocery.food,
+        amount: lot.amount,
+        levels: List.filled_by(week_length, day => level_on(lot, day)),
+        ending: ending_of(lot),
+        count: lots.count(other => other == lot),
+      })
+    }
+  }
+
+  lanes.sorted_by(lane => (urgency(lane.ending), lane.food.name[..]))
+}
+
+// This leaves out what one dinner opens and finishes, and what stays sealed and good.
+fn is_worth_watching(lot: Lot) -> Bool {
+  stays_open = lot.uses.first() is some(first) and first.amount < lot.amount
+  lot.origin == :open_at_home or stays_open or will_spoil(lot)
+}
+
+fn level_on(lot: Lot, day: Int) -> Level? {
+  if day > lot.good_until() or (lot.origin is :bought(trip) and day < trip) { return none }
+  before = lot.amount - used_during([lot], 0, day)
+  if before == 0 { return none }
+  used = used_during([lot], day, day + 1)
+  Level { used, left: before - used, is_open: lot.is_open_before(day + 1) }
+}
+
+fn ending_of(lot: Lot) -> Ending {
+  if will_spoil(lot) { return :spoils(lot.left, lot.good_until()) }
+  if lot.left == 0 and lot.uses.last() is some(last) {
+    :finished(last.day)
+  } else {
+    :keeps(lot.left)
+  }
+}

@@ -1,0 +1,88 @@
+// A lane for each open package, under the nights, which thins as the dinners use it.
+import ../rules/days { week_length }
+import ../rules/lanes { Lane, Level, lanes_of }
+import ../state
+import ../wording
+
+pub view Packages() {
+  live watched = lanes_of(state.forecast)
+
+  <section class="screen-only" aria-label="Open packages">
+    <div class="lane-heading">
+      <h2>"Open packages"</h2>
+      for day in 0..week_length {
+        <span aria-hidden="true">{state.day_name(day).first_bytes(3)}</span>
+      }
+    </div>
+    if @watched.is_empty() {
+      <p class="muted">"Nothing is left open, spoils or runs short this week."</p>
+    }
+    <ul>
+      for at, lane in @watched key at { <Row lane={lane}/> }
+    </ul>
+  </section>
+}
+
+view Row(lane: Lane) {
+  is_trouble = lane.ending is :spoils(_, _) | :runs_short(_)
+
+  <li class="lane" class.is-trouble={is_trouble}>
+    <div class="label">
+      <strong>
+        {lane.food.name} if lane.count > 1 { " × {lane.count}" }
+      </strong>
+      <small class={if is_trouble { "waste" } else { "muted" }}>
+        {describe_ending(lane)}
+      </small>
+    </div>
+    for day, level in lane.levels key day {
+      <div class="cell">
+        if level is some(known) {
+          <Bar lane={lane} level={known} day={day}/>
+        } else if lane.ending is :spoils(_, after) and day == max(0, after + 1) {
+          <span class="flag">"Spoiled"</span>
+        } else if lane.ending is :runs_short(shortage) and shortage.day == day {
+          <span class="flag">"Short"</span>
+        }
+      </div>
+    }
+  </li>
+}
+
+view Bar(lane: Lane, level: Level, day: Int) {
+  is_first = day == 0 or lane.levels[day - 1] is none
+  unit = lane.food.unit
+
+  // The bar steps down in the middle of the night, from what there was to what's left.
+  <i
+    class.sealed={not level.is_open}
+    style.height="{100 * (level.left + level.used) / lane.amount}%"
+  ></i>
+  <i class.sealed={not level.is_open} style.height="{100 * level.left / lane.amount}%"></i>
+  if is_first {
+    <span class="start">{wording.amount(lane.amount, unit)}</span>
+  }
+  if level.used > 0 {
+    dinner = state.plan.nights[day].dinner else return
+    <span
+      class="use"
+      role="img"
+      aria-label="{state.day_name(day)} uses {wording.amount(level.used, unit)}"
+      data-tip="{wording.dinner(state.plan, dinner)} leaves {wording.amount(level.left, unit)}"
+    >
+      <span class="wide-only">"{state.plan.recipe_of(dinner)?.picture.emoji else ""} "</span>
+      "−{wording.amount(level.used, unit)}"
+    </span>
+  }
+}
+
+fn describe_ending(lane: Lane) -> Text {
+  unit = lane.food.unit
+  match lane.ending {
+    :runs_short(use) => "{wording.amount(use.amount, unit)} short on {state.day_name(use.day)}"
+    :spoils(left, after) =>
+      "{wording.amount(left * lane.count, unit)} will spoil after {state.day_name(after)}"
+    :keeps(left) => "{wording.amount(left * lane.count, unit)} left for next week"
+    :finished(day) => "Finished on {state.day_name(day)}"
+  }
+}
