@@ -41,6 +41,13 @@ h2, h3 { font-family: var(--font-heading) }
 .screen-header h2 { margin: 0; font-size: 1.7rem; line-height: 1.15 }
 .screen-header p { margin: 0; color: var(--muted-foreground) }
 
+.part { display: grid; grid-template-columns: minmax(0, 1fr); gap: 0.6rem; margin-top: 2rem }
+.framed { border: 1px solid var(--border); border-radius: 14px; background: var(--card) }
+.framed tr { --row-background: var(--card) }
+.framed :is(th, td):first-child { padding-inline-start: 1rem }
+.framed :is(th, td):last-child { padding-inline-end: 1rem }
+.part h2, .part h3 { margin: 0; font-size: 1.25rem }
+
 @media screen and (width < 900px) {
   :root { --toggle-size: 2.1rem }
 }

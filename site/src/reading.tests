@@ -23,3 +23,11 @@ pub fn reheat(tab: BrowserTab, day: Str, dish: Str) {
   tab.click("Choose dinner for {day}")
   tab.click(css(".reheat strong", text: dish))
 }
+
+// The rows of the table in an element, without the cells that are empty.
+pub fn rows(tab: BrowserTab, within: Str, columns: Int) -> List<Text> {
+  cells = tab.texts(css("{within} tbody td[data-label]"))
+  List.filled_by(cells.size / columns, row => {
+    cells[row * columns..(row + 1) * columns].filter(cell => not cell.is_empty()).join(" | ")
+  })
+}

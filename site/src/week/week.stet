@@ -4,6 +4,7 @@ import ../rules/portions { tally }
 import ../state
 import ../wording
 import ./carrying { HeldDish }
+import ./ledger { PortionTable }
 import ./night { NightCard }
 import ./packages { Packages }
 import ./shelf { Shelf }
@@ -26,6 +27,7 @@ pub view Week() {
     <HeldDish/>
   </div>
   <Packages/>
+  <PortionTable/>
 }
 
 view Totals() {
