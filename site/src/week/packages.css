@@ -20,10 +20,11 @@ ul { margin: 0; padding: 0 }
 
 .cell { position: relative; display: flex; align-items: end; height: 2.1rem; font-size: 0.75rem }
 i { flex: 1; background: var(--fill) }
-.sealed { background: repeating-linear-gradient(0deg, var(--fill) 0 2px, transparent 2px 5px) }
+.sealed { opacity: 0.4 }
 
 .start, .use, .flag { position: absolute; top: 50%; translate: 0 -50%; white-space: nowrap }
 .start { left: 0.3rem; font-weight: 600 }
+.start span { font-weight: 400 }
 
 .use, .flag {
   left: 50%;

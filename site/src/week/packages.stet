@@ -60,7 +60,11 @@ view Bar(lane: Lane, level: Level, day: Int) {
   ></i>
   <i class.sealed={not level.is_open} style.height="{100 * level.left / lane.amount}%"></i>
   if is_first {
-    <span class="start">{wording.amount(lane.amount, unit)}</span>
+    <span class="start">
+      {wording.amount(lane.amount, unit)} if not level.is_open {
+        <span class="wide-only">", sealed"</span>
+      }
+    </span>
   }
   if level.used > 0 {
     dinner = state.plan.nights[day].dinner else return

@@ -32,7 +32,7 @@ test "each open package says how it ends, with those that spoil first" {
 test "the mushrooms' bar is sealed on Monday, steps down on Tuesday and ends on Saturday" {
   tab = open_tab("/")
   lane = ".lane:nth-child(3)"
-  expect tab.texts(css("{lane} .cell > span")) == ["16 oz", "🍝 −10 oz", "Spoiled"]
+  expect tab.texts(css("{lane} .cell > span")) == ["16 oz, sealed", "🍝 −10 oz", "Spoiled"]
   expect tab.count(css("{lane} .sealed")) == 2
 
   bars = tab.bounding_boxes(css("{lane} i"))

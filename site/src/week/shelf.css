@@ -7,6 +7,8 @@
   display: flex;
   flex-direction: column;
   gap: 3px;
+  padding-bottom: 1.5rem;
+  mask-image: linear-gradient(to top, transparent, black 1.75rem);
   overflow: auto;
   scrollbar-width: thin;
 }
@@ -42,6 +44,14 @@ small { color: var(--muted-foreground); font-size: 0.7rem; white-space: nowrap }
 
 @media (width < 1240px) {
   .shelf { grid-row: auto; margin: 0 0 0.5rem }
-  .dishes { position: static; flex-direction: row; align-items: center; padding-bottom: 0.3rem }
+
+  .dishes {
+    position: static;
+    flex-direction: row;
+    align-items: center;
+    padding-bottom: 0.3rem;
+    mask-image: none;
+  }
+
   h3 { flex: none; margin: 0 0.3rem }
 }
