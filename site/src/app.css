@@ -12,10 +12,13 @@
 h1 { margin: 0; font-size: 1.35rem }
 h1 em { color: var(--primary-text); font-weight: 400 }
 
+.screens { width: auto; border: 0; box-shadow: none }
+.panel { margin: 0; padding: 0 }
 .history { display: flex; margin-inline-start: auto }
 .alert { margin-top: 1rem }
 
 @media screen and (width < 900px) {
   .page { padding-inline: 0.75rem }
-  .masthead { column-gap: 0 }
+  .masthead { column-gap: 0; padding-bottom: 0 }
+  .screens { order: 1; justify-content: space-between; gap: 0; width: 100% }
 }

@@ -1,13 +1,21 @@
 // Dinners and Leftovers plans a week of dinners, and follows the food from night to night.
 import icons { Icon }
 import widgets/shortcuts
+import widgets/tabs
+import widgets/toasts
 import widgets/tooltips
+import ./lists/lists { Lists }
 import ./state
 import ./week/week { Week }
 
 type Step = back | forward
 
-view Page() {
+table Screen | label: Str {
+  week       | "Week"
+  shopping   | "Shopping"
+}
+
+view Page(edit screen: Screen = :week) at "/" {
   var listener = shortcuts.Listener()
   live commands = [
     shortcuts.Command { id: Step.back, label: "Undo", keys: "mod+z" },
@@ -23,6 +31,16 @@ view Page() {
   >
     <header class="masthead">
       <h1><span aria-hidden="true">"🍲 "</span> "Dinners " <em>"and"</em> " Leftovers"</h1>
+      <tabs.Tabs
+        id="screens"
+        class="screens screen-only"
+        aria-label="Screens"
+        items={Screen.all}
+        selected={@screen}
+        on.select={@screen = value}
+      >
+        view label(item) { {item.label} }
+      </tabs.Tabs>
       <UndoButtons/>
     </header>
     <main>
@@ -31,8 +49,14 @@ view Page() {
           "Your saved plan couldn't be read, so this is the example."
         </p>
       }
-      <Week/>
+      <tabs.Panel id="screens" class="panel">
+        match @screen {
+          :week => <Week/>
+          :shopping => <Lists/>
+        }
+      </tabs.Panel>
     </main>
+    <toasts.ToastList/>
     <tooltips.Tooltips/>
   </div>
 }

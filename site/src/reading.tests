@@ -31,3 +31,10 @@ pub fn rows(tab: BrowserTab, within: Str, columns: Int) -> List<Text> {
     cells[row * columns..(row + 1) * columns].filter(cell => not cell.is_empty()).join(" | ")
   })
 }
+
+pub fn shopping_list(tab: BrowserTab, day: Int) -> List<Text> {
+  item = "#trip-{day} .item"
+  (names, packages) = (tab.texts(css("{item} .name")), tab.texts(css("{item} b")))
+  sums = tab.texts(css("{item} small"))
+  List.filled_by(names.size, at => "{names[at]}: {packages[at]} ({sums[at]})")
+}

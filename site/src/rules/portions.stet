@@ -178,6 +178,10 @@ pub fn Ledger.portions_of(self, batch: Size) -> List<Portion> {
 // Some portions that go from one batch to one helping.
 pub data Flow { batch: Batch, helping: Helping, portions: Size }
 
+pub fn Flow.is_thawed(self) -> Bool {
+  @batch.is_frozen and (@batch.source != :dinner or @helping.day > @batch.fridge_until)
+}
+
 pub fn Ledger.flows(self) -> List<Flow> {
   var flows = List<Flow>()
   for from, batch in @batches {

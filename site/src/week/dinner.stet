@@ -35,7 +35,7 @@ pub view DinnerTile(day: Day, dinner: Dinner, children: view()) {
 }
 
 fn describe_arrival(flow: Flow) -> Text {
-  is_thawed = flow.batch.source == :dinner and flow.helping.day > flow.batch.fridge_until
+  is_thawed = flow.batch.source == :dinner and flow.is_thawed()
   dish = wording.dish_name(state.plan, flow.batch.dish)
   what = if flow.helping.serving == :ingredient { " of {dish}" } else { "" }
   from = wording.origin(state.plan, flow.batch)

@@ -1,0 +1,75 @@
+import test_tabs { css, open_tab }
+import ../reading { cook, reheat, shopping_list }
+
+with test_tabs
+
+test "each trip buys whole packages for its own nights, less what's at home" {
+  tab = open_tab("/?screen=shopping")
+  expect shopping_list(tab, 0) == [
+    "Carrots: 1 bag of 8 (Need 8, less 2 at home)",
+    "Celery: 1 bunch of 8 stalks (Need 4 stalks)",
+    "Mushrooms: 1 box of 16 oz (Need 10 oz)",
+    "Onions: 1 (Need 1)",
+    "Potatoes: 1 bag of 3 lb (Need 3 lb)",
+    "Whole chicken: 1 (Need 1)",
+    "Heavy cream: 1 carton of 2 cups (Need 1 cup)",
+    "Chicken broth: 2 cartons of 4 cups (Need 6 cups)",
+  ]
+  expect shopping_list(tab, 4) == [
+    "Onions: 2 (Need 2)",
+    "Ground beef: 2 packs of 1 lb (Need 2 lb)",
+    "Black beans: 1 can of 15 oz (Need 30 oz, less 15 oz at home)",
+    "Crushed tomatoes: 2 cans of 28 oz (Need 42 oz)",
+  ]
+  expect tab.texts(css(".at-home")) == ["Already at home: Pasta.", "Already at home: Celery."]
+  expect tab.is_visible("9 to buy, for dinners through Thursday")
+
+  tab.click("Copy Friday's list")
+  expect (tab.copied() else "").lines()[..2] == ["Onions: 2", "Ground beef: 2 packs of 1 lb"]
+}
+
+test "the spinach at home counts on Thursday, but has spoiled by Sunday" {
+  day = each("Thursday", "Sunday")
+  tab = open_tab("/")
+  cook(tab, day, "Spinach frittata")
+  tab.click("Shopping")
+  expect tab.texts(css(".item .name")).has("Spinach") == (day == "Sunday")
+}
+
+test "a tick outlasts a reload, and so does the screen" {
+  tab = open_tab("/")
+  tab.click("Shopping")
+  tab.click(css(".item .name", text: "Celery"))
+  tab.reload()
+  expect tab.texts(css("input:checked + .name")) == ["Celery"]
+}
+
+test "the menu says what to keep, freeze and thaw, and repeats the warnings" {
+  tab = open_tab("/")
+  tab.type("How much to cook on Monday", "1½ batches")
+  tab.click("Freeze the rest on Monday")
+  reheat(tab, "Sunday", "Roast chicken")
+  tab.click("Shopping")
+  expect tab.texts(css(".course"))[3..]
+    == ["Nothing planned", "Beef chili", "Chicken soup leftovers", "Roast chicken leftovers"]
+  expect tab.texts(css(".reminder")) == [
+    "Keep 2 portions for Wednesday.",
+    "Freeze 6 portions.",
+    "Keep 2 portions for Saturday.",
+    "Freeze 5 portions.",
+    "Thaw 4 portions of Roast chicken.",
+  ]
+  expect tab.texts(css(".menu .warning")) == ["This takes 75 min, and you have 30 min."]
+}
+
+test "with no shopping day, there are no lists and the menu says what's short" {
+  tab = open_tab("/")
+  for day in ["Monday", "Friday"] { tab.click("Shop on {day}") }
+  tab.click("Shopping")
+  expect tab.count(css(".item")) == 0 and tab.has_text(css(".empty"), "There's no shopping day")
+  expect tab.is_visible("Carrots: short by 3. There's no shopping trip by then.")
+  expect tab.has_text(
+    css(".alert"),
+    "These lists leave out some Whole chicken, Ground beef, Carrots",
+  )
+}

@@ -1,0 +1,91 @@
+// One trip's shopping list.
+import icons { Icon }
+import widgets/toasts
+import ../rules/cookbook { Aisle }
+import ../rules/days { Day }
+import ../rules/shopping { Line, Trip, set_ticked }
+import ../state
+import ../wording
+
+pub view TripCard(trip: Trip) {
+  name = state.day_name(trip.day)
+
+  <div id="trip-{trip.day}">
+    <header>
+      <div>
+        <h3>"{name}'s trip"</h3>
+        <small class="muted">
+          "{trip.packages()} to buy, for dinners through {state.day_name(trip.until)}"
+        </small>
+      </div>
+      <button
+        class="ghost small screen-only"
+        aria-label="Copy {name}'s list"
+        disabled={trip.to_buy.is_empty()}
+        on.click={await copy_list(trip)}
+      >
+        <Icon name={icons.clipboard}/>"Copy"
+      </button>
+    </header>
+    for aisle in Aisle.all if trip.to_buy.any(line => line.food.aisle == aisle) {
+      <h4>{aisle.label}</h4>
+      for line in trip.to_buy if line.food.aisle == aisle key line.food.id {
+        <Item day={trip.day} line={line}/>
+      }
+    }
+    if not trip.at_home.is_empty() {
+      <p class="at-home muted">
+        "Already at home: {wording.list(trip.at_home.map(line => line.food.name))}."
+      </p>
+    }
+  </div>
+}
+
+view Item(day: Day, line: Line) {
+  <label class="item">
+    <input
+      type="checkbox"
+      checked={line.is_ticked}
+      on.change={state.change(plan => set_ticked(edit plan, day, line, checked))}
+    />
+    <span class="name">{line.food.name}</span>
+    <b>{to_buy(line)}</b>
+    <small>{working(line)}</small>
+  </label>
+}
+
+fn to_buy(line: Line) -> Text {
+  food = line.food
+  packages = wording.packages(line.purchase.packages, food)
+  if food.container == :loose { return packages }
+  "{packages} of {wording.amount(food.package_size.units, food.unit)}"
+}
+
+// The sum behind a line, so that it can be checked in the aisle.
+fn working(line: Line) -> Text {
+  (purchase, unit) = (line.purchase, line.food.unit)
+  var text = "Need {wording.amount(purchase.needed, unit)}"
+  if purchase.at_home > 0 {
+    text += ", less {wording.amount(purchase.at_home, unit)} at home"
+  }
+
+  if purchase.short > 0 {
+    text += ", but {wording.amount(purchase.short, unit)} wouldn't keep"
+  }
+
+  to_find = purchase.needed - purchase.at_home - purchase.short
+  if purchase.packages > to_find.ceil_div(line.food.package_size.units) {
+    text += ". An open one won't keep between dinners"
+  }
+
+  text
+}
+
+fn copy_list(trip: Trip) {
+  lines = trip.to_buy.map(line => "{line.food.name}: {to_buy(line)}")
+  if await Clipboard.write(lines.join("\n")) {
+    toasts.show("The list is copied.", kind: :success)
+  } else {
+    toasts.show("This browser wouldn't copy the list.", kind: :error)
+  }
+}
