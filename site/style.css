@@ -48,6 +48,10 @@ h2, h3 { font-family: var(--font-heading) }
 .framed :is(th, td):last-child { padding-inline-end: 1rem }
 .part h2, .part h3 { margin: 0; font-size: 1.25rem }
 
+/* Fields that share a line of a form. */
+.fields { display: grid; grid-auto-columns: minmax(0, 1fr); grid-auto-flow: column; gap: 0.75rem }
+.fields > label { align-content: end; grid-template-columns: minmax(0, 1fr) }
+
 @media screen and (width < 900px) {
   :root { --toggle-size: 2.1rem }
 }

@@ -1,10 +1,12 @@
 // Dinners and Leftovers plans a week of dinners, and follows the food from night to night.
 import icons { Icon }
+import widgets/dialog
 import widgets/shortcuts
 import widgets/tabs
 import widgets/toasts
 import widgets/tooltips
 import ./lists/lists { Lists }
+import ./setup/foods { Foods }
 import ./state
 import ./week/week { Week }
 
@@ -13,6 +15,7 @@ type Step = back | forward
 table Screen | label: Str {
   week       | "Week"
   shopping   | "Shopping"
+  foods      | "Foods"
 }
 
 view Page(edit screen: Screen = :week) at "/" {
@@ -53,9 +56,11 @@ view Page(edit screen: Screen = :week) at "/" {
         match @screen {
           :week => <Week/>
           :shopping => <Lists/>
+          :foods => <Foods/>
         }
       </tabs.Panel>
     </main>
+    <dialog.ConfirmDialog/>
     <toasts.ToastList/>
     <tooltips.Tooltips/>
   </div>

@@ -27,14 +27,15 @@ pub fn today() -> time.Date { locale.local_date(Clock.now()) else time.date(Cloc
 
 fn coming_monday() -> time.Date { (today().plus_days(week_length - 1) else today()).monday() }
 
-pub fn change(make_change: pure fn(edit Plan)) {
-  before = @saved.change(latest => {
+// Makes and saves a change, as one step that can be undone.
+pub fn change<R: Owned>(make_change: pure fn(edit Plan) -> R) -> R {
+  (before, answer) = @saved.change(latest => {
     was = copy latest
-    make_change(edit latest)
-    was
+    (was, make_change(edit latest))
   })
 
   if before != @plan { @history.record(before) }
+  answer
 }
 
 pub fn step_back() {

@@ -61,12 +61,10 @@ pub fn amount(hundredths: Int, unit: Unit) -> Text {
 }
 
 pub fn packages(count: Int, food: Food) -> Text {
+  if food.container == :loose { return amount(count * food.package_size.units, food.unit) }
   one = food.container.name
-  match food.container {
-    :loose => amount(count * food.package_size.units, food.unit)
-    :box | :bunch => count.with_noun(one, "{one}es")
-    else => count.with_noun(one, "{one}s")
-  }
+  many = if food.container is :box | :bunch { "{one}es" } else { "{one}s" }
+  "{count.with_noun(one, many)} of {amount(food.package_size.units, food.unit)}"
 }
 
 pub fn warning(plan: Plan, day: Day, about: Warning) -> Text {

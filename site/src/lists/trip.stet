@@ -54,12 +54,7 @@ view Item(day: Day, line: Line) {
   </label>
 }
 
-fn to_buy(line: Line) -> Text {
-  food = line.food
-  packages = wording.packages(line.purchase.packages, food)
-  if food.container == :loose { return packages }
-  "{packages} of {wording.amount(food.package_size.units, food.unit)}"
-}
+fn to_buy(line: Line) -> Text { wording.packages(line.purchase.packages, line.food) }
 
 // The sum behind a line, so that it can be checked in the aisle.
 fn working(line: Line) -> Text {

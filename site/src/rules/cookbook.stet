@@ -1,4 +1,5 @@
 // The foods that a family buys, and the recipes that it makes of them.
+import fields
 import ./days { KeepingTime }
 
 pub type Hundredths = Decimal(2)
@@ -40,6 +41,8 @@ pub data Food {
   keeps_opened: KeepingTime,
   aisle: Aisle,
 }
+
+pub Food is fields.Fields
 
 // A dish has its picture's hue wherever it's drawn.
 pub table Picture | emoji: Str | hue: Int {
