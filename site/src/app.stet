@@ -7,6 +7,7 @@ import widgets/toasts
 import widgets/tooltips
 import ./lists/lists { Lists }
 import ./setup/foods { Foods }
+import ./setup/recipes { Recipes }
 import ./state
 import ./week/week { Week }
 
@@ -15,6 +16,7 @@ type Step = back | forward
 table Screen | label: Str {
   week       | "Week"
   shopping   | "Shopping"
+  recipes    | "Recipes"
   foods      | "Foods"
 }
 
@@ -56,6 +58,7 @@ view Page(edit screen: Screen = :week) at "/" {
         match @screen {
           :week => <Week/>
           :shopping => <Lists/>
+          :recipes => <Recipes/>
           :foods => <Foods/>
         }
       </tabs.Panel>

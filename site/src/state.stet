@@ -19,6 +19,7 @@ var history = undo.History<Plan>.new(max_steps: 100)
 pub live plan = @saved.value
 pub live forecast = Forecast.of(@plan)
 pub live recipes = @plan.recipes.sorted_by(recipe => unicode.name_key(recipe.name))
+pub live foods = @plan.foods.sorted_by(food => unicode.name_key(food.name))
 pub live is_unreadable = @saved.is_unreadable
 pub live can_undo = @history.can_undo()
 pub live can_redo = @history.can_redo()

@@ -22,3 +22,29 @@ pub fn remove_food(edit plan: Plan, id: Int) {
   plan.stock.retain(stock => stock.food != id)
   for edit recipe in plan.recipes { recipe.ingredients.retain(line => line.food != id) }
 }
+
+pub fn save_recipe(edit plan: Plan, recipe: Recipe) {
+  // Another tab may have removed a food or a recipe while this one's form was open.
+  var saved = copy recipe
+  saved.ingredients.retain(line => plan.food(line.food) is not none)
+  if saved.base is some(base) and plan.recipe(base.recipe) is none { saved.base = none }
+
+  if plan.recipes.find_where(other => other.id == recipe.id) is some(at) {
+    plan.recipes[at] = saved
+  } else {
+    saved.id = plan.new_id()
+    plan.recipes.push(saved)
+  }
+}
+
+pub fn remove_recipe(edit plan: Plan, id: Int) {
+  plan.recipes.retain(recipe => recipe.id != id)
+  plan.stash.retain(stash => stash.recipe != id)
+  for edit recipe in plan.recipes {
+    if recipe.base?.recipe == id { recipe.base = none }
+  }
+
+  for edit night in plan.nights {
+    if night.dinner?.dish() == id { night.dinner = none }
+  }
+}
