@@ -6,6 +6,7 @@ import widgets/tabs
 import widgets/toasts
 import widgets/tooltips
 import ./lists/lists { Lists }
+import ./setup/at_home { AtHome }
 import ./setup/foods { Foods }
 import ./setup/recipes { Recipes }
 import ./state
@@ -18,6 +19,7 @@ table Screen | label: Str {
   shopping   | "Shopping"
   recipes    | "Recipes"
   foods      | "Foods"
+  at_home    | "At home"
 }
 
 view Page(edit screen: Screen = :week) at "/" {
@@ -60,6 +62,7 @@ view Page(edit screen: Screen = :week) at "/" {
           :shopping => <Lists/>
           :recipes => <Recipes/>
           :foods => <Foods/>
+          :at_home => <AtHome/>
         }
       </tabs.Panel>
     </main>

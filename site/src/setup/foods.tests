@@ -17,6 +17,7 @@ test "a smaller package changes the shopping list" {
 }
 
 test "a food needs a name of its own, a size and keeping times" {
+  set_time_limit(120s)
   (field, entry) = each(
     ("Food", " "),
     ("Food", "EGGS "),

@@ -1,0 +1,81 @@
+// The forms for groceries and leftovers that are at home.
+import ../modal { Modal }
+import ../rules/cookbook { Amount, Count }
+import ../rules/days { Date }
+import ../rules/household { save_stash, save_stock }
+import ../rules/plan { Holding, Stash, Stock }
+import ../state
+import ./form_parts { FormFooter }
+
+pub view StockForm(stock: Stock, on.close) {
+  var food = stock.food
+  var is_open = stock.holding is :opened(_)
+  var amount: Amount? = if stock.holding is :opened(left) { left } else { none }
+  var packages: Count? = if stock.holding is :sealed(count) { count } else { 1 }
+  var use_by: Date? = stock.use_by
+
+  fn save() {
+    holding: Holding = if @is_open {
+      :opened(@amount else return)
+    } else {
+      :sealed(@packages else return)
+    }
+
+    entered = Stock { id: stock.id, food: @food, holding, use_by: @use_by else return }
+    state.change(plan => save_stock(edit plan, entered))
+    on.close()
+  }
+
+  <Modal title="Groceries at home" holds_form={true} on.close={on.close()}>
+    <form on.submit={save()}>
+      <label>
+        "Which food"
+        <select autofocus value={edit @food}>
+          for choice in state.foods { <option value={choice.id}>{choice.name}</option> }
+        </select>
+      </label>
+      <label><input type="checkbox" checked={edit @is_open}/>"It's already open"</label>
+      <div class="fields">
+        if @is_open {
+          <label>
+            "Amount left, in {state.plan.food(@food)?.unit.name else "item"}s"
+            <input required inputmode="decimal" value={edit @amount}/>
+          </label>
+        } else {
+          <label>"Packages" <input required inputmode="numeric" value={edit @packages}/></label>
+        }
+        <label>"Use by" <input required type="date" value={edit @use_by}/></label>
+      </div>
+      <FormFooter on.cancel={on.close()}/>
+    </form>
+  </Modal>
+}
+
+pub view StashForm(stash: Stash, on.close) {
+  var draft = copy stash
+  var portions: Count? = stash.portions
+  var cooked_on: Date? = stash.cooked_on
+
+  fn save() {
+    entered = Stash { ..@draft, portions: @portions else return, cooked_on: @cooked_on else return }
+    state.change(plan => save_stash(edit plan, entered))
+    on.close()
+  }
+
+  <Modal title="Leftovers at home" holds_form={true} on.close={on.close()}>
+    <form on.submit={save()}>
+      <label>
+        "Which dish"
+        <select autofocus value={edit @draft.recipe}>
+          for choice in state.recipes { <option value={choice.id}>{choice.name}</option> }
+        </select>
+      </label>
+      <label><input type="checkbox" checked={edit @draft.is_frozen}/>"It's in the freezer"</label>
+      <div class="fields">
+        <label>"Portions left" <input required inputmode="numeric" value={edit @portions}/></label>
+        <label>"Cooked on" <input required type="date" value={edit @cooked_on}/></label>
+      </div>
+      <FormFooter on.cancel={on.close()}/>
+    </form>
+  </Modal>
+}
