@@ -47,8 +47,10 @@ pub data Night {
 pub type Holding = opened(Amount) | sealed(packages: Count)
 pub data Stock { key id: Int, food: Int, holding: Holding, use_by: Date }
 
+pub type Leftovers = Int where 1 <= it <= 999, "Enter from 1 to 999 portions."
+
 // Cooked portions that are at home as the week begins.
-pub data Stash { key id: Int, recipe: Int, portions: Count, cooked_on: Date, is_frozen: Bool }
+pub data Stash { key id: Int, recipe: Int, portions: Leftovers, cooked_on: Date, is_frozen: Bool }
 
 pub data Plan {
   starts_on: Date,

@@ -3,7 +3,7 @@ import ../modal { Modal }
 import ../rules/cookbook { Amount, Count }
 import ../rules/days { Date }
 import ../rules/household { save_stash, save_stock }
-import ../rules/plan { Holding, Stash, Stock }
+import ../rules/plan { Holding, Leftovers, Stash, Stock }
 import ../state
 import ./form_parts { FormFooter }
 
@@ -53,7 +53,7 @@ pub view StockForm(stock: Stock, on.close) {
 
 pub view StashForm(stash: Stash, on.close) {
   var draft = copy stash
-  var portions: Count? = stash.portions
+  var portions: Leftovers? = stash.portions
   var cooked_on: Date? = stash.cooked_on
 
   fn save() {

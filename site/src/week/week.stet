@@ -1,5 +1,8 @@
 // The main screen, which has the week's seven nights.
+import icons { Icon }
+import widgets/dialog
 import ../rules/days { last_day, week_length }
+import ../rules/next_week { days_to_next_week, week_after }
 import ../rules/portions { tally }
 import ../state
 import ../wording
@@ -11,12 +14,22 @@ import ./shelf { Shelf }
 import ./traces { Traces }
 
 pub view Week() {
+  var today = state.today()
+  live is_over = state.plan.day_of(@today) > last_day
+
   <header class="screen-header">
     <hgroup>
       <h2>"{wording.date(state.plan, 0)} to {wording.date(state.plan, last_day)}"</h2>
-      <p>"Drop a dish on a night, and see where its leftovers go."</p>
+      if @is_over {
+        <p>"This week is over. The next can begin with what it left."</p>
+      } else {
+        <p>"Drop a dish on a night, and see where its leftovers go."</p>
+      }
     </hgroup>
     <Totals/>
+    <button class="screen-only" class.primary={@is_over} on.click={await start_next_week()}>
+      "Start next week" <Icon name={icons.arrow_right}/>
+    </button>
   </header>
   <div class="board" on.touchmove={if carrying.held is not none { event.prevent_default() }}>
     <Shelf/>
@@ -28,6 +41,17 @@ pub view Week() {
   </div>
   <Packages/>
   <PortionTable/>
+}
+
+fn start_next_week() {
+  days = days_to_next_week(state.plan.day_of(state.today()))
+  from = state.plan.starts_on
+  title = "Start the week of {wording.date(state.plan, days)}?"
+  detail = "This week's menu and lists are cleared. Food that's still good is kept under At home."
+  if await dialog.confirm(title, detail: detail, accept: "Start it") {
+    // Another tab may have moved on while this one was asking.
+    state.change(plan => if plan.starts_on == from { plan = week_after(plan, days) })
+  }
 }
 
 view Totals() {
