@@ -7,6 +7,7 @@ import widgets/toasts
 import widgets/tooltips
 import ./lists/lists { Lists }
 import ./setup/at_home { AtHome }
+import ./setup/family { Family }
 import ./setup/foods { Foods }
 import ./setup/recipes { Recipes }
 import ./state
@@ -20,6 +21,7 @@ table Screen | label: Str {
   recipes    | "Recipes"
   foods      | "Foods"
   at_home    | "At home"
+  family     | "Family"
 }
 
 view Page(edit screen: Screen = :week) at "/" {
@@ -63,6 +65,7 @@ view Page(edit screen: Screen = :week) at "/" {
           :recipes => <Recipes/>
           :foods => <Foods/>
           :at_home => <AtHome/>
+          :family => <Family/>
         }
       </tabs.Panel>
     </main>

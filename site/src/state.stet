@@ -10,7 +10,7 @@ import ./rules/forecast { Forecast }
 import ./rules/plan { Dinner, Plan }
 import ./wording
 
-var example = example_plan(coming_monday())
+pub var example = example_plan(coming_monday())
 
 // Undoing past another tab's change would erase it.
 live saved = storage.slot("plan", @example, on.outside_change: @history.clear())
@@ -20,6 +20,7 @@ pub live plan = @saved.value
 pub live forecast = Forecast.of(@plan)
 pub live recipes = @plan.recipes.sorted_by(recipe => unicode.name_key(recipe.name))
 pub live foods = @plan.foods.sorted_by(food => unicode.name_key(food.name))
+pub live is_first_visit = @saved.found is none
 pub live is_unreadable = @saved.is_unreadable
 pub live can_undo = @history.can_undo()
 pub live can_redo = @history.can_redo()

@@ -1,6 +1,6 @@
 // Changes to who's in the family, and to what's at home.
 import ./cookbook_edits { unsaved }
-import ./plan { Plan, Stash, Stock }
+import ./plan { Person, Plan, Stash, Stock }
 
 pub fn save_stock(edit plan: Plan, stock: Stock) {
   id = make_room(edit plan, stock.id)
@@ -21,4 +21,21 @@ fn make_room(edit plan: Plan, id: Int) -> Int {
 pub fn remove_from_home(edit plan: Plan, id: Int) {
   plan.stock.retain(stock => stock.id != id)
   plan.stash.retain(stash => stash.id != id)
+}
+
+// Those who stay keep their evenings out, and so does someone whose name is corrected.
+pub fn set_people(edit plan: Plan, names: [Text]) {
+  for name in names {
+    if plan.people.any(person => person.name == name) { continue }
+    if plan.people.find_where(person => not names.has(person.name)) is some(renamed) {
+      plan.people[renamed].name = name
+    } else {
+      id = plan.new_id()
+      plan.people.push(Person { id, name })
+    }
+  }
+
+  plan.people.retain(person => names.has(person.name))
+  ids = plan.people.map(person => person.id)
+  for edit night in plan.nights { night.away.retain(id => ids.has(id)) }
 }

@@ -22,6 +22,12 @@ pub view Week() {
       <h2>"{wording.date(state.plan, 0)} to {wording.date(state.plan, last_day)}"</h2>
       if @is_over {
         <p>"This week is over. The next can begin with what it left."</p>
+      } else if state.plan.people.is_empty() {
+        <p>"Add the people who eat here under Family."</p>
+      } else if state.is_first_visit {
+        <p>
+          "This is an example. Drop a dish on a night to try it, and then make it yours under Family."
+        </p>
       } else {
         <p>"Drop a dish on a night, and see where its leftovers go."</p>
       }

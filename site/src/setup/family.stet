@@ -1,0 +1,126 @@
+// The screen for who's in the family, when its week starts, and keeping a copy of its plan.
+import browser
+import json
+import widgets/combobox
+import widgets/dialog
+import widgets/toasts
+import ../rules/days { Date }
+import ../rules/household { set_people }
+import ../rules/next_week { move_week }
+import ../rules/plan { Plan }
+import ../state
+
+pub view Family() {
+  <header class="screen-header">
+    <hgroup>
+      <h2>"Family"</h2><p>"Your plan is saved in this browser, and is sent nowhere."</p>
+    </hgroup>
+  </header>
+  <div class="settings">
+    <People/>
+    <WeekStart key={state.plan.starts_on}/>
+    <Backup/>
+    <StartOver/>
+  </div>
+}
+
+view People() {
+  live chosen =
+    state.plan.people.map(person => combobox.Option { value: person.name, label: person.name })
+
+  <section>
+    <h3>"Who eats here"</h3>
+    <p>"Type a name and press Enter. On the week, press someone's initial when they're out."</p>
+    <combobox.MultiSelect
+      aria-label="People"
+      allows_custom={true}
+      options={[]}
+      chosen={@chosen}
+      on.change={state.change(plan => set_people(edit plan, value.map(option => option.value)))}
+    />
+  </section>
+}
+
+view WeekStart() {
+  var first_night: Date? = state.plan.starts_on
+
+  fn save() {
+    date = @first_night else return
+    state.change(plan => move_week(edit plan, date))
+    toasts.show("The week now starts on {state.day_name(0)}.")
+  }
+
+  <section>
+    <h3>"When the week starts"</h3>
+    <p>"It works best to start on your main shopping day. Monday's dinner stays on Monday."</p>
+    <form on.submit={save()}>
+      <div class="row">
+        <input required type="date" aria-label="First night" value={edit @first_night}/>
+        <button>"Move the week"</button>
+      </div>
+    </form>
+  </section>
+}
+
+view Backup() {
+  var files_read = 0
+
+  action restore(file: File) {
+    queue if running
+
+    found = json.try_decode<Plan>(await Files.read_text(file) else "")
+
+    // A new key replaces the field, so that the same file can be chosen again.
+    @files_read += 1
+    if found is some(restored) {
+      await replace_plan("Replace your plan with this copy?", restored)
+    } else {
+      toasts.show("That file isn't a copy of a plan.", kind: :error)
+    }
+  }
+
+  <section>
+    <h3>"Keep a copy"</h3>
+    <p>"A copy can be opened here later, or on another device."</p>
+    <div class="row">
+      <button on.click={Files.download(File([json.encode(state.plan)], "dinners.json"))}>
+        "Download a copy"
+      </button>
+      <input
+        type="file"
+        accept=".json"
+        aria-label="Open a copy"
+        key={@files_read}
+        on.change={for file in event.files { restore(file) }}
+      />
+    </div>
+  </section>
+}
+
+view StartOver() {
+  live empty = Plan { starts_on: state.plan.starts_on, next_id: state.plan.next_id }
+  live cookbook = Plan { ..@empty, foods: state.plan.foods, recipes: state.plan.recipes }
+
+  <section>
+    <h3>"Start over"</h3>
+    <p>"Clear the people, the week and what's at home, with or without the recipes and foods."</p>
+    <div class="row">
+      <button on.click={await replace_plan("Keep only the recipes and foods?", @cookbook)}>
+        "Keep only the recipes"
+      </button>
+      <button on.click={await replace_plan("Replace your plan with an empty one?", @empty)}>
+        "Clear everything"
+      </button>
+      <button on.click={await replace_plan("Replace your plan with the example?", state.example)}>
+        "Load the example"
+      </button>
+    </div>
+  </section>
+}
+
+fn replace_plan(question: Str, take other: Plan) {
+  detail = "You can undo this until you close or reload the page."
+  if await dialog.confirm(question, detail: detail, accept: "Replace", is_destructive: true) {
+    state.change(plan => plan = copy other)
+  }
+}

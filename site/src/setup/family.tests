@@ -1,0 +1,66 @@
+import test_tabs { css, open_tab }
+import ../reading { menu, outcomes, totals, warnings }
+
+with test_tabs
+
+test "someone new is home every night, and someone who leaves stops eating" {
+  tab = open_tab("/?screen=family")
+  tab.type("People", "Gran")
+  tab.press("enter")
+  tab.click("Week")
+  expect outcomes(tab, 4) == ["4 tonight", "4 frozen"]
+  tab.click("Family")
+  for _ in ["Ana", "Joe"] { tab.click(css(".chip:first-child .chip-remove")) }
+  tab.click("Week")
+  expect outcomes(tab, 4) == ["3 tonight", "5 frozen"]
+}
+
+test "someone whose name is corrected is still out on the same nights" {
+  tab = open_tab("/?screen=family")
+  tab.click("Joe")
+  tab.type("People", "Joseph")
+  tab.press("enter")
+  tab.click("Week")
+  expect tab.attribute("Joseph is home on Friday", "aria-pressed") == "false"
+}
+
+test "the week can start on another day" {
+  tab = open_tab("/?screen=family")
+  tab.type("First night", "2027-03-05")
+  tab.click("Move the week")
+  tab.click("Week")
+  expect tab.is_visible("Mar 5 to Mar 11")
+  expect menu(tab)[..4] == ["Beef chili", "Chicken soup", "-", "Roast chicken"]
+  expect warnings(tab, 1) == ["Short by 2 portions. Chicken soup isn't cooked until Wednesday."]
+}
+
+test "a copy brings back a plan that was cleared, and any other file is refused" {
+  tab = open_tab("/?screen=family")
+  tab.click("Download a copy")
+  tab.click("Clear everything")
+  tab.click("Replace")
+  tab.add_file("notes.json", "application/json", "[1]".bytes)
+  tab.type("Open a copy", "notes.json")
+  expect tab.is_visible("That file isn't a copy of a plan.")
+  tab.add_file("dinners.json", "application/json", tab.downloads()[0].body)
+  tab.type("Open a copy", "dinners.json")
+  tab.click("Replace")
+  tab.click("Week")
+  expect totals(tab) == "30 cooked, 19 eaten, 9 frozen, 2 wasted"
+}
+
+test "every screen of an empty plan says what to do" {
+  tab = open_tab("/?screen=family")
+  tab.click("Clear everything")
+  tab.click("Replace")
+  for (screen, hint) in [
+    ("Week", "Add the people who eat here under Family."),
+    ("Shopping", "There's no shopping day yet."),
+    ("Recipes", "There are no recipes yet."),
+    ("Foods", "There are no foods yet."),
+    ("At home", "Nothing is at home."),
+  ] {
+    tab.click(screen)
+    expect tab.has_text(css("main"), hint)
+  }
+}
