@@ -38,21 +38,25 @@ h2, h3 { font-family: var(--font-heading) }
   margin-block: 1.25rem 1rem;
 }
 
+.screen-header hgroup { flex: 1 1 20rem }
 .screen-header h2 { margin: 0; font-size: 1.7rem; line-height: 1.15 }
 .screen-header p { margin: 0; color: var(--muted-foreground) }
 
-.part { display: grid; grid-template-columns: minmax(0, 1fr); gap: 0.6rem; margin-top: 2rem }
-.framed { border: 1px solid var(--border); border-radius: 14px; background: var(--card) }
+.framed {
+  margin: 0;
+  padding: 0 1rem;
+  border: 1px solid var(--border);
+  border-radius: 14px;
+  background: var(--card);
+}
+
 .framed tr { --row-background: var(--card) }
-.framed :is(th, td):first-child { padding-inline-start: 1rem }
-.framed :is(th, td):last-child { padding-inline-end: 1rem }
-.part h2, .part h3 { margin: 0; font-size: 1.25rem }
 
 /* Fields that share a line of a form. */
 .fields { display: grid; grid-auto-columns: minmax(0, 1fr); grid-auto-flow: column; gap: 0.75rem }
 .fields > label { align-content: end; grid-template-columns: minmax(0, 1fr) }
 
-@media screen and (width < 900px) {
+@media screen and (width < 1000px) {
   :root { --toggle-size: 2.1rem }
 }
 

@@ -17,7 +17,7 @@ h1 em { color: var(--primary-text); font-weight: 400 }
 .history { display: flex; margin-inline-start: auto }
 .alert { margin-top: 1rem }
 
-@media screen and (width < 900px) {
+@media screen and (width < 1000px) {
   .page { padding-inline: 0.75rem }
   .masthead { column-gap: 0; padding-bottom: 0 }
   .screens { order: 1; justify-content: space-between; gap: 0; width: 100% }

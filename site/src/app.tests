@@ -1,4 +1,4 @@
-import test_tabs { css, open_blank_tab, open_tab }
+import test_tabs { css, open_tab }
 import ./reading { totals }
 
 with test_tabs
@@ -26,4 +26,16 @@ test "a saved plan that can't be read is reported" {
   tab = open_tab("/")
   tab.store(:local, "plan", `{"starts_on": "2027-03-01", "nights": [{}]}`)
   expect tab.is_visible("Your saved plan couldn't be read, so this is the example.")
+}
+
+test "every screen fits a phone, a tablet and a small laptop" {
+  set_time_limit(120s)
+  tab = open_tab("/")
+  for width in [360, 1000, 1240] {
+    tab.resize(width, 800)
+    for screen in ["Shopping", "Recipes", "Foods", "At home", "Family", "Week"] {
+      tab.click(screen)
+      expect not tab.overflows_horizontally(css("html"))
+    }
+  }
 }

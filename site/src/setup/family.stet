@@ -1,6 +1,7 @@
 // The screen for who's in the family, when its week starts, and keeping a copy of its plan.
 import browser
 import json
+import uploads
 import widgets/combobox
 import widgets/dialog
 import widgets/toasts
@@ -63,22 +64,6 @@ view WeekStart() {
 }
 
 view Backup() {
-  var files_read = 0
-
-  action restore(file: File) {
-    queue if running
-
-    found = json.try_decode<Plan>(await Files.read_text(file) else "")
-
-    // A new key replaces the field, so that the same file can be chosen again.
-    @files_read += 1
-    if found is some(restored) {
-      await replace_plan("Replace your plan with this copy?", restored)
-    } else {
-      toasts.show("That file isn't a copy of a plan.", kind: :error)
-    }
-  }
-
   <section>
     <h3>"Keep a copy"</h3>
     <p>"A copy can be opened here later, or on another device."</p>
@@ -86,15 +71,25 @@ view Backup() {
       <button on.click={Files.download(File([json.encode(state.plan)], "dinners.json"))}>
         "Download a copy"
       </button>
-      <input
-        type="file"
+      <uploads.FileButton
         accept=".json"
-        aria-label="Open a copy"
-        key={@files_read}
-        on.change={for file in event.files { restore(file) }}
-      />
+        multiple={false}
+        on.files={for file in value { restore(file) }}
+      >
+        "Open a copy"
+      </uploads.FileButton>
     </div>
   </section>
+}
+
+action restore(file: File) {
+  queue if running
+
+  if json.try_decode<Plan>(await Files.read_text(file) else "") is some(restored) {
+    await replace_plan("Replace your plan with this copy?", restored)
+  } else {
+    toasts.show("That file isn't a copy of a plan.", kind: :error)
+  }
 }
 
 view StartOver() {
@@ -122,5 +117,6 @@ fn replace_plan(question: Str, take other: Plan) {
   detail = "You can undo this until you close or reload the page."
   if await dialog.confirm(question, detail: detail, accept: "Replace", is_destructive: true) {
     state.change(plan => plan = copy other)
+    toasts.show("Your plan is replaced.")
   }
 }

@@ -6,10 +6,11 @@ with test_tabs
 test "an empty night offers what finishes open food, and taking an offer keeps its word" {
   tab = open_tab("/")
   expect on_night(tab, 3, ".offer strong") == ["🍳 Spinach frittata", "🍅 Tomato soup"]
-  expect on_night(tab, 3, ".offer span")[0] == "Finishes the mushrooms and spinach. 1 more to buy."
+  expect on_night(tab, 3, ".offer span")[0]
+    == "Finishes the mushrooms and spinach. Adds 1 item to buy."
 
   tab.click("Choose dinner for Thursday")
-  tab.click(css("dialog span", text: "Saves 2 portions of Roast chicken. 2 more to buy."))
+  tab.click(css("dialog span", text: "Saves 2 portions of Roast chicken. Adds 2 items to buy."))
   expect menu(tab)[3] == "Quesadillas"
   expect totals(tab) == "34 cooked, 25 eaten, 9 frozen, 0 wasted"
 }

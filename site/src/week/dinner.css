@@ -26,8 +26,8 @@ small { color: inherit; font-size: inherit; opacity: 0.75 }
 
 .dot {
   flex: none;
-  width: 12px;
-  height: 12px;
+  width: 11px;
+  height: 11px;
   border: 2.5px solid var(--dish-line);
   border-radius: 50%;
   background: var(--card);
@@ -62,7 +62,7 @@ select {
   font-size: inherit;
 }
 
-@media screen and (width < 900px) {
+@media screen and (width < 1000px) {
   .dinner { padding: 0.75rem; font-size: 0.875rem }
   .picture { float: left; margin-inline-end: 0.6rem }
   select { flex-grow: 0 }

@@ -50,7 +50,11 @@ fn describe(offer: Offer) -> Text {
   if not finished.is_empty() { sentences.push("Finishes the {wording.list(finished)}.") }
   if not begun.is_empty() { sentences.push("Uses some of the {wording.list(begun)}.") }
   sentences.push(
-    if offer.extra_packages > 0 { "{offer.extra_packages} more to buy." } else { "Nothing to buy." }
+    if offer.extra_packages > 0 {
+      "Adds {offer.extra_packages.with_noun("item", "items")} to buy."
+    } else {
+      "Nothing to buy."
+    }
   )
   sentences.join(" ")
 }

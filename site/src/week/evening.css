@@ -1,4 +1,4 @@
-.people { display: flex; flex-wrap: wrap; gap: 2px }
+.people { display: flex; flex: 1 1 9rem; flex-wrap: wrap; gap: 2px }
 
 .person, .cart {
   display: grid;
@@ -41,9 +41,12 @@
   height: var(--toggle-size);
   min-height: 0;
   padding-block: 0;
-  padding-inline-start: 0.25rem;
+  padding-inline: 0.3rem;
   border: 0;
   background-color: var(--card);
+  background-image: none;
+  cursor: pointer;
+  text-decoration: underline dotted;
   box-shadow: none;
   color: inherit;
   font-size: 0.8rem;

@@ -19,7 +19,6 @@ pub view WhoIsHome(day: Day) {
         {initial(person.name)}
       </button>
     }
-    <GuestCount day={day}/>
   </div>
 }
 
@@ -28,7 +27,7 @@ fn initial(name: Str) -> Text {
   "?"
 }
 
-view GuestCount(day: Day) {
+pub view GuestCount(day: Day) {
   guests = state.plan.nights[day].guests
 
   <select

@@ -58,7 +58,7 @@ pub view PortionTable() {
   live table =
     data_table.table(@rows, row => "{row.id}", @columns, default_sort: "cooked_on", is_paged: false)
 
-  <section class="part screen-only">
+  <section class="screen-only">
     <h2>"Every portion"</h2>
     <data_table.Table
       table={@table}

@@ -37,7 +37,7 @@ header { display: flex; justify-content: space-between; padding-inline: 0.15rem 
 h3 { margin: 0; font-size: 1.05rem; line-height: 1.2 }
 h3 small { display: block; color: var(--muted-foreground); font: 0.75rem var(--font-sans) }
 
-.evening { display: grid; gap: 0.2rem }
+.evening { display: flex; flex-wrap: wrap; justify-content: space-between; row-gap: 0.2rem }
 
 .note {
   padding: 0.45rem 0.5rem;
@@ -60,7 +60,6 @@ h3 small { display: block; color: var(--muted-foreground); font: 0.75rem var(--f
   white-space: normal;
 }
 
-@media screen and (width < 900px) {
+@media screen and (width < 1000px) {
   .night { margin: 0; padding: 0.75rem }
-  .evening { grid-template-columns: 1fr auto }
 }

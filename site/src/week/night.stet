@@ -9,7 +9,7 @@ import ./carrying
 import ./chooser { Chooser }
 import ./dinner { DinnerTile }
 import ./empty_night { EmptyNight }
-import ./evening { ShoppingToggle, TimeToCook, WhoIsHome }
+import ./evening { GuestCount, ShoppingToggle, TimeToCook, WhoIsHome }
 
 pub view NightCard(day: Day) {
   var is_choosing = false
@@ -27,7 +27,9 @@ pub view NightCard(day: Day) {
       <h3>{state.day_name(day)} <small>{wording.date(state.plan, day)}</small></h3>
       <ShoppingToggle day={day}/>
     </header>
-    <div class="evening"><WhoIsHome day={day}/> <TimeToCook day={day}/></div>
+    <div class="evening">
+      <WhoIsHome day={day}/> <TimeToCook day={day}/> <GuestCount day={day}/>
+    </div>
     if state.plan.nights[day].dinner is some(planned) {
       <DinnerTile day={day} dinner={planned}>
         <DinnerMenu day={day} on.choose={@is_choosing = true}/>

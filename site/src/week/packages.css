@@ -10,6 +10,7 @@ ul { margin: 0; padding: 0 }
   border-bottom: 1px solid var(--border);
 }
 
+.lane-heading { position: sticky; top: 0; z-index: 2; background: var(--paper) }
 .lane-heading span { color: var(--muted-foreground); font-size: 0.78rem; text-align: center }
 
 .lane { --fill: light-dark(#b2d0ae, #3f6044) }
@@ -49,7 +50,7 @@ i { flex: 1; background: var(--fill) }
   .label { display: flex; align-items: baseline; gap: 0.6rem }
 }
 
-@media (width < 900px) {
+@media (width < 1000px) {
   .cell { height: 2.4rem; font-size: 0.68rem }
   .start { top: 22%; z-index: 1 }
   .use, .start + .use { top: 76%; padding-inline: 0.2rem; translate: -50% -50% }

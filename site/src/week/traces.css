@@ -60,6 +60,6 @@
   translate: -50% -50%;
 }
 
-@media screen and (width < 900px) {
+@media screen and (width < 1000px) {
   .traces { display: none }
 }

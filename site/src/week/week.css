@@ -19,7 +19,8 @@
   .board { grid-template-columns: minmax(0, 1fr) }
 }
 
-@media screen and (width < 900px) {
+@media screen and (width < 1000px) {
   .nights { grid-template-columns: repeat(auto-fill, minmax(17rem, 1fr)); gap: 0.6rem }
-  .totals { margin: 0 }
+  .totals { flex: 1 1 20rem; margin: 0 }
+  .totals li { flex: 1 }
 }
