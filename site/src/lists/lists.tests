@@ -73,3 +73,24 @@ test "with no shopping day, there are no lists and the menu says what's short" {
     "These lists leave out some Whole chicken, Ground beef, Carrots",
   )
 }
+
+test "food that's ticked off is still at home when its dinner moves to a later trip" {
+  tab = open_tab("/?screen=shopping")
+  tab.click(css(".item .name", text: "Mushrooms"))
+  tab.click("Week")
+  tab.click("Change Tuesday's dinner")
+  tab.click("Move to Sunday")
+  tab.click("Shopping")
+  expect shopping_list(tab, 0)[2] == "Mushrooms: 1 box of 16 oz (Need 0 oz. You bought 1 extra)"
+  expect tab.texts(css("#trip-4 .at-home")) == ["Already at home: Celery, Mushrooms and Pasta."]
+  expect shopping_list(tab, 4).has("Heavy cream: 1 carton of 2 cups (Need 1 cup)")
+}
+
+test "food that's ticked off and then not cooked is shown to spoil" {
+  tab = open_tab("/?screen=shopping")
+  tab.click(css(".item .name", text: "Ground beef"))
+  tab.click("Week")
+  tab.click("Change Friday's dinner")
+  tab.click("Remove")
+  expect tab.is_visible("Ground beef × 2") and tab.is_visible("2 lb will spoil after Sunday")
+}

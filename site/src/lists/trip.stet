@@ -69,10 +69,11 @@ fn working(line: Line) -> Text {
   }
 
   to_find = purchase.needed - purchase.at_home - purchase.short
-  if purchase.packages > to_find.ceil_div(line.food.package_size.units) {
+  if purchase.packages - purchase.surplus > to_find.ceil_div(line.food.package_size.units) {
     text += ". An open one won't keep between dinners"
   }
 
+  if purchase.surplus > 0 { text += ". You bought {purchase.surplus} extra" }
   text
 }
 

@@ -71,12 +71,22 @@ fn follow(plan: Plan, food: Food) -> Supply {
 
   var held = Supply(packaging, lots_at_home(plan, food.id, packaging))
   for day in 0..week_length {
-    some(:cook(cooking)) = plan.nights[day].dinner else continue
-    recipe = plan.recipe(cooking.recipe) else continue
-    held.provide(day, cooking.scale.takes(recipe.amount_of(food.id)), plan.last_trip(day))
+    trip = plan.last_trip(day)
+    held.provide(day, need_on(plan, day, food.id), trip)
+
+    // What a trip has to spare is only known once the last of its dinners is provided for.
+    is_last_dinner = day == last_day or plan.nights[day + 1].is_shopping_day
+    if is_last_dinner and trip is some(on) {
+      held.keep_surplus(on, plan.nights[on].packages_ticked(food.id))
+    }
   }
 
   held
+}
+
+fn need_on(plan: Plan, day: Day, food: Int) -> Size {
+  some(:cook(cooking)) = plan.nights[day].dinner else return 0
+  cooking.scale.takes(plan.recipe(cooking.recipe)?.amount_of(food) else 0)
 }
 
 fn lots_at_home(plan: Plan, food: Int, packaging: Packaging) -> List<Lot> {

@@ -32,7 +32,7 @@ pub const max_guests = 20
 pub type Guests = Int where 0 <= it <= max_guests
 
 // A tick on a shopping list remembers how much was bought, so it lapses if more is needed.
-pub data Tick { food: Int, packages: Int }
+pub data Tick { food: Int, packages: Size }
 
 pub data Night {
   away: List<Int> = [],
@@ -41,6 +41,10 @@ pub data Night {
   is_shopping_day: Bool = false,
   ticks: List<Tick> = [],
   dinner: Dinner? = none,
+}
+
+pub fn Night.packages_ticked(self, food: Int) -> Size {
+  @ticks.first_where(tick => tick.food == food)?.packages else 0
 }
 
 // Groceries that are at home as the week begins.

@@ -17,7 +17,7 @@ pub fn trips(plan: Plan, forecast: Forecast) -> List<Trip> {
     if not plan.nights[day].is_shopping_day { continue }
     lines = lines_for(plan, forecast, day, next_trip)
     to_buy = lines.filter(line => line.purchase.packages > 0)
-    at_home = lines.filter(line => line.purchase.at_home == line.purchase.needed)
+    at_home = lines.filter(line => line.purchase.packages == 0 and line.purchase.short == 0)
     found.push(Trip { day, until: next_trip - 1, to_buy, at_home })
     next_trip = day
   }
@@ -29,11 +29,9 @@ fn lines_for(plan: Plan, forecast: Forecast, day: Day, next_trip: Int) -> List<L
   var lines = List<Line>()
   for grocery in forecast.groceries {
     purchase = grocery.supply.purchase(day, next_trip)
-    is_ticked = plan.nights[day].ticks.any(tick => {
-      tick.food == grocery.food.id and tick.packages >= purchase.packages
-    })
-
-    if purchase.needed > 0 { lines.push(Line { food: grocery.food, purchase, is_ticked }) }
+    if purchase.needed == 0 and purchase.packages == 0 { continue }
+    is_ticked = plan.nights[day].packages_ticked(grocery.food.id) >= purchase.packages
+    lines.push(Line { food: grocery.food, purchase, is_ticked })
   }
 
   lines.sorted_by(line => (Int(line.food.aisle), line.food.name[..]))

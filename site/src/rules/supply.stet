@@ -2,6 +2,9 @@
 // Amounts are in hundredths of the food's unit, and days are counted from the week's first night.
 import ./days { Day, KeepingTime }
 
+// Each sealed package is followed by itself, so there is a limit, as there is under At home.
+const max_surplus = 99
+
 pub data Packaging { size: Size, keeps_sealed: KeepingTime, keeps_opened: KeepingTime }
   where size > 0
 
@@ -124,10 +127,25 @@ fn draw_from(edit lots: List<Lot>, day: Day, need: Size) -> Size {
   lacking
 }
 
-// What one trip has to get of a food. `at_home` is the part of `needed` that's already there by
-// then, whether it's from before the week or from an earlier trip. `short` is the part that's
-// needed too late for this trip's food to keep.
-pub data Purchase { needed: Int, at_home: Int, packages: Int, short: Int = 0 }
+// Takes in packages that were bought on a trip for a dinner that has since been dropped.
+pub fn Supply.keep_surplus(edit self, trip: Day, packages_bought: Size) {
+  surplus = (packages_bought - @packages_from(trip)).clamp(0, max_surplus)
+  lot = Lot(:bought(trip), @packaging.size, trip + @packaging.keeps_sealed, @packaging)
+  @lots += List.filled(surplus, lot)
+}
+
+fn Supply.packages_from(self, trip: Int) -> Int {
+  @lots.filter(lot => lot.origin == :bought(trip)).sum(lot => lot.amount / @packaging.size)
+}
+
+// What one trip has to get of a food.
+pub data Purchase {
+  needed: Int,
+  at_home: Int,    // The part that's there already, from before the week or from an earlier trip.
+  short: Int = 0,  // The part that's needed too late for this trip's food to keep.
+  packages: Int,
+  surplus: Int = 0,  // How many of the packages are already bought, and no longer needed.
+}
 
 // The trip on day `trip` has to last until the day `next_trip`.
 pub fn Supply.purchase(self, trip: Int, next_trip: Int) -> Purchase {
@@ -137,8 +155,9 @@ pub fn Supply.purchase(self, trip: Int, next_trip: Int) -> Purchase {
   Purchase {
     needed: used_during(@lots, trip, next_trip) + short,
     at_home: used_during(others, trip, next_trip),
-    packages: bought.sum(lot => lot.amount / @packaging.size),
     short,
+    packages: @packages_from(trip),
+    surplus: bought.count(lot => lot.uses.all(use => use.day >= next_trip)),
   }
 }
 
