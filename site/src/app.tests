@@ -39,3 +39,18 @@ test "every screen fits a phone, a tablet and a small laptop" {
     }
   }
 }
+
+test "pressing things at random never breaks a screen" {
+  set_time_limit(5m)
+  tab = open_tab("/?screen={each("week", "shopping", "recipes", "foods", "at_home", "family")}")
+  tab.run_random_steps(50)
+}
+
+test "a double click on Choose doesn't pick whatever opens under the pointer" {
+  tab = open_tab("/")
+  tab.resize(1280, 800)
+  button = tab.bounding_box("Choose dinner for Thursday")
+  tab.double_click("Choose dinner for Thursday")
+  expect tab.count(css("#night-3 .dinner")) == 0
+  expect tab.bounding_box(css("dialog")).overlaps(button)
+}

@@ -13,7 +13,7 @@ pub fn days_to_next_week(today: Int) -> Int { max(1, today / week_length) * week
 pub fn week_after(plan: Plan, days: Int) -> Plan {
   forecast = Forecast.of(plan)
   nights = plan.nights.map(night => Night { ..night, guests: 0, ticks: [], dinner: none })
-  var next = Plan { ..plan, starts_on: plan.date_of(days), nights, stock: [], stash: [] }
+  var next = Plan { ..copy plan, starts_on: plan.date_of(days), nights, stock: [], stash: [] }
 
   for grocery in forecast.groceries {
     for lot in grocery.supply.lots {

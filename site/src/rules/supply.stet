@@ -43,6 +43,11 @@ pub fn Lot.is_open_before(self, day: Int) -> Bool {
 }
 
 pub fn Lot.usable_on(self, day: Int) -> Size {
+  spec is_home = if @origin is :bought(on) { on <= day } else { true }
+  spec is_open_too_long =
+    @origin != :open_at_home and @uses.size > 0 and day - @uses[0].day > @keeps_opened
+  claim result == if is_home and day <= @use_by and not is_open_too_long { @left } else { 0 }
+
   if @origin is :bought(trip) and day < trip { return 0 }
   if day <= @good_until() { @left } else { 0 }
 }
@@ -90,6 +95,10 @@ pub fn Supply.provide(edit self, day: Day, need: Size, trip: Day?) {
       and bought.left == bought.amount - missing
   }
 
+  // What a dinner takes is gone, so no later dinner can count on it too.
+  claim @lots[..old @lots.size].sum(lot => lot.left)
+    == (old @lots).sum(lot => lot.left) - (need - max(0, missing))
+
   // Whatever can't be found or bought is reported.
   claim if missing > 0 and not is_bought {
     any shortage in @shortages { shortage.day == day and shortage.amount == missing }
@@ -113,6 +122,7 @@ pub fn Supply.provide(edit self, day: Day, need: Size, trip: Day?) {
 fn draw_from(edit lots: List<Lot>, day: Day, need: Size) -> Size {
   claim result == max(0, need - (old lots).sum(lot => lot.usable_on(day)))
   claim lots.size == old lots.size
+  claim lots.sum(lot => lot.left) == (old lots).sum(lot => lot.left) - (need - result)
 
   lots.sort_by(lot => (lot.good_until(), not lot.is_open_before(day)))
   var lacking = need
@@ -120,6 +130,7 @@ fn draw_from(edit lots: List<Lot>, day: Day, need: Size) -> Size {
   for at in 0..lots.size {
     invariant lots.size == sorted.size and lots[at..] == sorted[at..]
     invariant lacking == max(0, need - sorted[..at].sum(lot => lot.usable_on(day)))
+    invariant lots.sum(lot => lot.left) == sorted.sum(lot => lot.left) - (need - lacking)
 
     lacking -= lots[at].draw(day, lacking)
   }

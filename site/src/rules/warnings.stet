@@ -20,6 +20,14 @@ pub fn warnings_on(plan: Plan, forecast: Forecast, day: Day) -> List<Warning> {
     forecast.ledger.helpings[at].day != day or is_served_or_warned(forecast.ledger, at, result)
   }
 
+  // A dish that takes longer than the evening has is always warned of.
+  claim if plan.nights[day].dinner is some(:cook(cooking))
+      and plan.recipe(cooking.recipe) is some(recipe)
+      and plan.nights[day].pace.minutes is some(limit)
+      and recipe.minutes > limit {
+    result.has(:too_slow(recipe.minutes))
+  }
+
   about_the_evening(plan, day)
     + about_portions(forecast.ledger, day)
     + about_groceries(plan, forecast, day)

@@ -1,4 +1,5 @@
 import ./kitchen { cook, pasta, roast, small_plan, soup }
+import ./portions { tally }
 
 fn warnings_of(plan: Plan, day: Day) -> List<Warning> { warnings_on(plan, Forecast.of(plan), day) }
 
@@ -59,4 +60,53 @@ test "a dinner for nobody is warned of" {
   plan.nights[0].away = [1, 2]
   plan.nights[0].dinner = cook(pasta)
   expect warnings_of(plan, 0) == [:nobody_home]
+}
+
+type Choice = nothing | roast(freezes: Bool) | reheat | soup
+data Evening { choice: Choice, guests: Day }
+
+// A plain model of the fridge, which has the last good day of each portion of roast. This eats
+// some, and returns how many weren't there.
+fn eat_from(edit fridge: List<Int>, day: Int, wanted: Int) -> Int {
+  fridge.sort()
+  for eaten in 0..wanted {
+    _ = fridge.remove(fridge.find_where(good_until => good_until >= day) else return wanted - eaten)
+  }
+
+  0
+}
+
+test "a night is warned of just the roast that a real fridge wouldn't have" (
+  evenings: [Evening; 7],
+  keeps: Day,
+) {
+  var plan = small_plan(), fridge = List<Int>(), missing = List.filled(7, 0)
+  plan.recipes[0].keeps = keeps
+  for day, evening in evenings {
+    diners = 2 + evening.guests
+    edit night = plan.nights[day]
+    night.guests = evening.guests
+    match evening.choice {
+      :nothing => {}
+      :reheat =>
+        (night.dinner, missing[day]) = (:leftovers(roast), eat_from(edit fridge, day, diners))
+      :soup => (night.dinner, missing[day]) = (cook(soup), eat_from(edit fridge, day, 2))
+      :roast(freezes) => {
+        (night.dinner, missing[day]) = (cook(roast, freezes_rest: freezes), max(0, diners - 5))
+        fridge += List.filled(max(0, 5 - diners), day + if freezes { 90 } else { keeps })
+      }
+    }
+  }
+
+  forecast = Forecast.of(plan)
+  for day in 0..7 {
+    expect missing[day] == warnings_on(plan, forecast, day).sum(warning => {
+      if warning is :too_few(short) and short.helping.dish == roast { short.missing } else { 0 }
+    })
+  }
+
+  ledger = forecast.ledger
+  counts = tally(ledger.portions.filter(portion => ledger.batches[portion.batch].dish == roast))
+  expect counts.frozen == fridge.count(good_until => good_until >= 90)
+  expect counts.wasted == fridge.count(good_until => good_until < 90)
 }
