@@ -94,3 +94,21 @@ test "food that's ticked off and then not cooked is shown to spoil" {
   tab.click("Remove")
   expect tab.is_visible("Ground beef × 2") and tab.is_visible("2 lb will spoil after Sunday")
 }
+
+test "a line explains itself when food won't keep until it's needed" {
+  tab = open_tab("/")
+  tab.click("Shop on Friday")
+  for (day, dish) in [("Tuesday", "Tacos"), ("Monday", "Spinach frittata")] {
+    tab.click("Change {day}'s dinner")
+    tab.click("Choose another")
+    tab.click(css(".cook strong", text: dish))
+  }
+
+  cook(tab, "Sunday", "Pizza")
+  tab.click("Shopping")
+  lines = shopping_list(tab, 0)
+  expect lines.has("Ground beef: 1 pack of 1 lb (Need 3 lb, but 2 lb wouldn't keep)")
+  expect lines.has(
+    "Mushrooms: 2 boxes of 16 oz (Need 12 oz. An open one won't keep between dinners)"
+  )
+}

@@ -1,3 +1,4 @@
+import ./cookbook { Base }
 import ./kitchen { cook, cream, january, pasta, roast, small_plan, soup }
 import ./plan { Stash, Stock }
 import ./portions { Tally, tally }
@@ -37,4 +38,12 @@ test "a package spoils this week only if it won't last until next Monday" {
   plan.nights[day].dinner = cook(pasta)
   lots = Forecast.of(plan).groceries[1].supply.lots
   expect lots.map(lot => (lot.left, will_spoil(lot))) == [(50, spoils), (200, false)]
+}
+
+test "half a batch still takes a whole portion of leftovers" {
+  var plan = small_plan()
+  plan.recipes[1].base = Base { recipe: roast, portions: 1 }
+  plan.nights[2].dinner = cook(soup, scale: :half)
+  expect helpings_on(plan, 2)[0]
+    == Helping { day: 2, dish: roast, portions: 1, serving: :ingredient }
 }

@@ -1,4 +1,5 @@
 import ./kitchen { cook, cream, january, pasta, roast, small_plan }
+import ./plan { Tick }
 
 test "sealed packages stay sealed, and an open one keeps its shorter date" {
   var plan = small_plan()
@@ -28,4 +29,11 @@ test "a week that's moved to start on Saturday still has its roast on Monday" {
   plan.nights[0].dinner = cook(roast)
   move_week(edit plan, january(9))
   expect plan.nights[2] == Night { is_shopping_day: true, dinner: cook(roast) }
+}
+
+test "the routine goes on to next week, without this one's guests or ticks" {
+  var plan = small_plan()
+  routine = Night { away: [1], pace: :hour, is_shopping_day: true }
+  plan.nights[0] = Night { ..routine, guests: 2, ticks: [Tick { food: cream, packages: 1 }] }
+  expect week_after(plan, 7).nights[0] == routine
 }

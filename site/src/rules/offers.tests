@@ -47,3 +47,10 @@ test "nothing is offered that takes a later night's portions" {
   plan.nights[2].dinner = cook(soup)
   expect offered(plan, 1).is_empty()
 }
+
+test "a sealed package is worth an offer only if its date comes this week" {
+  (use_by, count) = each((17, 1), (18, 0))
+  var plan = small_plan()
+  plan.stock = [Stock { id: 30, food: cream, holding: :sealed(1), use_by: january(use_by) }]
+  expect offered(plan, 1).size == count
+}

@@ -55,3 +55,13 @@ test "the chooser can be searched, marks slow dishes, and changes nothing if it'
   tab.click("Eat out")
   expect (menu(tab)[3], menu(tab)[6]) == ("Tacos", "Eating out")
 }
+
+test "the chooser says what's spare on its own night, and offers what's frozen" {
+  tab = open_tab("/")
+  tab.click("Choose dinner for Thursday")
+
+  // These are the ziti, the chili, the soup, the pasta and the roast.
+  expect tab.texts(css(".reheat small"))
+    == [4, 0, 0, 0, 2].map(count => "{count} portions to spare that night")
+  expect tab.texts(css("dialog .offer span")).has("From the freezer. Nothing to buy.")
+}
