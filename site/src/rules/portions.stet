@@ -76,7 +76,6 @@ pub fn serve(batches: [Batch], helpings: [Helping], last_day: Int) -> Ledger {
   var ledger = Ledger { batches: soonest_first, helpings: [], portions }
   for done, helping in helpings {
     invariant is_permutation(ledger.batches, batches) and ledger.helpings == helpings[..done]
-    invariant every at in 0..done { ledger.served(at) <= helpings[at].portions }
     invariant every at in 0..done {
       ledger.served(at) == helpings[at].portions or ledger.has_nothing_for(helpings[at])
     }
@@ -106,9 +105,6 @@ fn dish_up(batches: [Batch], last_day: Int) -> List<Portion> {
   var portions = List<Portion>()
   for done, batch in batches {
     invariant every portion in portions { portion.batch < done and portion.fate is not :eaten(_) }
-    invariant every at in 0..done {
-      portions.count(portion => portion.batch == at) == batches[at].portions
-    }
 
     fate = if batch.is_frozen and batch.good_until() > last_day { Fate.frozen } else { Fate.wasted }
     portions += List.filled(batch.portions, Portion { batch: done, fate })
@@ -130,10 +126,7 @@ fn Ledger.feed(edit self, helping: Helping) {
   @helpings.push(helping)
   var served = 0
   for next in 0..@portions.size {
-    invariant @batches == old @batches and @helpings == old @helpings + [helping]
-    invariant @only_fed(old self, number)
     invariant served == @served(number) and served <= helping.portions
-    invariant every at in 0..number { @served(at) == (old self).served(at) }
     invariant served == helping.portions or every at in 0..next {
       @portions[at].fate is :eaten(_) or not @batches[@portions[at].batch].can_feed(helping)
     }

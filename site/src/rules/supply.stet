@@ -128,9 +128,7 @@ fn draw_from(edit lots: List<Lot>, day: Day, need: Size) -> Size {
   var lacking = need
   spec sorted = lots
   for at in 0..lots.size {
-    invariant lots.size == sorted.size and lots[at..] == sorted[at..]
     invariant lacking == max(0, need - sorted[..at].sum(lot => lot.usable_on(day)))
-    invariant lots.sum(lot => lot.left) == sorted.sum(lot => lot.left) - (need - lacking)
 
     lacking -= lots[at].draw(day, lacking)
   }

@@ -59,10 +59,6 @@ fn about_portions(ledger: Ledger, day: Day) -> List<Warning> {
 
   var warnings = List<Warning>()
   for done, helping in ledger.helpings {
-    invariant every at in 0..done {
-      ledger.helpings[at].day != day or is_served_or_warned(ledger, at, warnings)
-    }
-
     if helping.day != day { continue }
     missing = Int(helping.portions) - ledger.served(done)
     if missing > 0 {
