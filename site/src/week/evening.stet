@@ -47,6 +47,7 @@ pub view TimeToCook(day: Day) {
     <Icon name={icons.clock}/>
     <select
       aria-label="Time to cook on {state.day_name(day)}"
+      data-tip="Time to cook"
       value={state.plan.nights[day].pace}
       on.change={state.change(plan => plan.nights[day].pace = value)}
     >
