@@ -37,6 +37,9 @@ test "every screen fits a phone, a tablet and a small laptop" {
       tab.click(screen)
       expect not tab.overflows_horizontally(css("html"))
     }
+
+    // The last screen is the week, whose table has to show its last column.
+    expect not tab.overflows_horizontally(css(".framed"))
   }
 }
 

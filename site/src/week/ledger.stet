@@ -47,13 +47,13 @@ pub view PortionTable() {
   live ledger = state.forecast.ledger
   live rows = List.filled_by(@ledger.batches.size, at => row_for(state.plan, @ledger, at))
   live columns = [
-    data_table.column("dish", "Dish", width: 180, cell_class: "wrap"),
-    data_table.Column { field: "cooked_on", label: "Cooked" },
-    data_table.Column { field: "good_until", label: "Keeps until" },
-    data_table.column("portions", "Portions"),
-    data_table.column("eaten", "Eaten", sortable: false, width: 280, cell_class: "wrap"),
-    data_table.column("frozen", "Frozen"),
-    data_table.column("wasted", "Wasted", cell_class: "wrap"),
+    data_table.column("dish", "Dish", width: 150, cell_class: "wrap"),
+    data_table.Column { field: "cooked_on", label: "Cooked", width: 110 },
+    data_table.Column { field: "good_until", label: "Keeps until", width: 120 },
+    data_table.column("portions", "Portions", width: 100),
+    data_table.column("eaten", "Eaten", sortable: false, cell_class: "wrap"),
+    data_table.column("frozen", "Frozen", width: 90),
+    data_table.column("wasted", "Wasted", width: 110, cell_class: "wrap"),
   ]
   live table =
     data_table.table(@rows, row => "{row.id}", @columns, default_sort: "cooked_on", is_paged: false)
