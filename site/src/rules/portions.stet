@@ -16,7 +16,13 @@ pub data Batch {
   is_frozen: Bool,
 }
 
+pub spec fn last_good_day(batch: Batch) -> Int {
+  if batch.is_frozen { batch.cooked_on + 90 } else { batch.fridge_until }
+}
+
 pub fn Batch.good_until(self) -> Int {
+  claim result == last_good_day(self)
+
   if @is_frozen { @cooked_on + freezer_days } else { @fridge_until }
 }
 
@@ -25,7 +31,19 @@ pub type Serving = fresh | reheated | ingredient
 // The portions of one dish that a night calls for.
 pub data Helping { day: Int, dish: Int, portions: Size, serving: Serving }
 
+// The claims judge by this, and never by `can_feed`, so that a slip there can't excuse itself.
+// A fresh helping comes from that night's pot, and any other from what was cooked on an earlier
+// day.
+pub spec fn suits(batch: Batch, helping: Helping) -> Bool {
+  age = helping.day - batch.cooked_on
+  batch.dish == helping.dish
+    and helping.day <= last_good_day(batch)
+    and if helping.serving == :fresh { age == 0 and batch.source == :dinner } else { age >= 1 }
+}
+
 pub fn Batch.can_feed(self, helping: Helping) -> Bool {
+  claim result == suits(self, helping)
+
   is_ready = match helping.serving {
     :fresh => @source == :dinner and @cooked_on == helping.day
     else => @cooked_on < helping.day
@@ -52,23 +70,23 @@ pub type Ledger {
   // Nobody eats the wrong dish, one that isn't cooked yet, or one that's past its keeping time.
   claim every portion in @portions {
     if portion.fate is :eaten(at) {
-      at < @helpings.size and is_safe(@batches[portion.batch], @helpings[at])
+      at < @helpings.size and suits(@batches[portion.batch], @helpings[at])
     }
   }
-
-spec fn is_safe(batch: Batch, helping: Helping) -> Bool {
-  last_day = if batch.is_frozen { batch.cooked_on + 90 } else { batch.fridge_until }
-  batch.dish == helping.dish and batch.cooked_on <= helping.day <= last_day
-}
 
 // Serves the helpings in the order given, each from the portions that will go off soonest.
 pub fn serve(batches: [Batch], helpings: [Helping], last_day: Int) -> Ledger {
   claim is_permutation(result.batches, batches) and result.helpings == helpings
 
-  // A helping never gets too much, and only gets too little if nothing that suits it is left over.
+  // A helping never gets too much, and only gets too little if nothing that suits it was left when
+  // its turn came.
   claim every at in 0..helpings.size { result.served(at) <= helpings[at].portions }
   claim every at in 0..helpings.size {
-    result.served(at) == helpings[at].portions or result.has_nothing_for(helpings[at])
+    result.served(at) == helpings[at].portions or result.had_nothing_for(at)
+  }
+
+  claim every portion in result.portions {
+    is_rightly_left(portion, result.batches[portion.batch], last_day)
   }
 
   soonest_first = batches.sorted_by(batch => batch.good_until())
@@ -77,7 +95,7 @@ pub fn serve(batches: [Batch], helpings: [Helping], last_day: Int) -> Ledger {
   for done, helping in helpings {
     invariant is_permutation(ledger.batches, batches) and ledger.helpings == helpings[..done]
     invariant every at in 0..done {
-      ledger.served(at) == helpings[at].portions or ledger.has_nothing_for(helpings[at])
+      ledger.served(at) == helpings[at].portions or ledger.had_nothing_for(at)
     }
 
     ledger.feed(helping)
@@ -86,16 +104,27 @@ pub fn serve(batches: [Batch], helpings: [Helping], last_day: Int) -> Ledger {
   ledger
 }
 
-spec fn Ledger.has_nothing_for(self, helping: Helping) -> Bool {
-  every portion in @portions {
-    portion.fate is :eaten(_) or not @batches[portion.batch].can_feed(helping)
+// Every portion that suits this helping has gone to it, or to an earlier one.
+pub spec fn Ledger.had_nothing_for(self, helping: Size) -> Bool {
+  helping < @helpings.size and every portion in @portions {
+    if suits(@batches[portion.batch], @helpings[helping]) {
+      portion.fate is :eaten(eater) and eater <= helping
+    }
   }
+}
+
+// What nobody eats is frozen if it's in the freezer and outlasts the week, and is otherwise wasted.
+pub spec fn is_rightly_left(portion: Portion, batch: Batch, last_day: Int) -> Bool {
+  portion.fate is :eaten(_)
+    or (portion.fate == :frozen) == (batch.is_frozen and last_good_day(batch) > last_day)
 }
 
 // Lays out every portion, with the fate that it has if nobody eats it.
 fn dish_up(batches: [Batch], last_day: Int) -> List<Portion> {
   claim every portion in result {
-    portion.batch < batches.size and portion.fate is not :eaten(_)
+    portion.batch < batches.size
+      and portion.fate is not :eaten(_)
+      and is_rightly_left(portion, batches[portion.batch], last_day)
   }
 
   claim every at in 0..batches.size {
@@ -117,7 +146,7 @@ fn Ledger.feed(edit self, helping: Helping) {
   claim @batches == old @batches and @helpings == old @helpings + [helping]
   claim @only_fed(old self, old @helpings.size)
   claim @served(old @helpings.size) <= helping.portions
-  claim @served(old @helpings.size) == helping.portions or @has_nothing_for(helping)
+  claim @served(old @helpings.size) == helping.portions or @had_nothing_for(old @helpings.size)
 
   // No earlier helping loses a portion to this one.
   claim every at in 0..old @helpings.size { @served(at) == (old self).served(at) }
@@ -128,7 +157,7 @@ fn Ledger.feed(edit self, helping: Helping) {
   for next in 0..@portions.size {
     invariant served == @served(number) and served <= helping.portions
     invariant served == helping.portions or every at in 0..next {
-      @portions[at].fate is :eaten(_) or not @batches[@portions[at].batch].can_feed(helping)
+      @portions[at].fate is :eaten(_) or not suits(@batches[@portions[at].batch], helping)
     }
 
     is_free = @portions[next].fate is not :eaten(_)
@@ -139,10 +168,12 @@ fn Ledger.feed(edit self, helping: Helping) {
   }
 }
 
-// Each portion is as it was before, unless it has gone to this helping.
+// Each portion is as it was before, unless it was spare and has gone to this helping.
 spec fn Ledger.only_fed(self, before: Ledger, helping: Size) -> Bool {
   @portions.size == before.portions.size and every at in 0..@portions.size {
-    @portions[at] == before.portions[at] or @portions[at].fate == :eaten(helping)
+    (was, now) = (before.portions[at], @portions[at])
+    now == was
+      or (now.batch == was.batch and was.fate is not :eaten(_) and now.fate == :eaten(helping))
   }
 }
 
@@ -155,6 +186,8 @@ pub data Tally { cooked: Size, eaten: Size, frozen: Size, wasted: Size }
 pub fn tally(portions: [Portion]) -> Tally {
   claim result.cooked == portions.size
   claim result.cooked == result.eaten + result.frozen + result.wasted
+  claim result.frozen == portions.count(portion => portion.fate is :frozen)
+  claim result.wasted == portions.count(portion => portion.fate is :wasted)
 
   Tally {
     cooked: portions.size,
