@@ -2,15 +2,25 @@
 import ./cookbook { Food }
 import ./days { Day, last_day, week_length }
 import ./plan { Plan }
-import ./portions { Batch, Helping, Ledger, serve }
+import ./planned
+import ./portions { Batch, Helping, Ledger, is_rightly_left, serve }
 import ./supply { Lot, Packaging, Supply }
 
 pub data Grocery { food: Food, supply: Supply }
 pub data Forecast { ledger: Ledger, groceries: List<Grocery> }
 
 pub fn Forecast.of(plan: Plan) -> Forecast {
+  claim serves(plan, result.ledger)
+
   var batches = stashed_batches(plan), helpings = List<Helping>()
   for day in 0..week_length {
+    invariant batches == planned.batches(plan, day)
+    invariant every helping: Helping {
+      helpings.has(helping) == (helping.day < day and planned.calls_for(plan, helping))
+    }
+
+    invariant planned.are_in_order(helpings)
+
     if batch_on(plan, day) is some(batch) { batches.push(batch) }
     helpings += helpings_on(plan, day)
   }
@@ -21,7 +31,25 @@ pub fn Forecast.of(plan: Plan) -> Forecast {
   }
 }
 
+// The ledger has just the plan's batches and helpings, and serves each helping as far as it can.
+spec fn serves(plan: Plan, ledger: Ledger) -> Bool {
+  is_permutation(ledger.batches, planned.batches(plan, 7))
+    and (every helping: Helping {
+      ledger.helpings.has(helping) == planned.calls_for(plan, helping)
+    })
+    and planned.are_in_order(ledger.helpings)
+    and (every at, helping in ledger.helpings {
+      ledger.served(at) == helping.portions
+        or (ledger.served(at) < helping.portions and ledger.had_nothing_for(at))
+    })
+    and every portion in ledger.portions {
+      is_rightly_left(portion, ledger.batches[portion.batch], 6)
+    }
+}
+
 fn stashed_batches(plan: Plan) -> List<Batch> {
+  claim result == plan.stash.filter_map(stash => planned.stashed(plan, stash))
+
   plan.stash.filter_map(stash => {
     cooked_on = plan.day_of(stash.cooked_on)
     Batch {
@@ -36,6 +64,8 @@ fn stashed_batches(plan: Plan) -> List<Batch> {
 }
 
 fn batch_on(plan: Plan, day: Day) -> Batch? {
+  claim result == planned.cooked(plan, day)
+
   some(:cook(cooking)) = plan.nights[day].dinner else return none
   recipe = try plan.recipe(cooking.recipe)
   Batch {
@@ -49,6 +79,12 @@ fn batch_on(plan: Plan, day: Day) -> Batch? {
 }
 
 fn helpings_on(plan: Plan, day: Day) -> List<Helping> {
+  claim every helping: Helping {
+    result.has(helping) == (helping.day == day and planned.calls_for(plan, helping))
+  }
+
+  claim planned.are_in_order(result)
+
   diners = plan.diners(day)
   match plan.nights[day].dinner {
     some(:leftovers(dish)) => [Helping { day, dish, portions: diners, serving: :reheated }]

@@ -74,7 +74,13 @@ pub fn Plan.new_id(edit self) -> Int {
   @next_id - 1
 }
 
-pub fn Plan.recipe(self, id: Int) -> Recipe? { @recipes.first_where(recipe => recipe.id == id) }
+pub fn Plan.recipe(self, id: Int) -> Recipe? {
+  claim if result is some(found) { found.id == id and @recipes.has(found) }
+  claim (result is none) == every recipe in @recipes { recipe.id != id }
+
+  @recipes.first_where(recipe => recipe.id == id)
+}
+
 pub fn Plan.recipe_of(self, dinner: Dinner) -> Recipe? { @recipe(try dinner.dish()) }
 pub fn Plan.food(self, id: Int) -> Food? { @foods.first_where(food => food.id == id) }
 

@@ -67,6 +67,7 @@ pub type Ledger {
   claim every at in 0..@batches.size {
     @portions.count(portion => portion.batch == at) == @batches[at].portions
   }
+  claim @portions.size == @batches.sum(batch => batch.portions)
   // Nobody eats the wrong dish, one that isn't cooked yet, or one that's past its keeping time.
   claim every portion in @portions {
     if portion.fate is :eaten(at) {
@@ -130,6 +131,8 @@ fn dish_up(batches: [Batch], last_day: Int) -> List<Portion> {
   claim every at in 0..batches.size {
     result.count(portion => portion.batch == at) == batches[at].portions
   }
+
+  claim result.size == batches.sum(batch => batch.portions)
 
   var portions = List<Portion>()
   for done, batch in batches {

@@ -1,0 +1,72 @@
+// What a plan means, said again for the claims. None of this runs. It's kept apart from the code in
+// forecast.stet, which it judges, so that one slip can't change both.
+import time
+import ./days { Day }
+import ./plan { Plan, Stash }
+import ./portions { Batch, Helping }
+
+pub spec fn days_until(plan: Plan, date: time.Date) -> Int {
+  time.epoch_day(date) - time.epoch_day(plan.starts_on)
+}
+
+pub spec fn mouths(plan: Plan, day: Day) -> Int {
+  night = plan.nights[day]
+  plan.people.size - plan.people.count(person => night.away.has(person.id)) + night.guests
+}
+
+// Leftovers of a dish that's no longer in the cookbook have no keeping time, and aren't followed.
+pub spec fn stashed(plan: Plan, stash: Stash) -> Batch? {
+  recipe = try plan.recipe(stash.recipe)
+  Batch {
+    source: :home(stash.id),
+    dish: recipe.id,
+    portions: stash.portions,
+    cooked_on: days_until(plan, stash.cooked_on),
+    fridge_until: days_until(plan, stash.cooked_on) + recipe.keeps,
+    is_frozen: stash.is_frozen,
+  }
+}
+
+pub spec fn cooked(plan: Plan, day: Int) -> Batch? {
+  if not 0 <= day < 7 { return none }
+  some(:cook(cooking)) = plan.nights[day].dinner else return none
+  recipe = try plan.recipe(cooking.recipe)
+  Batch {
+    source: :dinner,
+    dish: cooking.recipe,
+    portions: (recipe.portions * cooking.scale.halves).floor_div(2),
+    cooked_on: day,
+    fridge_until: day + recipe.keeps,
+    is_frozen: cooking.freezes_rest,
+  }
+}
+
+// What's at home, and what the first so many nights cook.
+pub spec fn batches(plan: Plan, nights: Int) -> [Batch] {
+  plan.stash.filter_map(stash => stashed(plan, stash))
+    + range_list(0, nights).filter_map(day => cooked(plan, day))
+}
+
+// Everyone who's home eats a portion, and a dish may also start from another's leftovers.
+pub spec fn calls_for(plan: Plan, helping: Helping) -> Bool {
+  if not 0 <= helping.day < 7 { return false }
+  dinner = plan.nights[helping.day].dinner else return false
+  feeds_everyone = helping.portions == mouths(plan, helping.day)
+  match helping.serving {
+    :fresh => dinner is :cook(cooking) and cooking.recipe == helping.dish and feeds_everyone
+    :reheated => dinner == :leftovers(helping.dish) and feeds_everyone
+    :ingredient => dinner is :cook(cooking)
+      and plan.recipe(cooking.recipe)?.base is some(base)
+      and base.recipe == helping.dish
+      and helping.portions == (base.portions * cooking.scale.halves + 1) / 2
+  }
+}
+
+// Night by night, and with no helping twice.
+pub spec fn are_in_order(helpings: [Helping]) -> Bool {
+  every later in 0..helpings.size {
+    every earlier in 0..later {
+      helpings[earlier].day <= helpings[later].day and helpings[earlier] != helpings[later]
+    }
+  }
+}
