@@ -136,7 +136,11 @@ fn lots_at_home(plan: Plan, food: Int, packaging: Packaging) -> List<Lot> {
 }
 
 // A lot spoils this week if some of it is left, and it won't be good on next week's first night.
-pub fn will_spoil(lot: Lot) -> Bool { lot.left > 0 and lot.good_until() <= last_day }
+pub fn will_spoil(lot: Lot) -> Bool {
+  claim result == (lot.left != 0 and lot.last_good_day() < 7)
+
+  lot.left > 0 and lot.good_until() <= last_day
+}
 
 // The place in the ledger of the batch that's cooked for this night's dinner.
 pub fn Forecast.batch_cooked_on(self, day: Day) -> Size? {

@@ -19,11 +19,11 @@ pub type Lot {
   pub readonly left: Size,
   pub readonly uses: List<Use>,
   pub readonly use_by: Int,
-  keeps_opened: KeepingTime,
+  pub readonly keeps_opened: KeepingTime,
 }
   // Nothing is used twice, before it's bought or after it has spoiled.
   claim @amount == @left + @uses.sum(use => use.amount)
-  claim every use in @uses { use.day <= @good_until() }
+  claim every use in @uses { use.day <= @last_good_day() }
   claim if @origin is :bought(day) {
     every use in @uses { day <= use.day }
   }
@@ -33,7 +33,14 @@ pub fn Lot.new(origin: Origin, amount: Size, use_by: Int, packaging: Packaging) 
 }
 
 // Opening a package can shorten its life. The date on one that was already open allows for that.
+pub spec fn Lot.last_good_day(self) -> Int {
+  was_opened_this_week = @origin != :open_at_home and @uses.size > 0
+  if was_opened_this_week { min(@use_by, @uses[0].day + @keeps_opened) } else { @use_by }
+}
+
 pub fn Lot.good_until(self) -> Int {
+  claim result == @last_good_day()
+
   if @origin == :open_at_home or @uses.is_empty() { return @use_by }
   min(@use_by, @uses[0].day + @keeps_opened)
 }
@@ -71,8 +78,23 @@ pub type Supply {
   pub readonly lots: List<Lot>,
   pub readonly shortages: List<Use>,
 }
+  claim every lot in @lots { lot.is_packed_as(@packaging) }
+
+// Bought food comes in whole packages, and its time runs from the trip, however late it's used.
+// Anything that's still sealed is one package, which keeps as its food does once it's open.
+pub spec fn Lot.is_packed_as(self, packaging: Packaging) -> Bool {
+  @keeps_opened == packaging.keeps_opened
+    and (@origin == :open_at_home or @uses.size > 0 or @amount == packaging.size)
+    and if @origin is :bought(trip) {
+      @use_by == trip + packaging.keeps_sealed and @amount % packaging.size == 0
+    } else {
+      true
+    }
+}
 
 pub fn Supply.new(packaging: Packaging, take at_home: List<Lot>) -> Supply {
+  proved require every lot in at_home { lot.is_packed_as(packaging) }
+
   Supply { packaging, lots: at_home, shortages: [] }
 }
 

@@ -20,6 +20,14 @@ test "two dinners share a package for as long as it keeps once it's open" {
   expect supply.purchase(0, 7).packages == packages
 }
 
+test "bought food goes off by the day of the trip, and not of the dinner that opens it" {
+  var supply = Supply(cream, [])
+  supply.provide(4, 100, 0)
+  supply.provide(5, 100, 0)
+  expect supply.lots.map(lot => (lot.left, lot.good_until())) == [(150, 4)]
+  expect supply.shortages == [Use { day: 5, amount: 100 }]
+}
+
 test "opening one package at home leaves the others sealed" {
   sealed = Lot(:sealed_at_home, 250, 9, cream)
   var supply = Supply(cream, [sealed, sealed])
