@@ -4,13 +4,15 @@ import ./days { Day, last_day, week_length }
 import ./plan { Plan }
 import ./planned
 import ./portions { Batch, Helping, Ledger, is_rightly_left, serve }
-import ./supply { Lot, Packaging, Supply }
+import ./supply { Lot, Packaging, Supply, packages_bought, stocked, with_surplus }
 
 pub data Grocery { food: Food, supply: Supply }
 pub data Forecast { ledger: Ledger, groceries: List<Grocery> }
 
 pub fn Forecast.of(plan: Plan) -> Forecast {
   claim serves(plan, result.ledger)
+  claim result.groceries.map(grocery => grocery.food) == plan.foods
+  claim every grocery in result.groceries { supplies(plan, grocery.food, grocery.supply) }
 
   var batches = stashed_batches(plan), helpings = List<Helping>()
   for day in 0..week_length {
@@ -98,15 +100,69 @@ fn helpings_on(plan: Plan, day: Day) -> List<Helping> {
   }
 }
 
+// The supply starts from just what's at home, has each night's need of the food put to it, and
+// holds just what each trip has to buy or has ticked off.
+pub spec fn supplies(plan: Plan, food: Food, held: Supply) -> Bool {
+  held.packaging == planned.packaging(food)
+    and starts_from_home(plan, food, held.lots)
+    and held.demands.size == 7
+    and has_the_needs(plan, food, held)
+    and every trip in 0..7 { has_shopped(plan, food, held, trip) }
+}
+
+spec fn starts_from_home(plan: Plan, food: Food, lots: [Lot]) -> Bool {
+  every is_open: Bool, use_by: Int {
+    stocked(lots, is_open, use_by) == planned.at_home(plan, food, is_open, use_by)
+  }
+}
+
+spec fn has_the_needs(plan: Plan, food: Food, held: Supply) -> Bool {
+  every at, demand in held.demands {
+    demand.day == at
+      and demand.need == planned.need(plan, demand.day, food.id)
+      and demand.trip == (plan.last_trip(demand.day) else -1)
+  }
+}
+
+spec fn has_shopped(plan: Plan, food: Food, held: Supply, trip: Day) -> Bool {
+  night = plan.nights[trip]
+  packages_bought(held.lots, trip, held.packaging)
+    == if night.is_shopping_day {
+      with_surplus(held.packages_needed(trip), night.packages_ticked(food.id))
+    } else {
+      0
+    }
+}
+
 fn follow(plan: Plan, food: Food) -> Supply {
+  claim supplies(plan, food, result)
+
   packaging = Packaging {
     size: food.package_size.units,
     keeps_sealed: food.keeps_sealed,
     keeps_opened: food.keeps_opened,
   }
 
-  var held = Supply(packaging, lots_at_home(plan, food.id, packaging))
+  var held = Supply(packaging, lots_at_home(plan, food, packaging))
   for day in 0..week_length {
+    invariant held.packaging == packaging and held.demands.size == day
+    invariant starts_from_home(plan, food, held.lots)
+    invariant has_the_needs(plan, food, held)
+    invariant day == 7 or held.is_ready_for(day, current_trip(plan, day))
+    invariant every on in 0..7 {
+      if on < current_trip(plan, day) { has_shopped(plan, food, held, on) }
+    }
+
+    invariant every on in 0..7 {
+      if on >= current_trip(plan, day) {
+        packages_bought(held.lots, on, packaging) == held.packages_needed(on)
+      }
+    }
+
+    invariant every on in 0..7 {
+      plan.nights[on].is_shopping_day or held.packages_needed(on) == 0
+    }
+
     trip = plan.last_trip(day)
     held.provide(day, need_on(plan, day, food.id), trip)
 
@@ -120,19 +176,45 @@ fn follow(plan: Plan, food: Food) -> Supply {
   held
 }
 
+// The trips before this day are over, and their surplus has been taken in.
+spec fn current_trip(plan: Plan, day: Int) -> Int {
+  if 0 <= day < 7 { plan.last_trip(day) else -1 } else { 7 }
+}
+
 fn need_on(plan: Plan, day: Day, food: Int) -> Size {
+  claim result == planned.need(plan, day, food)
+
   some(:cook(cooking)) = plan.nights[day].dinner else return 0
   cooking.scale.takes(plan.recipe(cooking.recipe)?.amount_of(food) else 0)
 }
 
-fn lots_at_home(plan: Plan, food: Int, packaging: Packaging) -> List<Lot> {
-  plan.stock.filter(stock => stock.food == food).flat_map(stock => {
+fn lots_at_home(plan: Plan, food: Food, packaging: Packaging) -> List<Lot> {
+  proved require packaging == planned.packaging(food)
+  claim starts_from_home(plan, food, result)
+  claim every lot in result {
+    lot.is_packed_as(packaging) and lot.uses.is_empty() and lot.origin is not :bought(_)
+  }
+
+  var lots = List<Lot>()
+  for done, stock in plan.stock {
+    invariant every lot in lots {
+      lot.is_packed_as(packaging) and lot.uses.is_empty() and lot.origin is not :bought(_)
+    }
+
+    invariant every is_open: Bool, day: Int {
+      stocked(lots, is_open, day)
+        == planned.amount_in(plan.stock[..done], food, is_open, planned.first_day(plan) + day)
+    }
+
+    if stock.food != food.id { continue }
     use_by = plan.day_of(stock.use_by)
-    match stock.holding {
+    lots += match stock.holding {
       :opened(amount) => List.filled(1, Lot(:open_at_home, amount.units, use_by, packaging))
       :sealed(count) => List.filled(count, Lot(:sealed_at_home, packaging.size, use_by, packaging))
     }
-  })
+  }
+
+  lots
 }
 
 // A lot spoils this week if some of it is left, and it won't be good on next week's first night.

@@ -44,6 +44,9 @@ pub data Night {
 }
 
 pub fn Night.packages_ticked(self, food: Int) -> Size {
+  claim @ticks.has(Tick { food, packages: result })
+    or (result == 0 and every tick in @ticks { tick.food != food })
+
   @ticks.first_where(tick => tick.food == food)?.packages else 0
 }
 

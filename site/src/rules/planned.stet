@@ -1,12 +1,16 @@
 // What a plan means, said again for the claims. None of this runs. It's kept apart from the code in
 // forecast.stet, which it judges, so that one slip can't change both.
 import time
+import ./cookbook { Food }
 import ./days { Day }
-import ./plan { Plan, Stash }
+import ./plan { Plan, Stash, Stock }
 import ./portions { Batch, Helping }
+import ./supply { Packaging }
+
+pub spec fn first_day(plan: Plan) -> Int { time.epoch_day(plan.starts_on) }
 
 pub spec fn days_until(plan: Plan, date: time.Date) -> Int {
-  time.epoch_day(date) - time.epoch_day(plan.starts_on)
+  time.epoch_day(date) - first_day(plan)
 }
 
 pub spec fn mouths(plan: Plan, day: Day) -> Int {
@@ -68,5 +72,40 @@ pub spec fn are_in_order(helpings: [Helping]) -> Bool {
     every earlier in 0..later {
       helpings[earlier].day <= helpings[later].day and helpings[earlier] != helpings[later]
     }
+  }
+}
+
+// How much of a food a night's cooking takes, in hundredths of its unit.
+pub spec fn need(plan: Plan, day: Day, food: Int) -> Int {
+  some(:cook(cooking)) = plan.nights[day].dinner else return 0
+  recipe = plan.recipe(cooking.recipe) else return 0
+  listed = recipe.ingredients.sum(line => if line.food == food { line.amount.units } else { 0 })
+  (listed * cooking.scale.halves + 1) / 2
+}
+
+// How much of a food the plan has at home with this last good day, either open or sealed.
+pub spec fn at_home(plan: Plan, food: Food, is_open: Bool, use_by: Int) -> Int {
+  amount_in(plan.stock, food, is_open, first_day(plan) + use_by)
+}
+
+pub spec fn amount_in(stocks: [Stock], food: Food, is_open: Bool, epoch_day: Int) -> Int {
+  stocks.sum(stock => {
+    if time.epoch_day(stock.use_by) == epoch_day { held(stock, food, is_open) } else { 0 }
+  })
+}
+
+pub spec fn held(stock: Stock, food: Food, is_open: Bool) -> Int {
+  if stock.food != food.id { return 0 }
+  match stock.holding {
+    :opened(amount) => if is_open { amount.units } else { 0 }
+    :sealed(count) => if is_open { 0 } else { count * food.package_size.units }
+  }
+}
+
+pub spec fn packaging(food: Food) -> Packaging {
+  Packaging {
+    size: food.package_size.units,
+    keeps_sealed: food.keeps_sealed,
+    keeps_opened: food.keeps_opened,
   }
 }

@@ -59,10 +59,60 @@ pub fn Lot.usable_on(self, day: Int) -> Size {
   if day <= @good_until() { @left } else { 0 }
 }
 
+pub spec fn total_during(uses: [Use], from: Int, until: Int) -> Int {
+  uses.sum(use => if from <= use.day < until { Int(use.amount) } else { 0 })
+}
+
+// Looking back, how much of this was at home and good as a night's cooking began. What that
+// night's own trip bought only counts once an earlier dinner has opened it.
+pub spec fn Lot.on_hand(self, day: Int, trip: Int) -> Int {
+  was_opened = @uses.size > 0 and @uses[0].day < day
+  was_home = if @origin is :bought(on) { on < trip or was_opened } else { true }
+  if was_home and day <= @last_good_day() { @amount - total_during(@uses, 0, day) } else { 0 }
+}
+
+pub spec fn on_hand(lots: [Lot], day: Int, trip: Int) -> Int {
+  lots.sum(lot => lot.on_hand(day, trip))
+}
+
+pub spec fn used_on(lots: [Lot], day: Int) -> Int {
+  lots.sum(lot => total_during(lot.uses, day, day + 1))
+}
+
+pub spec fn packages_bought(lots: [Lot], trip: Int, packaging: Packaging) -> Int {
+  lots.sum(lot => if lot.origin is :bought(on) and on == trip {
+    Int(lot.amount / packaging.size)
+  } else {
+    0
+  })
+}
+
+// How much with this date was at home as the week began, either open or sealed.
+pub spec fn stocked(lots: [Lot], is_open: Bool, use_by: Int) -> Int {
+  origin = if is_open { Origin.open_at_home } else { Origin.sealed_at_home }
+  lots.sum(lot => if lot.origin == origin and lot.use_by == use_by { Int(lot.amount) } else { 0 })
+}
+
+// It's at home by this night, and no dinner from then on has used it yet.
+spec fn Lot.is_ready_for(self, day: Int, trip: Int) -> Bool {
+  (every use in @uses { use.day < day })
+    and if @origin is :bought(on) { on < trip or (on == trip and @uses.size > 0) } else { true }
+}
+
 // Uses as much of what's wanted as this lot can give, and returns how much that was.
 fn Lot.draw(edit self, day: Day, wanted: Size) -> Size {
   claim result == min(wanted, (old self).usable_on(day)) and @left == old @left - result
   claim @origin == old @origin and @amount == old @amount
+  claim @use_by == old @use_by and @keeps_opened == old @keeps_opened
+  claim @uses == if result > 0 { old @uses + [Use { day, amount: result }] } else { old @uses }
+  claim every night: Day, trip: Int {
+    if night <= day { @on_hand(night, trip) == (old self).on_hand(night, trip) }
+  }
+
+  claim every night: Day {
+    total_during(@uses, night, night + 1)
+      == total_during(old @uses, night, night + 1) + if night == day { result } else { 0 }
+  }
 
   amount = min(wanted, @usable_on(day))
   if amount > 0 {
@@ -73,12 +123,47 @@ fn Lot.draw(edit self, day: Day, wanted: Size) -> Size {
   amount
 }
 
+// What one night needed, and how much of that it found at home. With no trip by then, `trip` is -1.
+pub data Demand { day: Day, need: Size, trip: Int, found: Size }
+
+pub spec fn Demand.short(self, packaging: Packaging) -> Int {
+  if 0 <= @trip and @day - @trip <= packaging.keeps_sealed { 0 } else { @need - @found }
+}
+
+pub spec fn Demand.packages(self, packaging: Packaging) -> Int {
+  (@need - @found - @short(packaging)).ceil_div(packaging.size)
+}
+
 pub type Supply {
   pub readonly packaging: Packaging,
   pub readonly lots: List<Lot>,
   pub readonly shortages: List<Use>,
+  pub readonly demands: ProofOnly<List<Demand>> = proof_only([]),
 }
   claim every lot in @lots { lot.is_packed_as(@packaging) }
+  // Each night counts all that it can of what's at home and good, and gets the rest or is short.
+  claim every demand in @demands {
+    demand.found == min(demand.need, on_hand(@lots, demand.day, demand.trip))
+  }
+  claim every demand in @demands {
+    used_on(@lots, demand.day) == demand.need - demand.short(@packaging)
+  }
+  claim every demand in @demands {
+    total_during(@shortages, demand.day, demand.day + 1) == demand.short(@packaging)
+  }
+
+// How many packages the dinners that rely on a trip need from it.
+pub spec fn Supply.packages_needed(self, trip: Int) -> Int {
+  @demands.sum(demand => if demand.trip == trip { demand.packages(@packaging) } else { 0 })
+}
+
+// Nights are provided for in order, and a trip's surplus comes after the last of its nights.
+pub spec fn Supply.is_ready_for(self, day: Int, trip: Int) -> Bool {
+  trip <= day
+    and (every demand in @demands { demand.day < day and demand.trip <= trip })
+    and (every shortage in @shortages { shortage.day < day })
+    and every lot in @lots { lot.is_ready_for(day, trip) }
+}
 
 // Bought food comes in whole packages, and its time runs from the trip, however late it's used.
 // Anything that's still sealed is one package, which keeps as its food does once it's open.
@@ -86,7 +171,7 @@ pub spec fn Lot.is_packed_as(self, packaging: Packaging) -> Bool {
   @keeps_opened == packaging.keeps_opened
     and (@origin == :open_at_home or @uses.size > 0 or @amount == packaging.size)
     and if @origin is :bought(trip) {
-      @use_by == trip + packaging.keeps_sealed and @amount % packaging.size == 0
+      0 <= trip < 7 and @use_by == trip + packaging.keeps_sealed and @amount % packaging.size == 0
     } else {
       true
     }
@@ -100,6 +185,7 @@ pub fn Supply.new(packaging: Packaging, take at_home: List<Lot>) -> Supply {
 
 // Finds what one dinner needs. `trip` is the last shopping day up to that night, if there is one.
 pub fn Supply.provide(edit self, day: Day, need: Size, trip: Day?) {
+  proved require @is_ready_for(day, trip else -1)
   spec missing = need - (old @lots).sum(lot => lot.usable_on(day))
   spec will_keep = trip is some(on) and on <= day <= on + old @packaging.keeps_sealed
   spec is_bought = missing > 0 and will_keep
@@ -128,7 +214,28 @@ pub fn Supply.provide(edit self, day: Day, need: Size, trip: Day?) {
     @shortages == old @shortages
   }
 
+  claim @packaging == old @packaging and @is_ready_for(day + 1, trip else -1)
+  claim @demands.size == old @demands.size + 1 and @demands[..old @demands.size] == old @demands
+  claim @demands.last() is some(demand)
+    and demand.day == day
+    and demand.need == need
+    and demand.trip == (trip else -1)
+  claim every on: Day {
+    added = if trip == on { @demands[old @demands.size].packages(@packaging) } else { 0 }
+    packages_bought(@lots, on, @packaging) == packages_bought(old @lots, on, @packaging) + added
+  }
+
+  claim every is_open: Bool, use_by: Int {
+    stocked(@lots, is_open, use_by) == stocked(old @lots, is_open, use_by)
+  }
+
+  prove every lot in @lots { lot.usable_on(day) == lot.on_hand(day, trip else -1) }
+  prove @lots.sum(lot => lot.usable_on(day)) == on_hand(@lots, day, trip else -1)
+  prove every lot in @lots { total_during(lot.uses, day, day + 1) == 0 }
+  prove used_on(@lots, day) == 0
   lacking = draw_from(edit @lots, day, need)
+  @demands =
+    proof_only(@demands + [Demand { day, need, trip: trip else -1, found: need - lacking }])
   if lacking == 0 { return }
   if trip is some(on) and on <= day <= on + @packaging.keeps_sealed {
     amount = lacking.ceil_div(@packaging.size) * @packaging.size
@@ -145,6 +252,28 @@ fn draw_from(edit lots: List<Lot>, day: Day, need: Size) -> Size {
   claim result == max(0, need - (old lots).sum(lot => lot.usable_on(day)))
   claim lots.size == old lots.size
   claim lots.sum(lot => lot.left) == (old lots).sum(lot => lot.left) - (need - result)
+  claim every night: Day {
+    used_on(lots, night) == used_on(old lots, night) + if night == day { need - result } else { 0 }
+  }
+
+  // The rest of the week's story is left as it was.
+  claim every night: Day, trip: Int {
+    if night <= day { on_hand(lots, night, trip) == on_hand(old lots, night, trip) }
+  }
+
+  claim every trip: Day, packaging: Packaging {
+    packages_bought(lots, trip, packaging) == packages_bought(old lots, trip, packaging)
+  }
+
+  claim every is_open: Bool, use_by: Int {
+    stocked(lots, is_open, use_by) == stocked(old lots, is_open, use_by)
+  }
+
+  claim every trip: Int {
+    if (every lot in old lots { lot.is_ready_for(day, trip) }) {
+      every lot in lots { lot.is_ready_for(day + 1, trip) }
+    }
+  }
 
   lots.sort_by(lot => (lot.good_until(), not lot.is_open_before(day)))
   var lacking = need
@@ -159,13 +288,35 @@ fn draw_from(edit lots: List<Lot>, day: Day, need: Size) -> Size {
 }
 
 // Takes in packages that were bought on a trip for a dinner that has since been dropped.
-pub fn Supply.keep_surplus(edit self, trip: Day, packages_bought: Size) {
-  surplus = (packages_bought - @packages_from(trip)).clamp(0, max_surplus)
+pub fn Supply.keep_surplus(edit self, trip: Day, ticked: Size) {
+  proved require every demand in @demands { demand.trip <= trip }
+  claim @packaging == old @packaging and @demands == old @demands
+
+  // The trip is taken to have bought all that was ticked off, up to 99 more than it needs.
+  claim every on: Day {
+    needed = packages_bought(old @lots, on, @packaging)
+    packages_bought(@lots, on, @packaging)
+      == if on == trip { with_surplus(needed, ticked) } else { needed }
+  }
+
+  claim every is_open: Bool, use_by: Int {
+    stocked(@lots, is_open, use_by) == stocked(old @lots, is_open, use_by)
+  }
+
+  claim every day: Day {
+    if day > trip and (old self).is_ready_for(day, trip) { @is_ready_for(day, day) }
+  }
+
+  surplus = (ticked - @packages_from(trip)).clamp(0, max_surplus)
   lot = Lot(:bought(trip), @packaging.size, trip + @packaging.keeps_sealed, @packaging)
   @lots += List.filled(surplus, lot)
 }
 
+pub spec fn with_surplus(needed: Int, ticked: Int) -> Int { max(needed, min(ticked, needed + 99)) }
+
 fn Supply.packages_from(self, trip: Int) -> Int {
+  claim result == packages_bought(@lots, trip, @packaging)
+
   @lots.filter(lot => lot.origin == :bought(trip)).sum(lot => lot.amount / @packaging.size)
 }
 
