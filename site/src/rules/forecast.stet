@@ -9,6 +9,10 @@ import ./supply { Lot, Packaging, Supply, packages_bought, stocked, with_surplus
 pub data Grocery { food: Food, supply: Supply }
 pub data Forecast { ledger: Ledger, groceries: List<Grocery> }
 
+pub spec fn Grocery.bought_on(self, trip: Int) -> Int {
+  packages_bought(@supply.lots, trip, @supply.packaging)
+}
+
 pub fn Forecast.of(plan: Plan) -> Forecast {
   claim serves(plan, result.ledger)
   claim result.groceries.map(grocery => grocery.food) == plan.foods

@@ -1,9 +1,12 @@
 // The brief's rules, proved for any plan, of the functions that the page calls.
+import ./cookbook { Food }
 import ./days { Day }
-import ./forecast { Forecast }
+import ./forecast { Forecast, Grocery, supplies }
 import ./plan { Plan }
 import ./planned
 import ./portions { Batch, Helping, Ledger, suits, tally }
+import ./shopping { Trip, listed, trips }
+import ./supply { on_hand, total_during, used_on, with_surplus }
 import ./warnings { Warning, warnings_on }
 
 // Nobody eats a portion before it's cooked, or after its recipe's keeping time.
@@ -85,4 +88,73 @@ pub proof fn every_portion_is_counted(plan: Plan, ledger: Ledger) {
     == planned.batches(plan, 7).sum(batch => batch.portions)
 
   permutation_sum(ledger.batches, planned.batches(plan, 7), batch => batch.portions)
+}
+
+// A trip's list has just the foods that it should, each in the right number of packages.
+pub proof fn lists_subtract_before_rounding(plan: Plan, groceries: [Grocery], trip: Trip) {
+  require Forecast.of(plan) returns _ and groceries == Forecast.of(plan).groceries
+  require trips(plan, Forecast.of(plan)) returns _ and trips(plan, Forecast.of(plan)).has(trip)
+  claim every food: Food {
+    listed(trip.to_buy, food) == groceries.sum(grocery => {
+      if grocery.food == food { to_buy(plan, grocery, trip) } else { 0 }
+    })
+  }
+
+  prove every grocery in groceries {
+    grocery.bought_on(trip.day) == to_buy(plan, grocery, trip)
+  } by {
+    adds_up_its_dinners(plan, grocery, trip)
+  }
+}
+
+spec fn to_buy(plan: Plan, grocery: Grocery, trip: Trip) -> Int {
+  needed = range_list(0, 7).sum(day => to_buy_for(plan, grocery, trip, day))
+  with_surplus(needed, plan.nights[trip.day].packages_ticked(grocery.food.id))
+}
+
+// A night's need, less what's at home and good that night, in whole packages. Nothing is bought
+// that would have gone off by then.
+spec fn to_buy_for(plan: Plan, grocery: Grocery, trip: Trip, day: Int) -> Int {
+  food = grocery.food
+  if not trip.day <= day <= min(trip.until, trip.day + food.keeps_sealed) { return 0 }
+  missing = planned.need(plan, day, food.id) - on_hand(grocery.supply.lots, day, trip.day)
+  max(0, missing).ceil_div(food.package_size.units)
+}
+
+proof fn adds_up_its_dinners(plan: Plan, grocery: Grocery, trip: Trip) {
+  require supplies(plan, grocery.food, grocery.supply) and trip.lasts_until_the_next(plan)
+  claim grocery.bought_on(trip.day) == to_buy(plan, grocery, trip)
+
+  spec held = grocery.supply
+  prove every day, demand in held.demands {
+    (demand.trip == trip.day) == (trip.day <= day <= trip.until)
+  }
+
+  prove every day, demand in held.demands {
+    to_buy_for(plan, grocery, trip, day)
+      == if demand.trip == trip.day { demand.packages(held.packaging) } else { 0 }
+  }
+
+  prove held.packages_needed(trip.day)
+    == range_list(0, 7).sum(day => to_buy_for(plan, grocery, trip, day))
+}
+
+// A cook has all that she needs of each food, or else is warned of how much is missing.
+pub proof fn foods_are_found_or_warned_of(
+  plan: Plan,
+  grocery: Grocery,
+  day: Day,
+  shown: [Warning],
+) {
+  require Forecast.of(plan) returns _ and Forecast.of(plan).groceries.has(grocery)
+  require warnings_on(plan, Forecast.of(plan), day) returns _
+  require shown == warnings_on(plan, Forecast.of(plan), day)
+
+  spec missing = planned.need(plan, day, grocery.food.id) - used_on(grocery.supply.lots, day)
+  claim missing == 0 or any warning in shown {
+    warning is :runs_short(lack) and lack.food == grocery.food and lack.amount == missing
+  }
+
+  prove grocery.supply.demands[day].day == day
+  prove missing == total_during(grocery.supply.shortages, day, day + 1)
 }

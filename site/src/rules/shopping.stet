@@ -1,7 +1,7 @@
 // The shopping list for each trip.
 import ./cookbook { Food }
 import ./days { Day, week_length }
-import ./forecast { Forecast }
+import ./forecast { Forecast, Grocery }
 import ./plan { Plan, Tick }
 import ./supply { Purchase }
 
@@ -12,8 +12,28 @@ pub data Line { food: Food, purchase: Purchase, is_ticked: Bool }
 pub data Trip { key day: Day, until: Day, to_buy: List<Line>, at_home: List<Line> }
 
 pub fn trips(plan: Plan, forecast: Forecast) -> List<Trip> {
+  // Each shopping day has one list, which has all that's bought on that day and nothing else.
+  claim every day: Day {
+    result.count(trip => trip.day == day) == if plan.nights[day].is_shopping_day { 1 } else { 0 }
+  }
+
+  claim every trip in result {
+    trip.lasts_until_the_next(plan) and lists_all(trip.to_buy, forecast.groceries, trip.day)
+  }
+
   var found = List<Trip>(), next_trip = week_length
   for day in reverse 0..week_length {
+    invariant day <= next_trip <= 7 and (next_trip == 7 or plan.nights[next_trip].is_shopping_day)
+    invariant every night in day..next_trip { not plan.nights[night].is_shopping_day }
+    invariant every on: Day {
+      found.count(trip => trip.day == on)
+        == if on >= day and plan.nights[on].is_shopping_day { 1 } else { 0 }
+    }
+
+    invariant every trip in found {
+      trip.lasts_until_the_next(plan) and lists_all(trip.to_buy, forecast.groceries, trip.day)
+    }
+
     if not plan.nights[day].is_shopping_day { continue }
     lines = lines_for(plan, forecast, day, next_trip)
     to_buy = lines.filter(line => line.purchase.packages > 0)
@@ -25,9 +45,32 @@ pub fn trips(plan: Plan, forecast: Forecast) -> List<Trip> {
   found.reversed()
 }
 
+pub spec fn Trip.lasts_until_the_next(self, plan: Plan) -> Bool {
+  @day <= @until
+    and plan.nights[@day].is_shopping_day
+    and (every night in @day + 1..=@until { not plan.nights[night].is_shopping_day })
+    and (@until == 6 or plan.nights[@until + 1].is_shopping_day)
+}
+
+pub spec fn listed(lines: [Line], food: Food) -> Int {
+  lines.sum(line => if line.food == food { line.purchase.packages } else { 0 })
+}
+
+spec fn lists_all(lines: [Line], groceries: [Grocery], day: Day) -> Bool {
+  every food: Food {
+    listed(lines, food)
+      == groceries.sum(grocery => if grocery.food == food { grocery.bought_on(day) } else { 0 })
+  }
+}
+
 fn lines_for(plan: Plan, forecast: Forecast, day: Day, next_trip: Int) -> List<Line> {
+  claim lists_all(result, forecast.groceries, day)
+  claim every line in result { line.purchase.packages >= 0 }
+
   var lines = List<Line>()
-  for grocery in forecast.groceries {
+  for done, grocery in forecast.groceries {
+    invariant lists_all(lines, forecast.groceries[..done], day)
+
     purchase = grocery.supply.purchase(day, next_trip)
     if purchase.needed == 0 and purchase.packages == 0 { continue }
     is_ticked = plan.nights[day].packages_ticked(grocery.food.id) >= purchase.packages

@@ -141,6 +141,11 @@ pub type Supply {
   pub readonly demands: ProofOnly<List<Demand>> = proof_only([]),
 }
   claim every lot in @lots { lot.is_packed_as(@packaging) }
+  // A night is short of a food at most once, and never by nothing.
+  claim every shortage in @shortages {
+    0 < shortage.amount
+      and shortage.amount == total_during(@shortages, shortage.day, shortage.day + 1)
+  }
   // Each night counts all that it can of what's at home and good, and gets the rest or is short.
   claim every demand in @demands {
     demand.found == min(demand.need, on_hand(@lots, demand.day, demand.trip))
@@ -331,6 +336,8 @@ pub data Purchase {
 
 // The trip on day `trip` has to last until the day `next_trip`.
 pub fn Supply.purchase(self, trip: Int, next_trip: Int) -> Purchase {
+  claim result.packages == packages_bought(@lots, trip, @packaging) and result.packages >= 0
+
   bought = @lots.filter(lot => lot.origin == :bought(trip))
   others = @lots.filter(lot => lot.origin != :bought(trip))
   short = @shortages.filter(lack => trip <= lack.day < next_trip).sum(lack => lack.amount)

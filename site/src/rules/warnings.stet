@@ -4,6 +4,7 @@ import ./days { Day }
 import ./forecast { Forecast }
 import ./plan { Plan }
 import ./portions { Batch, Helping, Ledger }
+import ./supply { total_during }
 
 // Why a helping can't have all of its portions.
 pub type Cause = past_keeping(Batch) | used_up(Batch) | not_yet_cooked(Batch) | never_cooked
@@ -19,6 +20,8 @@ pub fn warnings_on(plan: Plan, forecast: Forecast, day: Day) -> List<Warning> {
   claim every at in 0..forecast.ledger.helpings.size {
     forecast.ledger.helpings[at].day != day or is_served_or_warned(forecast.ledger, at, result)
   }
+
+  claim warns_of_shortages(forecast, day, result)
 
   // A dish that takes longer than the evening has is always warned of.
   claim if plan.nights[day].dinner is some(:cook(cooking))
@@ -37,6 +40,15 @@ spec fn is_served_or_warned(ledger: Ledger, at: Size, warnings: [Warning]) -> Bo
   missing = ledger.helpings[at].portions - ledger.served(at)
   missing <= 0 or any warning in warnings {
     warning is :too_few(short) and short.helping == ledger.helpings[at] and short.missing == missing
+  }
+}
+
+spec fn warns_of_shortages(forecast: Forecast, day: Day, warnings: [Warning]) -> Bool {
+  every grocery in forecast.groceries {
+    missing = total_during(grocery.supply.shortages, day, day + 1)
+    missing == 0 or any warning in warnings {
+      warning is :runs_short(lack) and lack.food == grocery.food and lack.amount == missing
+    }
   }
 }
 
@@ -92,6 +104,8 @@ fn cause_of(ledger: Ledger, helping: Helping) -> Cause {
 }
 
 fn about_groceries(plan: Plan, forecast: Forecast, day: Day) -> List<Warning> {
+  claim warns_of_shortages(forecast, day, result)
+
   forecast.groceries.filter_map(grocery => {
     shortage = try grocery.supply.shortages.first_where(use => use.day == day)
     Warning.runs_short(Lack {
