@@ -3,6 +3,7 @@ import ./cookbook { Food, Scale }
 import ./days { Day }
 import ./forecast { Forecast }
 import ./plan { Plan }
+import ./planned
 import ./portions { Batch, Helping, Ledger }
 import ./supply { total_during }
 
@@ -22,6 +23,9 @@ pub fn warnings_on(plan: Plan, forecast: Forecast, day: Day) -> List<Warning> {
   }
 
   claim warns_of_shortages(forecast, day, result)
+
+  // There are no false alarms, which would teach a cook to ignore the real ones.
+  claim every warning in result { is_true(warning, plan, forecast, day) }
 
   // A dish that takes longer than the evening has is always warned of.
   claim if plan.nights[day].dinner is some(:cook(cooking))
@@ -52,6 +56,28 @@ spec fn warns_of_shortages(forecast: Forecast, day: Day, warnings: [Warning]) ->
   }
 }
 
+// This leaves out the reason that's given for a shortfall.
+spec fn is_true(warning: Warning, plan: Plan, forecast: Forecast, day: Day) -> Bool {
+  match warning {
+    :too_slow(minutes) => plan.nights[day].dinner is some(:cook(cooking))
+      and plan.recipe(cooking.recipe)?.minutes == minutes
+      and plan.nights[day].pace.minutes is some(limit)
+      and minutes > limit
+    :nobody_home => planned.mouths(plan, day) == 0
+    :too_few(short) => falls_short(forecast.ledger, day, short)
+    :runs_short(lack) => lack.amount > 0 and any grocery in forecast.groceries {
+      grocery.food == lack.food
+        and total_during(grocery.supply.shortages, day, day + 1) == lack.amount
+    }
+  }
+}
+
+spec fn falls_short(ledger: Ledger, day: Day, short: Shortfall) -> Bool {
+  short.helping.day == day and short.missing > 0 and any at, helping in ledger.helpings {
+    helping == short.helping and ledger.served(at) + short.missing == helping.portions
+  }
+}
+
 fn about_the_evening(plan: Plan, day: Day) -> List<Warning> {
   night = plan.nights[day]
   recipe = plan.recipe_of(night.dinner else return []) else return []
@@ -67,6 +93,10 @@ fn about_the_evening(plan: Plan, day: Day) -> List<Warning> {
 fn about_portions(ledger: Ledger, day: Day) -> List<Warning> {
   claim every at in 0..ledger.helpings.size {
     ledger.helpings[at].day != day or is_served_or_warned(ledger, at, result)
+  }
+
+  claim every warning in result {
+    warning is :too_few(short) and falls_short(ledger, day, short)
   }
 
   var warnings = List<Warning>()
