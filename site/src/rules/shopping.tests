@@ -1,6 +1,7 @@
 import ./cookbook { Hundredths, Scale }
-import ./kitchen { cook, cream, january, pasta, small_plan }
+import ./kitchen { chicken, cook, cream, january, pasta, small_plan }
 import ./plan { Stock }
+import ./weeks { Week, spoon }
 
 fn trips_of(plan: Plan) -> List<Trip> { trips(plan, Forecast.of(plan)) }
 
@@ -74,4 +75,49 @@ test "each list is what's needed, less what's at home, in the fewest whole packa
       expect trip.packages() == (needed - at_home).ceil_div(200)
     }
   }
+}
+
+test "each line agrees with a plain fridge that has sealed packages, spoiling and ticks" (
+  week: Week,
+) {
+  plan = week.plan()
+  lists = trips_of(plan)
+  expect lists.map(trip => Int(trip.day))
+    == List.filled_by(7, day => Int(day)).filter(day => week.evenings[day].shops)
+  for at, food in plan.foods {
+    days = week.fridge(at).days
+    for trip in lists {
+      own = days[trip.day..=trip.until]
+      purchase = Purchase {
+        needed: spoon * own.sum(day => day.needed),
+        at_home: spoon * own.sum(day => day.older),
+        short: spoon * own.sum(day => day.short),
+        packages: own[0].bought,
+        surplus: own[0].extra,
+      }
+
+      is_ticked = (week.larders[at].ticks[trip.day] else 0) == purchase.packages
+      is_at_home =
+        purchase.packages == 0 and purchase.needed > 0 and purchase.at_home == purchase.needed
+      line: List<Line> = [Line { food, purchase, is_ticked }]
+      expect trip.to_buy.filter(it => it.food == food)
+        == if purchase.packages > 0 { line } else { [] }
+      expect trip.at_home.filter(it => it.food == food) == if is_at_home { line } else { [] }
+    }
+  }
+}
+
+test "at most 99 packages that were ticked off and aren't needed are followed" {
+  (ticked, followed) = each((99, 99), (100, 99))
+  var plan = small_plan()
+  plan.nights[0].ticks = [Tick { food: cream, packages: ticked }]
+  expect trips_of(plan)[0].packages() == followed
+}
+
+test "taking a tick back forgets its surplus, and leaves the other ticks" {
+  var plan = small_plan()
+  plan.nights[0].ticks = [Tick { food: chicken, packages: 2 }, Tick { food: cream, packages: 3 }]
+  set_ticked(edit plan, 0, trips_of(plan)[0].to_buy[0], false)
+  expect trips_of(plan)[0].to_buy.map(line => (line.food.id, line.purchase.packages))
+    == [(cream, 3)]
 }

@@ -1,5 +1,6 @@
 import ./kitchen { cook, pasta, roast, small_plan, soup }
 import ./portions { tally }
+import ./weeks { Week, spoon }
 
 fn warnings_of(plan: Plan, day: Day) -> List<Warning> { warnings_on(plan, Forecast.of(plan), day) }
 
@@ -109,4 +110,16 @@ test "a night is warned of just the roast that a real fridge wouldn't have" (
   counts = tally(ledger.portions.filter(portion => ledger.batches[portion.batch].dish == roast))
   expect counts.frozen == fridge.count(good_until => good_until >= 90)
   expect counts.wasted == fridge.count(good_until => good_until < 90)
+}
+
+test "a night is warned of just the food that a plain fridge runs out of" (week: Week) {
+  plan = week.plan()
+  forecast = Forecast.of(plan)
+  for at, food in plan.foods {
+    for day, record in week.fridge(at).days {
+      expect spoon * record.short == warnings_on(plan, forecast, day).sum(warning => {
+        if warning is :runs_short(lack) and lack.food == food { lack.amount } else { 0 }
+      })
+    }
+  }
 }
