@@ -1,5 +1,7 @@
+import time
 import ./kitchen { cook, cream, january, pasta, roast, small_plan }
 import ./plan { Tick }
+import ./weeks { Week, spoon }
 
 test "sealed packages stay sealed, and an open one keeps its shorter date" {
   var plan = small_plan()
@@ -36,4 +38,63 @@ test "the routine goes on to next week, without this one's guests or ticks" {
   routine = Night { away: [1], pace: :hour, is_shopping_day: true }
   plan.nights[0] = Night { ..routine, guests: 2, ticks: [Tick { food: cream, packages: 1 }] }
   expect week_after(plan, 7).nights[0] == routine
+}
+
+// Each open spoonful and each sealed package, with its last good day as `first` counts days.
+fn unpacked(next: Plan, food: Int, first: Plan) -> List<(Int, Bool)> {
+  items = next.stock.filter(stock => stock.food == food).flat_map(stock => {
+    match stock.holding {
+      :opened(amount) => List.filled(amount.units / spoon, (first.day_of(stock.use_by), false))
+      :sealed(count) => List.filled(count, (first.day_of(stock.use_by), true))
+    }
+  })
+
+  items.sorted()
+}
+
+test "next week has just the good food that a plain fridge is left with" (week: Week, skips: Bool) {
+  (plan, days) = (week.plan(), if skips { 14 } else { 7 })
+  next = week_after(plan, days)
+  for at, food in plan.foods {
+    good = week.fridge(at).items.filter(item => item.good_until >= days)
+    expect unpacked(next, food.id, plan)
+      == good.map(item => (item.good_until, item.is_sealed)).sorted()
+  }
+}
+
+// Each portion that nobody eats, with its dish, its two dates and whether it's in the freezer.
+fn uneaten(plan: Plan) -> List<(Int, time.Date, time.Date, Bool)> {
+  ledger = Forecast.of(plan).ledger
+  spare = ledger.portions.filter(portion => portion.fate is not :eaten(_)).map(portion => {
+    batch = ledger.batches[portion.batch]
+    (batch.dish, plan.date_of(batch.cooked_on), plan.date_of(batch.good_until()), batch.is_frozen)
+  })
+
+  spare.sorted()
+}
+
+test "next week has just the good portions that nobody ate, with the same dates" (
+  week: Week,
+  skips: Bool,
+) {
+  plan = week.plan()
+  next = week_after(plan, if skips { 14 } else { 7 })
+  expect uneaten(next)
+    == uneaten(plan).filter(((_, _, good_until, _)) => good_until >= next.starts_on)
+}
+
+test "skipping a week leaves what an empty week would" (week: Week) {
+  plan = week.plan()
+  (skipped, idle) = (week_after(plan, 14), week_after(week_after(plan, 7), 7))
+  expect uneaten(skipped) == uneaten(idle)
+  for food in plan.foods {
+    expect unpacked(skipped, food.id, plan) == unpacked(idle, food.id, plan)
+  }
+}
+
+test "a hundredth sealed package starts another line" {
+  var plan = small_plan()
+  plan.stock =
+    [30, 31].map(id => Stock { id, food: cream, holding: :sealed(60), use_by: january(30) })
+  expect week_after(plan, 7).stock.map(stock => stock.holding) == [Holding.sealed(99), :sealed(21)]
 }
