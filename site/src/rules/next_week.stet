@@ -1,6 +1,6 @@
 // Moving on to another week.
 import ./cookbook { Count, Hundredths }
-import ./days { Date, week_length }
+import ./days { Date, last_date, week_length }
 import ./forecast { Forecast }
 import ./plan { Holding, Night, Plan, Stash, Stock }
 import ./supply { Lot }
@@ -9,8 +9,10 @@ import ./supply { Lot }
 pub fn days_to_next_week(today: Int) -> Int { max(1, today / week_length) * week_length }
 
 // An empty week with the same routine, which begins with whatever this one leaves that's still
-// good.
+// good. Food that would outlast the calendar is dated its last day.
 pub fn week_after(plan: Plan, days: Int) -> Plan {
+  require week_length <= days <= plan.day_of(last_date)
+
   forecast = Forecast.of(plan)
   nights = plan.nights.map(night => Night { ..night, guests: 0, ticks: [], dinner: none })
   var next = Plan { ..copy plan, starts_on: plan.date_of(days), nights, stock: [], stash: [] }
@@ -18,7 +20,7 @@ pub fn week_after(plan: Plan, days: Int) -> Plan {
   for grocery in forecast.groceries {
     for lot in grocery.supply.lots {
       if lot.usable_on(days) > 0 {
-        shelve(edit next, grocery.food.id, lot, plan.date_of(lot.good_until()))
+        shelve(edit next, grocery.food.id, lot, min(plan.date_of(lot.good_until()), last_date))
       }
     }
   }

@@ -98,3 +98,10 @@ test "a hundredth sealed package starts another line" {
     [30, 31].map(id => Stock { id, food: cream, holding: :sealed(60), use_by: january(30) })
   expect week_after(plan, 7).stock.map(stock => stock.holding) == [Holding.sealed(99), :sealed(21)]
 }
+
+test "food that would outlast the calendar is carried over, with its last date" {
+  var plan = small_plan()
+  plan.starts_on = time.Date { year: 2999, month: 12, day: 24 }
+  plan.nights[0].ticks = [Tick { food: cream, packages: 1 }]
+  expect week_after(plan, 7).stock.map(stock => "{stock.use_by}") == ["2999-12-31"]
+}

@@ -2,7 +2,7 @@
 import fields
 import extra/data_table
 import ../rules/cookbook_edits { unsaved }
-import ../rules/days { last_day }
+import ../rules/days { first_date, last_date, last_day }
 import ../rules/household { remove_from_home }
 import ../rules/plan { Stash, Stock }
 import ../rules/portions { Batch }
@@ -101,11 +101,12 @@ pub view AtHome() {
 
 fn new_stock() -> Stock? {
   food = try state.foods.first()
-  Stock { id: unsaved, food: food.id, holding: :sealed(1), use_by: state.plan.date_of(last_day) }
+  use_by = min(state.plan.date_of(last_day), last_date)
+  Stock { id: unsaved, food: food.id, holding: :sealed(1), use_by }
 }
 
 fn new_stash() -> Stash? {
   recipe = try state.recipes.first()
-  cooked_on = min(state.today(), state.plan.date_of(-1))
+  cooked_on = max(min(state.today(), state.plan.date_of(-1)), first_date)
   Stash { id: unsaved, recipe: recipe.id, portions: 2, cooked_on, is_frozen: false }
 }

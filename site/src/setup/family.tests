@@ -64,3 +64,20 @@ test "every screen of an empty plan says what to do" {
     expect tab.has_text(css("main"), hint)
   }
 }
+
+test "food can be added at home in the calendar's first and last weeks" {
+  (date, button, field) =
+    each(("2000-01-01", "Add leftovers", "Cooked on"), ("2999-12-31", "Add groceries", "Use by"))
+  tab = open_tab("/?screen=family")
+  tab.type("First night", date)
+  for control in ["Move the week", "At home", button] { tab.click(control) }
+  expect tab.value(field) == date
+}
+
+test "the calendar's last week has no next one" {
+  tab = open_tab("/?screen=family")
+  tab.type("First night", "2999-12-25")
+  for control in ["Move the week", "Week", "Start next week"] { tab.click(control) }
+  expect tab.is_visible("The calendar ends in 2999. You can move the week under Family.")
+  expect not tab.is_visible("Start it")
+}

@@ -1,7 +1,8 @@
 // The main screen, which has the week's seven nights.
 import icons { Icon }
 import widgets/dialog
-import ../rules/days { last_day, week_length }
+import widgets/toasts
+import ../rules/days { last_date, last_day, week_length }
 import ../rules/next_week { days_to_next_week, week_after }
 import ../rules/portions { tally }
 import ../state
@@ -51,6 +52,14 @@ pub view Week() {
 
 fn start_next_week() {
   days = days_to_next_week(state.plan.day_of(state.today()))
+  if days > state.plan.day_of(last_date) {
+    toasts.show(
+      "The calendar ends in {last_date.year}. You can move the week under Family.",
+      kind: :error,
+    )
+    return
+  }
+
   from = state.plan.starts_on
   title = "Start the week of {wording.date(state.plan, days)}?"
   detail = "This week's menu and lists are cleared. Food that's still good is kept under At home."
