@@ -15,7 +15,9 @@ pub fn save_stash(edit plan: Plan, stash: Stash) {
 // Removes the earlier version of what's being saved, and returns the id to save it under.
 fn make_room(edit plan: Plan, id: Int) -> Int {
   remove_from_home(edit plan, id)
-  if id == unsaved { plan.new_id() } else { id }
+
+  // An undo, here or in another tab, can take an id back while its form is open.
+  if id == unsaved or id >= plan.next_id { plan.new_id() } else { id }
 }
 
 pub fn remove_from_home(edit plan: Plan, id: Int) {
