@@ -7,6 +7,8 @@ pub const unsaved = 0
 
 // Returns the food's id.
 pub fn save_food(edit plan: Plan, food: Food) -> Int {
+  claim if (old plan).has_distinct_foods() { plan.has_distinct_foods() }
+
   if plan.foods.find_where(other => other.id == food.id) is some(at) {
     plan.foods[at] = food
     return food.id

@@ -77,6 +77,11 @@ pub fn Plan.new_id(edit self) -> Int {
   @next_id - 1
 }
 
+// Two foods with one id would each count the same groceries at home, and carry them over twice.
+pub fn Plan.has_distinct_foods(self) -> Bool {
+  @foods.all(food => food.id < @next_id and @foods.count(other => other.id == food.id) == 1)
+}
+
 pub fn Plan.recipe(self, id: Int) -> Recipe? {
   claim if result is some(found) { found.id == id and @recipes.has(found) }
   claim (result is none) == every recipe in @recipes { recipe.id != id }

@@ -85,7 +85,8 @@ view Backup() {
 action restore(file: File) {
   queue if running
 
-  if json.try_decode<Plan>(await Files.read_text(file) else "") is some(restored) {
+  if json.try_decode<Plan>(await Files.read_text(file) else "") is some(restored)
+      and restored.has_distinct_foods() {
     await replace_plan("Replace your plan with this copy?", restored)
   } else {
     toasts.show("That file isn't a copy of a plan.", kind: :error)

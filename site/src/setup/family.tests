@@ -49,6 +49,15 @@ test "a copy brings back a plan that was cleared, and any other file is refused"
   expect totals(tab) == "30 cooked, 19 eaten, 9 frozen, 2 wasted"
 }
 
+test "a copy is refused if two of its foods share an id, or soon would" {
+  (from, to) = each((`"id":101,`, `"id":100,`), (`"next_id":400`, `"next_id":101`))
+  tab = open_tab("/?screen=family")
+  tab.click("Download a copy")
+  tab.add_file("dinners.json", "application/json", tab.downloads()[0].body.replace(from, to))
+  tab.type("Open a copy", "dinners.json")
+  expect tab.is_visible("That file isn't a copy of a plan.")
+}
+
 test "every screen of an empty plan says what to do" {
   tab = open_tab("/?screen=family")
   tab.click("Clear everything")
