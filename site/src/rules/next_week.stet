@@ -1,8 +1,12 @@
 // Moving on to another week.
-import ./cookbook { Count, Hundredths }
+import time
+import ./carried { amount_left, has_the_groceries, has_the_leftovers, was_opened }
+import ./cookbook { Count, Food, Hundredths }
 import ./days { Date, last_date, week_length }
-import ./forecast { Forecast }
+import ./forecast { Forecast, Grocery }
 import ./plan { Holding, Night, Plan, Stash, Stock }
+import ./planned { amount_in, first_day, packaging }
+import ./portions { Ledger }
 import ./supply { Lot }
 
 // How many days ahead the next week starts. Weeks that are already over are skipped.
@@ -12,21 +16,123 @@ pub fn days_to_next_week(today: Int) -> Int { max(1, today / week_length) * week
 // good. Food that would outlast the calendar is dated its last day.
 pub fn week_after(plan: Plan, days: Int) -> Plan {
   require week_length <= days <= plan.day_of(last_date)
+  claim first_day(result) == first_day(plan) + days
+
+  // The keeping times stay, and nothing is left that would be cooked or bought a second time.
+  claim result.foods == plan.foods
+    and result.recipes == plan.recipes
+    and result.next_id >= plan.next_id
+  claim every night in result.nights { night.dinner is none and night.ticks.is_empty() }
+
+  // Nothing that's still good is lost or doubled, and nothing gets a later date.
+  claim if Forecast.of(plan) returns made {
+    has_the_leftovers(result.stash, plan, made.ledger, days, made.ledger.batches.size)
+  }
+
+  claim if Forecast.of(plan) returns made {
+    not plan.has_distinct_foods() or has_the_groceries(result.stock, plan, made.groceries, days)
+  }
 
   forecast = Forecast.of(plan)
   nights = plan.nights.map(night => Night { ..night, guests: 0, ticks: [], dinner: none })
   var next = Plan { ..copy plan, starts_on: plan.date_of(days), nights, stock: [], stash: [] }
 
-  for grocery in forecast.groceries {
-    for lot in grocery.supply.lots {
-      if lot.usable_on(days) > 0 {
-        shelve(edit next, grocery.food.id, lot, min(plan.date_of(lot.good_until()), last_date))
+  carry_groceries(edit next, plan, forecast.groceries, days)
+  carry_leftovers(edit next, plan, forecast.ledger, days)
+  next
+}
+
+spec fn are_distinct(groceries: [Grocery]) -> Bool {
+  every later in 0..groceries.size {
+    every earlier in 0..later { groceries[earlier].food.id != groceries[later].food.id }
+  }
+}
+
+fn carry_groceries(edit next: Plan, plan: Plan, groceries: [Grocery], days: Int) {
+  proved require days >= 7 and next.stock.is_empty()
+  proved require every grocery in groceries { grocery.supply.packaging == packaging(grocery.food) }
+  claim only_stocked(old next, next)
+  claim if are_distinct(groceries) { has_the_groceries(next.stock, plan, groceries, days) }
+
+  for done, grocery in groceries {
+    invariant only_stocked(old next, next)
+    invariant if are_distinct(groceries) {
+      every at, other in groceries {
+        every is_open: Bool, date: Int {
+          amount_in(next.stock, other.food, is_open, date)
+            == if at < done { amount_left(other.supply.lots, plan, days, is_open, date) } else { 0 }
+        }
       }
     }
+
+    carry_food(edit next, plan, grocery, days)
+  }
+}
+
+spec fn only_stocked(before: Plan, after: Plan) -> Bool {
+  after.next_id >= before.next_id
+    and after == Plan { ..before, stock: after.stock, next_id: after.next_id }
+}
+
+fn carry_food(edit next: Plan, plan: Plan, grocery: Grocery, days: Int) {
+  proved require days >= 7 and grocery.supply.packaging == packaging(grocery.food)
+  claim only_stocked(old next, next)
+  claim every food: Food, is_open: Bool, date: Int {
+    gains(
+      old next.stock,
+      next.stock,
+      grocery.food,
+      food,
+      is_open,
+      date,
+      amount_left(grocery.supply.lots, plan, days, is_open, date),
+    )
   }
 
-  for at, batch in forecast.ledger.batches {
-    portions = forecast.ledger.portions_of(at).count(portion => portion.fate is not :eaten(_))
+  for done, lot in grocery.supply.lots {
+    invariant only_stocked(old next, next)
+    invariant every food: Food, is_open: Bool, date: Int {
+      gains(
+        old next.stock,
+        next.stock,
+        grocery.food,
+        food,
+        is_open,
+        date,
+        amount_left(grocery.supply.lots[..done], plan, days, is_open, date),
+      )
+    }
+
+    if lot.usable_on(days) > 0 {
+      shelve(edit next, grocery.food, lot, min(plan.date_of(lot.good_until()), last_date))
+    }
+  }
+}
+
+// If `food` is `own`, there's this much more of it. A food with another id is as it was.
+spec fn gains(
+  before: [Stock],
+  after: [Stock],
+  own: Food,
+  food: Food,
+  is_open: Bool,
+  date: Int,
+  amount: Int,
+) -> Bool {
+  gain = amount_in(after, food, is_open, date) - amount_in(before, food, is_open, date)
+  if food == own { gain == amount } else { food.id == own.id or gain == 0 }
+}
+
+fn carry_leftovers(edit next: Plan, plan: Plan, ledger: Ledger, days: Int) {
+  proved require next.stash.is_empty()
+  claim next.next_id >= old next.next_id
+    and next == Plan { ..old next, stash: next.stash, next_id: next.next_id }
+  claim has_the_leftovers(next.stash, plan, ledger, days, ledger.batches.size)
+
+  for at, batch in ledger.batches {
+    invariant has_the_leftovers(next.stash, plan, ledger, days, at)
+
+    portions = ledger.portions_of(at).count(portion => portion.fate is not :eaten(_))
     if portions == 0 or batch.good_until() < days { continue }
     (id, cooked_on) = (next.new_id(), plan.date_of(batch.cooked_on))
     next.stash.push(Stash {
@@ -37,15 +143,28 @@ pub fn week_after(plan: Plan, days: Int) -> Plan {
       is_frozen: batch.is_frozen,
     })
   }
-
-  next
 }
 
 // Sealed packages that share a date go back on one line.
-fn shelve(edit plan: Plan, food: Int, lot: Lot, use_by: Date) {
+fn shelve(edit plan: Plan, food: Food, lot: Lot, use_by: Date) {
+  proved require was_opened(lot) or lot.left == food.package_size.units
+  claim only_stocked(old plan, plan)
+  claim every other: Food, as_open: Bool, date: Int {
+    is_alike = as_open == was_opened(lot) and date == time.epoch_day(use_by)
+    gains(
+      old plan.stock,
+      plan.stock,
+      food,
+      other,
+      as_open,
+      date,
+      if is_alike { Int(lot.left) } else { 0 },
+    )
+  }
+
   is_open = lot.is_open_before(week_length)
   for edit stock in plan.stock {
-    if is_open or stock.food != food or stock.use_by != use_by { continue }
+    if is_open or stock.food != food.id or stock.use_by != use_by { continue }
     :sealed(count) = stock.holding else continue
     stock.holding = :sealed(Count.of(count + 1) else continue)
     return
@@ -53,7 +172,7 @@ fn shelve(edit plan: Plan, food: Int, lot: Lot, use_by: Date) {
 
   holding: Holding = if is_open { :opened(Hundredths.units(lot.left)) } else { :sealed(1) }
   id = plan.new_id()
-  plan.stock.push(Stock { id, food, holding, use_by })
+  plan.stock.push(Stock { id, food: food.id, holding, use_by })
 }
 
 // Gives this week other dates. Each evening and its dinner stay on their day of the week.

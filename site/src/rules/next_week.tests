@@ -1,4 +1,3 @@
-import time
 import ./kitchen { cook, cream, january, pasta, roast, small_plan }
 import ./plan { Tick }
 import ./weeks { Week, spoon }

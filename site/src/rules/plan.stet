@@ -93,6 +93,8 @@ pub fn Plan.recipe_of(self, dinner: Dinner) -> Recipe? { @recipe(try dinner.dish
 pub fn Plan.food(self, id: Int) -> Food? { @foods.first_where(food => food.id == id) }
 
 pub fn Plan.date_of(self, day: Int) -> time.Date {
+  claim time.epoch_day(result) == time.epoch_day(@starts_on) + day
+
   @starts_on.plus_days(day) else panic("no food keeps for thousands of years")
 }
 

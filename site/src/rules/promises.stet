@@ -1,10 +1,11 @@
 // The brief's rules, proved for any plan, of the functions that the page calls.
 import ./cookbook { Food }
-import ./days { Day }
+import ./days { Day, last_date }
 import ./forecast { Forecast, Grocery, supplies }
-import ./plan { Plan }
+import ./next_week { week_after }
+import ./plan { Plan, Stash }
 import ./planned
-import ./portions { Batch, Helping, Ledger, suits, tally }
+import ./portions { Batch, Helping, Ledger, last_good_day, suits, tally }
 import ./shopping { Trip, listed, trips }
 import ./supply { on_hand, total_during, used_on, with_surplus }
 import ./warnings { Warning, warnings_on }
@@ -157,4 +158,25 @@ pub proof fn foods_are_found_or_warned_of(
 
   prove grocery.supply.demands[day].day == day
   prove missing == total_during(grocery.supply.shortages, day, day + 1)
+}
+
+// `week_after` claims that portions are carried over with their dish, their day of cooking and
+// their place in the fridge or the freezer. So they go off on just the date that they would have.
+pub proof fn leftovers_keep_no_longer_next_week(
+  plan: Plan,
+  days: Int,
+  next: Plan,
+  batch: Batch,
+  stash: Stash,
+) {
+  require 7 <= days <= plan.day_of(last_date)
+  require week_after(plan, days) returns _ and next == week_after(plan, days)
+  require planned.batches(plan, 7).has(batch)
+  require stash.recipe == batch.dish and stash.is_frozen == batch.is_frozen
+  require planned.days_until(plan, stash.cooked_on) == batch.cooked_on
+  claim planned.stashed(next, stash) is some(again)
+    and last_good_day(again) + days == last_good_day(batch)
+
+  prove (any tub in plan.stash { planned.stashed(plan, tub) == batch })
+    or any day in 0..7 { planned.cooked(plan, day) == batch }
 }
