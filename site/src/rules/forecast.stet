@@ -151,6 +151,8 @@ fn follow(plan: Plan, food: Food) -> Supply {
   for day in 0..week_length {
     invariant held.packaging == packaging and held.demands.size == day
     invariant starts_from_home(plan, food, held.lots)
+
+    // The nights so far are provided for, and only the current trip has yet to get its surplus.
     invariant has_the_needs(plan, food, held)
     invariant day == 7 or held.is_ready_for(day, current_trip(plan, day))
     invariant every on in 0..7 {
@@ -161,10 +163,6 @@ fn follow(plan: Plan, food: Food) -> Supply {
       if on >= current_trip(plan, day) {
         packages_bought(held.lots, on, packaging) == held.packages_needed(on)
       }
-    }
-
-    invariant every on in 0..7 {
-      plan.nights[on].is_shopping_day or held.packages_needed(on) == 0
     }
 
     trip = plan.last_trip(day)

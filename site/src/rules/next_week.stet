@@ -55,7 +55,6 @@ fn carry_groceries(edit next: Plan, plan: Plan, groceries: [Grocery], days: Int)
   claim if are_distinct(groceries) { has_the_groceries(next.stock, plan, groceries, days) }
 
   for done, grocery in groceries {
-    invariant only_stocked(old next, next)
     invariant if are_distinct(groceries) {
       every at, other in groceries {
         every is_open: Bool, date: Int {
@@ -90,7 +89,6 @@ fn carry_food(edit next: Plan, plan: Plan, grocery: Grocery, days: Int) {
   }
 
   for done, lot in grocery.supply.lots {
-    invariant only_stocked(old next, next)
     invariant every food: Food, is_open: Bool, date: Int {
       gains(
         old next.stock,

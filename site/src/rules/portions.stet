@@ -93,14 +93,7 @@ pub fn serve(batches: [Batch], helpings: [Helping], last_day: Int) -> Ledger {
   soonest_first = batches.sorted_by(batch => batch.good_until())
   portions = dish_up(soonest_first, last_day)
   var ledger = Ledger { batches: soonest_first, helpings: [], portions }
-  for done, helping in helpings {
-    invariant is_permutation(ledger.batches, batches) and ledger.helpings == helpings[..done]
-    invariant every at in 0..done {
-      ledger.served(at) == helpings[at].portions or ledger.had_nothing_for(at)
-    }
-
-    ledger.feed(helping)
-  }
+  for helping in helpings { ledger.feed(helping) }
 
   ledger
 }

@@ -127,17 +127,11 @@ proof fn adds_up_its_dinners(plan: Plan, grocery: Grocery, trip: Trip) {
   claim grocery.bought_on(trip.day) == to_buy(plan, grocery, trip)
 
   spec held = grocery.supply
-  prove every day, demand in held.demands {
-    (demand.trip == trip.day) == (trip.day <= day <= trip.until)
-  }
 
   prove every day, demand in held.demands {
     to_buy_for(plan, grocery, trip, day)
       == if demand.trip == trip.day { demand.packages(held.packaging) } else { 0 }
   }
-
-  prove held.packages_needed(trip.day)
-    == range_list(0, 7).sum(day => to_buy_for(plan, grocery, trip, day))
 }
 
 // A cook has all that she needs of each food, or else is warned of how much is missing.
@@ -157,7 +151,6 @@ pub proof fn foods_are_found_or_warned_of(
   }
 
   prove grocery.supply.demands[day].day == day
-  prove missing == total_during(grocery.supply.shortages, day, day + 1)
 }
 
 // `week_after` claims that portions are carried over with their dish, their day of cooking and

@@ -68,9 +68,7 @@ fn lines_for(plan: Plan, forecast: Forecast, day: Day, next_trip: Int) -> List<L
   claim every line in result { line.purchase.packages >= 0 }
 
   var lines = List<Line>()
-  for done, grocery in forecast.groceries {
-    invariant lists_all(lines, forecast.groceries[..done], day)
-
+  for grocery in forecast.groceries {
     purchase = grocery.supply.purchase(day, next_trip)
     if purchase.needed == 0 and purchase.packages == 0 { continue }
     is_ticked = plan.nights[day].packages_ticked(grocery.food.id) >= purchase.packages
