@@ -79,6 +79,10 @@ pub fn Plan.new_id(edit self) -> Int {
 
 // Two foods with one id would each count the same groceries at home, and carry them over twice.
 pub fn Plan.has_distinct_foods(self) -> Bool {
+  claim result == every at, food in @foods {
+    food.id < @next_id and every earlier in 0..at { @foods[earlier].id != food.id }
+  }
+
   @foods.all(food => food.id < @next_id and @foods.count(other => other.id == food.id) == 1)
 }
 

@@ -7,7 +7,7 @@ import ./plan { Plan, Stash }
 import ./planned
 import ./portions { Batch, Helping, Ledger, last_good_day, suits, tally }
 import ./shopping { Trip, listed, trips }
-import ./supply { on_hand, total_during, used_on, with_surplus }
+import ./supply { Lot, Use, on_hand, total_during, used_on, with_surplus }
 import ./warnings { Warning, warnings_on }
 
 // Nobody eats a portion before it's cooked, or after its recipe's keeping time.
@@ -151,6 +151,16 @@ pub proof fn foods_are_found_or_warned_of(
   }
 
   prove grocery.supply.demands[day].day == day
+}
+
+// No dinner uses food before it's bought, after its date, or when it has been open too long.
+pub proof fn foods_are_used_in_time(plan: Plan, grocery: Grocery, lot: Lot, use: Use) {
+  require Forecast.of(plan) returns _ and Forecast.of(plan).groceries.has(grocery)
+  require grocery.supply.lots.has(lot) and lot.uses.has(use)
+  claim use.day <= lot.use_by
+  claim if lot.origin is :bought(trip) { 0 <= use.day - trip <= grocery.food.keeps_sealed }
+  claim lot.origin == :open_at_home
+    or every other in lot.uses { use.day - other.day <= grocery.food.keeps_opened }
 }
 
 // `week_after` claims that portions are carried over with their dish, their day of cooking and

@@ -141,6 +141,10 @@ pub type Supply {
   pub readonly demands: ProofOnly<List<Demand>> = proof_only([]),
 }
   claim every lot in @lots { lot.is_packed_as(@packaging) }
+  // A package's first use is the one that opened it.
+  claim every lot in @lots {
+    every use in lot.uses { lot.uses[0].day <= use.day }
+  }
   // A night is short of a food at most once, and never by nothing.
   claim every shortage in @shortages {
     0 < shortage.amount
@@ -183,7 +187,7 @@ pub spec fn Lot.is_packed_as(self, packaging: Packaging) -> Bool {
 }
 
 pub fn Supply.new(packaging: Packaging, take at_home: List<Lot>) -> Supply {
-  proved require every lot in at_home { lot.is_packed_as(packaging) }
+  proved require every lot in at_home { lot.is_packed_as(packaging) and lot.uses.is_empty() }
 
   Supply { packaging, lots: at_home, shortages: [] }
 }
