@@ -104,3 +104,12 @@ test "food that would outlast the calendar is carried over, with its last date" 
   plan.nights[0].ticks = [Tick { food: cream, packages: 1 }]
   expect week_after(plan, 7).stock.map(stock => "{stock.use_by}") == ["2999-12-31"]
 }
+
+test "a week that's moved forgets its ticks, unless its dates stay the same" {
+  var plan = small_plan()
+  plan.nights[0].ticks = [Tick { food: cream, packages: 1 }]
+  move_week(edit plan, january(11))
+  expect plan.nights[0].ticks.size == 1
+  move_week(edit plan, january(18))
+  expect plan.nights[0].ticks.is_empty()
+}

@@ -54,3 +54,11 @@ test "a sealed package is worth an offer only if its date comes this week" {
   plan.stock = [Stock { id: 30, food: cream, holding: :sealed(1), use_by: january(use_by) }]
   expect offered(plan, 1).size == count
 }
+
+test "frozen portions are offered, unless the week's last night is counting on them" {
+  var plan = small_plan()
+  plan.nights[0].dinner = cook(roast, freezes_rest: true)
+  expect offered(plan, 5).map(offer => offer.dinner) == [:leftovers(roast), cook(soup)]
+  plan.nights[6].dinner = :leftovers(roast)
+  expect offered(plan, 5).is_empty()
+}

@@ -24,3 +24,11 @@ test "a plan reads back as it was saved" {
   plan.nights[1].dinner = :leftovers(roast)
   expect json.try_decode<Plan>(json.encode(plan)) == plan
 }
+
+// The claims take these figures on trust, so they're checked against the words that people choose.
+test "each pace and each size of batch is what its label says" {
+  expect Pace.all.map(pace => "{pace.label}: {pace.minutes else 0}").join(", ")
+    == "15 min: 15, 30 min: 30, 45 min: 45, 1 hour: 60, 1½ hours: 90, No rush: 0"
+  expect Scale.all.map(scale => "{scale.label}: {scale.makes(10)}").join(", ")
+    == "Half batch: 5, 1 batch: 10, 1½ batches: 15, 2 batches: 20, 3 batches: 30, 4 batches: 40"
+}

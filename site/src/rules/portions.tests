@@ -32,3 +32,8 @@ test "even the freezer has a keeping time" {
   ledger = serve([roast(3, -88, is_frozen: true)], [reheat(1, 2), reheat(1, 3)], 6)
   expect tally(ledger.portions) == Tally { cooked: 3, eaten: 1, frozen: 0, wasted: 2 }
 }
+
+test "a portion is thawed only if the fridge wouldn't have kept it" {
+  ledger = serve([roast(2, 0, is_frozen: true)], [reheat(1, 3), reheat(1, 4)], 6)
+  expect ledger.flows().map(flow => (flow.portions, flow.is_thawed())) == [(1, false), (1, true)]
+}

@@ -51,3 +51,11 @@ test "food runs short if there's no trip, or if it wouldn't keep from the last o
   expect supply.shortages == [Use { day: 5, amount: 70 }]
   expect supply.purchase(0, 7) == Purchase { needed: 100, at_home: 30, packages: 0, short: 70 }
 }
+
+test "an open package is used before a sealed one with the same date" {
+  var supply =
+    Supply(cream, [Lot(:sealed_at_home, 250, 6, cream), Lot(:open_at_home, 100, 6, cream)])
+  supply.provide(0, 100, none)
+  supply.provide(6, 250, none)
+  expect supply.shortages.is_empty()
+}

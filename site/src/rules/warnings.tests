@@ -1,4 +1,5 @@
-import ./kitchen { cook, pasta, roast, small_plan, soup }
+import ./kitchen { cook, january, pasta, roast, small_plan, soup }
+import ./plan { Stash }
 import ./portions { tally }
 import ./weeks { Week, spoon }
 
@@ -122,4 +123,25 @@ test "a night is warned of just the food that a plain fridge runs out of" (week:
       })
     }
   }
+}
+
+test "a shortfall blames spoiled leftovers only if some were left to spoil" {
+  (guests, is_spoiled) = each((0, true), (3, false))
+  var plan = small_plan()
+  for day in [0, 3] { plan.nights[day].dinner = cook(roast) }
+  plan.nights[0].guests = guests
+  plan.nights[4].dinner = :leftovers(roast)
+  plan.nights[4].guests = 2
+  [:too_few(short)] = warnings_of(plan, 4) else panic("there should be one shortfall")
+  expect (short.cause is :past_keeping(Batch { cooked_on: 0, .. })) == is_spoiled
+  expect (short.cause is :used_up(Batch { cooked_on: 3, .. })) == not is_spoiled
+}
+
+test "leftovers at home can't be reheated on the day that they're cooked" {
+  var plan = small_plan()
+  plan.stash = [
+    Stash { id: 30, recipe: roast, portions: 2, cooked_on: january(11), is_frozen: false },
+  ]
+  plan.nights[0].dinner = :leftovers(roast)
+  expect warnings_of(plan, 0) is [:too_few(Shortfall { missing: 2, cause: :not_yet_cooked(_), .. })]
 }

@@ -1,0 +1,39 @@
+import ./kitchen { cook, pasta, small_plan }
+import ./weeks { Week, spoon }
+
+test "a package's bar runs from its trip through its last good day" {
+  var plan = small_plan()
+  plan.nights[1].is_shopping_day = true
+  plan.nights[2].dinner = cook(pasta)
+  [lane] = lanes_of(Forecast.of(plan)) else panic("there should be one package")
+  (sealed, opened) =
+    (Level { used: 0, left: 200, is_open: false }, Level { used: 150, left: 50, is_open: true })
+  idle = Level { ..opened, used: 0 }
+  expect lane.levels == [none, sealed, opened, idle, idle, idle, none]
+  expect lane.ending == :spoils(50, 5)
+}
+
+test "all the food that doesn't last until next week is shown to spoil" (week: Week) {
+  plan = week.plan()
+  lanes = lanes_of(Forecast.of(plan))
+  for at, larder in week.larders {
+    fridge = week.fridge(at)
+    had = larder.size * fridge.days.sum(day => day.bought)
+      + larder.shelf.sum(shelved => match shelved {
+        :open(spoons, _) => spoons
+        :sealed(count, _) => count * larder.size
+      })
+
+    used = fridge.days.sum(day => day.needed - day.short)
+    kept = fridge.items
+      .filter(item => item.good_until >= 7)
+      .sum(item => if item.is_sealed { larder.size } else { 1 })
+    expect spoon * (had - used - kept) == lanes.sum(lane => {
+      if lane.food == plan.foods[at] and lane.ending is :spoils(left, _) {
+        left * lane.count
+      } else {
+        0
+      }
+    })
+  }
+}
