@@ -25,27 +25,44 @@ Changes can be undone until the page is reloaded, or another tab changes the pla
 
 ## The rules that it keeps
 
+The proofs hold for any plan. They run from your recipes, dates, people and food at home to the
+forecast, lists and warnings that the page is given to draw.
+
 **A leftover portion is never eaten twice, before it's cooked or after its keeping time without a
 warning.** The page never counts such a portion as eaten. It warns that the night is short, and says
 why. It's proved that a portion goes to at most one dinner, which wants that dish and falls within
-its keeping time. It's also proved that a dinner goes short only if no suitable portion is spare,
-and that it then gets a warning with the number that's missing. The reason given is only tested.
+its recipe's keeping time, or the freezer's. It's reheated, or goes into another dish, no sooner
+than the day after it's cooked. It's also proved that a dinner goes short only if every suitable
+portion went to it or to an earlier one, and that just then it gets a warning with the number
+that's missing. The reason given, and which batch is eaten first, are only tested.
 
-**Every portion cooked is shown as eaten, frozen or wasted.** It's proved that each portion of each
-batch has exactly one of those fates, and that the totals add up. Whether an uneaten one is frozen
-or wasted is only tested.
+**Every portion cooked is shown as eaten, frozen or wasted.** It's proved that each portion that the
+plan cooks or has at home has exactly one of those fates, and that the totals add up. One that
+nobody eats is frozen just when it's in the freezer and outlasts the week.
 
-**Shopping lists subtract usable food at home before rounding up.** For each dinner's need of a
-food, it's proved that whatever is at home and still good is taken first, and can't be taken again.
-The rest is bought in the fewest whole packages, or is recorded as short if no trip can supply it.
-Adding those purchases into a trip's list, and warning of a shortage, are only tested. Dinners are
-supplied in order, from whatever spoils first, so a cleverer order might sometimes save a package.
+**Shopping lists subtract usable food at home before rounding up.** It's proved that each shopping
+day has one list, and what's on it: each of its nights' needs, less what's at home and still good
+that night, rounded up to whole packages, along with any extras that were ticked off. No food is
+used twice, before it's bought, after its date or when it's been open too long, and bought food's
+time runs from its trip. A night is warned just when no trip can supply it, and of how much.
+Dinners are supplied in order, from whatever spoils first, so a cleverer order might sometimes save
+a package. Which package is used first is only tested, as are the sum that's printed under a line,
+its tick, and the "Already at home" note.
 
-**A dish that's too slow for its evening gets a warning.** That's proved.
+**A dish gets a warning just when it's too slow for its evening.** That's proved.
 
-The proofs about food begin from batches, packages and needs. Working those out from your recipes,
-dates and people is only tested, partly by comparing generated weeks with plain models of a fridge.
-Offers, remedies, carrying food into next week, saving and all that's drawn are only tested too.
+**Starting next week loses nothing that's still good, doubles nothing, and makes nothing keep
+longer.** It's proved that each food's amounts, open and sealed, and each dish's uneaten portions
+are carried over with the same last good dates, and that nothing else is. For foods, that supposes
+that no two share an id. Saving a food is proved to keep that true, and a copy is checked for it
+when it's opened. The plan in the browser's own storage isn't checked for it.
+
+**Where the proofs stop.** They say nothing of a call that panics, as one would if a number or a
+date went out of range. They share the tables of paces and batch sizes with the code, and a
+test checks those against their labels. Offers, remedies, the packages' bars, the arrows, other
+edits, saving and all that's drawn are only tested. Generated weeks, which have sealed packages,
+food that spoils while sealed, and ticks, compare the lists, the shortages, what's shown to spoil
+and the food that's carried over with a plain model of a fridge.
 
 ## What the brief left open
 
@@ -58,12 +75,20 @@ Offers, remedies, carrying food into next week, saving and all that's drawn are 
 - Shopping comes before dinner, and food is bought on the last trip before it's needed.
 - A dinner that's short of something is warned of, and is still taken to make all its portions.
 - Food that's ticked off counts as bought, even if its dinner is dropped (up to 99 extra packages).
+  It stops counting if its trip is called off, or the week is moved.
+- The calendar runs from 2000 to 2999. Food that would outlast it is carried over with its last date.
+- Food or leftovers at home aren't followed, or carried over, once their food or recipe is removed.
 - A food has one unit, and units aren't converted.
 
 ## The code
 
 site/src/rules has the rules, with no vars or views. Begin at forecast.stet, which feeds a plan to
 portions.stet and supply.stet. state.stet saves the plan, and week/, lists/ and setup/ draw it.
+
+For the proofs, begin at promises.stet, which states the brief's rules for a whole plan.
+planned.stet and carried.stet say what a plan means and what it should leave to next week. They
+repeat some of the code on purpose, since they judge it, so don't merge them with it. The generated
+weeks and the plain fridge are in weeks.tests.
 
 The page uses Stet's look, data tables, dialogs, menus, tabs, toasts, tooltips, shortcuts,
 comboboxes, file button, icons and undo. It leaves out these parts:
