@@ -53,7 +53,7 @@ its tick, and the "Already at home" note.
 
 **Starting next week loses nothing that's still good, doubles nothing, and makes nothing keep
 longer.** It's proved that each food's amounts, open and sealed, and each dish's uneaten portions
-are carried over with the same last good dates, and that nothing else is. For foods, that supposes
+are carried over exactly, if they're still good, with the same dates. For foods, that supposes
 that no two share an id. Saving a food is proved to keep that true, and a copy is checked for it
 when it's opened. The plan in the browser's own storage isn't checked for it.
 
