@@ -65,3 +65,20 @@ test "the chooser says what's spare on its own night, and offers what's frozen" 
     == [4, 0, 0, 0, 2].map(count => "{count} portions to spare that night")
   expect tab.texts(css("dialog .offer span")).has("From the freezer. Nothing to buy.")
 }
+
+test "an offer to replace a dinner says what has to be bought for it" {
+  tab = open_tab("/")
+  tab.click("Change Friday's dinner")
+  tab.click("Choose another")
+
+  // The frittata needs eggs and fresh spinach.
+  expect tab.texts(css("dialog .offer"))
+    .has("🍳 Spinach frittata Finishes the mushrooms. Adds 2 items to buy.")
+}
+
+test "the portions that a dinner would give up are spare for the one that replaces it" {
+  tab = open_tab("/")
+  tab.click("Change Wednesday's dinner")
+  tab.click("Choose another")
+  expect tab.texts(css(".reheat")).has("🍗 Roast chicken 4 portions to spare that night")
+}
