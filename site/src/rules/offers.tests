@@ -1,6 +1,7 @@
 import ./cookbook { Amount }
 import ./kitchen { cook, cream, january, pasta, roast, small_plan, soup }
 import ./plan { Stock }
+import ./weeks { Week }
 
 fn offered(plan: Plan, day: Day) -> List<Offer> { offers_for(plan, Forecast.of(plan), day) }
 
@@ -61,4 +62,48 @@ test "frozen portions are offered, unless the week's last night is counting on t
   expect offered(plan, 5).map(offer => offer.dinner) == [:leftovers(roast), cook(soup)]
   plan.nights[6].dinner = :leftovers(roast)
   expect offered(plan, 5).is_empty()
+}
+
+// The day and the food of each package on the week's lists.
+fn basket(plan: Plan) -> List<(Day, Int)> {
+  trips(plan, Forecast.of(plan)).flat_map(trip => {
+    trip.to_buy.flat_map(line => List.filled(line.purchase.packages, (trip.day, line.food.id)))
+  })
+}
+
+test "an offer counts each package that a list has only for its sake" (week: Week) {
+  for day in 0..week_length {
+    var plan = week.plan()
+    for offer in offered(week.plan(), day) {
+      plan.nights[day].dinner = offer.dinner
+      var added = basket(plan)
+      plan.nights[day].dinner = none
+      for package in basket(plan) { _ = added.remove(added.find(package) else continue) }
+      expect offer.extra_packages == added.size
+    }
+  }
+}
+
+test "an offer has no warning, and brings none to another night" (week: Week) {
+  plan = week.plan()
+  for day in 0..week_length {
+    for offer in offered(plan, day) {
+      var taken = copy plan
+      taken.nights[day].dinner = offer.dinner
+      (before, after) = (Forecast.of(plan), Forecast.of(taken))
+      for night in 0..week_length {
+        for warning in warnings_on(taken, after, night) {
+          expect night != day and warnings_on(plan, before, night).has(warning)
+        }
+      }
+    }
+  }
+}
+
+test "an offer that needs a package sooner counts it, though a later trip is spared one" {
+  var plan = small_plan()
+  plan.nights[0].dinner = cook(roast)
+  plan.nights[3].is_shopping_day = true
+  plan.nights[3].dinner = cook(pasta)
+  expect offered(plan, 2).first_where(offer => offer.dinner == cook(soup))?.extra_packages == 1
 }
