@@ -5,9 +5,9 @@ import ./days { Day, last_day, week_length }
 import ./forecast { Forecast, Grocery, will_spoil }
 import ./plan { Dinner, Plan }
 import ./portions { Tally, tally }
-import ./shopping { trips }
+import ./shopping { Trip, trips }
 import ./supply { Lot }
-import ./warnings { warnings_on }
+import ./warnings { Warning, warnings_on }
 
 // What a dinner would make use of. A food is urgent if it would otherwise spoil this week.
 pub type Saving =
@@ -25,19 +25,28 @@ fn Saving.worth(self) -> Int {
   }
 }
 
+// `extra_packages` is how many the lists have only for this dinner's sake.
 pub data Offer { dinner: Dinner, recipe: Recipe, savings: List<Saving>, extra_packages: Int }
 
-// The best come first, and none would cause a warning on any night.
+// The best come first, and none would cause a warning on any night. If the night has a dinner
+// already, what an offer saves and costs is measured without it.
 pub fn offers_for(plan: Plan, forecast: Forecast, day: Day) -> List<Offer> {
+  emptied = plan.without_dinner(day)
+  before = Forecast.of(emptied)
+  known = List.filled_by(week_length, night => {
+    shown = warnings_on(plan, forecast, night)
+    warnings_on(emptied, before, night).filter(warning => shown.has(warning))
+  })
+
   var offers = List<Offer>()
   for recipe in plan.recipes {
-    for dinner in candidates(plan, forecast, day, recipe) {
-      if try_out(plan, forecast, day, dinner, recipe) is some(offer) { offers.push(offer) }
+    for dinner in candidates(emptied, before, day, recipe) {
+      if try_out(emptied, before, known, day, dinner, recipe) is some(offer) { offers.push(offer) }
     }
   }
 
   offers.sorted_by(offer => {
-    (is_repeat(plan, offer), -offer.savings.sum(saving => saving.worth()), offer.extra_packages)
+    (is_repeat(emptied, offer), -offer.savings.sum(saving => saving.worth()), offer.extra_packages)
   })
 }
 
@@ -63,7 +72,15 @@ fn candidates(plan: Plan, forecast: Forecast, day: Day, recipe: Recipe) -> List<
   dinners
 }
 
-fn try_out(plan: Plan, before: Forecast, day: Day, dinner: Dinner, recipe: Recipe) -> Offer? {
+// `known` has the warnings that each night may go on having.
+fn try_out(
+  plan: Plan,
+  before: Forecast,
+  known: [List<Warning>],
+  day: Day,
+  dinner: Dinner,
+  recipe: Recipe,
+) -> Offer? {
   var trial = copy plan
   trial.nights[day].dinner = dinner
   after = Forecast.of(trial)
@@ -72,15 +89,26 @@ fn try_out(plan: Plan, before: Forecast, day: Day, dinner: Dinner, recipe: Recip
   if savings.is_empty() { return none }
 
   for night in 0..week_length {
-    known = warnings_on(plan, before, night)
-    if warnings_on(trial, after, night).any(warning => not known.has(warning)) { return none }
+    if warnings_on(trial, after, night).any(warning => not known[night].has(warning)) {
+      return none
+    }
   }
 
-  Offer { dinner, recipe, savings, extra_packages: packages(trial, after) - packages(plan, before) }
+  extra_packages = packages_added(trips(plan, before), trips(trial, after))
+  Offer { dinner, recipe, savings, extra_packages }
 }
 
-fn packages(plan: Plan, forecast: Forecast) -> Int {
-  trips(plan, forecast).sum(trip => trip.packages())
+// What one list is spared doesn't make up for what another gains.
+fn packages_added(before: [Trip], after: [Trip]) -> Int {
+  var added = 0
+  for at, trip in after {
+    for line in trip.to_buy {
+      listed = before[at].to_buy.first_where(other => other.food.id == line.food.id)
+      added += max(0, line.purchase.packages - (listed?.purchase.packages else 0))
+    }
+  }
+
+  added
 }
 
 fn portions_saved(

@@ -128,6 +128,12 @@ pub fn Plan.cooking_for(self, day: Day, recipe: Recipe) -> Dinner {
   :cook(Cooking { recipe: recipe.id, scale })
 }
 
+pub fn Plan.without_dinner(self, day: Day) -> Plan {
+  var emptied = copy self
+  emptied.nights[day].dinner = none
+  emptied
+}
+
 pub fn Plan.swap_dinners(edit self, from: Day, to: Day) {
   moved = copy @nights[from].dinner
   @nights[from].dinner = copy @nights[to].dinner

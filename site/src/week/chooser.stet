@@ -3,6 +3,7 @@ import text_search
 import ../modal { Modal }
 import ../rules/cookbook { Recipe }
 import ../rules/days { Day }
+import ../rules/forecast { Forecast }
 import ../rules/offers { offers_for }
 import ../rules/plan { Dinner }
 import ../state
@@ -12,8 +13,11 @@ import ./empty_night { OfferButton }
 pub view Chooser(day: Day, on.close) {
   var search = ""
   live recipes = state.recipes.filter(recipe => text_search.contains(recipe.name, @search))
+
+  // A dinner that's replaced gives up its portions, and cooks none.
+  live forecast = Forecast.of(state.plan.without_dinner(day))
   live cooked =
-    @recipes.filter(recipe => state.forecast.ledger.batches.any(batch => batch.dish == recipe.id))
+    @recipes.filter(recipe => @forecast.ledger.batches.any(batch => batch.dish == recipe.id))
   live offered = offers_for(state.plan, state.forecast, day)
 
   fn choose(dinner: Dinner) {
@@ -43,7 +47,8 @@ pub view Chooser(day: Day, on.close) {
       <h3>"Reheat"</h3>
       <div class="choices">
         for recipe in @cooked {
-          <Reheat day={day} recipe={recipe} on.choose={choose(value)}/>
+          spare = @forecast.spare_portions(recipe.id, day)
+          <Reheat day={day} recipe={recipe} spare={spare} on.choose={choose(value)}/>
         }
       </div>
     }
@@ -59,9 +64,7 @@ pub view Chooser(day: Day, on.close) {
   </Modal>
 }
 
-view Reheat(day: Day, recipe: Recipe, on.choose: Dinner) {
-  spare = state.forecast.spare_portions(recipe.id, day)
-
+view Reheat(day: Day, recipe: Recipe, spare: Size, on.choose: Dinner) {
   <Choice recipe={recipe} class="reheat" on.click={on.choose(:leftovers(recipe.id))}>
     <small class.warning={spare < state.plan.diners(day)}>
       "{wording.portions(spare)} to spare that night"
