@@ -112,3 +112,25 @@ test "a line explains itself when food won't keep until it's needed" {
     "Mushrooms: 2 boxes of 16 oz (Need 12 oz. An open one won't keep between dinners)"
   )
 }
+
+test "when a dinner grows, its list asks only for what isn't bought yet" {
+  tab = open_tab("/?screen=shopping")
+  tab.click(css(".item .name", text: "Chicken broth"))
+  tab.click("Week")
+  tab.type("How much to cook on Wednesday", "2 batches")
+  tab.click("Shopping")
+  expect shopping_list(tab, 0)[7]
+    == "Chicken broth: 1 carton of 4 cups (Need 12 cups. You already bought 2 cartons of 4 cups)"
+  tab.click(css(".item .name", text: "Chicken broth"))
+  expect shopping_list(tab, 0)[7] == "Chicken broth: 3 cartons of 4 cups (Need 12 cups)"
+}
+
+test "what's ticked off isn't counted or copied as something to buy" {
+  tab = open_tab("/?screen=shopping")
+  for food in ["Ground beef", "Crushed tomatoes"] { tab.click(css(".item .name", text: food)) }
+  tab.click("Copy Friday's list")
+  expect tab.copied() == "Onions: 2\nBlack beans: 1 can of 15 oz"
+  expect tab.is_visible("3 to buy, for dinners through Sunday")
+  for food in ["Onions", "Black beans"] { tab.click(css("#trip-4 .name", text: food)) }
+  expect tab.is_disabled("Copy Friday's list")
+}
