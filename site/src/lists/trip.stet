@@ -54,7 +54,7 @@ view Item(day: Day, line: Line) {
   </label>
 }
 
-fn to_buy(line: Line) -> Text { wording.packages(line.purchase.packages, line.food) }
+fn to_buy(line: Line) -> Text { wording.packages(line.left_to_buy, line.food) }
 
 // The sum behind a line, so that it can be checked in the aisle.
 fn working(line: Line) -> Text {

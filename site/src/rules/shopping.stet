@@ -2,10 +2,11 @@
 import ./cookbook { Food }
 import ./days { Day, week_length }
 import ./forecast { Forecast, Grocery }
-import ./plan { Plan, Tick }
+import ./plan { Night, Plan, Tick }
 import ./supply { Purchase }
 
-pub data Line { food: Food, purchase: Purchase, is_ticked: Bool }
+// `left_to_buy` is how many of the purchase's packages the shopper is asked for.
+pub data Line { food: Food, purchase: Purchase, left_to_buy: Int, is_ticked: Bool }
 
 // A trip buys for the nights from `day` to `until`. `at_home` has the foods that those nights need,
 // and that there's already enough of.
@@ -20,6 +21,9 @@ pub fn trips(plan: Plan, forecast: Forecast) -> List<Trip> {
   claim every trip in result {
     trip.lasts_until_the_next(plan) and lists_all(trip.to_buy, forecast.groceries, trip.day)
   }
+
+  // Nobody is asked for a package that she has ticked off, and she's asked for all the others.
+  claim every trip in result { asks_for_the_rest(trip.to_buy, plan.nights[trip.day]) }
 
   var found = List<Trip>(), next_trip = week_length
   for day in reverse 0..week_length {
@@ -63,16 +67,24 @@ spec fn lists_all(lines: [Line], groceries: [Grocery], day: Day) -> Bool {
   }
 }
 
+spec fn asks_for_the_rest(lines: [Line], night: Night) -> Bool {
+  every line in lines {
+    ticked = night.packages_ticked(line.food.id)
+    ticked + line.left_to_buy == max(ticked, line.purchase.packages)
+  }
+}
+
 fn lines_for(plan: Plan, forecast: Forecast, day: Day, next_trip: Int) -> List<Line> {
   claim lists_all(result, forecast.groceries, day)
   claim every line in result { line.purchase.packages >= 0 }
+  claim asks_for_the_rest(result, plan.nights[day])
 
   var lines = List<Line>()
   for grocery in forecast.groceries {
     purchase = grocery.supply.purchase(day, next_trip)
     if purchase.needed == 0 and purchase.packages == 0 { continue }
     is_ticked = plan.nights[day].packages_ticked(grocery.food.id) >= purchase.packages
-    lines.push(Line { food: grocery.food, purchase, is_ticked })
+    lines.push(Line { food: grocery.food, purchase, left_to_buy: purchase.packages, is_ticked })
   }
 
   lines.sorted_by(line => (Int(line.food.aisle), line.food.name[..]))

@@ -97,9 +97,10 @@ test "each line agrees with a plain fridge that has sealed packages, spoiling an
       }
 
       is_ticked = (week.larders[at].ticks[trip.day] else 0) == purchase.packages
+      left_to_buy = purchase.packages - (week.larders[at].ticks[trip.day] else 0)
       is_at_home =
         purchase.packages == 0 and purchase.needed > 0 and purchase.at_home == purchase.needed
-      line: List<Line> = [Line { food, purchase, is_ticked }]
+      line: List<Line> = [Line { food, purchase, left_to_buy, is_ticked }]
       expect trip.to_buy.filter(it => it.food == food)
         == if purchase.packages > 0 { line } else { [] }
       expect trip.at_home.filter(it => it.food == food) == if is_at_home { line } else { [] }
