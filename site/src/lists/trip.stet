@@ -15,13 +15,13 @@ pub view TripCard(trip: Trip) {
       <div>
         <h3>"{name}'s trip"</h3>
         <small class="muted">
-          "{trip.packages()} to buy, for dinners through {state.day_name(trip.until)}"
+          "{trip.left_to_buy()} to buy, for dinners through {state.day_name(trip.until)}"
         </small>
       </div>
       <button
         class="ghost small screen-only"
         aria-label="Copy {name}'s list"
-        disabled={trip.to_buy.is_empty()}
+        disabled={trip.left_to_buy() == 0}
         on.click={await copy_list(trip)}
       >
         <Icon name={icons.clipboard}/>"Copy"
@@ -45,7 +45,7 @@ view Item(day: Day, line: Line) {
   <label class="item">
     <input
       type="checkbox"
-      checked={line.is_ticked}
+      checked={line.is_ticked()}
       on.change={state.change(plan => set_ticked(edit plan, day, line, checked))}
     />
     <span class="name">{line.food.name}</span>
@@ -54,7 +54,11 @@ view Item(day: Day, line: Line) {
   </label>
 }
 
-fn to_buy(line: Line) -> Text { wording.packages(line.left_to_buy, line.food) }
+// A line that's ticked off shows all that was bought.
+fn to_buy(line: Line) -> Text {
+  count = if line.is_ticked() { line.purchase.packages } else { line.left_to_buy }
+  wording.packages(count, line.food)
+}
 
 // The sum behind a line, so that it can be checked in the aisle.
 fn working(line: Line) -> Text {
@@ -73,12 +77,17 @@ fn working(line: Line) -> Text {
     text += ". An open one won't keep between dinners"
   }
 
+  bought = purchase.packages - line.left_to_buy
+  if bought > 0 and not line.is_ticked() {
+    text += ". You already bought {wording.packages(bought, line.food)}"
+  }
+
   if purchase.surplus > 0 { text += ". You bought {purchase.surplus} extra" }
   text
 }
 
 fn copy_list(trip: Trip) {
-  lines = trip.to_buy.map(line => "{line.food.name}: {to_buy(line)}")
+  lines = trip.to_buy.filter(line => not line.is_ticked()).map(line => "{line.food.name}: {to_buy(line)}")
   if await Clipboard.write(lines.join("\n")) {
     toasts.show("The list is copied.", kind: :success)
   } else {

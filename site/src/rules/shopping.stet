@@ -6,7 +6,9 @@ import ./plan { Night, Plan, Tick }
 import ./supply { Purchase }
 
 // `left_to_buy` is how many of the purchase's packages the shopper is asked for.
-pub data Line { food: Food, purchase: Purchase, left_to_buy: Int, is_ticked: Bool }
+pub data Line { food: Food, purchase: Purchase, left_to_buy: Int }
+
+pub fn Line.is_ticked(self) -> Bool { @left_to_buy == 0 }
 
 // A trip buys for the nights from `day` to `until`. `at_home` has the foods that those nights need,
 // and that there's already enough of.
@@ -83,14 +85,14 @@ fn lines_for(plan: Plan, forecast: Forecast, day: Day, next_trip: Int) -> List<L
   for grocery in forecast.groceries {
     purchase = grocery.supply.purchase(day, next_trip)
     if purchase.needed == 0 and purchase.packages == 0 { continue }
-    is_ticked = plan.nights[day].packages_ticked(grocery.food.id) >= purchase.packages
-    lines.push(Line { food: grocery.food, purchase, left_to_buy: purchase.packages, is_ticked })
+    left_to_buy = max(0, purchase.packages - plan.nights[day].packages_ticked(grocery.food.id))
+    lines.push(Line { food: grocery.food, purchase, left_to_buy })
   }
 
   lines.sorted_by(line => (Int(line.food.aisle), line.food.name[..]))
 }
 
-pub fn Trip.packages(self) -> Int { @to_buy.sum(line => line.purchase.packages) }
+pub fn Trip.left_to_buy(self) -> Int { @to_buy.sum(line => line.left_to_buy) }
 
 pub fn set_ticked(edit plan: Plan, day: Day, line: Line, is_ticked: Bool) {
   edit ticks = plan.nights[day].ticks

@@ -9,9 +9,9 @@ test "a tick lapses when more is needed than was bought" {
   var plan = small_plan()
   plan.nights[1].dinner = cook(pasta)
   set_ticked(edit plan, 0, trips_of(plan)[0].to_buy[0], true)
-  expect trips_of(plan)[0].to_buy[0].is_ticked
+  expect trips_of(plan)[0].to_buy[0].is_ticked()
   plan.nights[2].dinner = cook(pasta)
-  expect not trips_of(plan)[0].to_buy[0].is_ticked
+  expect not trips_of(plan)[0].to_buy[0].is_ticked()
 }
 
 type HalfCups = Int where 1 <= it <= 9
@@ -68,11 +68,11 @@ test "each list is what's needed, less what's at home, in the fewest whole packa
     lines = trip.to_buy + trip.at_home
     at_home = lines.sum(line => line.purchase.at_home)
     expect lines.sum(line => line.purchase.needed) == needed
-    expect trip.packages() == bought[trip.day]
+    expect trip.left_to_buy() == bought[trip.day]
 
     // More than this is needed only if an open package spoils between two of the trip's dinners.
     if keeps_opened >= trip.until - trip.day {
-      expect trip.packages() == (needed - at_home).ceil_div(200)
+      expect trip.left_to_buy() == (needed - at_home).ceil_div(200)
     }
   }
 }
@@ -96,11 +96,10 @@ test "each line agrees with a plain fridge that has sealed packages, spoiling an
         surplus: own[0].extra,
       }
 
-      is_ticked = (week.larders[at].ticks[trip.day] else 0) == purchase.packages
       left_to_buy = purchase.packages - (week.larders[at].ticks[trip.day] else 0)
       is_at_home =
         purchase.packages == 0 and purchase.needed > 0 and purchase.at_home == purchase.needed
-      line: List<Line> = [Line { food, purchase, left_to_buy, is_ticked }]
+      line: List<Line> = [Line { food, purchase, left_to_buy }]
       expect trip.to_buy.filter(it => it.food == food)
         == if purchase.packages > 0 { line } else { [] }
       expect trip.at_home.filter(it => it.food == food) == if is_at_home { line } else { [] }
@@ -112,7 +111,7 @@ test "at most 99 packages that were ticked off and aren't needed are followed" {
   (ticked, followed) = each((99, 99), (100, 99))
   var plan = small_plan()
   plan.nights[0].ticks = [Tick { food: cream, packages: ticked }]
-  expect trips_of(plan)[0].packages() == followed
+  expect trips_of(plan)[0].to_buy.map(line => line.purchase.packages) == [followed]
 }
 
 test "taking a tick back forgets its surplus, and leaves the other ticks" {
