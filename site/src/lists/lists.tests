@@ -134,3 +134,19 @@ test "what's ticked off isn't counted or copied as something to buy" {
   for food in ["Onions", "Black beans"] { tab.click(css("#trip-4 .name", text: food)) }
   expect tab.is_disabled("Copy Friday's list")
 }
+
+test "food that's ticked off isn't asked for again when its trip is called off" {
+  tab = open_tab("/?screen=shopping")
+  tab.click(css(".item .name", text: "Crushed tomatoes"))
+  for control in ["Week", "Shop on Friday", "Shopping"] { tab.click(control) }
+  expect tab.texts(css(".at-home")) == ["Already at home: Crushed tomatoes and Pasta."]
+}
+
+test "a trip keeps its ticks when the week is moved around it" {
+  tab = open_tab("/?screen=shopping")
+  tab.click(css(".item .name", text: "Crushed tomatoes"))
+  tab.click("Family")
+  tab.type("First night", "2027-03-05")
+  for control in ["Move the week", "Shopping"] { tab.click(control) }
+  expect tab.texts(css("input:checked + .name")) == ["Crushed tomatoes"]
+}
