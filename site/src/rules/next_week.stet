@@ -175,6 +175,18 @@ fn shelve(edit plan: Plan, food: Food, lot: Lot, use_by: Date) {
 
 // Gives this week other dates. Each evening and its dinner stay on their day of the week.
 pub fn move_week(edit plan: Plan, starts_on: Date) {
+  spec shift = time.epoch_day(starts_on) - first_day(old plan)
+  claim plan == Plan { ..old plan, starts_on, nights: plan.nights }
+
+  // A date that's in both weeks loses nothing, and nothing is taken to be bought on a new one.
+  claim every day in 0..7 {
+    if 0 <= day + shift < 7 {
+      plan.nights[day] == (old plan).nights[day + shift]
+    } else {
+      plan.nights[day].ticks.is_empty()
+    }
+  }
+
   if starts_on == plan.starts_on { return }
   first = plan.day_of(starts_on).floor_mod(week_length)
   plan.nights =

@@ -101,3 +101,5 @@ pub fn set_ticked(edit plan: Plan, day: Day, line: Line, is_ticked: Bool) {
     ticks.push(Tick { food: line.food.id, packages: line.purchase.packages })
   }
 }
+
+pub fn call_off_trip(edit plan: Plan, day: Day) { plan.nights[day].is_shopping_day = false }

@@ -121,3 +121,28 @@ test "taking a tick back forgets its surplus, and leaves the other ticks" {
   expect trips_of(plan)[0].to_buy.map(line => (line.food.id, line.purchase.packages))
     == [(cream, 3)]
 }
+
+test "calling off every trip loses nothing that was ticked off, and dates none of it later" (
+  week: Week,
+) {
+  var plan = week.plan()
+  days = trips_of(plan).map(trip => trip.day)
+  plan.stock = []
+  for day in days { call_off_trip(edit plan, day) }
+  expect trips_of(plan).is_empty()
+
+  // Bringing the trips back mustn't count the food twice.
+  if each(false, true) {
+    for edit night in plan.nights { night.dinner = none }
+    for day in days { plan.nights[day].is_shopping_day = true }
+  }
+
+  for at, larder in week.larders {
+    bought = days.flat_map(day => {
+      List.filled(larder.ticks[day] else 0, (day + larder.keeps_sealed, spoon * larder.size))
+    })
+
+    lots = Forecast.of(plan).groceries[at].supply.lots
+    expect lots.map(lot => (lot.use_by, Int(lot.amount))).sorted() == bought
+  }
+}

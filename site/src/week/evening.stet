@@ -3,6 +3,7 @@ import icons { Icon }
 import unicode
 import ../rules/days { Day }
 import ../rules/plan { Pace, max_guests }
+import ../rules/shopping { call_off_trip }
 import ../state
 
 pub view WhoIsHome(day: Day) {
@@ -64,8 +65,10 @@ pub view ShoppingToggle(day: Day) {
     aria-label="Shop on {state.day_name(day)}"
     aria-pressed={shops}
     data-tip={if shops { "A shopping day" } else { "Make this a shopping day" }}
-    on.click={state.change(plan => plan.nights[day].is_shopping_day = not shops)}
+    on.click={if shops { call_off(day) } else { state.change(plan => plan.nights[day].is_shopping_day = true) }}
   >
     <Icon name={icons.shopping_cart}/>
   </button>
 }
+
+fn call_off(day: Day) { state.change(plan => call_off_trip(edit plan, day)) }
