@@ -150,3 +150,13 @@ test "a trip keeps its ticks when the week is moved around it" {
   for control in ["Move the week", "Shopping"] { tab.click(control) }
   expect tab.texts(css("input:checked + .name")) == ["Crushed tomatoes"]
 }
+
+test "a trip that gets a new date loses its ticks only if the cook agrees" {
+  (answer, ticks) = each(("Cancel", 1), ("Clear them", 0))
+  tab = open_tab("/?screen=shopping")
+  tab.click(css(".item .name", text: "Celery"))
+  tab.click("Family")
+  tab.type("First night", "2027-03-05")
+  for control in ["Move the week", answer, "Shopping"] { tab.click(control) }
+  expect tab.count(css("input:checked")) == ticks
+}

@@ -187,10 +187,12 @@ pub fn move_week(edit plan: Plan, starts_on: Date) {
     }
   }
 
-  if starts_on == plan.starts_on { return }
-  first = plan.day_of(starts_on).floor_mod(week_length)
-  plan.nights =
-    (plan.nights[first..] + plan.nights[..first]).map(night => Night { ..night, ticks: [] })
+  first = plan.day_of(starts_on)
+  plan.nights = List.filled_by(week_length, day => {
+    night = plan.nights[(first + day).floor_mod(week_length)]
+    if 0 <= first + day < week_length { night } else { Night { ..night, ticks: [] } }
+  })
+
   plan.starts_on = starts_on
 }
 

@@ -1,9 +1,12 @@
 // The shopping list for each trip.
-import ./cookbook { Food }
-import ./days { Day, week_length }
+import time
+import ./cookbook { Count, Food }
+import ./cookbook_edits { unsaved }
+import ./days { Day, last_date, week_length }
 import ./forecast { Forecast, Grocery }
-import ./plan { Night, Plan, Tick }
-import ./supply { Purchase }
+import ./household { save_stock }
+import ./plan { Night, Plan, Stock, Tick }
+import ./supply { Purchase, max_surplus }
 
 // `left_to_buy` is how many of the purchase's packages the shopper is asked for.
 pub data Line { food: Food, purchase: Purchase, left_to_buy: Int }
@@ -102,4 +105,21 @@ pub fn set_ticked(edit plan: Plan, day: Day, line: Line, is_ticked: Bool) {
   }
 }
 
-pub fn call_off_trip(edit plan: Plan, day: Day) { plan.nights[day].is_shopping_day = false }
+// What was ticked off goes under At home, up to a full line of each food. It was bought by `today`
+// at the latest, so it's dated from then if the trip was still to come.
+pub fn call_off_trip(edit plan: Plan, day: Day, today: time.Date) {
+  bought_on = min(Int(day), plan.day_of(today))
+  for tick in replace(edit plan.nights[day].ticks, []) {
+    keeps = plan.food(tick.food)?.keeps_sealed else continue
+    packages = Count.of(min(tick.packages, max_surplus)) else continue
+    use_by = min(plan.date_of(bought_on + keeps), last_date)
+    save_stock(edit plan, Stock {
+      id: unsaved,
+      food: tick.food,
+      holding: :sealed(packages),
+      use_by,
+    })
+  }
+
+  plan.nights[day].is_shopping_day = false
+}

@@ -1,6 +1,6 @@
 import ./cookbook { Hundredths, Scale }
 import ./kitchen { chicken, cook, cream, january, pasta, small_plan }
-import ./plan { Stock }
+import ./plan { Holding, Stock }
 import ./weeks { Week, spoon }
 
 fn trips_of(plan: Plan) -> List<Trip> { trips(plan, Forecast.of(plan)) }
@@ -128,7 +128,7 @@ test "calling off every trip loses nothing that was ticked off, and dates none o
   var plan = week.plan()
   days = trips_of(plan).map(trip => trip.day)
   plan.stock = []
-  for day in days { call_off_trip(edit plan, day) }
+  for day in days { call_off_trip(edit plan, day, january(17)) }
   expect trips_of(plan).is_empty()
 
   // Bringing the trips back mustn't count the food twice.
@@ -145,4 +145,11 @@ test "calling off every trip loses nothing that was ticked off, and dates none o
     lots = Forecast.of(plan).groceries[at].supply.lots
     expect lots.map(lot => (lot.use_by, Int(lot.amount))).sorted() == bought
   }
+}
+
+test "food that's ticked off ahead of a trip that's called off keeps from today" {
+  var plan = small_plan()
+  plan.nights[4] = Night { is_shopping_day: true, ticks: [Tick { food: chicken, packages: 100 }] }
+  call_off_trip(edit plan, 4, january(11))
+  expect plan.stock.map(stock => (stock.holding, stock.use_by.day)) == [(Holding.sealed(99), 13)]
 }

@@ -3,7 +3,7 @@
 import ./days { Day, KeepingTime }
 
 // Each sealed package is followed by itself, so there is a limit, as there is under At home.
-const max_surplus = 99
+pub const max_surplus = 99
 
 pub data Packaging { size: Size, keeps_sealed: KeepingTime, keeps_opened: KeepingTime }
   where size > 0

@@ -47,6 +47,7 @@ view WeekStart() {
 
   fn save() {
     date = @first_night else return
+    if not await agrees_to_lose_ticks(date) { return }
     state.change(plan => move_week(edit plan, date))
     toasts.show("The week now starts on {state.day_name(0)}.")
   }
@@ -54,7 +55,7 @@ view WeekStart() {
   <section>
     <h3>"When the week starts"</h3>
     <p>"It works best to start on your main shopping day. Monday's dinner stays on Monday."</p>
-    <form on.submit={save()}>
+    <form on.submit={await save()}>
       <div class="row">
         <input required type="date" aria-label="First night" value={edit @first_night}/>
         <button>"Move the week"</button>
@@ -62,6 +63,20 @@ view WeekStart() {
     </form>
   </section>
 }
+
+// Only the cook knows whether a trip's food has been eaten, so it isn't put under At home for her.
+fn agrees_to_lose_ticks(first_night: Date) -> Bool {
+  var moved = copy state.plan
+  move_week(edit moved, first_night)
+  if count_ticks(moved) == count_ticks(state.plan) { return true }
+  await dialog.confirm(
+    "Clear the ticks of trips that get a new date?",
+    detail: "If you still have any of that food, add it under At home.",
+    accept: "Clear them",
+  )
+}
+
+fn count_ticks(plan: Plan) -> Int { plan.nights.sum(night => night.ticks.size) }
 
 view Backup() {
   <section>

@@ -1,6 +1,7 @@
 // The controls for what an evening is like, apart from its dinner.
 import icons { Icon }
 import unicode
+import widgets/toasts
 import ../rules/days { Day }
 import ../rules/plan { Pace, max_guests }
 import ../rules/shopping { call_off_trip }
@@ -71,4 +72,8 @@ pub view ShoppingToggle(day: Day) {
   </button>
 }
 
-fn call_off(day: Day) { state.change(plan => call_off_trip(edit plan, day)) }
+fn call_off(day: Day) {
+  (today, had_ticks) = (state.today(), not state.plan.nights[day].ticks.is_empty())
+  state.change(plan => call_off_trip(edit plan, day, today))
+  if had_ticks { toasts.show("What you ticked off is now under At home.") }
+}
