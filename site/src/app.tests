@@ -28,6 +28,14 @@ test "a saved plan that can't be read is reported" {
   expect tab.is_visible("Your saved plan couldn't be read, so this is the example.")
 }
 
+test "a saved plan in which two foods share an id isn't used" {
+  tab = open_tab("/")
+  tab.click("Freeze the rest on Monday")
+  text = tab.stored(:local, "plan") else panic("the change should be saved")
+  tab.store(:local, "plan", text.replace(`"id":101,`, `"id":100,`))
+  expect tab.is_visible("Your saved plan couldn't be read, so this is the example.")
+}
+
 test "every screen fits a phone, a tablet and a small laptop" {
   set_time_limit(120s)
   tab = open_tab("/")

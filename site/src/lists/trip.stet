@@ -87,7 +87,8 @@ fn working(line: Line) -> Text {
 }
 
 fn copy_list(trip: Trip) {
-  lines = trip.to_buy.filter(line => not line.is_ticked()).map(line => "{line.food.name}: {to_buy(line)}")
+  lines =
+    trip.to_buy.filter(line => not line.is_ticked()).map(line => "{line.food.name}: {to_buy(line)}")
   if await Clipboard.write(lines.join("\n")) {
     toasts.show("The list is copied.", kind: :success)
   } else {

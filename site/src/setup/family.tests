@@ -49,8 +49,15 @@ test "a copy brings back a plan that was cleared, and any other file is refused"
   expect totals(tab) == "30 cooked, 19 eaten, 9 frozen, 2 wasted"
 }
 
-test "a copy is refused if two of its foods share an id, or soon would" {
-  (from, to) = each((`"id":101,`, `"id":100,`), (`"next_id":400`, `"next_id":101`))
+test "a copy is refused if two of its foods, recipes or people share an id, or soon would" {
+  (from, to) = each(
+    (`"id":101,`, `"id":100,`),
+    (`"next_id":400`, `"next_id":101`),
+    (`"id":100,`, `"id":0,`),
+    (`"id":201,`, `"id":200,`),
+    (`"next_id":400`, `"next_id":200`),
+    (`"id":2,`, `"id":1,`),
+  )
   tab = open_tab("/?screen=family")
   tab.click("Download a copy")
   tab.add_file("dinners.json", "application/json", tab.downloads()[0].body.replace(from, to))

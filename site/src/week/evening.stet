@@ -66,7 +66,13 @@ pub view ShoppingToggle(day: Day) {
     aria-label="Shop on {state.day_name(day)}"
     aria-pressed={shops}
     data-tip={if shops { "A shopping day" } else { "Make this a shopping day" }}
-    on.click={if shops { call_off(day) } else { state.change(plan => plan.nights[day].is_shopping_day = true) }}
+    on.click={
+      if shops {
+        call_off(day)
+      } else {
+        state.change(plan => plan.nights[day].is_shopping_day = true)
+      }
+    }
   >
     <Icon name={icons.shopping_cart}/>
   </button>
