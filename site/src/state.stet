@@ -7,13 +7,16 @@ import extra/undo
 import ./rules/days { Day, week_length }
 import ./rules/example { example_plan }
 import ./rules/forecast { Forecast }
+import ./rules/opening { read_plan }
 import ./rules/plan { Dinner, Plan }
 import ./wording
 
 pub var example = example_plan(coming_monday())
 
 // Undoing past another tab's change would erase it.
-live saved = storage.slot("plan", @example, on.outside_change: @history.clear())
+live saved =
+  storage.slot("plan", @example, from_text: read_plan, on.outside_change: @history.clear())
+
 var history = undo.History<Plan>.new(max_steps: 100)
 
 pub live plan = @saved.value

@@ -8,6 +8,7 @@ import widgets/toasts
 import ../rules/days { Date }
 import ../rules/household { set_people }
 import ../rules/next_week { move_week }
+import ../rules/opening { read_plan }
 import ../rules/plan { Plan }
 import ../state
 
@@ -100,7 +101,7 @@ view Backup() {
 action restore(file: File) {
   queue if running
 
-  if json.try_decode<Plan>(await Files.read_text(file) else "") is some(restored)
+  if read_plan(await Files.read_text(file) else "") is some(restored)
       and restored.has_distinct_foods() {
     await replace_plan("Replace your plan with this copy?", restored)
   } else {
