@@ -77,3 +77,10 @@ test "a plan reads back as it was saved, after any run of edits" (steps: [Step; 
     expect read_plan(json.encode(plan)) == plan
   }
 }
+
+test "things at home that an earlier version gave one id are all kept" {
+  var plan = small_plan()
+  save(edit plan, :stock, 0)
+  plan.stock += copy plan.stock
+  expect read_plan(json.encode(plan)).map(mended => ids_of(mended)[3]) == [101, 102]
+}

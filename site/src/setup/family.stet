@@ -101,8 +101,7 @@ view Backup() {
 action restore(file: File) {
   queue if running
 
-  if read_plan(await Files.read_text(file) else "") is some(restored)
-      and restored.has_distinct_foods() {
+  if read_plan(await Files.read_text(file) else "") is some(restored) {
     await replace_plan("Replace your plan with this copy?", restored)
   } else {
     toasts.show("That file isn't a copy of a plan.", kind: :error)
