@@ -22,6 +22,29 @@ test "two tabs keep each other's changes, and neither can undo the other's" {
   expect totals(second) == totals(first) and first.is_disabled("Undo")
 }
 
+test "keeping only the recipes keeps one that another tab has just added" {
+  (first, second) = (open_tab("/?screen=family"), open_tab("/?screen=recipes"))
+  first.click("Keep only the recipes")
+  second.click("New recipe")
+  second.type("Name", "Stew")
+  second.click("Save")
+  first.click("Replace")
+  expect second.is_visible("Edit Stew")
+}
+
+test "a recipe that was undone doesn't overwrite the next one when another tab saves it" {
+  (first, second) = (open_tab("/?screen=recipes"), open_tab("/?screen=recipes"))
+  first.click("New recipe")
+  first.type("Name", "Pie")
+  first.click("Save")
+  second.click("Edit Pie")
+  for control in ["Undo", "New recipe"] { first.click(control) }
+  first.type("Name", "Stew")
+  first.click("Save")
+  second.click("Save")
+  expect first.is_visible("Edit Stew")
+}
+
 test "a saved plan that can't be read is reported" {
   tab = open_tab("/")
   tab.store(:local, "plan", `{"starts_on": "2027-03-01", "nights": [{}]}`)
