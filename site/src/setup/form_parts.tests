@@ -1,0 +1,58 @@
+// What every form has to do, so that nobody's work is lost.
+import test_tabs { BrowserTab, open_tab, role }
+
+with test_tabs
+
+// `field` says which thing it is, and `first` and `second` are entries for it.
+table Form  | screen: Str | button: Str     | field: Str   | first: Str | second: Str {
+  recipe    | "recipes"   | "New recipe"    | "Name"       | "Pie"      | "Stew"
+  food      | "foods"     | "New food"      | "Food"       | "Tofu"     | "Kale"
+  groceries | "at_home"   | "Add groceries" | "Which food" | "Eggs"     | "Rice"
+  leftovers | "at_home"   | "Add leftovers" | "Which dish" | "Pizza"    | "Tacos"
+}
+
+fn Form.open_screen(self) -> BrowserTab { open_tab("/?screen={@screen}") }
+
+fn Form.link(self, name: Str) -> Text {
+  if self == :leftovers { "Edit {name} leftovers" } else { "Edit {name}" }
+}
+
+fn Form.enter(self, tab: BrowserTab, opener: Str, name: Str) {
+  tab.click(opener)
+  tab.type(role(:field, @field), name)
+}
+
+fn Form.save(self, tab: BrowserTab, opener: Str, name: Str) {
+  @enter(tab, opener, name)
+  tab.click("Save")
+}
+
+test "saving something that another tab took back never overwrites a newer thing" {
+  set_time_limit(5m)
+  form = each(Form.all)
+  (tab, other) = (form.open_screen(), form.open_screen())
+  form.save(other, form.button, form.first)
+  tab.click(form.link(form.first))
+  if each(false, true) {
+    for control in ["Family", "Load the example", "Replace"] { other.click(control) }
+    other.visit("/?screen={form.screen}")
+  } else {
+    other.click("Undo")
+  }
+
+  form.save(other, form.button, form.second)
+  tab.click("Save")
+  expect tab.is_visible(form.link(form.first)) and tab.is_visible(form.link(form.second))
+}
+
+test "a form warns before it overwrites another tab's change" {
+  set_time_limit(5m)
+  warning = "Another tab has changed this since you opened it. Saving will replace that change."
+  form = each(Form.all)
+  (tab, other) = (form.open_screen(), form.open_screen())
+  form.save(other, form.button, form.first)
+  tab.click(form.link(form.first))
+  expect not tab.is_visible(warning)
+  form.save(other, form.link(form.first), form.second)
+  expect tab.is_visible(warning)
+}
