@@ -36,7 +36,9 @@ fn coming_monday() -> time.Date { (today().plus_days(week_length - 1) else today
 pub fn change<R: Owned>(make_change: pure fn(edit Plan) -> R) -> R {
   (before, answer) = @saved.change(latest => {
     was = copy latest
-    (was, make_change(edit latest))
+    outcome = make_change(edit latest)
+    latest.retire_ids_of(was)
+    (was, outcome)
   })
 
   if before != @plan { @history.record(before) }
@@ -45,12 +47,17 @@ pub fn change<R: Owned>(make_change: pure fn(edit Plan) -> R) -> R {
 
 pub fn step_back() {
   var earlier = copy @plan
-  if @history.undo(edit earlier) { @saved.set(earlier) }
+  if @history.undo(edit earlier) { go_to(earlier) }
 }
 
 pub fn step_forward() {
   var later = copy @plan
-  if @history.redo(edit later) { @saved.set(later) }
+  if @history.redo(edit later) { go_to(later) }
+}
+
+fn go_to(take version: Plan) {
+  version.retire_ids_of(@plan)
+  @saved.set(version)
 }
 
 pub fn set_dinner(day: Day, dinner: Dinner?) { change(it => it.nights[day].dinner = copy dinner) }

@@ -16,7 +16,7 @@ pub fn save_stash(edit plan: Plan, stash: Stash) {
 fn make_room(edit plan: Plan, id: Int) -> Int {
   remove_from_home(edit plan, id)
 
-  // An undo, here or in another tab, can take an id back while its form is open.
+  // The saved plan can be lost while a form is open, and then its id hasn't been given out.
   if id == unsaved or id >= plan.next_id { plan.new_id() } else { id }
 }
 

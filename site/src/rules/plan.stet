@@ -77,6 +77,10 @@ pub fn Plan.new_id(edit self) -> Int {
   @next_id - 1
 }
 
+// For a plan that takes another's place. A form in another tab may still hold one of that plan's
+// ids, and would overwrite whatever was given it next.
+pub fn Plan.retire_ids_of(edit self, replaced: Plan) { @next_id = max(@next_id, replaced.next_id) }
+
 // Two foods with one id would each count the same groceries at home, and carry them over twice.
 pub fn Plan.has_distinct_foods(self) -> Bool {
   claim result == every at, food in @foods {

@@ -102,37 +102,47 @@ action restore(file: File) {
   queue if running
 
   if read_plan(await Files.read_text(file) else "") is some(restored) {
-    await replace_plan("Replace your plan with this copy?", restored)
+    await replace_plan("Replace your plan with this copy?", :other(restored))
   } else {
     toasts.show("That file isn't a copy of a plan.", kind: :error)
   }
 }
 
 view StartOver() {
-  live empty = Plan { starts_on: state.plan.starts_on, next_id: state.plan.next_id }
-  live cookbook = Plan { ..@empty, foods: state.plan.foods, recipes: state.plan.recipes }
-
   <section>
     <h3>"Start over"</h3>
     <p>"Clear the people, the week and what's at home, with or without the recipes and foods."</p>
     <div class="row">
-      <button on.click={await replace_plan("Keep only the recipes and foods?", @cookbook)}>
+      <button on.click={await replace_plan("Keep only the recipes and foods?", :cookbook)}>
         "Keep only the recipes"
       </button>
-      <button on.click={await replace_plan("Replace your plan with an empty one?", @empty)}>
+      <button on.click={await replace_plan("Replace your plan with an empty one?", :empty)}>
         "Clear everything"
       </button>
-      <button on.click={await replace_plan("Replace your plan with the example?", state.example)}>
+      <button
+        on.click={await replace_plan("Replace your plan with the example?", :other(state.example))}
+      >
         "Load the example"
       </button>
     </div>
   </section>
 }
 
-fn replace_plan(question: Str, take other: Plan) {
+type Replacement = empty | cookbook | other(Plan)
+
+fn Replacement.of(self, take plan: Plan) -> Plan {
+  empty = Plan { starts_on: plan.starts_on, next_id: plan.next_id }
+  match self {
+    :empty => empty
+    :cookbook => Plan { ..empty, foods: plan.foods, recipes: plan.recipes }
+    :other(other) => other
+  }
+}
+
+fn replace_plan(question: Str, take replacement: Replacement) {
   detail = "You can undo this until you close or reload the page."
   if await dialog.confirm(question, detail: detail, accept: "Replace", is_destructive: true) {
-    state.change(plan => plan = copy other)
+    state.change(plan => plan = replacement.of(plan))
     toasts.show("Your plan is replaced.")
   }
 }

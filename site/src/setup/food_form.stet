@@ -87,7 +87,11 @@ pub view FoodForm(food: Food, on.save: Int, on.cancel) {
           "Days it keeps open" <input required inputmode="numeric" value={edit @opened}/>
         </label>
       </div>
-      <FormFooter problem={@problem} on.cancel={on.cancel()}/>
+      <FormFooter
+        is_stale={food.id != unsaved and not state.plan.foods.has(food)}
+        problem={@problem}
+        on.cancel={on.cancel()}
+      />
     </form>
   </Modal>
 }

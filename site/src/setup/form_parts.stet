@@ -8,7 +8,13 @@ pub fn name_problem(name: Str, taken: [Text]) -> Text? {
   "You already have {twin}. Choose another name."
 }
 
-pub view FormFooter(problem: Text? = none, on.cancel) {
+// A form is stale if the plan no longer has the version that it was opened on.
+pub view FormFooter(is_stale: Bool, problem: Text? = none, on.cancel) {
+  if is_stale {
+    <p class="alert warning" role="alert">
+      "Another tab has changed this since you opened it. Saving will replace that change."
+    </p>
+  }
   if problem is some(message) { <p class="alert danger" role="alert">{message}</p> }
   <footer>
     <button type="button" on.click={on.cancel()}>"Cancel"</button>

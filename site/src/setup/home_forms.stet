@@ -1,6 +1,7 @@
 // The forms for groceries and leftovers that are at home.
 import ../modal { Modal }
 import ../rules/cookbook { Amount, Count }
+import ../rules/cookbook_edits { unsaved }
 import ../rules/days { Date }
 import ../rules/household { save_stash, save_stock }
 import ../rules/plan { Holding, Leftovers, Stash, Stock }
@@ -46,7 +47,10 @@ pub view StockForm(stock: Stock, on.close) {
         }
         <label>"Use by" <input required type="date" value={edit @use_by}/></label>
       </div>
-      <FormFooter on.cancel={on.close()}/>
+      <FormFooter
+        is_stale={stock.id != unsaved and not state.plan.stock.has(stock)}
+        on.cancel={on.close()}
+      />
     </form>
   </Modal>
 }
@@ -75,7 +79,10 @@ pub view StashForm(stash: Stash, on.close) {
         <label>"Portions left" <input required inputmode="numeric" value={edit @portions}/></label>
         <label>"Cooked on" <input required type="date" value={edit @cooked_on}/></label>
       </div>
-      <FormFooter on.cancel={on.close()}/>
+      <FormFooter
+        is_stale={stash.id != unsaved and not state.plan.stash.has(stash)}
+        on.cancel={on.close()}
+      />
     </form>
   </Modal>
 }

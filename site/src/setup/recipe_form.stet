@@ -109,7 +109,11 @@ pub view RecipeForm(recipe: Recipe, on.close) {
         on.add={add_ingredient(value)}
         on.new_food={@food_to_add = value}
       />
-      <FormFooter problem={@problem} on.cancel={on.close()}/>
+      <FormFooter
+        is_stale={recipe.id != unsaved and not state.plan.recipes.has(recipe)}
+        problem={@problem}
+        on.cancel={on.close()}
+      />
     </form>
   </Modal>
   if @food_to_add is some(food) {
