@@ -67,3 +67,10 @@ test "removing a recipe empties its nights" {
   tab.click("Week")
   expect menu(tab) == ["Roast chicken", "Mushroom pasta", "-", "-", "Beef chili", "-", "-"]
 }
+
+test "one Escape too many for the list of ingredients doesn't throw the recipe away" {
+  tab = begin_recipe("Omelet")
+  tab.type("Add an ingredient", "egg")
+  for _ in 0..2 { tab.press("escape") }
+  expect tab.count(css("#recipe")) == 1
+}
