@@ -1,5 +1,5 @@
 // What every form has to do, so that nobody's work is lost.
-import test_tabs { BrowserTab, open_tab, role }
+import test_tabs { BrowserTab, css, open_tab, role }
 
 with test_tabs
 
@@ -55,4 +55,29 @@ test "a form warns before it overwrites another tab's change" {
   expect not tab.is_visible(warning)
   form.save(other, form.link(form.first), form.second)
   expect tab.is_visible(warning)
+}
+
+test "only Cancel throws away what's typed without asking" {
+  set_time_limit(5m)
+  form = each(Form.all)
+  tab = form.open_screen()
+
+  // With nothing typed, there's nothing to ask about.
+  tab.click(form.button)
+  tab.press("escape")
+  expect tab.count(css("dialog")) == 0
+
+  form.enter(tab, form.button, form.first)
+  typed = tab.value(role(:field, form.field))
+  tab.press("escape")
+  tab.click("Keep editing")
+  expect tab.value(role(:field, form.field)) == typed
+  for control in ["Close", "Discard"] { tab.click(control) }
+  expect tab.count(css("dialog")) == 0 and tab.is_disabled("Undo")
+
+  tab.reload()
+  expect tab.browser_messages().is_empty()
+  form.enter(tab, form.button, form.first)
+  tab.reload()
+  expect tab.browser_messages() == ["Leave site?"]
 }
