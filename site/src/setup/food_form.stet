@@ -1,5 +1,5 @@
 import unicode
-import ../modal { Modal }
+import ../modal { FormModal }
 import ../rules/cookbook { Aisle, Amount, Container, Food, Unit }
 import ../rules/cookbook_edits { save_food, unsaved }
 import ../rules/days { KeepingTime }
@@ -42,9 +42,8 @@ pub view FoodForm(food: Food, on.save: Int, on.cancel) {
     on.save(state.change(plan => save_food(edit plan, entered)))
   }
 
-  <Modal
+  <FormModal
     title={if food.id == unsaved { "New food" } else { "Edit food" }}
-    holds_form={true}
     on.close={on.cancel()}
   >
     <form on.submit={save()}>
@@ -93,5 +92,5 @@ pub view FoodForm(food: Food, on.save: Int, on.cancel) {
         on.cancel={on.cancel()}
       />
     </form>
-  </Modal>
+  </FormModal>
 }

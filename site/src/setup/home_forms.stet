@@ -1,5 +1,5 @@
 // The forms for groceries and leftovers that are at home.
-import ../modal { Modal }
+import ../modal { FormModal }
 import ../rules/cookbook { Amount, Count }
 import ../rules/cookbook_edits { unsaved }
 import ../rules/days { Date }
@@ -27,7 +27,7 @@ pub view StockForm(stock: Stock, on.close) {
     on.close()
   }
 
-  <Modal title="Groceries at home" holds_form={true} on.close={on.close()}>
+  <FormModal title="Groceries at home" on.close={on.close()}>
     <form on.submit={save()}>
       <label>
         "Which food"
@@ -52,7 +52,7 @@ pub view StockForm(stock: Stock, on.close) {
         on.cancel={on.close()}
       />
     </form>
-  </Modal>
+  </FormModal>
 }
 
 pub view StashForm(stash: Stash, on.close) {
@@ -66,7 +66,7 @@ pub view StashForm(stash: Stash, on.close) {
     on.close()
   }
 
-  <Modal title="Leftovers at home" holds_form={true} on.close={on.close()}>
+  <FormModal title="Leftovers at home" on.close={on.close()}>
     <form on.submit={save()}>
       <label>
         "Which dish"
@@ -84,5 +84,5 @@ pub view StashForm(stash: Stash, on.close) {
         on.cancel={on.close()}
       />
     </form>
-  </Modal>
+  </FormModal>
 }

@@ -1,5 +1,5 @@
 import unicode
-import ../modal { Modal }
+import ../modal { FormModal }
 import ../rules/cookbook { Base, Count, Ingredient, Minutes, Picture, Recipe }
 import ../rules/cookbook_edits { save_recipe, unsaved }
 import ../rules/days { KeepingTime }
@@ -78,9 +78,8 @@ pub view RecipeForm(recipe: Recipe, on.close) {
     Window.focus("amount-{food}")
   }
 
-  <Modal
+  <FormModal
     title={if recipe.id == unsaved { "New recipe" } else { "Edit recipe" }}
-    holds_form={true}
     on.close={on.close()}
   >
     <form id="recipe" on.submit={save()}>
@@ -115,7 +114,7 @@ pub view RecipeForm(recipe: Recipe, on.close) {
         on.cancel={on.close()}
       />
     </form>
-  </Modal>
+  </FormModal>
   if @food_to_add is some(food) {
     <FoodForm
       key={food}
