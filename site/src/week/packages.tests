@@ -1,4 +1,4 @@
-import test_tabs { BrowserTab, css, open_tab }
+import test_tabs { BrowserTab, css, open_tab, wait }
 import ../reading { cook }
 
 with test_tabs
@@ -38,4 +38,12 @@ test "the mushrooms' bar is sealed on Monday, steps down on Tuesday and ends on 
   bars = tab.bounding_boxes(css("{lane} i"))
   ounces = bars.map(bar => (16.0 * bar.height / bars[0].height).round())
   expect ounces == List.filled(3, 16.0) + List.filled(9, 6.0)
+}
+
+test "the keyboard can find out what a dinner leaves in a package" {
+  tab = open_tab("/")
+  tab.focus(css("#night-6 .offer:last-of-type"))
+  tab.press("tab")
+  wait(1s)
+  expect tab.is_visible("Chicken soup leaves 2 cups")
 }
