@@ -74,6 +74,16 @@ test "every screen fits a phone, a tablet and a small laptop" {
   }
 }
 
+test "the keyboard can reach every tooltip" {
+  set_time_limit(120s)
+  tab = open_tab("/")
+  for screen in Screen.all {
+    tab.click(screen.label)
+    reachable = `button[data-tip], select[data-tip], [data-tip][tabindex="0"]`
+    expect tab.count(css(reachable)) == tab.count(css("[data-tip]"))
+  }
+}
+
 test "pressing things at random never breaks a screen" {
   set_time_limit(5m)
   tab = open_tab("/?screen={each("week", "shopping", "recipes", "foods", "at_home", "family")}")
