@@ -71,6 +71,7 @@ view Bar(lane: Lane, level: Level, day: Int) {
     <span
       class="use"
       role="img"
+      tabindex="0"
       aria-label="{state.day_name(day)} uses {wording.amount(level.used, unit)}"
       data-tip="{wording.dinner(state.plan, dinner)} leaves {wording.amount(level.left, unit)}"
     >
