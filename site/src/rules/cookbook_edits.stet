@@ -8,6 +8,8 @@ pub const unsaved = 0
 // Returns the food's id.
 pub fn save_food(edit plan: Plan, food: Food) -> Int {
   claim if (old plan).has_distinct_foods() { plan.has_distinct_foods() }
+  claim plan.foods.has(Food { ..food, id: result })
+  claim every other in old plan.foods { other.id == food.id or plan.foods.has(other) }
 
   if plan.foods.find_where(other => other.id == food.id) is some(at) {
     plan.foods[at] = food

@@ -4,7 +4,7 @@ import ./days { Day }
 import ./forecast { Forecast }
 import ./plan { Plan }
 import ./planned
-import ./portions { Batch, Helping, Ledger }
+import ./portions { Batch, Helping, Ledger, last_good_day, suits }
 import ./supply { total_during }
 
 // Why a helping can't have all of its portions.
@@ -56,7 +56,6 @@ spec fn warns_of_shortages(forecast: Forecast, day: Day, warnings: [Warning]) ->
   }
 }
 
-// This leaves out the reason that's given for a shortfall.
 spec fn is_true(warning: Warning, plan: Plan, forecast: Forecast, day: Day) -> Bool {
   match warning {
     :too_slow(minutes) => plan.nights[day].dinner is some(:cook(cooking))
@@ -65,16 +64,35 @@ spec fn is_true(warning: Warning, plan: Plan, forecast: Forecast, day: Day) -> B
       and minutes > limit
     :nobody_home => planned.mouths(plan, day) == 0
     :too_few(short) => falls_short(forecast.ledger, day, short)
-    :runs_short(lack) => lack.amount > 0 and any grocery in forecast.groceries {
-      grocery.food == lack.food
-        and total_during(grocery.supply.shortages, day, day + 1) == lack.amount
-    }
+    :runs_short(lack) => lack.amount > 0
+      and lack.trip == plan.last_trip(day)
+      and any grocery in forecast.groceries {
+        grocery.food == lack.food
+          and total_during(grocery.supply.shortages, day, day + 1) == lack.amount
+      }
   }
 }
 
 spec fn falls_short(ledger: Ledger, day: Day, short: Shortfall) -> Bool {
-  short.helping.day == day and short.missing > 0 and any at, helping in ledger.helpings {
-    helping == short.helping and ledger.served(at) + short.missing == helping.portions
+  short.helping.day == day
+    and short.missing > 0
+    and explains(short.cause, ledger, short.helping)
+    and any at, helping in ledger.helpings {
+      helping == short.helping and ledger.served(at) + short.missing == helping.portions
+    }
+}
+
+// The batch that's blamed is one of that dish's, and what's said of it is so.
+spec fn explains(cause: Cause, ledger: Ledger, helping: Helping) -> Bool {
+  own = ledger.batches.filter(batch => batch.dish == helping.dish)
+  match cause {
+    :used_up(batch) => own.has(batch) and suits(batch, helping)
+    :not_yet_cooked(batch) => own.has(batch) and batch.cooked_on >= helping.day
+    // For a fresh helping, any earlier day's cooking is too old.
+    :past_keeping(batch) => own.has(batch)
+      and helping.day
+        > if helping.serving == :fresh { batch.cooked_on } else { last_good_day(batch) }
+    :never_cooked => own.is_empty()
   }
 }
 
@@ -113,6 +131,8 @@ fn about_portions(ledger: Ledger, day: Day) -> List<Warning> {
 
 // If several batches are to blame, this names the one that's easiest to do something about.
 fn cause_of(ledger: Ledger, helping: Helping) -> Cause {
+  claim explains(result, ledger, helping)
+
   for portion in ledger.portions {
     batch = ledger.batches[portion.batch]
     if portion.fate == :wasted
@@ -130,6 +150,7 @@ fn cause_of(ledger: Ledger, helping: Helping) -> Cause {
     return :not_yet_cooked(batch)
   }
 
+  prove every batch in batches { not suits(batch, helping) and batch.cooked_on < helping.day }
   :past_keeping(batches.last() else return :never_cooked)
 }
 
