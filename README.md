@@ -9,6 +9,31 @@ It's written in Stet, whose pages are experimental, and has only been tried in C
     stet prove          # proves the claims
     stet release        # writes the site to site/dist
 
+## Questions for the owner
+
+The brief doesn't settle these. Each says what the page does today, and what it could do instead.
+
+1. **Should the page know which nights are past?** On Sunday it still offers "Freeze it on Monday",
+   which clears the warning about a roast that may have sat in the fridge all week. And beef that's
+   ticked off Friday's list on Monday keeps from Friday. It could hide remedies for past days, and
+   date each tick.
+2. **Should a dinner's warning pass on to its leftovers?** A roast that's short of its chicken is
+   warned of, but is taken to make all its portions, so the night that reheats it has no warning.
+   That night could be warned too.
+3. **Should a new package size change what's at home?** Sealed and ticked packages take the new
+   size, which suits a corrected typo. If the store changed the size, the list is then wrong. Each
+   package could keep the size that it was entered with.
+4. **Should food at home ever be held back for a later night?** With a long-dated chicken at home,
+   one trip on Monday, and roasts on Monday and Friday, Monday takes that chicken and Friday is
+   short, even if another is ticked off. The list could buy one for Monday instead, though it would
+   then not be subtracting what's at home.
+5. **What should become of ticks when moving the week gives their trip a new date?** They're
+   cleared, after asking, since the food may have been eaten. They could go under At home.
+6. **Is the browser's plain storage safe enough?** A browser that's killed can lose the last
+   minute's changes. A plan that can't be read gives way to the example, and is set aside under the
+   key "plan.unread", which the page can't show. It could move to Stet's crash-safe storage, and
+   offer that text as a download.
+
 ## Using it
 
 A first visit shows an example family, which you can change or clear under **Family**.
@@ -21,7 +46,9 @@ A first visit shows an example family, which you can change or clear under **Fam
 - **Recipes**, **Foods** and **At home** have your dishes, your store's package sizes, and what's in
   the kitchen as the week begins.
 
-Changes can be undone until the page is reloaded, or another tab changes the plan.
+Changes can be undone until the page is reloaded, or another tab changes the plan. A form that's
+been typed in asks before it's closed, except by Cancel, and warns if another tab has changed the
+thing that it's editing.
 
 ## The rules that it keeps
 
@@ -34,7 +61,8 @@ why. It's proved that a portion goes to at most one dinner, which wants that dis
 its recipe's keeping time, or the freezer's. It's reheated, or goes into another dish, no sooner
 than the day after it's cooked. It's also proved that a dinner goes short only if every suitable
 portion went to it or to an earlier one, and that just then it gets a warning with the number
-that's missing. The reason given, and which batch is eaten first, are only tested.
+that's missing and a reason that's true. Which of several true reasons is given, and which batch is
+eaten first, are only tested.
 
 **Every portion cooked is shown as eaten, frozen or wasted.** It's proved that each portion that the
 plan cooks or has at home has exactly one of those fates, and that the totals add up. One that
@@ -44,25 +72,30 @@ nobody eats is frozen just when it's in the freezer and outlasts the week.
 day has one list, and what's on it: each of its nights' needs, less what's at home and still good
 that night, rounded up to whole packages, along with any extras that were ticked off. No food is
 used twice, before it's bought, after its date or when it's been open too long, and bought food's
-time runs from its trip. A night is warned just when no trip can supply it, and of how much.
-Dinners are supplied in order, from whatever spoils first, so a cleverer order might sometimes save
-a package. Which package is used first is only tested, as are the sum that's printed under a line,
-its tick, and the "Already at home" note.
+time runs from its trip. A line asks for just the packages that aren't ticked off. A night is
+warned, and of how much, just when what earlier nights left falls short and no trip can supply the
+rest. Dinners are supplied in order, so a cleverer order might sometimes save a package or a
+warning. That the package which spoils first is used first is only tested, as are the sum that's
+printed under a line, the copied list and the "Already at home" note.
 
 **A dish gets a warning just when it's too slow for its evening.** That's proved.
 
 **Starting next week loses nothing that's still good, doubles nothing, and makes nothing keep
 longer.** It's proved that each food's amounts, open and sealed, and each dish's uneaten portions
 are carried over exactly, if they're still good, with the same dates. For foods, that supposes
-that no two share an id. Saving a food is proved to keep that true, and a copy is checked for it
-when it's opened. The plan in the browser's own storage isn't checked for it.
+that no two share an id. That's checked whenever a plan is read, from storage or from a copy, and
+saving a food is proved to keep it true. For other edits, it's only tested.
+
+**Moving the week changes nothing about a date that stays in it,** not even its ticks. That's
+proved.
 
 **Where the proofs stop.** They say nothing of a call that panics, as one would if a number or a
 date went out of range. They share the tables of paces and batch sizes with the code, and a
 test checks those against their labels. Offers, remedies, the packages' bars, the arrows, other
 edits, saving and all that's drawn are only tested. Generated weeks, which have sealed packages,
 food that spoils while sealed, and ticks, compare the lists, the shortages, what's shown to spoil
-and the food that's carried over with a plain model of a fridge.
+and the food that's carried over with a plain model of a fridge. They also check what each offer
+adds to the lists, and that it causes no warning.
 
 ## What the brief left open
 
@@ -73,10 +106,14 @@ and the food that's carried over with a plain model of a fridge.
 - Food that keeps three days from Monday is good through Thursday. Frozen portions keep 90 days.
   The example's keeping times are only examples, so go by your own labels.
 - Shopping comes before dinner, and food is bought on the last trip before it's needed.
-- A dinner that's short of something is warned of, and is still taken to make all its portions.
 - Food that's ticked off counts as bought, even if its dinner is dropped (up to 99 extra packages).
-  It stops counting if its trip is called off, or the week is moved.
-- The calendar runs from 2000 to 2999. Food that would outlast it is carried over with its last date.
+  If its trip is called off, up to 99 packages of it go under At home, dated from the trip or from
+  today, whichever is earlier. A copied list has only what's left to buy.
+- An offer's cost is what the lists gain by it, compared with leaving its night empty.
+- A plan in which two foods, recipes or people share an id is refused. Things at home are
+  renumbered.
+- The calendar runs from 2000 to 2999. Food that would outlast it is carried over with its last
+  date.
 - Food or leftovers at home aren't followed, or carried over, once their food or recipe is removed.
 - A food has one unit, and units aren't converted.
 
