@@ -86,8 +86,8 @@ are carried over exactly, if they're still good, with the same dates. For foods,
 that no two share an id. That's checked whenever a plan is read, from storage or from a copy, and
 saving a food is proved to keep it true. For other edits, it's only tested.
 
-**Moving the week changes nothing about a date that stays in it,** not even its ticks. That's
-proved.
+**When the week is moved, a date that stays in it keeps its dinner, its evening and its ticks.**
+That's proved. Its list and its warnings may change, since the nights are in another order.
 
 **Where the proofs stop.** They say nothing of a call that panics, as one would if a number or a
 date went out of range. They share the tables of paces and batch sizes with the code, and a
