@@ -1,5 +1,5 @@
-import test_tabs { css, open_tab }
-import ../reading { menu, on_night, outcomes, totals, warnings }
+import test_tabs { css, open_tab, wait }
+import ../reading { menu, on_night, outcomes, reheat, totals, warnings }
 
 with test_tabs
 
@@ -49,4 +49,23 @@ test "without Friday's trip, the beef wouldn't keep" {
   expect warnings(tab, 4)[1..] == ["Ground beef: short by 2 lb. It won't keep from Monday's trip."]
   tab.click("Add a trip on Friday")
   expect warnings(tab, 4).size == 1
+}
+
+test "a past night's dish can be frozen today, for as long as it's good" {
+  set_time_limit(120s)
+  tab = open_tab("/")
+  reheat(tab, "Sunday", "Roast chicken")
+  expect on_night(tab, 6, ".note button") == ["Freeze it on Monday"]
+  for _ in ["Tuesday", "Wednesday", "Thursday"] {
+    wait(24h)
+    expect on_night(tab, 6, ".note button") == ["Freeze it today"]
+    tab.click("Freeze it today")
+    expect warnings(tab, 6) == ["Short by 2 portions. Roast chicken from Monday runs out."]
+    expect on_night(tab, 6, ".note button").is_empty()
+    tab.click("Undo")
+  }
+
+  wait(24h)
+  expect warnings(tab, 6) == ["Short by 4 portions. Roast chicken keeps only until Thursday."]
+  expect on_night(tab, 6, ".note button").is_empty()
 }
