@@ -18,6 +18,7 @@ live saved =
   storage.slot("plan", @example, from_text: read_plan, on.outside_change: @history.clear())
 
 var history = undo.History<Plan>.new(max_steps: 100)
+var date = today()
 
 pub live plan = @saved.value
 pub live forecast = Forecast.of(@plan)
@@ -27,6 +28,18 @@ pub live is_first_visit = @saved.found is none
 pub live is_unreadable = @saved.is_unreadable
 pub live can_undo = @history.can_undo()
 pub live can_redo = @history.can_redo()
+
+// Today, counted from the week's first night.
+pub live current_day = @plan.day_of(@date)
+
+// This looks on every minute, and not just at midnight, since a device may sleep or change its
+// zone.
+task follow_the_date {
+  loop {
+    await sleep(1m - Duration.from_ms(Clock.now().ms().floor_mod(60_000)))
+    @date = today()
+  }
+}
 
 pub fn today() -> time.Date { locale.local_date(Clock.now()) else time.date(Clock.now()) }
 

@@ -169,7 +169,17 @@ fn about_groceries(plan: Plan, forecast: Forecast, day: Day) -> List<Warning> {
 
 pub type Remedy = cook_more(day: Day, scale: Scale) | freeze(day: Day) | shop(day: Day)
 
-pub fn remedy_for(plan: Plan, day: Day, warning: Warning) -> Remedy? {
+// The day on which the cook has to do something.
+pub spec fn Remedy.done_on(self) -> Int {
+  match self {
+    :cook_more(day, _) | :freeze(day) | :shop(day) => day
+  }
+}
+
+pub fn remedy_for(plan: Plan, day: Day, warning: Warning, today: Int) -> Remedy? {
+  // Nobody is asked to do something on a day that's past.
+  claim if result is some(remedy) { remedy.done_on() >= today }
+
   if warning is :runs_short(_) { return Remedy.shop(day) }
   :too_few(shortfall) = warning else return none
   match shortfall.cause {

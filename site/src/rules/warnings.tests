@@ -7,7 +7,7 @@ fn warnings_of(plan: Plan, day: Day) -> List<Warning> { warnings_on(plan, Foreca
 
 // Takes the remedy for the night's first warning, which should then leave it with none.
 fn mend(edit plan: Plan, day: Day) -> Remedy? {
-  remedy = try remedy_for(plan, day, warnings_of(plan, day)[0])
+  remedy = try remedy_for(plan, day, warnings_of(plan, day)[0], 0)
   remedy.apply(edit plan)
   expect warnings_of(plan, day).is_empty()
   remedy

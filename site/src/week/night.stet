@@ -60,7 +60,7 @@ view DinnerMenu(day: Day, on.choose) {
 view WarningNote(day: Day, warning: Warning) {
   <div class="note">
     <p><Icon name={icons.triangle_alert}/>{wording.warning(state.plan, day, warning)}</p>
-    if remedy_for(state.plan, day, warning) is some(remedy) {
+    if remedy_for(state.plan, day, warning, state.current_day) is some(remedy) {
       <button class="link" on.click={state.change(plan => remedy.apply(edit plan))}>
         {wording.remedy(state.plan, remedy)}
       </button>

@@ -15,8 +15,7 @@ import ./shelf { Shelf }
 import ./traces { Traces }
 
 pub view Week() {
-  var today = state.today()
-  live is_over = state.plan.day_of(@today) > last_day
+  live is_over = state.current_day > last_day
 
   <header class="screen-header">
     <hgroup>
