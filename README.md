@@ -80,6 +80,11 @@ printed under a line, the copied list and the "Already at home" note.
 
 **A dish gets a warning just when it's too slow for its evening.** That's proved.
 
+**No remedy asks you to do something on a day that's past.** That's proved, and so is that "Freeze
+it today" is offered only while a past night's dish is still good. After that the warning stays,
+with no remedy. Today is the device's date, also on a page that's left open. You can still change a
+past night by hand, to record what happened.
+
 **Starting next week loses nothing that's still good, doubles nothing, and makes nothing keep
 longer.** It's proved that each food's amounts, open and sealed, and each dish's uneaten portions
 are carried over exactly, if they're still good, with the same dates. For foods, that supposes

@@ -32,11 +32,18 @@ pub live can_redo = @history.can_redo()
 // Today, counted from the week's first night.
 pub live current_day = @plan.day_of(@date)
 
-// This looks on every minute, and not just at midnight, since a device may sleep or change its
-// zone.
+// Every zone's midnight falls on a quarter of an hour.
 task follow_the_date {
   loop {
-    await sleep(1m - Duration.from_ms(Clock.now().ms().floor_mod(60_000)))
+    await sleep(15m - Duration.from_ms(Clock.now().ms().floor_mod(15m.ms())))
+    @date = today()
+  }
+}
+
+// Timers stand still while a device sleeps.
+task catch_up_with_the_date {
+  loop {
+    await Window.wait_for(["focus", "visibilitychange", "pointerdown", "keydown"])
     @date = today()
   }
 }

@@ -105,6 +105,7 @@ pub fn remedy(plan: Plan, change: Remedy) -> Text {
   match change {
     :cook_more(day, _) => "Cook more on {day_name(plan, day)}"
     :freeze(day) => "Freeze it on {day_name(plan, day)}"
+    :freeze_today(_) => "Freeze it today"
     :shop(day) => "Add a trip on {day_name(plan, day)}"
   }
 }

@@ -167,24 +167,41 @@ fn about_groceries(plan: Plan, forecast: Forecast, day: Day) -> List<Warning> {
   })
 }
 
-pub type Remedy = cook_more(day: Day, scale: Scale) | freeze(day: Day) | shop(day: Day)
+// `freeze_today` is for what's left of a past night's cooking.
+pub type Remedy =
+  | cook_more(day: Day, scale: Scale)
+  | freeze(day: Day)
+  | freeze_today(cooked_on: Day)
+  | shop(day: Day)
 
 // The day on which the cook has to do something.
-pub spec fn Remedy.done_on(self) -> Int {
+pub spec fn Remedy.done_on(self, today: Int) -> Int {
   match self {
     :cook_more(day, _) | :freeze(day) | :shop(day) => day
+    :freeze_today(_) => today
   }
 }
 
 pub fn remedy_for(plan: Plan, day: Day, warning: Warning, today: Int) -> Remedy? {
-  // Nobody is asked to do something on a day that's past.
-  claim if result is some(remedy) { remedy.done_on() >= today }
+  // Nobody is asked to do something on a day that's past, or to freeze what has gone off.
+  claim if result is some(remedy) { remedy.done_on(today) >= today }
+  claim if result is some(:freeze_today(cooked_on)) {
+    warning is :too_few(short)
+      and short.cause is :past_keeping(batch)
+      and batch.cooked_on == cooked_on
+      and cooked_on < today <= batch.fridge_until
+  }
 
-  if warning is :runs_short(_) { return Remedy.shop(day) }
+  if warning is :runs_short(_) and today <= day { return Remedy.shop(day) }
   :too_few(shortfall) = warning else return none
   match shortfall.cause {
-    :past_keeping(batch) if batch.source == :dinner => Remedy.freeze(batch.cooked_on)
-    :used_up(batch) if batch.source == :dinner => {
+    :past_keeping(batch) if batch.source == :dinner and today <= batch.fridge_until => if today
+        <= batch.cooked_on {
+      Remedy.freeze(batch.cooked_on)
+    } else {
+      Remedy.freeze_today(batch.cooked_on)
+    }
+    :used_up(batch) if batch.source == :dinner and today <= batch.cooked_on => {
       recipe = try plan.recipe(batch.dish)
       Remedy.cook_more(batch.cooked_on, try recipe.scale_for(batch.portions + shortfall.missing))
     }
@@ -195,7 +212,7 @@ pub fn remedy_for(plan: Plan, day: Day, warning: Warning, today: Int) -> Remedy?
 pub fn Remedy.apply(self, edit plan: Plan) {
   match self {
     :cook_more(day, scale) => plan.set_scale(day, scale)
-    :freeze(day) => plan.set_freezing(day, true)
+    :freeze(day) | :freeze_today(day) => plan.set_freezing(day, true)
     :shop(day) => plan.nights[day].is_shopping_day = true
   }
 }

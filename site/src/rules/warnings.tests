@@ -145,3 +145,21 @@ test "leftovers at home can't be reheated on the day that they're cooked" {
   plan.nights[0].dinner = :leftovers(roast)
   expect warnings_of(plan, 0) is [:too_few(Shortfall { missing: 2, cause: :not_yet_cooked(_), .. })]
 }
+
+test "a remedy changes no past night, except to freeze a dish that's still good" (
+  week: Week,
+  today: Day,
+) {
+  plan = week.plan()
+  for day in 0..7 {
+    for warning in warnings_of(plan, day) {
+      var mended = copy plan
+      (remedy_for(plan, day, warning, today) else continue).apply(edit mended)
+      for past in 0..today {
+        if mended.nights[past] == plan.nights[past] { continue }
+        mended.set_freezing(past, false)
+        expect mended == plan and today - past <= week.dishes_keep
+      }
+    }
+  }
+}

@@ -69,3 +69,16 @@ test "a past night's dish can be frozen today, for as long as it's good" {
   expect warnings(tab, 6) == ["Short by 4 portions. Roast chicken keeps only until Thursday."]
   expect on_night(tab, 6, ".note button").is_empty()
 }
+
+test "a trip, or a larger batch, is offered through its own day and no later" {
+  tab = open_tab("/")
+  for control in ["Shop on Monday", "Lily is home on Saturday"] { tab.click(control) }
+
+  // The clock starts at nine, so this is a minute before the end of Wednesday.
+  wait(63h - 1m)
+  expect on_night(tab, 1, ".note button").is_empty() and warnings(tab, 1).size == 2
+  expect on_night(tab, 2, ".note button")[0] == "Add a trip on Wednesday"
+  expect on_night(tab, 5, ".note button") == ["Cook more on Wednesday"]
+  wait(61s)
+  expect tab.count(css(".note button")) == 0 and warnings(tab, 5).size == 1
+}
