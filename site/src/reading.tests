@@ -38,3 +38,5 @@ pub fn shopping_list(tab: BrowserTab, day: Int) -> List<Text> {
   sums = tab.texts(css("{item} small"))
   List.filled_by(names.size, at => "{names[at]}: {packages[at]} ({sums[at]})")
 }
+
+pub fn tick(tab: BrowserTab, day: Int, food: Str) { tab.click(css("#trip-{day} .name", text: food)) }

@@ -1,5 +1,5 @@
-import test_tabs { open_tab, role }
-import ../reading { rows, shopping_list }
+import test_tabs { BrowserTab, open_tab, role }
+import ../reading { rows, shopping_list, tick }
 
 with test_tabs
 
@@ -41,4 +41,41 @@ test "removing a food takes it out of the recipes and the lists" {
   tab.click("Remove")
   tab.click("Shopping")
   expect shopping_list(tab, 0).size == 7
+}
+
+fn resize(tab: BrowserTab, food: Str, size: Str) {
+  tab.click("Foods")
+  tab.click("Edit {food}")
+  tab.type("Package size", size)
+  tab.click("Save")
+}
+
+test "a can at home keeps its size when the store's changes" {
+  tab = open_tab("/?screen=foods")
+  resize(tab, "Black beans", "30")
+  tab.click("At home")
+  expect rows(tab, "main", 4).has("Black beans | 1 can of 15 oz | Sep 17, 2027")
+  tab.click("Shopping")
+  expect shopping_list(tab, 4)[2] == "Black beans: 1 can of 30 oz (Need 30 oz, less 15 oz at home)"
+}
+
+test "cartons that are ticked off keep their size, and only the rest take the new one" {
+  tab = open_tab("/?screen=shopping")
+  tick(tab, 0, "Chicken broth")
+  resize(tab, "Chicken broth", "2")
+  tab.click("Shopping")
+  expect shopping_list(tab, 0)[7] == "Chicken broth: 2 cartons of 4 cups (Need 6 cups)"
+  expect tab.is_visible("7 to buy, for dinners through Thursday")
+  tab.click("Week")
+  tab.type("How much to cook on Wednesday", "2 batches")
+  tab.click("Shopping")
+  expect shopping_list(tab, 0)[7]
+    == "Chicken broth: 2 cartons of 2 cups (Need 12 cups. You already bought 2 cartons of 4 cups)"
+  tick(tab, 0, "Chicken broth")
+  expect shopping_list(tab, 0)[7]
+    == "Chicken broth: 2 cartons of 4 cups and 2 cartons of 2 cups (Need 12 cups)"
+
+  // This is how a typo is corrected.
+  tick(tab, 0, "Chicken broth")
+  expect shopping_list(tab, 0)[7] == "Chicken broth: 6 cartons of 2 cups (Need 12 cups)"
 }
