@@ -60,11 +60,12 @@ pub fn amount(hundredths: Int, unit: Unit) -> Text {
   "{number(hundredths)} {if hundredths > 100 { unit.many } else { unit.one }}".trim()
 }
 
-pub fn packages(count: Int, food: Food) -> Text {
-  if food.container == :loose { return amount(count * food.package_size.units, food.unit) }
+// The size is in hundredths.
+pub fn packages(count: Int, size: Int, food: Food) -> Text {
+  if food.container == :loose { return amount(count * size, food.unit) }
   one = food.container.name
   many = if food.container is :box | :bunch { "{one}es" } else { "{one}s" }
-  "{count.with_noun(one, many)} of {amount(food.package_size.units, food.unit)}"
+  "{count.with_noun(one, many)} of {amount(size, food.unit)}"
 }
 
 pub fn warning(plan: Plan, day: Day, about: Warning) -> Text {

@@ -57,7 +57,7 @@ view Item(day: Day, line: Line) {
 // A line that's ticked off shows all that was bought.
 fn to_buy(line: Line) -> Text {
   count = if line.is_ticked() { line.purchase.packages } else { line.left_to_buy }
-  wording.packages(count, line.food)
+  wording.packages(count, line.food.package_size.units, line.food)
 }
 
 // The sum behind a line, so that it can be checked in the aisle.
@@ -79,7 +79,7 @@ fn working(line: Line) -> Text {
 
   bought = purchase.packages - line.left_to_buy
   if bought > 0 and not line.is_ticked() {
-    text += ". You already bought {wording.packages(bought, line.food)}"
+    text += ". You already bought {wording.packages(bought, line.food.package_size.units, line.food)}"
   }
 
   if purchase.surplus > 0 { text += ". You bought {purchase.surplus} extra" }

@@ -8,25 +8,28 @@ import ./planned { amount_in, first_day }
 import ./portions { Ledger, last_good_day }
 import ./supply { Lot }
 
-// For each food and date, just as much is at home, open and sealed, as was left and is still good.
+// For each food and date, just as much is at home, open and sealed in each size, as was left and
+// is still good.
 pub spec fn has_the_groceries(stock: [Stock], plan: Plan, groceries: [Grocery], days: Int) -> Bool {
   every grocery in groceries {
-    every is_open: Bool, date: Int {
-      amount_in(stock, grocery.food, is_open, date)
-        == amount_left(grocery.supply.lots, plan, days, is_open, date)
+    every size: Int?, date: Int {
+      amount_in(stock, grocery.food, size, date)
+        == amount_left(grocery.supply.lots, plan, days, size, date)
     }
   }
 }
 
-pub spec fn amount_left(lots: [Lot], plan: Plan, days: Int, is_open: Bool, date: Int) -> Int {
+pub spec fn amount_left(lots: [Lot], plan: Plan, days: Int, size: Int?, date: Int) -> Int {
   lots.sum(lot => {
-    is_alike = is_open == was_opened(lot)
+    is_alike = size == sealed_size(lot)
       and date == min(first_day(plan) + lot.last_good_day(), time.epoch_day(last_date))
     if is_alike and lot.last_good_day() >= days { Int(lot.left) } else { 0 }
   })
 }
 
-pub spec fn was_opened(lot: Lot) -> Bool { lot.origin == :open_at_home or lot.uses.size > 0 }
+pub spec fn sealed_size(lot: Lot) -> Int? {
+  if lot.origin == :open_at_home or lot.uses.size > 0 { none } else { Int(lot.size) }
+}
 
 // For each dish and day of cooking, the fridge and the freezer have just as many portions as
 // nobody ate and are still good, out of the ledger's first so many batches.

@@ -1,6 +1,7 @@
 // Changes to a plan's foods and recipes. Removing one also removes whatever refers to it.
 import ./cookbook { Food, Recipe }
 import ./plan { Plan }
+import ./planned { amount_in }
 
 // This is the id of something that isn't in the plan yet.
 pub const unsaved = 0
@@ -11,14 +12,28 @@ pub fn save_food(edit plan: Plan, food: Food) -> Int {
   claim plan.foods.has(Food { ..food, id: result })
   claim every other in old plan.foods { other.id == food.id or plan.foods.has(other) }
 
+  // A new package size changes nothing that the family already has.
+  claim if (old plan).food(food.id) is some(was) {
+    every size: Int?, date: Int {
+      amount_in(plan.stock, food, size, date) == amount_in(old plan.stock, was, size, date)
+    }
+  }
+
   if plan.foods.find_where(other => other.id == food.id) is some(at) {
-    plan.foods[at] = food
+    was = replace(edit plan.foods[at], food)
+    if was.package_size != food.package_size { record_sizes(edit plan, was) }
     return food.id
   }
 
   id = plan.new_id()
   plan.foods.push(Food { ..food, id })
   id
+}
+
+fn record_sizes(edit plan: Plan, food: Food) {
+  for edit stock in plan.stock {
+    if stock.food == food.id and stock.holding is :sealed(_) { stock.size = stock.package_size(food) }
+  }
 }
 
 pub fn remove_food(edit plan: Plan, id: Int) {

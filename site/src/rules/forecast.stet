@@ -115,8 +115,8 @@ pub spec fn supplies(plan: Plan, food: Food, held: Supply) -> Bool {
 }
 
 spec fn starts_from_home(plan: Plan, food: Food, lots: [Lot]) -> Bool {
-  every is_open: Bool, use_by: Int {
-    stocked(lots, is_open, use_by) == planned.at_home(plan, food, is_open, use_by)
+  every size: Int?, use_by: Int {
+    stocked(lots, size, use_by) == planned.at_home(plan, food, size, use_by)
   }
 }
 
@@ -203,16 +203,19 @@ fn lots_at_home(plan: Plan, food: Food, packaging: Packaging) -> List<Lot> {
       lot.is_packed_as(packaging) and lot.uses.is_empty() and lot.origin is not :bought(_)
     }
 
-    invariant every is_open: Bool, day: Int {
-      stocked(lots, is_open, day)
-        == planned.amount_in(plan.stock[..done], food, is_open, planned.first_day(plan) + day)
+    invariant every size: Int?, day: Int {
+      stocked(lots, size, day)
+        == planned.amount_in(plan.stock[..done], food, size, planned.first_day(plan) + day)
     }
 
     if stock.food != food.id { continue }
     use_by = plan.day_of(stock.use_by)
     lots += match stock.holding {
       :opened(amount) => List.filled(1, Lot(:open_at_home, amount.units, use_by, packaging))
-      :sealed(count) => List.filled(count, Lot(:sealed_at_home, packaging.size, use_by, packaging))
+      :sealed(count) => {
+        own = Packaging { ..packaging, size: stock.package_size(food).units }
+        List.filled(count, Lot(:sealed_at_home, own.size, use_by, own))
+      }
     }
   }
 

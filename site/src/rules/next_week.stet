@@ -1,7 +1,7 @@
 // Moving on to another week.
 import time
-import ./carried { amount_left, has_the_groceries, has_the_leftovers, was_opened }
-import ./cookbook { Count, Food, Hundredths }
+import ./carried { amount_left, has_the_groceries, has_the_leftovers, sealed_size }
+import ./cookbook { Amount, Count, Food, Hundredths }
 import ./days { Date, last_date, week_length }
 import ./forecast { Forecast, Grocery }
 import ./plan { Holding, Night, Plan, Stash, Stock }
@@ -57,9 +57,9 @@ fn carry_groceries(edit next: Plan, plan: Plan, groceries: [Grocery], days: Int)
   for done, grocery in groceries {
     invariant if are_distinct(groceries) {
       every at, other in groceries {
-        every is_open: Bool, date: Int {
-          amount_in(next.stock, other.food, is_open, date)
-            == if at < done { amount_left(other.supply.lots, plan, days, is_open, date) } else { 0 }
+        every size: Int?, date: Int {
+          amount_in(next.stock, other.food, size, date)
+            == if at < done { amount_left(other.supply.lots, plan, days, size, date) } else { 0 }
         }
       }
     }
@@ -76,28 +76,28 @@ spec fn only_stocked(before: Plan, after: Plan) -> Bool {
 fn carry_food(edit next: Plan, plan: Plan, grocery: Grocery, days: Int) {
   proved require days >= 7 and grocery.supply.packaging == packaging(grocery.food)
   claim only_stocked(old next, next)
-  claim every food: Food, is_open: Bool, date: Int {
+  claim every food: Food, size: Int?, date: Int {
     gains(
       old next.stock,
       next.stock,
       grocery.food,
       food,
-      is_open,
+      size,
       date,
-      amount_left(grocery.supply.lots, plan, days, is_open, date),
+      amount_left(grocery.supply.lots, plan, days, size, date),
     )
   }
 
   for done, lot in grocery.supply.lots {
-    invariant every food: Food, is_open: Bool, date: Int {
+    invariant every food: Food, size: Int?, date: Int {
       gains(
         old next.stock,
         next.stock,
         grocery.food,
         food,
-        is_open,
+        size,
         date,
-        amount_left(grocery.supply.lots[..done], plan, days, is_open, date),
+        amount_left(grocery.supply.lots[..done], plan, days, size, date),
       )
     }
 
@@ -113,11 +113,11 @@ spec fn gains(
   after: [Stock],
   own: Food,
   food: Food,
-  is_open: Bool,
+  size: Int?,
   date: Int,
   amount: Int,
 ) -> Bool {
-  gain = amount_in(after, food, is_open, date) - amount_in(before, food, is_open, date)
+  gain = amount_in(after, food, size, date) - amount_in(before, food, size, date)
   if food == own { gain == amount } else { food.id == own.id or gain == 0 }
 }
 
@@ -143,26 +143,27 @@ fn carry_leftovers(edit next: Plan, plan: Plan, ledger: Ledger, days: Int) {
   }
 }
 
-// Sealed packages that share a date go back on one line.
+// Sealed packages that share a size and a date go back on one line.
 fn shelve(edit plan: Plan, food: Food, lot: Lot, use_by: Date) {
-  proved require was_opened(lot) or lot.left == food.package_size.units
+  proved require sealed_size(lot) is none or lot.left == lot.size
   claim only_stocked(old plan, plan)
-  claim every other: Food, as_open: Bool, date: Int {
-    is_alike = as_open == was_opened(lot) and date == time.epoch_day(use_by)
+  claim every other: Food, of_size: Int?, date: Int {
+    is_alike = of_size == sealed_size(lot) and date == time.epoch_day(use_by)
     gains(
       old plan.stock,
       plan.stock,
       food,
       other,
-      as_open,
+      of_size,
       date,
       if is_alike { Int(lot.left) } else { 0 },
     )
   }
 
   is_open = lot.is_open_before(week_length)
+  size: Amount? = if is_open { none } else { Hundredths.units(lot.size) }
   for edit stock in plan.stock {
-    if is_open or stock.food != food.id or stock.use_by != use_by { continue }
+    if stock.food != food.id or stock.use_by != use_by or stock.size != size or is_open { continue }
     :sealed(count) = stock.holding else continue
     stock.holding = :sealed(Count.of(count + 1) else continue)
     return
@@ -170,7 +171,7 @@ fn shelve(edit plan: Plan, food: Food, lot: Lot, use_by: Date) {
 
   holding: Holding = if is_open { :opened(Hundredths.units(lot.left)) } else { :sealed(1) }
   id = plan.new_id()
-  plan.stock.push(Stock { id, food: food.id, holding, use_by })
+  plan.stock.push(Stock { id, food: food.id, holding, use_by, size })
 }
 
 // Gives this week other dates. Each evening and its dinner stay on their day of the week.

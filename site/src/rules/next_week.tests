@@ -113,3 +113,11 @@ test "a week that's moved forgets its ticks, unless its dates stay the same" {
   move_week(edit plan, january(18))
   expect plan.nights[0].ticks.is_empty()
 }
+
+test "sealed packages of two sizes stay on two lines" {
+  var plan = small_plan()
+  plain = Stock { id: 30, food: cream, holding: :sealed(2), use_by: january(30) }
+  plan.stock = [plain, Stock { ..plain, id: 31, size: 3.00 }]
+  expect week_after(plan, 7).stock.map(stock => (stock.holding, stock.size?.units else 0))
+    == [(Holding.sealed(2), 200), (Holding.sealed(2), 300)]
+}

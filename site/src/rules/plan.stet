@@ -50,9 +50,13 @@ pub fn Night.packages_ticked(self, food: Int) -> Size {
   @ticks.first_where(tick => tick.food == food)?.packages else 0
 }
 
-// Groceries that are at home as the week begins.
 pub type Holding = opened(Amount) | sealed(packages: Count)
-pub data Stock { key id: Int, food: Int, holding: Holding, use_by: Date }
+
+// Groceries that are at home as the week begins. Sealed packages that were saved without a `size`
+// have their food's, which `save_food` writes here before it changes.
+pub data Stock { key id: Int, food: Int, holding: Holding, use_by: Date, size: Amount? = none }
+
+pub fn Stock.package_size(self, food: Food) -> Amount { @size else food.package_size }
 
 pub type Leftovers = Int where 1 <= it <= 999, "Enter from 1 to 999 portions."
 

@@ -83,22 +83,26 @@ pub spec fn need(plan: Plan, day: Day, food: Int) -> Int {
   (listed * cooking.scale.halves + 1) / 2
 }
 
-// How much of a food the plan has at home with this last good day, either open or sealed.
-pub spec fn at_home(plan: Plan, food: Food, is_open: Bool, use_by: Int) -> Int {
-  amount_in(plan.stock, food, is_open, first_day(plan) + use_by)
+// How much of a food the plan has at home with this last good day, in sealed packages of this size.
+// With no size, it's how much is open.
+pub spec fn at_home(plan: Plan, food: Food, size: Int?, use_by: Int) -> Int {
+  amount_in(plan.stock, food, size, first_day(plan) + use_by)
 }
 
-pub spec fn amount_in(stocks: [Stock], food: Food, is_open: Bool, epoch_day: Int) -> Int {
+pub spec fn amount_in(stocks: [Stock], food: Food, size: Int?, epoch_day: Int) -> Int {
   stocks.sum(stock => {
-    if time.epoch_day(stock.use_by) == epoch_day { held(stock, food, is_open) } else { 0 }
+    if time.epoch_day(stock.use_by) == epoch_day { held(stock, food, size) } else { 0 }
   })
 }
 
-pub spec fn held(stock: Stock, food: Food, is_open: Bool) -> Int {
+pub spec fn held(stock: Stock, food: Food, size: Int?) -> Int {
   if stock.food != food.id { return 0 }
   match stock.holding {
-    :opened(amount) => if is_open { amount.units } else { 0 }
-    :sealed(count) => if is_open { 0 } else { count * food.package_size.units }
+    :opened(amount) => if size is none { amount.units } else { 0 }
+    :sealed(count) => {
+      own = (stock.size else food.package_size).units
+      if size == own { count * own } else { 0 }
+    }
   }
 }
 

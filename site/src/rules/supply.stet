@@ -15,6 +15,7 @@ pub type Origin = open_at_home | sealed_at_home | bought(day: Int)
 // Some of a food that shares a date. It's one package at home, or all that's bought for one dinner.
 pub type Lot {
   pub readonly origin: Origin,
+  pub readonly size: Size,  // Of each of its packages.
   pub readonly amount: Size,
   pub readonly left: Size,
   pub readonly uses: List<Use>,
@@ -29,7 +30,7 @@ pub type Lot {
   }
 
 pub fn Lot.new(origin: Origin, amount: Size, use_by: Int, packaging: Packaging) -> Lot {
-  Lot { origin, amount, left: amount, uses: [], use_by, keeps_opened: packaging.keeps_opened }
+  Lot { origin, size: packaging.size, amount, left: amount, uses: [], use_by, keeps_opened: packaging.keeps_opened }
 }
 
 // Opening a package can shorten its life. The date on one that was already open allows for that.
@@ -87,10 +88,17 @@ pub spec fn packages_bought(lots: [Lot], trip: Int, packaging: Packaging) -> Int
   })
 }
 
-// How much with this date was at home as the week began, either open or sealed.
-pub spec fn stocked(lots: [Lot], is_open: Bool, use_by: Int) -> Int {
-  origin = if is_open { Origin.open_at_home } else { Origin.sealed_at_home }
-  lots.sum(lot => if lot.origin == origin and lot.use_by == use_by { Int(lot.amount) } else { 0 })
+// How much with this date was at home as the week began, sealed in this size or, with none, open.
+pub spec fn stocked(lots: [Lot], size: Int?, use_by: Int) -> Int {
+  lots.sum(lot => {
+    is_alike = if size is some(sealed) {
+      lot.origin == :sealed_at_home and lot.size == sealed
+    } else {
+      lot.origin == :open_at_home
+    }
+
+    if is_alike and lot.use_by == use_by { Int(lot.amount) } else { 0 }
+  })
 }
 
 // It's at home by this night, and no dinner from then on has used it yet.
@@ -178,7 +186,7 @@ pub spec fn Supply.is_ready_for(self, day: Int, trip: Int) -> Bool {
 // Anything that's still sealed is one package, which keeps as its food does once it's open.
 pub spec fn Lot.is_packed_as(self, packaging: Packaging) -> Bool {
   @keeps_opened == packaging.keeps_opened
-    and (@origin == :open_at_home or @uses.size > 0 or @amount == packaging.size)
+    and (@origin == :open_at_home or @uses.size > 0 or @amount == @size)
     and if @origin is :bought(trip) {
       0 <= trip < 7 and @use_by == trip + packaging.keeps_sealed and @amount % packaging.size == 0
     } else {
@@ -234,8 +242,8 @@ pub fn Supply.provide(edit self, day: Day, need: Size, trip: Day?) {
     packages_bought(@lots, on, @packaging) == packages_bought(old @lots, on, @packaging) + added
   }
 
-  claim every is_open: Bool, use_by: Int {
-    stocked(@lots, is_open, use_by) == stocked(old @lots, is_open, use_by)
+  claim every size: Int?, use_by: Int {
+    stocked(@lots, size, use_by) == stocked(old @lots, size, use_by)
   }
 
   prove every lot in @lots { lot.usable_on(day) == lot.on_hand(day, trip else -1) }
@@ -274,8 +282,8 @@ fn draw_from(edit lots: List<Lot>, day: Day, need: Size) -> Size {
     packages_bought(lots, trip, packaging) == packages_bought(old lots, trip, packaging)
   }
 
-  claim every is_open: Bool, use_by: Int {
-    stocked(lots, is_open, use_by) == stocked(old lots, is_open, use_by)
+  claim every size: Int?, use_by: Int {
+    stocked(lots, size, use_by) == stocked(old lots, size, use_by)
   }
 
   claim every trip: Int {
@@ -308,8 +316,8 @@ pub fn Supply.keep_surplus(edit self, trip: Day, ticked: Size) {
       == if on == trip { with_surplus(needed, ticked) } else { needed }
   }
 
-  claim every is_open: Bool, use_by: Int {
-    stocked(@lots, is_open, use_by) == stocked(old @lots, is_open, use_by)
+  claim every size: Int?, use_by: Int {
+    stocked(@lots, size, use_by) == stocked(old @lots, size, use_by)
   }
 
   claim every day: Day {

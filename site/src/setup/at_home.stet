@@ -18,7 +18,7 @@ fn stock_row(stock: Stock) -> Row? {
   food = try state.plan.food(stock.food)
   amount = match stock.holding {
     :opened(left) => "{wording.amount(left.units, food.unit)}, open"
-    :sealed(count) => wording.packages(count, food)
+    :sealed(count) => wording.packages(count, stock.package_size(food).units, food)
   }
 
   Row { id: stock.id, name: food.name, amount, good_until: state.plan.day_of(stock.use_by) }

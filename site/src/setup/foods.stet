@@ -38,7 +38,7 @@ pub view Foods() {
       match field {
         "name" => <EditLink name={food.name} on.click={@editing = food}/>
         "aisle" => "{food.aisle.label}"
-        "package" => "{wording.packages(1, food)}"
+        "package" => "{wording.packages(1, food.package_size.units, food)}"
         "actions" => <RemoveButton name={food.name} on.click={await remove(food)}/>
         else => "{@table.cell_text(food, field)}"
       }

@@ -79,3 +79,19 @@ test "cartons that are ticked off keep their size, and only the rest take the ne
   tick(tab, 0, "Chicken broth")
   expect shopping_list(tab, 0)[7] == "Chicken broth: 6 cartons of 2 cups (Need 12 cups)"
 }
+
+test "a line at home keeps its size when it's edited, unless it becomes another food" {
+  set_time_limit(120s)
+  (field, entry, row) = each(
+    ("Packages", "2", "Black beans | 2 cans of 15 oz | Sep 17, 2027"),
+    ("Which food", "Crushed tomatoes", "Crushed tomatoes | 1 can of 28 oz | Sep 17, 2027"),
+  )
+  (tab, other) = (open_tab("/?screen=at_home"), open_tab("/?screen=foods"))
+  tab.click("Edit Black beans")
+  resize(other, "Black beans", "30")
+  expect tab.is_visible("Each package holds 15 oz.")
+  tab.type(field, entry)
+  for control in ["Save", "Add groceries", "Save"] { tab.click(control) }
+  expect rows(tab, "main", 4).has(row)
+  expect rows(tab, "main", 4).has("Black beans | 1 can of 30 oz | Mar 7")
+}

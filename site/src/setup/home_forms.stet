@@ -6,6 +6,7 @@ import ../rules/days { Date }
 import ../rules/household { save_stash, save_stock }
 import ../rules/plan { Holding, Leftovers, Stash, Stock }
 import ../state
+import ../wording
 import ./form_parts { FormFooter }
 
 pub view StockForm(stock: Stock, on.close) {
@@ -15,6 +16,10 @@ pub view StockForm(stock: Stock, on.close) {
   var packages: Count? = if stock.holding is :sealed(count) { count } else { 1 }
   var use_by: Date? = stock.use_by
 
+  // Packages that are already at home keep the size that they were entered with.
+  live saved = state.plan.stock.first_where(it => it.id == stock.id and it.food == @food)
+  live size = state.plan.food(@food).map(chosen => @saved?.size else chosen.package_size)
+
   fn save() {
     holding: Holding = if @is_open {
       :opened(@amount else return)
@@ -22,7 +27,7 @@ pub view StockForm(stock: Stock, on.close) {
       :sealed(@packages else return)
     }
 
-    entered = Stock { id: stock.id, food: @food, holding, use_by: @use_by else return }
+    entered = Stock { id: stock.id, food: @food, holding, use_by: @use_by else return, size: if @is_open { none } else { @size } }
     state.change(plan => save_stock(edit plan, entered))
     on.close()
   }
@@ -47,6 +52,9 @@ pub view StockForm(stock: Stock, on.close) {
         }
         <label>"Use by" <input required type="date" value={edit @use_by}/></label>
       </div>
+      if not @is_open and state.plan.food(@food) is some(chosen) and @size is some(size) {
+        <p class="muted">"Each package holds {wording.amount(size.units, chosen.unit)}."</p>
+      }
       <FormFooter
         is_stale={stock.id != unsaved and not state.plan.stock.has(stock)}
         on.cancel={on.close()}
