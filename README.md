@@ -69,14 +69,19 @@ plan cooks or has at home has exactly one of those fates, and that the totals ad
 nobody eats is frozen just when it's in the freezer and outlasts the week.
 
 **Shopping lists subtract usable food at home before rounding up.** It's proved that each shopping
-day has one list, and what's on it: each of its nights' needs, less what's at home and still good
-that night, rounded up to whole packages, along with any extras that were ticked off. No food is
-used twice, before it's bought, after its date or when it's been open too long, and bought food's
-time runs from its trip. A line asks for just the packages that aren't ticked off. A night is
+day has one list, and what it asks for: each of its nights' needs, less what's at home or ticked off
+and is still good that night, rounded up to whole packages. No food is used twice, before its trip,
+after its date or when it's been open too long, and bought food's time runs from its trip. A night is
 warned, and of how much, just when what earlier nights left falls short and no trip can supply the
 rest. Dinners are supplied in order, so a cleverer order might sometimes save a package or a
 warning. That the package which spoils first is used first is only tested, as are the sum that's
 printed under a line, the copied list and the "Already at home" note.
+
+**Changing a package size never changes how much food you have.** It's proved that saving a food
+leaves its sealed and ticked packages the size that they were, that the forecast follows them in that
+size, and that they keep it next week. Keeping it when a line is edited or a trip is called off is
+only tested. To correct a typo, remove the line at home or untick it, and enter it again. Packages
+that an earlier version saved have the size that their food had then.
 
 **A dish gets a warning just when it's too slow for its evening.** That's proved.
 
@@ -111,8 +116,8 @@ adds to the lists, and that it causes no warning.
 - Food that keeps three days from Monday is good through Thursday. Frozen portions keep 90 days.
   The example's keeping times are only examples, so go by your own labels.
 - Shopping comes before dinner, and food is bought on the last trip before it's needed.
-- Food that's ticked off counts as bought, even if its dinner is dropped (up to 99 extra packages).
-  If its trip is called off, up to 99 packages of it go under At home, dated from the trip or from
+- Food that's ticked off counts as bought, even if its dinner is dropped (up to 99 extra packages
+  a tick). If its trip is called off, up to 99 packages a tick go under At home, dated from the trip or from
   today, whichever is earlier. A copied list has only what's left to buy.
 - An offer's cost is what the lists gain by it, compared with leaving its night empty.
 - A plan in which two foods, recipes or people share an id is refused. Things at home are

@@ -68,6 +68,17 @@ pub fn packages(count: Int, size: Int, food: Food) -> Text {
   "{count.with_noun(one, many)} of {amount(size, food.unit)}"
 }
 
+// Takes pairs of a count and a size.
+pub fn assorted_packages(groups: [(Int, Int)], food: Food) -> Text {
+  if food.container == :loose {
+    return amount(groups.sum(((count, size)) => count * size), food.unit)
+  }
+
+  var counts = Map<Int, Int>()
+  for (count, size) in groups { counts.get_or_insert(size, 0) += count }
+  list(counts.map((size, count) => packages(count, size, food)))
+}
+
 pub fn warning(plan: Plan, day: Day, about: Warning) -> Text {
   match about {
     :too_slow(minutes) => "This takes {minutes} min, and you have {plan.nights[day].pace.label}."

@@ -56,8 +56,13 @@ view Item(day: Day, line: Line) {
 
 // A line that's ticked off shows all that was bought.
 fn to_buy(line: Line) -> Text {
-  count = if line.is_ticked() { line.purchase.packages } else { line.left_to_buy }
-  wording.packages(count, line.food.package_size.units, line.food)
+  if line.is_ticked() { return bought(line) }
+  wording.packages(line.left_to_buy, line.food.package_size.units, line.food)
+}
+
+fn bought(line: Line) -> Text {
+  sizes = line.ticks.map(tick => (Int(tick.packages), Int(tick.package_size(line.food).units)))
+  wording.assorted_packages(sizes, line.food)
 }
 
 // The sum behind a line, so that it can be checked in the aisle.
@@ -72,14 +77,9 @@ fn working(line: Line) -> Text {
     text += ", but {wording.amount(purchase.short, unit)} wouldn't keep"
   }
 
-  to_find = purchase.needed - purchase.at_home - purchase.short
-  if purchase.packages - purchase.surplus > to_find.ceil_div(line.food.package_size.units) {
-    text += ". An open one won't keep between dinners"
-  }
-
-  bought = purchase.packages - line.left_to_buy
-  if bought > 0 and not line.is_ticked() {
-    text += ". You already bought {wording.packages(bought, line.food.package_size.units, line.food)}"
+  if purchase.reopens { text += ". An open one won't keep between dinners" }
+  if not line.ticks.is_empty() and not line.is_ticked() {
+    text += ". You already bought {bought(line)}"
   }
 
   if purchase.surplus > 0 { text += ". You bought {purchase.surplus} extra" }

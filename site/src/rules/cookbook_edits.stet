@@ -1,7 +1,8 @@
 // Changes to a plan's foods and recipes. Removing one also removes whatever refers to it.
 import ./cookbook { Food, Recipe }
 import ./plan { Plan }
-import ./planned { amount_in }
+import ./planned { amount_in, ticked }
+import ./supply { Origin }
 
 // This is the id of something that isn't in the plan yet.
 pub const unsaved = 0
@@ -19,6 +20,12 @@ pub fn save_food(edit plan: Plan, food: Food) -> Int {
     }
   }
 
+  claim if (old plan).food(food.id) is some(was) {
+    every origin: Origin, size: Int {
+      ticked(plan, food, origin, size) == ticked(old plan, was, origin, size)
+    }
+  }
+
   if plan.foods.find_where(other => other.id == food.id) is some(at) {
     was = replace(edit plan.foods[at], food)
     if was.package_size != food.package_size { record_sizes(edit plan, was) }
@@ -32,7 +39,15 @@ pub fn save_food(edit plan: Plan, food: Food) -> Int {
 
 fn record_sizes(edit plan: Plan, food: Food) {
   for edit stock in plan.stock {
-    if stock.food == food.id and stock.holding is :sealed(_) { stock.size = stock.package_size(food) }
+    if stock.food == food.id and stock.holding is :sealed(_) {
+      stock.size = stock.package_size(food)
+    }
+  }
+
+  for edit night in plan.nights {
+    for edit tick in night.ticks {
+      if tick.food == food.id { tick.size = tick.package_size(food) }
+    }
   }
 }
 

@@ -4,13 +4,13 @@ import ./days { Day, last_day, week_length }
 import ./plan { Plan }
 import ./planned
 import ./portions { Batch, Helping, Ledger, is_rightly_left, serve }
-import ./supply { Lot, Packaging, Supply, packages_bought, stocked, with_surplus }
+import ./supply { Bag, Lot, Origin, Packaging, Supply, packages_bagged, packages_listed, packages_unpacked, stocked }
 
 pub data Grocery { food: Food, supply: Supply }
 pub data Forecast { ledger: Ledger, groceries: List<Grocery> }
 
-pub spec fn Grocery.bought_on(self, trip: Int) -> Int {
-  packages_bought(@supply.lots, trip, @supply.packaging)
+pub spec fn Grocery.listed_on(self, trip: Int) -> Int {
+  packages_listed(@supply.lots, trip, @supply.packaging)
 }
 
 pub fn Forecast.of(plan: Plan) -> Forecast {
@@ -109,9 +109,10 @@ fn helpings_on(plan: Plan, day: Day) -> List<Helping> {
 pub spec fn supplies(plan: Plan, food: Food, held: Supply) -> Bool {
   held.packaging == planned.packaging(food)
     and starts_from_home(plan, food, held.lots)
+    and has_the_ticks(plan, food, held, 7)
     and held.demands.size == 7
     and has_the_needs(plan, food, held)
-    and every trip in 0..7 { has_shopped(plan, food, held, trip) }
+    and lists_the_rest(held)
 }
 
 spec fn starts_from_home(plan: Plan, food: Food, lots: [Lot]) -> Bool {
@@ -128,14 +129,20 @@ spec fn has_the_needs(plan: Plan, food: Food, held: Supply) -> Bool {
   }
 }
 
-spec fn has_shopped(plan: Plan, food: Food, held: Supply, trip: Day) -> Bool {
-  night = plan.nights[trip]
-  packages_bought(held.lots, trip, held.packaging)
-    == if night.is_shopping_day {
-      with_surplus(held.packages_needed(trip), night.packages_ticked(food.id))
-    } else {
-      0
-    }
+// It has just the plan's ticks. Once a trip's nights are over, each kind of package that it ticked off is
+// followed, or else at least 99 of them are.
+spec fn has_the_ticks(plan: Plan, food: Food, held: Supply, current: Int) -> Bool {
+  every origin: Origin, size: Int {
+    ticked = planned.ticked(plan, food, origin, size)
+    held.packages_ticked(origin, size) == ticked
+      and if origin.trip() is some(trip) and trip < current {
+        packages_unpacked(held.lots, origin, size) >= min(ticked, 99)
+      }
+  }
+}
+
+spec fn lists_the_rest(held: Supply) -> Bool {
+  every trip in 0..7 { packages_listed(held.lots, trip, held.packaging) == held.packages_needed(trip) }
 }
 
 fn follow(plan: Plan, food: Food) -> Supply {
@@ -147,7 +154,7 @@ fn follow(plan: Plan, food: Food) -> Supply {
     keeps_opened: food.keeps_opened,
   }
 
-  var held = Supply(packaging, lots_at_home(plan, food, packaging))
+  var held = Supply(packaging, lots_at_home(plan, food, packaging), bags: bags_of(plan, food))
   for day in 0..week_length {
     invariant held.packaging == packaging and held.demands.size == day
     invariant starts_from_home(plan, food, held.lots)
@@ -155,24 +162,15 @@ fn follow(plan: Plan, food: Food) -> Supply {
     // The nights so far are provided for, and only the current trip has yet to get its surplus.
     invariant has_the_needs(plan, food, held)
     invariant day == 7 or held.is_ready_for(day, current_trip(plan, day))
-    invariant every on in 0..7 {
-      if on < current_trip(plan, day) { has_shopped(plan, food, held, on) }
-    }
-
-    invariant every on in 0..7 {
-      if on >= current_trip(plan, day) {
-        packages_bought(held.lots, on, packaging) == held.packages_needed(on)
-      }
-    }
+    invariant has_the_ticks(plan, food, held, current_trip(plan, day))
+    invariant lists_the_rest(held)
 
     trip = plan.last_trip(day)
     held.provide(day, need_on(plan, day, food.id), trip)
 
     // What a trip has to spare is only known once the last of its dinners is provided for.
     is_last_dinner = day == last_day or plan.nights[day + 1].is_shopping_day
-    if is_last_dinner and trip is some(on) {
-      held.keep_surplus(on, plan.nights[on].packages_ticked(food.id))
-    }
+    if is_last_dinner and trip is some(on) { held.keep_surplus(on) }
   }
 
   held
@@ -194,13 +192,13 @@ fn lots_at_home(plan: Plan, food: Food, packaging: Packaging) -> List<Lot> {
   proved require packaging == planned.packaging(food)
   claim starts_from_home(plan, food, result)
   claim every lot in result {
-    lot.is_packed_as(packaging) and lot.uses.is_empty() and lot.origin is not :bought(_)
+    lot.is_packed_as(packaging) and lot.uses.is_empty() and lot.origin.trip() is none
   }
 
   var lots = List<Lot>()
   for done, stock in plan.stock {
     invariant every lot in lots {
-      lot.is_packed_as(packaging) and lot.uses.is_empty() and lot.origin is not :bought(_)
+      lot.is_packed_as(packaging) and lot.uses.is_empty() and lot.origin.trip() is none
     }
 
     invariant every size: Int?, day: Int {
@@ -220,6 +218,22 @@ fn lots_at_home(plan: Plan, food: Food, packaging: Packaging) -> List<Lot> {
   }
 
   lots
+}
+
+fn bags_of(plan: Plan, food: Food) -> List<Bag> {
+  claim every origin: Origin, size: Int {
+    packages_bagged(result, origin, size) == planned.ticked(plan, food, origin, size)
+  }
+
+  var bags = List<Bag>()
+  for trip, night in plan.nights {
+    for tick in night.ticks {
+      if tick.food != food.id or not night.is_shopping_day { continue }
+      bags.push(Bag { trip, size: tick.package_size(food).units, packages: tick.packages })
+    }
+  }
+
+  bags
 }
 
 // A lot spoils this week if some of it is left, and it won't be good on next week's first night.

@@ -60,7 +60,7 @@ fn is_worth_watching(lot: Lot) -> Bool {
 }
 
 fn level_on(lot: Lot, day: Int) -> Level? {
-  if day > lot.good_until() or (lot.origin is :bought(trip) and day < trip) { return none }
+  if day > lot.good_until() or (lot.origin.trip() is some(trip) and day < trip) { return none }
   before = lot.amount - used_during([lot], 0, day)
   if before == 0 { return none }
   used = used_during([lot], day, day + 1)

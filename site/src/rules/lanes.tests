@@ -1,5 +1,5 @@
 import ./kitchen { cook, pasta, small_plan }
-import ./weeks { Week, spoon }
+import ./weeks { Packs, Week, spoon }
 
 test "a package's bar runs from its trip through its last good day" {
   var plan = small_plan()
@@ -18,16 +18,20 @@ test "all the food that doesn't last until next week is shown to spoil" (week: W
   lanes = lanes_of(Forecast.of(plan))
   for at, larder in week.larders {
     fridge = week.fridge(at)
-    had = larder.size * fridge.days.sum(day => day.bought)
+    var ticked = List<Packs>()
+    for day, evening in week.evenings {
+      if evening.shops { ticked += larder.ticks[day] }
+    }
+
+    had = larder.size * fridge.days.sum(day => day.listed)
+      + ticked.sum(packs => packs.count * larder.size_of(packs))
       + larder.shelf.sum(shelved => match shelved {
         :open(spoons, _) => spoons
-        :sealed(count, _) => count * larder.size
+        :sealed(packs, _) => packs.count * larder.size_of(packs)
       })
 
     used = fridge.days.sum(day => day.needed - day.short)
-    kept = fridge.items
-      .filter(item => item.good_until >= 7)
-      .sum(item => if item.is_sealed { larder.size } else { 1 })
+    kept = fridge.items.filter(item => item.good_until >= 7).sum(item => item.spoons)
     expect spoon * (had - used - kept) == lanes.sum(lane => {
       if lane.food == plan.foods[at] and lane.ending is :spoils(left, _) {
         left * lane.count

@@ -31,8 +31,11 @@ pub fn Dinner.dish(self) -> Int? {
 pub const max_guests = 20
 pub type Guests = Int where 0 <= it <= max_guests
 
-// A tick on a shopping list remembers how much was bought, so it lapses if more is needed.
-pub data Tick { food: Int, packages: Size }
+// Some packages that were ticked off a shopping list together. If more are needed later, they get a
+// tick of their own. `size` is as it is for a Stock.
+pub data Tick { food: Int, packages: Size, size: Amount? = none }
+
+pub fn Tick.package_size(self, food: Food) -> Amount { @size else food.package_size }
 
 pub data Night {
   away: List<Int> = [],
@@ -41,13 +44,6 @@ pub data Night {
   is_shopping_day: Bool = false,
   ticks: List<Tick> = [],
   dinner: Dinner? = none,
-}
-
-pub fn Night.packages_ticked(self, food: Int) -> Size {
-  claim @ticks.has(Tick { food, packages: result })
-    or (result == 0 and every tick in @ticks { tick.food != food })
-
-  @ticks.first_where(tick => tick.food == food)?.packages else 0
 }
 
 pub type Holding = opened(Amount) | sealed(packages: Count)

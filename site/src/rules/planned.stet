@@ -5,7 +5,7 @@ import ./cookbook { Food }
 import ./days { Day }
 import ./plan { Plan, Stash, Stock }
 import ./portions { Batch, Helping }
-import ./supply { Packaging }
+import ./supply { Origin, Packaging }
 
 pub spec fn first_day(plan: Plan) -> Int { time.epoch_day(plan.starts_on) }
 
@@ -104,6 +104,16 @@ pub spec fn held(stock: Stock, food: Food, size: Int?) -> Int {
       if size == own { count * own } else { 0 }
     }
   }
+}
+
+// How many packages of this size are ticked off a trip's list.
+pub spec fn ticked(plan: Plan, food: Food, origin: Origin, size: Int) -> Int {
+  :ticked(trip) = origin else return 0
+  if not (0 <= trip < 7 and plan.nights[trip].is_shopping_day) { return 0 }
+  plan.nights[trip].ticks.sum(tick => {
+    is_alike = tick.food == food.id and (tick.size else food.package_size).units == size
+    if is_alike { Int(tick.packages) } else { 0 }
+  })
 }
 
 pub spec fn packaging(food: Food) -> Packaging {

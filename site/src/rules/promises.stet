@@ -7,7 +7,7 @@ import ./plan { Plan, Stash }
 import ./planned
 import ./portions { Batch, Helping, Ledger, last_good_day, suits, tally }
 import ./shopping { Trip, listed, trips }
-import ./supply { Lot, Use, on_hand, total_during, used_on, with_surplus }
+import ./supply { Lot, Use, on_hand, total_during, used_on }
 import ./warnings { Warning, warnings_on }
 
 // Nobody eats a portion before it's cooked, or after its recipe's keeping time.
@@ -91,7 +91,7 @@ pub proof fn every_portion_is_counted(plan: Plan, ledger: Ledger) {
   permutation_sum(ledger.batches, planned.batches(plan, 7), batch => batch.portions)
 }
 
-// A trip's list has just the foods that it should, each in the right number of packages.
+// A trip's list asks for just the foods that it should, each in the right number of packages.
 pub proof fn lists_subtract_before_rounding(plan: Plan, groceries: [Grocery], trip: Trip) {
   require Forecast.of(plan) returns _ and groceries == Forecast.of(plan).groceries
   require trips(plan, Forecast.of(plan)) returns _ and trips(plan, Forecast.of(plan)).has(trip)
@@ -102,19 +102,18 @@ pub proof fn lists_subtract_before_rounding(plan: Plan, groceries: [Grocery], tr
   }
 
   prove every grocery in groceries {
-    grocery.bought_on(trip.day) == to_buy(plan, grocery, trip)
+    grocery.listed_on(trip.day) == to_buy(plan, grocery, trip)
   } by {
     adds_up_its_dinners(plan, grocery, trip)
   }
 }
 
 spec fn to_buy(plan: Plan, grocery: Grocery, trip: Trip) -> Int {
-  needed = range_list(0, 7).sum(day => to_buy_for(plan, grocery, trip, day))
-  with_surplus(needed, plan.nights[trip.day].packages_ticked(grocery.food.id))
+  range_list(0, 7).sum(day => to_buy_for(plan, grocery, trip, day))
 }
 
-// A night's need, less what's at home and good that night, in whole packages. Nothing is bought
-// that would have gone off by then.
+// A night's need, less what's at home or ticked off and is good that night, in whole packages.
+// Nothing is bought that would have gone off by then.
 spec fn to_buy_for(plan: Plan, grocery: Grocery, trip: Trip, day: Int) -> Int {
   food = grocery.food
   if not trip.day <= day <= min(trip.until, trip.day + food.keeps_sealed) { return 0 }
@@ -124,7 +123,7 @@ spec fn to_buy_for(plan: Plan, grocery: Grocery, trip: Trip, day: Int) -> Int {
 
 proof fn adds_up_its_dinners(plan: Plan, grocery: Grocery, trip: Trip) {
   require supplies(plan, grocery.food, grocery.supply) and trip.lasts_until_the_next(plan)
-  claim grocery.bought_on(trip.day) == to_buy(plan, grocery, trip)
+  claim grocery.listed_on(trip.day) == to_buy(plan, grocery, trip)
 
   spec held = grocery.supply
 
@@ -158,7 +157,7 @@ pub proof fn foods_are_used_in_time(plan: Plan, grocery: Grocery, lot: Lot, use:
   require Forecast.of(plan) returns _ and Forecast.of(plan).groceries.has(grocery)
   require grocery.supply.lots.has(lot) and lot.uses.has(use)
   claim use.day <= lot.use_by
-  claim if lot.origin is :bought(trip) { 0 <= use.day - trip <= grocery.food.keeps_sealed }
+  claim if lot.origin.trip() is some(trip) { 0 <= use.day - trip <= grocery.food.keeps_sealed }
   claim lot.origin == :open_at_home
     or every other in lot.uses { use.day - other.day <= grocery.food.keeps_opened }
 }

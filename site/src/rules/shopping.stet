@@ -5,11 +5,11 @@ import ./cookbook_edits { unsaved }
 import ./days { Day, last_date, week_length }
 import ./forecast { Forecast, Grocery }
 import ./household { save_stock }
-import ./plan { Night, Plan, Stock, Tick }
+import ./plan { Plan, Stock, Tick }
 import ./supply { Purchase, max_surplus }
 
 // `left_to_buy` is how many of the purchase's packages the shopper is asked for.
-pub data Line { food: Food, purchase: Purchase, left_to_buy: Int }
+pub data Line { food: Food, purchase: Purchase, left_to_buy: Int, ticks: List<Tick> }
 
 pub fn Line.is_ticked(self) -> Bool { @left_to_buy == 0 }
 
@@ -18,7 +18,7 @@ pub fn Line.is_ticked(self) -> Bool { @left_to_buy == 0 }
 pub data Trip { key day: Day, until: Day, to_buy: List<Line>, at_home: List<Line> }
 
 pub fn trips(plan: Plan, forecast: Forecast) -> List<Trip> {
-  // Each shopping day has one list, which has all that's bought on that day and nothing else.
+  // Each shopping day has one list, which asks for all that's still to buy then and nothing else.
   claim every day: Day {
     result.count(trip => trip.day == day) == if plan.nights[day].is_shopping_day { 1 } else { 0 }
   }
@@ -26,9 +26,6 @@ pub fn trips(plan: Plan, forecast: Forecast) -> List<Trip> {
   claim every trip in result {
     trip.lasts_until_the_next(plan) and lists_all(trip.to_buy, forecast.groceries, trip.day)
   }
-
-  // Nobody is asked for a package that she has ticked off, and she's asked for all the others.
-  claim every trip in result { asks_for_the_rest(trip.to_buy, plan.nights[trip.day]) }
 
   var found = List<Trip>(), next_trip = week_length
   for day in reverse 0..week_length {
@@ -62,34 +59,27 @@ pub spec fn Trip.lasts_until_the_next(self, plan: Plan) -> Bool {
 }
 
 pub spec fn listed(lines: [Line], food: Food) -> Int {
-  lines.sum(line => if line.food == food { line.purchase.packages } else { 0 })
+  lines.sum(line => if line.food == food { line.left_to_buy } else { 0 })
 }
 
 spec fn lists_all(lines: [Line], groceries: [Grocery], day: Day) -> Bool {
   every food: Food {
     listed(lines, food)
-      == groceries.sum(grocery => if grocery.food == food { grocery.bought_on(day) } else { 0 })
-  }
-}
-
-spec fn asks_for_the_rest(lines: [Line], night: Night) -> Bool {
-  every line in lines {
-    ticked = night.packages_ticked(line.food.id)
-    ticked + line.left_to_buy == max(ticked, line.purchase.packages)
+      == groceries.sum(grocery => if grocery.food == food { grocery.listed_on(day) } else { 0 })
   }
 }
 
 fn lines_for(plan: Plan, forecast: Forecast, day: Day, next_trip: Int) -> List<Line> {
   claim lists_all(result, forecast.groceries, day)
-  claim every line in result { line.purchase.packages >= 0 }
-  claim asks_for_the_rest(result, plan.nights[day])
+  claim every line in result { line.purchase.packages >= line.left_to_buy >= 0 }
 
   var lines = List<Line>()
   for grocery in forecast.groceries {
     purchase = grocery.supply.purchase(day, next_trip)
     if purchase.needed == 0 and purchase.packages == 0 { continue }
-    left_to_buy = max(0, purchase.packages - plan.nights[day].packages_ticked(grocery.food.id))
-    lines.push(Line { food: grocery.food, purchase, left_to_buy })
+    left_to_buy = grocery.supply.left_to_buy(day)
+    ticks = plan.nights[day].ticks.filter(tick => tick.food == grocery.food.id)
+    lines.push(Line { food: grocery.food, purchase, left_to_buy, ticks })
   }
 
   lines.sorted_by(line => (Int(line.food.aisle), line.food.name[..]))
@@ -99,25 +89,28 @@ pub fn Trip.left_to_buy(self) -> Int { @to_buy.sum(line => line.left_to_buy) }
 
 pub fn set_ticked(edit plan: Plan, day: Day, line: Line, is_ticked: Bool) {
   edit ticks = plan.nights[day].ticks
-  ticks.retain(tick => tick.food != line.food.id)
   if is_ticked {
-    ticks.push(Tick { food: line.food.id, packages: line.purchase.packages })
+    size = line.food.package_size
+    ticks.push(Tick { food: line.food.id, packages: line.left_to_buy, size })
+  } else {
+    ticks.retain(tick => tick.food != line.food.id)
   }
 }
 
-// What was ticked off goes under At home, up to a full line of each food. It was bought by `today`
+// What was ticked off goes under At home, up to a full line for each tick. It was bought by `today`
 // at the latest, so it's dated from then if the trip was still to come.
 pub fn call_off_trip(edit plan: Plan, day: Day, today: time.Date) {
   bought_on = min(Int(day), plan.day_of(today))
   for tick in replace(edit plan.nights[day].ticks, []) {
-    keeps = plan.food(tick.food)?.keeps_sealed else continue
+    food = plan.food(tick.food) else continue
     packages = Count.of(min(tick.packages, max_surplus)) else continue
-    use_by = min(plan.date_of(bought_on + keeps), last_date)
+    use_by = min(plan.date_of(bought_on + food.keeps_sealed), last_date)
     save_stock(edit plan, Stock {
       id: unsaved,
       food: tick.food,
       holding: :sealed(packages),
       use_by,
+      size: tick.package_size(food),
     })
   }
 

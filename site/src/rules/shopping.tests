@@ -1,6 +1,6 @@
 import ./cookbook { Hundredths, Scale }
-import ./kitchen { chicken, cook, cream, january, pasta, small_plan }
-import ./plan { Holding, Stock }
+import ./kitchen { chicken, cook, cream, january, pasta, roast, small_plan }
+import ./plan { Holding, Night, Stock }
 import ./weeks { Week, spoon }
 
 fn trips_of(plan: Plan) -> List<Trip> { trips(plan, Forecast.of(plan)) }
@@ -88,18 +88,21 @@ test "each line agrees with a plain fridge that has sealed packages, spoiling an
     days = week.fridge(at).days
     for trip in lists {
       own = days[trip.day..=trip.until]
+      opened = own[0].opened
       purchase = Purchase {
         needed: spoon * own.sum(day => day.needed),
         at_home: spoon * own.sum(day => day.older),
         short: spoon * own.sum(day => day.short),
-        packages: own[0].bought,
+        packages: own[0].listed + week.larders[at].ticks[trip.day].sum(packs => packs.count),
         surplus: own[0].extra,
+        reopens: opened.size > 1
+          and opened[..opened.size - 1].sum() >= own.sum(day => day.needed - day.older - day.short),
       }
 
-      left_to_buy = purchase.packages - (week.larders[at].ticks[trip.day] else 0)
+      ticks = plan.nights[trip.day].ticks.filter(tick => tick.food == food.id)
       is_at_home =
         purchase.packages == 0 and purchase.needed > 0 and purchase.at_home == purchase.needed
-      line: List<Line> = [Line { food, purchase, left_to_buy }]
+      line: List<Line> = [Line { food, purchase, left_to_buy: own[0].listed, ticks }]
       expect trip.to_buy.filter(it => it.food == food)
         == if purchase.packages > 0 { line } else { [] }
       expect trip.at_home.filter(it => it.food == food) == if is_at_home { line } else { [] }
@@ -139,11 +142,13 @@ test "calling off every trip loses nothing that was ticked off, and dates none o
 
   for at, larder in week.larders {
     bought = days.flat_map(day => {
-      List.filled(larder.ticks[day] else 0, (day + larder.keeps_sealed, spoon * larder.size))
+      larder.ticks[day].flat_map(packs => {
+        List.filled(packs.count, (day + larder.keeps_sealed, spoon * larder.size_of(packs)))
+      })
     })
 
     lots = Forecast.of(plan).groceries[at].supply.lots
-    expect lots.map(lot => (lot.use_by, Int(lot.amount))).sorted() == bought
+    expect lots.map(lot => (lot.use_by, Int(lot.amount))).sorted() == bought.sorted()
   }
 }
 
@@ -152,4 +157,12 @@ test "food that's ticked off ahead of a trip that's called off keeps from today"
   plan.nights[4] = Night { is_shopping_day: true, ticks: [Tick { food: chicken, packages: 100 }] }
   call_off_trip(edit plan, 4, january(11))
   expect plan.stock.map(stock => (stock.holding, stock.use_by.day)) == [(Holding.sealed(99), 13)]
+}
+
+test "food at home goes to the earliest dinner, even if another package is ticked off" {
+  var plan = small_plan()
+  plan.stock = [Stock { id: 30, food: chicken, holding: :sealed(1), use_by: january(30) }]
+  plan.nights[0].ticks = [Tick { food: chicken, packages: 1 }]
+  for day in [0, 4] { plan.nights[day].dinner = cook(roast) }
+  expect Forecast.of(plan).groceries[0].supply.shortages.map(lack => Int(lack.day)) == [4]
 }

@@ -10,9 +10,17 @@ pub data Packaging { size: Size, keeps_sealed: KeepingTime, keeps_opened: Keepin
 
 pub data Use { day: Day, amount: Size }
 
-pub type Origin = open_at_home | sealed_at_home | bought(day: Int)
+// What a trip buys is either ticked off, or still on its list.
+pub type Origin = open_at_home | sealed_at_home | ticked(trip: Int) | listed(trip: Int)
 
-// Some of a food that shares a date. It's one package at home, or all that's bought for one dinner.
+pub fn Origin.trip(self) -> Int? {
+  match self {
+    :ticked(trip) | :listed(trip) => trip
+    else => none
+  }
+}
+
+// One package of a food, or several that share a size and a date and are opened for one dinner.
 pub type Lot {
   pub readonly origin: Origin,
   pub readonly size: Size,  // Of each of its packages.
@@ -22,16 +30,27 @@ pub type Lot {
   pub readonly use_by: Int,
   pub readonly keeps_opened: KeepingTime,
 }
+  claim @size > 0
   // Nothing is used twice, before it's bought or after it has spoiled.
   claim @amount == @left + @uses.sum(use => use.amount)
   claim every use in @uses { use.day <= @last_good_day() }
-  claim if @origin is :bought(day) {
+  claim if @origin.trip() is some(day) {
     every use in @uses { day <= use.day }
   }
 
 pub fn Lot.new(origin: Origin, amount: Size, use_by: Int, packaging: Packaging) -> Lot {
-  Lot { origin, size: packaging.size, amount, left: amount, uses: [], use_by, keeps_opened: packaging.keeps_opened }
+  Lot {
+    origin,
+    size: packaging.size,
+    amount,
+    left: amount,
+    uses: [],
+    use_by,
+    keeps_opened: packaging.keeps_opened,
+  }
 }
+
+pub fn Lot.packages(self) -> Size { @amount / @size }
 
 // Opening a package can shorten its life. The date on one that was already open allows for that.
 pub spec fn Lot.last_good_day(self) -> Int {
@@ -51,12 +70,12 @@ pub fn Lot.is_open_before(self, day: Int) -> Bool {
 }
 
 pub fn Lot.usable_on(self, day: Int) -> Size {
-  spec is_home = if @origin is :bought(on) { on <= day } else { true }
+  spec is_home = if @origin.trip() is some(on) { on <= day } else { true }
   spec is_open_too_long =
     @origin != :open_at_home and @uses.size > 0 and day - @uses[0].day > @keeps_opened
   claim result == if is_home and day <= @use_by and not is_open_too_long { @left } else { 0 }
 
-  if @origin is :bought(trip) and day < trip { return 0 }
+  if @origin.trip() is some(trip) and day < trip { return 0 }
   if day <= @good_until() { @left } else { 0 }
 }
 
@@ -64,11 +83,16 @@ pub spec fn total_during(uses: [Use], from: Int, until: Int) -> Int {
   uses.sum(use => if from <= use.day < until { Int(use.amount) } else { 0 })
 }
 
-// Looking back, how much of this was at home and good as a night's cooking began. What that
-// night's own trip bought only counts once an earlier dinner has opened it.
+// Looking back, how much of this was at home and good as a night's cooking began. What's still
+// on the list of that night's own trip only counts once an earlier dinner has opened it.
 pub spec fn Lot.on_hand(self, day: Int, trip: Int) -> Int {
   was_opened = @uses.size > 0 and @uses[0].day < day
-  was_home = if @origin is :bought(on) { on < trip or was_opened } else { true }
+  was_home = match @origin {
+    :ticked(on) => on <= trip
+    :listed(on) => on < trip or was_opened
+    else => true
+  }
+
   if was_home and day <= @last_good_day() { @amount - total_during(@uses, 0, day) } else { 0 }
 }
 
@@ -80,8 +104,8 @@ pub spec fn used_on(lots: [Lot], day: Int) -> Int {
   lots.sum(lot => total_during(lot.uses, day, day + 1))
 }
 
-pub spec fn packages_bought(lots: [Lot], trip: Int, packaging: Packaging) -> Int {
-  lots.sum(lot => if lot.origin is :bought(on) and on == trip {
+pub spec fn packages_listed(lots: [Lot], trip: Int, packaging: Packaging) -> Int {
+  lots.sum(lot => if lot.origin is :listed(on) and on == trip {
     Int(lot.amount / packaging.size)
   } else {
     0
@@ -104,7 +128,7 @@ pub spec fn stocked(lots: [Lot], size: Int?, use_by: Int) -> Int {
 // It's at home by this night, and no dinner from then on has used it yet.
 spec fn Lot.is_ready_for(self, day: Int, trip: Int) -> Bool {
   (every use in @uses { use.day < day })
-    and if @origin is :bought(on) { on < trip or (on == trip and @uses.size > 0) } else { true }
+    and if @origin.trip() is some(on) { on < trip or (on == trip and @uses.size > 0) } else { true }
 }
 
 // Uses as much of what's wanted as this lot can give, and returns how much that was.
@@ -131,7 +155,35 @@ fn Lot.draw(edit self, day: Day, wanted: Size) -> Size {
   amount
 }
 
-// What one night needed, and how much of that it found at home. With no trip by then, `trip` is -1.
+// The packages of one tick that aren't followed as lots yet. They stay here until a dinner has used
+// up what's at home, or else until their trip's last dinner is over.
+pub data Bag { trip: Day, size: Size, packages: Size } where size > 0
+
+pub fn Bag.origin(self) -> Origin { :ticked(@trip) }
+
+fn Bag.lot_of(self, packages: Size, packaging: Packaging) -> Lot {
+  own = Packaging { ..packaging, size: @size }
+  Lot(@origin(), packages * @size, @trip + packaging.keeps_sealed, own)
+}
+
+// How much of it a night that relies on this trip could use.
+spec fn Bag.usable_on(self, day: Int, trip: Int, packaging: Packaging) -> Int {
+  if @trip == trip and day - @trip <= packaging.keeps_sealed { @packages * @size } else { 0 }
+}
+
+pub spec fn packages_bagged(bags: [Bag], origin: Origin, size: Int) -> Int {
+  bags.sum(bag => if bag.origin() == origin and bag.size == size { Int(bag.packages) } else { 0 })
+}
+
+pub spec fn packages_unpacked(lots: [Lot], origin: Origin, size: Int) -> Int {
+  lots.sum(lot => {
+    is_alike = origin is :ticked(_) and lot.origin == origin and lot.size == size
+    if is_alike { Int(lot.packages()) } else { 0 }
+  })
+}
+
+// What one night needed, and how much of that was at home or ticked off. With no trip by then,
+// `trip` is -1.
 pub data Demand { day: Day, need: Size, trip: Int, found: Size }
 
 pub spec fn Demand.short(self, packaging: Packaging) -> Int {
@@ -145,6 +197,7 @@ pub spec fn Demand.packages(self, packaging: Packaging) -> Int {
 pub type Supply {
   pub readonly packaging: Packaging,
   pub readonly lots: List<Lot>,
+  pub readonly bags: List<Bag>,
   pub readonly shortages: List<Use>,
   pub readonly demands: ProofOnly<List<Demand>> = proof_only([]),
 }
@@ -163,15 +216,31 @@ pub type Supply {
     demand.found == min(demand.need, on_hand(@lots, demand.day, demand.trip))
   }
   claim every demand in @demands {
+    demand.found == demand.need
+      or every bag in @bags { bag.usable_on(demand.day, demand.trip, @packaging) == 0 }
+  }
+  claim every demand in @demands {
     used_on(@lots, demand.day) == demand.need - demand.short(@packaging)
   }
   claim every demand in @demands {
     total_during(@shortages, demand.day, demand.day + 1) == demand.short(@packaging)
   }
 
-// How many packages the dinners that rely on a trip need from it.
+// How many packages the dinners that rely on a trip still need from it.
 pub spec fn Supply.packages_needed(self, trip: Int) -> Int {
   @demands.sum(demand => if demand.trip == trip { demand.packages(@packaging) } else { 0 })
+}
+
+pub spec fn Supply.packages_ticked(self, origin: Origin, size: Int) -> Int {
+  packages_unpacked(@lots, origin, size) + packages_bagged(@bags, origin, size)
+}
+
+// No ticked package has been lost, made up, or given another size or date.
+spec fn Supply.has_the_ticks_of(self, before: Supply) -> Bool {
+  every origin: Origin, size: Int {
+    @packages_ticked(origin, size) == before.packages_ticked(origin, size)
+      and packages_bagged(@bags, origin, size) <= packages_bagged(before.bags, origin, size)
+  }
 }
 
 // Nights are provided for in order, and a trip's surplus comes after the last of its nights.
@@ -187,33 +256,41 @@ pub spec fn Supply.is_ready_for(self, day: Int, trip: Int) -> Bool {
 pub spec fn Lot.is_packed_as(self, packaging: Packaging) -> Bool {
   @keeps_opened == packaging.keeps_opened
     and (@origin == :open_at_home or @uses.size > 0 or @amount == @size)
-    and if @origin is :bought(trip) {
-      0 <= trip < 7 and @use_by == trip + packaging.keeps_sealed and @amount % packaging.size == 0
+    and (@origin is not :listed(_) or @size == packaging.size)
+    and if @origin.trip() is some(trip) {
+      0 <= trip < 7 and @use_by == trip + packaging.keeps_sealed and @amount % @size == 0
     } else {
       true
     }
 }
 
-pub fn Supply.new(packaging: Packaging, take at_home: List<Lot>) -> Supply {
+pub fn Supply.new(
+  packaging: Packaging,
+  take at_home: List<Lot>,
+  take bags: List<Bag> = [],
+) -> Supply {
   proved require every lot in at_home { lot.is_packed_as(packaging) and lot.uses.is_empty() }
 
-  Supply { packaging, lots: at_home, shortages: [] }
+  Supply { packaging, lots: at_home, bags, shortages: [] }
 }
 
 // Finds what one dinner needs. `trip` is the last shopping day up to that night, if there is one.
 pub fn Supply.provide(edit self, day: Day, need: Size, trip: Day?) {
   proved require @is_ready_for(day, trip else -1)
-  spec missing = need - (old @lots).sum(lot => lot.usable_on(day))
+  spec at_home = (old @lots).sum(lot => lot.usable_on(day))
+  spec ticked = (old @bags).sum(bag => bag.usable_on(day, trip else -1, old @packaging))
+  spec missing = need - at_home - ticked
   spec will_keep = trip is some(on) and on <= day <= on + old @packaging.keeps_sealed
   spec is_bought = missing > 0 and will_keep
 
-  // Food is bought just when what's usable at home falls short, and the trip's will still be good.
-  claim @lots.size == old @lots.size + if is_bought { 1 } else { 0 }
+  // Food is listed just when what's usable falls short, and the trip's will still be good.
+  claim @lots.count(lot => lot.origin is :listed(_))
+    == (old @lots).count(lot => lot.origin is :listed(_)) + if is_bought { 1 } else { 0 }
 
-  // What's at home is subtracted first, and the rest is rounded up to the fewest whole packages.
+  // What's usable is subtracted first, and the rest is rounded up to the fewest whole packages.
   claim if is_bought {
-    bought = @lots[old @lots.size]
-    bought.origin is :bought(on)
+    bought = @lots[@lots.size - 1]
+    bought.origin is :listed(on)
       and trip == on
       and bought.amount % @packaging.size == 0
       and missing <= bought.amount < missing + @packaging.size
@@ -222,7 +299,7 @@ pub fn Supply.provide(edit self, day: Day, need: Size, trip: Day?) {
 
   // What a dinner takes is gone, so no later dinner can count on it too.
   claim @lots[..old @lots.size].sum(lot => lot.left)
-    == (old @lots).sum(lot => lot.left) - (need - max(0, missing))
+    == (old @lots).sum(lot => lot.left) - min(need, at_home)
 
   // Whatever can't be found or bought is reported.
   claim if missing > 0 and not is_bought {
@@ -239,24 +316,28 @@ pub fn Supply.provide(edit self, day: Day, need: Size, trip: Day?) {
     and demand.trip == (trip else -1)
   claim every on: Day {
     added = if trip == on { @demands[old @demands.size].packages(@packaging) } else { 0 }
-    packages_bought(@lots, on, @packaging) == packages_bought(old @lots, on, @packaging) + added
+    packages_listed(@lots, on, @packaging) == packages_listed(old @lots, on, @packaging) + added
   }
 
   claim every size: Int?, use_by: Int {
     stocked(@lots, size, use_by) == stocked(old @lots, size, use_by)
   }
 
+  claim @has_the_ticks_of(old self)
+
   prove every lot in @lots { lot.usable_on(day) == lot.on_hand(day, trip else -1) }
   prove @lots.sum(lot => lot.usable_on(day)) == on_hand(@lots, day, trip else -1)
   prove every lot in @lots { total_during(lot.uses, day, day + 1) == 0 }
   prove used_on(@lots, day) == 0
-  lacking = draw_from(edit @lots, day, need)
+  beyond_home = draw_from(edit @lots, day, need)
+  (opened, lacking) = open_bags(edit @bags, day, trip else -1, beyond_home, @packaging)
+  @lots += opened
   @demands =
     proof_only(@demands + [Demand { day, need, trip: trip else -1, found: need - lacking }])
   if lacking == 0 { return }
   if trip is some(on) and on <= day <= on + @packaging.keeps_sealed {
     amount = lacking.ceil_div(@packaging.size) * @packaging.size
-    var lot = Lot(:bought(on), amount, on + @packaging.keeps_sealed, @packaging)
+    var lot = Lot(:listed(on), amount, on + @packaging.keeps_sealed, @packaging)
     _ = lot.draw(day, lacking)
     @lots.push(lot)
   } else {
@@ -279,11 +360,15 @@ fn draw_from(edit lots: List<Lot>, day: Day, need: Size) -> Size {
   }
 
   claim every trip: Day, packaging: Packaging {
-    packages_bought(lots, trip, packaging) == packages_bought(old lots, trip, packaging)
+    packages_listed(lots, trip, packaging) == packages_listed(old lots, trip, packaging)
   }
 
   claim every size: Int?, use_by: Int {
     stocked(lots, size, use_by) == stocked(old lots, size, use_by)
+  }
+
+  claim every origin: Origin, size: Int {
+    packages_unpacked(lots, origin, size) == packages_unpacked(old lots, origin, size)
   }
 
   claim every trip: Int {
@@ -304,16 +389,39 @@ fn draw_from(edit lots: List<Lot>, day: Day, need: Size) -> Size {
   lacking
 }
 
-// Takes in packages that were bought on a trip for a dinner that has since been dropped.
-pub fn Supply.keep_surplus(edit self, trip: Day, ticked: Size) {
-  proved require every demand in @demands { demand.trip <= trip }
-  claim @packaging == old @packaging and @demands == old @demands
+// Opens as few of a trip's ticked packages as will do, and also returns how much is still lacking.
+fn open_bags(
+  edit bags: List<Bag>,
+  day: Day,
+  trip: Int,
+  need: Size,
+  packaging: Packaging,
+) -> (List<Lot>, Size) {
+  var opened = List<Lot>(), lacking = need
+  for edit bag in bags {
+    packages = min(bag.packages, lacking.ceil_div(bag.size))
+    if packages == 0 or bag.trip != trip or day > bag.trip + packaging.keeps_sealed { continue }
+    var lot = bag.lot_of(packages, packaging)
+    lacking -= lot.draw(day, lacking)
+    bag.packages -= packages
+    opened.push(lot)
+  }
 
-  // The trip is taken to have bought all that was ticked off, up to 99 more than it needs.
+  (opened, lacking)
+}
+
+// Takes in the packages that were ticked off on a trip, and that none of its dinners has opened.
+pub fn Supply.keep_surplus(edit self, trip: Day) {
+  proved require every demand in @demands { demand.trip <= trip }
+  claim @packaging == old @packaging and @demands == old @demands and @has_the_ticks_of(old self)
+
+  // Up to 99 of each tick's packages are followed.
+  claim @bags.size == old @bags.size and every at, bag in old @bags {
+    @bags[at].packages == if bag.trip == trip { max(0, bag.packages - 99) } else { bag.packages }
+  }
+
   claim every on: Day {
-    needed = packages_bought(old @lots, on, @packaging)
-    packages_bought(@lots, on, @packaging)
-      == if on == trip { with_surplus(needed, ticked) } else { needed }
+    packages_listed(@lots, on, @packaging) == packages_listed(old @lots, on, @packaging)
   }
 
   claim every size: Int?, use_by: Int {
@@ -324,17 +432,18 @@ pub fn Supply.keep_surplus(edit self, trip: Day, ticked: Size) {
     if day > trip and (old self).is_ready_for(day, trip) { @is_ready_for(day, day) }
   }
 
-  surplus = (ticked - @packages_from(trip)).clamp(0, max_surplus)
-  lot = Lot(:bought(trip), @packaging.size, trip + @packaging.keeps_sealed, @packaging)
-  @lots += List.filled(surplus, lot)
+  for edit bag in @bags {
+    if bag.trip != trip { continue }
+    surplus = min(bag.packages, max_surplus)
+    @lots += List.filled(surplus, bag.lot_of(1, @packaging))
+    bag.packages -= surplus
+  }
 }
 
-pub spec fn with_surplus(needed: Int, ticked: Int) -> Int { max(needed, min(ticked, needed + 99)) }
+pub fn Supply.left_to_buy(self, trip: Int) -> Int {
+  claim result == packages_listed(@lots, trip, @packaging)
 
-fn Supply.packages_from(self, trip: Int) -> Int {
-  claim result == packages_bought(@lots, trip, @packaging)
-
-  @lots.filter(lot => lot.origin == :bought(trip)).sum(lot => lot.amount / @packaging.size)
+  @lots.filter(lot => lot.origin == :listed(trip)).sum(lot => lot.packages())
 }
 
 // What one trip has to get of a food.
@@ -343,22 +452,27 @@ pub data Purchase {
   at_home: Int,    // The part that's there already, from before the week or from an earlier trip.
   short: Int = 0,  // The part that's needed too late for this trip's food to keep.
   packages: Int,
-  surplus: Int = 0,  // How many of the packages are already bought, and no longer needed.
+  surplus: Int = 0,       // How many of the packages are already bought, and no longer needed.
+  reopens: Bool = false,  // Whether fewer would do, if an open one kept between dinners.
 }
 
 // The trip on day `trip` has to last until the day `next_trip`.
 pub fn Supply.purchase(self, trip: Int, next_trip: Int) -> Purchase {
-  claim result.packages == packages_bought(@lots, trip, @packaging) and result.packages >= 0
+  claim result.packages >= packages_listed(@lots, trip, @packaging) >= 0
 
-  bought = @lots.filter(lot => lot.origin == :bought(trip))
-  others = @lots.filter(lot => lot.origin != :bought(trip))
+  bought = @lots.filter(lot => lot.origin.trip() == trip)
+  opened = bought.filter(lot => lot.is_open_before(next_trip))
+  others = @lots.filter(lot => lot.origin.trip() != trip)
   short = @shortages.filter(lack => trip <= lack.day < next_trip).sum(lack => lack.amount)
+  unused = opened.sum(lot => lot.amount) - used_during(opened, trip, next_trip)
+  last_opened: read Lot? = opened.max_by(lot => (lot.uses[0].day, lot.amount - lot.uses[0].amount))
   Purchase {
     needed: used_during(@lots, trip, next_trip) + short,
     at_home: used_during(others, trip, next_trip),
     short,
-    packages: @packages_from(trip),
-    surplus: bought.count(lot => lot.uses.all(use => use.day >= next_trip)),
+    packages: bought.sum(lot => lot.packages()),
+    surplus: bought.size - opened.size,
+    reopens: last_opened is some(last) and unused >= last.size,
   }
 }
 

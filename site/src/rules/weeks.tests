@@ -1,5 +1,5 @@
 // Generated weeks in the small kitchen, and a plain fridge to compare them with.
-import ./cookbook { Hundredths, Scale }
+import ./cookbook { Amount, Hundredths, Scale }
 import ./days { Day }
 import ./kitchen { cook, january, pasta, roast, small_plan, soup }
 import ./plan { Holding, Plan, Stash, Stock, Tick }
@@ -20,17 +20,26 @@ pub table Dish | id: Int | chicken: Int | cream: Int {
 
 pub type Choice = nothing | cook(Dish, Scale, freezes: Bool) | reheat(Dish)
 pub data Evening { shops: Bool, choice: Choice }
-pub type Shelved = open(Spoons, use_by: NearDay) | sealed(Few, use_by: NearDay)
-type Shelf = List<Shelved> where it.size <= 4
 
-// All about one food. `ticks` has how many packages were ticked off on each day.
+// With no size, they have their food's, as packages that an earlier version saved do.
+pub data Packs { count: Few, size: Spoons? }
+
+fn Packs.amount(self) -> Amount? { Hundredths.units(spoon * try @size) }
+
+pub type Shelved = open(Spoons, use_by: NearDay) | sealed(Packs, use_by: NearDay)
+type Shelf = List<Shelved> where it.size <= 4
+type Ticks = List<Packs> where it.size <= 2
+
+// All about one food. `ticks` has the packages that were ticked off on each day.
 pub data Larder {
   size: Spoons,
   keeps_sealed: Days,
   keeps_opened: Days,
   shelf: Shelf,
-  ticks: [Few?; 7],
+  ticks: [Ticks; 7],
 }
+
+pub fn Larder.size_of(self, packs: Packs) -> Int { packs.size else @size }
 
 pub data Tub { dish: Dish, portions: Few, cooked_on: NearDay, is_frozen: Bool }
 
@@ -65,26 +74,28 @@ fn stock_up(edit plan: Plan, at: Size, larder: Larder) {
   plan.foods[at].keeps_sealed = larder.keeps_sealed
   plan.foods[at].keeps_opened = larder.keeps_opened
   for day, ticked in larder.ticks {
-    if ticked is some(packages) { plan.nights[day].ticks.push(Tick { food, packages }) }
+    plan.nights[day].ticks += ticked.map(packs => Tick { food, packages: packs.count, size: packs.amount() })
   }
 
   for shelved in larder.shelf {
-    (holding, use_by) = match shelved {
-      :open(spoons, day) => (Holding.opened(Hundredths.units(spoons * spoon)), day)
-      :sealed(count, day) => (Holding.sealed(count), day)
+    (holding, size, use_by): (Holding, Amount?, Int) = match shelved {
+      :open(spoons, day) => (Holding.opened(Hundredths.units(spoons * spoon)), none, day)
+      :sealed(packs, day) => (Holding.sealed(packs.count), packs.amount(), day)
     }
 
-    plan.stock.push(Stock { id: plan.new_id(), food, holding, use_by: january(11 + use_by) })
+    plan.stock.push(Stock { id: plan.new_id(), food, holding, use_by: january(11 + use_by), size })
   }
 }
 
 // A spoonful that's open, or a package that's sealed.
-pub data Item { good_until: Int, is_sealed: Bool, trip: Int? = none }
+pub data Item { good_until: Int, is_sealed: Bool, spoons: Int = 1, trip: Int? = none }
 
 // What happened on one day. `older` is the part of what's used that its own trip didn't buy.
-pub data Record { needed: Int = 0, older: Int = 0, short: Int = 0, bought: Int = 0, extra: Int = 0 }
+// `opened` has the size of each package from that day's trip that the trip's own nights open.
+pub data Record { needed: Int = 0, older: Int = 0, short: Int = 0, listed: Int = 0, extra: Int = 0, opened: List<Int> = [] }
 
-pub data Fridge { items: List<Item> = [], days: List<Record> = List.filled(7, Record {}) }
+// `ticked` has what the last trip ticked off, which waits until there's nothing else.
+pub data Fridge { items: List<Item> = [], ticked: List<Item> = [], days: List<Record> = List.filled(7, Record {}) }
 
 // Lives through the week a spoonful at a time, with none of the code that it checks.
 pub fn Week.fridge(self, at: Size) -> Fridge {
@@ -93,13 +104,14 @@ pub fn Week.fridge(self, at: Size) -> Fridge {
   for shelved in larder.shelf {
     fridge.items += match shelved {
       :open(spoons, good_until) => List.filled(spoons, Item { good_until, is_sealed: false })
-      :sealed(count, good_until) => List.filled(count, Item { good_until, is_sealed: true })
+      :sealed(packs, good_until) => List.filled(packs.count, Item { good_until, is_sealed: true, spoons: larder.size_of(packs) })
     }
   }
 
   for day, evening in @evenings {
     if evening.shops {
-      fridge.unpack_extras(larder, trip)
+      fridge.unpack_extras(trip)
+      fridge.bring_home(larder, day)
       trip = day
     }
 
@@ -109,26 +121,35 @@ pub fn Week.fridge(self, at: Size) -> Fridge {
     }
   }
 
-  fridge.unpack_extras(larder, trip)
+  fridge.unpack_extras(trip)
   fridge
 }
 
-fn Fridge.buy(edit self, larder: Larder, trip: Int) {
-  @items.push(Item { good_until: trip + larder.keeps_sealed, is_sealed: true, trip })
-  @days[trip].bought += 1
+fn Fridge.bring_home(edit self, larder: Larder, trip: Int) {
+  for packs in larder.ticks[trip] {
+    (good_until, spoons) = (trip + larder.keeps_sealed, larder.size_of(packs))
+    @ticked += List.filled(packs.count, Item { good_until, is_sealed: true, spoons, trip })
+  }
 }
 
-fn Fridge.unpack_extras(edit self, larder: Larder, last_trip: Int?) {
-  trip = last_trip else return
-  while @days[trip].bought < (larder.ticks[trip] else 0) {
-    @buy(larder, trip)
-    @days[trip].extra += 1
-  }
+fn Fridge.buy(edit self, larder: Larder, trip: Int) {
+  good_until = trip + larder.keeps_sealed
+  @items.push(Item { good_until, is_sealed: true, spoons: larder.size, trip })
+  @days[trip].listed += 1
+}
+
+fn Fridge.unpack_extras(edit self, last_trip: Int?) {
+  @days[last_trip else return].extra = @ticked.size
+  @items += replace(edit @ticked, [])
 }
 
 fn Fridge.take_a_spoon(edit self, larder: Larder, day: Day, trip: Int?) {
   @days[day].needed += 1
   @items.retain(item => item.good_until >= day)
+  if @items.is_empty() and @ticked.find_where(item => item.good_until >= day) is some(at) {
+    @items.push(@ticked.remove(at))
+  }
+
   if @items.is_empty() and trip is some(on) and day - on <= larder.keeps_sealed { @buy(larder, on) }
   if @items.is_empty() {
     @days[day].short += 1
@@ -139,7 +160,8 @@ fn Fridge.take_a_spoon(edit self, larder: Larder, day: Day, trip: Int?) {
   first = @items.remove(0)
   if first.trip != trip { @days[day].older += 1 }
   if first.is_sealed {
+    if trip is some(on) and first.trip == on { @days[on].opened.push(first.spoons) }
     good_until = min(first.good_until, day + larder.keeps_opened)
-    @items += List.filled(larder.size - 1, Item { good_until, is_sealed: false, trip: first.trip })
+    @items += List.filled(first.spoons - 1, Item { good_until, is_sealed: false, trip: first.trip })
   }
 }
