@@ -1,5 +1,5 @@
-import test_tabs { css, open_tab }
-import ../reading { cook, reheat, shopping_list }
+import test_tabs { css, open_tab, wait }
+import ../reading { cook, reheat, shopping_list, tick }
 
 with test_tabs
 
@@ -159,4 +159,48 @@ test "a trip that gets a new date loses its ticks only if the cook agrees" {
   tab.type("First night", "2027-03-05")
   for control in ["Move the week", answer, "Shopping"] { tab.click(control) }
   expect tab.count(css("input:checked")) == ticks
+}
+
+test "beef that's ticked off too early is asked about, spoils, and is asked for again" {
+  set_time_limit(120s)
+  tab = open_tab("/?screen=shopping")
+  tick(tab, 4, "Ground beef")
+  expect tab.is_visible("It would keep only until Wednesday, and it's for Friday.")
+  tab.click("Cancel")
+  expect tab.count(css("input:checked")) == 0 and tab.is_disabled("Undo")
+
+  tick(tab, 4, "Ground beef")
+  tab.click("Tick it off")
+  why = "What you ticked off on Monday keeps only until Wednesday"
+  expect tab.count(css("input:checked")) == 0
+  expect shopping_list(tab, 4)[1]
+    == "Ground beef: 2 packs of 1 lb (Need 2 lb. You already bought 2 packs of 1 lb. {why})"
+  tab.click("Week")
+  expect tab.is_visible("2 lb will spoil after Wednesday")
+
+  wait(24h * 4)
+  tab.click("Shopping")
+  tick(tab, 4, "Ground beef")
+  expect tab.texts(css("input:checked + .name")) == ["Ground beef"]
+  expect shopping_list(tab, 4)[1] == "Ground beef: 4 packs of 1 lb (Need 2 lb. {why})"
+  tab.click("Week")
+  expect tab.texts(css(".lane small")).filter(it => it.contains(" lb "))
+    == ["2 lb will spoil after Wednesday"]
+}
+
+test "beef that's ticked off on Wednesday does for Friday, but not for Sunday" {
+  set_time_limit(120s)
+  tab = open_tab("/?screen=shopping")
+  wait(24h * 2)
+  tick(tab, 4, "Ground beef")
+  expect tab.count(css("dialog")) == 0
+    and tab.texts(css("input:checked + .name")) == ["Ground beef"]
+  for control in ["Week", "Change Friday's dinner", "Move to Sunday", "Shopping"] {
+    tab.click(control)
+  }
+
+  why = "What you ticked off on Wednesday keeps only until Friday"
+  expect tab.count(css("input:checked")) == 0
+  expect shopping_list(tab, 4)[1]
+    == "Ground beef: 2 packs of 1 lb (Need 2 lb. You already bought 2 packs of 1 lb. {why})"
 }
