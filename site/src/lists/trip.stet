@@ -3,7 +3,7 @@ import icons { Icon }
 import widgets/toasts
 import ../rules/cookbook { Aisle }
 import ../rules/days { Day }
-import ../rules/shopping { Line, Trip, set_ticked }
+import ../rules/shopping { Line, Trip, tick_off, untick }
 import ../state
 import ../wording
 
@@ -46,13 +46,20 @@ view Item(day: Day, line: Line) {
     <input
       type="checkbox"
       checked={line.is_ticked()}
-      on.change={state.change(plan => set_ticked(edit plan, day, line, checked))}
+      on.change={if checked { tick(day, line) } else { take_back(day, line) }}
     />
     <span class="name">{line.food.name}</span>
     <b>{to_buy(line)}</b>
     <small>{working(line)}</small>
   </label>
 }
+
+fn tick(day: Day, line: Line) {
+  today = state.today()
+  state.change(plan => tick_off(edit plan, day, line, today))
+}
+
+fn take_back(day: Day, line: Line) { state.change(plan => untick(edit plan, day, line.food.id)) }
 
 // A line that's ticked off shows all that was bought.
 fn to_buy(line: Line) -> Text {

@@ -87,14 +87,14 @@ fn lines_for(plan: Plan, forecast: Forecast, day: Day, next_trip: Int) -> List<L
 
 pub fn Trip.left_to_buy(self) -> Int { @to_buy.sum(line => line.left_to_buy) }
 
-pub fn set_ticked(edit plan: Plan, day: Day, line: Line, is_ticked: Bool) {
-  edit ticks = plan.nights[day].ticks
-  if is_ticked {
-    size = line.food.package_size
-    ticks.push(Tick { food: line.food.id, packages: line.left_to_buy, size })
-  } else {
-    ticks.retain(tick => tick.food != line.food.id)
-  }
+// Ticks off what a line still asks for.
+pub fn tick_off(edit plan: Plan, day: Day, line: Line, today: time.Date) {
+  size = line.food.package_size
+  plan.nights[day].ticks.push(Tick { food: line.food.id, packages: line.left_to_buy, size })
+}
+
+pub fn untick(edit plan: Plan, day: Day, food: Int) {
+  plan.nights[day].ticks.retain(tick => tick.food != food)
 }
 
 // What was ticked off goes under At home, up to a full line for each tick. It was bought by `today`

@@ -1,14 +1,15 @@
 import ./cookbook { Hundredths, Scale }
 import ./kitchen { chicken, cook, cream, january, pasta, roast, small_plan }
+import ./next_week { week_after }
 import ./plan { Holding, Night, Stock }
-import ./weeks { Week, spoon }
+import ./weeks { Dish, Week, spoon }
 
 fn trips_of(plan: Plan) -> List<Trip> { trips(plan, Forecast.of(plan)) }
 
 test "a tick lapses when more is needed than was bought" {
   var plan = small_plan()
   plan.nights[1].dinner = cook(pasta)
-  set_ticked(edit plan, 0, trips_of(plan)[0].to_buy[0], true)
+  tick_off(edit plan, 0, trips_of(plan)[0].to_buy[0], january(11))
   expect trips_of(plan)[0].to_buy[0].is_ticked()
   plan.nights[2].dinner = cook(pasta)
   expect not trips_of(plan)[0].to_buy[0].is_ticked()
@@ -120,7 +121,7 @@ test "at most 99 packages that were ticked off and aren't needed are followed" {
 test "taking a tick back forgets its surplus, and leaves the other ticks" {
   var plan = small_plan()
   plan.nights[0].ticks = [Tick { food: chicken, packages: 2 }, Tick { food: cream, packages: 3 }]
-  set_ticked(edit plan, 0, trips_of(plan)[0].to_buy[0], false)
+  untick(edit plan, 0, chicken)
   expect trips_of(plan)[0].to_buy.map(line => (line.food.id, line.purchase.packages))
     == [(cream, 3)]
 }
@@ -165,4 +166,46 @@ test "food at home goes to the earliest dinner, even if another package is ticke
   plan.nights[0].ticks = [Tick { food: chicken, packages: 1 }]
   for day in [0, 4] { plan.nights[day].dinner = cook(roast) }
   expect Forecast.of(plan).groceries[0].supply.shortages.map(lack => Int(lack.day)) == [4]
+}
+
+type Today = Int where -3 <= it <= 8
+
+// On some day, the cook changes a night's dinner and ticks off all of that night's list.
+data Errand { today: Today, night: Day, dish: Dish, scale: Scale }
+type Sequel = nothing | trips_called_off | next_week
+
+test "each package keeps from its tick or its trip, whichever came first, wherever it goes" (
+  week: Week,
+  errands: [Errand; 5],
+  sequel: Sequel,
+) {
+  var plan = week.plan(), bought = List<(Int, time.Date)>()
+  plan.stock = []
+  for edit night in plan.nights { night.ticks = [] }
+  for errand in errands.sorted_by(it => it.today) {
+    plan.nights[errand.night].dinner = cook(errand.dish.id, scale: errand.scale)
+    for trip in trips_of(plan).filter(it => it.day <= errand.night <= it.until) {
+      for line in trip.to_buy.filter(it => not it.is_ticked()) {
+        tick_off(edit plan, trip.day, line, january(11 + errand.today))
+        use_by = plan.date_of(min(Int(trip.day), errand.today) + line.food.keeps_sealed)
+        bought += List.filled(line.left_to_buy, (line.food.id, use_by))
+      }
+    }
+  }
+
+  for edit night in plan.nights { night.dinner = none }
+  match sequel {
+    :nothing => {}
+    :trips_called_off => for day in 0..7 { call_off_trip(edit plan, day, january(19)) }
+    :next_week => {
+      plan = week_after(plan, 7)
+      bought.retain(((_, use_by)) => use_by >= january(18))
+    }
+  }
+
+  followed = Forecast.of(plan).groceries.flat_map(grocery => {
+    grocery.supply.lots.map(lot => (grocery.food.id, plan.date_of(lot.use_by)))
+  })
+
+  expect followed.sorted() == bought.sorted()
 }
