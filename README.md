@@ -71,11 +71,17 @@ nobody eats is frozen just when it's in the freezer and outlasts the week.
 **Shopping lists subtract usable food at home before rounding up.** It's proved that each shopping
 day has one list, and what it asks for: each of its nights' needs, less what's at home or ticked off
 and is still good that night, rounded up to whole packages. No food is used twice, before its trip,
-after its date or when it's been open too long, and bought food's time runs from its trip. A night is
+after its date or when it's been open too long. A night is
 warned, and of how much, just when what earlier nights left falls short and no trip can supply the
 rest. Dinners are supplied in order, so a cleverer order might sometimes save a package or a
 warning. That the package which spoils first is used first is only tested, as are the sum that's
 printed under a line, the copied list and the "Already at home" note.
+
+**Ticked food never counts as bought later than the day you ticked it.** It's proved that each
+ticked package keeps from its tick or its trip, whichever came first, and serves only nights from
+its trip on. Ticks that an earlier version saved keep from their trip. If an early tick wouldn't last
+until a dinner that it's for, the page asks first, and the list then asks again and says why. That
+question, that reason, and the dates of a trip that's called off are only tested.
 
 **Changing a package size never changes how much food you have.** It's proved that saving a food
 leaves its sealed and ticked packages the size that they were, that the forecast follows them in that
@@ -117,8 +123,8 @@ adds to the lists, and that it causes no warning.
   The example's keeping times are only examples, so go by your own labels.
 - Shopping comes before dinner, and food is bought on the last trip before it's needed.
 - Food that's ticked off counts as bought, even if its dinner is dropped (up to 99 extra packages
-  a tick). If its trip is called off, up to 99 packages a tick go under At home, dated from the trip or from
-  today, whichever is earlier. A copied list has only what's left to buy.
+  a tick). If its trip is called off, up to 99 packages a tick go under At home, with their size and date,
+  and any night may use them. Unticking a line takes back all of its ticks. A copied list has only what's left to buy.
 - An offer's cost is what the lists gain by it, compared with leaving its night empty.
 - A plan in which two foods, recipes or people share an id is refused. Things at home are
   renumbered.

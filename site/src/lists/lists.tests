@@ -88,6 +88,7 @@ test "food that's ticked off is still at home when its dinner moves to a later t
 
 test "food that's ticked off and then not cooked is shown to spoil" {
   tab = open_tab("/?screen=shopping")
+  wait(24h * 4)
   tab.click(css(".item .name", text: "Ground beef"))
   tab.click("Week")
   tab.click("Change Friday's dinner")
@@ -127,6 +128,7 @@ test "when a dinner grows, its list asks only for what isn't bought yet" {
 
 test "what's ticked off isn't counted or copied as something to buy" {
   tab = open_tab("/?screen=shopping")
+  wait(24h * 4)
   for food in ["Ground beef", "Crushed tomatoes"] { tab.click(css(".item .name", text: food)) }
   tab.click("Copy Friday's list")
   expect tab.copied() == "Onions: 2\nBlack beans: 1 can of 15 oz"
@@ -203,4 +205,23 @@ test "beef that's ticked off on Wednesday does for Friday, but not for Sunday" {
   expect tab.count(css("input:checked")) == 0
   expect shopping_list(tab, 4)[1]
     == "Ground beef: 2 packs of 1 lb (Need 2 lb. You already bought 2 packs of 1 lb. {why})"
+}
+
+test "an early tick is made once if two tabs ask about it, and can be taken back" {
+  (first, second) = (open_tab("/?screen=shopping"), open_tab("/?screen=shopping"))
+  for tab in [first, second] { tick(tab, 4, "Ground beef") }
+  for tab in [first, second] { tab.click("Tick it off") }
+  expect shopping_list(first, 4)[1].contains("You already bought 2 packs of 1 lb.")
+  first.click("Untick Ground beef on Friday's list")
+  expect shopping_list(second, 4)[1] == "Ground beef: 2 packs of 1 lb (Need 2 lb)"
+}
+
+test "a tick that an earlier version saved keeps from its trip" {
+  tab = open_tab("/?screen=shopping")
+  tick(tab, 4, "Ground beef")
+  tab.click("Tick it off")
+  text = tab.stored(:local, "plan") else panic("the tick should be saved")
+  tab.store(:local, "plan", text.replace(`,"size":1.00,"ticked_on":"2027-03-01"`, ""))
+  expect tab.texts(css("input:checked + .name")) == ["Ground beef"]
+  expect shopping_list(tab, 4)[1] == "Ground beef: 2 packs of 1 lb (Need 2 lb)"
 }

@@ -24,4 +24,5 @@ h4 {
 .item b { grid-area: 1 / 3 }
 .item small { grid-column: 2 / -1; font-size: 0.76rem }
 .item:has(:checked) :is(.name, b) { color: var(--muted-foreground); text-decoration: line-through }
+.untick { display: block; margin: -0.15rem 0 0.25rem 1.6rem; font-size: 0.76rem }
 .at-home { margin: 0.8rem 0 0; font-size: 0.8rem }

@@ -1,9 +1,10 @@
 // One trip's shopping list.
 import icons { Icon }
+import widgets/dialog
 import widgets/toasts
 import ../rules/cookbook { Aisle }
 import ../rules/days { Day }
-import ../rules/shopping { Line, Trip, tick_off, untick }
+import ../rules/shopping { Line, Trip, tick_off, trips, untick }
 import ../state
 import ../wording
 
@@ -46,16 +47,40 @@ view Item(day: Day, line: Line) {
     <input
       type="checkbox"
       checked={line.is_ticked()}
-      on.change={if checked { tick(day, line) } else { take_back(day, line) }}
+      on.change={if checked { await tick(day, line) } else { take_back(day, line) }}
     />
     <span class="name">{line.food.name}</span>
     <b>{to_buy(line)}</b>
     <small>{working(line)}</small>
   </label>
+  // The box only takes ticks back once it's checked, which food that won't last never makes it.
+  if not line.ticks.is_empty() and not line.is_ticked() {
+    <button
+      class="link untick screen-only"
+      aria-label="Untick {line.food.name} on {state.day_name(day)}'s list"
+      on.click={take_back(day, line)}
+    >
+      "Untick"
+    </button>
+  }
 }
 
-fn tick(day: Day, line: Line) {
-  today = state.today()
+fn tick(day: Day, take line: Line) {
+  (today, trip_date) = (state.today(), state.plan.date_of(day))
+  if line.night_missed(state.plan.day_of(today)) is some(night) {
+    until = state.day_name(state.plan.day_of(today) + line.food.keeps_sealed)
+    agrees = await dialog.confirm(
+      "Tick off {line.food.name} before {state.day_name(day)}'s trip?",
+      detail: "It would keep only until {until}, and it's for {state.day_name(night)}.",
+      accept: "Tick it off",
+    )
+
+    // Another tab may have changed the list while this one was asking.
+    is_still_listed = state.plan.date_of(day) == trip_date
+      and trips(state.plan, state.forecast).any(trip => trip.day == day and trip.to_buy.has(line))
+    if not agrees or not is_still_listed { return }
+  }
+
   state.change(plan => tick_off(edit plan, day, line, today))
 }
 
@@ -87,6 +112,11 @@ fn working(line: Line) -> Text {
   if purchase.reopens { text += ". An open one won't keep between dinners" }
   if not line.ticks.is_empty() and not line.is_ticked() {
     text += ". You already bought {bought(line)}"
+  }
+
+  for day in line.ticked_too_early {
+    until = state.day_name(day + line.food.keeps_sealed)
+    text += ". What you ticked off on {state.day_name(day)} keeps only until {until}"
   }
 
   if purchase.surplus > 0 { text += ". You bought {purchase.surplus} extra" }

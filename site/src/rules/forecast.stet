@@ -229,7 +229,7 @@ fn bags_of(plan: Plan, food: Food) -> List<Bag> {
   for trip, night in plan.nights {
     for tick in night.ticks {
       if tick.food != food.id or not night.is_shopping_day { continue }
-      bags.push(Bag { trip, size: tick.package_size(food).units, packages: tick.packages })
+      bags.push(Bag { trip, bought_on: plan.bought_on(trip, tick), size: tick.package_size(food).units, packages: tick.packages })
     }
   }
 

@@ -20,7 +20,7 @@ test "all the food that doesn't last until next week is shown to spoil" (week: W
     fridge = week.fridge(at)
     var ticked = List<Packs>()
     for day, evening in week.evenings {
-      if evening.shops { ticked += larder.ticks[day] }
+      if evening.shops { ticked += larder.ticks[day].map(tick => tick.packs) }
     }
 
     had = larder.size * fridge.days.sum(day => day.listed)

@@ -32,8 +32,8 @@ pub const max_guests = 20
 pub type Guests = Int where 0 <= it <= max_guests
 
 // Some packages that were ticked off a shopping list together. If more are needed later, they get a
-// tick of their own. `size` is as it is for a Stock.
-pub data Tick { food: Int, packages: Size, size: Amount? = none }
+// tick of their own. `size` is as it is for a Stock. Earlier versions saved no date.
+pub data Tick { food: Int, packages: Size, size: Amount? = none, ticked_on: time.Date? = none }
 
 pub fn Tick.package_size(self, food: Food) -> Amount { @size else food.package_size }
 
@@ -108,6 +108,11 @@ pub fn Plan.date_of(self, day: Int) -> time.Date {
 
 pub fn Plan.day_of(self, date: time.Date) -> Int {
   Int(date.day_number()) - @starts_on.day_number()
+}
+
+// The day from which a tick's food keeps.
+pub fn Plan.bought_on(self, trip: Day, tick: Tick) -> Int {
+  min(Int(trip), @day_of(tick.ticked_on else return trip))
 }
 
 pub fn Plan.diners(self, day: Day) -> Size {

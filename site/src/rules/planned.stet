@@ -106,13 +106,15 @@ pub spec fn held(stock: Stock, food: Food, size: Int?) -> Int {
   }
 }
 
-// How many packages of this size are ticked off a trip's list.
+// How many packages of this size are ticked off a trip's list, and keep from a certain day.
 pub spec fn ticked(plan: Plan, food: Food, origin: Origin, size: Int) -> Int {
-  :ticked(trip) = origin else return 0
+  :ticked(trip, keeps_from) = origin else return 0
   if not (0 <= trip < 7 and plan.nights[trip].is_shopping_day) { return 0 }
   plan.nights[trip].ticks.sum(tick => {
     is_alike = tick.food == food.id and (tick.size else food.package_size).units == size
-    if is_alike { Int(tick.packages) } else { 0 }
+    ticked_on = if tick.ticked_on is some(date) { days_until(plan, date) } else { trip }
+    is_dated_so = keeps_from == if ticked_on < trip { ticked_on } else { trip }
+    if is_alike and is_dated_so { Int(tick.packages) } else { 0 }
   })
 }
 

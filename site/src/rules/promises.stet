@@ -158,6 +158,7 @@ pub proof fn foods_are_used_in_time(plan: Plan, grocery: Grocery, lot: Lot, use:
   require grocery.supply.lots.has(lot) and lot.uses.has(use)
   claim use.day <= lot.use_by
   claim if lot.origin.trip() is some(trip) { 0 <= use.day - trip <= grocery.food.keeps_sealed }
+  claim if lot.origin is :ticked(_, bought_on) { use.day - bought_on <= grocery.food.keeps_sealed }
   claim lot.origin == :open_at_home
     or every other in lot.uses { use.day - other.day <= grocery.food.keeps_opened }
 }

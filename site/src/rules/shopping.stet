@@ -6,12 +6,24 @@ import ./days { Day, last_date, week_length }
 import ./forecast { Forecast, Grocery }
 import ./household { save_stock }
 import ./plan { Plan, Stock, Tick }
-import ./supply { Purchase, max_surplus }
+import ./planned { days_until }
+import ./supply { Purchase, max_surplus, nights_using }
 
-// `left_to_buy` is how many of the purchase's packages the shopper is asked for.
-pub data Line { food: Food, purchase: Purchase, left_to_buy: Int, ticks: List<Tick> }
+pub data Line {
+  food: Food,
+  purchase: Purchase,
+  left_to_buy: Int,      // How many of the purchase's packages the shopper is asked for.
+  wanted_on: List<Day>,  // The nights that use those, in order.
+  ticks: List<Tick>,
+  ticked_too_early: List<Int>,
+}
 
 pub fn Line.is_ticked(self) -> Bool { @left_to_buy == 0 }
+
+// The first night that what's left to buy wouldn't last until, if it were ticked off today.
+pub fn Line.night_missed(self, today: Int) -> Day? {
+  @wanted_on.first_where(night => night > today + @food.keeps_sealed)
+}
 
 // A trip buys for the nights from `day` to `until`. `at_home` has the foods that those nights need,
 // and that there's already enough of.
@@ -77,9 +89,14 @@ fn lines_for(plan: Plan, forecast: Forecast, day: Day, next_trip: Int) -> List<L
   for grocery in forecast.groceries {
     purchase = grocery.supply.purchase(day, next_trip)
     if purchase.needed == 0 and purchase.packages == 0 { continue }
-    left_to_buy = grocery.supply.left_to_buy(day)
-    ticks = plan.nights[day].ticks.filter(tick => tick.food == grocery.food.id)
-    lines.push(Line { food: grocery.food, purchase, left_to_buy, ticks })
+    lines.push(Line {
+      food: grocery.food,
+      purchase,
+      left_to_buy: grocery.supply.left_to_buy(day),
+      wanted_on: nights_using(grocery.supply.lots.filter(lot => lot.origin == :listed(day))),
+      ticks: plan.nights[day].ticks.filter(tick => tick.food == grocery.food.id),
+      ticked_too_early: grocery.supply.ticked_too_early(day, next_trip),
+    })
   }
 
   lines.sorted_by(line => (Int(line.food.aisle), line.food.name[..]))
@@ -89,21 +106,31 @@ pub fn Trip.left_to_buy(self) -> Int { @to_buy.sum(line => line.left_to_buy) }
 
 // Ticks off what a line still asks for.
 pub fn tick_off(edit plan: Plan, day: Day, line: Line, today: time.Date) {
+  // The new packages count as bought today at the latest, and earlier ticks keep their own dates.
+  claim plan.nights[day].ticks.last() is some(tick)
+    and plan.nights[day].ticks == (old plan).nights[day].ticks + [tick]
+    and plan.bought_on(day, tick) == min(Int(day), days_until(plan, today))
+
   size = line.food.package_size
-  plan.nights[day].ticks.push(Tick { food: line.food.id, packages: line.left_to_buy, size })
+  plan.nights[day].ticks.push(Tick {
+    food: line.food.id,
+    packages: line.left_to_buy,
+    size,
+    ticked_on: today,
+  })
 }
 
 pub fn untick(edit plan: Plan, day: Day, food: Int) {
   plan.nights[day].ticks.retain(tick => tick.food != food)
 }
 
-// What was ticked off goes under At home, up to a full line for each tick. It was bought by `today`
-// at the latest, so it's dated from then if the trip was still to come.
+// What was ticked off goes under At home, up to a full line for each tick. Even a tick that has no
+// date was made by `today` at the latest.
 pub fn call_off_trip(edit plan: Plan, day: Day, today: time.Date) {
-  bought_on = min(Int(day), plan.day_of(today))
   for tick in replace(edit plan.nights[day].ticks, []) {
     food = plan.food(tick.food) else continue
     packages = Count.of(min(tick.packages, max_surplus)) else continue
+    bought_on = min(plan.bought_on(day, tick), plan.day_of(today))
     use_by = min(plan.date_of(bought_on + food.keeps_sealed), last_date)
     save_stock(edit plan, Stock {
       id: unsaved,

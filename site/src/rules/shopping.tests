@@ -1,5 +1,5 @@
 import ./cookbook { Hundredths, Scale }
-import ./kitchen { chicken, cook, cream, january, pasta, roast, small_plan }
+import ./kitchen { chicken, cook, cream, january, pasta, roast, small_plan, soup }
 import ./next_week { week_after }
 import ./plan { Holding, Night, Stock }
 import ./weeks { Dish, Week, spoon }
@@ -78,6 +78,10 @@ test "each list is what's needed, less what's at home, in the fewest whole packa
   }
 }
 
+fn sums_for(food: Food, lines: [Line]) -> List<(Purchase, Int)> {
+  lines.filter(line => line.food == food).map(line => (line.purchase, line.left_to_buy))
+}
+
 test "each line agrees with a plain fridge that has sealed packages, spoiling and ticks" (
   week: Week,
 ) {
@@ -94,19 +98,17 @@ test "each line agrees with a plain fridge that has sealed packages, spoiling an
         needed: spoon * own.sum(day => day.needed),
         at_home: spoon * own.sum(day => day.older),
         short: spoon * own.sum(day => day.short),
-        packages: own[0].listed + week.larders[at].ticks[trip.day].sum(packs => packs.count),
+        packages: own[0].listed + week.larders[at].ticks[trip.day].sum(tick => tick.packs.count),
         surplus: own[0].extra,
         reopens: opened.size > 1
           and opened[..opened.size - 1].sum() >= own.sum(day => day.needed - day.older - day.short),
       }
 
-      ticks = plan.nights[trip.day].ticks.filter(tick => tick.food == food.id)
       is_at_home =
         purchase.packages == 0 and purchase.needed > 0 and purchase.at_home == purchase.needed
-      line: List<Line> = [Line { food, purchase, left_to_buy: own[0].listed, ticks }]
-      expect trip.to_buy.filter(it => it.food == food)
-        == if purchase.packages > 0 { line } else { [] }
-      expect trip.at_home.filter(it => it.food == food) == if is_at_home { line } else { [] }
+      line: List<(Purchase, Int)> = [(purchase, own[0].listed)]
+      expect sums_for(food, trip.to_buy) == if purchase.packages > 0 { line } else { [] }
+      expect sums_for(food, trip.at_home) == if is_at_home { line } else { [] }
     }
   }
 }
@@ -143,8 +145,9 @@ test "calling off every trip loses nothing that was ticked off, and dates none o
 
   for at, larder in week.larders {
     bought = days.flat_map(day => {
-      larder.ticks[day].flat_map(packs => {
-        List.filled(packs.count, (day + larder.keeps_sealed, spoon * larder.size_of(packs)))
+      larder.ticks[day].flat_map(tick => {
+        use_by = min(Int(day), tick.on else day) + larder.keeps_sealed
+        List.filled(tick.packs.count, (use_by, spoon * larder.size_of(tick.packs)))
       })
     })
 
@@ -208,4 +211,42 @@ test "each package keeps from its tick or its trip, whichever came first, wherev
   })
 
   expect followed.sorted() == bought.sorted()
+}
+
+test "a tick settles its line, unless the cook was asked first and the line then says why" (
+  week: Week,
+  today: Today,
+) {
+  // No tick comes from the future, and the food spoils soon enough for that to matter.
+  var plan = week.plan()
+  for edit food in plan.foods { food.keeps_sealed %= 6 }
+  for edit night in plan.nights {
+    night.ticks.retain(tick => tick.ticked_on is some(date) and date <= january(11 + today))
+  }
+
+  for at, trip in trips_of(plan) {
+    for row, line in trip.to_buy {
+      if line.is_ticked() { continue }
+      var ticked = copy plan
+      tick_off(edit ticked, trip.day, line, january(11 + today))
+      lists = trips_of(ticked)
+      after = lists[at].to_buy[row]
+      is_missed = line.night_missed(today) is some(night) and night <= trip.until
+      expect after.is_ticked() == not is_missed
+      expect after.is_ticked() or after.ticked_too_early.has(today)
+    }
+  }
+}
+
+test "a later list asks for what an early tick won't last for, and says why" {
+  var plan = small_plan()
+  plan.foods[1].keeps_sealed = 3
+  for day in [2, 4] {
+    plan.nights[day] = Night { is_shopping_day: true, dinner: cook(soup) }
+  }
+
+  expect trips_of(plan)[2].to_buy.is_empty()
+  expect [0, 1].map(today => trips_of(plan)[1].to_buy[0].night_missed(today) else -1) == [4, -1]
+  tick_off(edit plan, 2, trips_of(plan)[1].to_buy[0], january(11))
+  expect trips_of(plan)[2].to_buy is [Line { left_to_buy: 1, ticked_too_early: [0], .. }]
 }

@@ -10,12 +10,12 @@ pub data Packaging { size: Size, keeps_sealed: KeepingTime, keeps_opened: Keepin
 
 pub data Use { day: Day, amount: Size }
 
-// What a trip buys is either ticked off, or still on its list.
-pub type Origin = open_at_home | sealed_at_home | ticked(trip: Int) | listed(trip: Int)
+// What a trip buys is either ticked off, or still on its list. A tick can come before its trip.
+pub type Origin = open_at_home | sealed_at_home | ticked(trip: Int, bought_on: Int) | listed(trip: Int)
 
 pub fn Origin.trip(self) -> Int? {
   match self {
-    :ticked(trip) | :listed(trip) => trip
+    :ticked(trip, _) | :listed(trip) => trip
     else => none
   }
 }
@@ -88,7 +88,7 @@ pub spec fn total_during(uses: [Use], from: Int, until: Int) -> Int {
 pub spec fn Lot.on_hand(self, day: Int, trip: Int) -> Int {
   was_opened = @uses.size > 0 and @uses[0].day < day
   was_home = match @origin {
-    :ticked(on) => on <= trip
+    :ticked(on, _) => on <= trip
     :listed(on) => on < trip or was_opened
     else => true
   }
@@ -157,18 +157,19 @@ fn Lot.draw(edit self, day: Day, wanted: Size) -> Size {
 
 // The packages of one tick that aren't followed as lots yet. They stay here until a dinner has used
 // up what's at home, or else until their trip's last dinner is over.
-pub data Bag { trip: Day, size: Size, packages: Size } where size > 0
+pub data Bag { trip: Day, bought_on: Int, size: Size, packages: Size }
+  where size > 0 and bought_on <= trip
 
-pub fn Bag.origin(self) -> Origin { :ticked(@trip) }
+pub fn Bag.origin(self) -> Origin { :ticked(@trip, @bought_on) }
 
 fn Bag.lot_of(self, packages: Size, packaging: Packaging) -> Lot {
   own = Packaging { ..packaging, size: @size }
-  Lot(@origin(), packages * @size, @trip + packaging.keeps_sealed, own)
+  Lot(@origin(), packages * @size, @bought_on + packaging.keeps_sealed, own)
 }
 
 // How much of it a night that relies on this trip could use.
 spec fn Bag.usable_on(self, day: Int, trip: Int, packaging: Packaging) -> Int {
-  if @trip == trip and day - @trip <= packaging.keeps_sealed { @packages * @size } else { 0 }
+  if @trip == trip and day - @bought_on <= packaging.keeps_sealed { @packages * @size } else { 0 }
 }
 
 pub spec fn packages_bagged(bags: [Bag], origin: Origin, size: Int) -> Int {
@@ -177,7 +178,7 @@ pub spec fn packages_bagged(bags: [Bag], origin: Origin, size: Int) -> Int {
 
 pub spec fn packages_unpacked(lots: [Lot], origin: Origin, size: Int) -> Int {
   lots.sum(lot => {
-    is_alike = origin is :ticked(_) and lot.origin == origin and lot.size == size
+    is_alike = origin is :ticked(_, _) and lot.origin == origin and lot.size == size
     if is_alike { Int(lot.packages()) } else { 0 }
   })
 }
@@ -251,14 +252,15 @@ pub spec fn Supply.is_ready_for(self, day: Int, trip: Int) -> Bool {
     and every lot in @lots { lot.is_ready_for(day, trip) }
 }
 
-// Bought food comes in whole packages, and its time runs from the trip, however late it's used.
-// Anything that's still sealed is one package, which keeps as its food does once it's open.
+// Bought food comes in whole packages, and its time runs from when it's bought, however late it's
+// used. Anything that's still sealed is one package, which keeps as its food does once it's open.
 pub spec fn Lot.is_packed_as(self, packaging: Packaging) -> Bool {
   @keeps_opened == packaging.keeps_opened
     and (@origin == :open_at_home or @uses.size > 0 or @amount == @size)
     and (@origin is not :listed(_) or @size == packaging.size)
     and if @origin.trip() is some(trip) {
-      0 <= trip < 7 and @use_by == trip + packaging.keeps_sealed and @amount % @size == 0
+      bought_on = if @origin is :ticked(_, on) { on } else { trip }
+      0 <= trip < 7 and bought_on <= trip and @use_by == bought_on + packaging.keeps_sealed and @amount % @size == 0
     } else {
       true
     }
@@ -389,7 +391,8 @@ fn draw_from(edit lots: List<Lot>, day: Day, need: Size) -> Size {
   lacking
 }
 
-// Opens as few of a trip's ticked packages as will do, and also returns how much is still lacking.
+// Opens as few of a trip's ticked packages as will do, oldest first, and also returns how much is
+// still lacking.
 fn open_bags(
   edit bags: List<Bag>,
   day: Day,
@@ -397,10 +400,11 @@ fn open_bags(
   need: Size,
   packaging: Packaging,
 ) -> (List<Lot>, Size) {
+  bags.sort_by(bag => bag.bought_on)
   var opened = List<Lot>(), lacking = need
   for edit bag in bags {
     packages = min(bag.packages, lacking.ceil_div(bag.size))
-    if packages == 0 or bag.trip != trip or day > bag.trip + packaging.keeps_sealed { continue }
+    if packages == 0 or bag.trip != trip or day > bag.bought_on + packaging.keeps_sealed { continue }
     var lot = bag.lot_of(packages, packaging)
     lacking -= lot.draw(day, lacking)
     bag.packages -= packages
@@ -466,14 +470,39 @@ pub fn Supply.purchase(self, trip: Int, next_trip: Int) -> Purchase {
   short = @shortages.filter(lack => trip <= lack.day < next_trip).sum(lack => lack.amount)
   unused = opened.sum(lot => lot.amount) - used_during(opened, trip, next_trip)
   last_opened: read Lot? = opened.max_by(lot => (lot.uses[0].day, lot.amount - lot.uses[0].amount))
+
+  // A package that has gone off before a dinner that wanted it isn't one too many.
+  nights = nights_using(opened).filter(night => night < next_trip)
+  spare = bought.filter(lot => not lot.is_open_before(next_trip) and nights.all(night => night <= lot.use_by))
   Purchase {
     needed: used_during(@lots, trip, next_trip) + short,
     at_home: used_during(others, trip, next_trip),
     short,
     packages: bought.sum(lot => lot.packages()),
-    surplus: bought.size - opened.size,
+    surplus: spare.size,
     reopens: last_opened is some(last) and unused >= last.size,
   }
+}
+
+// The days on which packages were ticked off that don't last until one of this trip's dinners, and
+// would have if they'd been bought on their trip.
+pub fn Supply.ticked_too_early(self, trip: Int, next_trip: Int) -> List<Int> {
+  nights = nights_using(@lots.filter(lot => lot.origin.trip() == trip))
+  var days = List<Int>()
+  for lot in @lots {
+    :ticked(on, bought_on) = lot.origin else continue
+    if on > trip or lot.left == 0 or lot.good_until() < lot.use_by { continue }
+    until = min(on + @packaging.keeps_sealed, next_trip - 1)
+    if nights.any(night => lot.use_by < night <= until) and not days.has(bought_on) {
+      days.push(bought_on)
+    }
+  }
+
+  days.sorted()
+}
+
+pub fn nights_using(lots: [Lot]) -> List<Day> {
+  lots.flat_map(lot => lot.uses).map(use => use.day).sorted()
 }
 
 pub fn used_during(lots: [Lot], from: Int, until: Int) -> Int {

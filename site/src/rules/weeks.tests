@@ -28,7 +28,8 @@ fn Packs.amount(self) -> Amount? { Hundredths.units(spoon * try @size) }
 
 pub type Shelved = open(Spoons, use_by: NearDay) | sealed(Packs, use_by: NearDay)
 type Shelf = List<Shelved> where it.size <= 4
-type Ticks = List<Packs> where it.size <= 2
+pub data Ticked { packs: Packs, on: NearDay? }
+type Ticks = List<Ticked> where it.size <= 2
 
 // All about one food. `ticks` has the packages that were ticked off on each day.
 pub data Larder {
@@ -74,7 +75,10 @@ fn stock_up(edit plan: Plan, at: Size, larder: Larder) {
   plan.foods[at].keeps_sealed = larder.keeps_sealed
   plan.foods[at].keeps_opened = larder.keeps_opened
   for day, ticked in larder.ticks {
-    plan.nights[day].ticks += ticked.map(packs => Tick { food, packages: packs.count, size: packs.amount() })
+    for tick in ticked {
+      (packages, ticked_on) = (tick.packs.count, tick.on.map(on => plan.date_of(on)))
+      plan.nights[day].ticks.push(Tick { food, packages, size: tick.packs.amount(), ticked_on })
+    }
   }
 
   for shelved in larder.shelf {
@@ -126,10 +130,13 @@ pub fn Week.fridge(self, at: Size) -> Fridge {
 }
 
 fn Fridge.bring_home(edit self, larder: Larder, trip: Int) {
-  for packs in larder.ticks[trip] {
-    (good_until, spoons) = (trip + larder.keeps_sealed, larder.size_of(packs))
+  for ticked in larder.ticks[trip] {
+    (packs, bought_on) = (ticked.packs, min(trip, ticked.on else trip))
+    (good_until, spoons) = (bought_on + larder.keeps_sealed, larder.size_of(packs))
     @ticked += List.filled(packs.count, Item { good_until, is_sealed: true, spoons, trip })
   }
+
+  @ticked.sort_by(item => item.good_until)
 }
 
 fn Fridge.buy(edit self, larder: Larder, trip: Int) {
@@ -159,6 +166,9 @@ fn Fridge.take_a_spoon(edit self, larder: Larder, day: Day, trip: Int?) {
   @items.sort_by(item => (item.good_until, item.is_sealed))
   first = @items.remove(0)
   if first.trip != trip { @days[day].older += 1 }
+
+  // What was ticked off too early for a dinner is thrown out, and isn't counted as an extra.
+  if first.trip == trip { @ticked.retain(item => item.good_until >= day) }
   if first.is_sealed {
     if trip is some(on) and first.trip == on { @days[on].opened.push(first.spoons) }
     good_until = min(first.good_until, day + larder.keeps_opened)
