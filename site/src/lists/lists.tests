@@ -225,3 +225,12 @@ test "a tick that an earlier version saved keeps from its trip" {
   expect tab.texts(css("input:checked + .name")) == ["Ground beef"]
   expect shopping_list(tab, 4)[1] == "Ground beef: 2 packs of 1 lb (Need 2 lb)"
 }
+
+test "a ticked package that a later trip's dinner uses is said to be for that night" {
+  tab = open_tab("/?screen=shopping")
+  tick(tab, 0, "Celery")
+  for control in ["Week", "Shop on Wednesday", "Shopping"] { tab.click(control) }
+  expect shopping_list(tab, 0)[1]
+    == "Celery: 1 bunch of 8 stalks (1 bunch of 8 stalks for Wednesday)"
+  expect tab.texts(css("#trip-2 .name")) == ["Chicken broth"]
+}
