@@ -170,7 +170,11 @@ fn Fridge.take_a_spoon(edit self, larder: Larder, day: Day, trip: Int?) {
   // What was ticked off too early for a dinner is thrown out, and isn't counted as an extra.
   if first.trip == trip { @ticked.retain(item => item.good_until >= day) }
   if first.is_sealed {
-    if trip is some(on) and first.trip == on { @days[on].opened.push(first.spoons) }
+    if first.trip is some(on) {
+      // A package is extra only if no dinner opens it all week.
+      if trip == on { @days[on].opened.push(first.spoons) } else { @days[on].extra -= 1 }
+    }
+
     good_until = min(first.good_until, day + larder.keeps_opened)
     @items += List.filled(first.spoons - 1, Item { good_until, is_sealed: false, trip: first.trip })
   }
