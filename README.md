@@ -125,6 +125,8 @@ adds to the lists, and that it causes no warning.
 - Food that's ticked off counts as bought, even if its dinner is dropped (up to 99 extra packages
   a tick). If its trip is called off, up to 99 packages a tick go under At home, with their size and date,
   and any night may use them. Unticking a line takes back all of its ticks. A copied list has only what's left to buy.
+- A ticked package is called extra only if no dinner this week uses it. If a later trip's dinner
+  opens it, its line names that night.
 - An offer's cost is what the lists gain by it, compared with leaving its night empty.
 - A plan in which two foods, recipes or people share an id is refused. Things at home are
   renumbered.

@@ -81,7 +81,8 @@ test "food that's ticked off is still at home when its dinner moves to a later t
   tab.click("Change Tuesday's dinner")
   tab.click("Move to Sunday")
   tab.click("Shopping")
-  expect shopping_list(tab, 0)[2] == "Mushrooms: 1 box of 16 oz (Need 0 oz. You bought 1 extra)"
+  expect shopping_list(tab, 0)[2]
+    == "Mushrooms: 1 box of 16 oz (You bought 1 box of 16 oz for Sunday)"
   expect tab.texts(css("#trip-4 .at-home")) == ["Already at home: Celery, Mushrooms and Pasta."]
   expect shopping_list(tab, 4).has("Heavy cream: 1 carton of 2 cups (Need 1 cup)")
 }
@@ -94,6 +95,8 @@ test "food that's ticked off and then not cooked is shown to spoil" {
   tab.click("Change Friday's dinner")
   tab.click("Remove")
   expect tab.is_visible("Ground beef × 2") and tab.is_visible("2 lb will spoil after Sunday")
+  tab.click("Shopping")
+  expect shopping_list(tab, 4) == ["Ground beef: 2 packs of 1 lb (Need 0 lb. You bought 2 extra)"]
 }
 
 test "a line explains itself when food won't keep until it's needed" {
@@ -231,6 +234,6 @@ test "a ticked package that a later trip's dinner uses is said to be for that ni
   tick(tab, 0, "Celery")
   for control in ["Week", "Shop on Wednesday", "Shopping"] { tab.click(control) }
   expect shopping_list(tab, 0)[1]
-    == "Celery: 1 bunch of 8 stalks (1 bunch of 8 stalks for Wednesday)"
+    == "Celery: 1 bunch of 8 stalks (You bought 1 bunch of 8 stalks for Wednesday)"
   expect tab.texts(css("#trip-2 .name")) == ["Chicken broth"]
 }

@@ -3,7 +3,7 @@ import icons { Icon }
 import widgets/dialog
 import widgets/toasts
 import ../rules/cookbook { Aisle }
-import ../rules/days { Day }
+import ../rules/days { Day, week_length }
 import ../rules/shopping { Line, Trip, tick_off, trips, untick }
 import ../state
 import ../wording
@@ -99,6 +99,30 @@ fn bought(line: Line) -> Text {
 
 // The sum behind a line, so that it can be checked in the aisle.
 fn working(line: Line) -> Text {
+  purchase = line.purchase
+  var sentences = List<Text>()
+  if purchase.needed > 0 or purchase.for_later.is_empty() { sentences.push(need(line)) }
+  if purchase.reopens { sentences.push("An open one won't keep between dinners") }
+  if not line.ticks.is_empty() and not line.is_ticked() {
+    sentences.push("You already bought {bought(line)}")
+  }
+
+  for day in line.ticked_too_early {
+    until = state.day_name(day + line.food.keeps_sealed)
+    sentences.push("What you ticked off on {state.day_name(day)} keeps only until {until}")
+  }
+
+  for day in 0..week_length {
+    packages = purchase.for_later.filter(use => use.day == day).map(use => (1, Int(use.amount)))
+    if packages.is_empty() { continue }
+    sentences.push("You bought {wording.assorted_packages(packages, line.food)} for {state.day_name(day)}")
+  }
+
+  if purchase.surplus > 0 { sentences.push("You bought {purchase.surplus} extra") }
+  sentences.join(". ")
+}
+
+fn need(line: Line) -> Text {
   (purchase, unit) = (line.purchase, line.food.unit)
   var text = "Need {wording.amount(purchase.needed, unit)}"
   if purchase.at_home > 0 {
@@ -109,17 +133,6 @@ fn working(line: Line) -> Text {
     text += ", but {wording.amount(purchase.short, unit)} wouldn't keep"
   }
 
-  if purchase.reopens { text += ". An open one won't keep between dinners" }
-  if not line.ticks.is_empty() and not line.is_ticked() {
-    text += ". You already bought {bought(line)}"
-  }
-
-  for day in line.ticked_too_early {
-    until = state.day_name(day + line.food.keeps_sealed)
-    text += ". What you ticked off on {state.day_name(day)} keeps only until {until}"
-  }
-
-  if purchase.surplus > 0 { text += ". You bought {purchase.surplus} extra" }
   text
 }
 

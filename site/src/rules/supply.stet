@@ -456,7 +456,8 @@ pub data Purchase {
   at_home: Int,    // The part that's there already, from before the week or from an earlier trip.
   short: Int = 0,  // The part that's needed too late for this trip's food to keep.
   packages: Int,
-  surplus: Int = 0,       // How many of the packages are already bought, and no longer needed.
+  surplus: Int = 0,       // How many of the packages are ticked off, and wanted by no dinner this week.
+  for_later: List<Use> = [],  // The night and size of each that a later trip's dinner opens.
   reopens: Bool = false,  // Whether fewer would do, if an open one kept between dinners.
 }
 
@@ -470,16 +471,20 @@ pub fn Supply.purchase(self, trip: Int, next_trip: Int) -> Purchase {
   short = @shortages.filter(lack => trip <= lack.day < next_trip).sum(lack => lack.amount)
   unused = opened.sum(lot => lot.amount) - used_during(opened, trip, next_trip)
   last_opened: read Lot? = opened.max_by(lot => (lot.uses[0].day, lot.amount - lot.uses[0].amount))
-
-  // A package that has gone off before a dinner that wanted it isn't one too many.
   nights = nights_using(opened).filter(night => night < next_trip)
-  spare = bought.filter(lot => not lot.is_open_before(next_trip) and nights.all(night => night <= lot.use_by))
+  for_later = bought.filter_map(lot => {
+    day = (try lot.uses.first()).day
+    if day >= next_trip { Use { day, amount: lot.amount } } else { none }
+  })
+
   Purchase {
     needed: used_during(@lots, trip, next_trip) + short,
     at_home: used_during(others, trip, next_trip),
     short,
     packages: bought.sum(lot => lot.packages()),
-    surplus: spare.size,
+    // A package that has gone off before a dinner that wanted it isn't one too many.
+    surplus: bought.count(lot => lot.uses.is_empty() and nights.all(night => night <= lot.use_by)),
+    for_later: for_later.sorted_by(use => (use.day, use.amount)),
     reopens: last_opened is some(last) and unused >= last.size,
   }
 }
