@@ -1,5 +1,5 @@
-import test_tabs { css, open_tab, wait }
-import ../reading { menu, on_night, outcomes, reheat, totals, warnings }
+import test_tabs { BrowserTab, css, open_tab, wait }
+import ../reading { cook, menu, on_night, outcomes, reheat, tick, totals, warnings }
 
 with test_tabs
 
@@ -81,4 +81,37 @@ test "a trip, or a larger batch, is offered through its own day and no later" {
   expect on_night(tab, 5, ".note button") == ["Cook more on Wednesday"]
   wait(61s)
   expect tab.count(css(".note button")) == 0 and warnings(tab, 5).size == 1
+}
+
+const mondays_list: List<Text> = [
+  "Carrots", "Celery", "Mushrooms", "Onions", "Potatoes", "Whole chicken", "Heavy cream",
+  "Chicken broth",
+]
+
+fn thursday_after_ticking(foods: [Text]) -> BrowserTab {
+  tab = open_tab("/?screen=shopping")
+  for food in foods { tick(tab, 0, food) }
+  tab.click("Week")
+  wait(24h * 3)
+  tab
+}
+
+fn not_ticked(food: Str) -> Text { "{food}: not ticked off, and Monday's trip is over." }
+
+test "a dinner is warned of food that has gone on a trip that's over, until it has its own" {
+  set_time_limit(120s)
+  tab = thursday_after_ticking(mondays_list)
+  cook(tab, "Thursday", "Fried rice")
+  expect warnings(tab, 3) == ["Broccoli", "Eggs", "Rice"].map(food => not_ticked(food))
+  expect on_night(tab, 3, ".note button") == List.filled(3, "Add a trip on Thursday")
+  tab.click(css("#night-3 .note:last-child button"))
+  expect warnings(tab, 3).is_empty()
+  tab.click("Shopping")
+  expect tab.texts(css("#trip-3 .name")) == ["Broccoli", "Eggs", "Rice"]
+}
+
+test "a past list with no ticks counts as all bought" {
+  tab = thursday_after_ticking([])
+  cook(tab, "Thursday", "Fried rice")
+  expect warnings(tab, 3).is_empty()
 }
