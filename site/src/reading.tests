@@ -39,4 +39,6 @@ pub fn shopping_list(tab: BrowserTab, day: Int) -> List<Text> {
   List.filled_by(names.size, at => "{names[at]}: {packages[at]} ({sums[at]})")
 }
 
-pub fn tick(tab: BrowserTab, day: Int, food: Str) { tab.click(css("#trip-{day} .name", text: food)) }
+pub fn tick(tab: BrowserTab, day: Int, food: Str) {
+  tab.click(css("#trip-{day} .name", text: food))
+}

@@ -85,6 +85,8 @@ pub fn warning(plan: Plan, day: Day, about: Warning) -> Text {
     :nobody_home => "Nobody is home to eat this."
     :too_few(short) => "Short by {portions(short.missing)}. {cause(plan, short)}"
     :runs_short(lack) => shortage(plan, lack)
+    :not_ticked(food, trip) =>
+      "{food.name}: not ticked off, and {day_name(plan, trip)}'s trip is over."
   }
 }
 

@@ -53,6 +53,7 @@ view Item(day: Day, line: Line) {
     <b>{to_buy(line)}</b>
     <small>{working(line)}</small>
   </label>
+
   // The box only takes ticks back once it's checked, which food that won't last never makes it.
   if not line.ticks.is_empty() and not line.is_ticked() {
     <button
@@ -115,7 +116,9 @@ fn working(line: Line) -> Text {
   for day in 0..week_length {
     packages = purchase.for_later.filter(use => use.day == day).map(use => (1, Int(use.amount)))
     if packages.is_empty() { continue }
-    sentences.push("You bought {wording.assorted_packages(packages, line.food)} for {state.day_name(day)}")
+    sentences.push(
+      "You bought {wording.assorted_packages(packages, line.food)} for {state.day_name(day)}"
+    )
   }
 
   if purchase.surplus > 0 { sentences.push("You bought {purchase.surplus} extra") }

@@ -4,7 +4,9 @@ import ./days { Day, last_day, week_length }
 import ./plan { Plan }
 import ./planned
 import ./portions { Batch, Helping, Ledger, is_rightly_left, serve }
-import ./supply { Bag, Lot, Origin, Packaging, Supply, packages_bagged, packages_listed, packages_unpacked, stocked }
+import ./supply {
+  Bag, Lot, Origin, Packaging, Supply, packages_bagged, packages_listed, packages_unpacked, stocked,
+}
 
 pub data Grocery { food: Food, supply: Supply }
 pub data Forecast { ledger: Ledger, groceries: List<Grocery> }
@@ -129,8 +131,8 @@ spec fn has_the_needs(plan: Plan, food: Food, held: Supply) -> Bool {
   }
 }
 
-// It has just the plan's ticks. Once a trip's nights are over, each kind of package that it ticked off is
-// followed, or else at least 99 of them are.
+// It has just the plan's ticks. Once a trip's nights are over, each kind of package that it ticked
+// off is followed, or else at least 99 of them are.
 spec fn has_the_ticks(plan: Plan, food: Food, held: Supply, current: Int) -> Bool {
   every origin: Origin, size: Int {
     ticked = planned.ticked(plan, food, origin, size)
@@ -142,7 +144,9 @@ spec fn has_the_ticks(plan: Plan, food: Food, held: Supply, current: Int) -> Boo
 }
 
 spec fn lists_the_rest(held: Supply) -> Bool {
-  every trip in 0..7 { packages_listed(held.lots, trip, held.packaging) == held.packages_needed(trip) }
+  every trip in 0..7 {
+    packages_listed(held.lots, trip, held.packaging) == held.packages_needed(trip)
+  }
 }
 
 fn follow(plan: Plan, food: Food) -> Supply {
@@ -229,7 +233,12 @@ fn bags_of(plan: Plan, food: Food) -> List<Bag> {
   for trip, night in plan.nights {
     for tick in night.ticks {
       if tick.food != food.id or not night.is_shopping_day { continue }
-      bags.push(Bag { trip, bought_on: plan.bought_on(trip, tick), size: tick.package_size(food).units, packages: tick.packages })
+      bags.push(Bag {
+        trip,
+        bought_on: plan.bought_on(trip, tick),
+        size: tick.package_size(food).units,
+        packages: tick.packages,
+      })
     }
   }
 

@@ -30,18 +30,20 @@ pub data Offer { dinner: Dinner, recipe: Recipe, savings: List<Saving>, extra_pa
 
 // The best come first, and none would cause a warning on any night. If the night has a dinner
 // already, what an offer saves and costs is measured without it.
-pub fn offers_for(plan: Plan, forecast: Forecast, day: Day) -> List<Offer> {
+pub fn offers_for(plan: Plan, forecast: Forecast, day: Day, today: Int) -> List<Offer> {
   emptied = plan.without_dinner(day)
   before = Forecast.of(emptied)
   known = List.filled_by(week_length, night => {
-    shown = warnings_on(plan, forecast, night)
-    warnings_on(emptied, before, night).filter(warning => shown.has(warning))
+    shown = warnings_on(plan, forecast, night, today)
+    warnings_on(emptied, before, night, today).filter(warning => shown.has(warning))
   })
 
   var offers = List<Offer>()
   for recipe in plan.recipes {
     for dinner in candidates(emptied, before, day, recipe) {
-      if try_out(emptied, before, known, day, dinner, recipe) is some(offer) { offers.push(offer) }
+      if try_out(emptied, before, known, today, day, dinner, recipe) is some(offer) {
+        offers.push(offer)
+      }
     }
   }
 
@@ -77,6 +79,7 @@ fn try_out(
   plan: Plan,
   before: Forecast,
   known: [List<Warning>],
+  today: Int,
   day: Day,
   dinner: Dinner,
   recipe: Recipe,
@@ -89,7 +92,7 @@ fn try_out(
   if savings.is_empty() { return none }
 
   for night in 0..week_length {
-    if warnings_on(trial, after, night).any(warning => not known[night].has(warning)) {
+    if warnings_on(trial, after, night, today).any(warning => not known[night].has(warning)) {
       return none
     }
   }

@@ -3,7 +3,9 @@ import ./kitchen { cook, cream, january, pasta, roast, small_plan, soup }
 import ./plan { Stock }
 import ./weeks { Week }
 
-fn offered(plan: Plan, day: Day) -> List<Offer> { offers_for(plan, Forecast.of(plan), day) }
+fn offered(plan: Plan, day: Day, today: Int = 0) -> List<Offer> {
+  offers_for(plan, Forecast.of(plan), day, today)
+}
 
 // The cream is good until Wednesday.
 fn with_open_cream(amount: Amount) -> Plan {
@@ -84,16 +86,16 @@ test "an offer counts each package that a list has only for its sake" (week: Wee
   }
 }
 
-test "an offer has no warning, and brings none to another night" (week: Week) {
+test "an offer has no warning, and brings none to another night" (week: Week, today: Day) {
   plan = week.plan()
   for day in 0..week_length {
-    for offer in offered(plan, day) {
+    for offer in offered(plan, day, today: today) {
       var taken = copy plan
       taken.nights[day].dinner = offer.dinner
       (before, after) = (Forecast.of(plan), Forecast.of(taken))
       for night in 0..week_length {
-        for warning in warnings_on(taken, after, night) {
-          expect night != day and warnings_on(plan, before, night).has(warning)
+        for warning in warnings_on(taken, after, night, today) {
+          expect night != day and warnings_on(plan, before, night, today).has(warning)
         }
       }
     }

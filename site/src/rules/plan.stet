@@ -110,6 +110,15 @@ pub fn Plan.day_of(self, date: time.Date) -> Int {
   Int(date.day_number()) - @starts_on.day_number()
 }
 
+// A food that has been removed is on no list, so its ticks don't count.
+pub fn Plan.has_ticks(self, trip: Day) -> Bool {
+  claim result == any tick in @nights[trip].ticks {
+    any food in @foods { food.id == tick.food }
+  }
+
+  @nights[trip].ticks.any(tick => @food(tick.food) is not none)
+}
+
 // The day from which a tick's food keeps.
 pub fn Plan.bought_on(self, trip: Day, tick: Tick) -> Int {
   min(Int(trip), @day_of(tick.ticked_on else return trip))

@@ -64,11 +64,12 @@ pub proof fn dinners_are_served_or_warned_of(
   ledger: Ledger,
   day: Day,
   helping: Helping,
+  today: Int,
   shown: [Warning],
 ) {
   require Forecast.of(plan) returns _ and ledger == Forecast.of(plan).ledger
-  require warnings_on(plan, Forecast.of(plan), day) returns _
-  require shown == warnings_on(plan, Forecast.of(plan), day)
+  require warnings_on(plan, Forecast.of(plan), day, today) returns _
+  require shown == warnings_on(plan, Forecast.of(plan), day, today)
   require helping.day == day and planned.calls_for(plan, helping)
   claim any at in 0..ledger.helpings.size {
     missing = helping.portions - ledger.portions.count(portion => portion.fate == :eaten(at))
@@ -138,11 +139,12 @@ pub proof fn foods_are_found_or_warned_of(
   plan: Plan,
   grocery: Grocery,
   day: Day,
+  today: Int,
   shown: [Warning],
 ) {
   require Forecast.of(plan) returns _ and Forecast.of(plan).groceries.has(grocery)
-  require warnings_on(plan, Forecast.of(plan), day) returns _
-  require shown == warnings_on(plan, Forecast.of(plan), day)
+  require warnings_on(plan, Forecast.of(plan), day, today) returns _
+  require shown == warnings_on(plan, Forecast.of(plan), day, today)
 
   spec missing = planned.need(plan, day, grocery.food.id) - used_on(grocery.supply.lots, day)
   claim missing == 0 or any warning in shown {

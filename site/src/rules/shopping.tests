@@ -101,7 +101,8 @@ test "each line agrees with a plain fridge that has sealed packages, spoiling an
         short: spoon * own.sum(day => day.short),
         packages: own[0].listed + week.larders[at].ticks[trip.day].sum(tick => tick.packs.count),
         surplus: own[0].extra,
-        for_later: own[0].opened_later.sorted().map(((day, spoons)) => Use { day, amount: spoon * spoons }),
+        for_later: own[0].opened_later.sorted()
+          .map(((day, spoons)) => Use { day, amount: spoon * spoons }),
         reopens: opened.size > 1
           and opened[..opened.size - 1].sum() >= own.sum(day => day.needed - day.older - day.short),
       }

@@ -11,7 +11,11 @@ pub data Packaging { size: Size, keeps_sealed: KeepingTime, keeps_opened: Keepin
 pub data Use { day: Day, amount: Size }
 
 // What a trip buys is either ticked off, or still on its list. A tick can come before its trip.
-pub type Origin = open_at_home | sealed_at_home | ticked(trip: Int, bought_on: Int) | listed(trip: Int)
+pub type Origin =
+  | open_at_home
+  | sealed_at_home
+  | ticked(trip: Int, bought_on: Int)
+  | listed(trip: Int)
 
 pub fn Origin.trip(self) -> Int? {
   match self {
@@ -260,7 +264,10 @@ pub spec fn Lot.is_packed_as(self, packaging: Packaging) -> Bool {
     and (@origin is not :listed(_) or @size == packaging.size)
     and if @origin.trip() is some(trip) {
       bought_on = if @origin is :ticked(_, on) { on } else { trip }
-      0 <= trip < 7 and bought_on <= trip and @use_by == bought_on + packaging.keeps_sealed and @amount % @size == 0
+      0 <= trip < 7
+        and bought_on <= trip
+        and @use_by == bought_on + packaging.keeps_sealed
+        and @amount % @size == 0
     } else {
       true
     }
@@ -404,7 +411,10 @@ fn open_bags(
   var opened = List<Lot>(), lacking = need
   for edit bag in bags {
     packages = min(bag.packages, lacking.ceil_div(bag.size))
-    if packages == 0 or bag.trip != trip or day > bag.bought_on + packaging.keeps_sealed { continue }
+    if packages == 0 or bag.trip != trip or day > bag.bought_on + packaging.keeps_sealed {
+      continue
+    }
+
     var lot = bag.lot_of(packages, packaging)
     lacking -= lot.draw(day, lacking)
     bag.packages -= packages
@@ -456,7 +466,7 @@ pub data Purchase {
   at_home: Int,    // The part that's there already, from before the week or from an earlier trip.
   short: Int = 0,  // The part that's needed too late for this trip's food to keep.
   packages: Int,
-  surplus: Int = 0,       // How many of the packages are ticked off, and wanted by no dinner this week.
+  surplus: Int = 0,  // How many of the packages are ticked off, and wanted by no dinner this week.
   for_later: List<Use> = [],  // The night and size of each that a later trip's dinner opens.
   reopens: Bool = false,  // Whether fewer would do, if an open one kept between dinners.
 }

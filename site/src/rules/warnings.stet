@@ -1,7 +1,7 @@
 // What will go wrong on a night, and the change that would put it right.
 import ./cookbook { Food, Scale }
 import ./days { Day }
-import ./forecast { Forecast }
+import ./forecast { Forecast, Grocery }
 import ./plan { Plan }
 import ./planned
 import ./portions { Batch, Helping, Ledger, last_good_day, suits }
@@ -14,18 +14,24 @@ pub data Shortfall { helping: Helping, missing: Int, cause: Cause }
 // `trip` is the last shopping day before the food is needed, if there is one.
 pub data Lack { food: Food, amount: Size, trip: Day? }
 
-pub type Warning = too_slow(minutes: Int) | nobody_home | too_few(Shortfall) | runs_short(Lack)
+pub type Warning =
+  | too_slow(minutes: Int)
+  | nobody_home
+  | too_few(Shortfall)
+  | runs_short(Lack)
+  | not_ticked(food: Food, trip: Day)
 
-pub fn warnings_on(plan: Plan, forecast: Forecast, day: Day) -> List<Warning> {
+pub fn warnings_on(plan: Plan, forecast: Forecast, day: Day, today: Int) -> List<Warning> {
   // Nobody is left without a portion that they were counting on, unless they're warned.
   claim every at in 0..forecast.ledger.helpings.size {
     forecast.ledger.helpings[at].day != day or is_served_or_warned(forecast.ledger, at, result)
   }
 
   claim warns_of_shortages(forecast, day, result)
+  claim warns_of_unticked(plan, forecast, day, today, result)
 
   // There are no false alarms, which would teach a cook to ignore the real ones.
-  claim every warning in result { is_true(warning, plan, forecast, day) }
+  claim every warning in result { is_true(warning, plan, forecast, day, today) }
 
   // A dish that takes longer than the evening has is always warned of.
   claim if plan.nights[day].dinner is some(:cook(cooking))
@@ -56,7 +62,30 @@ spec fn warns_of_shortages(forecast: Forecast, day: Day, warnings: [Warning]) ->
   }
 }
 
-spec fn is_true(warning: Warning, plan: Plan, forecast: Forecast, day: Day) -> Bool {
+spec fn warns_of_unticked(
+  plan: Plan,
+  forecast: Forecast,
+  day: Day,
+  today: Int,
+  warnings: [Warning],
+) -> Bool {
+  every grocery in forecast.groceries {
+    every trip: Day {
+      if counts_on_unticked(plan, grocery, trip, day, today) {
+        warnings.has(:not_ticked(grocery.food, trip))
+      }
+    }
+  }
+}
+
+// A dinner that's still to come uses a package that was left on a past list, which has ticks.
+spec fn counts_on_unticked(plan: Plan, grocery: Grocery, trip: Day, day: Day, today: Int) -> Bool {
+  trip < today <= day and plan.has_ticks(trip) and any lot in grocery.supply.lots {
+    lot.origin == :listed(trip) and any use in lot.uses { use.day == day }
+  }
+}
+
+spec fn is_true(warning: Warning, plan: Plan, forecast: Forecast, day: Day, today: Int) -> Bool {
   match warning {
     :too_slow(minutes) => plan.nights[day].dinner is some(:cook(cooking))
       and plan.recipe(cooking.recipe)?.minutes == minutes
@@ -70,6 +99,9 @@ spec fn is_true(warning: Warning, plan: Plan, forecast: Forecast, day: Day) -> B
         grocery.food == lack.food
           and total_during(grocery.supply.shortages, day, day + 1) == lack.amount
       }
+    :not_ticked(food, trip) => any grocery in forecast.groceries {
+      grocery.food == food and counts_on_unticked(plan, grocery, trip, day, today)
+    }
   }
 }
 

@@ -3,7 +3,9 @@ import ./plan { Stash }
 import ./portions { tally }
 import ./weeks { Week, spoon }
 
-fn warnings_of(plan: Plan, day: Day) -> List<Warning> { warnings_on(plan, Forecast.of(plan), day) }
+fn warnings_of(plan: Plan, day: Day, today: Int = 0) -> List<Warning> {
+  warnings_on(plan, Forecast.of(plan), day, today)
+}
 
 // Takes the remedy for the night's first warning, which should then leave it with none.
 fn mend(edit plan: Plan, day: Day) -> Remedy? {
@@ -102,7 +104,7 @@ test "a night is warned of just the roast that a real fridge wouldn't have" (
 
   forecast = Forecast.of(plan)
   for day in 0..7 {
-    expect missing[day] == warnings_on(plan, forecast, day).sum(warning => {
+    expect missing[day] == warnings_on(plan, forecast, day, 0).sum(warning => {
       if warning is :too_few(short) and short.helping.dish == roast { short.missing } else { 0 }
     })
   }
@@ -118,7 +120,7 @@ test "a night is warned of just the food that a plain fridge runs out of" (week:
   forecast = Forecast.of(plan)
   for at, food in plan.foods {
     for day, record in week.fridge(at).days {
-      expect spoon * record.short == warnings_on(plan, forecast, day).sum(warning => {
+      expect spoon * record.short == warnings_on(plan, forecast, day, 0).sum(warning => {
         if warning is :runs_short(lack) and lack.food == food { lack.amount } else { 0 }
       })
     }
@@ -152,7 +154,7 @@ test "a remedy changes no past night, except to freeze a dish that's still good"
 ) {
   plan = week.plan()
   for day in 0..7 {
-    for warning in warnings_of(plan, day) {
+    for warning in warnings_of(plan, day, today: today) {
       var mended = copy plan
       (remedy_for(plan, day, warning, today) else continue).apply(edit mended)
       for past in 0..today {

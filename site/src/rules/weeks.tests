@@ -97,11 +97,22 @@ pub data Item { good_until: Int, is_sealed: Bool, spoons: Int = 1, trip: Int? = 
 // What happened on one day. `older` is the part of what's used that its own trip didn't buy.
 // `opened` has the size of each package from that day's trip that the trip's own nights open, and
 // `opened_later` has the night and the size of each that's opened after those.
-pub data Record { needed: Int = 0, older: Int = 0, short: Int = 0, listed: Int = 0, extra: Int = 0, opened: List<Int> = [],
-  opened_later: List<(Day, Int)> = [] }
+pub data Record {
+  needed: Int = 0,
+  older: Int = 0,
+  short: Int = 0,
+  listed: Int = 0,
+  extra: Int = 0,
+  opened: List<Int> = [],
+  opened_later: List<(Day, Int)> = [],
+}
 
 // `ticked` has what the last trip ticked off, which waits until there's nothing else.
-pub data Fridge { items: List<Item> = [], ticked: List<Item> = [], days: List<Record> = List.filled(7, Record {}) }
+pub data Fridge {
+  items: List<Item> = [],
+  ticked: List<Item> = [],
+  days: List<Record> = List.filled(7, Record {}),
+}
 
 // Lives through the week a spoonful at a time, with none of the code that it checks.
 pub fn Week.fridge(self, at: Size) -> Fridge {
@@ -110,7 +121,11 @@ pub fn Week.fridge(self, at: Size) -> Fridge {
   for shelved in larder.shelf {
     fridge.items += match shelved {
       :open(spoons, good_until) => List.filled(spoons, Item { good_until, is_sealed: false })
-      :sealed(packs, good_until) => List.filled(packs.count, Item { good_until, is_sealed: true, spoons: larder.size_of(packs) })
+      :sealed(packs, good_until) => List.filled(packs.count, Item {
+        good_until,
+        is_sealed: true,
+        spoons: larder.size_of(packs),
+      })
     }
   }
 
@@ -174,7 +189,9 @@ fn Fridge.take_a_spoon(edit self, larder: Larder, day: Day, trip: Int?) {
   if first.is_sealed {
     if first.trip is some(on) {
       // A package is extra only if no dinner opens it all week.
-      if trip == on { @days[on].opened.push(first.spoons) } else {
+      if trip == on {
+        @days[on].opened.push(first.spoons)
+      } else {
         @days[on].extra -= 1
         @days[on].opened_later.push((day, first.spoons))
       }

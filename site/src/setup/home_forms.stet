@@ -27,7 +27,14 @@ pub view StockForm(stock: Stock, on.close) {
       :sealed(@packages else return)
     }
 
-    entered = Stock { id: stock.id, food: @food, holding, use_by: @use_by else return, size: if @is_open { none } else { @size } }
+    entered = Stock {
+      id: stock.id,
+      food: @food,
+      holding,
+      use_by: @use_by else return,
+      size: if @is_open { none } else { @size },
+    }
+
     state.change(plan => save_stock(edit plan, entered))
     on.close()
   }

@@ -18,7 +18,7 @@ pub view Chooser(day: Day, on.close) {
   live forecast = Forecast.of(state.plan.without_dinner(day))
   live cooked =
     @recipes.filter(recipe => @forecast.ledger.batches.any(batch => batch.dish == recipe.id))
-  live offered = offers_for(state.plan, state.forecast, day)
+  live offered = offers_for(state.plan, state.forecast, day, state.current_day)
 
   fn choose(dinner: Dinner) {
     state.set_dinner(day, dinner)

@@ -9,7 +9,7 @@ import ../wording
 const offers_shown = 2
 
 pub view EmptyNight(day: Day, on.choose) {
-  live found = offers_for(state.plan, state.forecast, day)
+  live found = offers_for(state.plan, state.forecast, day, state.current_day)
 
   <button
     class="plain choose"

@@ -13,7 +13,7 @@ import ./evening { GuestCount, ShoppingToggle, TimeToCook, WhoIsHome }
 
 pub view NightCard(day: Day) {
   var is_choosing = false
-  live warnings = warnings_on(state.plan, state.forecast, day)
+  live warnings = warnings_on(state.plan, state.forecast, day, state.current_day)
 
   <li
     class="night"
