@@ -77,6 +77,11 @@ rest. Dinners are supplied in order, so a cleverer order might sometimes save a 
 warning. That the package which spoils first is used first is only tested, as are the sum that's
 printed under a line, the copied list and the "Already at home" note.
 
+**A dinner is warned if it counts on a trip that's over.** Once a trip's day is past and anything on
+its list is ticked, each dinner from today on that uses an unticked package from it is warned, with
+the food and the trip, and is offered a trip on its own day. That's proved, and so is that no other
+dinner is. A past list with no ticks counts as all bought, since some people shop from paper.
+
 **Ticked food never counts as bought later than the day you ticked it.** It's proved that each
 ticked package keeps from its tick or its trip, whichever came first, and serves only nights from
 its trip on. Ticks that an earlier version saved keep from their trip. If an early tick wouldn't last

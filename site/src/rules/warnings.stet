@@ -44,6 +44,7 @@ pub fn warnings_on(plan: Plan, forecast: Forecast, day: Day, today: Int) -> List
   about_the_evening(plan, day)
     + about_portions(forecast.ledger, day)
     + about_groceries(plan, forecast, day)
+    + about_past_trips(plan, forecast, day, today)
 }
 
 spec fn is_served_or_warned(ledger: Ledger, at: Size, warnings: [Warning]) -> Bool {
@@ -199,6 +200,25 @@ fn about_groceries(plan: Plan, forecast: Forecast, day: Day) -> List<Warning> {
   })
 }
 
+// A past list with no ticks counts as all bought, since some people shop from paper.
+fn about_past_trips(plan: Plan, forecast: Forecast, day: Day, today: Int) -> List<Warning> {
+  claim warns_of_unticked(plan, forecast, day, today, result)
+  claim every warning in result { is_true(warning, plan, forecast, day, today) }
+
+  var warnings = List<Warning>()
+  for grocery in forecast.groceries {
+    for lot in grocery.supply.lots {
+      :listed(trip) = lot.origin else continue
+      if trip < today <= day and lot.uses.any(use => use.day == day) and plan.has_ticks(trip) {
+        warning = Warning.not_ticked(grocery.food, trip)
+        if not warnings.has(warning) { warnings.push(warning) }
+      }
+    }
+  }
+
+  warnings
+}
+
 // `freeze_today` is for what's left of a past night's cooking.
 pub type Remedy =
   | cook_more(day: Day, scale: Scale)
@@ -224,7 +244,10 @@ pub fn remedy_for(plan: Plan, day: Day, warning: Warning, today: Int) -> Remedy?
       and cooked_on < today <= batch.fridge_until
   }
 
-  if warning is :runs_short(_) and today <= day { return Remedy.shop(day) }
+  // A dinner that's still to come, and lacks a food, is offered a trip on its own day.
+  claim if warning is :runs_short(_) | :not_ticked(_, _) and today <= day { result == Remedy.shop(day) }
+
+  if warning is :runs_short(_) | :not_ticked(_, _) and today <= day { return Remedy.shop(day) }
   :too_few(shortfall) = warning else return none
   match shortfall.cause {
     :past_keeping(batch) if batch.source == :dinner and today <= batch.fridge_until => if today

@@ -1,5 +1,6 @@
-import ./kitchen { cook, january, pasta, roast, small_plan, soup }
-import ./plan { Stash }
+import ./cookbook_edits { remove_food }
+import ./kitchen { chicken, cook, january, pasta, roast, small_plan, soup }
+import ./plan { Stash, Tick }
 import ./portions { tally }
 import ./weeks { Week, spoon }
 
@@ -164,4 +165,30 @@ test "a remedy changes no past night, except to freeze a dish that's still good"
       }
     }
   }
+}
+
+test "a night is warned once of each past trip whose unticked food a plain fridge gives it" (
+  week: Week,
+  today: Day,
+) {
+  plan = week.plan()
+  for at, food in plan.foods {
+    for day, record in week.fridge(at).days {
+      shown = warnings_of(plan, day, today: today)
+      for trip in 0..7 {
+        is_over = trip < today and week.larders.any(larder => not larder.ticks[trip].is_empty())
+        is_due = is_over and day >= today and record.unticked_from.has(trip)
+        expect shown.count(it => it == :not_ticked(food, trip)) == if is_due { 1 } else { 0 }
+      }
+    }
+  }
+}
+
+test "the tick of a food that has been removed doesn't make a list one that's ticked" {
+  var plan = small_plan()
+  plan.nights[0].ticks = [Tick { food: chicken, packages: 1 }]
+  plan.nights[1].dinner = cook(pasta)
+  expect warnings_of(plan, 1, today: 1) is [:not_ticked(_, 0)]
+  remove_food(edit plan, chicken)
+  expect warnings_of(plan, 1, today: 1).is_empty()
 }

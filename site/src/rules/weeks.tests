@@ -92,7 +92,7 @@ fn stock_up(edit plan: Plan, at: Size, larder: Larder) {
 }
 
 // A spoonful that's open, or a package that's sealed.
-pub data Item { good_until: Int, is_sealed: Bool, spoons: Int = 1, trip: Int? = none }
+pub data Item { good_until: Int, is_sealed: Bool, spoons: Int = 1, trip: Int? = none, is_listed: Bool = false }
 
 // What happened on one day. `older` is the part of what's used that its own trip didn't buy.
 // `opened` has the size of each package from that day's trip that the trip's own nights open, and
@@ -103,6 +103,7 @@ pub data Record {
   short: Int = 0,
   listed: Int = 0,
   extra: Int = 0,
+  unticked_from: List<Int> = [],  // The trips whose unticked packages it used.
   opened: List<Int> = [],
   opened_later: List<(Day, Int)> = [],
 }
@@ -158,7 +159,7 @@ fn Fridge.bring_home(edit self, larder: Larder, trip: Int) {
 
 fn Fridge.buy(edit self, larder: Larder, trip: Int) {
   good_until = trip + larder.keeps_sealed
-  @items.push(Item { good_until, is_sealed: true, spoons: larder.size, trip })
+  @items.push(Item { good_until, is_sealed: true, spoons: larder.size, trip, is_listed: true })
   @days[trip].listed += 1
 }
 
@@ -183,6 +184,7 @@ fn Fridge.take_a_spoon(edit self, larder: Larder, day: Day, trip: Int?) {
   @items.sort_by(item => (item.good_until, item.is_sealed))
   first = @items.remove(0)
   if first.trip != trip { @days[day].older += 1 }
+  if first.is_listed and first.trip is some(on) { @days[day].unticked_from.push(on) }
 
   // What was ticked off too early for a dinner is thrown out, and isn't counted as an extra.
   if first.trip == trip { @ticked.retain(item => item.good_until >= day) }
@@ -198,6 +200,6 @@ fn Fridge.take_a_spoon(edit self, larder: Larder, day: Day, trip: Int?) {
     }
 
     good_until = min(first.good_until, day + larder.keeps_opened)
-    @items += List.filled(first.spoons - 1, Item { good_until, is_sealed: false, trip: first.trip })
+    @items += List.filled(first.spoons - 1, Item { ..first, good_until, is_sealed: false, spoons: 1 })
   }
 }

@@ -101,6 +101,9 @@ fn not_ticked(food: Str) -> Text { "{food}: not ticked off, and Monday's trip is
 test "a dinner is warned of food that has gone on a trip that's over, until it has its own" {
   set_time_limit(120s)
   tab = thursday_after_ticking(mondays_list)
+
+  // The frittata and the tomato soup would need more from Monday.
+  expect on_night(tab, 3, ".offer strong") == ["🧀 Baked ziti leftovers"]
   cook(tab, "Thursday", "Fried rice")
   expect warnings(tab, 3) == ["Broccoli", "Eggs", "Rice"].map(food => not_ticked(food))
   expect on_night(tab, 3, ".note button") == List.filled(3, "Add a trip on Thursday")
