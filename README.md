@@ -132,6 +132,9 @@ adds to the lists, and that it causes no warning.
   and any night may use them. Unticking a line takes back all of its ticks. A copied list has only what's left to buy.
 - A ticked package is called extra only if no dinner this week uses it. If a later trip's dinner
   opens it, its line names that night.
+- The trip that's offered for unticked food may be there already, and an earlier dinner may have been
+  meant to open the package. So once you take that offer, no night from that trip on counts on what
+  the past list left unticked, and their own lists ask for it. Ticking it off brings it back.
 - An offer's cost is what the lists gain by it, compared with leaving its night empty.
 - A plan in which two foods, recipes or people share an id is refused. Things at home are
   renumbered.

@@ -120,7 +120,8 @@ pub fn remedy(plan: Plan, change: Remedy) -> Text {
     :cook_more(day, _) => "Cook more on {day_name(plan, day)}"
     :freeze(day) => "Freeze it on {day_name(plan, day)}"
     :freeze_today(_) => "Freeze it today"
-    :shop(day) => "Add a trip on {day_name(plan, day)}"
+    :shop_again(day, _) if plan.nights[day].is_shopping_day => "Add it to {day_name(plan, day)}'s trip"
+    :shop(day) | :shop_again(day, _) => "Add a trip on {day_name(plan, day)}"
   }
 }
 

@@ -112,6 +112,7 @@ pub spec fn supplies(plan: Plan, food: Food, held: Supply) -> Bool {
   held.packaging == planned.packaging(food)
     and starts_from_home(plan, food, held.lots)
     and has_the_ticks(plan, food, held, 7)
+    and (every trip in 0..7 { held.made_up_on[trip] == plan.made_up_on(trip) })
     and held.demands.size == 7
     and has_the_needs(plan, food, held)
     and lists_the_rest(held)
@@ -158,9 +159,12 @@ fn follow(plan: Plan, food: Food) -> Supply {
     keeps_opened: food.keeps_opened,
   }
 
-  var held = Supply(packaging, lots_at_home(plan, food, packaging), bags: bags_of(plan, food))
+  var made_up_on: [Day?; 7] = [none; 7]
+  for trip in 0..week_length { made_up_on[trip] = plan.made_up_on(trip) }
+
+  var held = Supply(packaging, lots_at_home(plan, food, packaging), bags: bags_of(plan, food), made_up_on: made_up_on)
   for day in 0..week_length {
-    invariant held.packaging == packaging and held.demands.size == day
+    invariant held.packaging == packaging and held.made_up_on == made_up_on and held.demands.size == day
     invariant starts_from_home(plan, food, held.lots)
 
     // The nights so far are provided for, and only the current trip has yet to get its surplus.

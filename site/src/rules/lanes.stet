@@ -2,7 +2,7 @@
 import ./cookbook { Food }
 import ./days { Day, week_length }
 import ./forecast { Forecast, will_spoil }
-import ./supply { Lot, Use, used_during }
+import ./supply { Lot, Supply, Use, used_during }
 
 // What's in a package after one night's dinner.
 pub data Level { used: Int, left: Int, is_open: Bool }
@@ -12,6 +12,7 @@ pub type Ending =
   | spoils(left: Int, after: Int)
   | finished(day: Day)
   | keeps(left: Int)
+  | made_up_for(day: Day)
 
 // A night has no level if the package isn't at home, or is empty or spoiled. `count` is how many
 // packages have just this story.
@@ -22,6 +23,7 @@ table urgency(ending: Ending) -> Int {
   :spoils(_, _)  => 1
   :keeps(_)      => 2
   :finished(_)   => 3
+  :made_up_for(_) => 4
 }
 
 pub fn lanes_of(forecast: Forecast) -> List<Lane> {
@@ -44,7 +46,7 @@ pub fn lanes_of(forecast: Forecast) -> List<Lane> {
         food: grocery.food,
         amount: lot.amount,
         levels: List.filled_by(week_length, day => level_on(lot, day)),
-        ending: ending_of(lot),
+        ending: ending_of(lot, grocery.supply),
         count: lots.count(other => other == lot),
       })
     }
@@ -67,7 +69,11 @@ fn level_on(lot: Lot, day: Int) -> Level? {
   Level { used, left: before - used, is_open: lot.is_open_before(day + 1) }
 }
 
-fn ending_of(lot: Lot) -> Ending {
+fn ending_of(lot: Lot, supply: Supply) -> Ending {
+  if lot.origin is :listed(trip) and supply.made_up_on[trip] is some(day) {
+    if lot.left > 0 and lot.good_until() == day - 1 { return :made_up_for(day) }
+  }
+
   if will_spoil(lot) { return :spoils(lot.left, lot.good_until()) }
   if lot.left == 0 and lot.uses.last() is some(last) {
     :finished(last.day)

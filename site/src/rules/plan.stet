@@ -37,12 +37,15 @@ pub data Tick { food: Int, packages: Size, size: Amount? = none, ticked_on: time
 
 pub fn Tick.package_size(self, food: Food) -> Amount { @size else food.package_size }
 
+// `makes_up_for` has the dates of earlier trips whose unticked food isn't counted on from this night's
+// trip onward, even if a dinner before it was planned to open that food.
 pub data Night {
   away: List<Int> = [],
   guests: Guests = 0,
   pace: Pace = :unhurried,
   is_shopping_day: Bool = false,
   ticks: List<Tick> = [],
+  makes_up_for: List<time.Date> = [],
   dinner: Dinner? = none,
 }
 
@@ -117,6 +120,20 @@ pub fn Plan.has_ticks(self, trip: Day) -> Bool {
   }
 
   @nights[trip].ticks.any(tick => @food(tick.food) is not none)
+}
+
+pub fn Plan.made_up_on(self, trip: Day) -> Day? {
+  claim if result is some(day) {
+    trip < day and @nights[day].is_shopping_day and @has_ticks(trip)
+      and any date in @nights[day].makes_up_for { @day_of(date) == trip }
+  }
+
+  for day in trip + 1..week_length {
+    makes_up = @nights[day].makes_up_for.any(date => @day_of(date) == trip)
+    if makes_up and @nights[day].is_shopping_day and @has_ticks(trip) { return day }
+  }
+
+  none
 }
 
 // The day from which a tick's food keeps.

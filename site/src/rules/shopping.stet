@@ -142,4 +142,5 @@ pub fn call_off_trip(edit plan: Plan, day: Day, today: time.Date) {
   }
 
   plan.nights[day].is_shopping_day = false
+  plan.nights[day].makes_up_for = []
 }

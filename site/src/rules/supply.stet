@@ -203,10 +203,13 @@ pub type Supply {
   pub readonly packaging: Packaging,
   pub readonly lots: List<Lot>,
   pub readonly bags: List<Bag>,
+  // For each trip, the later one that buys afresh whatever it left unticked, if there is one.
+  pub readonly made_up_on: [Day?; 7],
   pub readonly shortages: List<Use>,
   pub readonly demands: ProofOnly<List<Demand>> = proof_only([]),
 }
   claim every lot in @lots { lot.is_packed_as(@packaging) }
+  claim every lot in @lots { lot.is_dated_by(@packaging, @made_up_on) }
   // A package's first use is the one that opened it.
   claim every lot in @lots {
     every use in lot.uses { lot.uses[0].day <= use.day }
@@ -256,36 +259,46 @@ pub spec fn Supply.is_ready_for(self, day: Int, trip: Int) -> Bool {
     and every lot in @lots { lot.is_ready_for(day, trip) }
 }
 
-// Bought food comes in whole packages, and its time runs from when it's bought, however late it's
-// used. Anything that's still sealed is one package, which keeps as its food does once it's open.
+// Bought food comes in whole packages. Anything that's still sealed is one package, which keeps as its food does once it's open.
 pub spec fn Lot.is_packed_as(self, packaging: Packaging) -> Bool {
   @keeps_opened == packaging.keeps_opened
     and (@origin == :open_at_home or @uses.size > 0 or @amount == @size)
     and (@origin is not :listed(_) or @size == packaging.size)
     and if @origin.trip() is some(trip) {
-      bought_on = if @origin is :ticked(_, on) { on } else { trip }
-      0 <= trip < 7
-        and bought_on <= trip
-        and @use_by == bought_on + packaging.keeps_sealed
-        and @amount % @size == 0
+      0 <= trip < 7 and @amount % @size == 0
     } else {
       true
     }
 }
 
+// A food's time runs from when it's bought, however late it's used. What's left unticked is only
+// counted on until a trip makes up for it.
+pub spec fn Lot.is_dated_by(self, packaging: Packaging, made_up_on: [Day?; 7]) -> Bool {
+  match @origin {
+    :ticked(trip, bought_on) => bought_on <= trip and @use_by == bought_on + packaging.keeps_sealed
+    :listed(trip) => 0 <= trip < 7 and if made_up_on[trip] is some(later) {
+      @use_by == min(trip + packaging.keeps_sealed, later - 1)
+    } else {
+      @use_by == trip + packaging.keeps_sealed
+    }
+    else => true
+  }
+}
+
 pub fn Supply.new(
   packaging: Packaging,
   take at_home: List<Lot>,
-  take bags: List<Bag> = [],
+  take bags: List<Bag> = [], made_up_on: [Day?; 7] = [none; 7],
 ) -> Supply {
-  proved require every lot in at_home { lot.is_packed_as(packaging) and lot.uses.is_empty() }
+  proved require every lot in at_home { lot.is_packed_as(packaging) and lot.uses.is_empty() and lot.origin.trip() is none }
 
-  Supply { packaging, lots: at_home, bags, shortages: [] }
+  Supply { packaging, lots: at_home, bags, made_up_on, shortages: [] }
 }
 
 // Finds what one dinner needs. `trip` is the last shopping day up to that night, if there is one.
 pub fn Supply.provide(edit self, day: Day, need: Size, trip: Day?) {
   proved require @is_ready_for(day, trip else -1)
+  proved require if trip is some(on) and @made_up_on[on] is some(later) { day < later }
   spec at_home = (old @lots).sum(lot => lot.usable_on(day))
   spec ticked = (old @bags).sum(bag => bag.usable_on(day, trip else -1, old @packaging))
   spec missing = need - at_home - ticked
@@ -346,7 +359,9 @@ pub fn Supply.provide(edit self, day: Day, need: Size, trip: Day?) {
   if lacking == 0 { return }
   if trip is some(on) and on <= day <= on + @packaging.keeps_sealed {
     amount = lacking.ceil_div(@packaging.size) * @packaging.size
-    var lot = Lot(:listed(on), amount, on + @packaging.keeps_sealed, @packaging)
+    var use_by = on + @packaging.keeps_sealed
+    if @made_up_on[on] is some(later) { use_by = min(use_by, later - 1) }
+    var lot = Lot(:listed(on), amount, use_by, @packaging)
     _ = lot.draw(day, lacking)
     @lots.push(lot)
   } else {

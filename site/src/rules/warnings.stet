@@ -225,11 +225,12 @@ pub type Remedy =
   | freeze(day: Day)
   | freeze_today(cooked_on: Day)
   | shop(day: Day)
+  | shop_again(day: Day, missed: Day)
 
 // The day on which the cook has to do something.
 pub spec fn Remedy.done_on(self, today: Int) -> Int {
   match self {
-    :cook_more(day, _) | :freeze(day) | :shop(day) => day
+    :cook_more(day, _) | :freeze(day) | :shop(day) | :shop_again(day, _) => day
     :freeze_today(_) => today
   }
 }
@@ -245,9 +246,11 @@ pub fn remedy_for(plan: Plan, day: Day, warning: Warning, today: Int) -> Remedy?
   }
 
   // A dinner that's still to come, and lacks a food, is offered a trip on its own day.
-  claim if warning is :runs_short(_) | :not_ticked(_, _) and today <= day { result == Remedy.shop(day) }
+  claim if today <= day and warning is :runs_short(_) { result == Remedy.shop(day) }
+  claim if today <= day and warning is :not_ticked(_, trip) { result == Remedy.shop_again(day, trip) }
 
-  if warning is :runs_short(_) | :not_ticked(_, _) and today <= day { return Remedy.shop(day) }
+  if today <= day and warning is :runs_short(_) { return Remedy.shop(day) }
+  if today <= day and warning is :not_ticked(_, trip) { return Remedy.shop_again(day, trip) }
   :too_few(shortfall) = warning else return none
   match shortfall.cause {
     :past_keeping(batch) if batch.source == :dinner and today <= batch.fridge_until => if today
@@ -269,5 +272,10 @@ pub fn Remedy.apply(self, edit plan: Plan) {
     :cook_more(day, scale) => plan.set_scale(day, scale)
     :freeze(day) | :freeze_today(day) => plan.set_freezing(day, true)
     :shop(day) => plan.nights[day].is_shopping_day = true
+    :shop_again(day, missed) => {
+      date = plan.date_of(missed)
+      plan.nights[day].is_shopping_day = true
+      plan.nights[day].makes_up_for.push(date)
+    }
   }
 }

@@ -192,3 +192,20 @@ test "the tick of a food that has been removed doesn't make a list one that's ti
   remove_food(edit plan, chicken)
   expect warnings_of(plan, 1, today: 1).is_empty()
 }
+
+test "the trip that's offered for unticked food ends its warning, and spoils no night up to it" (
+  week: Week,
+  today: Day,
+) {
+  plan = week.plan()
+  for day in 0..7 {
+    for warning in warnings_of(plan, day, today: today).filter(it => it is :not_ticked(_, _)) {
+      var mended = copy plan
+      (remedy_for(plan, day, warning, today) else panic("there should be one")).apply(edit mended)
+      expect not warnings_of(mended, day, today: today).has(warning)
+      for night in 0..=day {
+        expect warnings_of(mended, night).all(it => warnings_of(plan, night).has(it))
+      }
+    }
+  }
+}

@@ -118,3 +118,18 @@ test "a past list with no ticks counts as all bought" {
   cook(tab, "Thursday", "Fried rice")
   expect warnings(tab, 3).is_empty()
 }
+
+test "a trip makes up for an unticked package that an earlier dinner was to open" {
+  set_time_limit(120s)
+  tab = thursday_after_ticking(mondays_list.filter(food => food != "Celery"))
+  expect warnings(tab, 2).is_empty() and warnings(tab, 4)[1..] == [not_ticked("Celery")]
+  tab.click("Add it to Friday's trip")
+  expect warnings(tab, 4).size == 1 and warnings(tab, 2).is_empty()
+  expect tab.is_visible("Not ticked off, so not counted on from Friday")
+  tab.click("Shopping")
+  expect tab.texts(css("#trip-4 .name")).has("Celery")
+
+  // It turns out that Monday's trip did get it.
+  tick(tab, 0, "Celery")
+  expect tab.texts(css("#trip-4 .at-home")) == ["Already at home: Celery."]
+}

@@ -88,6 +88,7 @@ fn describe_ending(lane: Lane) -> Text {
     :spoils(left, after) =>
       "{wording.amount(left * lane.count, unit)} will spoil after {state.day_name(after)}"
     :keeps(left) => "{wording.amount(left * lane.count, unit)} left for next week"
+    :made_up_for(day) => "Not ticked off, so not counted on from {state.day_name(day)}"
     :finished(day) => "Finished on {state.day_name(day)}"
   }
 }
