@@ -98,3 +98,18 @@ test "a double click on Choose doesn't pick whatever opens under the pointer" {
   expect tab.count(css("#night-3 .dinner")) == 0
   expect tab.bounding_box(css("dialog")).overlaps(button)
 }
+
+test "a plan that can't be read can be downloaded, also after a change and a reload" {
+  tab = open_tab("/")
+  tab.store(:local, "plan", "broken")
+  tab.reload()
+  tab.click(css(".alert button", text: "Download it"))
+  tab.click("Freeze the rest on Monday")
+  tab.reload()
+  tab.click(css(".alert button", text: "Download it"))
+  tab.click("Hide this notice")
+  tab.reload()
+  expect tab.count(css(".alert")) == 0
+  for control in ["Family", "Download the unreadable plan"] { tab.click(control) }
+  expect tab.downloads().map(file => file.body.utf8_lossy()) == List.filled(3, "broken")
+}
