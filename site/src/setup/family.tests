@@ -97,3 +97,24 @@ test "the calendar's last week has no next one" {
   expect tab.is_visible("The calendar ends in 2999. You can move the week under Family.")
   expect not tab.is_visible("Start it")
 }
+
+test "every plan that has been set aside is given back exactly, with the newest first" {
+  set_time_limit(120s)
+  (tab, other) = (open_tab("/?screen=family"), open_tab("/?screen=family"))
+  expect tab.count(css(".set-aside")) == 0
+  texts: List<Text> = [" crème\r\n🍲\n", `{"starts_on": "2027-03-01", "nights": [{}]}`, `{"cut`]
+  for done, text in texts {
+    tab.store(:local, "plan", text)
+    for is_overwritten in [false, true] {
+      if is_overwritten {
+        for control in ["Clear everything", "Replace"] { [tab, other][done % 2].click(control) }
+      }
+
+      expect tab.count(css(".set-aside button")) == done + 1
+      for age in 0..=done {
+        tab.click(css(".set-aside button:nth-child({age + 1})"))
+        expect tab.downloads().last()?.body == texts[done - age].bytes
+      }
+    }
+  }
+}
