@@ -50,6 +50,10 @@ Changes can be undone until the page is reloaded, or another tab changes the pla
 been typed in asks before it's closed, except by Cancel, and warns if another tab has changed the
 thing that it's editing.
 
+The plan is in the browser's plain storage, so a browser that's killed can lose the last minute's
+changes. A plan that can't be read gives way to the example, and is set aside. Its exact text can be
+downloaded from **Family**, and from a notice that stays until you hide it.
+
 ## The rules that it keeps
 
 The proofs hold for any plan. They run from your recipes, dates, people and food at home to the

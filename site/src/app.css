@@ -15,7 +15,6 @@ h1 em { color: var(--primary-text); font-weight: 400 }
 .screens { width: auto; border: 0; box-shadow: none }
 .panel { margin: 0; padding: 0 }
 .history { display: flex; margin-inline-start: auto }
-.alert { margin-top: 1rem }
 
 @media screen and (width < 1000px) {
   .page { padding-inline: 0.75rem }

@@ -10,6 +10,7 @@ import ./setup/at_home { AtHome }
 import ./setup/family { Family }
 import ./setup/foods { Foods }
 import ./setup/recipes { Recipes }
+import ./setup/set_aside { SetAsideNotice }
 import ./state
 import ./week/week { Week }
 
@@ -53,11 +54,7 @@ view Page(edit screen: Screen = :week) at "/" {
       <UndoButtons/>
     </header>
     <main>
-      if state.is_unreadable {
-        <p class="alert warning" role="alert">
-          "Your saved plan couldn't be read, so this is the example."
-        </p>
-      }
+      <SetAsideNotice/>
       <tabs.Panel id="screens" class="panel">
         match @screen {
           :week => <Week/>

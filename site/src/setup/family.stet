@@ -11,6 +11,7 @@ import ../rules/next_week { move_week }
 import ../rules/opening { read_plan }
 import ../rules/plan { Plan }
 import ../state
+import ./set_aside { SetAsideDownloads }
 
 pub view Family() {
   <header class="screen-header">
@@ -23,6 +24,7 @@ pub view Family() {
     <WeekStart key={state.plan.starts_on}/>
     <Backup/>
     <StartOver/>
+    if set_aside.has_any { <SetAside/> }
   </div>
 }
 
@@ -106,6 +108,14 @@ action restore(file: File) {
   } else {
     toasts.show("That file isn't a copy of a plan.", kind: :error)
   }
+}
+
+view SetAside() {
+  <section>
+    <h3>"Set aside"</h3>
+    <p>"A saved plan that couldn't be read is kept just as it was."</p>
+    <SetAsideDownloads/>
+  </section>
 }
 
 view StartOver() {

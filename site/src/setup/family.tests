@@ -1,4 +1,4 @@
-import test_tabs { css, open_tab }
+import test_tabs { css, open_tab, wait }
 import ../reading { menu, outcomes, totals, warnings }
 
 with test_tabs
@@ -107,10 +107,15 @@ test "every plan that has been set aside is given back exactly, with the newest 
     tab.store(:local, "plan", text)
     for is_overwritten in [false, true] {
       if is_overwritten {
-        for control in ["Clear everything", "Replace"] { [tab, other][done % 2].click(control) }
+        saver = [tab, other][done % 2]
+        saver.type("People", "Guest {done}")
+        saver.press("enter")
       }
 
       expect tab.count(css(".set-aside button")) == done + 1
+
+      // A browser drops downloads after the tenth in one burst.
+      wait(2s)
       for age in 0..=done {
         tab.click(css(".set-aside button:nth-child({age + 1})"))
         expect tab.downloads().last()?.body == texts[done - age].bytes
