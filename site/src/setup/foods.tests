@@ -1,4 +1,4 @@
-import test_tabs { BrowserTab, open_tab, role }
+import test_tabs { BrowserTab, css, open_tab, role }
 import ../reading { rows, shopping_list, tick }
 
 with test_tabs
@@ -94,4 +94,20 @@ test "a line at home keeps its size when it's edited, unless it becomes another 
   for control in ["Save", "Add groceries", "Save"] { tab.click(control) }
   expect rows(tab, "main", 4).has(row)
   expect rows(tab, "main", 4).has("Black beans | 1 can of 30 oz | Mar 7")
+}
+
+test "a package size can be typed as a fraction" {
+  set_time_limit(120s)
+  tab = open_tab("/?screen=foods")
+  tab.type("Find a food", "cream")
+  for (typed, size) in [("1 1/2", "1½ cups"), ("2/3", "0.67 cup"), ("1½", "1½ cups")] {
+    resize(tab, "Heavy cream", typed)
+    expect rows(tab, "main", 6) == ["Heavy cream | Dairy and eggs | 1 carton of {size} | 14 | 5"]
+  }
+
+  for typed in ["1/0", "0/4"] {
+    resize(tab, "Heavy cream", typed)
+    expect tab.count(css("dialog input:invalid")) == 1
+    tab.click("Cancel")
+  }
 }
