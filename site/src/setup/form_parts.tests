@@ -81,3 +81,20 @@ test "only Cancel throws away what's typed without asking" {
   tab.reload()
   expect tab.browser_messages() == ["Leave site?"]
 }
+
+test "every field for an amount takes fractions, and shows what a cook would write" {
+  set_time_limit(5m)
+  (screen, link, field, first) = each(
+    ("recipes", "Edit Chicken soup", "Amount of Chicken broth", "6"),
+    ("foods", "Edit Chicken broth", "Package size", "4"),
+    ("at_home", "Edit Spinach", "Amount left, in ounces", "5"),
+  )
+  tab = open_tab("/?screen={screen}")
+  tab.click(link)
+  expect tab.value(field) == first
+  for (typed, shown) in [("1/2", "½"), ("2¾", "2¾"), ("1 1/3", "1.33")] {
+    tab.type(field, typed)
+    for control in ["Save", link] { tab.click(control) }
+    expect tab.value(field) == shown
+  }
+}
