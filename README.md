@@ -145,6 +145,8 @@ adds to the lists, and that it causes no warning.
 - The calendar runs from 2000 to 2999. Food that would outlast it is carried over with its last
   date.
 - Food or leftovers at home aren't followed, or carried over, once their food or recipe is removed.
+- Amounts and package sizes take decimals, and fractions such as 1/2, 1 1/2, ½ and 1½. A fraction is
+  rounded to the nearest hundredth.
 - A food has one unit, and units aren't converted.
 
 ## The code

@@ -42,7 +42,7 @@ pub fn list(items: [Text]) -> Text {
 pub fn portions(count: Int) -> Text { count.with_noun("portion", "portions") }
 
 // Writes a number of hundredths as a cook would.
-fn number(hundredths: Int) -> Text {
+pub fn number(hundredths: Int) -> Text {
   (whole, part) = (hundredths / 100, hundredths % 100)
   fraction = match part {
     0 => return whole.with_commas()
@@ -120,7 +120,8 @@ pub fn remedy(plan: Plan, change: Remedy) -> Text {
     :cook_more(day, _) => "Cook more on {day_name(plan, day)}"
     :freeze(day) => "Freeze it on {day_name(plan, day)}"
     :freeze_today(_) => "Freeze it today"
-    :shop_again(day, _) if plan.nights[day].is_shopping_day => "Add it to {day_name(plan, day)}'s trip"
+    :shop_again(day, _) if plan.nights[day].is_shopping_day =>
+      "Add it to {day_name(plan, day)}'s trip"
     :shop(day) | :shop_again(day, _) => "Add a trip on {day_name(plan, day)}"
   }
 }

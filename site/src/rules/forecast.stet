@@ -162,9 +162,16 @@ fn follow(plan: Plan, food: Food) -> Supply {
   var made_up_on: [Day?; 7] = [none; 7]
   for trip in 0..week_length { made_up_on[trip] = plan.made_up_on(trip) }
 
-  var held = Supply(packaging, lots_at_home(plan, food, packaging), bags: bags_of(plan, food), made_up_on: made_up_on)
+  var held = Supply(
+    packaging,
+    lots_at_home(plan, food, packaging),
+    bags: bags_of(plan, food),
+    made_up_on: made_up_on,
+  )
   for day in 0..week_length {
-    invariant held.packaging == packaging and held.made_up_on == made_up_on and held.demands.size == day
+    invariant held.packaging == packaging
+      and held.made_up_on == made_up_on
+      and held.demands.size == day
     invariant starts_from_home(plan, food, held.lots)
 
     // The nights so far are provided for, and only the current trip has yet to get its surplus.

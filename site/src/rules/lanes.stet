@@ -19,10 +19,10 @@ pub type Ending =
 pub data Lane { food: Food, amount: Int, levels: List<Level?>, ending: Ending, count: Int = 1 }
 
 table urgency(ending: Ending) -> Int {
-  :runs_short(_) => 0
-  :spoils(_, _)  => 1
-  :keeps(_)      => 2
-  :finished(_)   => 3
+  :runs_short(_)  => 0
+  :spoils(_, _)   => 1
+  :keeps(_)       => 2
+  :finished(_)    => 3
   :made_up_for(_) => 4
 }
 

@@ -34,7 +34,14 @@ pub fn week_after(plan: Plan, days: Int) -> Plan {
   }
 
   forecast = Forecast.of(plan)
-  nights = plan.nights.map(night => Night { ..night, guests: 0, ticks: [], makes_up_for: [], dinner: none })
+  nights = plan.nights.map(night => Night {
+    ..night,
+    guests: 0,
+    ticks: [],
+    makes_up_for: [],
+    dinner: none,
+  })
+
   var next = Plan { ..copy plan, starts_on: plan.date_of(days), nights, stock: [], stash: [] }
 
   carry_groceries(edit next, plan, forecast.groceries, days)
@@ -191,7 +198,11 @@ pub fn move_week(edit plan: Plan, starts_on: Date) {
   first = plan.day_of(starts_on)
   plan.nights = List.filled_by(week_length, day => {
     night = plan.nights[(first + day).floor_mod(week_length)]
-    if 0 <= first + day < week_length { night } else { Night { ..night, ticks: [], makes_up_for: [] } }
+    if 0 <= first + day < week_length {
+      night
+    } else {
+      Night { ..night, ticks: [], makes_up_for: [] }
+    }
   })
 
   plan.starts_on = starts_on

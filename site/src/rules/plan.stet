@@ -37,8 +37,8 @@ pub data Tick { food: Int, packages: Size, size: Amount? = none, ticked_on: time
 
 pub fn Tick.package_size(self, food: Food) -> Amount { @size else food.package_size }
 
-// `makes_up_for` has the dates of earlier trips whose unticked food isn't counted on from this night's
-// trip onward, even if a dinner before it was planned to open that food.
+// `makes_up_for` has the dates of earlier trips whose unticked food isn't counted on from this
+// night's trip onward, even if a dinner before it was planned to open that food.
 pub data Night {
   away: List<Int> = [],
   guests: Guests = 0,
@@ -124,7 +124,9 @@ pub fn Plan.has_ticks(self, trip: Day) -> Bool {
 
 pub fn Plan.made_up_on(self, trip: Day) -> Day? {
   claim if result is some(day) {
-    trip < day and @nights[day].is_shopping_day and @has_ticks(trip)
+    trip < day
+      and @nights[day].is_shopping_day
+      and @has_ticks(trip)
       and any date in @nights[day].makes_up_for { @day_of(date) == trip }
   }
 

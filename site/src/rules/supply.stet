@@ -259,16 +259,13 @@ pub spec fn Supply.is_ready_for(self, day: Int, trip: Int) -> Bool {
     and every lot in @lots { lot.is_ready_for(day, trip) }
 }
 
-// Bought food comes in whole packages. Anything that's still sealed is one package, which keeps as its food does once it's open.
+// Bought food comes in whole packages. Anything that's still sealed is one package, which keeps as
+// its food does once it's open.
 pub spec fn Lot.is_packed_as(self, packaging: Packaging) -> Bool {
   @keeps_opened == packaging.keeps_opened
     and (@origin == :open_at_home or @uses.size > 0 or @amount == @size)
     and (@origin is not :listed(_) or @size == packaging.size)
-    and if @origin.trip() is some(trip) {
-      0 <= trip < 7 and @amount % @size == 0
-    } else {
-      true
-    }
+    and if @origin.trip() is some(trip) { 0 <= trip < 7 and @amount % @size == 0 } else { true }
 }
 
 // A food's time runs from when it's bought, however late it's used. What's left unticked is only
@@ -276,11 +273,12 @@ pub spec fn Lot.is_packed_as(self, packaging: Packaging) -> Bool {
 pub spec fn Lot.is_dated_by(self, packaging: Packaging, made_up_on: [Day?; 7]) -> Bool {
   match @origin {
     :ticked(trip, bought_on) => bought_on <= trip and @use_by == bought_on + packaging.keeps_sealed
-    :listed(trip) => 0 <= trip < 7 and if made_up_on[trip] is some(later) {
-      @use_by == min(trip + packaging.keeps_sealed, later - 1)
-    } else {
-      @use_by == trip + packaging.keeps_sealed
-    }
+    :listed(trip) => 0 <= trip < 7
+      and if made_up_on[trip] is some(later) {
+        @use_by == min(trip + packaging.keeps_sealed, later - 1)
+      } else {
+        @use_by == trip + packaging.keeps_sealed
+      }
     else => true
   }
 }
@@ -288,9 +286,12 @@ pub spec fn Lot.is_dated_by(self, packaging: Packaging, made_up_on: [Day?; 7]) -
 pub fn Supply.new(
   packaging: Packaging,
   take at_home: List<Lot>,
-  take bags: List<Bag> = [], made_up_on: [Day?; 7] = [none; 7],
+  take bags: List<Bag> = [],
+  made_up_on: [Day?; 7] = [none; 7],
 ) -> Supply {
-  proved require every lot in at_home { lot.is_packed_as(packaging) and lot.uses.is_empty() and lot.origin.trip() is none }
+  proved require every lot in at_home {
+    lot.is_packed_as(packaging) and lot.uses.is_empty() and lot.origin.trip() is none
+  }
 
   Supply { packaging, lots: at_home, bags, made_up_on, shortages: [] }
 }

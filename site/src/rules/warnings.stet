@@ -247,7 +247,9 @@ pub fn remedy_for(plan: Plan, day: Day, warning: Warning, today: Int) -> Remedy?
 
   // A dinner that's still to come, and lacks a food, is offered a trip on its own day.
   claim if today <= day and warning is :runs_short(_) { result == Remedy.shop(day) }
-  claim if today <= day and warning is :not_ticked(_, trip) { result == Remedy.shop_again(day, trip) }
+  claim if today <= day and warning is :not_ticked(_, trip) {
+    result == Remedy.shop_again(day, trip)
+  }
 
   if today <= day and warning is :runs_short(_) { return Remedy.shop(day) }
   if today <= day and warning is :not_ticked(_, trip) { return Remedy.shop_again(day, trip) }

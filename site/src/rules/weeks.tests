@@ -92,7 +92,13 @@ fn stock_up(edit plan: Plan, at: Size, larder: Larder) {
 }
 
 // A spoonful that's open, or a package that's sealed.
-pub data Item { good_until: Int, is_sealed: Bool, spoons: Int = 1, trip: Int? = none, is_listed: Bool = false }
+pub data Item {
+  good_until: Int,
+  is_sealed: Bool,
+  spoons: Int = 1,
+  trip: Int? = none,
+  is_listed: Bool = false,
+}
 
 // What happened on one day. `older` is the part of what's used that its own trip didn't buy.
 // `opened` has the size of each package from that day's trip that the trip's own nights open, and
@@ -200,6 +206,11 @@ fn Fridge.take_a_spoon(edit self, larder: Larder, day: Day, trip: Int?) {
     }
 
     good_until = min(first.good_until, day + larder.keeps_opened)
-    @items += List.filled(first.spoons - 1, Item { ..first, good_until, is_sealed: false, spoons: 1 })
+    @items += List.filled(first.spoons - 1, Item {
+      ..first,
+      good_until,
+      is_sealed: false,
+      spoons: 1,
+    })
   }
 }

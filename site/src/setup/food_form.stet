@@ -1,10 +1,11 @@
 import unicode
 import ../modal { FormModal }
-import ../rules/cookbook { Aisle, Amount, Container, Food, Unit }
+import ../rules/cookbook { Aisle, Container, Food, Unit }
 import ../rules/cookbook_edits { save_food, unsaved }
 import ../rules/days { KeepingTime }
 import ../state
 import ./form_parts { FormFooter, name_problem }
+import ./typed_amount { TypedAmount }
 
 pub fn new_food(name: Str) -> Food {
   Food {
@@ -22,7 +23,7 @@ pub fn new_food(name: Str) -> Food {
 // `on.save` is given the food's id.
 pub view FoodForm(food: Food, on.save: Int, on.cancel) {
   var draft = copy food
-  var size: Amount? = food.package_size
+  var size: TypedAmount? = TypedAmount { amount: food.package_size }
   var sealed: KeepingTime? = food.keeps_sealed
   var opened: KeepingTime? = food.keeps_opened
   var problem: Text? = none
@@ -34,7 +35,7 @@ pub view FoodForm(food: Food, on.save: Int, on.cancel) {
     entered = Food {
       ..@draft,
       name: unicode.trim(@draft.name),
-      package_size: @size else return,
+      package_size: @size?.amount else return,
       keeps_sealed: @sealed else return,
       keeps_opened: @opened else return,
     }
@@ -65,7 +66,7 @@ pub view FoodForm(food: Food, on.save: Int, on.cancel) {
             }
           </select>
         </label>
-        <label>"Package size" <input required inputmode="decimal" value={edit @size}/></label>
+        <label>"Package size" <input required value={edit @size}/></label>
         <label>
           "Unit"
           <select value={edit @draft.unit}>

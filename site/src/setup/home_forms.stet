@@ -1,6 +1,6 @@
 // The forms for groceries and leftovers that are at home.
 import ../modal { FormModal }
-import ../rules/cookbook { Amount, Count }
+import ../rules/cookbook { Count }
 import ../rules/cookbook_edits { unsaved }
 import ../rules/days { Date }
 import ../rules/household { save_stash, save_stock }
@@ -8,11 +8,17 @@ import ../rules/plan { Holding, Leftovers, Stash, Stock }
 import ../state
 import ../wording
 import ./form_parts { FormFooter }
+import ./typed_amount { TypedAmount }
 
 pub view StockForm(stock: Stock, on.close) {
   var food = stock.food
   var is_open = stock.holding is :opened(_)
-  var amount: Amount? = if stock.holding is :opened(left) { left } else { none }
+  var left: TypedAmount? = if stock.holding is :opened(amount) {
+    TypedAmount { amount }
+  } else {
+    none
+  }
+
   var packages: Count? = if stock.holding is :sealed(count) { count } else { 1 }
   var use_by: Date? = stock.use_by
 
@@ -22,7 +28,7 @@ pub view StockForm(stock: Stock, on.close) {
 
   fn save() {
     holding: Holding = if @is_open {
-      :opened(@amount else return)
+      :opened(@left?.amount else return)
     } else {
       :sealed(@packages else return)
     }
@@ -52,7 +58,7 @@ pub view StockForm(stock: Stock, on.close) {
         if @is_open {
           <label>
             "Amount left, in {state.plan.food(@food)?.unit.name else "item"}s"
-            <input required inputmode="decimal" value={edit @amount}/>
+            <input required value={edit @left}/>
           </label>
         } else {
           <label>"Packages" <input required inputmode="numeric" value={edit @packages}/></label>

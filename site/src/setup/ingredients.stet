@@ -2,12 +2,12 @@
 import text_search
 import unicode
 import widgets/combobox
-import ../rules/cookbook { Amount }
 import ../state
 import ./form_parts { RemoveButton }
+import ./typed_amount { TypedAmount }
 
 // The amount is none until a valid one is typed.
-pub data Entry { key food: Int, amount: Amount? }
+pub data Entry { key food: Int, typed: TypedAmount? }
 
 type Pick = known(id: Int, name: Text) | new(name: Text)
 
@@ -36,9 +36,8 @@ pub view Ingredients(edit entries: List<Entry>, edit search: Text, on.add: Int, 
         <input
           required
           id="amount-{food.id}"
-          inputmode="decimal"
           aria-label="Amount of {food.name}"
-          value={edit @entries[at].amount}
+          value={edit @entries[at].typed}
         />
         <span class="muted">{food.unit.many}</span>
         <RemoveButton name={food.name} on.click={@entries.retain(other => other.food != food.id)}/>

@@ -7,6 +7,7 @@ import ../state
 import ./food_form { FoodForm, new_food }
 import ./form_parts { FormFooter, name_problem }
 import ./ingredients { Entry, Ingredients }
+import ./typed_amount { TypedAmount }
 
 pub fn new_recipe() -> Recipe {
   Recipe {
@@ -28,7 +29,11 @@ pub view RecipeForm(recipe: Recipe, on.close) {
   var keeps: KeepingTime? = recipe.keeps
   var base_recipe: Int? = recipe.base?.recipe
   var base_portions: Count? = recipe.base?.portions else 2
-  var entries = recipe.ingredients.map(line => Entry { food: line.food, amount: line.amount })
+  var entries = recipe.ingredients.map(line => Entry {
+    food: line.food,
+    typed: TypedAmount { amount: line.amount },
+  })
+
   var search = ""
   var food_to_add: Text? = none
   var problem: Text? = none
@@ -37,7 +42,7 @@ pub view RecipeForm(recipe: Recipe, on.close) {
   fn entered() -> Recipe? {
     var ingredients = List<Ingredient>(), base: Base? = none
     for entry in @entries {
-      ingredients.push(Ingredient { food: entry.food, amount: try entry.amount })
+      ingredients.push(Ingredient { food: entry.food, amount: (try entry.typed).amount })
     }
 
     if @base_recipe is some(id) { base = Base { recipe: id, portions: try @base_portions } }
@@ -73,7 +78,7 @@ pub view RecipeForm(recipe: Recipe, on.close) {
   }
 
   fn add_ingredient(food: Int) {
-    @entries.push(Entry { food, amount: none })
+    @entries.push(Entry { food, typed: none })
     (@search, @food_to_add) = ("", none)
     Window.focus("amount-{food}")
   }

@@ -28,6 +28,7 @@ fn download(text: Text) { Files.download(File([text], "dinners-unreadable.json")
 
 pub view SetAsideNotice() {
   newest = @texts.first() else return
+
   if state.is_unreadable or @texts.size > @seen.value {
     <div class="alert warning screen-only" role="alert">
       <p>
