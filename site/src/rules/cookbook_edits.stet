@@ -1,6 +1,6 @@
 // Changes to a plan's foods and recipes. Removing one also removes whatever refers to it.
 import ./cookbook { Food, Recipe }
-import ./plan { Plan }
+import ./plan { Plan, Tick }
 import ./planned { amount_in, ticked }
 import ./supply { Origin }
 
@@ -38,17 +38,22 @@ pub fn save_food(edit plan: Plan, food: Food) -> Int {
 }
 
 fn record_sizes(edit plan: Plan, food: Food) {
+  claim every day, night in old plan.nights {
+    plan.nights[day].is_shopping_day == night.is_shopping_day
+      and plan.nights[day].ticks == night.ticks.map(tick => with_size(tick, food))
+  }
+
   for edit stock in plan.stock {
     if stock.food == food.id and stock.holding is :sealed(_) {
       stock.size = stock.package_size(food)
     }
   }
 
-  for edit night in plan.nights {
-    for edit tick in night.ticks {
-      if tick.food == food.id { tick.size = tick.package_size(food) }
-    }
-  }
+  for edit night in plan.nights { night.ticks = night.ticks.map(tick => with_size(tick, food)) }
+}
+
+fn with_size(tick: Tick, food: Food) -> Tick {
+  if tick.food == food.id { Tick { ..tick, size: tick.package_size(food) } } else { tick }
 }
 
 pub fn remove_food(edit plan: Plan, id: Int) {

@@ -242,18 +242,31 @@ fn bags_of(plan: Plan, food: Food) -> List<Bag> {
 
   var bags = List<Bag>()
   for trip, night in plan.nights {
-    for tick in night.ticks {
-      if tick.food != food.id or not night.is_shopping_day { continue }
-      bags.push(Bag {
-        trip,
-        bought_on: plan.bought_on(trip, tick),
-        size: tick.package_size(food).units,
-        packages: tick.packages,
-      })
+    invariant every origin: Origin, size: Int {
+      is_done = origin.trip() is some(on) and on < trip
+      packages_bagged(bags, origin, size)
+        == if is_done { planned.ticked(plan, food, origin, size) } else { 0 }
     }
+
+    if night.is_shopping_day { bags += bags_from(plan, food, trip) }
   }
 
   bags
+}
+
+fn bags_from(plan: Plan, food: Food, trip: Day) -> List<Bag> {
+  proved require plan.nights[trip].is_shopping_day
+  claim every origin: Origin, size: Int {
+    packages_bagged(result, origin, size)
+      == if origin.trip() == trip { planned.ticked(plan, food, origin, size) } else { 0 }
+  }
+
+  plan.nights[trip].ticks.filter(tick => tick.food == food.id).map(tick => Bag {
+    trip,
+    bought_on: plan.bought_on(trip, tick),
+    size: tick.package_size(food).units,
+    packages: tick.packages,
+  })
 }
 
 // A lot spoils this week if some of it is left, and it won't be good on next week's first night.

@@ -176,6 +176,47 @@ spec fn Bag.usable_on(self, day: Int, trip: Int, packaging: Packaging) -> Int {
   if @trip == trip and day - @bought_on <= packaging.keeps_sealed { @packages * @size } else { 0 }
 }
 
+spec fn have_nothing_for(bags: [Bag], day: Int, trip: Int, packaging: Packaging) -> Bool {
+  every bag in bags { bag.usable_on(day, trip, packaging) == 0 }
+}
+
+// It was ticked off this trip's list, and only this night has used it.
+spec fn Lot.is_opened_for(self, day: Int, trip: Int, packaging: Packaging) -> Bool {
+  @origin is :ticked(on, bought_on)
+    and on == trip
+    and bought_on <= trip
+    and @use_by == bought_on + packaging.keeps_sealed
+    and @is_packed_as(packaging)
+    and @uses.size == 1
+    and @uses[0].day == day
+}
+
+// Opens as few packages as will give what's wanted, or else all of them.
+fn Bag.open(edit self, day: Day, trip: Int, wanted: Size, packaging: Packaging) -> Lot? {
+  proved require trip <= day
+  spec given = min(wanted, (old self).usable_on(day, trip, packaging))
+  claim self == Bag { ..old self, packages: @packages }
+  claim given == wanted or @usable_on(day, trip, packaging) == 0
+  claim if result is some(lot) {
+    lot.is_opened_for(day, trip, packaging)
+      and lot.origin == @origin()
+      and lot.size == @size
+      and lot.packages() + @packages == old @packages
+      and lot.uses[0].amount == given
+      and given > 0
+      and (given == wanted or lot.left == 0)
+  } else {
+    given == 0 and @packages == old @packages
+  }
+
+  packages = min(@packages, wanted.ceil_div(@size))
+  if packages == 0 or @trip != trip or day > @bought_on + packaging.keeps_sealed { return none }
+  var lot = @lot_of(packages, packaging)
+  _ = lot.draw(day, wanted)
+  @packages -= packages
+  lot
+}
+
 pub spec fn packages_bagged(bags: [Bag], origin: Origin, size: Int) -> Int {
   bags.sum(bag => if bag.origin() == origin and bag.size == size { Int(bag.packages) } else { 0 })
 }
@@ -224,8 +265,7 @@ pub type Supply {
     demand.found == min(demand.need, on_hand(@lots, demand.day, demand.trip))
   }
   claim every demand in @demands {
-    demand.found == demand.need
-      or every bag in @bags { bag.usable_on(demand.day, demand.trip, @packaging) == 0 }
+    demand.found == demand.need or have_nothing_for(@bags, demand.day, demand.trip, @packaging)
   }
   claim every demand in @demands {
     used_on(@lots, demand.day) == demand.need - demand.short(@packaging)
@@ -247,7 +287,7 @@ pub spec fn Supply.packages_ticked(self, origin: Origin, size: Int) -> Int {
 spec fn Supply.has_the_ticks_of(self, before: Supply) -> Bool {
   every origin: Origin, size: Int {
     @packages_ticked(origin, size) == before.packages_ticked(origin, size)
-      and packages_bagged(@bags, origin, size) <= packages_bagged(before.bags, origin, size)
+      and packages_unpacked(@lots, origin, size) >= packages_unpacked(before.lots, origin, size)
   }
 }
 
@@ -354,7 +394,13 @@ pub fn Supply.provide(edit self, day: Day, need: Size, trip: Day?) {
   prove used_on(@lots, day) == 0
   beyond_home = draw_from(edit @lots, day, need)
   (opened, lacking) = open_bags(edit @bags, day, trip else -1, beyond_home, @packaging)
+  proof only_ticks_were_opened(opened, day, trip else -1, @packaging)
   @lots += opened
+  prove every demand in @demands {
+    demand.found == min(demand.need, on_hand(@lots, demand.day, demand.trip))
+  }
+
+  prove need - lacking == min(need, on_hand(@lots, day, trip else -1))
   @demands =
     proof_only(@demands + [Demand { day, need, trip: trip else -1, found: need - lacking }])
   if lacking == 0 { return }
@@ -374,6 +420,8 @@ pub fn Supply.provide(edit self, day: Day, need: Size, trip: Day?) {
 fn draw_from(edit lots: List<Lot>, day: Day, need: Size) -> Size {
   claim result == max(0, need - (old lots).sum(lot => lot.usable_on(day)))
   claim lots.size == old lots.size
+  claim lots.count(lot => lot.origin is :listed(_))
+    == (old lots).count(lot => lot.origin is :listed(_))
   claim lots.sum(lot => lot.left) == (old lots).sum(lot => lot.left) - (need - result)
   claim every night: Day {
     used_on(lots, night) == used_on(old lots, night) + if night == day { need - result } else { 0 }
@@ -423,21 +471,52 @@ fn open_bags(
   need: Size,
   packaging: Packaging,
 ) -> (List<Lot>, Size) {
+  proved require trip <= day
+  claim result.1 == max(0, need - (old bags).sum(bag => bag.usable_on(day, trip, packaging)))
+  claim used_on(result.0, day) == need - result.1
+  claim every lot in result.0 {
+    lot.is_opened_for(day, trip, packaging) and (result.1 == 0 or lot.left == 0)
+  }
+
+  claim every origin: Origin, size: Int {
+    packages_unpacked(result.0, origin, size) + packages_bagged(bags, origin, size)
+      == packages_bagged(old bags, origin, size)
+  }
+
+  // A night that lacks something has emptied every bag that it can use, and none is ever refilled.
+  claim result.1 == 0 or have_nothing_for(bags, day, trip, packaging)
+  claim every night: Int, on: Int {
+    if have_nothing_for(old bags, night, on, packaging) {
+      have_nothing_for(bags, night, on, packaging)
+        and (on != trip or night > day or result.0.is_empty())
+    }
+  }
+
   bags.sort_by(bag => bag.bought_on)
   var opened = List<Lot>(), lacking = need
-  for edit bag in bags {
-    packages = min(bag.packages, lacking.ceil_div(bag.size))
-    if packages == 0 or bag.trip != trip or day > bag.bought_on + packaging.keeps_sealed {
-      continue
-    }
+  spec sorted = bags
+  for at in 0..bags.size {
+    invariant lacking == max(0, need - sorted[..at].sum(bag => bag.usable_on(day, trip, packaging)))
+    invariant used_on(opened, day) == need - lacking
+    invariant lacking == 0 or have_nothing_for(bags[..at], day, trip, packaging)
 
-    var lot = bag.lot_of(packages, packaging)
-    lacking -= lot.draw(day, lacking)
-    bag.packages -= packages
+    lot = bags[at].open(day, trip, lacking, packaging) else continue
+    lacking -= lot.uses[0].amount
     opened.push(lot)
   }
 
   (opened, lacking)
+}
+
+proof fn only_ticks_were_opened(lots: [Lot], day: Day, trip: Int, packaging: Packaging) {
+  require every lot in lots { lot.is_opened_for(day, trip, packaging) }
+  claim lots.count(lot => lot.origin is :listed(_)) == 0
+  claim every on: Day { packages_listed(lots, on, packaging) == 0 }
+  claim every size: Int?, use_by: Int { stocked(lots, size, use_by) == 0 }
+  claim every origin: Origin, size: Int { packages_unpacked(lots, origin, size) >= 0 }
+  claim every night: Day { night == day or used_on(lots, night) == 0 }
+  claim every night: Day, on: Int { night > day or on_hand(lots, night, on) >= 0 }
+  claim on_hand(lots, day, trip) == used_on(lots, day) + lots.sum(lot => lot.left)
 }
 
 // Takes in the packages that were ticked off on a trip, and that none of its dinners has opened.
@@ -448,6 +527,12 @@ pub fn Supply.keep_surplus(edit self, trip: Day) {
   // Up to 99 of each tick's packages are followed.
   claim @bags.size == old @bags.size and every at, bag in old @bags {
     @bags[at].packages == if bag.trip == trip { max(0, bag.packages - 99) } else { bag.packages }
+  }
+
+  claim every origin: Origin, size: Int {
+    if origin.trip() == trip {
+      packages_unpacked(@lots, origin, size) >= min(@packages_ticked(origin, size), 99)
+    }
   }
 
   claim every on: Day {
@@ -462,7 +547,14 @@ pub fn Supply.keep_surplus(edit self, trip: Day) {
     if day > trip and (old self).is_ready_for(day, trip) { @is_ready_for(day, day) }
   }
 
-  for edit bag in @bags {
+  for at in 0..@bags.size {
+    invariant every origin: Origin, size: Int {
+      done = packages_bagged((old @bags)[..at], origin, size)
+      gained = packages_unpacked(@lots, origin, size) - packages_unpacked(old @lots, origin, size)
+      gained >= if origin.trip() == trip { min(done, 99) } else { 0 }
+    }
+
+    edit bag = @bags[at]
     if bag.trip != trip { continue }
     surplus = min(bag.packages, max_surplus)
     @lots += List.filled(surplus, bag.lot_of(1, @packaging))
