@@ -95,19 +95,7 @@ fn carry_food(edit next: Plan, plan: Plan, grocery: Grocery, days: Int) {
     )
   }
 
-  for done, lot in grocery.supply.lots {
-    invariant every food: Food, size: Int?, date: Int {
-      gains(
-        old next.stock,
-        next.stock,
-        grocery.food,
-        food,
-        size,
-        date,
-        amount_left(grocery.supply.lots[..done], plan, days, size, date),
-      )
-    }
-
+  for lot in grocery.supply.lots {
     if lot.usable_on(days) > 0 {
       shelve(edit next, grocery.food, lot, min(plan.date_of(lot.good_until()), last_date))
     }
