@@ -54,7 +54,7 @@ view Item(day: Day, line: Line) {
     <small>{working(line)}</small>
   </label>
 
-  // The box only takes ticks back once it's checked, which food that won't last never makes it.
+  // A line that asks for more has no checked box, so its ticks need another way to be taken back.
   if not line.ticks.is_empty() and not line.is_ticked() {
     <button
       class="link untick screen-only"

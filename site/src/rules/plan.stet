@@ -122,6 +122,7 @@ pub fn Plan.has_ticks(self, trip: Day) -> Bool {
   @nights[trip].ticks.any(tick => @food(tick.food) is not none)
 }
 
+// The first later trip that buys afresh what this one left unticked.
 pub fn Plan.made_up_on(self, trip: Day) -> Day? {
   claim if result is some(day) {
     trip < day

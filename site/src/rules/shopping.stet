@@ -15,7 +15,7 @@ pub data Line {
   left_to_buy: Int,      // How many of the purchase's packages the shopper is asked for.
   wanted_on: List<Day>,  // The nights that use those, in order.
   ticks: List<Tick>,
-  ticked_too_early: List<Int>,
+  ticked_too_early: List<Int>,  // The days of ticks that don't last until a dinner that wants them.
 }
 
 pub fn Line.is_ticked(self) -> Bool { @left_to_buy == 0 }

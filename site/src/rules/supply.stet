@@ -624,6 +624,7 @@ pub fn Supply.ticked_too_early(self, trip: Int, next_trip: Int) -> List<Int> {
   days.sorted()
 }
 
+// In order, with a night repeated for each lot that it uses.
 pub fn nights_using(lots: [Lot]) -> List<Day> {
   lots.flat_map(lot => lot.uses).map(use => use.day).sorted()
 }

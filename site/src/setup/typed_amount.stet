@@ -10,8 +10,6 @@ pub TypedAmount is Shown {
 }
 
 pub TypedAmount is FromText {
-  misfit = "Enter an amount from 0.01 to 99,999, such as 2, 1.5 or 1 1/2."
-
   fn read(text: Str) -> TypedAmount? {
     number = match respell(text).words().list() {
       [only] => if only.has('/') { try fraction(only) } else { try decimal(only) }
