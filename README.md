@@ -9,31 +9,6 @@ It's written in Stet, whose pages are experimental, and has only been tried in C
     stet prove          # proves the claims
     stet release        # writes the site to site/dist
 
-## Questions for the owner
-
-The brief doesn't settle these. Each says what the page does today, and what it could do instead.
-
-1. **Should the page know which nights are past?** On Sunday it still offers "Freeze it on Monday",
-   which clears the warning about a roast that may have sat in the fridge all week. And beef that's
-   ticked off Friday's list on Monday keeps from Friday. It could hide remedies for past days, and
-   date each tick.
-2. **Should a dinner's warning pass on to its leftovers?** A roast that's short of its chicken is
-   warned of, but is taken to make all its portions, so the night that reheats it has no warning.
-   That night could be warned too.
-3. **Should a new package size change what's at home?** Sealed and ticked packages take the new
-   size, which suits a corrected typo. If the store changed the size, the list is then wrong. Each
-   package could keep the size that it was entered with.
-4. **Should food at home ever be held back for a later night?** With a long-dated chicken at home,
-   one trip on Monday, and roasts on Monday and Friday, Monday takes that chicken and Friday is
-   short, even if another is ticked off. The list could buy one for Monday instead, though it would
-   then not be subtracting what's at home.
-5. **What should become of ticks when moving the week gives their trip a new date?** They're
-   cleared, after asking, since the food may have been eaten. They could go under At home.
-6. **Is the browser's plain storage safe enough?** A browser that's killed can lose the last
-   minute's changes. A plan that can't be read gives way to the example, and is set aside under the
-   key "plan.unread", which the page can't show. It could move to Stet's crash-safe storage, and
-   offer that text as a download.
-
 ## Using it
 
 A first visit shows an example family, which you can change or clear under **Family**.
@@ -75,35 +50,38 @@ nobody eats is frozen just when it's in the freezer and outlasts the week.
 **Shopping lists subtract usable food at home before rounding up.** It's proved that each shopping
 day has one list, and what it asks for: each of its nights' needs, less what's at home or ticked off
 and is still good that night, rounded up to whole packages. No food is used twice, before its trip,
-after its date or when it's been open too long. A night is
-warned, and of how much, just when what earlier nights left falls short and no trip can supply the
-rest. Dinners are supplied in order, so a cleverer order might sometimes save a package or a
-warning. That the package which spoils first is used first is only tested, as are the sum that's
-printed under a line, the copied list and the "Already at home" note.
+after its date or when it's been open too long. A night is warned, and of how much, just when what
+earlier nights left falls short and no trip can supply the rest. Dinners are supplied in order, so a
+cleverer order might sometimes save a package or a warning. Which package is used first is only
+tested, as are the ticks and the sum that a line shows, the copied list and the "Already at home"
+note.
 
 **A dinner is warned if it counts on a trip that's over.** Once a trip's day is past and anything on
 its list is ticked, each dinner from today on that uses an unticked package from it is warned, with
 the food and the trip, and is offered a trip on its own day. That's proved, and so is that no other
-dinner is. A past list with no ticks counts as all bought, since some people shop from paper.
+dinner is. That taking the offer ends the warning is only tested. A past list with no ticks counts
+as all bought, since some people shop from paper.
 
 **Ticked food never counts as bought later than the day you ticked it.** It's proved that each
 ticked package keeps from its tick or its trip, whichever came first, and serves only nights from
-its trip on. Ticks that an earlier version saved keep from their trip. If an early tick wouldn't last
-until a dinner that it's for, the page asks first, and the list then asks again and says why. That
-question, that reason, and the dates of a trip that's called off are only tested.
+its trip on. Ticks that an earlier version saved keep from their trip. If an early tick wouldn't
+last until a dinner that it's for, the page asks first, and the list then asks again and says why.
+That question, that reason, and the dates of a trip that's called off are only tested.
 
 **Changing a package size never changes how much food you have.** It's proved that saving a food
-leaves its sealed and ticked packages the size that they were, that the forecast follows them in that
-size, and that they keep it next week. Keeping it when a line is edited or a trip is called off is
-only tested. To correct a typo, remove the line at home or untick it, and enter it again. Packages
-that an earlier version saved have the size that their food had then.
+leaves its sealed and ticked packages the size that they were, that the forecast follows them in
+that size, up to the limit on extras, and that they keep it next week. Keeping it when a line is
+edited or a trip is called off is only tested. To correct a typo, remove the line at home or untick
+it, and enter it again. Packages that an earlier version saved have the size that their food had
+then.
 
 **A dish gets a warning just when it's too slow for its evening.** That's proved.
 
-**No remedy asks you to do something on a day that's past.** That's proved, and so is that "Freeze
-it today" is offered only while a past night's dish is still good. After that the warning stays,
-with no remedy. Today is the device's date, also on a page that's left open. You can still change a
-past night by hand, to record what happened.
+**No remedy asks you to do something on a day that's past.** That's proved of the day that a remedy
+names, and so is that "Freeze it today" is offered only while a past night's dish is still good.
+After that the warning stays, with no remedy. That a dish's remedy is offered at all, and what it
+changes, are only tested. Today is the device's date, also on a page that's left open. You can still
+change a past night by hand, to record what happened.
 
 **Starting next week loses nothing that's still good, doubles nothing, and makes nothing keep
 longer.** It's proved that each food's amounts, open and sealed, and each dish's uneaten portions
@@ -112,15 +90,16 @@ that no two share an id. That's checked whenever a plan is read, from storage or
 saving a food is proved to keep it true. For other edits, it's only tested.
 
 **When the week is moved, a date that stays in it keeps its dinner, its evening and its ticks.**
-That's proved. Its list and its warnings may change, since the nights are in another order.
+That's proved. Its list and its warnings may change, since the nights are in another order. The
+ticks of a trip that gets a new date are cleared, after asking, since the food may have been eaten.
 
 **Where the proofs stop.** They say nothing of a call that panics, as one would if a number or a
-date went out of range. They share the tables of paces and batch sizes with the code, and a
-test checks those against their labels. Offers, remedies, the packages' bars, the arrows, other
-edits, saving and all that's drawn are only tested. Generated weeks, which have sealed packages,
-food that spoils while sealed, and ticks, compare the lists, the shortages, what's shown to spoil
-and the food that's carried over with a plain model of a fridge. They also check what each offer
-adds to the lists, and that it causes no warning.
+date went out of range. They share the tables of paces and batch sizes with the code, and a test
+checks those against their labels. Offers, the packages' bars, the arrows, other edits, saving and
+all that's drawn are only tested. Generated weeks, which have packages of several sizes, food that
+spoils while sealed, and early ticks, compare the lists, the warnings about food, what's shown to
+spoil and the food that's carried over with a plain model of a fridge. They also check what each
+offer adds to the lists, and that it causes no warning.
 
 ## What the brief left open
 
@@ -130,15 +109,24 @@ adds to the lists, and that it causes no warning.
 - Each person eats one portion. If two nights want the same portions, the earlier gets them.
 - Food that keeps three days from Monday is good through Thursday. Frozen portions keep 90 days.
   The example's keeping times are only examples, so go by your own labels.
-- Shopping comes before dinner, and food is bought on the last trip before it's needed.
-- Food that's ticked off counts as bought, even if its dinner is dropped (up to 99 extra packages
-  a tick). If its trip is called off, up to 99 packages a tick go under At home, with their size and date,
-  and any night may use them. Unticking a line takes back all of its ticks. A copied list has only what's left to buy.
+- Shopping comes before dinner, and food is bought on the last trip before it's needed. That holds
+  for "Cook more" too, so if the larger batch needs more from a trip that's over, the rule for such
+  a trip applies.
+- Food at home goes to the earliest dinner, and is used before what that dinner's trip ticked off.
+  None is held back, even if a later night then goes short.
+- A dinner's warning doesn't pass on to its leftovers. A roast that's short of its chicken is taken
+  to make all its portions.
+- Food that's ticked off counts as bought, even if its dinner is dropped (up to 99 extra packages a
+  tick). If its trip is called off, up to 99 packages a tick go under At home, with their size and
+  date, and any night may use them. Unticking a line takes back all of its ticks. A copied list has
+  only what's left to buy.
 - A ticked package is called extra only if no dinner this week uses it. If a later trip's dinner
   opens it, its line names that night.
-- The trip that's offered for unticked food may be there already, and an earlier dinner may have been
-  meant to open the package. So once you take that offer, no night from that trip on counts on what
-  the past list left unticked, and their own lists ask for it. Ticking it off brings it back.
+- The trip that's offered for unticked food may be there already, and an earlier dinner may have
+  been meant to open the package. So once you take that offer, no night from that trip on counts on
+  what the past list left unticked, and their own lists ask for it. Ticking it off brings it back.
+  If no trip makes up for it, the rest of an unticked package is carried to next week like any
+  other.
 - An offer's cost is what the lists gain by it, compared with leaving its night empty.
 - A plan in which two foods, recipes or people share an id is refused. Things at home are
   renumbered.
