@@ -584,11 +584,10 @@ pub fn Supply.purchase(self, trip: Int, next_trip: Int) -> Purchase {
   claim result.packages >= packages_listed(@lots, trip, @packaging) >= 0
 
   bought = @lots.filter(lot => lot.origin.trip() == trip)
-  opened = bought.filter(lot => lot.is_open_before(next_trip))
+  opened = bought.filter(lot => lot.is_open_before(next_trip)).sorted_by(lot => lot.uses[0].day)
   others = @lots.filter(lot => lot.origin.trip() != trip)
   short = @shortages.filter(lack => trip <= lack.day < next_trip).sum(lack => lack.amount)
   unused = opened.sum(lot => lot.amount) - used_during(opened, trip, next_trip)
-  last_opened: read Lot? = opened.max_by(lot => (lot.uses[0].day, lot.amount - lot.uses[0].amount))
   nights = nights_using(opened).filter(night => night < next_trip)
   for_later = bought.filter_map(lot => {
     day = (try lot.uses.first()).day
@@ -603,7 +602,7 @@ pub fn Supply.purchase(self, trip: Int, next_trip: Int) -> Purchase {
     // A package that has gone off before a dinner that wanted it isn't one too many.
     surplus: bought.count(lot => lot.uses.is_empty() and nights.all(night => night <= lot.use_by)),
     for_later: for_later.sorted_by(use => (use.day, use.amount)),
-    reopens: last_opened is some(last) and unused >= last.size,
+    reopens: opened.last() is some(last) and unused >= last.size,
   }
 }
 

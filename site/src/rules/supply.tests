@@ -59,3 +59,12 @@ test "an open package is used before a sealed one with the same date" {
   supply.provide(6, 250, none)
   expect supply.shortages.is_empty()
 }
+
+test "a line says that an open package won't keep if that costs it one of a smaller size" {
+  bags: List<Bag> = [Bag { trip: 0, bought_on: 0, size: 500, packages: 2 }]
+  var supply = Supply(cream, [], bags: bags)
+  supply.provide(0, 250, 0)
+  expect not supply.purchase(0, 7).reopens
+  supply.provide(3, 750, 0)
+  expect supply.purchase(0, 7).reopens and supply.left_to_buy(0) == 1
+}
