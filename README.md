@@ -29,6 +29,29 @@ The plan is in the browser's plain storage, so a browser that's killed can lose 
 changes. A plan that can't be read gives way to the example, and is set aside. Its exact text can be
 downloaded from **Family**, and from a notice that stays until you hide it.
 
+## The freezer
+
+Nothing is frozen unless you ask, and each choice can be taken back where it's shown.
+
+- **Keeps frozen** is 1 to 365 days from freezing. If it's blank, freezing that food isn't offered.
+  It can't be blanked while the week freezes the food. Any food can be entered as in the freezer.
+- **Buying to freeze** is offered to a dinner whose food won't keep from its trip, if that would
+  work and the trip isn't past. The choice follows the dinner, and does nothing while fresh food
+  would keep. The packages have their own line and tick, are frozen on the day they count as bought,
+  and once ticked stay frozen if the dinner is dropped.
+- **Saving what would spoil** is offered at its bar, and to any short dinner that it would help. The
+  day is the latest of today, the week's first day, the day it counts as bought and its last dinner.
+  Only what's left of that bar's packages, and good, after that day's dinner is frozen.
+- **Thawing.** A dinner uses unfrozen food, then the freezer's, and only then buys. Frozen food
+  serves from the day after it's frozen through its date. Whole packages are thawed, soonest date
+  first, then open ones, then smaller ones. They keep as if opened on that dinner's day, never
+  beyond their frozen date, and can't be frozen again.
+- **A reminder** to thaw is on the night before and on the menu, and can be ticked from its day on.
+  Ticked packages stay thawed whatever becomes of the dinner. An unticked reminder follows its
+  dinner, which is warned on the day that its food may still be frozen.
+- Frozen food stays frozen and thawed food stays thawed, with the same sizes and dates, next week
+  and when a trip is called off.
+
 ## The rules that it keeps
 
 The proofs hold for any plan. They run from your recipes, dates, people and food at home to the
