@@ -37,6 +37,19 @@ header { display: flex; justify-content: space-between; padding-inline: 0.15rem 
 h3 { margin: 0; font-size: 1.05rem; line-height: 1.2 }
 h3 small { display: block; color: var(--muted-foreground); font: 0.75rem var(--font-sans) }
 
+.today {
+  position: absolute;
+  top: -0.65rem;
+  left: 0.5rem;
+  padding-inline: 0.5rem;
+  border-radius: 1rem;
+  background: var(--primary);
+  color: var(--primary-foreground);
+  font-size: 0.68rem;
+  font-weight: 600;
+  line-height: 1.05rem;
+}
+
 .evening { display: flex; flex-wrap: wrap; justify-content: space-between; row-gap: 0.2rem }
 
 .note {

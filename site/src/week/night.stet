@@ -19,12 +19,14 @@ pub view NightCard(day: Day) {
     class="night"
     id="night-{day}"
     tabindex="-1"
+    aria-current={if day == state.current_day { "date" } else { none }}
     class.has-warning={not @warnings.is_empty()}
     class.is-target={carrying.target == day}
     class.is-rushed={carrying.is_too_slow_for(day)}
   >
     <header>
       <h3>{state.day_name(day)} <small>{wording.date(state.plan, day)}</small></h3>
+      if day == state.current_day { <span class="today screen-only">"Today"</span> }
       <ShoppingToggle day={day}/>
     </header>
     <div class="evening">

@@ -31,3 +31,15 @@ test "someone who comes back weeks later is offered the week that it is now" {
   tab.press("escape")
   expect tab.is_visible("Mar 1 to Mar 7")
 }
+
+test "today's night is marked, until the week is over" {
+  tab = open_tab("/")
+  for (days, marked) in [(0, "Monday"), (3, "Thursday")] {
+    wait(24h * days)
+    expect tab.texts(css(".today")) == ["Today"]
+    expect tab.has_text(css(".night[aria-current=date]:has(.today) h3"), marked)
+  }
+
+  wait(24h * 4)
+  expect tab.count(css(".today")) == 0
+}
