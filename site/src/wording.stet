@@ -79,14 +79,37 @@ pub fn assorted_packages(groups: [(Int, Int)], food: Food) -> Text {
   list(counts.map((size, count) => packages(count, size, food)))
 }
 
-pub fn warning(plan: Plan, day: Day, about: Warning) -> Text {
+// What's said of one warning, and of any others that have the same remedy.
+pub data Note { text: Text, warning: Warning }
+
+// The unticked foods from one trip share a note.
+pub fn notes(plan: Plan, day: Day, warnings: [Warning]) -> List<Note> {
+  var found = List<Note>()
+  for about in warnings {
+    if about is :not_ticked(_, trip)
+        and found.any(note => note.warning is :not_ticked(_, on) and on == trip) {
+      continue
+    }
+
+    found.push(Note { text: warning(plan, day, about, warnings), warning: about })
+  }
+
+  found
+}
+
+fn warning(plan: Plan, day: Day, about: Warning, all: [Warning]) -> Text {
   match about {
     :too_slow(minutes) => "This takes {minutes} min, and you have {plan.nights[day].pace.label}."
     :nobody_home => "Nobody is home to eat this."
     :too_few(short) => "Short by {portions(short.missing)}. {cause(plan, short)}"
     :runs_short(lack) => shortage(plan, lack)
-    :not_ticked(food, trip) =>
-      "{food.name}: not ticked off, and {day_name(plan, trip)}'s trip is over."
+    :not_ticked(_, trip) => {
+      foods: List<Text> = all.filter_map(other => {
+        if other is :not_ticked(food, on) and on == trip { food.name } else { none }
+      })
+
+      "{list(foods)}: not ticked off, and {day_name(plan, trip)}'s trip is over."
+    }
   }
 }
 

@@ -53,8 +53,9 @@ view MenuEntry(day: Day) {
     <dd class="course muted">"Nothing planned"</dd>
   }
   for at, reminder in reminders(day) key at { <dd class="reminder muted">{reminder}</dd> }
-  for at, warning in warnings_on(state.plan, state.forecast, day, state.current_day) key at {
-    <dd class="warning">{wording.warning(state.plan, day, warning)}</dd>
+  warnings = warnings_on(state.plan, state.forecast, day, state.current_day)
+  for at, note in wording.notes(state.plan, day, warnings) key at {
+    <dd class="warning">{note.text}</dd>
   }
 }
 

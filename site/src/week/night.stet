@@ -2,9 +2,9 @@
 import icons { Icon }
 import widgets/menus
 import ../rules/days { Day, week_length }
-import ../rules/warnings { Warning, remedy_for, warnings_on }
+import ../rules/warnings { remedy_for, warnings_on }
 import ../state
-import ../wording
+import ../wording { Note }
 import ./carrying
 import ./chooser { Chooser }
 import ./dinner { DinnerTile }
@@ -39,7 +39,9 @@ pub view NightCard(day: Day) {
     } else {
       <EmptyNight day={day} on.choose={@is_choosing = true}/>
     }
-    for at, warning in @warnings key at { <WarningNote day={day} warning={warning}/> }
+    for at, note in wording.notes(state.plan, day, @warnings) key at {
+      <WarningNote day={day} note={note}/>
+    }
     if @is_choosing { <Chooser day={day} on.close={@is_choosing = false}/> }
   </li>
 }
@@ -59,10 +61,10 @@ view DinnerMenu(day: Day, on.choose) {
   </menus.Menu>
 }
 
-view WarningNote(day: Day, warning: Warning) {
+view WarningNote(day: Day, note: Note) {
   <div class="note">
-    <p><Icon name={icons.triangle_alert}/>{wording.warning(state.plan, day, warning)}</p>
-    if remedy_for(state.plan, day, warning, state.current_day) is some(remedy) {
+    <p><Icon name={icons.triangle_alert}/>{note.text}</p>
+    if remedy_for(state.plan, day, note.warning, state.current_day) is some(remedy) {
       <button class="link" on.click={state.change(plan => remedy.apply(edit plan))}>
         {wording.remedy(state.plan, remedy)}
       </button>

@@ -105,8 +105,11 @@ test "a dinner is warned of food that has gone on a trip that's over, until it h
   // The frittata and the tomato soup would need more from Monday.
   expect on_night(tab, 3, ".offer strong") == ["🧀 Baked ziti leftovers"]
   cook(tab, "Thursday", "Fried rice")
-  expect warnings(tab, 3) == ["Broccoli", "Eggs", "Rice"].map(food => not_ticked(food))
-  expect on_night(tab, 3, ".note button") == List.filled(3, "Add a trip on Thursday")
+  expect warnings(tab, 3) == [not_ticked("Broccoli, Eggs and Rice")]
+  expect on_night(tab, 3, ".note button") == ["Add a trip on Thursday"]
+  tab.click("Shopping")
+  expect tab.texts(css(".menu .warning"))[0] == not_ticked("Broccoli, Eggs and Rice")
+  tab.click("Week")
   tab.click(css("#night-3 .note:last-child button"))
   expect warnings(tab, 3).is_empty()
   tab.click("Shopping")
@@ -132,4 +135,18 @@ test "a trip makes up for an unticked package that an earlier dinner was to open
   // It turns out that Monday's trip did get it.
   tick(tab, 0, "Celery")
   expect tab.texts(css("#trip-4 .at-home")) == ["Already at home: Celery."]
+}
+
+test "unticked foods from two trips get a note each" {
+  tab = thursday_after_ticking(["Carrots"])
+  tab.click("Shop on Wednesday")
+  tab.click("Shop on Friday")
+  cook(tab, "Thursday", "Tomato soup")
+  tab.click("Shopping")
+  tick(tab, 2, "Celery")
+  tab.click("Week")
+  expect warnings(tab, 3) == [
+    "Onions, Chicken broth and Crushed tomatoes: not ticked off, and Wednesday's trip is over.",
+    not_ticked("Heavy cream"),
+  ]
 }
