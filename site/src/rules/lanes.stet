@@ -61,8 +61,14 @@ fn is_worth_watching(lot: Lot) -> Bool {
   lot.origin == :open_at_home or stays_open or will_spoil(lot)
 }
 
+// A bar begins with its trip, or with its tick if it would be over by then.
+fn first_shown(lot: Lot) -> Int {
+  if lot.origin is :ticked(trip, bought_on) and lot.good_until() < trip { return bought_on }
+  lot.origin.trip() else 0
+}
+
 fn level_on(lot: Lot, day: Int) -> Level? {
-  if day > lot.good_until() or (lot.origin.trip() is some(trip) and day < trip) { return none }
+  if not first_shown(lot) <= day <= lot.good_until() { return none }
   before = lot.amount - used_during([lot], 0, day)
   if before == 0 { return none }
   used = used_during([lot], day, day + 1)

@@ -1,4 +1,5 @@
-import ./kitchen { cook, pasta, small_plan }
+import ./kitchen { chicken, cook, january, pasta, small_plan }
+import ./plan { Night, Tick }
 import ./weeks { Packs, Week, spoon }
 
 test "a package's bar runs from its trip through its last good day" {
@@ -11,6 +12,16 @@ test "a package's bar runs from its trip through its last good day" {
   idle = Level { ..opened, used: 0 }
   expect lane.levels == [none, sealed, opened, idle, idle, idle, none]
   expect lane.ending == :spoils(50, 5)
+}
+
+test "food that spoils before its trip has a bar from its tick" {
+  (ticked_on, days) = each((12, "123"), (9, "0"), (13, "4"))
+  var plan = small_plan()
+  tick = Tick { food: chicken, packages: 1, ticked_on: january(ticked_on) }
+  plan.nights[4] = Night { is_shopping_day: true, ticks: [tick] }
+  [lane] = lanes_of(Forecast.of(plan)) else panic("there should be one package")
+  expect List.filled_by(7, day => if lane.levels[day] is none { "" } else { "{day}" }).join("")
+    == days
 }
 
 test "all the food that doesn't last until next week is shown to spoil" (week: Week) {
