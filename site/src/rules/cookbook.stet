@@ -1,6 +1,6 @@
 // The foods that a family buys, and the recipes that it makes of them.
 import fields
-import ./days { KeepingTime }
+import ./days { FrozenTime, KeepingTime }
 
 pub type Hundredths = Decimal(2)
 pub type Amount = Hundredths where 0.01 <= it <= 99_999.00, "Enter an amount from 0.01 to 99,999."
@@ -40,6 +40,7 @@ pub data Food {
   keeps_sealed: KeepingTime,
   keeps_opened: KeepingTime,
   aisle: Aisle,
+  keeps_frozen: FrozenTime? = none,  // Without it, freezing isn't offered.
 }
 
 pub Food is fields.Fields

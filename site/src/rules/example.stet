@@ -84,6 +84,7 @@ fn Staple.food(self) -> Food {
     keeps_sealed: @keeps.0,
     keeps_opened: @keeps.1,
     aisle: aisle_of(self),
+    keeps_frozen: if self is :chicken | :beef | :salmon | :broth { 90 } else { none },
   }
 }
 

@@ -2,7 +2,7 @@ import unicode
 import ../modal { FormModal }
 import ../rules/cookbook { Aisle, Container, Food, Unit }
 import ../rules/cookbook_edits { save_food, unsaved }
-import ../rules/days { KeepingTime }
+import ../rules/days { FrozenTime, KeepingTime }
 import ../state
 import ./form_parts { FormFooter, name_problem }
 import ./typed_amount { TypedAmount }
@@ -26,6 +26,7 @@ pub view FoodForm(food: Food, on.save: Int, on.cancel) {
   var size: TypedAmount? = TypedAmount { amount: food.package_size }
   var sealed: KeepingTime? = food.keeps_sealed
   var opened: KeepingTime? = food.keeps_opened
+  var frozen: FrozenTime? = food.keeps_frozen
   var problem: Text? = none
 
   fn save() {
@@ -38,6 +39,7 @@ pub view FoodForm(food: Food, on.save: Int, on.cancel) {
       package_size: @size?.amount else return,
       keeps_sealed: @sealed else return,
       keeps_opened: @opened else return,
+      keeps_frozen: @frozen,
     }
 
     on.save(state.change(plan => save_food(edit plan, entered)))
@@ -86,7 +88,11 @@ pub view FoodForm(food: Food, on.save: Int, on.cancel) {
         <label>
           "Days it keeps open" <input required inputmode="numeric" value={edit @opened}/>
         </label>
+        <label>"Keeps frozen" <input inputmode="numeric" value={edit @frozen}/></label>
       </div>
+      <p class="muted">
+        "Frozen food keeps 1 to 365 days from freezing. Leave it blank if you wouldn't freeze this."
+      </p>
       <FormFooter
         is_stale={food.id != unsaved and not state.plan.foods.has(food)}
         problem={@problem}

@@ -16,6 +16,7 @@ pub view Foods() {
     data_table.column("package", "Package", has_data: false),
     data_table.column("keeps_sealed", "Days sealed"),
     data_table.column("keeps_opened", "Days open"),
+    data_table.column("keeps_frozen", "Days frozen"),
     data_table.actions_column("Remove"),
   ]
   live table = data_table.table(

@@ -6,8 +6,8 @@ with test_tabs
 test "a smaller package changes the shopping list" {
   tab = open_tab("/?screen=foods")
   tab.type("Find a food", "broth")
-  expect rows(tab, "main", 6)
-    == ["Chicken broth | Cans and dry goods | 1 carton of 4 cups | 365 | 4"]
+  expect rows(tab, "main", 7)
+    == ["Chicken broth | Cans and dry goods | 1 carton of 4 cups | 365 | 4 | 90"]
   tab.click("Edit Chicken broth")
   tab.type("Sold as", "can")
   tab.type("Package size", "1.75")
@@ -102,12 +102,34 @@ test "a package size can be typed as a fraction" {
   tab.type("Find a food", "cream")
   for (typed, size) in [("1 1/2", "1½ cups"), ("2/3", "0.67 cup"), ("1½", "1½ cups")] {
     resize(tab, "Heavy cream", typed)
-    expect rows(tab, "main", 6) == ["Heavy cream | Dairy and eggs | 1 carton of {size} | 14 | 5"]
+    expect rows(tab, "main", 7) == ["Heavy cream | Dairy and eggs | 1 carton of {size} | 14 | 5"]
   }
 
   for typed in ["1/0", "0/4"] {
     resize(tab, "Heavy cream", typed)
     expect tab.count(css("dialog input:invalid")) == 1
     tab.click("Cancel")
+  }
+}
+
+test "a food keeps frozen for 1 to 365 days, or else it's left blank" {
+  set_time_limit(120s)
+  tab = open_tab("/?screen=foods")
+  tab.type("Find a food", "beef")
+  row = "Ground beef | Meat and fish | 1 pack of 1 lb | 2 | 1"
+  tab.click("Edit Ground beef")
+  for refused in ["0", "366", "soon"] {
+    tab.type("Keeps frozen", refused)
+    tab.click("Save")
+    expect tab.is_visible("Edit food")
+  }
+
+  tab.click("Cancel")
+  expect rows(tab, "main", 7) == ["{row} | 90"]
+  for (days, shown) in [("365", " | 365"), ("", ""), ("1", " | 1")] {
+    tab.click("Edit Ground beef")
+    tab.type("Keeps frozen", days)
+    tab.click("Save")
+    expect rows(tab, "main", 7) == ["{row}{shown}"]
   }
 }
