@@ -150,15 +150,18 @@ spec fn lists_the_rest(held: Supply) -> Bool {
   }
 }
 
-fn follow(plan: Plan, food: Food) -> Supply {
-  claim supplies(plan, food, result)
-
-  packaging = Packaging {
+fn packaging_of(food: Food) -> Packaging {
+  Packaging {
     size: food.package_size.units,
     keeps_sealed: food.keeps_sealed,
     keeps_opened: food.keeps_opened,
   }
+}
 
+fn follow(plan: Plan, food: Food) -> Supply {
+  claim supplies(plan, food, result)
+
+  packaging = packaging_of(food)
   var made_up_on: [Day?; 7] = [none; 7]
   for trip in 0..week_length { made_up_on[trip] = plan.made_up_on(trip) }
 
@@ -261,11 +264,10 @@ fn bags_from(plan: Plan, food: Food, trip: Day) -> List<Bag> {
       == if origin.trip() == trip { planned.ticked(plan, food, origin, size) } else { 0 }
   }
 
-  plan.nights[trip].ticks.filter(tick => tick.food == food.id).map(tick => Bag {
-    trip,
-    bought_on: plan.bought_on(trip, tick),
-    size: tick.package_size(food).units,
-    packages: tick.packages,
+  plan.nights[trip].ticks.filter(tick => tick.food == food.id).map(tick => {
+    bought_on = plan.bought_on(trip, tick)
+    own = Packaging { ..packaging_of(food), size: tick.package_size(food).units }
+    Bag(Lot(:ticked(trip, bought_on), own.size, bought_on + food.keeps_sealed, own), tick.packages)
   })
 }
 

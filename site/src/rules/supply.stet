@@ -73,6 +73,8 @@ pub fn Lot.is_open_before(self, day: Int) -> Bool {
   @origin == :open_at_home or @uses.any(use => use.day < day)
 }
 
+pub spec fn Lot.is_good_on(self, day: Int) -> Bool { day <= @last_good_day() }
+
 pub fn Lot.usable_on(self, day: Int) -> Size {
   spec is_home = if @origin.trip() is some(on) { on <= day } else { true }
   spec is_open_too_long =
@@ -97,7 +99,7 @@ pub spec fn Lot.on_hand(self, day: Int, trip: Int) -> Int {
     else => true
   }
 
-  if was_home and day <= @last_good_day() { @amount - total_during(@uses, 0, day) } else { 0 }
+  if was_home and @is_good_on(day) { @amount - total_during(@uses, 0, day) } else { 0 }
 }
 
 pub spec fn on_hand(lots: [Lot], day: Int, trip: Int) -> Int {
@@ -161,46 +163,53 @@ fn Lot.draw(edit self, day: Day, wanted: Size) -> Size {
 
 // The packages of one tick that aren't followed as lots yet. They stay here until a dinner has used
 // up what's at home, or else until their trip's last dinner is over.
-pub data Bag { trip: Day, bought_on: Int, size: Size, packages: Size }
-  where size > 0 and bought_on <= trip
+pub type Bag { pub readonly sample: Lot, pub readonly packages: Size }
+  // The sample is one of its packages, which are all alike.
+  claim @sample.origin is :ticked(_, _)
+    and @sample.uses.is_empty()
+    and @sample.amount == @sample.size
 
-pub fn Bag.origin(self) -> Origin { :ticked(@trip, @bought_on) }
+pub fn Bag.new(take sample: Lot, packages: Size) -> Bag {
+  proved require sample.origin is :ticked(_, _)
+    and sample.uses.is_empty()
+    and sample.amount == sample.size
 
-fn Bag.lot_of(self, packages: Size, packaging: Packaging) -> Lot {
-  own = Packaging { ..packaging, size: @size }
-  Lot(@origin(), packages * @size, @bought_on + packaging.keeps_sealed, own)
+  Bag { sample, packages }
+}
+
+fn Bag.lot_of(self, packages: Size) -> Lot {
+  amount = packages * @sample.size
+  Lot { ..copy @sample, amount, left: amount }
 }
 
 // How much of it a night that relies on this trip could use.
-spec fn Bag.usable_on(self, day: Int, trip: Int, packaging: Packaging) -> Int {
-  if @trip == trip and day - @bought_on <= packaging.keeps_sealed { @packages * @size } else { 0 }
+spec fn Bag.usable_on(self, day: Int, trip: Int) -> Int {
+  if @sample.origin.trip() == trip and @sample.is_good_on(day) {
+    @packages * @sample.size
+  } else {
+    0
+  }
 }
 
-spec fn have_nothing_for(bags: [Bag], day: Int, trip: Int, packaging: Packaging) -> Bool {
-  every bag in bags { bag.usable_on(day, trip, packaging) == 0 }
+spec fn have_nothing_for(bags: [Bag], day: Int, trip: Int) -> Bool {
+  every bag in bags { bag.usable_on(day, trip) == 0 }
 }
 
 // It was ticked off this trip's list, and only this night has used it.
-spec fn Lot.is_opened_for(self, day: Int, trip: Int, packaging: Packaging) -> Bool {
-  @origin is :ticked(on, bought_on)
-    and on == trip
-    and bought_on <= trip
-    and @use_by == bought_on + packaging.keeps_sealed
-    and @is_packed_as(packaging)
-    and @uses.size == 1
-    and @uses[0].day == day
+spec fn Lot.is_opened_for(self, day: Int, trip: Int) -> Bool {
+  @origin is :ticked(on, _) and on == trip and @uses.size == 1 and @uses[0].day == day
 }
 
 // Opens as few packages as will give what's wanted, or else all of them.
-fn Bag.open(edit self, day: Day, trip: Int, wanted: Size, packaging: Packaging) -> Lot? {
+fn Bag.open(edit self, day: Day, trip: Int, wanted: Size) -> Lot? {
   proved require trip <= day
-  spec given = min(wanted, (old self).usable_on(day, trip, packaging))
-  claim self == Bag { ..old self, packages: @packages }
-  claim given == wanted or @usable_on(day, trip, packaging) == 0
+  spec given = min(wanted, (old self).usable_on(day, trip))
+  claim @sample == old @sample
+  claim given == wanted or @usable_on(day, trip) == 0
   claim if result is some(lot) {
-    lot.is_opened_for(day, trip, packaging)
-      and lot.origin == @origin()
-      and lot.size == @size
+    lot.is_opened_for(day, trip)
+      and lot.origin == @sample.origin
+      and lot.size == @sample.size
       and lot.packages() + @packages == old @packages
       and lot.uses[0].amount == given
       and given > 0
@@ -209,16 +218,18 @@ fn Bag.open(edit self, day: Day, trip: Int, wanted: Size, packaging: Packaging) 
     given == 0 and @packages == old @packages
   }
 
-  packages = min(@packages, wanted.ceil_div(@size))
-  if packages == 0 or @trip != trip or day > @bought_on + packaging.keeps_sealed { return none }
-  var lot = @lot_of(packages, packaging)
+  packages = min(@packages, wanted.ceil_div(@sample.size))
+  if packages == 0 or @sample.origin.trip() != trip or @sample.usable_on(day) == 0 { return none }
+  var lot = @lot_of(packages)
   _ = lot.draw(day, wanted)
   @packages -= packages
   lot
 }
 
 pub spec fn packages_bagged(bags: [Bag], origin: Origin, size: Int) -> Int {
-  bags.sum(bag => if bag.origin() == origin and bag.size == size { Int(bag.packages) } else { 0 })
+  bags.sum(bag => {
+    if bag.sample.origin == origin and bag.sample.size == size { Int(bag.packages) } else { 0 }
+  })
 }
 
 pub spec fn packages_unpacked(lots: [Lot], origin: Origin, size: Int) -> Int {
@@ -251,6 +262,9 @@ pub type Supply {
 }
   claim every lot in @lots { lot.is_packed_as(@packaging) }
   claim every lot in @lots { lot.is_dated_by(@packaging, @made_up_on) }
+  claim every bag in @bags {
+    bag.sample.is_packed_as(@packaging) and bag.sample.is_dated_by(@packaging, @made_up_on)
+  }
   // A package's first use is the one that opened it.
   claim every lot in @lots {
     every use in lot.uses { lot.uses[0].day <= use.day }
@@ -265,7 +279,7 @@ pub type Supply {
     demand.found == min(demand.need, on_hand(@lots, demand.day, demand.trip))
   }
   claim every demand in @demands {
-    demand.found == demand.need or have_nothing_for(@bags, demand.day, demand.trip, @packaging)
+    demand.found == demand.need or have_nothing_for(@bags, demand.day, demand.trip)
   }
   claim every demand in @demands {
     used_on(@lots, demand.day) == demand.need - demand.short(@packaging)
@@ -333,6 +347,10 @@ pub fn Supply.new(
     lot.is_packed_as(packaging) and lot.uses.is_empty() and lot.origin.trip() is none
   }
 
+  proved require every bag in bags {
+    bag.sample.is_packed_as(packaging) and bag.sample.is_dated_by(packaging, made_up_on)
+  }
+
   Supply { packaging, lots: at_home, bags, made_up_on, shortages: [] }
 }
 
@@ -341,7 +359,7 @@ pub fn Supply.provide(edit self, day: Day, need: Size, trip: Day?) {
   proved require @is_ready_for(day, trip else -1)
   proved require if trip is some(on) and @made_up_on[on] is some(later) { day < later }
   spec at_home = (old @lots).sum(lot => lot.usable_on(day))
-  spec ticked = (old @bags).sum(bag => bag.usable_on(day, trip else -1, old @packaging))
+  spec ticked = (old @bags).sum(bag => bag.usable_on(day, trip else -1))
   spec missing = need - at_home - ticked
   spec will_keep = trip is some(on) and on <= day <= on + old @packaging.keeps_sealed
   spec is_bought = missing > 0 and will_keep
@@ -393,7 +411,7 @@ pub fn Supply.provide(edit self, day: Day, need: Size, trip: Day?) {
   prove every lot in @lots { total_during(lot.uses, day, day + 1) == 0 }
   prove used_on(@lots, day) == 0
   beyond_home = draw_from(edit @lots, day, need)
-  (opened, lacking) = open_bags(edit @bags, day, trip else -1, beyond_home, @packaging)
+  (opened, lacking) = open_bags(edit @bags, day, trip else -1, beyond_home)
   proof only_ticks_were_opened(opened, day, trip else -1, @packaging)
   @lots += opened
   prove every demand in @demands {
@@ -464,18 +482,12 @@ fn draw_from(edit lots: List<Lot>, day: Day, need: Size) -> Size {
 
 // Opens as few of a trip's ticked packages as will do, oldest first, and also returns how much is
 // still lacking.
-fn open_bags(
-  edit bags: List<Bag>,
-  day: Day,
-  trip: Int,
-  need: Size,
-  packaging: Packaging,
-) -> (List<Lot>, Size) {
+fn open_bags(edit bags: List<Bag>, day: Day, trip: Int, need: Size) -> (List<Lot>, Size) {
   proved require trip <= day
-  claim result.1 == max(0, need - (old bags).sum(bag => bag.usable_on(day, trip, packaging)))
+  claim result.1 == max(0, need - (old bags).sum(bag => bag.usable_on(day, trip)))
   claim used_on(result.0, day) == need - result.1
   claim every lot in result.0 {
-    lot.is_opened_for(day, trip, packaging) and (result.1 == 0 or lot.left == 0)
+    lot.is_opened_for(day, trip) and (result.1 == 0 or lot.left == 0)
   }
 
   claim every origin: Origin, size: Int {
@@ -484,23 +496,22 @@ fn open_bags(
   }
 
   // A night that lacks something has emptied every bag that it can use, and none is ever refilled.
-  claim result.1 == 0 or have_nothing_for(bags, day, trip, packaging)
+  claim result.1 == 0 or have_nothing_for(bags, day, trip)
   claim every night: Int, on: Int {
-    if have_nothing_for(old bags, night, on, packaging) {
-      have_nothing_for(bags, night, on, packaging)
-        and (on != trip or night > day or result.0.is_empty())
+    if have_nothing_for(old bags, night, on) {
+      have_nothing_for(bags, night, on) and (on != trip or night > day or result.0.is_empty())
     }
   }
 
-  bags.sort_by(bag => bag.bought_on)
+  bags.sort_by(bag => bag.sample.good_until())
   var opened = List<Lot>(), lacking = need
   spec sorted = bags
   for at in 0..bags.size {
-    invariant lacking == max(0, need - sorted[..at].sum(bag => bag.usable_on(day, trip, packaging)))
+    invariant lacking == max(0, need - sorted[..at].sum(bag => bag.usable_on(day, trip)))
     invariant used_on(opened, day) == need - lacking
-    invariant lacking == 0 or have_nothing_for(bags[..at], day, trip, packaging)
+    invariant lacking == 0 or have_nothing_for(bags[..at], day, trip)
 
-    lot = bags[at].open(day, trip, lacking, packaging) else continue
+    lot = bags[at].open(day, trip, lacking) else continue
     lacking -= lot.uses[0].amount
     opened.push(lot)
   }
@@ -509,7 +520,7 @@ fn open_bags(
 }
 
 proof fn only_ticks_were_opened(lots: [Lot], day: Day, trip: Int, packaging: Packaging) {
-  require every lot in lots { lot.is_opened_for(day, trip, packaging) }
+  require every lot in lots { lot.is_opened_for(day, trip) }
   claim lots.count(lot => lot.origin is :listed(_)) == 0
   claim every on: Day { packages_listed(lots, on, packaging) == 0 }
   claim every size: Int?, use_by: Int { stocked(lots, size, use_by) == 0 }
@@ -526,7 +537,8 @@ pub fn Supply.keep_surplus(edit self, trip: Day) {
 
   // Up to 99 of each tick's packages are followed.
   claim @bags.size == old @bags.size and every at, bag in old @bags {
-    @bags[at].packages == if bag.trip == trip { max(0, bag.packages - 99) } else { bag.packages }
+    @bags[at].packages
+      == if bag.sample.origin.trip() == trip { max(0, bag.packages - 99) } else { bag.packages }
   }
 
   claim every origin: Origin, size: Int {
@@ -555,9 +567,9 @@ pub fn Supply.keep_surplus(edit self, trip: Day) {
     }
 
     edit bag = @bags[at]
-    if bag.trip != trip { continue }
+    if bag.sample.origin.trip() != trip { continue }
     surplus = min(bag.packages, max_surplus)
-    @lots += List.filled(surplus, bag.lot_of(1, @packaging))
+    @lots += List.filled(surplus, bag.lot_of(1))
     bag.packages -= surplus
   }
 }

@@ -61,8 +61,8 @@ test "an open package is used before a sealed one with the same date" {
 }
 
 test "a line says that an open package won't keep if that costs it one of a smaller size" {
-  bags: List<Bag> = [Bag { trip: 0, bought_on: 0, size: 500, packages: 2 }]
-  var supply = Supply(cream, [], bags: bags)
+  large = Lot(:ticked(0, 0), 500, 4, Packaging { ..cream, size: 500 })
+  var supply = Supply(cream, [], bags: [Bag(large, 2)])
   supply.provide(0, 250, 0)
   expect not supply.purchase(0, 7).reopens
   supply.provide(3, 750, 0)
