@@ -39,6 +39,50 @@ pub fn shopping_list(tab: BrowserTab, day: Int) -> List<Text> {
   List.filled_by(names.size, at => "{names[at]}: {packages[at]} ({sums[at]})")
 }
 
+// Enters groceries on the At home screen. An `amount` is of an open package.
+pub fn enter(tab: BrowserTab, food: Str, use_by: Str, packages: Int = 1, amount: Str? = none, is_frozen: Bool = true) {
+  tab.click("Add groceries")
+  tab.type("Which food", food)
+  if amount is some(left) {
+    tab.click("It's already open")
+    tab.type(css(".fields label:first-child input"), left)
+  } else {
+    tab.type("Packages", "{packages}")
+  }
+
+  if is_frozen { tab.click("It's in the freezer") }
+  tab.type("Use by", use_by)
+  tab.click("Save")
+}
+
+// Starts next week, and returns what At home then has of a food.
+pub fn carried_over(tab: BrowserTab, food: Str) -> List<Text> {
+  for control in ["Week", "Start next week", "Start it"] { tab.click(control) }
+  at_home(tab, food)
+}
+
+pub fn at_home(tab: BrowserTab, food: Str) -> List<Text> {
+  tab.click("At home")
+  rows(tab, "main", 4).filter(row => row.starts_with(food)).map(row => row.replace("{food} | ", ""))
+}
+
+// How each of a food's bars ends.
+pub fn bars(tab: BrowserTab, food: Str) -> List<Text> {
+  (names, ends) = (tab.texts(css(".lane strong")), tab.texts(css(".lane small")))
+  var found = List<Text>()
+  for at, name in names {
+    if name.starts_with(food) { found.push(ends[at]) }
+  }
+
+  found
+}
+
+// Goes to Shopping, and returns a food's lines on one trip's list.
+pub fn lines(tab: BrowserTab, day: Int, food: Str) -> List<Text> {
+  tab.click("Shopping")
+  shopping_list(tab, day).filter(line => line.starts_with(food))
+}
+
 pub fn tick(tab: BrowserTab, day: Int, food: Str) {
   tab.click(css("#trip-{day} .name", text: food))
 }

@@ -3,28 +3,35 @@
 import time
 import ./days { last_date }
 import ./forecast { Grocery }
+import ./freezing { Storage }
 import ./plan { Plan, Stash, Stock }
 import ./planned { amount_in, first_day }
 import ./portions { Ledger, last_good_day }
 import ./supply { Lot }
 
-// For each food and date, just as much is at home, open and sealed in each size, as was left and
-// is still good.
+// For each food and date, just as much is at home, open and sealed in each size, and fresh, frozen
+// and thawed, as was left and is still good.
 pub spec fn has_the_groceries(stock: [Stock], plan: Plan, groceries: [Grocery], days: Int) -> Bool {
   every grocery in groceries {
-    every size: Int?, date: Int {
-      amount_in(stock, grocery.food, size, date)
-        == amount_left(grocery.supply.lots, plan, days, size, date)
+    every storage: Storage, size: Int?, date: Int {
+      amount_in(stock, grocery.food, storage, size, date)
+        == amount_left(grocery.supply.lots, plan, days, storage, size, date)
     }
   }
 }
 
-pub spec fn amount_left(lots: [Lot], plan: Plan, days: Int, size: Int?, date: Int) -> Int {
+pub spec fn amount_left(lots: [Lot], plan: Plan, days: Int, storage: Storage, size: Int?, date: Int) -> Int {
   lots.sum(lot => {
     is_alike = size == sealed_size(lot)
+      and storage == final_storage(lot)
       and date == min(first_day(plan) + lot.last_good_day(), time.epoch_day(last_date))
     if is_alike and lot.last_good_day() >= days { Int(lot.left) } else { 0 }
   })
+}
+
+pub spec fn final_storage(lot: Lot) -> Storage {
+  if lot.storage == :thawed or lot.freezing?.thawed_for is some(_) { return :thawed }
+  if lot.freezing is none { :fresh } else { :frozen }
 }
 
 pub spec fn sealed_size(lot: Lot) -> Int? {

@@ -1,5 +1,6 @@
 // Changes to a plan's foods and recipes. Removing one also removes whatever refers to it.
 import ./cookbook { Food, Recipe }
+import ./freezing { Storage }
 import ./plan { Plan, Tick }
 import ./planned { amount_in, ticked }
 import ./supply { Origin }
@@ -15,8 +16,8 @@ pub fn save_food(edit plan: Plan, food: Food) -> Int {
 
   // A new package size changes nothing that the family already has.
   claim if (old plan).food(food.id) is some(was) {
-    every size: Int?, date: Int {
-      amount_in(plan.stock, food, size, date) == amount_in(old plan.stock, was, size, date)
+    every storage: Storage, size: Int?, date: Int {
+      amount_in(plan.stock, food, storage, size, date) == amount_in(old plan.stock, was, storage, size, date)
     }
   }
 

@@ -1,6 +1,7 @@
 // Plays a plan through, night by night, to see what becomes of the food.
 import ./cookbook { Food }
 import ./days { Day, last_day, week_length }
+import ./freezing { Storage }
 import ./plan { Plan }
 import ./planned
 import ./portions { Batch, Helping, Ledger, is_rightly_left, serve }
@@ -119,8 +120,8 @@ pub spec fn supplies(plan: Plan, food: Food, held: Supply) -> Bool {
 }
 
 spec fn starts_from_home(plan: Plan, food: Food, lots: [Lot]) -> Bool {
-  every size: Int?, use_by: Int {
-    stocked(lots, size, use_by) == planned.at_home(plan, food, size, use_by)
+  every storage: Storage, size: Int?, use_by: Int {
+    stocked(lots, storage, size, use_by) == planned.at_home(plan, food, storage, size, use_by)
   }
 }
 
@@ -219,18 +220,18 @@ fn lots_at_home(plan: Plan, food: Food, packaging: Packaging) -> List<Lot> {
       lot.is_packed_as(packaging) and lot.uses.is_empty() and lot.origin.trip() is none
     }
 
-    invariant every size: Int?, day: Int {
-      stocked(lots, size, day)
-        == planned.amount_in(plan.stock[..done], food, size, planned.first_day(plan) + day)
+    invariant every storage: Storage, size: Int?, day: Int {
+      stocked(lots, storage, size, day)
+        == planned.amount_in(plan.stock[..done], food, storage, size, planned.first_day(plan) + day)
     }
 
     if stock.food != food.id { continue }
     use_by = plan.day_of(stock.use_by)
     lots += match stock.holding {
-      :opened(amount) => List.filled(1, Lot(:open_at_home, amount.units, use_by, packaging))
+      :opened(amount) => List.filled(1, Lot(:open_at_home, amount.units, use_by, packaging, storage: stock.storage))
       :sealed(count) => {
         own = Packaging { ..packaging, size: stock.package_size(food).units }
-        List.filled(count, Lot(:sealed_at_home, own.size, use_by, own))
+        List.filled(count, Lot(:sealed_at_home, own.size, use_by, own, storage: stock.storage))
       }
     }
   }

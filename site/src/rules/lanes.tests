@@ -37,12 +37,12 @@ test "all the food that doesn't last until next week is shown to spoil" (week: W
     had = larder.size * fridge.days.sum(day => day.listed)
       + ticked.sum(packs => packs.count * larder.size_of(packs))
       + larder.shelf.sum(shelved => match shelved {
-        :open(spoons, _) => spoons
-        :sealed(packs, _) => packs.count * larder.size_of(packs)
+        :open(spoons, _, _) => spoons
+        :sealed(packs, _, _) => packs.count * larder.size_of(packs)
       })
 
     used = fridge.days.sum(day => day.needed - day.short)
-    kept = fridge.items.filter(item => item.good_until >= 7).sum(item => item.spoons)
+    kept = fridge.contents().filter(item => item.good_until >= 7).sum(item => item.spoons)
     expect spoon * (had - used - kept) == lanes.sum(lane => {
       if lane.food == plan.foods[at] and lane.ending is :spoils(left, _) {
         left * lane.count

@@ -1,9 +1,10 @@
 // Moving on to another week.
 import time
-import ./carried { amount_left, has_the_groceries, has_the_leftovers, sealed_size }
+import ./carried { amount_left, final_storage, has_the_groceries, has_the_leftovers, sealed_size }
 import ./cookbook { Amount, Count, Food, Hundredths }
 import ./days { Date, last_date, week_length }
 import ./forecast { Forecast, Grocery }
+import ./freezing { Storage }
 import ./plan { Holding, Night, Plan, Stash, Stock }
 import ./planned { amount_in, first_day, packaging }
 import ./portions { Ledger }
@@ -64,9 +65,13 @@ fn carry_groceries(edit next: Plan, plan: Plan, groceries: [Grocery], days: Int)
   for done, grocery in groceries {
     invariant if are_distinct(groceries) {
       every at, other in groceries {
-        every size: Int?, date: Int {
-          amount_in(next.stock, other.food, size, date)
-            == if at < done { amount_left(other.supply.lots, plan, days, size, date) } else { 0 }
+        every storage: Storage, size: Int?, date: Int {
+          amount_in(next.stock, other.food, storage, size, date)
+            == if at < done {
+              amount_left(other.supply.lots, plan, days, storage, size, date)
+            } else {
+              0
+            }
         }
       }
     }
@@ -83,15 +88,16 @@ spec fn only_stocked(before: Plan, after: Plan) -> Bool {
 fn carry_food(edit next: Plan, plan: Plan, grocery: Grocery, days: Int) {
   proved require days >= 7 and grocery.supply.packaging == packaging(grocery.food)
   claim only_stocked(old next, next)
-  claim every food: Food, size: Int?, date: Int {
+  claim every food: Food, storage: Storage, size: Int?, date: Int {
     gains(
       old next.stock,
       next.stock,
       grocery.food,
       food,
+      storage,
       size,
       date,
-      amount_left(grocery.supply.lots, plan, days, size, date),
+      amount_left(grocery.supply.lots, plan, days, storage, size, date),
     )
   }
 
@@ -108,11 +114,12 @@ spec fn gains(
   after: [Stock],
   own: Food,
   food: Food,
+  storage: Storage,
   size: Int?,
   date: Int,
   amount: Int,
 ) -> Bool {
-  gain = amount_in(after, food, size, date) - amount_in(before, food, size, date)
+  gain = amount_in(after, food, storage, size, date) - amount_in(before, food, storage, size, date)
   if food == own { gain == amount } else { food.id == own.id or gain == 0 }
 }
 
@@ -138,17 +145,20 @@ fn carry_leftovers(edit next: Plan, plan: Plan, ledger: Ledger, days: Int) {
   }
 }
 
-// Sealed packages that share a size and a date go back on one line.
+// Sealed packages that share a size, a date and a place go back on one line.
 fn shelve(edit plan: Plan, food: Food, lot: Lot, use_by: Date) {
   proved require sealed_size(lot) is none or lot.left == lot.size
   claim only_stocked(old plan, plan)
-  claim every other: Food, of_size: Int?, date: Int {
-    is_alike = of_size == sealed_size(lot) and date == time.epoch_day(use_by)
+  claim every other: Food, storage: Storage, of_size: Int?, date: Int {
+    is_alike = storage == final_storage(lot)
+      and of_size == sealed_size(lot)
+      and date == time.epoch_day(use_by)
     gains(
       old plan.stock,
       plan.stock,
       food,
       other,
+      storage,
       of_size,
       date,
       if is_alike { Int(lot.left) } else { 0 },
@@ -159,6 +169,7 @@ fn shelve(edit plan: Plan, food: Food, lot: Lot, use_by: Date) {
   size: Amount? = if is_open { none } else { Hundredths.units(lot.size) }
   for edit stock in plan.stock {
     if stock.food != food.id or stock.use_by != use_by or stock.size != size or is_open { continue }
+    if stock.storage != lot.stored() { continue }
     :sealed(count) = stock.holding else continue
     stock.holding = :sealed(Count.of(count + 1) else continue)
     return
@@ -166,7 +177,7 @@ fn shelve(edit plan: Plan, food: Food, lot: Lot, use_by: Date) {
 
   holding: Holding = if is_open { :opened(Hundredths.units(lot.left)) } else { :sealed(1) }
   id = plan.new_id()
-  plan.stock.push(Stock { id, food: food.id, holding, use_by, size })
+  plan.stock.push(Stock { id, food: food.id, holding, use_by, size, storage: lot.stored() })
 }
 
 // Gives this week other dates. Each evening and its dinner stay on their day of the week.

@@ -39,14 +39,19 @@ test "the routine goes on to next week, without this one's guests or ticks" {
   expect week_after(plan, 7).nights[0] == routine
 }
 
-// Each open spoonful and each sealed package, with its last good day as `first` counts days, and
-// its size.
-fn unpacked(next: Plan, food: Int, first: Plan) -> List<(Int, Bool, Int)> {
+// Each open spoonful and each sealed package, with its last good day as `first` counts days, its
+// size and how it's stored.
+fn unpacked(next: Plan, food: Int, first: Plan) -> List<(Int, Bool, Int, Int)> {
   items = next.stock.filter(stock => stock.food == food).flat_map(stock => {
     match stock.holding {
-      :opened(amount) => List.filled(amount.units / spoon, (first.day_of(stock.use_by), false, 1))
-      :sealed(count) =>
-        List.filled(count, (first.day_of(stock.use_by), true, (stock.size?.units else 0) / spoon))
+      :opened(amount) => List.filled(
+        amount.units / spoon,
+        (first.day_of(stock.use_by), false, 1, Int(stock.storage)),
+      )
+      :sealed(count) => List.filled(
+        count,
+        (first.day_of(stock.use_by), true, (stock.size?.units else 0) / spoon, Int(stock.storage)),
+      )
     }
   })
 
@@ -57,9 +62,11 @@ test "next week has just the good food that a plain fridge is left with" (week: 
   (plan, days) = (week.plan(), if skips { 14 } else { 7 })
   next = week_after(plan, days)
   for at, food in plan.foods {
-    good = week.fridge(at).items.filter(item => item.good_until >= days)
+    good = week.fridge(at).contents().filter(item => item.good_until >= days)
     expect unpacked(next, food.id, plan)
-      == good.map(item => (item.good_until, item.is_sealed, item.spoons)).sorted()
+      == good
+        .map(item => (item.good_until, item.is_sealed, item.spoons, Int(item.storage)))
+        .sorted()
   }
 }
 

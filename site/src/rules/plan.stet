@@ -3,6 +3,7 @@ import json { Json }
 import time
 import ./cookbook { Amount, Count, Food, Recipe, Scale }
 import ./days { Date, Day, week_length }
+import ./freezing { Storage }
 
 pub data Person { key id: Int, name: Text }
 
@@ -53,7 +54,7 @@ pub type Holding = opened(Amount) | sealed(packages: Count)
 
 // Groceries that are at home as the week begins. Sealed packages that were saved without a `size`
 // have their food's, which `save_food` writes here before it changes.
-pub data Stock { key id: Int, food: Int, holding: Holding, use_by: Date, size: Amount? = none }
+pub data Stock { key id: Int, food: Int, holding: Holding, use_by: Date, size: Amount? = none, storage: Storage = :fresh }
 
 pub fn Stock.package_size(self, food: Food) -> Amount { @size else food.package_size }
 

@@ -3,6 +3,7 @@
 import time
 import ./cookbook { Food }
 import ./days { Day }
+import ./freezing { Storage }
 import ./plan { Plan, Stash, Stock }
 import ./portions { Batch, Helping }
 import ./supply { Origin, Packaging }
@@ -85,13 +86,14 @@ pub spec fn need(plan: Plan, day: Day, food: Int) -> Int {
 
 // How much of a food the plan has at home with this last good day, in sealed packages of this size.
 // With no size, it's how much is open.
-pub spec fn at_home(plan: Plan, food: Food, size: Int?, use_by: Int) -> Int {
-  amount_in(plan.stock, food, size, first_day(plan) + use_by)
+pub spec fn at_home(plan: Plan, food: Food, storage: Storage, size: Int?, use_by: Int) -> Int {
+  amount_in(plan.stock, food, storage, size, first_day(plan) + use_by)
 }
 
-pub spec fn amount_in(stocks: [Stock], food: Food, size: Int?, epoch_day: Int) -> Int {
+pub spec fn amount_in(stocks: [Stock], food: Food, storage: Storage, size: Int?, epoch_day: Int) -> Int {
   stocks.sum(stock => {
-    if time.epoch_day(stock.use_by) == epoch_day { held(stock, food, size) } else { 0 }
+    is_alike = stock.storage == storage and time.epoch_day(stock.use_by) == epoch_day
+    if is_alike { held(stock, food, size) } else { 0 }
   })
 }
 

@@ -1,6 +1,7 @@
 // Follows one food through the week, package by package, and buys more of it as it runs out.
 // Amounts are in hundredths of the food's unit, and days are counted from the week's first night.
 import ./days { Day, KeepingTime }
+import ./freezing { Freezing, Storage }
 
 // Each sealed package is followed by itself, so there is a limit, as there is under At home.
 pub const max_surplus = 99
@@ -33,6 +34,8 @@ pub type Lot {
   pub readonly uses: List<Use>,
   pub readonly use_by: Int,
   pub readonly keeps_opened: KeepingTime,
+  pub readonly storage: Storage,  // How it came into the week.
+  pub readonly freezing: Freezing?,
 }
   claim @size > 0
   // Nothing is used twice, before it's bought or after it has spoiled.
@@ -41,8 +44,26 @@ pub type Lot {
   claim if @origin.trip() is some(day) {
     every use in @uses { day <= use.day }
   }
+  // Food is only frozen while it's good, and never once it has been thawed.
+  claim if @freezing is some(frozen) {
+    frozen.is_in_order() and frozen.on <= @last_fresh_day() and @storage != :thawed
+  } else {
+    @storage != :frozen
+  }
+  // Frozen food is thawed before any dinner uses it.
+  claim if @freezing is some(frozen) {
+    every use in @uses { frozen.is_thawed_by(use.day) }
+  }
 
-pub fn Lot.new(origin: Origin, amount: Size, use_by: Int, packaging: Packaging) -> Lot {
+pub fn Lot.new(
+  origin: Origin,
+  amount: Size,
+  use_by: Int,
+  packaging: Packaging,
+  storage: Storage = :fresh,
+) -> Lot {
+  // What's in the freezer already was put there before the week began.
+  freezing = if storage == :frozen { Freezing { on: min(-1, use_by), until: use_by } } else { none }
   Lot {
     origin,
     size: packaging.size,
@@ -51,22 +72,53 @@ pub fn Lot.new(origin: Origin, amount: Size, use_by: Int, packaging: Packaging) 
     uses: [],
     use_by,
     keeps_opened: packaging.keeps_opened,
+    storage,
+    freezing,
   }
 }
 
 pub fn Lot.packages(self) -> Size { @amount / @size }
 
 // Opening a package can shorten its life. The date on one that was already open allows for that.
-pub spec fn Lot.last_good_day(self) -> Int {
+pub spec fn Lot.last_fresh_day(self) -> Int {
   was_opened_this_week = @origin != :open_at_home and @uses.size > 0
   if was_opened_this_week { min(@use_by, @uses[0].day + @keeps_opened) } else { @use_by }
+}
+
+// Thawed food keeps as if it were opened on its dinner's day, and never beyond its frozen date.
+pub spec fn Lot.last_good_day(self) -> Int {
+  frozen = @freezing else return @last_fresh_day()
+  if frozen.thawed_for is some(day) { min(frozen.until, day + @keeps_opened) } else { frozen.until }
 }
 
 pub fn Lot.good_until(self) -> Int {
   claim result == @last_good_day()
 
+  if @freezing is some(frozen) {
+    return min(frozen.until, (frozen.thawed_for else return frozen.until) + @keeps_opened)
+  }
+
   if @origin == :open_at_home or @uses.is_empty() { return @use_by }
   min(@use_by, @uses[0].day + @keeps_opened)
+}
+
+// How it's kept once the week's dinners so far are over.
+pub fn Lot.stored(self) -> Storage {
+  frozen = @freezing else return @storage
+  if frozen.thawed_for is none { :frozen } else { :thawed }
+}
+
+// Whether this night's dinner would have to thaw it.
+fn Lot.needs_thawing(self, day: Int) -> Bool {
+  @freezing is some(frozen) and not frozen.is_thawed_by(day)
+}
+
+// Unfrozen food goes before the freezer's. In each, what will spoil soonest goes first, and then
+// what's open. Of the rest, the freezer gives up smaller packages, and the fridge thawed ones.
+fn Lot.turn(self, day: Int) -> (Bool, Int, Bool, Int) {
+  is_frozen = @needs_thawing(day)
+  tie = if is_frozen { Int(@left) } else if @stored() == :thawed { 0 } else { 1 }
+  (is_frozen, @good_until(), not @is_open_before(day), tie)
 }
 
 pub fn Lot.is_open_before(self, day: Int) -> Bool {
@@ -79,7 +131,13 @@ pub fn Lot.usable_on(self, day: Int) -> Size {
   spec is_home = if @origin.trip() is some(on) { on <= day } else { true }
   spec is_open_too_long =
     @origin != :open_at_home and @uses.size > 0 and day - @uses[0].day > @keeps_opened
-  claim result == if is_home and day <= @use_by and not is_open_too_long { @left } else { 0 }
+  spec is_good = if @freezing is some(frozen) {
+    day <= frozen.until and day - (frozen.thawed_for else day) <= @keeps_opened
+  } else {
+    day <= @use_by and not is_open_too_long
+  }
+
+  claim result == if is_home and is_good { @left } else { 0 }
 
   if @origin.trip() is some(trip) and day < trip { return 0 }
   if day <= @good_until() { @left } else { 0 }
@@ -119,7 +177,7 @@ pub spec fn packages_listed(lots: [Lot], trip: Int, packaging: Packaging) -> Int
 }
 
 // How much with this date was at home as the week began, sealed in this size or, with none, open.
-pub spec fn stocked(lots: [Lot], size: Int?, use_by: Int) -> Int {
+pub spec fn stocked(lots: [Lot], storage: Storage, size: Int?, use_by: Int) -> Int {
   lots.sum(lot => {
     is_alike = if size is some(sealed) {
       lot.origin == :sealed_at_home and lot.size == sealed
@@ -127,7 +185,7 @@ pub spec fn stocked(lots: [Lot], size: Int?, use_by: Int) -> Int {
       lot.origin == :open_at_home
     }
 
-    if is_alike and lot.use_by == use_by { Int(lot.amount) } else { 0 }
+    if is_alike and lot.storage == storage and lot.use_by == use_by { Int(lot.amount) } else { 0 }
   })
 }
 
@@ -156,6 +214,7 @@ fn Lot.draw(edit self, day: Day, wanted: Size) -> Size {
   if amount > 0 {
     @uses.push(Use { day, amount })
     @left -= amount
+    if edit @freezing is some(frozen) and not frozen.is_thawed_by(day) { frozen.thawed_for = day }
   }
 
   amount
@@ -360,6 +419,7 @@ pub fn Supply.provide(edit self, day: Day, need: Size, trip: Day?) {
   proved require if trip is some(on) and @made_up_on[on] is some(later) { day < later }
   spec at_home = (old @lots).sum(lot => lot.usable_on(day))
   spec ticked = (old @bags).sum(bag => bag.usable_on(day, trip else -1))
+  spec unfrozen = unfrozen_on(old @lots, day)
   spec missing = need - at_home - ticked
   spec will_keep = trip is some(on) and on <= day <= on + old @packaging.keeps_sealed
   spec is_bought = missing > 0 and will_keep
@@ -379,8 +439,11 @@ pub fn Supply.provide(edit self, day: Day, need: Size, trip: Day?) {
   }
 
   // What a dinner takes is gone, so no later dinner can count on it too.
-  claim @lots[..old @lots.size].sum(lot => lot.left)
-    == (old @lots).sum(lot => lot.left) - min(need, at_home)
+  // What's at home goes first, except that what's ticked off may go before the freezer's.
+  spec before = (old @lots).sum(lot => lot.left)
+  claim min(need, max(unfrozen, min(at_home, need - ticked)))
+    <= before - @lots[..old @lots.size].sum(lot => lot.left)
+    <= min(need, at_home)
 
   // Whatever can't be found or bought is reported.
   claim if missing > 0 and not is_bought {
@@ -400,8 +463,8 @@ pub fn Supply.provide(edit self, day: Day, need: Size, trip: Day?) {
     packages_listed(@lots, on, @packaging) == packages_listed(old @lots, on, @packaging) + added
   }
 
-  claim every size: Int?, use_by: Int {
-    stocked(@lots, size, use_by) == stocked(old @lots, size, use_by)
+  claim every storage: Storage, size: Int?, use_by: Int {
+    stocked(@lots, storage, size, use_by) == stocked(old @lots, storage, size, use_by)
   }
 
   claim @has_the_ticks_of(old self)
@@ -410,8 +473,8 @@ pub fn Supply.provide(edit self, day: Day, need: Size, trip: Day?) {
   prove @lots.sum(lot => lot.usable_on(day)) == on_hand(@lots, day, trip else -1)
   prove every lot in @lots { total_during(lot.uses, day, day + 1) == 0 }
   prove used_on(@lots, day) == 0
-  beyond_home = draw_from(edit @lots, day, need)
-  (opened, lacking) = open_bags(edit @bags, day, trip else -1, beyond_home)
+  (opened, rest) = open_bags(edit @bags, @lots, day, trip else -1, need)
+  lacking = draw_from(edit @lots, day, rest)
   proof only_ticks_were_opened(opened, day, trip else -1, @packaging)
   @lots += opened
   prove every demand in @demands {
@@ -434,7 +497,7 @@ pub fn Supply.provide(edit self, day: Day, need: Size, trip: Day?) {
   }
 }
 
-// Uses the lots that will spoil soonest, open ones first, and returns how much is still lacking.
+// Uses the lots in their turn, and returns how much is still lacking.
 fn draw_from(edit lots: List<Lot>, day: Day, need: Size) -> Size {
   claim result == max(0, need - (old lots).sum(lot => lot.usable_on(day)))
   claim lots.size == old lots.size
@@ -454,8 +517,8 @@ fn draw_from(edit lots: List<Lot>, day: Day, need: Size) -> Size {
     packages_listed(lots, trip, packaging) == packages_listed(old lots, trip, packaging)
   }
 
-  claim every size: Int?, use_by: Int {
-    stocked(lots, size, use_by) == stocked(old lots, size, use_by)
+  claim every storage: Storage, size: Int?, use_by: Int {
+    stocked(lots, storage, size, use_by) == stocked(old lots, storage, size, use_by)
   }
 
   claim every origin: Origin, size: Int {
@@ -468,7 +531,7 @@ fn draw_from(edit lots: List<Lot>, day: Day, need: Size) -> Size {
     }
   }
 
-  lots.sort_by(lot => (lot.good_until(), not lot.is_open_before(day)))
+  lots.sort_by(lot => lot.turn(day))
   var lacking = need
   spec sorted = lots
   for at in 0..lots.size {
@@ -480,14 +543,37 @@ fn draw_from(edit lots: List<Lot>, day: Day, need: Size) -> Size {
   lacking
 }
 
-// Opens as few of a trip's ticked packages as will do, oldest first, and also returns how much is
-// still lacking.
-fn open_bags(edit bags: List<Bag>, day: Day, trip: Int, need: Size) -> (List<Lot>, Size) {
+spec fn unfrozen_on(lots: [Lot], day: Int) -> Int {
+  lots.sum(lot => if lot.needs_thawing(day) { 0 } else { Int(lot.usable_on(day)) })
+}
+
+// How much of what's at home goes before this ticked package.
+fn ahead_of(sample: Lot, lots: [Lot], day: Day) -> Int {
+  claim 0 <= unfrozen_on(lots, day) <= result <= lots.sum(lot => lot.usable_on(day))
+
+  lots.sum(lot => {
+    is_ahead = not lot.needs_thawing(day) or lot.turn(day) <= sample.turn(day)
+    if is_ahead { Int(lot.usable_on(day)) } else { 0 }
+  })
+}
+
+// Opens as few of a trip's ticked packages as will do, each in its turn among the lots at home, and
+// also returns how much of the need is left for those.
+fn open_bags(
+  edit bags: List<Bag>,
+  lots: [Lot],
+  day: Day,
+  trip: Int,
+  need: Size,
+) -> (List<Lot>, Size) {
   proved require trip <= day
-  claim result.1 == max(0, need - (old bags).sum(bag => bag.usable_on(day, trip)))
+  spec beyond_bags = need - (old bags).sum(bag => bag.usable_on(day, trip))
+  spec is_enough = result.1 <= lots.sum(lot => lot.usable_on(day))
+  claim max(beyond_bags, min(need, unfrozen_on(lots, day))) <= result.1 <= need
+  claim is_enough or result.1 == beyond_bags
   claim used_on(result.0, day) == need - result.1
   claim every lot in result.0 {
-    lot.is_opened_for(day, trip) and (result.1 == 0 or lot.left == 0)
+    lot.is_opened_for(day, trip) and (is_enough or lot.left == 0)
   }
 
   claim every origin: Origin, size: Int {
@@ -496,14 +582,14 @@ fn open_bags(edit bags: List<Bag>, day: Day, trip: Int, need: Size) -> (List<Lot
   }
 
   // A night that lacks something has emptied every bag that it can use, and none is ever refilled.
-  claim result.1 == 0 or have_nothing_for(bags, day, trip)
+  claim is_enough or have_nothing_for(bags, day, trip)
   claim every night: Int, on: Int {
     if have_nothing_for(old bags, night, on) {
       have_nothing_for(bags, night, on) and (on != trip or night > day or result.0.is_empty())
     }
   }
 
-  bags.sort_by(bag => bag.sample.good_until())
+  bags.sort_by(bag => bag.sample.turn(day))
   var opened = List<Lot>(), lacking = need
   spec sorted = bags
   for at in 0..bags.size {
@@ -511,7 +597,8 @@ fn open_bags(edit bags: List<Bag>, day: Day, trip: Int, need: Size) -> (List<Lot
     invariant used_on(opened, day) == need - lacking
     invariant lacking == 0 or have_nothing_for(bags[..at], day, trip)
 
-    lot = bags[at].open(day, trip, lacking) else continue
+    wanted = max(0, lacking - ahead_of(bags[at].sample, lots, day))
+    lot = bags[at].open(day, trip, wanted) else continue
     lacking -= lot.uses[0].amount
     opened.push(lot)
   }
@@ -523,7 +610,10 @@ proof fn only_ticks_were_opened(lots: [Lot], day: Day, trip: Int, packaging: Pac
   require every lot in lots { lot.is_opened_for(day, trip) }
   claim lots.count(lot => lot.origin is :listed(_)) == 0
   claim every on: Day { packages_listed(lots, on, packaging) == 0 }
-  claim every size: Int?, use_by: Int { stocked(lots, size, use_by) == 0 }
+  claim every storage: Storage, size: Int?, use_by: Int {
+    stocked(lots, storage, size, use_by) == 0
+  }
+
   claim every origin: Origin, size: Int { packages_unpacked(lots, origin, size) >= 0 }
   claim every night: Day { night == day or used_on(lots, night) == 0 }
   claim every night: Day, on: Int { night > day or on_hand(lots, night, on) >= 0 }
@@ -551,8 +641,8 @@ pub fn Supply.keep_surplus(edit self, trip: Day) {
     packages_listed(@lots, on, @packaging) == packages_listed(old @lots, on, @packaging)
   }
 
-  claim every size: Int?, use_by: Int {
-    stocked(@lots, size, use_by) == stocked(old @lots, size, use_by)
+  claim every storage: Storage, size: Int?, use_by: Int {
+    stocked(@lots, storage, size, use_by) == stocked(old @lots, storage, size, use_by)
   }
 
   claim every day: Day {

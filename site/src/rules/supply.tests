@@ -68,3 +68,29 @@ test "a line says that an open package won't keep if that costs it one of a smal
   supply.provide(3, 750, 0)
   expect supply.purchase(0, 7).reopens and supply.left_to_buy(0) == 1
 }
+
+fn frozen(origin: Origin, amount: Size, use_by: Int) -> Lot {
+  Lot(origin, amount, use_by, Packaging { ..cream, size: amount }, storage: :frozen)
+}
+
+test "the freezer gives up its soonest date, then what's open, and then its smaller packages" {
+  in_turn = [
+    frozen(:sealed_at_home, 400, 20),
+    frozen(:open_at_home, 300, 30),
+    frozen(:sealed_at_home, 100, 30),
+    frozen(:sealed_at_home, 200, 30),
+  ]
+  (need, thawed) = each((400, 1), (401, 2), (701, 3), (801, 4))
+  var supply = Supply(cream, in_turn.reversed())
+  supply.provide(1, need, 0)
+  expect supply.lots.filter(lot => lot.stored() == :thawed).map(lot => lot.amount)
+    == in_turn[..thawed].map(lot => lot.amount)
+}
+
+test "thawed food keeps as if it were opened, and never beyond its frozen date" {
+  (use_by, good_until) = each((30, 3), (2, 2))
+  var supply = Supply(cream, [frozen(:open_at_home, 300, use_by)])
+  supply.provide(1, 100, none)
+  supply.provide(2, 100, none)
+  expect supply.lots.map(lot => (lot.left, lot.good_until())) == [(100, good_until)]
+}

@@ -1,6 +1,7 @@
 // Generated weeks in the small kitchen, and a plain fridge to compare them with.
 import ./cookbook { Amount, Hundredths, Scale }
 import ./days { Day }
+import ./freezing { Storage }
 import ./kitchen { cook, january, pasta, roast, small_plan, soup }
 import ./plan { Holding, Plan, Stash, Stock, Tick }
 
@@ -26,7 +27,7 @@ pub data Packs { count: Few, size: Spoons? }
 
 fn Packs.amount(self) -> Amount? { Hundredths.units(spoon * try @size) }
 
-pub type Shelved = open(Spoons, use_by: NearDay) | sealed(Packs, use_by: NearDay)
+pub type Shelved = open(Spoons, use_by: NearDay, Storage) | sealed(Packs, use_by: NearDay, Storage)
 type Shelf = List<Shelved> where it.size <= 4
 pub data Ticked { packs: Packs, on: NearDay? }
 type Ticks = List<Ticked> where it.size <= 2
@@ -82,23 +83,26 @@ fn stock_up(edit plan: Plan, at: Size, larder: Larder) {
   }
 
   for shelved in larder.shelf {
-    (holding, size, use_by): (Holding, Amount?, Int) = match shelved {
-      :open(spoons, day) => (Holding.opened(Hundredths.units(spoons * spoon)), none, day)
-      :sealed(packs, day) => (Holding.sealed(packs.count), packs.amount(), day)
+    (holding, size, use_by, storage): (Holding, Amount?, Int, Storage) = match shelved {
+      :open(spoons, day, kept) => (Holding.opened(Hundredths.units(spoons * spoon)), none, day, kept)
+      :sealed(packs, day, kept) => (Holding.sealed(packs.count), packs.amount(), day, kept)
     }
 
-    plan.stock.push(Stock { id: plan.new_id(), food, holding, use_by: january(11 + use_by), size })
+    plan.stock.push(Stock { id: plan.new_id(), food, holding, use_by: january(11 + use_by), size, storage })
   }
 }
 
-// A spoonful that's open, or a package that's sealed.
+// A spoonful that's open, a package that's sealed, or a remainder that's frozen.
 pub data Item {
   good_until: Int,
   is_sealed: Bool,
   spoons: Int = 1,
   trip: Int? = none,
   is_listed: Bool = false,
+  storage: Storage = :fresh,
 }
+
+fn Item.spoonfuls(self) -> List<Item> { List.filled(@spoons, Item { ..self, is_sealed: false, spoons: 1 }) }
 
 // What happened on one day. `older` is the part of what's used that its own trip didn't buy.
 // `opened` has the size of each package from that day's trip that the trip's own nights open, and
@@ -118,6 +122,7 @@ pub data Record {
 pub data Fridge {
   items: List<Item> = [],
   ticked: List<Item> = [],
+  freezer: List<Item> = [],
   days: List<Record> = List.filled(7, Record {}),
 }
 
@@ -126,13 +131,11 @@ pub fn Week.fridge(self, at: Size) -> Fridge {
   larder = @larders[at]
   var fridge = Fridge {}, trip: Int? = none
   for shelved in larder.shelf {
-    fridge.items += match shelved {
-      :open(spoons, good_until) => List.filled(spoons, Item { good_until, is_sealed: false })
-      :sealed(packs, good_until) => List.filled(packs.count, Item {
-        good_until,
-        is_sealed: true,
-        spoons: larder.size_of(packs),
-      })
+    match shelved {
+      :open(spoons, good_until, storage) => fridge.put(Item { good_until, is_sealed: false, spoons, storage })
+      :sealed(packs, good_until, storage) => for _ in 0..packs.count {
+        fridge.put(Item { good_until, is_sealed: true, spoons: larder.size_of(packs), storage })
+      }
     }
   }
 
@@ -151,6 +154,28 @@ pub fn Week.fridge(self, at: Size) -> Fridge {
 
   fridge.unpack_extras(trip)
   fridge
+}
+
+fn Fridge.put(edit self, item: Item) {
+  if item.storage == :frozen {
+    @freezer.push(item)
+  } else if item.is_sealed {
+    @items.push(item)
+  } else {
+    @items += item.spoonfuls()
+  }
+}
+
+// Takes one package out of the freezer, if any is good.
+fn Fridge.thaw(edit self, larder: Larder, day: Day) {
+  @freezer.sort_by(item => (item.good_until, item.is_sealed, item.spoons))
+  item = @freezer.remove(@freezer.find_where(item => item.good_until >= day) else return)
+  @put(Item { ..item, good_until: min(item.good_until, day + larder.keeps_opened), storage: :thawed })
+}
+
+// All that's left, with what's open in spoonfuls.
+pub fn Fridge.contents(self) -> List<Item> {
+  @items + @freezer.flat_map(item => if item.is_sealed { List.filled(1, item) } else { item.spoonfuls() })
 }
 
 fn Fridge.bring_home(edit self, larder: Larder, trip: Int) {
@@ -181,13 +206,14 @@ fn Fridge.take_a_spoon(edit self, larder: Larder, day: Day, trip: Int?) {
     @items.push(@ticked.remove(at))
   }
 
+  if @items.is_empty() { @thaw(larder, day) }
   if @items.is_empty() and trip is some(on) and day - on <= larder.keeps_sealed { @buy(larder, on) }
   if @items.is_empty() {
     @days[day].short += 1
     return
   }
 
-  @items.sort_by(item => (item.good_until, item.is_sealed))
+  @items.sort_by(item => (item.good_until, item.is_sealed, item.storage != :thawed))
   first = @items.remove(0)
   if first.trip != trip { @days[day].older += 1 }
   if first.is_listed and first.trip is some(on) { @days[day].unticked_from.push(on) }

@@ -21,7 +21,13 @@ fn stock_row(stock: Stock) -> Row? {
     :sealed(count) => wording.packages(count, stock.package_size(food).units, food)
   }
 
-  Row { id: stock.id, name: food.name, amount, good_until: state.plan.day_of(stock.use_by) }
+  place = match stock.storage {
+    :fresh => ""
+    :frozen => if stock.holding is :opened(_) { ", in the freezer" } else { " in the freezer" }
+    :thawed => ", thawed"
+  }
+
+  Row { id: stock.id, name: food.name, amount: amount + place, good_until: state.plan.day_of(stock.use_by) }
 }
 
 fn stash_row(batch: Batch) -> Row? {

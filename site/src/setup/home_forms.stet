@@ -21,6 +21,8 @@ pub view StockForm(stock: Stock, on.close) {
 
   var packages: Count? = if stock.holding is :sealed(count) { count } else { 1 }
   var use_by: Date? = stock.use_by
+  var is_frozen = stock.storage == :frozen
+  live is_thawed = stock.storage == :thawed and stock.food == @food
 
   // Packages that are already at home keep the size that they were entered with.
   live saved = state.plan.stock.first_where(it => it.id == stock.id and it.food == @food)
@@ -39,6 +41,7 @@ pub view StockForm(stock: Stock, on.close) {
       holding,
       use_by: @use_by else return,
       size: if @is_open { none } else { @size },
+      storage: if @is_thawed { :thawed } else if @is_frozen { :frozen } else { :fresh },
     }
 
     state.change(plan => save_stock(edit plan, entered))
@@ -54,6 +57,11 @@ pub view StockForm(stock: Stock, on.close) {
         </select>
       </label>
       <label><input type="checkbox" checked={edit @is_open}/>"It's already open"</label>
+      if @is_thawed {
+        <p class="muted">"It has been thawed, so it can't be frozen again."</p>
+      } else {
+        <label><input type="checkbox" checked={edit @is_frozen}/>"It's in the freezer"</label>
+      }
       <div class="fields">
         if @is_open {
           <label>

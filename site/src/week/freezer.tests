@@ -1,0 +1,42 @@
+// The freezer, from one screen to another.
+import test_tabs { css, open_tab }
+import ../reading { at_home, bars, carried_over, cook, enter, lines }
+
+with test_tabs
+
+const beef = "Ground beef"
+const salmon = "Salmon fillets"
+
+test "a dinner uses the fridge's pack, and then one from the freezer that's still good" {
+  set_time_limit(120s)
+  tab = open_tab("/?screen=at_home")
+  enter(tab, beef, "2027-03-05", is_frozen: false)
+  enter(tab, beef, "2027-03-04")
+  enter(tab, beef, "2027-04-01", packages: 3)
+  expect lines(tab, 0, beef).is_empty() and lines(tab, 4, beef).is_empty()
+  tab.click("Week")
+  expect bars(tab, beef) == ["1 lb will spoil after Thursday"]
+  expect carried_over(tab, beef) == ["2 packs of 1 lb in the freezer | Apr 1"]
+}
+
+test "a frozen remainder thaws whole, and is still thawed next week" {
+  set_time_limit(120s)
+  tab = open_tab("/?screen=at_home")
+  enter(tab, salmon, "2027-04-01", amount: "3")
+  expect at_home(tab, salmon) == ["3, open, in the freezer | Apr 1"]
+  tab.click("Week")
+  cook(tab, "Sunday", "Baked salmon")
+  expect lines(tab, 4, salmon) == ["Salmon fillets: 1 pack of 2 (Need 4, less 3 at home)"]
+  tab.click("Week")
+  tab.type("How much to cook on Sunday", "Half batch")
+  expect lines(tab, 4, salmon).is_empty()
+  expect carried_over(tab, salmon) == ["1, open, thawed | Mar 8"]
+
+  // Correcting its line doesn't make it fresh.
+  tab.click("Edit {salmon}")
+  expect not tab.is_visible("It's in the freezer")
+  tab.click("Save")
+  expect at_home(tab, salmon) == ["1, open, thawed | Mar 8"]
+  tab.click("Week")
+  expect bars(tab, salmon) == ["1 will spoil after Monday"]
+}
