@@ -6,6 +6,7 @@
   --font-heading: "Iowan Old Style", "Palatino Linotype", Georgia, "Liberation Serif", serif;
   --paper: light-dark(#faf6ee, #181613);
   --ice: light-dark(#1f6fae, #7dbdf0);
+  --ice-tint: light-dark(#e1eefa, #1c3042);
   --waste: light-dark(#bb3524, #ff8f7d);
   --waste-tint: light-dark(#fbe3dd, #47231d);
   --caution: light-dark(#a86400, #f0b04a);

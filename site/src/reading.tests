@@ -6,6 +6,17 @@ pub fn on_night(tab: BrowserTab, day: Int, selector: Str) -> List<Text> {
 }
 
 pub fn warnings(tab: BrowserTab, day: Int) -> List<Text> { on_night(tab, day, ".note p") }
+
+// What each night says to freeze and thaw, after the night's name.
+pub fn chores(tab: BrowserTab) -> List<Text> {
+  var found = List<Text>()
+  for day, name in ["Mon", "Tue", "Wed", "Thu", "Fri", "Sat", "Sun"] {
+    found += on_night(tab, day, ".chore .what").map(chore => "{name}: {chore}")
+  }
+
+  found
+}
+
 pub fn outcomes(tab: BrowserTab, day: Int) -> List<Text> { on_night(tab, day, ".outcomes li") }
 pub fn totals(tab: BrowserTab) -> Text { tab.texts(css(".totals li")).join(", ") }
 

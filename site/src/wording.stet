@@ -3,6 +3,8 @@ import ./rules/cookbook { Food, Unit }
 import ./rules/days { Day, last_day }
 import ./rules/plan { Dinner, Plan }
 import ./rules/portions { Batch }
+import ./rules/supply { Lot, used_during }
+import ./rules/thawing { Thawing }
 import ./rules/warnings { Lack, Remedy, Shortfall, Warning }
 
 const weekdays: List<Text> = [
@@ -63,9 +65,38 @@ pub fn amount(hundredths: Int, unit: Unit) -> Text {
 // The size is in hundredths.
 pub fn packages(count: Int, size: Int, food: Food) -> Text {
   if food.container == :loose { return amount(count * size, food.unit) }
+  "{containers(count, food)} of {amount(size, food.unit)}"
+}
+
+fn containers(count: Int, food: Food) -> Text {
   one = food.container.name
-  many = if food.container is :box | :bunch { "{one}es" } else { "{one}s" }
-  "{count.with_noun(one, many)} of {amount(size, food.unit)}"
+  count.with_noun(one, if food.container is :box | :bunch { "{one}es" } else { "{one}s" })
+}
+
+// What these hold after a day's dinner, as in "2 packs and ½ lb of Ground beef".
+pub fn groceries(lots: [Lot], day: Int, food: Food) -> Text {
+  var counts = Map<Int, Int>(), loose = 0
+  for lot in lots {
+    if lot.is_open_before(day + 1) or food.container == :loose {
+      loose += lot.amount - used_during([lot], 0, day + 1)
+    } else {
+      counts.get_or_insert(lot.size, 0) += lot.packages()
+    }
+  }
+
+  var parts = counts.map((size, count) => {
+    is_usual = size == food.package_size.units
+    if is_usual { containers(count, food) } else { packages(count, size, food) }
+  })
+
+  if loose > 0 { parts.push(amount(loose, food.unit)) }
+  "{list(parts)} {if loose > 0 and food.unit == :item { "" } else { "of " }}{food.name}"
+}
+
+pub fn thawing(plan: Plan, reminder: Thawing) -> Text {
+  what = groceries(reminder.lots, reminder.day - 1, reminder.food)
+  when = if reminder.day == 0 { ", on the day before" } else { "" }
+  "Thaw {what} for {day_name(plan, reminder.day)}{when}"
 }
 
 // Takes pairs of a count and a size.

@@ -36,6 +36,7 @@ dt {
 }
 
 dd { margin: 0; font-size: 0.8rem }
+.chores { display: grid; justify-items: center; gap: 0.2rem }
 .course { font: 1.3rem/1.25 var(--font-heading) }
 
 /* In the store, the lists matter more than the menu. */

@@ -6,6 +6,7 @@ import ../rules/shopping { trips }
 import ../rules/warnings { warnings_on }
 import ../state
 import ../wording
+import ../week/freezer { FreezerNotes }
 import ./trip { TripCard }
 
 pub view Lists() {
@@ -53,6 +54,7 @@ view MenuEntry(day: Day) {
     <dd class="course muted">"Nothing planned"</dd>
   }
   for at, reminder in reminders(day) key at { <dd class="reminder muted">{reminder}</dd> }
+  <dd class="chores"><FreezerNotes day={day}/></dd>
   warnings = warnings_on(state.plan, state.forecast, day, state.current_day)
   for at, note in wording.notes(state.plan, day, warnings) key at {
     <dd class="warning">{note.text}</dd>

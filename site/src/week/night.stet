@@ -10,6 +10,7 @@ import ./chooser { Chooser }
 import ./dinner { DinnerTile }
 import ./empty_night { EmptyNight }
 import ./evening { GuestCount, ShoppingToggle, TimeToCook, WhoIsHome }
+import ./freezer { FreezerNotes }
 
 pub view NightCard(day: Day) {
   var is_choosing = false
@@ -39,6 +40,7 @@ pub view NightCard(day: Day) {
     } else {
       <EmptyNight day={day} on.choose={@is_choosing = true}/>
     }
+    <FreezerNotes day={day}/>
     for at, note in wording.notes(state.plan, day, @warnings) key at {
       <WarningNote day={day} note={note}/>
     }

@@ -1,0 +1,9 @@
+.chore {
+  margin: 0;
+  padding: 0.45rem 0.5rem;
+  border-radius: 10px;
+  background: var(--ice-tint);
+  font-size: 0.78rem;
+  line-height: 1.3;
+  overflow-wrap: anywhere;
+}
