@@ -2,10 +2,11 @@
 import ./cookbook { Food }
 import ./days { Day, week_length }
 import ./forecast { Forecast, will_spoil }
+import ./freezing { Freezing, Storage }
 import ./supply { Lot, Supply, Use, used_during }
 
-// What's in a package after one night's dinner.
-pub data Level { used: Int, left: Int, is_open: Bool }
+// What's in a package after one night's dinner, and where it spends that night.
+pub data Level { used: Int, left: Int, is_open: Bool, storage: Storage = :fresh }
 
 pub type Ending =
   | runs_short(Use)
@@ -16,7 +17,14 @@ pub type Ending =
 
 // A night has no level if the package isn't at home, or is empty or spoiled. `count` is how many
 // packages have just this story.
-pub data Lane { food: Food, amount: Int, levels: List<Level?>, ending: Ending, count: Int = 1 }
+pub data Lane {
+  food: Food,
+  amount: Int,
+  levels: List<Level?>,
+  ending: Ending,
+  count: Int = 1,
+  freezing: Freezing? = none,
+}
 
 table urgency(ending: Ending) -> Int {
   :runs_short(_)  => 0
@@ -48,6 +56,7 @@ pub fn lanes_of(forecast: Forecast) -> List<Lane> {
         levels: List.filled_by(week_length, day => level_on(lot, day)),
         ending: ending_of(lot, grocery.supply),
         count: lots.count(other => other == lot),
+        freezing: lot.freezing,
       })
     }
   }
@@ -55,10 +64,11 @@ pub fn lanes_of(forecast: Forecast) -> List<Lane> {
   lanes.sorted_by(lane => (urgency(lane.ending), lane.food.name[..]))
 }
 
-// This leaves out what one dinner opens and finishes, and what stays sealed and good.
+// This leaves out what one dinner opens and finishes, and what stays sealed and good, unless it's
+// frozen or thawed this week.
 fn is_worth_watching(lot: Lot) -> Bool {
   stays_open = lot.uses.first() is some(first) and first.amount < lot.amount
-  lot.origin == :open_at_home or stays_open or will_spoil(lot)
+  lot.origin == :open_at_home or stays_open or will_spoil(lot) or lot.stored() != lot.storage
 }
 
 // A bar begins with its trip, or with its tick if it would be over by then.
@@ -72,7 +82,17 @@ fn level_on(lot: Lot, day: Int) -> Level? {
   before = lot.amount - used_during([lot], 0, day)
   if before == 0 { return none }
   used = used_during([lot], day, day + 1)
-  Level { used, left: before - used, is_open: lot.is_open_before(day + 1) }
+  Level {
+    used,
+    left: before - used,
+    is_open: lot.is_open_before(day + 1),
+    storage: storage_on(lot, day),
+  }
+}
+
+fn storage_on(lot: Lot, day: Int) -> Storage {
+  frozen = lot.freezing else return lot.storage
+  if frozen.is_thawed_by(day + 1) { :thawed } else if frozen.on <= day { :frozen } else { :fresh }
 }
 
 fn ending_of(lot: Lot, supply: Supply) -> Ending {

@@ -17,7 +17,9 @@ test "a dinner uses the fridge's pack, and then one from the freezer that's stil
   expect tab.texts(css(".menu .chore")) == ["Thaw 1 pack of Ground beef for Friday"]
   tab.click("Week")
   expect chores(tab) == ["Thu: Thaw 1 pack of Ground beef for Friday"]
-  expect bars(tab, beef) == ["1 lb will spoil after Thursday"]
+  expect bars(tab, beef) == ["1 lb will spoil after Thursday", "Finished on Friday"]
+  expect tab.texts(css(".cold")) == ["In the freezer", "In the freezer, thawed for Friday"]
+  expect (tab.count(css(".lane .frozen")), tab.count(css(".lane .thawed"))) == (8 + 7, 3)
   expect carried_over(tab, beef) == ["2 packs of 1 lb in the freezer | Apr 1"]
 }
 

@@ -17,11 +17,14 @@ ul { margin: 0; padding: 0 }
 .is-trouble { --fill: light-dark(#f0c291, #7a5226) }
 
 .label { display: grid; font-size: 0.875rem; line-height: 1.25; overflow-wrap: anywhere }
-.label small { font-size: 0.76rem }
+.label small, .cold { font-size: 0.76rem }
 
 .cell { position: relative; display: flex; align-items: end; height: 2.1rem; font-size: 0.75rem }
 i { flex: 1; background: var(--fill) }
 .sealed { opacity: 0.4 }
+.frozen { background: light-dark(#8dbfea, #2f6594) }
+.thawed { background: repeating-linear-gradient(135deg, var(--fill) 0 6px, var(--ice-tint) 6px 9px) }
+.turn { position: absolute; top: 50%; right: 0.15rem; display: flex; translate: 0 -50% }
 
 .start, .use, .flag { position: absolute; top: 50%; translate: 0 -50%; white-space: nowrap }
 .start { left: 0.3rem; font-weight: 600 }
@@ -47,7 +50,7 @@ i { flex: 1; background: var(--fill) }
 @media (width < 1240px) {
   .lane, .lane-heading { grid-template-columns: repeat(7, minmax(0, 1fr)) }
   h2, .label { grid-column: 1 / -1; margin-block: 0.25rem }
-  .label { display: flex; align-items: baseline; gap: 0.6rem }
+  .label { display: flex; flex-wrap: wrap; align-items: baseline; gap: 0 0.6rem }
 }
 
 @media (width < 1000px) {

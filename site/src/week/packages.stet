@@ -1,4 +1,5 @@
 // A lane for each open package, under the nights, which thins as the dinners use it.
+import icons { Icon }
 import ../rules/days { week_length }
 import ../rules/lanes { Lane, Level, lanes_of }
 import ../state
@@ -34,6 +35,7 @@ view Row(lane: Lane) {
       <small class={if is_trouble { "waste" } else { "muted" }}>
         {describe_ending(lane)}
       </small>
+      if describe_freezing(lane) is some(text) { <span class="cold ice">{text}</span> }
     </div>
     for day, level in lane.levels key day {
       <div class="cell">
@@ -52,13 +54,25 @@ view Row(lane: Lane) {
 view Bar(lane: Lane, level: Level, day: Int) {
   is_first = day == 0 or lane.levels[day - 1] is none
   unit = lane.food.unit
+  earlier = if day > 0 { lane.levels[day - 1]?.storage } else { none }
 
   // The bar steps down in the middle of the night, from what there was to what's left.
   <i
+    class="{(earlier else level.storage).name}"
     class.sealed={not level.is_open}
     style.height="{100 * (level.left + level.used) / lane.amount}%"
   ></i>
-  <i class.sealed={not level.is_open} style.height="{100 * level.left / lane.amount}%"></i>
+  <i
+    class="{level.storage.name}"
+    class.sealed={not level.is_open}
+    style.height="{100 * level.left / lane.amount}%"
+  ></i>
+  if level.storage != :fresh and level.storage != earlier {
+    label = if level.storage == :frozen { "Frozen" } else { "Thawed" }
+    <span class="turn ice" role="img" aria-label={label} data-tip={label}>
+      <Icon name={if level.storage == :frozen { icons.snowflake } else { icons.droplet }}/>
+    </span>
+  }
   if is_first {
     <span class="start">
       {wording.amount(lane.amount, unit)} if not level.is_open {
@@ -79,6 +93,15 @@ view Bar(lane: Lane, level: Level, day: Int) {
       "−{wording.amount(level.used, unit)}"
     </span>
   }
+}
+
+fn describe_freezing(lane: Lane) -> Text? {
+  frozen = lane.freezing else {
+    return if lane.levels[0]?.storage == :thawed { "Thawed" } else { none }
+  }
+
+  start = if frozen.on < 0 { "In the freezer" } else { "Frozen on {state.day_name(frozen.on)}" }
+  "{start}, thawed for {state.day_name(frozen.thawed_for else return start)}"
 }
 
 fn describe_ending(lane: Lane) -> Text {
