@@ -30,7 +30,7 @@ pub view TripCard(trip: Trip) {
     </header>
     for aisle in Aisle.all if trip.to_buy.any(line => line.food.aisle == aisle) {
       <h4>{aisle.label}</h4>
-      for line in trip.to_buy if line.food.aisle == aisle key line.food.id {
+      for line in trip.to_buy if line.food.aisle == aisle key (line.food.id, line.to_freeze) {
         <Item day={trip.day} line={line}/>
       }
     }
@@ -49,7 +49,7 @@ view Item(day: Day, line: Line) {
       checked={line.is_ticked()}
       on.change={if checked { await tick(day, line) } else { take_back(day, line) }}
     />
-    <span class="name">{line.food.name}</span>
+    <span class="name">{name_of(line)}</span>
     <b>{to_buy(line)}</b>
     <small>{working(line)}</small>
   </label>
@@ -58,7 +58,7 @@ view Item(day: Day, line: Line) {
   if not line.ticks.is_empty() and not line.is_ticked() {
     <button
       class="link untick screen-only"
-      aria-label="Untick {line.food.name} on {state.day_name(day)}'s list"
+      aria-label="Untick {name_of(line)} on {state.day_name(day)}'s list"
       on.click={take_back(day, line)}
     >
       "Untick"
@@ -66,10 +66,12 @@ view Item(day: Day, line: Line) {
   }
 }
 
+fn name_of(line: Line) -> Text { "{line.food.name}{if line.to_freeze { ", to freeze" } else { "" }}" }
+
 fn tick(day: Day, take line: Line) {
   (today, trip_date) = (state.today(), state.plan.date_of(day))
   if line.night_missed(state.plan.day_of(today)) is some(night) {
-    until = state.day_name(state.plan.day_of(today) + line.food.keeps_sealed)
+    until = state.day_name(state.plan.day_of(today) + line.keeps())
     agrees = await dialog.confirm(
       "Tick off {line.food.name} before {state.day_name(day)}'s trip?",
       detail: "It would keep only until {until}, and it's for {state.day_name(night)}.",
@@ -85,7 +87,7 @@ fn tick(day: Day, take line: Line) {
   state.change(plan => tick_off(edit plan, day, line, today))
 }
 
-fn take_back(day: Day, line: Line) { state.change(plan => untick(edit plan, day, line.food.id)) }
+fn take_back(day: Day, line: Line) { state.change(plan => untick(edit plan, day, line.food.id, to_freeze: line.to_freeze)) }
 
 // A line that's ticked off shows all that was bought.
 fn to_buy(line: Line) -> Text {
@@ -109,7 +111,7 @@ fn working(line: Line) -> Text {
   }
 
   for day in line.ticked_too_early {
-    until = state.day_name(day + line.food.keeps_sealed)
+    until = state.day_name(day + line.keeps())
     sentences.push("What you ticked off on {state.day_name(day)} keeps only until {until}")
   }
 
@@ -141,7 +143,7 @@ fn need(line: Line) -> Text {
 
 fn copy_list(trip: Trip) {
   lines =
-    trip.to_buy.filter(line => not line.is_ticked()).map(line => "{line.food.name}: {to_buy(line)}")
+    trip.to_buy.filter(line => not line.is_ticked()).map(line => "{name_of(line)}: {to_buy(line)}")
   if await Clipboard.write(lines.join("\n")) {
     toasts.show("The list is copied.", kind: :success)
   } else {

@@ -45,6 +45,12 @@ pub data Food {
 
 pub Food is fields.Fields
 
+// How long a sealed package keeps from the day that it's bought. Only a damaged plan buys a food to
+// freeze that has no time for that, and then it's given no longer than in the fridge.
+pub fn Food.keeps(self, to_freeze: Bool) -> KeepingTime {
+  if to_freeze and @keeps_frozen is some(days) { days } else { @keeps_sealed }
+}
+
 // A dish has its picture's hue wherever it's drawn.
 pub table Picture | emoji: Str | hue: Int {
   chicken         | "🍗"       | 65

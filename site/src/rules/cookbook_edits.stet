@@ -17,13 +17,14 @@ pub fn save_food(edit plan: Plan, food: Food) -> Int {
   // A new package size changes nothing that the family already has.
   claim if (old plan).food(food.id) is some(was) {
     every storage: Storage, size: Int?, date: Int {
-      amount_in(plan.stock, food, storage, size, date) == amount_in(old plan.stock, was, storage, size, date)
+      amount_in(plan.stock, food, storage, size, date)
+        == amount_in(old plan.stock, was, storage, size, date)
     }
   }
 
   claim if (old plan).food(food.id) is some(was) {
-    every origin: Origin, size: Int {
-      ticked(plan, food, origin, size) == ticked(old plan, was, origin, size)
+    every origin: Origin, storage: Storage, size: Int {
+      ticked(plan, food, origin, storage, size) == ticked(old plan, was, origin, storage, size)
     }
   }
 

@@ -12,8 +12,8 @@ import ./supply {
 pub data Grocery { food: Food, supply: Supply }
 pub data Forecast { ledger: Ledger, groceries: List<Grocery> }
 
-pub spec fn Grocery.listed_on(self, trip: Int) -> Int {
-  packages_listed(@supply.lots, trip, @supply.packaging)
+pub spec fn Grocery.listed_on(self, trip: Int, to_freeze: Bool) -> Int {
+  packages_listed(@supply.lots, trip, to_freeze, @supply.packaging)
 }
 
 pub fn Forecast.of(plan: Plan) -> Forecast {
@@ -130,24 +130,25 @@ spec fn has_the_needs(plan: Plan, food: Food, held: Supply) -> Bool {
     demand.day == at
       and demand.need == planned.need(plan, demand.day, food.id)
       and demand.trip == (plan.last_trip(demand.day) else -1)
+      and demand.may_freeze == planned.may_freeze(plan, demand.day, food.id)
   }
 }
 
 // It has just the plan's ticks. Once a trip's nights are over, each kind of package that it ticked
 // off is followed, or else at least 99 of them are.
 spec fn has_the_ticks(plan: Plan, food: Food, held: Supply, current: Int) -> Bool {
-  every origin: Origin, size: Int {
-    ticked = planned.ticked(plan, food, origin, size)
-    held.packages_ticked(origin, size) == ticked
+  every origin: Origin, storage: Storage, size: Int {
+    ticked = planned.ticked(plan, food, origin, storage, size)
+    held.packages_ticked(origin, storage, size) == ticked
       and if origin.trip() is some(trip) and trip < current {
-        packages_unpacked(held.lots, origin, size) >= min(ticked, 99)
+        packages_unpacked(held.lots, origin, storage, size) >= min(ticked, 99)
       }
   }
 }
 
 spec fn lists_the_rest(held: Supply) -> Bool {
-  every trip in 0..7 {
-    packages_listed(held.lots, trip, held.packaging) == held.packages_needed(trip)
+  every trip: Day, to_freeze: Bool {
+    packages_listed(held.lots, trip, to_freeze, held.packaging) == held.packages_needed(trip, to_freeze)
   }
 }
 
@@ -156,6 +157,7 @@ fn packaging_of(food: Food) -> Packaging {
     size: food.package_size.units,
     keeps_sealed: food.keeps_sealed,
     keeps_opened: food.keeps_opened,
+    keeps_frozen: food.keeps_frozen,
   }
 }
 
@@ -185,7 +187,7 @@ fn follow(plan: Plan, food: Food) -> Supply {
     invariant lists_the_rest(held)
 
     trip = plan.last_trip(day)
-    held.provide(day, need_on(plan, day, food.id), trip)
+    held.provide(day, need_on(plan, day, food.id), trip, may_freeze: plan.buys_to_freeze(day, food.id))
 
     // What a trip has to spare is only known once the last of its dinners is provided for.
     is_last_dinner = day == last_day or plan.nights[day + 1].is_shopping_day
@@ -240,16 +242,16 @@ fn lots_at_home(plan: Plan, food: Food, packaging: Packaging) -> List<Lot> {
 }
 
 fn bags_of(plan: Plan, food: Food) -> List<Bag> {
-  claim every origin: Origin, size: Int {
-    packages_bagged(result, origin, size) == planned.ticked(plan, food, origin, size)
+  claim every origin: Origin, storage: Storage, size: Int {
+    packages_bagged(result, origin, storage, size) == planned.ticked(plan, food, origin, storage, size)
   }
 
   var bags = List<Bag>()
   for trip, night in plan.nights {
-    invariant every origin: Origin, size: Int {
+    invariant every origin: Origin, storage: Storage, size: Int {
       is_done = origin.trip() is some(on) and on < trip
-      packages_bagged(bags, origin, size)
-        == if is_done { planned.ticked(plan, food, origin, size) } else { 0 }
+      packages_bagged(bags, origin, storage, size)
+        == if is_done { planned.ticked(plan, food, origin, storage, size) } else { 0 }
     }
 
     if night.is_shopping_day { bags += bags_from(plan, food, trip) }
@@ -260,15 +262,17 @@ fn bags_of(plan: Plan, food: Food) -> List<Bag> {
 
 fn bags_from(plan: Plan, food: Food, trip: Day) -> List<Bag> {
   proved require plan.nights[trip].is_shopping_day
-  claim every origin: Origin, size: Int {
-    packages_bagged(result, origin, size)
-      == if origin.trip() == trip { planned.ticked(plan, food, origin, size) } else { 0 }
+  claim every origin: Origin, storage: Storage, size: Int {
+    packages_bagged(result, origin, storage, size)
+      == if origin.trip() == trip { planned.ticked(plan, food, origin, storage, size) } else { 0 }
   }
 
   plan.nights[trip].ticks.filter(tick => tick.food == food.id).map(tick => {
     bought_on = plan.bought_on(trip, tick)
     own = Packaging { ..packaging_of(food), size: tick.package_size(food).units }
-    Bag(Lot(:ticked(trip, bought_on), own.size, bought_on + food.keeps_sealed, own), tick.packages)
+    storage: Storage = if tick.is_to_freeze() { :frozen } else { :fresh }
+    use_by = bought_on + food.keeps(tick.is_to_freeze())
+    Bag(Lot(:ticked(trip, bought_on), own.size, use_by, own, storage: storage), tick.packages)
   })
 }
 

@@ -34,7 +34,7 @@ test "all the food that doesn't last until next week is shown to spoil" (week: W
       if evening.shops { ticked += larder.ticks[day].map(tick => tick.packs) }
     }
 
-    had = larder.size * fridge.days.sum(day => day.listed)
+    had = larder.size * fridge.days.sum(day => day.lines.sum(line => line.listed))
       + ticked.sum(packs => packs.count * larder.size_of(packs))
       + larder.shelf.sum(shelved => match shelved {
         :open(spoons, _, _) => spoons

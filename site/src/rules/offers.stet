@@ -106,8 +106,13 @@ fn packages_added(before: [Trip], after: [Trip]) -> Int {
   var added = 0
   for at, trip in after {
     for line in trip.to_buy {
-      listed =
-        before[at].to_buy.sum(was => if was.food.id == line.food.id { was.left_to_buy } else { 0 })
+      listed = before[at].to_buy.sum(
+        was => if was.food.id == line.food.id and was.to_freeze == line.to_freeze {
+          was.left_to_buy
+        } else {
+          0
+        }
+      )
       added += max(0, line.left_to_buy - listed)
     }
   }

@@ -18,7 +18,9 @@ pub table Pace    | minutes: Int? | label: Str {
 
 pub fn Pace.allows(self, recipe: Recipe) -> Bool { recipe.minutes <= (@minutes else return true) }
 
-pub data Cooking { recipe: Int, scale: Scale = :single, freezes_rest: Bool = false }
+// `buys_to_freeze` has the foods to buy and freeze, if they wouldn't keep from their trip.
+pub data Cooking { recipe: Int, scale: Scale = :single, freezes_rest: Bool = false, buys_to_freeze: List<Int> = [] }
+
 pub type Dinner = cook(Cooking) | leftovers(recipe: Int) | out
 
 pub fn Dinner.dish(self) -> Int? {
@@ -32,9 +34,13 @@ pub fn Dinner.dish(self) -> Int? {
 pub const max_guests = 20
 pub type Guests = Int where 0 <= it <= max_guests
 
+pub type Purpose = fresh | to_freeze
+
 // Some packages that were ticked off a shopping list together. If more are needed later, they get a
 // tick of their own. `size` is as it is for a Stock. Earlier versions saved no date.
-pub data Tick { food: Int, packages: Size, size: Amount? = none, ticked_on: time.Date? = none }
+pub data Tick { food: Int, packages: Size, size: Amount? = none, ticked_on: time.Date? = none, purpose: Purpose = :fresh }
+
+pub fn Tick.is_to_freeze(self) -> Bool { @purpose != :fresh }
 
 pub fn Tick.package_size(self, food: Food) -> Amount { @size else food.package_size }
 
@@ -190,4 +196,15 @@ pub fn Plan.set_scale(edit self, day: Day, scale: Scale) {
 
 pub fn Plan.set_freezing(edit self, day: Day, freezes_rest: Bool) {
   if edit @nights[day].dinner is some(:cook(cooking)) { cooking.freezes_rest = freezes_rest }
+}
+
+pub fn Plan.buys_to_freeze(self, day: Day, food: Int) -> Bool {
+  @nights[day].dinner is some(:cook(cooking)) and cooking.buys_to_freeze.has(food)
+}
+
+pub fn Plan.set_buying_to_freeze(edit self, day: Day, food: Int, is_chosen: Bool) {
+  if edit @nights[day].dinner is some(:cook(cooking)) {
+    cooking.buys_to_freeze.retain(id => id != food)
+    if is_chosen { cooking.buys_to_freeze.push(food) }
+  }
 }

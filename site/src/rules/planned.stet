@@ -84,6 +84,11 @@ pub spec fn need(plan: Plan, day: Day, food: Int) -> Int {
   (listed * cooking.scale.halves + 1) / 2
 }
 
+pub spec fn may_freeze(plan: Plan, day: Day, food: Int) -> Bool {
+  some(:cook(cooking)) = plan.nights[day].dinner else return false
+  any id in cooking.buys_to_freeze { id == food }
+}
+
 // How much of a food the plan has at home with this last good day, in sealed packages of this size.
 // With no size, it's how much is open.
 pub spec fn at_home(plan: Plan, food: Food, storage: Storage, size: Int?, use_by: Int) -> Int {
@@ -109,14 +114,15 @@ pub spec fn held(stock: Stock, food: Food, size: Int?) -> Int {
 }
 
 // How many packages of this size are ticked off a trip's list, and keep from a certain day.
-pub spec fn ticked(plan: Plan, food: Food, origin: Origin, size: Int) -> Int {
+pub spec fn ticked(plan: Plan, food: Food, origin: Origin, storage: Storage, size: Int) -> Int {
   :ticked(trip, keeps_from) = origin else return 0
   if not (0 <= trip < 7 and plan.nights[trip].is_shopping_day) { return 0 }
   plan.nights[trip].ticks.sum(tick => {
     is_alike = tick.food == food.id and (tick.size else food.package_size).units == size
     ticked_on = if tick.ticked_on is some(date) { days_until(plan, date) } else { trip }
     is_dated_so = keeps_from == if ticked_on < trip { ticked_on } else { trip }
-    if is_alike and is_dated_so { Int(tick.packages) } else { 0 }
+    is_stored_so = storage == if tick.purpose == :fresh { Storage.fresh } else { Storage.frozen }
+    if is_alike and is_dated_so and is_stored_so { Int(tick.packages) } else { 0 }
   })
 }
 
@@ -125,5 +131,6 @@ pub spec fn packaging(food: Food) -> Packaging {
     size: food.package_size.units,
     keeps_sealed: food.keeps_sealed,
     keeps_opened: food.keeps_opened,
+    keeps_frozen: food.keeps_frozen,
   }
 }

@@ -96,41 +96,47 @@ pub proof fn every_portion_is_counted(plan: Plan, ledger: Ledger) {
 pub proof fn lists_subtract_before_rounding(plan: Plan, groceries: [Grocery], trip: Trip) {
   require Forecast.of(plan) returns _ and groceries == Forecast.of(plan).groceries
   require trips(plan, Forecast.of(plan)) returns _ and trips(plan, Forecast.of(plan)).has(trip)
-  claim every food: Food {
-    listed(trip.to_buy, food) == groceries.sum(grocery => {
-      if grocery.food == food { to_buy(plan, grocery, trip) } else { 0 }
+  claim every food: Food, to_freeze: Bool {
+    listed(trip.to_buy, food, to_freeze) == groceries.sum(grocery => {
+      if grocery.food == food { to_buy(plan, grocery, trip, to_freeze) } else { 0 }
     })
   }
 
   prove every grocery in groceries {
-    grocery.listed_on(trip.day) == to_buy(plan, grocery, trip)
+    every to_freeze: Bool { grocery.listed_on(trip.day, to_freeze) == to_buy(plan, grocery, trip, to_freeze) }
   } by {
     adds_up_its_dinners(plan, grocery, trip)
   }
 }
 
-spec fn to_buy(plan: Plan, grocery: Grocery, trip: Trip) -> Int {
-  range_list(0, 7).sum(day => to_buy_for(plan, grocery, trip, day))
+spec fn to_buy(plan: Plan, grocery: Grocery, trip: Trip, to_freeze: Bool) -> Int {
+  range_list(0, 7).sum(day => to_buy_for(plan, grocery, trip, to_freeze, day))
 }
 
 // A night's need, less what's at home or ticked off and is good that night, in whole packages.
-// Nothing is bought that would have gone off by then.
-spec fn to_buy_for(plan: Plan, grocery: Grocery, trip: Trip, day: Int) -> Int {
+// Nothing is bought that would have gone off by then, and nothing is bought to freeze unless the
+// cook asked for that and fresh food wouldn't keep.
+spec fn to_buy_for(plan: Plan, grocery: Grocery, trip: Trip, to_freeze: Bool, day: Int) -> Int {
   food = grocery.food
-  if not trip.day <= day <= min(trip.until, trip.day + food.keeps_sealed) { return 0 }
+  if not trip.day <= day <= trip.until { return 0 }
+  keeps_fresh = day <= trip.day + food.keeps_sealed
+  keeps_frozen = food.keeps_frozen is some(days) and day <= trip.day + days
+  is_frozen = not keeps_fresh and keeps_frozen and planned.may_freeze(plan, day, food.id)
+  if not (if to_freeze { is_frozen } else { keeps_fresh }) { return 0 }
   missing = planned.need(plan, day, food.id) - on_hand(grocery.supply.lots, day, trip.day)
   max(0, missing).ceil_div(food.package_size.units)
 }
 
 proof fn adds_up_its_dinners(plan: Plan, grocery: Grocery, trip: Trip) {
   require supplies(plan, grocery.food, grocery.supply) and trip.lasts_until_the_next(plan)
-  claim grocery.listed_on(trip.day) == to_buy(plan, grocery, trip)
+  claim every to_freeze: Bool { grocery.listed_on(trip.day, to_freeze) == to_buy(plan, grocery, trip, to_freeze) }
 
   spec held = grocery.supply
 
   prove every day, demand in held.demands {
-    to_buy_for(plan, grocery, trip, day)
-      == if demand.trip == trip.day { demand.packages(held.packaging) } else { 0 }
+    every to_freeze: Bool {
+      to_buy_for(plan, grocery, trip, to_freeze, day) == demand.packages(trip.day, to_freeze, held.packaging)
+    }
   }
 }
 

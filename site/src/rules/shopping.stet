@@ -11,6 +11,7 @@ import ./supply { Purchase, max_surplus, nights_using }
 
 pub data Line {
   food: Food,
+  to_freeze: Bool,  // Packages that are bought to freeze have a line of their own.
   purchase: Purchase,
   left_to_buy: Int,      // How many of the purchase's packages the shopper is asked for.
   wanted_on: List<Day>,  // The nights that use those, in order.
@@ -20,9 +21,11 @@ pub data Line {
 
 pub fn Line.is_ticked(self) -> Bool { @left_to_buy == 0 }
 
+pub fn Line.keeps(self) -> Int { @food.keeps(@to_freeze) }
+
 // The first night that what's left to buy wouldn't last until, if it were ticked off today.
 pub fn Line.night_missed(self, today: Int) -> Day? {
-  @wanted_on.first_where(night => night > today + @food.keeps_sealed)
+  @wanted_on.first_where(night => night > today + @keeps())
 }
 
 // A trip buys for the nights from `day` to `until`. `at_home` has the foods that those nights need,
@@ -70,14 +73,21 @@ pub spec fn Trip.lasts_until_the_next(self, plan: Plan) -> Bool {
     and (@until == 6 or plan.nights[@until + 1].is_shopping_day)
 }
 
-pub spec fn listed(lines: [Line], food: Food) -> Int {
-  lines.sum(line => if line.food == food { line.left_to_buy } else { 0 })
+pub spec fn listed(lines: [Line], food: Food, to_freeze: Bool) -> Int {
+  lines.sum(line => if line.food == food and line.to_freeze == to_freeze {
+    line.left_to_buy
+  } else {
+    0
+  })
 }
 
 spec fn lists_all(lines: [Line], groceries: [Grocery], day: Day) -> Bool {
-  every food: Food {
-    listed(lines, food)
-      == groceries.sum(grocery => if grocery.food == food { grocery.listed_on(day) } else { 0 })
+  every food: Food, to_freeze: Bool {
+    listed(lines, food, to_freeze) == groceries.sum(grocery => if grocery.food == food {
+      grocery.listed_on(day, to_freeze)
+    } else {
+      0
+    })
   }
 }
 
@@ -87,19 +97,35 @@ fn lines_for(plan: Plan, forecast: Forecast, day: Day, next_trip: Int) -> List<L
 
   var lines = List<Line>()
   for grocery in forecast.groceries {
-    purchase = grocery.supply.purchase(day, next_trip)
-    if purchase.needed == 0 and purchase.packages == 0 { continue }
-    lines.push(Line {
-      food: grocery.food,
-      purchase,
-      left_to_buy: grocery.supply.left_to_buy(day),
-      wanted_on: nights_using(grocery.supply.lots.filter(lot => lot.origin == :listed(day))),
-      ticks: plan.nights[day].ticks.filter(tick => tick.food == grocery.food.id),
-      ticked_too_early: grocery.supply.ticked_too_early(day, next_trip),
-    })
+    if line_for(plan, grocery, day, next_trip, false) is some(line) { lines.push(line) }
+    if line_for(plan, grocery, day, next_trip, true) is some(line) { lines.push(line) }
   }
 
   lines.sorted_by(line => (Int(line.food.aisle), line.food.name[..]))
+}
+
+fn line_for(plan: Plan, grocery: Grocery, day: Day, next_trip: Int, to_freeze: Bool) -> Line? {
+  claim (result?.left_to_buy else 0) == grocery.listed_on(day, to_freeze)
+  claim if result is some(line) {
+    line.food == grocery.food
+      and line.to_freeze == to_freeze
+      and line.purchase.packages >= line.left_to_buy >= 0
+  }
+
+  Grocery { food, supply } = grocery
+  purchase = supply.purchase(day, next_trip, to_freeze: to_freeze)
+  if purchase.needed == 0 and purchase.packages == 0 { return none }
+  Line {
+    food,
+    to_freeze,
+    purchase,
+    left_to_buy: supply.left_to_buy(day, to_freeze: to_freeze),
+    wanted_on: nights_using(supply.listed(day, to_freeze)),
+    ticks: plan.nights[day].ticks.filter(
+      tick => tick.food == food.id and tick.is_to_freeze() == to_freeze
+    ),
+    ticked_too_early: supply.ticked_too_early(day, next_trip, to_freeze, food.keeps(to_freeze)),
+  }
 }
 
 pub fn Trip.left_to_buy(self) -> Int { @to_buy.sum(line => line.left_to_buy) }
@@ -117,11 +143,12 @@ pub fn tick_off(edit plan: Plan, day: Day, line: Line, today: time.Date) {
     packages: line.left_to_buy,
     size,
     ticked_on: today,
+    purpose: if line.to_freeze { :to_freeze } else { :fresh },
   })
 }
 
-pub fn untick(edit plan: Plan, day: Day, food: Int) {
-  plan.nights[day].ticks.retain(tick => tick.food != food)
+pub fn untick(edit plan: Plan, day: Day, food: Int, to_freeze: Bool = false) {
+  plan.nights[day].ticks.retain(tick => tick.food != food or tick.is_to_freeze() != to_freeze)
 }
 
 // What was ticked off goes under At home, up to a full line for each tick. Even a tick that has no
@@ -131,13 +158,14 @@ pub fn call_off_trip(edit plan: Plan, day: Day, today: time.Date) {
     food = plan.food(tick.food) else continue
     packages = Count.of(min(tick.packages, max_surplus)) else continue
     bought_on = min(plan.bought_on(day, tick), plan.day_of(today))
-    use_by = min(plan.date_of(bought_on + food.keeps_sealed), last_date)
+    use_by = min(plan.date_of(bought_on + food.keeps(tick.is_to_freeze())), last_date)
     save_stock(edit plan, Stock {
       id: unsaved,
       food: tick.food,
       holding: :sealed(packages),
       use_by,
       size: tick.package_size(food),
+      storage: if tick.is_to_freeze() { :frozen } else { :fresh },
     })
   }
 

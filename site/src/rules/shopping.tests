@@ -3,7 +3,7 @@ import ./kitchen { chicken, cook, cream, january, pasta, roast, small_plan, soup
 import ./next_week { week_after }
 import ./plan { Holding, Night, Stock }
 import ./supply { Use }
-import ./weeks { Dish, Week, spoon }
+import ./weeks { Dish, Record, Ticked, Week, spoon }
 
 fn trips_of(plan: Plan) -> List<Trip> { trips(plan, Forecast.of(plan)) }
 
@@ -79,8 +79,35 @@ test "each list is what's needed, less what's at home, in the fewest whole packa
   }
 }
 
-fn sums_for(food: Food, lines: [Line]) -> List<(Purchase, Int)> {
-  lines.filter(line => line.food == food).map(line => (line.purchase, line.left_to_buy))
+fn sums_for(food: Food, to_freeze: Bool, lines: [Line]) -> List<(Purchase, Int)> {
+  lines
+    .filter(line => line.food == food and line.to_freeze == to_freeze)
+    .map(line => (line.purchase, line.left_to_buy))
+}
+
+// What the plain fridge makes of a trip's fresh line, which is 0, or of its line to freeze.
+fn plain_purchase(days: [Record], ticks: [Ticked], kind: Int) -> Purchase {
+  packages = [0, 1].map(of => {
+    days[0].lines[of].listed
+      + ticks.filter(tick => tick.to_freeze == (of == 1)).sum(tick => tick.packs.count)
+  })
+
+  // One line also has the nights that use neither's packages.
+  main = if packages[0] == 0 and packages[1] > 0 { 1 } else { 0 }
+  own = days.filter(
+    day => day.from_line[kind] > 0 or (kind == main and day.from_line[1 - kind] == 0)
+  )
+  (bought, used) = (days[0].lines[kind], own.sum(day => day.from_line[kind]))
+  Purchase {
+    needed: spoon * own.sum(day => day.needed),
+    at_home: spoon * (own.sum(day => day.needed - day.short) - used),
+    short: spoon * own.sum(day => day.short),
+    packages: packages[kind],
+    surplus: bought.extra,
+    for_later: bought.opened_later.sorted()
+      .map(((day, spoons)) => Use { day, amount: spoon * spoons }),
+    reopens: bought.opened.size > 1 and bought.opened[..bought.opened.size - 1].sum() >= used,
+  }
 }
 
 test "each line agrees with a plain fridge that has sealed packages, spoiling and ticks" (
@@ -93,25 +120,16 @@ test "each line agrees with a plain fridge that has sealed packages, spoiling an
   for at, food in plan.foods {
     days = week.fridge(at).days
     for trip in lists {
-      own = days[trip.day..=trip.until]
-      opened = own[0].opened
-      purchase = Purchase {
-        needed: spoon * own.sum(day => day.needed),
-        at_home: spoon * own.sum(day => day.older),
-        short: spoon * own.sum(day => day.short),
-        packages: own[0].listed + week.larders[at].ticks[trip.day].sum(tick => tick.packs.count),
-        surplus: own[0].extra,
-        for_later: own[0].opened_later.sorted()
-          .map(((day, spoons)) => Use { day, amount: spoon * spoons }),
-        reopens: opened.size > 1
-          and opened[..opened.size - 1].sum() >= own.sum(day => day.needed - day.older - day.short),
+      for kind in 0..2 {
+        purchase =
+          plain_purchase(days[trip.day..=trip.until], week.larders[at].ticks[trip.day], kind)
+        is_at_home =
+          purchase.packages == 0 and purchase.needed > 0 and purchase.at_home == purchase.needed
+        line: List<(Purchase, Int)> = [(purchase, days[trip.day].lines[kind].listed)]
+        expect sums_for(food, kind == 1, trip.to_buy)
+          == if purchase.packages > 0 { line } else { [] }
+        expect sums_for(food, kind == 1, trip.at_home) == if is_at_home { line } else { [] }
       }
-
-      is_at_home =
-        purchase.packages == 0 and purchase.needed > 0 and purchase.at_home == purchase.needed
-      line: List<(Purchase, Int)> = [(purchase, own[0].listed)]
-      expect sums_for(food, trip.to_buy) == if purchase.packages > 0 { line } else { [] }
-      expect sums_for(food, trip.at_home) == if is_at_home { line } else { [] }
     }
   }
 }
@@ -149,13 +167,14 @@ test "calling off every trip loses nothing that was ticked off, and dates none o
   for at, larder in week.larders {
     bought = days.flat_map(day => {
       larder.ticks[day].flat_map(tick => {
-        use_by = min(Int(day), tick.on else day) + larder.keeps_sealed
-        List.filled(tick.packs.count, (use_by, spoon * larder.size_of(tick.packs)))
+        use_by = min(Int(day), tick.on else day) + larder.keeps(tick)
+        List.filled(tick.packs.count, (use_by, spoon * larder.size_of(tick.packs), tick.to_freeze))
       })
     })
 
     lots = Forecast.of(plan).groceries[at].supply.lots
-    expect lots.map(lot => (lot.use_by, Int(lot.amount))).sorted() == bought.sorted()
+    expect lots.map(lot => (lot.use_by, Int(lot.amount), lot.storage == :frozen)).sorted()
+      == bought.sorted()
   }
 }
 
@@ -193,7 +212,13 @@ test "each package keeps from its tick or its trip, whichever came first, wherev
     for trip in trips_of(plan).filter(it => it.day <= errand.night <= it.until) {
       for line in trip.to_buy.filter(it => not it.is_ticked()) {
         tick_off(edit plan, trip.day, line, january(11 + errand.today))
-        use_by = plan.date_of(min(Int(trip.day), errand.today) + line.food.keeps_sealed)
+        keeps = if line.to_freeze {
+          line.food.keeps_frozen else panic("it can't be frozen")
+        } else {
+          line.food.keeps_sealed
+        }
+
+        use_by = plan.date_of(min(Int(trip.day), errand.today) + keeps)
         bought += List.filled(line.left_to_buy, (line.food.id, use_by))
       }
     }

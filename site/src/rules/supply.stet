@@ -1,13 +1,22 @@
 // Follows one food through the week, package by package, and buys more of it as it runs out.
 // Amounts are in hundredths of the food's unit, and days are counted from the week's first night.
-import ./days { Day, KeepingTime }
+import ./days { Day, FrozenTime, KeepingTime }
 import ./freezing { Freezing, Storage }
 
 // Each sealed package is followed by itself, so there is a limit, as there is under At home.
 pub const max_surplus = 99
 
-pub data Packaging { size: Size, keeps_sealed: KeepingTime, keeps_opened: KeepingTime }
-  where size > 0
+pub data Packaging {
+  size: Size,
+  keeps_sealed: KeepingTime,
+  keeps_opened: KeepingTime,
+  keeps_frozen: FrozenTime? = none,
+} where size > 0
+
+// How long a sealed package keeps from the day that it's bought.
+pub spec fn Packaging.keeps(self, storage: Storage) -> Int {
+  if storage == :frozen { @keeps_frozen else @keeps_sealed } else { @keeps_sealed }
+}
 
 pub data Use { day: Day, amount: Size }
 
@@ -21,6 +30,13 @@ pub type Origin =
 pub fn Origin.trip(self) -> Int? {
   match self {
     :ticked(trip, _) | :listed(trip) => trip
+    else => none
+  }
+}
+
+pub fn Origin.bought_on(self) -> Int? {
+  match self {
+    :ticked(_, day) | :listed(day) => day
     else => none
   }
 }
@@ -50,6 +66,10 @@ pub type Lot {
   } else {
     @storage != :frozen
   }
+  // What's bought to freeze is frozen on the day that it counts as bought.
+  claim if @storage == :frozen and @freezing is some(frozen) {
+    frozen.until == @use_by and frozen.on == (@origin.bought_on() else min(-1, @use_by))
+  }
   // Frozen food is thawed before any dinner uses it.
   claim if @freezing is some(frozen) {
     every use in @uses { frozen.is_thawed_by(use.day) }
@@ -62,8 +82,11 @@ pub fn Lot.new(
   packaging: Packaging,
   storage: Storage = :fresh,
 ) -> Lot {
+  proved require (origin.bought_on() else use_by) <= use_by
+
   // What's in the freezer already was put there before the week began.
-  freezing = if storage == :frozen { Freezing { on: min(-1, use_by), until: use_by } } else { none }
+  on = origin.bought_on() else min(-1, use_by)
+  freezing = if storage == :frozen { Freezing { on, until: use_by } } else { none }
   Lot {
     origin,
     size: packaging.size,
@@ -75,6 +98,10 @@ pub fn Lot.new(
     storage,
     freezing,
   }
+}
+
+pub fn Lot.is_bought(self, trip: Int, to_freeze: Bool) -> Bool {
+  @origin.trip() == trip and (@storage == :frozen) == to_freeze
 }
 
 pub fn Lot.packages(self) -> Size { @amount / @size }
@@ -125,14 +152,16 @@ pub fn Lot.is_open_before(self, day: Int) -> Bool {
   @origin == :open_at_home or @uses.any(use => use.day < day)
 }
 
-pub spec fn Lot.is_good_on(self, day: Int) -> Bool { day <= @last_good_day() }
+pub spec fn Lot.is_good_on(self, day: Int) -> Bool {
+  day <= @last_good_day() and if @freezing is some(frozen) { frozen.on < day } else { true }
+}
 
 pub fn Lot.usable_on(self, day: Int) -> Size {
   spec is_home = if @origin.trip() is some(on) { on <= day } else { true }
   spec is_open_too_long =
     @origin != :open_at_home and @uses.size > 0 and day - @uses[0].day > @keeps_opened
   spec is_good = if @freezing is some(frozen) {
-    day <= frozen.until and day - (frozen.thawed_for else day) <= @keeps_opened
+    frozen.on < day <= frozen.until and day - (frozen.thawed_for else day) <= @keeps_opened
   } else {
     day <= @use_by and not is_open_too_long
   }
@@ -140,6 +169,7 @@ pub fn Lot.usable_on(self, day: Int) -> Size {
   claim result == if is_home and is_good { @left } else { 0 }
 
   if @origin.trip() is some(trip) and day < trip { return 0 }
+  if @freezing is some(frozen) and day <= frozen.on { return 0 }
   if day <= @good_until() { @left } else { 0 }
 }
 
@@ -168,8 +198,8 @@ pub spec fn used_on(lots: [Lot], day: Int) -> Int {
   lots.sum(lot => total_during(lot.uses, day, day + 1))
 }
 
-pub spec fn packages_listed(lots: [Lot], trip: Int, packaging: Packaging) -> Int {
-  lots.sum(lot => if lot.origin is :listed(on) and on == trip {
+pub spec fn packages_listed(lots: [Lot], trip: Int, to_freeze: Bool, packaging: Packaging) -> Int {
+  lots.sum(lot => if lot.origin is :listed(_) and lot.is_bought(trip, to_freeze) {
     Int(lot.amount / packaging.size)
   } else {
     0
@@ -269,6 +299,7 @@ fn Bag.open(edit self, day: Day, trip: Int, wanted: Size) -> Lot? {
     lot.is_opened_for(day, trip)
       and lot.origin == @sample.origin
       and lot.size == @sample.size
+      and lot.storage == @sample.storage
       and lot.packages() + @packages == old @packages
       and lot.uses[0].amount == given
       and given > 0
@@ -285,29 +316,48 @@ fn Bag.open(edit self, day: Day, trip: Int, wanted: Size) -> Lot? {
   lot
 }
 
-pub spec fn packages_bagged(bags: [Bag], origin: Origin, size: Int) -> Int {
+pub spec fn packages_bagged(bags: [Bag], origin: Origin, storage: Storage, size: Int) -> Int {
   bags.sum(bag => {
-    if bag.sample.origin == origin and bag.sample.size == size { Int(bag.packages) } else { 0 }
+    if bag.sample.origin == origin and bag.sample.storage == storage and bag.sample.size == size {
+      Int(bag.packages)
+    } else {
+      0
+    }
   })
 }
 
-pub spec fn packages_unpacked(lots: [Lot], origin: Origin, size: Int) -> Int {
+pub spec fn packages_unpacked(lots: [Lot], origin: Origin, storage: Storage, size: Int) -> Int {
   lots.sum(lot => {
-    is_alike = origin is :ticked(_, _) and lot.origin == origin and lot.size == size
+    is_alike = origin is :ticked(_, _)
+      and lot.origin == origin
+      and lot.storage == storage
+      and lot.size == size
     if is_alike { Int(lot.packages()) } else { 0 }
   })
 }
 
 // What one night needed, and how much of that was at home or ticked off. With no trip by then,
-// `trip` is -1.
-pub data Demand { day: Day, need: Size, trip: Int, found: Size }
+// `trip` is -1. `may_freeze` says whether the cook has asked to buy this food and freeze it.
+pub data Demand { day: Day, need: Size, trip: Int, found: Size, may_freeze: Bool }
 
-pub spec fn Demand.short(self, packaging: Packaging) -> Int {
-  if 0 <= @trip and @day - @trip <= packaging.keeps_sealed { 0 } else { @need - @found }
+// Whether its trip buys the rest to freeze. It's none if that trip can't supply this night at all.
+pub spec fn Demand.to_freeze(self, packaging: Packaging) -> Bool? {
+  if @trip < 0 { return none }
+  if @day - @trip <= packaging.keeps_sealed { return false }
+  if @may_freeze and packaging.keeps_frozen is some(days) and @day - @trip <= days {
+    true
+  } else {
+    none
+  }
 }
 
-pub spec fn Demand.packages(self, packaging: Packaging) -> Int {
-  (@need - @found - @short(packaging)).ceil_div(packaging.size)
+pub spec fn Demand.short(self, packaging: Packaging) -> Int {
+  if @to_freeze(packaging) is none { @need - @found } else { 0 }
+}
+
+pub spec fn Demand.packages(self, trip: Int, to_freeze: Bool, packaging: Packaging) -> Int {
+  is_asked = @trip == trip and @to_freeze(packaging) == to_freeze
+  if is_asked { (@need - @found).ceil_div(packaging.size) } else { 0 }
 }
 
 pub type Supply {
@@ -348,19 +398,20 @@ pub type Supply {
   }
 
 // How many packages the dinners that rely on a trip still need from it.
-pub spec fn Supply.packages_needed(self, trip: Int) -> Int {
-  @demands.sum(demand => if demand.trip == trip { demand.packages(@packaging) } else { 0 })
+pub spec fn Supply.packages_needed(self, trip: Int, to_freeze: Bool) -> Int {
+  @demands.sum(demand => demand.packages(trip, to_freeze, @packaging))
 }
 
-pub spec fn Supply.packages_ticked(self, origin: Origin, size: Int) -> Int {
-  packages_unpacked(@lots, origin, size) + packages_bagged(@bags, origin, size)
+pub spec fn Supply.packages_ticked(self, origin: Origin, storage: Storage, size: Int) -> Int {
+  packages_unpacked(@lots, origin, storage, size) + packages_bagged(@bags, origin, storage, size)
 }
 
 // No ticked package has been lost, made up, or given another size or date.
 spec fn Supply.has_the_ticks_of(self, before: Supply) -> Bool {
-  every origin: Origin, size: Int {
-    @packages_ticked(origin, size) == before.packages_ticked(origin, size)
-      and packages_unpacked(@lots, origin, size) >= packages_unpacked(before.lots, origin, size)
+  every origin: Origin, storage: Storage, size: Int {
+    @packages_ticked(origin, storage, size) == before.packages_ticked(origin, storage, size)
+      and packages_unpacked(@lots, origin, storage, size)
+        >= packages_unpacked(before.lots, origin, storage, size)
   }
 }
 
@@ -384,13 +435,14 @@ pub spec fn Lot.is_packed_as(self, packaging: Packaging) -> Bool {
 // A food's time runs from when it's bought, however late it's used. What's left unticked is only
 // counted on until a trip makes up for it.
 pub spec fn Lot.is_dated_by(self, packaging: Packaging, made_up_on: [Day?; 7]) -> Bool {
+  keeps = packaging.keeps(@storage)
   match @origin {
-    :ticked(trip, bought_on) => bought_on <= trip and @use_by == bought_on + packaging.keeps_sealed
+    :ticked(trip, bought_on) => bought_on <= trip and @use_by == bought_on + keeps
     :listed(trip) => 0 <= trip < 7
       and if made_up_on[trip] is some(later) {
-        @use_by == min(trip + packaging.keeps_sealed, later - 1)
+        @use_by == min(trip + keeps, later - 1)
       } else {
-        @use_by == trip + packaging.keeps_sealed
+        @use_by == trip + keeps
       }
     else => true
   }
@@ -414,7 +466,7 @@ pub fn Supply.new(
 }
 
 // Finds what one dinner needs. `trip` is the last shopping day up to that night, if there is one.
-pub fn Supply.provide(edit self, day: Day, need: Size, trip: Day?) {
+pub fn Supply.provide(edit self, day: Day, need: Size, trip: Day?, may_freeze: Bool = false) {
   proved require @is_ready_for(day, trip else -1)
   proved require if trip is some(on) and @made_up_on[on] is some(later) { day < later }
   spec at_home = (old @lots).sum(lot => lot.usable_on(day))
@@ -422,7 +474,11 @@ pub fn Supply.provide(edit self, day: Day, need: Size, trip: Day?) {
   spec unfrozen = unfrozen_on(old @lots, day)
   spec missing = need - at_home - ticked
   spec will_keep = trip is some(on) and on <= day <= on + old @packaging.keeps_sealed
-  spec is_bought = missing > 0 and will_keep
+  spec will_freeze = may_freeze
+    and trip is some(on)
+    and (old @packaging).keeps_frozen is some(days)
+    and day <= on + days
+  spec is_bought = missing > 0 and (will_keep or will_freeze)
 
   // Food is listed just when what's usable falls short, and the trip's will still be good.
   claim @lots.count(lot => lot.origin is :listed(_))
@@ -433,6 +489,7 @@ pub fn Supply.provide(edit self, day: Day, need: Size, trip: Day?) {
     bought = @lots[@lots.size - 1]
     bought.origin is :listed(on)
       and trip == on
+      and (bought.storage == :frozen) == not will_keep
       and bought.amount % @packaging.size == 0
       and missing <= bought.amount < missing + @packaging.size
       and bought.left == bought.amount - missing
@@ -458,9 +515,11 @@ pub fn Supply.provide(edit self, day: Day, need: Size, trip: Day?) {
     and demand.day == day
     and demand.need == need
     and demand.trip == (trip else -1)
-  claim every on: Day {
-    added = if trip == on { @demands[old @demands.size].packages(@packaging) } else { 0 }
-    packages_listed(@lots, on, @packaging) == packages_listed(old @lots, on, @packaging) + added
+    and demand.may_freeze == may_freeze
+  claim every on: Day, to_freeze: Bool {
+    added = @demands[old @demands.size].packages(on, to_freeze, @packaging)
+    packages_listed(@lots, on, to_freeze, @packaging)
+      == packages_listed(old @lots, on, to_freeze, @packaging) + added
   }
 
   claim every storage: Storage, size: Int?, use_by: Int {
@@ -482,19 +541,27 @@ pub fn Supply.provide(edit self, day: Day, need: Size, trip: Day?) {
   }
 
   prove need - lacking == min(need, on_hand(@lots, day, trip else -1))
-  @demands =
-    proof_only(@demands + [Demand { day, need, trip: trip else -1, found: need - lacking }])
+  @demands = proof_only(
+    @demands + [Demand { day, need, trip: trip else -1, found: need - lacking, may_freeze }]
+  )
   if lacking == 0 { return }
-  if trip is some(on) and on <= day <= on + @packaging.keeps_sealed {
+  if trip is some(on) and way_to_buy(@packaging, day - on, may_freeze) is some((storage, keeps)) {
     amount = lacking.ceil_div(@packaging.size) * @packaging.size
-    var use_by = on + @packaging.keeps_sealed
+    var use_by = on + keeps
     if @made_up_on[on] is some(later) { use_by = min(use_by, later - 1) }
-    var lot = Lot(:listed(on), amount, use_by, @packaging)
+    var lot = Lot(:listed(on), amount, use_by, @packaging, storage: storage)
     _ = lot.draw(day, lacking)
     @lots.push(lot)
   } else {
     @shortages.push(Use { day, amount: lacking })
   }
+}
+
+// How to store a food that has to last this many days from its trip, and how long it then keeps.
+fn way_to_buy(packaging: Packaging, days: Int, may_freeze: Bool) -> (Storage, Int)? {
+  if days <= packaging.keeps_sealed { return (Storage.fresh, Int(packaging.keeps_sealed)) }
+  keeps = try packaging.keeps_frozen
+  if may_freeze and days <= keeps { (Storage.frozen, Int(keeps)) } else { none }
 }
 
 // Uses the lots in their turn, and returns how much is still lacking.
@@ -513,16 +580,18 @@ fn draw_from(edit lots: List<Lot>, day: Day, need: Size) -> Size {
     if night <= day { on_hand(lots, night, trip) == on_hand(old lots, night, trip) }
   }
 
-  claim every trip: Day, packaging: Packaging {
-    packages_listed(lots, trip, packaging) == packages_listed(old lots, trip, packaging)
+  claim every trip: Day, to_freeze: Bool, packaging: Packaging {
+    packages_listed(lots, trip, to_freeze, packaging)
+      == packages_listed(old lots, trip, to_freeze, packaging)
   }
 
   claim every storage: Storage, size: Int?, use_by: Int {
     stocked(lots, storage, size, use_by) == stocked(old lots, storage, size, use_by)
   }
 
-  claim every origin: Origin, size: Int {
-    packages_unpacked(lots, origin, size) == packages_unpacked(old lots, origin, size)
+  claim every origin: Origin, storage: Storage, size: Int {
+    packages_unpacked(lots, origin, storage, size)
+      == packages_unpacked(old lots, origin, storage, size)
   }
 
   claim every trip: Int {
@@ -576,9 +645,10 @@ fn open_bags(
     lot.is_opened_for(day, trip) and (is_enough or lot.left == 0)
   }
 
-  claim every origin: Origin, size: Int {
-    packages_unpacked(result.0, origin, size) + packages_bagged(bags, origin, size)
-      == packages_bagged(old bags, origin, size)
+  claim every origin: Origin, storage: Storage, size: Int {
+    packages_unpacked(result.0, origin, storage, size)
+        + packages_bagged(bags, origin, storage, size)
+      == packages_bagged(old bags, origin, storage, size)
   }
 
   // A night that lacks something has emptied every bag that it can use, and none is ever refilled.
@@ -609,12 +679,15 @@ fn open_bags(
 proof fn only_ticks_were_opened(lots: [Lot], day: Day, trip: Int, packaging: Packaging) {
   require every lot in lots { lot.is_opened_for(day, trip) }
   claim lots.count(lot => lot.origin is :listed(_)) == 0
-  claim every on: Day { packages_listed(lots, on, packaging) == 0 }
+  claim every on: Day, to_freeze: Bool { packages_listed(lots, on, to_freeze, packaging) == 0 }
   claim every storage: Storage, size: Int?, use_by: Int {
     stocked(lots, storage, size, use_by) == 0
   }
 
-  claim every origin: Origin, size: Int { packages_unpacked(lots, origin, size) >= 0 }
+  claim every origin: Origin, storage: Storage, size: Int {
+    packages_unpacked(lots, origin, storage, size) >= 0
+  }
+
   claim every night: Day { night == day or used_on(lots, night) == 0 }
   claim every night: Day, on: Int { night > day or on_hand(lots, night, on) >= 0 }
   claim on_hand(lots, day, trip) == used_on(lots, day) + lots.sum(lot => lot.left)
@@ -631,14 +704,16 @@ pub fn Supply.keep_surplus(edit self, trip: Day) {
       == if bag.sample.origin.trip() == trip { max(0, bag.packages - 99) } else { bag.packages }
   }
 
-  claim every origin: Origin, size: Int {
+  claim every origin: Origin, storage: Storage, size: Int {
     if origin.trip() == trip {
-      packages_unpacked(@lots, origin, size) >= min(@packages_ticked(origin, size), 99)
+      packages_unpacked(@lots, origin, storage, size)
+        >= min(@packages_ticked(origin, storage, size), 99)
     }
   }
 
-  claim every on: Day {
-    packages_listed(@lots, on, @packaging) == packages_listed(old @lots, on, @packaging)
+  claim every on: Day, to_freeze: Bool {
+    packages_listed(@lots, on, to_freeze, @packaging)
+      == packages_listed(old @lots, on, to_freeze, @packaging)
   }
 
   claim every storage: Storage, size: Int?, use_by: Int {
@@ -650,9 +725,10 @@ pub fn Supply.keep_surplus(edit self, trip: Day) {
   }
 
   for at in 0..@bags.size {
-    invariant every origin: Origin, size: Int {
-      done = packages_bagged((old @bags)[..at], origin, size)
-      gained = packages_unpacked(@lots, origin, size) - packages_unpacked(old @lots, origin, size)
+    invariant every origin: Origin, storage: Storage, size: Int {
+      done = packages_bagged((old @bags)[..at], origin, storage, size)
+      gained = packages_unpacked(@lots, origin, storage, size)
+        - packages_unpacked(old @lots, origin, storage, size)
       gained >= if origin.trip() == trip { min(done, 99) } else { 0 }
     }
 
@@ -664,13 +740,17 @@ pub fn Supply.keep_surplus(edit self, trip: Day) {
   }
 }
 
-pub fn Supply.left_to_buy(self, trip: Int) -> Int {
-  claim result == packages_listed(@lots, trip, @packaging)
-
-  @lots.filter(lot => lot.origin == :listed(trip)).sum(lot => lot.packages())
+pub fn Supply.listed(self, trip: Int, to_freeze: Bool) -> List<Lot> {
+  @lots.filter(lot => lot.origin is :listed(_) and lot.is_bought(trip, to_freeze))
 }
 
-// What one trip has to get of a food.
+pub fn Supply.left_to_buy(self, trip: Int, to_freeze: Bool = false) -> Int {
+  claim result == packages_listed(@lots, trip, to_freeze, @packaging)
+
+  @listed(trip, to_freeze).sum(lot => lot.packages())
+}
+
+// What one trip has to get of a food, either fresh or to freeze.
 pub data Purchase {
   needed: Int,
   at_home: Int,    // The part that's there already, from before the week or from an earlier trip.
@@ -682,13 +762,15 @@ pub data Purchase {
 }
 
 // The trip on day `trip` has to last until the day `next_trip`.
-pub fn Supply.purchase(self, trip: Int, next_trip: Int) -> Purchase {
-  claim result.packages >= packages_listed(@lots, trip, @packaging) >= 0
+pub fn Supply.purchase(self, trip: Int, next_trip: Int, to_freeze: Bool = false) -> Purchase {
+  claim result.packages >= packages_listed(@lots, trip, to_freeze, @packaging) >= 0
 
-  bought = @lots.filter(lot => lot.origin.trip() == trip)
+  bought = @lots.filter(lot => lot.is_bought(trip, to_freeze))
+  if to_freeze and bought.is_empty() { return Purchase { needed: 0, at_home: 0, packages: 0 } }
+  counted = @nights_counted(trip, next_trip, to_freeze)
   opened = bought.filter(lot => lot.is_open_before(next_trip)).sorted_by(lot => lot.uses[0].day)
-  others = @lots.filter(lot => lot.origin.trip() != trip)
-  short = @shortages.filter(lack => trip <= lack.day < next_trip).sum(lack => lack.amount)
+  short = @shortages.filter(lack => counted.has(lack.day)).sum(lack => lack.amount)
+  used = @lots.flat_map(lot => lot.uses).filter(use => counted.has(use.day)).sum(use => use.amount)
   unused = opened.sum(lot => lot.amount) - used_during(opened, trip, next_trip)
   nights = nights_using(opened).filter(night => night < next_trip)
   for_later = bought.filter_map(lot => {
@@ -697,26 +779,49 @@ pub fn Supply.purchase(self, trip: Int, next_trip: Int) -> Purchase {
   })
 
   Purchase {
-    needed: used_during(@lots, trip, next_trip) + short,
-    at_home: used_during(others, trip, next_trip),
+    needed: used + short,
+    at_home: used - used_during(bought, trip, next_trip),
     short,
     packages: bought.sum(lot => lot.packages()),
     // A package that has gone off before a dinner that wanted it isn't one too many.
-    surplus: bought.count(lot => lot.uses.is_empty() and nights.all(night => night <= lot.use_by)),
+    surplus: bought.count(
+      lot => lot.uses.is_empty() and nights.all(night => night <= lot.good_until())
+    ),
     for_later: for_later.sorted_by(use => (use.day, use.amount)),
     reopens: opened.last() is some(last) and unused >= last.size,
   }
 }
 
+// The nights whose needs a line adds up. If a food has two lines, each has the nights that use its
+// packages, and the fresh one has any others.
+fn Supply.nights_counted(self, trip: Int, next_trip: Int, to_freeze: Bool) -> List<Int> {
+  nights = List.filled_by(next_trip - trip, at => trip + at)
+  twins = @lots.filter(lot => lot.is_bought(trip, not to_freeze))
+  if twins.is_empty() { return nights }
+  own = @lots.filter(lot => lot.is_bought(trip, to_freeze))
+  has_others = not to_freeze and not own.is_empty()
+  nights.filter(night => {
+    used_during(own, night, night + 1) > 0
+      or (has_others and used_during(twins, night, night + 1) == 0)
+  })
+}
+
 // The days on which packages were ticked off that don't last until one of this trip's dinners, and
 // would have if they'd been bought on their trip.
-pub fn Supply.ticked_too_early(self, trip: Int, next_trip: Int) -> List<Int> {
-  nights = nights_using(@lots.filter(lot => lot.origin.trip() == trip))
+pub fn Supply.ticked_too_early(
+  self,
+  trip: Int,
+  next_trip: Int,
+  to_freeze: Bool,
+  keeps: Int,
+) -> List<Int> {
+  nights = nights_using(@lots.filter(lot => lot.is_bought(trip, to_freeze)))
   var days = List<Int>()
   for lot in @lots {
     :ticked(on, bought_on) = lot.origin else continue
     if on > trip or lot.left == 0 or lot.good_until() < lot.use_by { continue }
-    until = min(on + @packaging.keeps_sealed, next_trip - 1)
+    if not lot.is_bought(on, to_freeze) or lot.stored() != lot.storage { continue }
+    until = min(on + keeps, next_trip - 1)
     if nights.any(night => lot.use_by < night <= until) and not days.has(bought_on) {
       days.push(bought_on)
     }

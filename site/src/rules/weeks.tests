@@ -2,8 +2,8 @@
 import ./cookbook { Amount, Hundredths, Scale }
 import ./days { Day }
 import ./freezing { Storage }
-import ./kitchen { cook, january, pasta, roast, small_plan, soup }
-import ./plan { Holding, Plan, Stash, Stock, Tick }
+import ./kitchen { chicken, cook, cream, january, pasta, roast, small_plan, soup }
+import ./plan { Holding, Plan, Purpose, Stash, Stock, Tick }
 
 // Food is counted in spoons, each of which is this many hundredths of its unit.
 pub const spoon = 25
@@ -11,6 +11,7 @@ pub const spoon = 25
 type Spoons = Int where 1 <= it <= 10
 type Few = Int where 1 <= it <= 4
 type Days = Int where 0 <= it <= 16
+type FrozenDays = Int where 1 <= it <= 16
 type NearDay = Int where -4 <= it <= 16
 
 pub table Dish | id: Int | chicken: Int | cream: Int {
@@ -19,7 +20,7 @@ pub table Dish | id: Int | chicken: Int | cream: Int {
   pasta        | pasta   | 0            | 6
 }
 
-pub type Choice = nothing | cook(Dish, Scale, freezes: Bool) | reheat(Dish)
+pub type Choice = nothing | cook(Dish, Scale, freezes: Bool, buys_to_freeze: Bool) | reheat(Dish)
 pub data Evening { shops: Bool, choice: Choice }
 
 // With no size, they have their food's, as packages that an earlier version saved do.
@@ -29,7 +30,7 @@ fn Packs.amount(self) -> Amount? { Hundredths.units(spoon * try @size) }
 
 pub type Shelved = open(Spoons, use_by: NearDay, Storage) | sealed(Packs, use_by: NearDay, Storage)
 type Shelf = List<Shelved> where it.size <= 4
-pub data Ticked { packs: Packs, on: NearDay? }
+pub data Ticked { packs: Packs, on: NearDay?, to_freeze: Bool }
 type Ticks = List<Ticked> where it.size <= 2
 
 // All about one food. `ticks` has the packages that were ticked off on each day.
@@ -37,6 +38,7 @@ pub data Larder {
   size: Spoons,
   keeps_sealed: Days,
   keeps_opened: Days,
+  keeps_frozen: FrozenDays?,
   shelf: Shelf,
   ticks: [Ticks; 7],
 }
@@ -44,6 +46,10 @@ pub data Larder {
 pub fn Larder.size_of(self, packs: Packs) -> Int { packs.size else @size }
 
 pub data Tub { dish: Dish, portions: Few, cooked_on: NearDay, is_frozen: Bool }
+
+pub fn Larder.keeps(self, ticked: Ticked) -> Int {
+  if ticked.to_freeze { @keeps_frozen else @keeps_sealed } else { @keeps_sealed }
+}
 
 // The larders are the chicken's and the cream's.
 pub data Week { evenings: [Evening; 7], larders: [Larder; 2], tubs: [Tub?; 3], dishes_keep: Days }
@@ -55,8 +61,12 @@ pub fn Week.plan(self) -> Plan {
     plan.nights[day].is_shopping_day = evening.shops
     plan.nights[day].dinner = match evening.choice {
       :nothing => none
-      :cook(dish, scale, freezes) => cook(dish.id, scale: scale, freezes_rest: freezes)
+      :cook(dish, scale, freezes, _) => cook(dish.id, scale: scale, freezes_rest: freezes)
       :reheat(dish) => :leftovers(dish.id)
+    }
+
+    if evening.choice is :cook(_, _, _, true) {
+      for food in [chicken, cream] { plan.set_buying_to_freeze(day, food, true) }
     }
   }
 
@@ -75,10 +85,12 @@ fn stock_up(edit plan: Plan, at: Size, larder: Larder) {
   plan.foods[at].package_size = Hundredths.units(larder.size * spoon)
   plan.foods[at].keeps_sealed = larder.keeps_sealed
   plan.foods[at].keeps_opened = larder.keeps_opened
+  plan.foods[at].keeps_frozen = larder.keeps_frozen
   for day, ticked in larder.ticks {
     for tick in ticked {
       (packages, ticked_on) = (tick.packs.count, tick.on.map(on => plan.date_of(on)))
-      plan.nights[day].ticks.push(Tick { food, packages, size: tick.packs.amount(), ticked_on })
+      purpose: Purpose = if tick.to_freeze { :to_freeze } else { :fresh }
+      plan.nights[day].ticks.push(Tick { food, packages, size: tick.packs.amount(), ticked_on, purpose })
     }
   }
 
@@ -100,22 +112,29 @@ pub data Item {
   trip: Int? = none,
   is_listed: Bool = false,
   storage: Storage = :fresh,
+  line: Int = 0,  // It's 1 if it was bought to freeze.
+  serves_from: Int = 0,
 }
 
 fn Item.spoonfuls(self) -> List<Item> { List.filled(@spoons, Item { ..self, is_sealed: false, spoons: 1 }) }
 
-// What happened on one day. `older` is the part of what's used that its own trip didn't buy.
-// `opened` has the size of each package from that day's trip that the trip's own nights open, and
-// `opened_later` has the night and the size of each that's opened after those.
-pub data Record {
-  needed: Int = 0,
-  older: Int = 0,
-  short: Int = 0,
+// What became of one line of a list. `opened` has the size of each package that the trip's own
+// nights open, and `opened_later` has the night and the size of each that's opened after those.
+pub data Bought {
   listed: Int = 0,
   extra: Int = 0,
-  unticked_from: List<Int> = [],  // The trips whose unticked packages it used.
   opened: List<Int> = [],
   opened_later: List<(Day, Int)> = [],
+}
+
+// What happened on one day. `from_line` is how much it used from each of its own trip's two lines.
+pub data Record {
+  needed: Int = 0,
+  short: Int = 0,
+  from_line: [Int; 2] = [0, 0],
+  unticked_from: List<Int> = [],  // The trips whose unticked packages it used.
+  thawed: Int = 0,
+  lines: List<Bought> = List.filled(2, Bought {}),  // Those of this day's trip, if it has one.
 }
 
 // `ticked` has what the last trip ticked off, which waits until there's nothing else.
@@ -141,18 +160,18 @@ pub fn Week.fridge(self, at: Size) -> Fridge {
 
   for day, evening in @evenings {
     if evening.shops {
-      fridge.unpack_extras(trip)
+      fridge.unpack_extras()
       fridge.bring_home(larder, day)
       trip = day
     }
 
-    :cook(dish, scale, _) = evening.choice else continue
+    :cook(dish, scale, _, buys_to_freeze) = evening.choice else continue
     for _ in 0..[dish.chicken, dish.cream][at] * scale.halves / 2 {
-      fridge.take_a_spoon(larder, day, trip)
+      fridge.take_a_spoon(larder, day, trip, buys_to_freeze)
     }
   }
 
-  fridge.unpack_extras(trip)
+  fridge.unpack_extras()
   fridge
 }
 
@@ -166,11 +185,14 @@ fn Fridge.put(edit self, item: Item) {
   }
 }
 
-// Takes one package out of the freezer, if any is good.
+// Takes one package out of the freezer, if any is good. Some may be among the trip's ticks.
 fn Fridge.thaw(edit self, larder: Larder, day: Day) {
-  @freezer.sort_by(item => (item.good_until, item.is_sealed, item.spoons))
-  item = @freezer.remove(@freezer.find_where(item => item.good_until >= day) else return)
-  @put(Item { ..item, good_until: min(item.good_until, day + larder.keeps_opened), storage: :thawed })
+  best = (@freezer + @ticked)
+    .filter(item => item.storage == :frozen and item.serves_from <= day <= item.good_until)
+    .min_by(item => (item.good_until, item.is_sealed, item.spoons)) else return
+  if @freezer.find(best) is some(at) { _ = @freezer.remove(at) } else { _ = @ticked.remove(@ticked.find(best) else panic("it's in one of them")) }
+  @days[day].thawed += best.spoons
+  @put(Item { ..best, good_until: min(best.good_until, day + larder.keeps_opened), storage: :thawed })
 }
 
 // All that's left, with what's open in spoonfuls.
@@ -181,33 +203,44 @@ pub fn Fridge.contents(self) -> List<Item> {
 fn Fridge.bring_home(edit self, larder: Larder, trip: Int) {
   for ticked in larder.ticks[trip] {
     (packs, bought_on) = (ticked.packs, min(trip, ticked.on else trip))
-    (good_until, spoons) = (bought_on + larder.keeps_sealed, larder.size_of(packs))
-    @ticked += List.filled(packs.count, Item { good_until, is_sealed: true, spoons, trip })
+    (good_until, spoons) = (bought_on + larder.keeps(ticked), larder.size_of(packs))
+    var item = Item { good_until, is_sealed: true, spoons, trip }
+    if ticked.to_freeze { item = Item { ..item, storage: :frozen, line: 1, serves_from: bought_on + 1 } }
+    @ticked += List.filled(packs.count, item)
   }
 
   @ticked.sort_by(item => item.good_until)
 }
 
-fn Fridge.buy(edit self, larder: Larder, trip: Int) {
+fn Fridge.buy(edit self, larder: Larder, day: Day, trip: Int, may_freeze: Bool) {
   good_until = trip + larder.keeps_sealed
-  @items.push(Item { good_until, is_sealed: true, spoons: larder.size, trip, is_listed: true })
-  @days[trip].listed += 1
+  item = Item { good_until, is_sealed: true, spoons: larder.size, trip, is_listed: true }
+  if day <= good_until {
+    @items.push(item)
+    @days[trip].lines[0].listed += 1
+  } else if may_freeze and larder.keeps_frozen is some(keeps) and day <= trip + keeps {
+    @freezer.push(Item { ..item, good_until: trip + keeps, storage: :frozen, line: 1 })
+    @days[trip].lines[1].listed += 1
+    @thaw(larder, day)
+  }
 }
 
-fn Fridge.unpack_extras(edit self, last_trip: Int?) {
-  @days[last_trip else return].extra = @ticked.size
-  @items += replace(edit @ticked, [])
+fn Fridge.unpack_extras(edit self) {
+  for item in replace(edit @ticked, []) {
+    @days[item.trip else continue].lines[item.line].extra += 1
+    @put(item)
+  }
 }
 
-fn Fridge.take_a_spoon(edit self, larder: Larder, day: Day, trip: Int?) {
+fn Fridge.take_a_spoon(edit self, larder: Larder, day: Day, trip: Int?, may_freeze: Bool) {
   @days[day].needed += 1
   @items.retain(item => item.good_until >= day)
-  if @items.is_empty() and @ticked.find_where(item => item.good_until >= day) is some(at) {
+  if @items.is_empty() and @ticked.find_where(item => item.storage != :frozen and item.good_until >= day) is some(at) {
     @items.push(@ticked.remove(at))
   }
 
   if @items.is_empty() { @thaw(larder, day) }
-  if @items.is_empty() and trip is some(on) and day - on <= larder.keeps_sealed { @buy(larder, on) }
+  if @items.is_empty() and trip is some(on) { @buy(larder, day, on, may_freeze) }
   if @items.is_empty() {
     @days[day].short += 1
     return
@@ -215,19 +248,19 @@ fn Fridge.take_a_spoon(edit self, larder: Larder, day: Day, trip: Int?) {
 
   @items.sort_by(item => (item.good_until, item.is_sealed, item.storage != :thawed))
   first = @items.remove(0)
-  if first.trip != trip { @days[day].older += 1 }
+  if first.trip is some(on) and trip == on { @days[day].from_line[first.line] += 1 }
   if first.is_listed and first.trip is some(on) { @days[day].unticked_from.push(on) }
 
   // What was ticked off too early for a dinner is thrown out, and isn't counted as an extra.
-  if first.trip == trip { @ticked.retain(item => item.good_until >= day) }
+  if first.trip == trip { @ticked.retain(item => item.good_until >= day or item.line != first.line) }
   if first.is_sealed {
     if first.trip is some(on) {
       // A package is extra only if no dinner opens it all week.
       if trip == on {
-        @days[on].opened.push(first.spoons)
+        @days[on].lines[first.line].opened.push(first.spoons)
       } else {
-        @days[on].extra -= 1
-        @days[on].opened_later.push((day, first.spoons))
+        @days[on].lines[first.line].extra -= 1
+        @days[on].lines[first.line].opened_later.push((day, first.spoons))
       }
     }
 
