@@ -174,6 +174,7 @@ pub fn remedy(plan: Plan, change: Remedy) -> Text {
     :cook_more(day, _) => "Cook more on {day_name(plan, day)}"
     :freeze(day) => "Freeze it on {day_name(plan, day)}"
     :freeze_today(_) => "Freeze it today"
+    :buy_to_freeze(_, _, trip) => "Buy it on {day_name(plan, trip)} and freeze it"
     :shop_again(day, _) if plan.nights[day].is_shopping_day =>
       "Add it to {day_name(plan, day)}'s trip"
     :shop(day) | :shop_again(day, _) => "Add a trip on {day_name(plan, day)}"

@@ -68,12 +68,13 @@ pub fn lanes_of(forecast: Forecast) -> List<Lane> {
 // frozen or thawed this week.
 fn is_worth_watching(lot: Lot) -> Bool {
   stays_open = lot.uses.first() is some(first) and first.amount < lot.amount
-  lot.origin == :open_at_home or stays_open or will_spoil(lot) or lot.stored() != lot.storage
+  is_bought_to_freeze = lot.storage == :frozen and lot.origin.trip() is not none
+  lot.origin == :open_at_home or stays_open or will_spoil(lot) or lot.stored() != lot.storage or is_bought_to_freeze
 }
 
-// A bar begins with its trip, or with its tick if it would be over by then.
+// A bar begins with its trip, or with its tick if it spoils or is frozen before then.
 fn first_shown(lot: Lot) -> Int {
-  if lot.origin is :ticked(trip, bought_on) and lot.good_until() < trip { return bought_on }
+  if lot.origin is :ticked(trip, bought_on) and (lot.freezing?.on else lot.good_until()) < trip { return bought_on }
   lot.origin.trip() else 0
 }
 

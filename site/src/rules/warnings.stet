@@ -226,16 +226,35 @@ pub type Remedy =
   | freeze_today(cooked_on: Day)
   | shop(day: Day)
   | shop_again(day: Day, missed: Day)
+  | buy_to_freeze(day: Day, food: Int, trip: Day)
 
 // The day on which the cook has to do something.
 pub spec fn Remedy.done_on(self, today: Int) -> Int {
   match self {
     :cook_more(day, _) | :freeze(day) | :shop(day) | :shop_again(day, _) => day
     :freeze_today(_) => today
+    :buy_to_freeze(_, _, trip) => trip
   }
 }
 
-pub fn remedy_for(plan: Plan, day: Day, warning: Warning, today: Int) -> Remedy? {
+// The usual remedy comes first, and then any that use the freezer.
+pub fn remedies_for(plan: Plan, day: Day, warning: Warning, today: Int) -> List<Remedy> {
+  claim every remedy in result { remedy.done_on(today) >= today }
+  claim if remedy_for(plan, day, warning, today) is some(usual) { result.first() == usual }
+
+  var remedies = List<Remedy>()
+  if remedy_for(plan, day, warning, today) is some(usual) { remedies.push(usual) }
+  if warning is :runs_short(Lack { food, trip: some(trip), .. })
+      and food.keeps_frozen is some(keeps)
+      and today <= trip
+      and day <= trip + keeps {
+    remedies.push(:buy_to_freeze(day, food.id, trip))
+  }
+
+  remedies
+}
+
+fn remedy_for(plan: Plan, day: Day, warning: Warning, today: Int) -> Remedy? {
   // Nobody is asked to do something on a day that's past, or to freeze what has gone off.
   claim if result is some(remedy) { remedy.done_on(today) >= today }
   claim if result is some(:freeze_today(cooked_on)) {
@@ -274,6 +293,7 @@ pub fn Remedy.apply(self, edit plan: Plan) {
     :cook_more(day, scale) => plan.set_scale(day, scale)
     :freeze(day) | :freeze_today(day) => plan.set_freezing(day, true)
     :shop(day) => plan.nights[day].is_shopping_day = true
+    :buy_to_freeze(day, food, _) => plan.set_buying_to_freeze(day, food, true)
     :shop_again(day, missed) => {
       date = plan.date_of(missed)
       plan.nights[day].is_shopping_day = true

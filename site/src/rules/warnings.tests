@@ -209,3 +209,21 @@ test "the trip that's offered for unticked food ends its warning, and spoils no 
     }
   }
 }
+
+test "buying to freeze is offered just when it would end a shortage, and its trip isn't past" (
+  week: Week,
+  today: Day,
+) {
+  plan = week.plan()
+  for day in 0..7 {
+    for warning in warnings_of(plan, day, today: today) {
+      :runs_short(lack) = warning else continue
+      var chosen = copy plan
+      chosen.set_buying_to_freeze(day, lack.food.id, true)
+      would_work =
+        not warnings_of(chosen, day).any(it => it is :runs_short(still) and still.food == lack.food)
+      expect remedies_for(plan, day, warning, today).any(it => it is :buy_to_freeze(_, _, _))
+        == (would_work and lack.trip is some(trip) and trip >= today)
+    }
+  }
+}

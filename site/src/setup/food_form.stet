@@ -3,6 +3,7 @@ import ../modal { FormModal }
 import ../rules/cookbook { Aisle, Container, Food, Unit }
 import ../rules/cookbook_edits { save_food, unsaved }
 import ../rules/days { FrozenTime, KeepingTime }
+import ../rules/to_freeze { is_frozen_this_week }
 import ../state
 import ./form_parts { FormFooter, name_problem }
 import ./typed_amount { TypedAmount }
@@ -32,6 +33,10 @@ pub view FoodForm(food: Food, on.save: Int, on.cancel) {
   fn save() {
     others = state.plan.foods.filter(other => other.id != food.id)
     @problem = name_problem(@draft.name, others.map(other => other.name))
+    if @frozen is none and is_frozen_this_week(state.forecast, food.id) {
+      @problem = "This week freezes {food.name}, so Keeps frozen can't be blank."
+    }
+
     if @problem is not none { return }
     entered = Food {
       ..@draft,

@@ -86,5 +86,16 @@ view Pot(day: Day, cooking: Cooking, batch: Size) {
         "Freeze the rest"
       </label>
     }
+    for food in state.foods if cooking.buys_to_freeze.has(food.id) and food.keeps_frozen is not none {
+      <label>
+        <input
+          type="checkbox"
+          aria-label="Buy {food.name} to freeze for {state.day_name(day)}"
+          checked={true}
+          on.change={state.change(plan => plan.set_buying_to_freeze(day, food.id, checked))}
+        />
+        "Buy {food.name} to freeze, if it won't keep"
+      </label>
+    }
   </div>
 }

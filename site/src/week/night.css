@@ -65,6 +65,7 @@ h3 small { display: block; color: var(--muted-foreground); font: 0.75rem var(--f
 .note :global(svg) { display: inline; margin-inline-end: 0.3em; color: var(--caution) }
 
 .note button {
+  display: block;
   margin-top: 0.25rem;
   font-size: inherit;
   font-weight: 600;

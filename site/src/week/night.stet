@@ -2,7 +2,7 @@
 import icons { Icon }
 import widgets/menus
 import ../rules/days { Day, week_length }
-import ../rules/warnings { remedy_for, warnings_on }
+import ../rules/warnings { remedies_for, warnings_on }
 import ../state
 import ../wording { Note }
 import ./carrying
@@ -66,7 +66,7 @@ view DinnerMenu(day: Day, on.choose) {
 view WarningNote(day: Day, note: Note) {
   <div class="note">
     <p><Icon name={icons.triangle_alert}/>{note.text}</p>
-    if remedy_for(state.plan, day, note.warning, state.current_day) is some(remedy) {
+    for at, remedy in remedies_for(state.plan, day, note.warning, state.current_day) key at {
       <button class="link" on.click={state.change(plan => remedy.apply(edit plan))}>
         {wording.remedy(state.plan, remedy)}
       </button>
