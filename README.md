@@ -38,7 +38,8 @@ Nothing is frozen unless you ask, and each choice can be taken back where it's s
 - **Buying to freeze** is offered to a dinner whose food won't keep from its trip, if that would
   work and the trip isn't past. The choice follows the dinner, and does nothing while fresh food
   would keep. The packages have their own line and tick, are frozen on the day they count as bought,
-  and once ticked stay frozen if the dinner is dropped.
+  and once ticked stay frozen if the dinner is dropped. If they're ticked before the same food's
+  fresh line, they're held for their dinner until that's ticked too, so the order doesn't matter.
 - **Saving what would spoil** is offered at its bar, and to any short dinner that it would help. The
   day is the latest of today, the week's first day, the day it counts as bought and its last dinner.
   Only what's left of that bar's packages, and good, after that day's dinner is frozen.

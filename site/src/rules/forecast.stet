@@ -272,7 +272,7 @@ fn bags_from(plan: Plan, food: Food, trip: Day) -> List<Bag> {
     own = Packaging { ..packaging_of(food), size: tick.package_size(food).units }
     storage: Storage = if tick.is_to_freeze() { :frozen } else { :fresh }
     use_by = bought_on + food.keeps(tick.is_to_freeze())
-    Bag(Lot(:ticked(trip, bought_on), own.size, use_by, own, storage: storage), tick.packages)
+    Bag(Lot(:ticked(trip, bought_on), own.size, use_by, own, storage: storage, held_until: plan.held_until(trip, tick, food)), tick.packages)
   })
 }
 

@@ -37,8 +37,11 @@ pub type Guests = Int where 0 <= it <= max_guests
 pub type Purpose = fresh | to_freeze
 
 // Some packages that were ticked off a shopping list together. If more are needed later, they get a
-// tick of their own. `size` is as it is for a Stock. Earlier versions saved no date.
-pub data Tick { food: Int, packages: Size, size: Amount? = none, ticked_on: time.Date? = none, purpose: Purpose = :fresh }
+// tick of their own. `size` is as it is for a Stock. Earlier versions saved no date. A tick of packages
+// to freeze notes how many its list had `fresh_beside` them, ticked or not.
+pub data Tick { food: Int, packages: Size, size: Amount? = none, ticked_on: time.Date? = none,  purpose: Purpose = :fresh,
+  fresh_beside: Size = 0,
+}
 
 pub fn Tick.is_to_freeze(self) -> Bool { @purpose != :fresh }
 
@@ -200,6 +203,20 @@ pub fn Plan.set_freezing(edit self, day: Day, freezes_rest: Bool) {
 
 pub fn Plan.buys_to_freeze(self, day: Day, food: Int) -> Bool {
   @nights[day].dinner is some(:cook(cooking)) and cooking.buys_to_freeze.has(food)
+}
+
+// The first night that a tick's frozen packages may serve. While its list's fresh ones are still to
+// be ticked, they're held for the dinner that asked for them. Otherwise an earlier dinner would
+// take them, and ticking one line would make the other vanish.
+pub fn Plan.held_until(self, trip: Day, tick: Tick, food: Food) -> Int {
+  fresh = @nights[trip].ticks.filter(other => other.food == food.id and not other.is_to_freeze())
+  if fresh.sum(other => other.packages) >= tick.fresh_beside { return 0 }
+  too_late = trip + food.keeps_sealed + 1
+  for day in too_late..week_length {
+    if @buys_to_freeze(day, food.id) { return too_late }
+  }
+
+  0
 }
 
 pub fn Plan.set_buying_to_freeze(edit self, day: Day, food: Int, is_chosen: Bool) {

@@ -16,6 +16,7 @@ pub data Line {
   left_to_buy: Int,      // How many of the purchase's packages the shopper is asked for.
   wanted_on: List<Day>,  // The nights that use those, in order.
   ticks: List<Tick>,
+  fresh_beside: Int,            // For a line to freeze, how many packages the fresh one has.
   ticked_too_early: List<Int>,  // The days of ticks that don't last until a dinner that wants them.
 }
 
@@ -124,6 +125,7 @@ fn line_for(plan: Plan, grocery: Grocery, day: Day, next_trip: Int, to_freeze: B
     ticks: plan.nights[day].ticks.filter(
       tick => tick.food == food.id and tick.is_to_freeze() == to_freeze
     ),
+    fresh_beside: if to_freeze { supply.purchase(day, next_trip).packages } else { 0 },
     ticked_too_early: supply.ticked_too_early(day, next_trip, to_freeze, food.keeps(to_freeze)),
   }
 }
@@ -144,6 +146,7 @@ pub fn tick_off(edit plan: Plan, day: Day, line: Line, today: time.Date) {
     size,
     ticked_on: today,
     purpose: if line.to_freeze { :to_freeze } else { :fresh },
+    fresh_beside: line.fresh_beside,
   })
 }
 

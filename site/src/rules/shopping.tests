@@ -278,3 +278,44 @@ test "a later list asks for what an early tick won't last for, and says why" {
   tick_off(edit plan, 2, trips_of(plan)[1].to_buy[0], january(11))
   expect trips_of(plan)[2].to_buy is [Line { left_to_buy: 1, ticked_too_early: [0], .. }]
 }
+
+// Tuesday's chicken is bought fresh on Monday, and Friday's to freeze.
+fn with_two_lines() -> Plan {
+  var plan = small_plan()
+  plan.foods[0].keeps_frozen = 90
+  for day in [1, 4] { plan.nights[day].dinner = cook(roast) }
+  plan.set_buying_to_freeze(4, chicken, true)
+  plan
+}
+
+fn asked_for(plan: Plan) -> List<(Bool, Int)> {
+  trips_of(plan)[0].to_buy.map(line => (line.to_freeze, line.left_to_buy))
+}
+
+test "a food's two lines can be ticked and unticked in either order" {
+  var plan = with_two_lines()
+  first = each(0, 1)
+  tick_off(edit plan, 0, trips_of(plan)[0].to_buy[first], january(11))
+  expect asked_for(plan) == [(false, first), (true, 1 - first)]
+  tick_off(edit plan, 0, trips_of(plan)[0].to_buy[1 - first], january(11))
+  expect asked_for(plan) == [(false, 0), (true, 0)]
+  untick(edit plan, 0, chicken, to_freeze: first == 1)
+  expect asked_for(plan) == [(false, 1 - first), (true, first)]
+}
+
+test "ticked packages to freeze aren't held for a dinner that's dropped" {
+  var plan = with_two_lines()
+  tick_off(edit plan, 0, trips_of(plan)[0].to_buy[1], january(11))
+  plan.nights[4].dinner = none
+  expect asked_for(plan) == [(true, 0)]
+}
+
+test "a dinner that's planned later takes them, from the day after they're frozen" {
+  var plan = with_two_lines()
+  plan.nights[1].dinner = none
+  tick_off(edit plan, 0, trips_of(plan)[0].to_buy[0], january(11))
+  (day, fresh, frozen) = each((0, 1, 0), (1, 0, 1))
+  plan.nights[day].dinner = cook(roast)
+  expect asked_for(plan).last() == (true, frozen)
+    and trips_of(plan)[0].left_to_buy() == fresh + frozen
+}

@@ -81,12 +81,13 @@ pub fn Lot.new(
   use_by: Int,
   packaging: Packaging,
   storage: Storage = :fresh,
+  held_until: Int = 0,
 ) -> Lot {
   proved require (origin.bought_on() else use_by) <= use_by
 
   // What's in the freezer already was put there before the week began.
   on = origin.bought_on() else min(-1, use_by)
-  freezing = if storage == :frozen { Freezing { on, until: use_by } } else { none }
+  freezing = if storage == :frozen { Freezing { on, until: use_by, held_until } } else { none }
   Lot {
     origin,
     size: packaging.size,
@@ -153,7 +154,7 @@ pub fn Lot.is_open_before(self, day: Int) -> Bool {
 }
 
 pub spec fn Lot.is_good_on(self, day: Int) -> Bool {
-  day <= @last_good_day() and if @freezing is some(frozen) { frozen.on < day } else { true }
+  day <= @last_good_day() and if @freezing is some(frozen) { frozen.can_thaw_for(day) } else { true }
 }
 
 pub fn Lot.usable_on(self, day: Int) -> Size {
@@ -161,7 +162,7 @@ pub fn Lot.usable_on(self, day: Int) -> Size {
   spec is_open_too_long =
     @origin != :open_at_home and @uses.size > 0 and day - @uses[0].day > @keeps_opened
   spec is_good = if @freezing is some(frozen) {
-    frozen.on < day <= frozen.until and day - (frozen.thawed_for else day) <= @keeps_opened
+    frozen.can_thaw_for(day) and day <= frozen.until and day - (frozen.thawed_for else day) <= @keeps_opened
   } else {
     day <= @use_by and not is_open_too_long
   }
@@ -169,7 +170,7 @@ pub fn Lot.usable_on(self, day: Int) -> Size {
   claim result == if is_home and is_good { @left } else { 0 }
 
   if @origin.trip() is some(trip) and day < trip { return 0 }
-  if @freezing is some(frozen) and day <= frozen.on { return 0 }
+  if @freezing is some(frozen) and not frozen.can_thaw_for(day) { return 0 }
   if day <= @good_until() { @left } else { 0 }
 }
 
