@@ -2,9 +2,10 @@
 import ./cookbook { Food }
 import ./days { Day, last_day, week_length }
 import ./freezing { Storage }
-import ./plan { Plan }
+import ./plan { Plan, Tick }
 import ./planned
 import ./portions { Batch, Helping, Ledger, is_rightly_left, serve }
+import ./spans { Span }
 import ./supply {
   Bag, Lot, Origin, Packaging, Supply, packages_bagged, packages_listed, packages_unpacked, stocked,
 }
@@ -187,14 +188,22 @@ fn follow(plan: Plan, food: Food) -> Supply {
     invariant lists_the_rest(held)
 
     trip = plan.last_trip(day)
-    held.provide(day, need_on(plan, day, food.id), trip, may_freeze: plan.buys_to_freeze(day, food.id))
+    need = need_on(plan, day, food.id)
+    next = if need > 0 and trip is some(on) { next_to_list(plan, food, held, on) } else { none }
+    held.provide(day, need, trip, may_freeze: plan.buys_to_freeze(day, food.id), next: next)
 
     // What a trip has to spare is only known once the last of its dinners is provided for.
     is_last_dinner = day == last_day or plan.nights[day + 1].is_shopping_day
     if is_last_dinner and trip is some(on) { held.keep_surplus(on) }
+    held.freeze(day, plan.nights[day].freezes)
   }
 
   held
+}
+
+fn next_to_list(plan: Plan, food: Food, held: Supply, trip: Day) -> Span {
+  after_ticks = plan.next_on_line(trip, plan.nights[trip].ticks.size, food.id, :fresh)
+  Span { ..after_ticks, first: after_ticks.first + held.left_to_buy(trip) }
 }
 
 // The trips before this day are over, and their surplus has been taken in.
@@ -229,11 +238,12 @@ fn lots_at_home(plan: Plan, food: Food, packaging: Packaging) -> List<Lot> {
 
     if stock.food != food.id { continue }
     use_by = plan.day_of(stock.use_by)
+    span = Span { food: food.id, source: :home(stock.id), first: 0, count: 1 }
     lots += match stock.holding {
-      :opened(amount) => List.filled(1, Lot(:open_at_home, amount.units, use_by, packaging, storage: stock.storage))
+      :opened(amount) => List.filled(1, Lot(:open_at_home, amount.units, use_by, packaging, storage: stock.storage, span: span))
       :sealed(count) => {
         own = Packaging { ..packaging, size: stock.package_size(food).units }
-        List.filled(count, Lot(:sealed_at_home, own.size, use_by, own, storage: stock.storage))
+        List.filled_by(count, first => Lot(:sealed_at_home, own.size, use_by, own, storage: stock.storage, span: Span { ..span, first }))
       }
     }
   }
@@ -267,13 +277,30 @@ fn bags_from(plan: Plan, food: Food, trip: Day) -> List<Bag> {
       == if origin.trip() == trip { planned.ticked(plan, food, origin, storage, size) } else { 0 }
   }
 
-  plan.nights[trip].ticks.filter(tick => tick.food == food.id).map(tick => {
-    bought_on = plan.bought_on(trip, tick)
-    own = Packaging { ..packaging_of(food), size: tick.package_size(food).units }
-    storage: Storage = if tick.is_to_freeze() { :frozen } else { :fresh }
-    use_by = bought_on + food.keeps(tick.is_to_freeze())
-    Bag(Lot(:ticked(trip, bought_on), own.size, use_by, own, storage: storage, held_until: plan.held_until(trip, tick, food)), tick.packages)
-  })
+  var bags = List<Bag>()
+  for at, tick in plan.nights[trip].ticks {
+    if tick.food != food.id { continue }
+
+    // Packages that the cook has chosen something for get a bag of their own.
+    pieces = plan.span_of_tick(trip, at).cut_by(plan.nights.flat_map(night => night.freezes))
+    bags += pieces.map(span => Bag(sample_of(plan, food, trip, tick, span), span.count))
+  }
+
+  bags
+}
+
+fn sample_of(plan: Plan, food: Food, trip: Day, tick: Tick, span: Span) -> Lot {
+  bought_on = plan.bought_on(trip, tick)
+  own = Packaging { ..packaging_of(food), size: tick.package_size(food).units }
+  Lot(
+    :ticked(trip, bought_on),
+    own.size,
+    bought_on + food.keeps(tick.is_to_freeze()),
+    own,
+    storage: if tick.is_to_freeze() { :frozen } else { :fresh },
+    held_until: plan.held_until(trip, tick, food),
+    span: span,
+  )
 }
 
 // A lot spoils this week if some of it is left, and it won't be good on next week's first night.

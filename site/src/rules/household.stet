@@ -14,13 +14,18 @@ pub fn save_stash(edit plan: Plan, stash: Stash) {
 
 // Removes the earlier version of what's being saved, and returns the id to save it under.
 fn make_room(edit plan: Plan, id: Int) -> Int {
-  remove_from_home(edit plan, id)
+  remove_line(edit plan, id)
 
   // The saved plan can be lost while a form is open, and then its id hasn't been given out.
   if id == unsaved or id >= plan.next_id { plan.new_id() } else { id }
 }
 
 pub fn remove_from_home(edit plan: Plan, id: Int) {
+  remove_line(edit plan, id)
+  plan.forget_packages(span => span.source == :home(id))
+}
+
+fn remove_line(edit plan: Plan, id: Int) {
   plan.stock.retain(stock => stock.id != id)
   plan.stash.retain(stash => stash.id != id)
 }

@@ -48,14 +48,15 @@ pub fn lanes_of(forecast: Forecast) -> List<Lane> {
     }
 
     lots = grocery.supply.lots.filter(is_worth_watching)
-    for at, lot in lots {
-      if lots[..at].has(lot) { continue }
+    stories = lots.map(lot => lot.unnumbered())
+    for at, lot in stories {
+      if stories[..at].has(lot) { continue }
       lanes.push(Lane {
         food: grocery.food,
         amount: lot.amount,
         levels: List.filled_by(week_length, day => level_on(lot, day)),
         ending: ending_of(lot, grocery.supply),
-        count: lots.count(other => other == lot),
+        count: stories.count(other => other == lot),
         freezing: lot.freezing,
       })
     }
@@ -69,12 +70,19 @@ pub fn lanes_of(forecast: Forecast) -> List<Lane> {
 fn is_worth_watching(lot: Lot) -> Bool {
   stays_open = lot.uses.first() is some(first) and first.amount < lot.amount
   is_bought_to_freeze = lot.storage == :frozen and lot.origin.trip() is not none
-  lot.origin == :open_at_home or stays_open or will_spoil(lot) or lot.stored() != lot.storage or is_bought_to_freeze
+  lot.origin == :open_at_home
+    or stays_open
+    or will_spoil(lot)
+    or lot.stored() != lot.storage
+    or is_bought_to_freeze
 }
 
 // A bar begins with its trip, or with its tick if it spoils or is frozen before then.
 fn first_shown(lot: Lot) -> Int {
-  if lot.origin is :ticked(trip, bought_on) and (lot.freezing?.on else lot.good_until()) < trip { return bought_on }
+  if lot.origin is :ticked(trip, bought_on) and (lot.freezing?.on else lot.good_until()) < trip {
+    return bought_on
+  }
+
   lot.origin.trip() else 0
 }
 

@@ -24,7 +24,8 @@ test "food that spoils before its trip has a bar from its tick" {
     == days
 }
 
-test "all the food that doesn't last until next week is shown to spoil" (week: Week) {
+test "all the food that doesn't last until next week is shown to spoil" (drawn: Week) {
+  week = each(drawn, drawn.with_more_freezing())
   plan = week.plan()
   lanes = lanes_of(Forecast.of(plan))
   for at, larder in week.larders {

@@ -40,6 +40,7 @@ pub fn week_after(plan: Plan, days: Int) -> Plan {
     guests: 0,
     ticks: [],
     makes_up_for: [],
+    freezes: [],
     dinner: none,
   })
 
@@ -102,7 +103,7 @@ fn carry_food(edit next: Plan, plan: Plan, grocery: Grocery, days: Int) {
   }
 
   for lot in grocery.supply.lots {
-    if lot.usable_on(days) > 0 {
+    if lot.left > 0 and lot.good_until() >= days {
       shelve(edit next, grocery.food, lot, min(plan.date_of(lot.good_until()), last_date))
     }
   }
@@ -200,7 +201,7 @@ pub fn move_week(edit plan: Plan, starts_on: Date) {
     if 0 <= first + day < week_length {
       night
     } else {
-      Night { ..night, ticks: [], makes_up_for: [] }
+      Night { ..night, ticks: [], makes_up_for: [], freezes: [] }
     }
   })
 

@@ -58,7 +58,11 @@ fn unpacked(next: Plan, food: Int, first: Plan) -> List<(Int, Bool, Int, Int)> {
   items.sorted()
 }
 
-test "next week has just the good food that a plain fridge is left with" (week: Week, skips: Bool) {
+test "next week has just the good food that a plain fridge is left with" (
+  drawn: Week,
+  skips: Bool,
+) {
+  week = each(drawn, drawn.with_more_freezing())
   (plan, days) = (week.plan(), if skips { 14 } else { 7 })
   next = week_after(plan, days)
   for at, food in plan.foods {

@@ -4,6 +4,7 @@ import time
 import ./cookbook { Amount, Count, Food, Recipe, Scale }
 import ./days { Date, Day, week_length }
 import ./freezing { Storage }
+import ./spans { Purpose, Span }
 
 pub data Person { key id: Int, name: Text }
 
@@ -34,8 +35,6 @@ pub fn Dinner.dish(self) -> Int? {
 pub const max_guests = 20
 pub type Guests = Int where 0 <= it <= max_guests
 
-pub type Purpose = fresh | to_freeze
-
 // Some packages that were ticked off a shopping list together. If more are needed later, they get a
 // tick of their own. `size` is as it is for a Stock. Earlier versions saved no date. A tick of packages
 // to freeze notes how many its list had `fresh_beside` them, ticked or not.
@@ -48,7 +47,8 @@ pub fn Tick.is_to_freeze(self) -> Bool { @purpose != :fresh }
 pub fn Tick.package_size(self, food: Food) -> Amount { @size else food.package_size }
 
 // `makes_up_for` has the dates of earlier trips whose unticked food isn't counted on from this
-// night's trip onward, even if a dinner before it was planned to open that food.
+// night's trip onward, even if a dinner before it was planned to open that food. `freezes` has the
+// packages to freeze after its dinner, as far as they're left and good.
 pub data Night {
   away: List<Int> = [],
   guests: Guests = 0,
@@ -57,6 +57,7 @@ pub data Night {
   ticks: List<Tick> = [],
   makes_up_for: List<time.Date> = [],
   dinner: Dinner? = none,
+  freezes: List<Span> = [],
 }
 
 pub type Holding = opened(Amount) | sealed(packages: Count)
@@ -154,6 +155,17 @@ pub fn Plan.bought_on(self, trip: Day, tick: Tick) -> Int {
   min(Int(trip), @day_of(tick.ticked_on else return trip))
 }
 
+// The number of the package that follows a line's packages in a trip's first so many ticks.
+pub fn Plan.next_on_line(self, trip: Day, ticks: Size, food: Int, purpose: Purpose) -> Span {
+  earlier = @nights[trip].ticks[..ticks].filter(tick => tick.food == food and tick.purpose == purpose)
+  Span { food, source: :trip(@date_of(trip), purpose), first: earlier.sum(tick => tick.packages), count: 0 }
+}
+
+pub fn Plan.span_of_tick(self, trip: Day, at: Size) -> Span {
+  tick = @nights[trip].ticks[at]
+  Span { ..@next_on_line(trip, at, tick.food, tick.purpose), count: tick.packages }
+}
+
 pub fn Plan.diners(self, day: Day) -> Size {
   @people.count(person => not @nights[day].away.has(person.id)) + @nights[day].guests
 }
@@ -224,4 +236,9 @@ pub fn Plan.set_buying_to_freeze(edit self, day: Day, food: Int, is_chosen: Bool
     cooking.buys_to_freeze.retain(id => id != food)
     if is_chosen { cooking.buys_to_freeze.push(food) }
   }
+}
+
+// Drops what was chosen for packages that are gone.
+pub fn Plan.forget_packages(edit self, is_gone: fn(Span) -> Bool) {
+  for edit night in @nights { night.freezes.retain(span => not is_gone(span)) }
 }

@@ -1,12 +1,12 @@
 // The shopping list for each trip.
 import time
 import ./cookbook { Count, Food }
-import ./cookbook_edits { unsaved }
 import ./days { Day, last_date, week_length }
 import ./forecast { Forecast, Grocery }
 import ./household { save_stock }
 import ./plan { Plan, Stock, Tick }
 import ./planned { days_until }
+import ./spans { Span }
 import ./supply { Purchase, max_surplus, nights_using }
 
 pub data Line {
@@ -157,13 +157,15 @@ pub fn untick(edit plan: Plan, day: Day, food: Int, to_freeze: Bool = false) {
 // What was ticked off goes under At home, up to a full line for each tick. Even a tick that has no
 // date was made by `today` at the latest.
 pub fn call_off_trip(edit plan: Plan, day: Day, today: time.Date) {
-  for tick in replace(edit plan.nights[day].ticks, []) {
+  for at, tick in copy plan.nights[day].ticks {
     food = plan.food(tick.food) else continue
     packages = Count.of(min(tick.packages, max_surplus)) else continue
     bought_on = min(plan.bought_on(day, tick), plan.day_of(today))
     use_by = min(plan.date_of(bought_on + food.keeps(tick.is_to_freeze())), last_date)
+    (id, moved) = (plan.new_id(), plan.span_of_tick(day, at))
+    for edit night in plan.nights { follow_home(edit night.freezes, moved, id) }
     save_stock(edit plan, Stock {
-      id: unsaved,
+      id,
       food: tick.food,
       holding: :sealed(packages),
       use_by,
@@ -172,6 +174,14 @@ pub fn call_off_trip(edit plan: Plan, day: Day, today: time.Date) {
     })
   }
 
+  date = plan.date_of(day)
+  plan.forget_packages(span => span.source is :trip(on, _) and on == date)
+  plan.nights[day].ticks = []
   plan.nights[day].is_shopping_day = false
   plan.nights[day].makes_up_for = []
+}
+
+// What was chosen for a tick's packages still holds for them at home.
+fn follow_home(edit spans: List<Span>, moved: Span, stock: Int) {
+  spans += spans.filter_map(span => span.moved_home(moved, stock))
 }

@@ -111,8 +111,9 @@ fn plain_purchase(days: [Record], ticks: [Ticked], kind: Int) -> Purchase {
 }
 
 test "each line agrees with a plain fridge that has sealed packages, spoiling and ticks" (
-  week: Week,
+  drawn: Week,
 ) {
+  week = each(drawn, drawn.with_more_freezing())
   plan = week.plan()
   lists = trips_of(plan)
   expect lists.map(trip => Int(trip.day))

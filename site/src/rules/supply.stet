@@ -2,6 +2,7 @@
 // Amounts are in hundredths of the food's unit, and days are counted from the week's first night.
 import ./days { Day, FrozenTime, KeepingTime }
 import ./freezing { Freezing, Storage }
+import ./spans { Span }
 
 // Each sealed package is followed by itself, so there is a limit, as there is under At home.
 pub const max_surplus = 99
@@ -52,6 +53,7 @@ pub type Lot {
   pub readonly keeps_opened: KeepingTime,
   pub readonly storage: Storage,  // How it came into the week.
   pub readonly freezing: Freezing?,
+  pub readonly span: Span?,  // Which packages these are, if a plan can name them.
 }
   claim @size > 0
   // Nothing is used twice, before it's bought or after it has spoiled.
@@ -62,7 +64,10 @@ pub type Lot {
   }
   // Food is only frozen while it's good, and never once it has been thawed.
   claim if @freezing is some(frozen) {
-    frozen.is_in_order() and frozen.on <= @last_fresh_day() and @storage != :thawed
+    frozen.is_in_order()
+      and frozen.on <= @last_fresh_day()
+      and @storage != :thawed
+      and (@origin.bought_on() else frozen.on) <= frozen.on
   } else {
     @storage != :frozen
   }
@@ -72,7 +77,7 @@ pub type Lot {
   }
   // Frozen food is thawed before any dinner uses it.
   claim if @freezing is some(frozen) {
-    every use in @uses { frozen.is_thawed_by(use.day) }
+    every use in @uses { @is_fresh_on(use.day) or frozen.is_thawed_by(use.day) }
   }
 
 pub fn Lot.new(
@@ -82,6 +87,7 @@ pub fn Lot.new(
   packaging: Packaging,
   storage: Storage = :fresh,
   held_until: Int = 0,
+  span: Span? = none,
 ) -> Lot {
   proved require (origin.bought_on() else use_by) <= use_by
 
@@ -98,8 +104,11 @@ pub fn Lot.new(
     keeps_opened: packaging.keeps_opened,
     storage,
     freezing,
+    span,
   }
 }
+
+pub fn Lot.unnumbered(self) -> Lot { Lot { ..copy self, span: none } }
 
 pub fn Lot.is_bought(self, trip: Int, to_freeze: Bool) -> Bool {
   @origin.trip() == trip and (@storage == :frozen) == to_freeze
@@ -153,8 +162,14 @@ pub fn Lot.is_open_before(self, day: Int) -> Bool {
   @origin == :open_at_home or @uses.any(use => use.day < day)
 }
 
+// It hasn't gone into the freezer by this night's dinner.
+pub fn Lot.is_fresh_on(self, day: Int) -> Bool {
+  @storage != :frozen and day <= (@freezing?.on else day)
+}
+
 pub spec fn Lot.is_good_on(self, day: Int) -> Bool {
-  day <= @last_good_day() and if @freezing is some(frozen) { frozen.can_thaw_for(day) } else { true }
+  day <= @last_good_day()
+    and if @freezing is some(frozen) { @is_fresh_on(day) or frozen.can_thaw_for(day) } else { true }
 }
 
 pub fn Lot.usable_on(self, day: Int) -> Size {
@@ -162,7 +177,9 @@ pub fn Lot.usable_on(self, day: Int) -> Size {
   spec is_open_too_long =
     @origin != :open_at_home and @uses.size > 0 and day - @uses[0].day > @keeps_opened
   spec is_good = if @freezing is some(frozen) {
-    frozen.can_thaw_for(day) and day <= frozen.until and day - (frozen.thawed_for else day) <= @keeps_opened
+    (@is_fresh_on(day) or frozen.can_thaw_for(day))
+      and day <= frozen.until
+      and day - (frozen.thawed_for else day) <= @keeps_opened
   } else {
     day <= @use_by and not is_open_too_long
   }
@@ -170,7 +187,10 @@ pub fn Lot.usable_on(self, day: Int) -> Size {
   claim result == if is_home and is_good { @left } else { 0 }
 
   if @origin.trip() is some(trip) and day < trip { return 0 }
-  if @freezing is some(frozen) and not frozen.can_thaw_for(day) { return 0 }
+  if @freezing is some(frozen) and not @is_fresh_on(day) and not frozen.can_thaw_for(day) {
+    return 0
+  }
+
   if day <= @good_until() { @left } else { 0 }
 }
 
@@ -220,14 +240,19 @@ pub spec fn stocked(lots: [Lot], storage: Storage, size: Int?, use_by: Int) -> I
   })
 }
 
+// It's not waiting to be frozen after this night's dinner, or a later one.
+spec fn Lot.is_settled_by(self, day: Int) -> Bool { @freezing is none or not @is_fresh_on(day) }
+
 // It's at home by this night, and no dinner from then on has used it yet.
 spec fn Lot.is_ready_for(self, day: Int, trip: Int) -> Bool {
   (every use in @uses { use.day < day })
+    and @is_settled_by(day)
     and if @origin.trip() is some(on) { on < trip or (on == trip and @uses.size > 0) } else { true }
 }
 
 // Uses as much of what's wanted as this lot can give, and returns how much that was.
 fn Lot.draw(edit self, day: Day, wanted: Size) -> Size {
+  proved require @is_settled_by(day)
   claim result == min(wanted, (old self).usable_on(day)) and @left == old @left - result
   claim @origin == old @origin and @amount == old @amount
   claim @use_by == old @use_by and @keeps_opened == old @keeps_opened
@@ -251,10 +276,26 @@ fn Lot.draw(edit self, day: Day, wanted: Size) -> Size {
   amount
 }
 
+// Freezes what's left after this day's dinner, if it's at home and good, and has never been frozen.
+fn Lot.freeze(edit self, day: Day, until: Int) {
+  proved require (every use in @uses { use.day <= day })
+    and (day > @last_good_day() or day <= until)
+  claim self == Lot { ..old self, freezing: @freezing }
+  claim old @freezing is none or @freezing == old @freezing
+  claim every night: Day, trip: Int {
+    if night <= day { @on_hand(night, trip) == (old self).on_hand(night, trip) }
+  }
+
+  is_home = (@origin.bought_on() else day) <= day
+  if @stored() == :fresh and @left > 0 and is_home and day <= @good_until() {
+    @freezing = Freezing { on: day, until }
+  }
+}
+
 // The packages of one tick that aren't followed as lots yet. They stay here until a dinner has used
 // up what's at home, or else until their trip's last dinner is over.
 pub type Bag { pub readonly sample: Lot, pub readonly packages: Size }
-  // The sample is one of its packages, which are all alike.
+  // The sample is one of its packages, which are all alike, and has the numbers of them all.
   claim @sample.origin is :ticked(_, _)
     and @sample.uses.is_empty()
     and @sample.amount == @sample.size
@@ -267,9 +308,12 @@ pub fn Bag.new(take sample: Lot, packages: Size) -> Bag {
   Bag { sample, packages }
 }
 
-fn Bag.lot_of(self, packages: Size) -> Lot {
+// So many of its next packages, after skipping some.
+fn Bag.lot_of(self, packages: Size, skipped: Size = 0) -> Lot {
   amount = packages * @sample.size
-  Lot { ..copy @sample, amount, left: amount }
+  span =
+    @sample.span.map(all => Span { ..all, first: all.end() - @packages + skipped, count: packages })
+  Lot { ..copy @sample, amount, left: amount, span }
 }
 
 // How much of it a night that relies on this trip could use.
@@ -292,7 +336,7 @@ spec fn Lot.is_opened_for(self, day: Int, trip: Int) -> Bool {
 
 // Opens as few packages as will give what's wanted, or else all of them.
 fn Bag.open(edit self, day: Day, trip: Int, wanted: Size) -> Lot? {
-  proved require trip <= day
+  proved require trip <= day and @sample.is_settled_by(day)
   spec given = min(wanted, (old self).usable_on(day, trip))
   claim @sample == old @sample
   claim given == wanted or @usable_on(day, trip) == 0
@@ -421,6 +465,7 @@ pub spec fn Supply.is_ready_for(self, day: Int, trip: Int) -> Bool {
   trip <= day
     and (every demand in @demands { demand.day < day and demand.trip <= trip })
     and (every shortage in @shortages { shortage.day < day })
+    and (every bag in @bags { bag.sample.is_settled_by(day) })
     and every lot in @lots { lot.is_ready_for(day, trip) }
 }
 
@@ -437,7 +482,15 @@ pub spec fn Lot.is_packed_as(self, packaging: Packaging) -> Bool {
 // counted on until a trip makes up for it.
 pub spec fn Lot.is_dated_by(self, packaging: Packaging, made_up_on: [Day?; 7]) -> Bool {
   keeps = packaging.keeps(@storage)
-  match @origin {
+  is_frozen_in_time = if @storage != :frozen and @freezing is some(frozen) {
+    packaging.keeps_frozen is some(days)
+      and frozen.until
+        == min(frozen.on + days, counted_until(@origin, made_up_on) else frozen.on + days)
+  } else {
+    true
+  }
+
+  is_frozen_in_time and match @origin {
     :ticked(trip, bought_on) => bought_on <= trip and @use_by == bought_on + keeps
     :listed(trip) => 0 <= trip < 7
       and if made_up_on[trip] is some(later) {
@@ -447,6 +500,12 @@ pub spec fn Lot.is_dated_by(self, packaging: Packaging, made_up_on: [Day?; 7]) -
       }
     else => true
   }
+}
+
+// The last night that may count on an unticked package, if a later trip makes up for it.
+pub fn counted_until(origin: Origin, made_up_on: [Day?; 7]) -> Int? {
+  :listed(trip) = origin else return none
+  (try try made_up_on.get(trip)) - 1
 }
 
 pub fn Supply.new(
@@ -467,7 +526,15 @@ pub fn Supply.new(
 }
 
 // Finds what one dinner needs. `trip` is the last shopping day up to that night, if there is one.
-pub fn Supply.provide(edit self, day: Day, need: Size, trip: Day?, may_freeze: Bool = false) {
+// `next` is where the numbers of the fresh packages that it lists begin.
+pub fn Supply.provide(
+  edit self,
+  day: Day,
+  need: Size,
+  trip: Day?,
+  may_freeze: Bool = false,
+  next: Span? = none,
+) {
   proved require @is_ready_for(day, trip else -1)
   proved require if trip is some(on) and @made_up_on[on] is some(later) { day < later }
   spec at_home = (old @lots).sum(lot => lot.usable_on(day))
@@ -547,10 +614,12 @@ pub fn Supply.provide(edit self, day: Day, need: Size, trip: Day?, may_freeze: B
   )
   if lacking == 0 { return }
   if trip is some(on) and way_to_buy(@packaging, day - on, may_freeze) is some((storage, keeps)) {
-    amount = lacking.ceil_div(@packaging.size) * @packaging.size
+    count = lacking.ceil_div(@packaging.size)
+    amount = count * @packaging.size
+    span = if storage == :fresh { next.map(it => Span { ..it, count }) } else { none }
     var use_by = on + keeps
     if @made_up_on[on] is some(later) { use_by = min(use_by, later - 1) }
-    var lot = Lot(:listed(on), amount, use_by, @packaging, storage: storage)
+    var lot = Lot(:listed(on), amount, use_by, @packaging, storage: storage, span: span)
     _ = lot.draw(day, lacking)
     @lots.push(lot)
   } else {
@@ -567,6 +636,7 @@ fn way_to_buy(packaging: Packaging, days: Int, may_freeze: Bool) -> (Storage, In
 
 // Uses the lots in their turn, and returns how much is still lacking.
 fn draw_from(edit lots: List<Lot>, day: Day, need: Size) -> Size {
+  proved require every lot in lots { lot.is_settled_by(day) }
   claim result == max(0, need - (old lots).sum(lot => lot.usable_on(day)))
   claim lots.size == old lots.size
   claim lots.count(lot => lot.origin is :listed(_))
@@ -636,7 +706,7 @@ fn open_bags(
   trip: Int,
   need: Size,
 ) -> (List<Lot>, Size) {
-  proved require trip <= day
+  proved require trip <= day and every bag in bags { bag.sample.is_settled_by(day) }
   spec beyond_bags = need - (old bags).sum(bag => bag.usable_on(day, trip))
   spec is_enough = result.1 <= lots.sum(lot => lot.usable_on(day))
   claim max(beyond_bags, min(need, unfrozen_on(lots, day))) <= result.1 <= need
@@ -736,8 +806,24 @@ pub fn Supply.keep_surplus(edit self, trip: Day) {
     edit bag = @bags[at]
     if bag.sample.origin.trip() != trip { continue }
     surplus = min(bag.packages, max_surplus)
-    @lots += List.filled(surplus, bag.lot_of(1))
+    @lots += List.filled_by(surplus, skipped => bag.lot_of(1, skipped: skipped))
     bag.packages -= surplus
+  }
+}
+
+// Freezes what the cook chose to, after a day's dinner.
+pub fn Supply.freeze(edit self, day: Day, chosen: [Span]) {
+  keeps = @packaging.keeps_frozen else return
+  for edit lot in @lots {
+    if lot.span is some(span) and span.is_among(chosen) {
+      lot.freeze(day, min(day + keeps, counted_until(lot.origin, @made_up_on) else day + keeps))
+    }
+  }
+
+  for edit bag in @bags {
+    if bag.sample.span is some(span) and span.is_among(chosen) {
+      bag.sample.freeze(day, day + keeps)
+    }
   }
 }
 

@@ -1,6 +1,7 @@
 import ./weeks { Week, spoon }
 
-test "each dinner has reminders for just what a plain fridge has to thaw" (week: Week) {
+test "each dinner has reminders for just what a plain fridge has to thaw" (drawn: Week) {
+  week = each(drawn, drawn.with_more_freezing())
   plan = week.plan()
   forecast = Forecast.of(plan)
   for at, food in plan.foods {

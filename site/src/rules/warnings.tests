@@ -116,7 +116,8 @@ test "a night is warned of just the roast that a real fridge wouldn't have" (
   expect counts.wasted == fridge.count(good_until => good_until < 90)
 }
 
-test "a night is warned of just the food that a plain fridge runs out of" (week: Week) {
+test "a night is warned of just the food that a plain fridge runs out of" (drawn: Week) {
+  week = each(drawn, drawn.with_more_freezing())
   plan = week.plan()
   forecast = Forecast.of(plan)
   for at, food in plan.foods {
@@ -214,7 +215,7 @@ test "buying to freeze is offered just when it would end a shortage, and its tri
   week: Week,
   today: Day,
 ) {
-  plan = week.plan()
+  plan = week.with_more_freezing().plan()
   for day in 0..7 {
     for warning in warnings_of(plan, day, today: today) {
       :runs_short(lack) = warning else continue

@@ -3,7 +3,8 @@ import ./cookbook { Amount, Hundredths, Scale }
 import ./days { Day }
 import ./freezing { Storage }
 import ./kitchen { chicken, cook, cream, january, pasta, roast, small_plan, soup }
-import ./plan { Holding, Plan, Purpose, Stash, Stock, Tick }
+import ./plan { Holding, Plan, Stash, Stock, Tick }
+import ./spans { Purpose, Source, Span }
 
 // Food is counted in spoons, each of which is this many hundredths of its unit.
 pub const spoon = 25
@@ -33,6 +34,13 @@ type Shelf = List<Shelved> where it.size <= 4
 pub data Ticked { packs: Packs, on: NearDay?, to_freeze: Bool }
 type Ticks = List<Ticked> where it.size <= 2
 
+type Number = Int where 0 <= it <= 2
+pub type Line = shelf(Number) | fresh(trip: Day) | to_freeze(trip: Day)
+
+// So many of a line's packages, which the cook chose something for on a night.
+pub data Chosen { night: Day, line: Line, first: Number, count: Few }
+type Choices = List<Chosen> where it.size <= 4
+
 // All about one food. `ticks` has the packages that were ticked off on each day.
 pub data Larder {
   size: Spoons,
@@ -41,6 +49,7 @@ pub data Larder {
   keeps_frozen: FrozenDays?,
   shelf: Shelf,
   ticks: [Ticks; 7],
+  freezes: Choices,
 }
 
 pub fn Larder.size_of(self, packs: Packs) -> Int { packs.size else @size }
@@ -94,6 +103,7 @@ fn stock_up(edit plan: Plan, at: Size, larder: Larder) {
     }
   }
 
+  for chosen in larder.freezes { plan.nights[chosen.night].freezes.push(span_of(plan, food, chosen)) }
   for shelved in larder.shelf {
     (holding, size, use_by, storage): (Holding, Amount?, Int, Storage) = match shelved {
       :open(spoons, day, kept) => (Holding.opened(Hundredths.units(spoons * spoon)), none, day, kept)
@@ -104,16 +114,33 @@ fn stock_up(edit plan: Plan, at: Size, larder: Larder) {
   }
 }
 
+// The shelf's lines get the plan's next ids.
+fn span_of(plan: Plan, food: Int, chosen: Chosen) -> Span {
+  source: Source = match chosen.line {
+    :shelf(at) => :home(plan.next_id + at)
+    :fresh(trip) => :trip(january(11 + trip), :fresh)
+    :to_freeze(trip) => :trip(january(11 + trip), :to_freeze)
+  }
+
+  Span { food, source, first: chosen.first, count: chosen.count }
+}
+
 // A spoonful that's open, a package that's sealed, or a remainder that's frozen.
 pub data Item {
   good_until: Int,
   is_sealed: Bool,
   spoons: Int = 1,
-  trip: Int? = none,
+  trip: Day? = none,
   is_listed: Bool = false,
   storage: Storage = :fresh,
   line: Int = 0,  // It's 1 if it was bought to freeze.
   serves_from: Int = 0,
+  bought_on: Int = 0,
+  label: (Line, Int)? = none,  // The line and the number of its package.
+}
+
+fn Item.is_in(self, chosen: Chosen) -> Bool {
+  @label is some((line, number)) and line == chosen.line and chosen.first <= number < chosen.first + chosen.count
 }
 
 fn Item.spoonfuls(self) -> List<Item> { List.filled(@spoons, Item { ..self, is_sealed: false, spoons: 1 }) }
@@ -137,7 +164,7 @@ pub data Record {
   lines: List<Bought> = List.filled(2, Bought {}),  // Those of this day's trip, if it has one.
 }
 
-// `ticked` has what the last trip ticked off, which waits until there's nothing else.
+// `ticked` has what this trip and later ones ticked off, which waits until there's nothing else.
 pub data Fridge {
   items: List<Item> = [],
   ticked: List<Item> = [],
@@ -148,31 +175,61 @@ pub data Fridge {
 // Lives through the week a spoonful at a time, with none of the code that it checks.
 pub fn Week.fridge(self, at: Size) -> Fridge {
   larder = @larders[at]
-  var fridge = Fridge {}, trip: Int? = none
-  for shelved in larder.shelf {
+  var fridge = Fridge {}, trip: Day? = none
+  for place, shelved in larder.shelf {
+    line = Number.of(place).map(number => Line.shelf(number))
     match shelved {
-      :open(spoons, good_until, storage) => fridge.put(Item { good_until, is_sealed: false, spoons, storage })
-      :sealed(packs, good_until, storage) => for _ in 0..packs.count {
-        fridge.put(Item { good_until, is_sealed: true, spoons: larder.size_of(packs), storage })
+      :open(spoons, good_until, storage) => fridge.put(Item { good_until, is_sealed: false, spoons, storage, label: line.map(it => (it, 0)) })
+      :sealed(packs, good_until, storage) => for number in 0..packs.count {
+        fridge.put(Item { good_until, is_sealed: true, spoons: larder.size_of(packs), storage, label: line.map(it => (it, Int(number))) })
       }
     }
   }
 
   for day, evening in @evenings {
+    if evening.shops { fridge.bring_home(larder, day) }
+  }
+
+  for day, evening in @evenings {
     if evening.shops {
-      fridge.unpack_extras()
-      fridge.bring_home(larder, day)
+      fridge.unpack_extras(trip)
       trip = day
     }
 
-    :cook(dish, scale, _, buys_to_freeze) = evening.choice else continue
-    for _ in 0..[dish.chicken, dish.cream][at] * scale.halves / 2 {
-      fridge.take_a_spoon(larder, day, trip, buys_to_freeze)
+    if evening.choice is :cook(dish, scale, _, buys_to_freeze) {
+      for _ in 0..[dish.chicken, dish.cream][at] * scale.halves / 2 {
+        fridge.take_a_spoon(larder, day, trip, buys_to_freeze)
+      }
+    }
+
+    fridge.freeze(larder, day)
+  }
+
+  fridge.unpack_extras(trip)
+  fridge
+}
+
+// An open package's spoonfuls go in as one remainder.
+fn Fridge.freeze(edit self, larder: Larder, day: Day) {
+  keeps = larder.keeps_frozen else return
+  for edit item in @ticked { item.freeze(larder, day, keeps) }
+  for edit item in @items { item.freeze(larder, day, keeps) }
+  for item in @items.filter(it => it.storage == :frozen) {
+    if @freezer.find_where(other => other.label == item.label) is some(at) {
+      @freezer[at].spoons += item.spoons
+    } else {
+      @freezer.push(item)
     }
   }
 
-  fridge.unpack_extras()
-  fridge
+  @items.retain(item => item.storage != :frozen)
+}
+
+fn Item.freeze(edit self, larder: Larder, day: Day, keeps: Int) {
+  is_chosen = larder.freezes.any(chosen => chosen.night == day and @is_in(chosen))
+  if is_chosen and @storage == :fresh and @bought_on <= day <= @good_until {
+    (@storage, @good_until, @serves_from) = (:frozen, day + keeps, day + 1)
+  }
 }
 
 fn Fridge.put(edit self, item: Item) {
@@ -186,8 +243,8 @@ fn Fridge.put(edit self, item: Item) {
 }
 
 // Takes one package out of the freezer, if any is good. Some may be among the trip's ticks.
-fn Fridge.thaw(edit self, larder: Larder, day: Day) {
-  best = (@freezer + @ticked)
+fn Fridge.thaw(edit self, larder: Larder, day: Day, trip: Day?) {
+  best = (@freezer + @ticked.filter(item => item.trip == trip))
     .filter(item => item.storage == :frozen and item.serves_from <= day <= item.good_until)
     .min_by(item => (item.good_until, item.is_sealed, item.spoons)) else return
   if @freezer.find(best) is some(at) { _ = @freezer.remove(at) } else { _ = @ticked.remove(@ticked.find(best) else panic("it's in one of them")) }
@@ -200,46 +257,58 @@ pub fn Fridge.contents(self) -> List<Item> {
   @items + @freezer.flat_map(item => if item.is_sealed { List.filled(1, item) } else { item.spoonfuls() })
 }
 
-fn Fridge.bring_home(edit self, larder: Larder, trip: Int) {
+fn Fridge.bring_home(edit self, larder: Larder, trip: Day) {
+  var numbers = [0, 0]
   for ticked in larder.ticks[trip] {
-    (packs, bought_on) = (ticked.packs, min(trip, ticked.on else trip))
+    (packs, bought_on) = (ticked.packs, min(Int(trip), ticked.on else trip))
     (good_until, spoons) = (bought_on + larder.keeps(ticked), larder.size_of(packs))
-    var item = Item { good_until, is_sealed: true, spoons, trip }
-    if ticked.to_freeze { item = Item { ..item, storage: :frozen, line: 1, serves_from: bought_on + 1 } }
-    @ticked += List.filled(packs.count, item)
+    var item = Item { good_until, is_sealed: true, spoons, trip, bought_on }
+    if ticked.to_freeze {
+      item = Item { ..item, storage: :frozen, line: 1, serves_from: bought_on + 1 }
+    }
+
+    line: Line = if ticked.to_freeze { :to_freeze(trip) } else { :fresh(trip) }
+    for _ in 0..packs.count {
+      @ticked.push(Item { ..item, label: (line, numbers[item.line]) })
+      numbers[item.line] += 1
+    }
   }
 
   @ticked.sort_by(item => item.good_until)
 }
 
-fn Fridge.buy(edit self, larder: Larder, day: Day, trip: Int, may_freeze: Bool) {
+fn Fridge.buy(edit self, larder: Larder, day: Day, trip: Day, may_freeze: Bool) {
   good_until = trip + larder.keeps_sealed
   item = Item { good_until, is_sealed: true, spoons: larder.size, trip, is_listed: true }
+  ticked = larder.ticks[trip].filter(tick => not tick.to_freeze).sum(tick => tick.packs.count)
   if day <= good_until {
-    @items.push(item)
+    @items.push(Item { ..item, label: (Line.fresh(trip), ticked + @days[trip].lines[0].listed) })
     @days[trip].lines[0].listed += 1
   } else if may_freeze and larder.keeps_frozen is some(keeps) and day <= trip + keeps {
     @freezer.push(Item { ..item, good_until: trip + keeps, storage: :frozen, line: 1 })
     @days[trip].lines[1].listed += 1
-    @thaw(larder, day)
+    @thaw(larder, day, trip)
   }
 }
 
-fn Fridge.unpack_extras(edit self) {
-  for item in replace(edit @ticked, []) {
-    @days[item.trip else continue].lines[item.line].extra += 1
+fn Fridge.unpack_extras(edit self, last_trip: Day?) {
+  trip = last_trip else return
+  for item in @ticked.filter(it => it.trip == trip) {
+    @days[trip].lines[item.line].extra += 1
     @put(item)
   }
+
+  @ticked.retain(item => item.trip != trip)
 }
 
-fn Fridge.take_a_spoon(edit self, larder: Larder, day: Day, trip: Int?, may_freeze: Bool) {
+fn Fridge.take_a_spoon(edit self, larder: Larder, day: Day, trip: Day?, may_freeze: Bool) {
   @days[day].needed += 1
   @items.retain(item => item.good_until >= day)
-  if @items.is_empty() and @ticked.find_where(item => item.storage != :frozen and item.good_until >= day) is some(at) {
+  if @items.is_empty() and @ticked.find_where(item => item.trip == trip and item.storage != :frozen and item.good_until >= day) is some(at) {
     @items.push(@ticked.remove(at))
   }
 
-  if @items.is_empty() { @thaw(larder, day) }
+  if @items.is_empty() { @thaw(larder, day, trip) }
   if @items.is_empty() and trip is some(on) { @buy(larder, day, on, may_freeze) }
   if @items.is_empty() {
     @days[day].short += 1
@@ -252,7 +321,7 @@ fn Fridge.take_a_spoon(edit self, larder: Larder, day: Day, trip: Int?, may_free
   if first.is_listed and first.trip is some(on) { @days[day].unticked_from.push(on) }
 
   // What was ticked off too early for a dinner is thrown out, and isn't counted as an extra.
-  if first.trip == trip { @ticked.retain(item => item.good_until >= day or item.line != first.line) }
+  if first.trip == trip { @ticked.retain(item => item.good_until >= day or item.line != first.line or item.trip != trip) }
   if first.is_sealed {
     if first.trip is some(on) {
       // A package is extra only if no dinner opens it all week.
@@ -272,4 +341,24 @@ fn Fridge.take_a_spoon(edit self, larder: Larder, day: Day, trip: Int?, may_free
       spoons: 1,
     })
   }
+}
+
+// Generated weeks seldom use the freezer. In these it's always there, food spoils soon, most choices
+// name a line that exists, and the first night has a trip.
+pub fn Week.with_more_freezing(self) -> Week {
+  var week = copy self
+  week.evenings[0].shops = true
+  for edit larder in week.larders {
+    larder.keeps_sealed %= 4
+    larder.keeps_opened %= 4
+    larder.keeps_frozen = larder.keeps_frozen else 16
+    for edit chosen in larder.freezes {
+      chosen.first /= 2
+      if chosen.line is :fresh(trip) | :to_freeze(trip) {
+        chosen.line = :fresh(if week.evenings[trip].shops { trip } else { 0 })
+      }
+    }
+  }
+
+  week
 }
