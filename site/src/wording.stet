@@ -5,6 +5,7 @@ import ./rules/plan { Dinner, Plan }
 import ./rules/portions { Batch }
 import ./rules/supply { Lot, used_during }
 import ./rules/thawing { Thawing }
+import ./rules/to_freeze { Rescue }
 import ./rules/warnings { Lack, Remedy, Shortfall, Warning }
 
 const weekdays: List<Text> = [
@@ -93,6 +94,10 @@ pub fn groceries(lots: [Lot], day: Int, food: Food) -> Text {
   "{list(parts)} {if loose > 0 and food.unit == :item { "" } else { "of " }}{food.name}"
 }
 
+pub fn rescue(plan: Plan, offer: Rescue) -> Text {
+  "Freeze {groceries(offer.lots, offer.day, offer.food)} on {day_name(plan, offer.day)}"
+}
+
 pub fn thawing(plan: Plan, reminder: Thawing) -> Text {
   what = groceries(reminder.lots, reminder.day - 1, reminder.food)
   when = if reminder.day == 0 { ", on the day before" } else { "" }
@@ -175,6 +180,7 @@ pub fn remedy(plan: Plan, change: Remedy) -> Text {
     :freeze(day) => "Freeze it on {day_name(plan, day)}"
     :freeze_today(_) => "Freeze it today"
     :buy_to_freeze(_, _, trip) => "Buy it on {day_name(plan, trip)} and freeze it"
+    :rescue(offer) => rescue(plan, offer)
     :shop_again(day, _) if plan.nights[day].is_shopping_day =>
       "Add it to {day_name(plan, day)}'s trip"
     :shop(day) | :shop_again(day, _) => "Add a trip on {day_name(plan, day)}"

@@ -162,7 +162,7 @@ fn packaging_of(food: Food) -> Packaging {
   }
 }
 
-fn follow(plan: Plan, food: Food) -> Supply {
+pub fn follow(plan: Plan, food: Food) -> Supply {
   claim supplies(plan, food, result)
 
   packaging = packaging_of(food)

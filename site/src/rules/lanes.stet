@@ -1,8 +1,8 @@
 // The packages that are worth watching this week, with how much is in each from night to night.
 import ./cookbook { Food }
 import ./days { Day, week_length }
-import ./forecast { Forecast, will_spoil }
-import ./freezing { Freezing, Storage }
+import ./forecast { Forecast, Grocery, will_spoil }
+import ./freezing { Storage }
 import ./supply { Lot, Supply, Use, used_during }
 
 // What's in a package after one night's dinner, and where it spends that night.
@@ -15,16 +15,17 @@ pub type Ending =
   | keeps(left: Int)
   | made_up_for(day: Day)
 
-// A night has no level if the package isn't at home, or is empty or spoiled. `count` is how many
-// packages have just this story.
+// A night has no level if the package isn't at home, or is empty or spoiled. `lots` has all the
+// packages with just this story.
 pub data Lane {
   food: Food,
   amount: Int,
   levels: List<Level?>,
   ending: Ending,
-  count: Int = 1,
-  freezing: Freezing? = none,
+  lots: List<Lot> = [],
 }
+
+pub fn Lane.count(self) -> Int { @lots.size }
 
 table urgency(ending: Ending) -> Int {
   :runs_short(_)  => 0
@@ -35,34 +36,38 @@ table urgency(ending: Ending) -> Int {
 }
 
 pub fn lanes_of(forecast: Forecast) -> List<Lane> {
-  var lanes = List<Lane>()
-  for grocery in forecast.groceries {
-    for shortage in grocery.supply.shortages {
-      levels: List<Level?> = List.filled(week_length, none)
-      lanes.push(Lane {
-        food: grocery.food,
-        amount: shortage.amount,
-        levels,
-        ending: :runs_short(shortage),
-      })
-    }
+  forecast.groceries.flat_map(lanes_for)
+    .sorted_by(lane => (urgency(lane.ending), lane.food.name[..]))
+}
 
-    lots = grocery.supply.lots.filter(is_worth_watching)
-    stories = lots.map(lot => lot.unnumbered())
-    for at, lot in stories {
-      if stories[..at].has(lot) { continue }
-      lanes.push(Lane {
-        food: grocery.food,
-        amount: lot.amount,
-        levels: List.filled_by(week_length, day => level_on(lot, day)),
-        ending: ending_of(lot, grocery.supply),
-        count: stories.count(other => other == lot),
-        freezing: lot.freezing,
-      })
-    }
+pub fn lanes_for(grocery: Grocery) -> List<Lane> {
+  var lanes = List<Lane>()
+  for shortage in grocery.supply.shortages {
+    levels: List<Level?> = List.filled(week_length, none)
+    lanes.push(Lane {
+      food: grocery.food,
+      amount: shortage.amount,
+      levels,
+      ending: :runs_short(shortage),
+    })
   }
 
-  lanes.sorted_by(lane => (urgency(lane.ending), lane.food.name[..]))
+  var stories = Map<Lot, List<Lot>>()
+  for lot in grocery.supply.lots.filter(is_worth_watching) {
+    stories.get_or_insert(lot.unnumbered(), []).push(lot)
+  }
+
+  for lot, lots in stories {
+    lanes.push(Lane {
+      food: grocery.food,
+      amount: lot.amount,
+      levels: List.filled_by(week_length, day => level_on(lot, day)),
+      ending: ending_of(lot, grocery.supply),
+      lots,
+    })
+  }
+
+  lanes
 }
 
 // This leaves out what one dinner opens and finishes, and what stays sealed and good, unless it's

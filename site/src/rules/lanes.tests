@@ -46,7 +46,7 @@ test "all the food that doesn't last until next week is shown to spoil" (drawn: 
     kept = fridge.contents().filter(item => item.good_until >= 7).sum(item => item.spoons)
     expect spoon * (had - used - kept) == lanes.sum(lane => {
       if lane.food == plan.foods[at] and lane.ending is :spoils(left, _) {
-        left * lane.count
+        left * lane.count()
       } else {
         0
       }

@@ -2,6 +2,8 @@
 import ./cookbook { Food }
 import ./days { Day }
 import ./forecast { Forecast }
+import ./lanes { Lane }
+import ./plan { Plan }
 import ./supply { Lot }
 
 // Packages of one food that are frozen together.
@@ -12,6 +14,45 @@ pub fn bought_to_freeze(forecast: Forecast, day: Day) -> List<Load> {
     lots = grocery.supply.lots.filter(lot => lot.storage == :frozen and lot.freezing?.on == day)
     if lots.is_empty() { none } else { Load { food: grocery.food, lots } }
   })
+}
+
+// An offer to freeze packages that would spoil, after a day's dinner.
+pub data Rescue { food: Food, day: Day, lots: List<Lot> }
+
+pub fn rescue_for(lane: Lane, today: Int) -> Rescue? {
+  // Nobody is asked to freeze food on a day that's past, once it has gone off, or a second time.
+  claim if result is some(rescue) {
+    today <= rescue.day
+      and lane.food.keeps_frozen is not none
+      and rescue.lots.first() is some(lot)
+      and rescue.day <= lot.last_good_day()
+      and lot.freezing is none
+      and lot.storage == :fresh
+  }
+
+  lot = try lane.lots.first()
+  if lane.ending is not :spoils(_, _) or lane.food.keeps_frozen is none { return none }
+  last_dinner = lot.uses.last()?.day else 0
+  day = try Day.of(max(max(today, last_dinner), lot.origin.bought_on() else 0))
+  if lot.stored() != :fresh or day > lot.good_until() { return none }
+  Rescue { food: lane.food, day, lots: lane.lots }
+}
+
+pub fn Rescue.apply(self, edit plan: Plan) {
+  plan.nights[@day].freezes += @lots.filter_map(lot => lot.span)
+}
+
+// What each food that's chosen for this night comes to, which may be nothing by now.
+pub fn rescued_on(plan: Plan, forecast: Forecast, day: Day) -> List<Load> {
+  forecast.groceries.filter_map(grocery => {
+    if not plan.nights[day].freezes.any(span => span.food == grocery.food.id) { return none }
+    lots = grocery.supply.lots.filter(lot => lot.storage != :frozen and lot.freezing?.on == day)
+    Load { food: grocery.food, lots }
+  })
+}
+
+pub fn call_off_freezing(edit plan: Plan, day: Day, food: Int) {
+  plan.nights[day].freezes.retain(span => span.food != food)
 }
 
 // What was in the freezer already has a date of its own, and doesn't count.

@@ -1,11 +1,13 @@
 // What will go wrong on a night, and the change that would put it right.
 import ./cookbook { Food, Scale }
 import ./days { Day }
-import ./forecast { Forecast, Grocery }
+import ./forecast { Forecast, Grocery, follow }
+import ./lanes { lanes_for }
 import ./plan { Plan }
 import ./planned
 import ./portions { Batch, Helping, Ledger, last_good_day, suits }
-import ./supply { total_during }
+import ./supply { Supply, total_during, used_during }
+import ./to_freeze { Rescue, rescue_for }
 
 // Why a helping can't have all of its portions.
 pub type Cause = past_keeping(Batch) | used_up(Batch) | not_yet_cooked(Batch) | never_cooked
@@ -227,6 +229,7 @@ pub type Remedy =
   | shop(day: Day)
   | shop_again(day: Day, missed: Day)
   | buy_to_freeze(day: Day, food: Int, trip: Day)
+  | rescue(Rescue)
 
 // The day on which the cook has to do something.
 pub spec fn Remedy.done_on(self, today: Int) -> Int {
@@ -234,11 +237,18 @@ pub spec fn Remedy.done_on(self, today: Int) -> Int {
     :cook_more(day, _) | :freeze(day) | :shop(day) | :shop_again(day, _) => day
     :freeze_today(_) => today
     :buy_to_freeze(_, _, trip) => trip
+    :rescue(rescue) => rescue.day
   }
 }
 
 // The usual remedy comes first, and then any that use the freezer.
-pub fn remedies_for(plan: Plan, day: Day, warning: Warning, today: Int) -> List<Remedy> {
+pub fn remedies_for(
+  plan: Plan,
+  forecast: Forecast,
+  day: Day,
+  warning: Warning,
+  today: Int,
+) -> List<Remedy> {
   claim every remedy in result { remedy.done_on(today) >= today }
   claim if remedy_for(plan, day, warning, today) is some(usual) { result.first() == usual }
 
@@ -251,7 +261,42 @@ pub fn remedies_for(plan: Plan, day: Day, warning: Warning, today: Int) -> List<
     remedies.push(:buy_to_freeze(day, food.id, trip))
   }
 
-  remedies
+  remedies + rescues_that_help(plan, forecast, day, warning, today)
+}
+
+// Each is tried on a copy of the plan.
+fn rescues_that_help(
+  plan: Plan,
+  forecast: Forecast,
+  day: Day,
+  warning: Warning,
+  today: Int,
+) -> List<Remedy> {
+  claim every remedy in result { remedy.done_on(today) >= today }
+
+  food = match warning {
+    :runs_short(lack) => lack.food
+    :not_ticked(unticked, _) => unticked
+    else => return []
+  }
+
+  grocery = forecast.groceries.first_where(it => it.food == food) else return []
+  lanes_for(grocery).filter_map(lane => {
+    rescue = try rescue_for(lane, today)
+    var trial = copy plan
+    rescue.apply(edit trial)
+    does_help = lacking(follow(trial, food), day, warning) < lacking(grocery.supply, day, warning)
+    if does_help { Remedy.rescue(rescue) } else { none }
+  })
+}
+
+// How much of its food a warning is about.
+fn lacking(supply: Supply, day: Day, warning: Warning) -> Int {
+  if warning is :not_ticked(_, trip) {
+    return used_during(supply.lots.filter(lot => lot.origin == :listed(trip)), day, day + 1)
+  }
+
+  supply.shortages.filter(lack => lack.day == day).sum(lack => lack.amount)
 }
 
 fn remedy_for(plan: Plan, day: Day, warning: Warning, today: Int) -> Remedy? {
@@ -294,6 +339,7 @@ pub fn Remedy.apply(self, edit plan: Plan) {
     :freeze(day) | :freeze_today(day) => plan.set_freezing(day, true)
     :shop(day) => plan.nights[day].is_shopping_day = true
     :buy_to_freeze(day, food, _) => plan.set_buying_to_freeze(day, food, true)
+    :rescue(rescue) => rescue.apply(edit plan)
     :shop_again(day, missed) => {
       date = plan.date_of(missed)
       plan.nights[day].is_shopping_day = true

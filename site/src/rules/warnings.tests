@@ -223,7 +223,8 @@ test "buying to freeze is offered just when it would end a shortage, and its tri
       chosen.set_buying_to_freeze(day, lack.food.id, true)
       would_work =
         not warnings_of(chosen, day).any(it => it is :runs_short(still) and still.food == lack.food)
-      expect remedies_for(plan, day, warning, today).any(it => it is :buy_to_freeze(_, _, _))
+      expect remedies_for(plan, Forecast.of(plan), day, warning, today)
+          .any(it => it is :buy_to_freeze(_, _, _))
         == (would_work and lack.trip is some(trip) and trip >= today)
     }
   }

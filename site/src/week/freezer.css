@@ -7,3 +7,12 @@
   line-height: 1.3;
   overflow-wrap: anywhere;
 }
+
+button {
+  display: block;
+  min-height: 0;
+  margin-top: 0.25rem;
+  font-size: inherit;
+  font-weight: 600;
+  text-decoration: underline;
+}

@@ -1,7 +1,7 @@
 // What to put in the freezer on a night, and what to take out. The menu says the same.
 import ../rules/days { Day }
 import ../rules/thawing { thawings_on }
-import ../rules/to_freeze { bought_to_freeze }
+import ../rules/to_freeze { Load, bought_to_freeze, call_off_freezing, rescued_on }
 import ../state
 import ../wording
 
@@ -11,7 +11,27 @@ pub view FreezerNotes(day: Day) {
       <span class="what">"Freeze {wording.groceries(load.lots, day, load.food)}"</span>
     </p>
   }
+  for load in rescued_on(state.plan, state.forecast, day) key load.food.id {
+    <Rescued day={day} load={load}/>
+  }
   for at, thawing in thawings_on(state.forecast, day) key at {
     <p class="chore thaw"><span class="what">{wording.thawing(state.plan, thawing)}</span></p>
   }
+}
+
+view Rescued(day: Day, load: Load) {
+  <p class="chore" class.screen-only={load.lots.is_empty()}>
+    if load.lots.is_empty() {
+      <span class="what muted">"None of that {load.food.name} is left to freeze"</span>
+    } else {
+      <span class="what">"Freeze {wording.groceries(load.lots, day, load.food)}"</span>
+    }
+    <button
+      class="link screen-only"
+      aria-label="Don't freeze {load.food.name} on {state.day_name(day)}"
+      on.click={state.change(plan => call_off_freezing(edit plan, day, load.food.id))}
+    >
+      "Don't freeze it"
+    </button>
+  </p>
 }

@@ -7,6 +7,7 @@ import ../reading {
 with test_tabs
 
 const beef = "Ground beef"
+const broth = "Chicken broth"
 const salmon = "Salmon fillets"
 const too_slow = "This takes 75 min, and you have 30 min."
 
@@ -21,6 +22,8 @@ test "a dinner uses the fridge's pack, and then one from the freezer that's stil
   tab.click("Week")
   expect chores(tab) == ["Thu: Thaw 1 pack of Ground beef for Friday"]
   expect bars(tab, beef) == ["1 lb will spoil after Thursday", "Finished on Friday"]
+  expect tab.count(css(".lane button")) == 1
+    and tab.is_visible("Freeze 2 cups of Chicken broth on Wednesday")
   expect tab.texts(css(".cold")) == ["In the freezer", "In the freezer, thawed for Friday"]
   expect (tab.count(css(".lane .frozen")), tab.count(css(".lane .thawed"))) == (8 + 7, 3)
   expect carried_over(tab, beef) == ["2 packs of 1 lb in the freezer | Apr 1"]
@@ -47,7 +50,7 @@ test "a frozen remainder thaws whole, and is still thawed next week" {
   tab.click("Save")
   expect at_home(tab, salmon) == ["1, open, thawed | Mar 8"]
   tab.click("Week")
-  expect bars(tab, salmon) == ["1 will spoil after Monday"]
+  expect bars(tab, salmon) == ["1 will spoil after Monday"] and offers_at_bars(tab).is_empty()
 }
 
 test "the week's first night carries its own reminder, and the next night's" {
@@ -148,4 +151,79 @@ test "a food's time in the freezer can't be blanked while the week freezes it" {
 
   tab.click("Week")
   expect on_night(tab, 4, ".note button") == ["Add a trip on Friday"]
+}
+
+fn offers_at_bars(tab: BrowserTab) -> List<Text> { tab.texts(css(".lane button")) }
+
+test "the soup's broth can be frozen after its dinner, or today if that's later" {
+  tab = open_tab("/")
+  expect offers_at_bars(tab) == ["Freeze it on Wednesday"]
+  wait(24h * 4)
+  expect offers_at_bars(tab) == ["Freeze it on Friday"]
+  wait(24h * 3)
+  expect offers_at_bars(tab).is_empty()
+}
+
+test "frozen broth is carried over, or else thawed for a later dinner" {
+  set_time_limit(120s)
+  tab = open_tab("/")
+  tab.click("Freeze 2 cups of Chicken broth on Wednesday")
+  expect bars(tab, broth) == ["2 cups left for next week"]
+  expect tab.texts(css(".cold")) == ["Frozen on Wednesday"]
+  expect carried_over(tab, broth) == ["2 cups, open, in the freezer | Jun 1"]
+  for control in ["Undo", "Week"] { tab.click(control) }
+  cook(tab, "Sunday", "Tomato soup")
+  notes: List<Text> = ["Freeze 2 cups of Chicken broth", "Thaw 2 cups of Chicken broth for Sunday"]
+  expect chores(tab) == ["Wed: {notes[0]}", "Sat: {notes[1]}"]
+  expect lines(tab, 4, broth).is_empty() and tab.texts(css(".menu .what")) == notes
+  expect carried_over(tab, broth).is_empty()
+}
+
+test "only what's left is frozen, and the choice can be taken back" {
+  set_time_limit(120s)
+  tab = open_tab("/")
+  tab.click("Freeze 2 cups of Chicken broth on Wednesday")
+  tab.type("How much to cook on Wednesday", "Half batch")
+  expect chores(tab) == ["Wed: Freeze 1 cup of Chicken broth"]
+  tab.type("How much to cook on Wednesday", "2 batches")
+  expect chores(tab) == ["Wed: None of that Chicken broth is left to freeze"]
+  tab.type("How much to cook on Wednesday", "1 batch")
+  tab.click("Don't freeze Chicken broth on Wednesday")
+  expect chores(tab).is_empty() and bars(tab, broth) == ["2 cups will spoil after Sunday"]
+}
+
+fn with_beef_ticked_early() -> BrowserTab {
+  tab = open_tab("/?screen=shopping")
+  tick(tab, 4, beef)
+  for control in ["Tick it off", "Week"] { tab.click(control) }
+  tab
+}
+
+test "beef that's ticked off too early can be frozen while it's good" {
+  set_time_limit(120s)
+  tab = with_beef_ticked_early()
+  expect bars(tab, beef) == ["2 lb will spoil after Wednesday"]
+  expect tab.texts(css(".lane:nth-child(2) .cell"))[..4] == ["1 lb, sealed", "", "", "Spoiled"]
+  wait(24h)
+  tab.click("Freeze 2 packs of Ground beef on Tuesday")
+  expect bars(tab, beef) == ["Finished on Friday"]
+  expect chores(tab)
+    == ["Tue: Freeze 2 packs of Ground beef", "Thu: Thaw 2 packs of Ground beef for Friday"]
+  expect lines(tab, 4, beef) == ["Ground beef: 2 packs of 1 lb (Need 2 lb)"]
+  expect tab.texts(css("input:checked + .name")) == [beef]
+  for control in ["Undo", "Week"] { tab.click(control) }
+  wait(24h * 2)
+  expect offers_at_bars(tab) == ["Freeze it on Thursday"]
+  expect tab.is_visible("Freeze 2 cups of Chicken broth on Thursday")
+}
+
+test "a short dinner is offered the food that would spoil before it" {
+  set_time_limit(120s)
+  tab = with_beef_ticked_early()
+  tab.click("Shop on Friday")
+  offer = "Freeze 2 packs of Ground beef on Monday"
+  expect on_night(tab, 4, ".note button")
+    == ["Add a trip on Friday", "Buy it on Monday and freeze it", offer]
+  tab.click(css(".note button", text: offer))
+  expect warnings(tab, 4) == [too_slow]
 }

@@ -18,6 +18,7 @@ ul { margin: 0; padding: 0 }
 
 .label { display: grid; font-size: 0.875rem; line-height: 1.25; overflow-wrap: anywhere }
 .label small, .cold { font-size: 0.76rem }
+.label button { justify-self: start; min-height: 0; font-size: 0.76rem; text-decoration: underline }
 
 .cell { position: relative; display: flex; align-items: end; height: 2.1rem; font-size: 0.75rem }
 i { flex: 1; background: var(--fill) }

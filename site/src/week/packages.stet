@@ -2,6 +2,7 @@
 import icons { Icon }
 import ../rules/days { week_length }
 import ../rules/lanes { Lane, Level, lanes_of }
+import ../rules/to_freeze { rescue_for }
 import ../state
 import ../wording
 
@@ -30,12 +31,21 @@ view Row(lane: Lane) {
   <li class="lane" class.is-trouble={is_trouble}>
     <div class="label">
       <strong>
-        {lane.food.name} if lane.count > 1 { " × {lane.count}" }
+        {lane.food.name} if lane.count() > 1 { " × {lane.count()}" }
       </strong>
       <small class={if is_trouble { "waste" } else { "muted" }}>
         {describe_ending(lane)}
       </small>
       if describe_freezing(lane) is some(text) { <span class="cold ice">{text}</span> }
+      if rescue_for(lane, state.current_day) is some(rescue) {
+        <button
+          class="link"
+          aria-label={wording.rescue(state.plan, rescue)}
+          on.click={state.change(plan => rescue.apply(edit plan))}
+        >
+          "Freeze it on {state.day_name(rescue.day)}"
+        </button>
+      }
     </div>
     for day, level in lane.levels key day {
       <div class="cell">
@@ -96,7 +106,7 @@ view Bar(lane: Lane, level: Level, day: Int) {
 }
 
 fn describe_freezing(lane: Lane) -> Text? {
-  frozen = lane.freezing else {
+  frozen = lane.lots.first()?.freezing else {
     return if lane.levels[0]?.storage == :thawed { "Thawed" } else { none }
   }
 
@@ -109,8 +119,8 @@ fn describe_ending(lane: Lane) -> Text {
   match lane.ending {
     :runs_short(use) => "{wording.amount(use.amount, unit)} short on {state.day_name(use.day)}"
     :spoils(left, after) =>
-      "{wording.amount(left * lane.count, unit)} will spoil after {state.day_name(after)}"
-    :keeps(left) => "{wording.amount(left * lane.count, unit)} left for next week"
+      "{wording.amount(left * lane.count(), unit)} will spoil after {state.day_name(after)}"
+    :keeps(left) => "{wording.amount(left * lane.count(), unit)} left for next week"
     :made_up_for(day) => "Not ticked off, so not counted on from {state.day_name(day)}"
     :finished(day) => "Finished on {state.day_name(day)}"
   }

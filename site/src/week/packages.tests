@@ -44,6 +44,8 @@ test "the keyboard can find out what a dinner leaves in a package" {
   tab = open_tab("/")
   tab.focus(css("#night-6 .offer:last-of-type"))
   tab.press("tab")
+  expect tab.is_focused("Freeze 2 cups of Chicken broth on Wednesday")
+  tab.press("tab")
   wait(1s)
   expect tab.is_visible("Chicken soup leaves 2 cups")
 }

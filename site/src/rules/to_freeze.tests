@@ -1,0 +1,71 @@
+import ./kitchen { cook, cream, january, pasta, small_plan, soup }
+import ./lanes { lanes_of }
+import ./plan { Stock }
+import ./shopping { call_off_trip, tick_off, trips }
+import ./weeks { Week }
+
+fn rescues(plan: Plan, today: Int = 0) -> List<Rescue> {
+  lanes_of(Forecast.of(plan)).filter_map(lane => rescue_for(lane, today))
+}
+
+fn frozen_on(plan: Plan, day: Day, food: Int) -> Int {
+  lots = rescued_on(plan, Forecast.of(plan), day)
+    .filter(load => load.food.id == food)
+    .flat_map(load => load.lots)
+  lots.sum(lot => lot.amount - lot.uses.filter(use => use.day <= day).sum(use => use.amount))
+}
+
+test "taking an offer freezes just what its bar said would spoil" (week: Week, today: Day) {
+  plan = week.with_more_freezing().plan()
+  for rescue in rescues(plan, today: today) {
+    var taken = copy plan
+    rescue.apply(edit taken)
+    expect frozen_on(taken, rescue.day, rescue.food.id)
+        - frozen_on(plan, rescue.day, rescue.food.id)
+      == rescue.lots.sum(lot => lot.left)
+  }
+}
+
+// Wednesday's pasta leaves half a cup of a carton from Monday's list, which is to be frozen.
+fn with_cream_to_freeze() -> Plan {
+  var plan = small_plan()
+  plan.foods[1].keeps_frozen = 30
+  plan.nights[2].dinner = cook(pasta)
+  rescues(plan)[0].apply(edit plan)
+  plan
+}
+
+test "a choice stays with its package when that's ticked off, and when its trip is called off" {
+  var plan = with_cream_to_freeze()
+  tick_off(edit plan, 0, trips(plan, Forecast.of(plan))[0].to_buy[0], january(10))
+  expect frozen_on(plan, 2, cream) == 50
+  call_off_trip(edit plan, 0, january(14))
+  expect frozen_on(plan, 2, cream) == 50
+  plan.nights[2].dinner = none
+  expect frozen_on(plan, 2, cream) == 200
+}
+
+test "a choice doesn't pass to another package once its own is finished" {
+  var plan = with_cream_to_freeze()
+  plan.nights[1].dinner = cook(pasta)
+  expect frozen_on(plan, 2, cream) == 0 and rescues(plan).size == 1
+}
+
+test "a package that has gone off by its day isn't frozen" {
+  var plan = with_cream_to_freeze()
+  plan.foods[1].keeps_opened = 1
+  plan.swap_dinners(2, 1)
+  expect frozen_on(plan, 2, cream) == 50
+  plan.swap_dinners(1, 0)
+  expect frozen_on(plan, 2, cream) == 0
+}
+
+test "an open package and the sealed ones beside it are separate choices" {
+  var plan = small_plan()
+  plan.foods[1].keeps_frozen = 30
+  plan.stock = [Stock { id: 30, food: cream, holding: :sealed(3), use_by: january(16) }]
+  plan.nights[1].dinner = cook(soup)
+  (at, frozen) = each((0, 150), (1, 400))
+  rescues(plan, today: 2)[at].apply(edit plan)
+  expect frozen_on(plan, 2, cream) == frozen
+}
