@@ -139,6 +139,7 @@ fn warning(plan: Plan, day: Day, about: Warning, all: [Warning]) -> Text {
     :nobody_home => "Nobody is home to eat this."
     :too_few(short) => "Short by {portions(short.missing)}. {cause(plan, short)}"
     :runs_short(lack) => shortage(plan, lack)
+    :still_frozen(food) => "{food.name} may still be frozen. Tick its reminder once it's thawed."
     :not_ticked(_, trip) => {
       foods: List<Text> = all.filter_map(other => {
         if other is :not_ticked(food, on) and on == trip { food.name } else { none }

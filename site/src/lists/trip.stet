@@ -110,6 +110,12 @@ fn working(line: Line) -> Text {
     sentences.push("You already bought {bought(line)}")
   }
 
+  if line.taken_first_on is some(day) { sentences.push("{state.day_name(day)}'s dinner uses that first") }
+
+  if line.mistimed_for is some(day) {
+    sentences.push("It's frozen or thawed at the wrong time for {state.day_name(day)}")
+  }
+
   for day in line.ticked_too_early {
     until = state.day_name(day + line.keeps())
     sentences.push("What you ticked off on {state.day_name(day)} keeps only until {until}")

@@ -1,7 +1,7 @@
 // Plays a plan through, night by night, to see what becomes of the food.
 import ./cookbook { Food }
 import ./days { Day, last_day, week_length }
-import ./freezing { Storage }
+import ./freezing { Storage, Thaw }
 import ./plan { Plan, Tick }
 import ./planned
 import ./portions { Batch, Helping, Ledger, is_rightly_left, serve }
@@ -169,10 +169,11 @@ pub fn follow(plan: Plan, food: Food) -> Supply {
   var made_up_on: [Day?; 7] = [none; 7]
   for trip in 0..week_length { made_up_on[trip] = plan.made_up_on(trip) }
 
+  thaws = thaws_of(plan, food)
   var held = Supply(
     packaging,
-    lots_at_home(plan, food, packaging),
-    bags: bags_of(plan, food),
+    lots_at_home(plan, food, packaging, thaws),
+    bags: bags_of(plan, food, thaws),
     made_up_on: made_up_on,
   )
   for day in 0..week_length {
@@ -195,10 +196,21 @@ pub fn follow(plan: Plan, food: Food) -> Supply {
     // What a trip has to spare is only known once the last of its dinners is provided for.
     is_last_dinner = day == last_day or plan.nights[day + 1].is_shopping_day
     if is_last_dinner and trip is some(on) { held.keep_surplus(on) }
-    held.freeze(day, plan.nights[day].freezes)
+    held.freeze(day, plan.nights[day].freezes, thaws)
   }
 
   held
+}
+
+fn thaws_of(plan: Plan, food: Food) -> List<Thaw> {
+  var thaws = List<Thaw>()
+  for day, night in plan.nights {
+    for span in night.thaws {
+      if span.food == food.id { thaws.push(Thaw { span, day, is_wanted: need_on(plan, day, food.id) > 0 }) }
+    }
+  }
+
+  thaws
 }
 
 fn next_to_list(plan: Plan, food: Food, held: Supply, trip: Day) -> Span {
@@ -218,7 +230,7 @@ fn need_on(plan: Plan, day: Day, food: Int) -> Size {
   cooking.scale.takes(plan.recipe(cooking.recipe)?.amount_of(food) else 0)
 }
 
-fn lots_at_home(plan: Plan, food: Food, packaging: Packaging) -> List<Lot> {
+fn lots_at_home(plan: Plan, food: Food, packaging: Packaging, thaws: [Thaw]) -> List<Lot> {
   proved require packaging == planned.packaging(food)
   claim starts_from_home(plan, food, result)
   claim every lot in result {
@@ -240,10 +252,10 @@ fn lots_at_home(plan: Plan, food: Food, packaging: Packaging) -> List<Lot> {
     use_by = plan.day_of(stock.use_by)
     span = Span { food: food.id, source: :home(stock.id), first: 0, count: 1 }
     lots += match stock.holding {
-      :opened(amount) => List.filled(1, Lot(:open_at_home, amount.units, use_by, packaging, storage: stock.storage, span: span))
+      :opened(amount) => List.filled(1, Lot(:open_at_home, amount.units, use_by, packaging, storage: stock.storage, span: span, thaws: thaws))
       :sealed(count) => {
         own = Packaging { ..packaging, size: stock.package_size(food).units }
-        List.filled_by(count, first => Lot(:sealed_at_home, own.size, use_by, own, storage: stock.storage, span: Span { ..span, first }))
+        List.filled_by(count, first => Lot(:sealed_at_home, own.size, use_by, own, storage: stock.storage, span: Span { ..span, first }, thaws: thaws))
       }
     }
   }
@@ -251,7 +263,7 @@ fn lots_at_home(plan: Plan, food: Food, packaging: Packaging) -> List<Lot> {
   lots
 }
 
-fn bags_of(plan: Plan, food: Food) -> List<Bag> {
+fn bags_of(plan: Plan, food: Food, thaws: [Thaw]) -> List<Bag> {
   claim every origin: Origin, storage: Storage, size: Int {
     packages_bagged(result, origin, storage, size) == planned.ticked(plan, food, origin, storage, size)
   }
@@ -264,13 +276,13 @@ fn bags_of(plan: Plan, food: Food) -> List<Bag> {
         == if is_done { planned.ticked(plan, food, origin, storage, size) } else { 0 }
     }
 
-    if night.is_shopping_day { bags += bags_from(plan, food, trip) }
+    if night.is_shopping_day { bags += bags_from(plan, food, trip, thaws) }
   }
 
   bags
 }
 
-fn bags_from(plan: Plan, food: Food, trip: Day) -> List<Bag> {
+fn bags_from(plan: Plan, food: Food, trip: Day, thaws: [Thaw]) -> List<Bag> {
   proved require plan.nights[trip].is_shopping_day
   claim every origin: Origin, storage: Storage, size: Int {
     packages_bagged(result, origin, storage, size)
@@ -282,14 +294,14 @@ fn bags_from(plan: Plan, food: Food, trip: Day) -> List<Bag> {
     if tick.food != food.id { continue }
 
     // Packages that the cook has chosen something for get a bag of their own.
-    pieces = plan.span_of_tick(trip, at).cut_by(plan.nights.flat_map(night => night.freezes))
-    bags += pieces.map(span => Bag(sample_of(plan, food, trip, tick, span), span.count))
+    pieces = plan.span_of_tick(trip, at).cut_by(plan.nights.flat_map(night => night.freezes + night.thaws))
+    bags += pieces.map(span => Bag(sample_of(plan, food, trip, tick, span, thaws), span.count))
   }
 
   bags
 }
 
-fn sample_of(plan: Plan, food: Food, trip: Day, tick: Tick, span: Span) -> Lot {
+fn sample_of(plan: Plan, food: Food, trip: Day, tick: Tick, span: Span, thaws: [Thaw]) -> Lot {
   bought_on = plan.bought_on(trip, tick)
   own = Packaging { ..packaging_of(food), size: tick.package_size(food).units }
   Lot(
@@ -300,6 +312,7 @@ fn sample_of(plan: Plan, food: Food, trip: Day, tick: Tick, span: Span) -> Lot {
     storage: if tick.is_to_freeze() { :frozen } else { :fresh },
     held_until: plan.held_until(trip, tick, food),
     span: span,
+    thaws: thaws,
   )
 }
 

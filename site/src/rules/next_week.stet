@@ -41,6 +41,7 @@ pub fn week_after(plan: Plan, days: Int) -> Plan {
     ticks: [],
     makes_up_for: [],
     freezes: [],
+    thaws: [],
     dinner: none,
   })
 
@@ -201,7 +202,7 @@ pub fn move_week(edit plan: Plan, starts_on: Date) {
     if 0 <= first + day < week_length {
       night
     } else {
-      Night { ..night, ticks: [], makes_up_for: [], freezes: [] }
+      Night { ..night, ticks: [], makes_up_for: [], freezes: [], thaws: [] }
     }
   })
 

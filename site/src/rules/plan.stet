@@ -48,7 +48,8 @@ pub fn Tick.package_size(self, food: Food) -> Amount { @size else food.package_s
 
 // `makes_up_for` has the dates of earlier trips whose unticked food isn't counted on from this
 // night's trip onward, even if a dinner before it was planned to open that food. `freezes` has the
-// packages to freeze after its dinner, as far as they're left and good.
+// packages to freeze after its dinner, as far as they're left and good, and `thaws` has
+// those that are ticked as thawed for it.
 pub data Night {
   away: List<Int> = [],
   guests: Guests = 0,
@@ -58,6 +59,7 @@ pub data Night {
   makes_up_for: List<time.Date> = [],
   dinner: Dinner? = none,
   freezes: List<Span> = [],
+  thaws: List<Span> = [],
 }
 
 pub type Holding = opened(Amount) | sealed(packages: Count)
@@ -124,13 +126,14 @@ pub fn Plan.day_of(self, date: time.Date) -> Int {
   Int(date.day_number()) - @starts_on.day_number()
 }
 
-// A food that has been removed is on no list, so its ticks don't count.
+// A food that has been removed is on no list, so its ticks don't count. Nor does one that came from
+// a reminder to thaw, since the list itself may have been on paper.
 pub fn Plan.has_ticks(self, trip: Day) -> Bool {
   claim result == any tick in @nights[trip].ticks {
-    any food in @foods { food.id == tick.food }
+    tick.purpose is not :thawed_for(_) and any food in @foods { food.id == tick.food }
   }
 
-  @nights[trip].ticks.any(tick => @food(tick.food) is not none)
+  @nights[trip].ticks.any(tick => tick.purpose is not :thawed_for(_) and @food(tick.food) is not none)
 }
 
 // The first later trip that buys afresh what this one left unticked.
@@ -240,5 +243,8 @@ pub fn Plan.set_buying_to_freeze(edit self, day: Day, food: Int, is_chosen: Bool
 
 // Drops what was chosen for packages that are gone.
 pub fn Plan.forget_packages(edit self, is_gone: fn(Span) -> Bool) {
-  for edit night in @nights { night.freezes.retain(span => not is_gone(span)) }
+  for edit night in @nights {
+    night.freezes.retain(span => not is_gone(span))
+    night.thaws.retain(span => not is_gone(span))
+  }
 }

@@ -18,6 +18,8 @@ pub data Line {
   ticks: List<Tick>,
   fresh_beside: Int,            // For a line to freeze, how many packages the fresh one has.
   ticked_too_early: List<Int>,  // The days of ticks that don't last until a dinner that wants them.
+  taken_first_on: Day?,
+  mistimed_for: Day?,
 }
 
 pub fn Line.is_ticked(self) -> Bool { @left_to_buy == 0 }
@@ -127,6 +129,8 @@ fn line_for(plan: Plan, grocery: Grocery, day: Day, next_trip: Int, to_freeze: B
     ),
     fresh_beside: if to_freeze { supply.purchase(day, next_trip).packages } else { 0 },
     ticked_too_early: supply.ticked_too_early(day, next_trip, to_freeze, food.keeps(to_freeze)),
+    taken_first_on: supply.taken_first_on(day, to_freeze),
+    mistimed_for: supply.mistimed_for(day, to_freeze),
   }
 }
 
@@ -152,6 +156,23 @@ pub fn tick_off(edit plan: Plan, day: Day, line: Line, today: time.Date) {
 
 pub fn untick(edit plan: Plan, day: Day, food: Int, to_freeze: Bool = false) {
   plan.nights[day].ticks.retain(tick => tick.food != food or tick.is_to_freeze() != to_freeze)
+
+  // Fresh packages go back on the list with their numbers, so choices from the trip on still hold.
+  date = plan.date_of(day)
+  if to_freeze {
+    plan.forget_packages(
+      span => span.food == food
+        and span.source is :trip(on, purpose)
+        and on == date
+        and purpose != :fresh
+    )
+  } else {
+    for night in 0..day {
+      plan.nights[night].freezes.retain(
+        span => span.food != food or span.source != :trip(date, :fresh)
+      )
+    }
+  }
 }
 
 // What was ticked off goes under At home, up to a full line for each tick. Even a tick that has no
@@ -163,7 +184,11 @@ pub fn call_off_trip(edit plan: Plan, day: Day, today: time.Date) {
     bought_on = min(plan.bought_on(day, tick), plan.day_of(today))
     use_by = min(plan.date_of(bought_on + food.keeps(tick.is_to_freeze())), last_date)
     (id, moved) = (plan.new_id(), plan.span_of_tick(day, at))
-    for edit night in plan.nights { follow_home(edit night.freezes, moved, id) }
+    for edit night in plan.nights {
+      follow_home(edit night.freezes, moved, id)
+      follow_home(edit night.thaws, moved, id)
+    }
+
     save_stock(edit plan, Stock {
       id,
       food: tick.food,

@@ -1,8 +1,9 @@
 import ./cookbook { Hundredths, Scale }
+import ./forecast { follow }
 import ./kitchen { chicken, cook, cream, january, pasta, roast, small_plan, soup }
 import ./next_week { week_after }
 import ./plan { Holding, Night, Stock }
-import ./supply { Use }
+import ./supply { Use, used_during }
 import ./weeks { Dish, Record, Ticked, Week, spoon }
 
 fn trips_of(plan: Plan) -> List<Trip> { trips(plan, Forecast.of(plan)) }
@@ -242,10 +243,18 @@ test "each package keeps from its tick or its trip, whichever came first, wherev
   expect followed.sorted() == bought.sorted()
 }
 
+// How much of a food each dinner has from the freezer.
+fn thawed(plan: Plan, food: Food) -> List<Int> {
+  lots = follow(plan, food).lots.filter(lot => lot.freezing is not none)
+  List.filled_by(7, day => used_during(lots, day, day + 1))
+}
+
 test "a tick settles its line, unless the cook was asked first and the line then says why" (
-  week: Week,
+  drawn: Week,
   today: Today,
 ) {
+  week = each(drawn, drawn.with_more_freezing())
+
   // No tick comes from the future, and the food spoils soon enough for that to matter.
   var plan = week.plan()
   for edit food in plan.foods { food.keeps_sealed %= 6 }
@@ -254,13 +263,32 @@ test "a tick settles its line, unless the cook was asked first and the line then
   }
 
   for at, trip in trips_of(plan) {
-    for row, line in trip.to_buy {
+    for line in trip.to_buy {
       if line.is_ticked() { continue }
       var ticked = copy plan
       tick_off(edit ticked, trip.day, line, january(11 + today))
       lists = trips_of(ticked)
-      after = lists[at].to_buy[row]
+      after = lists[at].to_buy.first_where(
+        it => it.food == line.food and it.to_freeze == line.to_freeze
+      ) else panic("a ticked line stays")
       is_missed = line.night_missed(today) is some(night) and night <= trip.until
+
+      // A tick goes before the freezer, so it can change what each dinner has from there. And its
+      // own packages may have been chosen to be frozen.
+      if after.mistimed_for is not none {
+        expect plan.nights.any(
+          night => (night.freezes + night.thaws).any(span => span.food == line.food.id)
+        )
+        continue
+      }
+
+      if thawed(ticked, line.food) != thawed(plan, line.food) {
+        expect after.is_ticked()
+          or after.taken_first_on is not none
+          or after.ticked_too_early.has(today)
+        continue
+      }
+
       expect after.is_ticked() == not is_missed
       expect after.is_ticked() or after.ticked_too_early.has(today)
     }
@@ -319,4 +347,25 @@ test "a dinner that's planned later takes them, from the day after they're froze
   plan.nights[day].dinner = cook(roast)
   expect asked_for(plan).last() == (true, frozen)
     and trips_of(plan)[0].left_to_buy() == fresh + frozen
+}
+
+test "a tick goes to an earlier dinner before the freezer does, and its line says so" {
+  var plan = small_plan()
+  plan.stock = [
+    Stock { id: 30, food: chicken, holding: :sealed(1), use_by: january(12), storage: :frozen },
+  ]
+  for day in [1, 2] { plan.nights[day].dinner = cook(roast) }
+  tick_off(edit plan, 0, trips_of(plan)[0].to_buy[0], january(11))
+  expect trips_of(plan)[0].to_buy is [Line { left_to_buy: 1, taken_first_on: some(1), .. }]
+}
+
+test "a line says if its ticks are frozen at the wrong time, and unticking forgets an early choice" {
+  var plan = small_plan()
+  plan.foods[0].keeps_frozen = 1
+  plan.nights[5] = Night { is_shopping_day: true, dinner: cook(roast) }
+  tick_off(edit plan, 5, trips_of(plan)[1].to_buy[0], january(11))
+  plan.nights[0].freezes = [plan.span_of_tick(5, 0)]
+  expect trips_of(plan)[1].to_buy is [Line { left_to_buy: 1, mistimed_for: some(5), .. }]
+  untick(edit plan, 5, chicken)
+  expect plan.nights[0].freezes.is_empty()
 }

@@ -1,7 +1,9 @@
 // How a plan names particular packages, so that a choice stays with them as the plan changes.
 import time
 
-pub type Purpose = fresh | to_freeze
+// Why packages were ticked off a list. Ticking a reminder to thaw some that are still on their list
+// shows that they were bought, so that ticks them off too, for the dinner on its date.
+pub type Purpose = fresh | to_freeze | thawed_for(time.Date)
 
 // A line under At home, or a line of a trip's list.
 pub type Source = home(stock: Int) | trip(date: time.Date, purpose: Purpose)

@@ -1,7 +1,7 @@
 // Follows one food through the week, package by package, and buys more of it as it runs out.
 // Amounts are in hundredths of the food's unit, and days are counted from the week's first night.
 import ./days { Day, FrozenTime, KeepingTime }
-import ./freezing { Freezing, Storage }
+import ./freezing { Freezing, Storage, Thaw }
 import ./spans { Span }
 
 // Each sealed package is followed by itself, so there is a limit, as there is under At home.
@@ -88,12 +88,13 @@ pub fn Lot.new(
   storage: Storage = :fresh,
   held_until: Int = 0,
   span: Span? = none,
+  thaws: [Thaw] = [],
 ) -> Lot {
   proved require (origin.bought_on() else use_by) <= use_by
 
   // What's in the freezer already was put there before the week began.
   on = origin.bought_on() else min(-1, use_by)
-  freezing = if storage == :frozen { Freezing { on, until: use_by, held_until } } else { none }
+  freezing = if storage == :frozen { Freezing { on, until: use_by, held_until }.with_ticks(span, thaws) } else { none }
   Lot {
     origin,
     size: packaging.size,
@@ -270,14 +271,16 @@ fn Lot.draw(edit self, day: Day, wanted: Size) -> Size {
   if amount > 0 {
     @uses.push(Use { day, amount })
     @left -= amount
-    if edit @freezing is some(frozen) and not frozen.is_thawed_by(day) { frozen.thawed_for = day }
+    if edit @freezing is some(frozen) and not frozen.is_thawed_by(day) {
+      (frozen.thawed_for, frozen.is_ticked) = (day, false)
+    }
   }
 
   amount
 }
 
 // Freezes what's left after this day's dinner, if it's at home and good, and has never been frozen.
-fn Lot.freeze(edit self, day: Day, until: Int) {
+fn Lot.freeze(edit self, day: Day, until: Int, thaws: [Thaw]) {
   proved require (every use in @uses { use.day <= day })
     and (day > @last_good_day() or day <= until)
   claim self == Lot { ..old self, freezing: @freezing }
@@ -288,7 +291,7 @@ fn Lot.freeze(edit self, day: Day, until: Int) {
 
   is_home = (@origin.bought_on() else day) <= day
   if @stored() == :fresh and @left > 0 and is_home and day <= @good_until() {
-    @freezing = Freezing { on: day, until }
+    @freezing = Freezing { on: day, until }.with_ticks(@span, thaws)
   }
 }
 
@@ -812,17 +815,17 @@ pub fn Supply.keep_surplus(edit self, trip: Day) {
 }
 
 // Freezes what the cook chose to, after a day's dinner.
-pub fn Supply.freeze(edit self, day: Day, chosen: [Span]) {
+pub fn Supply.freeze(edit self, day: Day, chosen: [Span], thaws: [Thaw]) {
   keeps = @packaging.keeps_frozen else return
   for edit lot in @lots {
     if lot.span is some(span) and span.is_among(chosen) {
-      lot.freeze(day, min(day + keeps, counted_until(lot.origin, @made_up_on) else day + keeps))
+      lot.freeze(day, min(day + keeps, counted_until(lot.origin, @made_up_on) else day + keeps), thaws)
     }
   }
 
   for edit bag in @bags {
     if bag.sample.span is some(span) and span.is_among(chosen) {
-      bag.sample.freeze(day, day + keeps)
+      bag.sample.freeze(day, day + keeps, thaws)
     }
   }
 }
@@ -915,6 +918,26 @@ pub fn Supply.ticked_too_early(
   }
 
   days.sorted()
+}
+
+// With some of a food in the freezer, what's ticked off for one dinner may go to an earlier one,
+// which uses unfrozen food first. This is that dinner's night, if a later one still wants more.
+pub fn Supply.taken_first_on(self, trip: Int, to_freeze: Bool) -> Day? {
+  if @lots.all(lot => lot.freezing is none) { return none }
+  ticked = @lots.filter(lot => lot.origin is :ticked(_, _) and lot.is_bought(trip, to_freeze))
+  night = try nights_using(ticked).first()
+  if night < try nights_using(@listed(trip, to_freeze)).first() { night } else { none }
+}
+
+// The first night that wants more, though some of what's ticked off is left, since the cook has
+// frozen or thawed that so that it's no use then.
+pub fn Supply.mistimed_for(self, trip: Int, to_freeze: Bool) -> Day? {
+  nights_using(@listed(trip, to_freeze)).first_where(night => {
+    @lots.any(lot => {
+      is_chosen = lot.freezing is some(frozen) and (frozen.is_ticked or not to_freeze)
+      is_chosen and lot.origin is :ticked(_, _) and lot.is_bought(trip, to_freeze) and used_during([lot], 0, night + 1) < lot.amount
+    })
+  })
 }
 
 // In order, with a night repeated for each lot that it uses.

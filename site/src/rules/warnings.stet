@@ -7,6 +7,7 @@ import ./plan { Plan }
 import ./planned
 import ./portions { Batch, Helping, Ledger, last_good_day, suits }
 import ./supply { Supply, total_during, used_during }
+import ./thawing { thawing_of }
 import ./to_freeze { Rescue, rescue_for }
 
 // Why a helping can't have all of its portions.
@@ -22,6 +23,7 @@ pub type Warning =
   | too_few(Shortfall)
   | runs_short(Lack)
   | not_ticked(food: Food, trip: Day)
+  | still_frozen(Food)
 
 pub fn warnings_on(plan: Plan, forecast: Forecast, day: Day, today: Int) -> List<Warning> {
   // Nobody is left without a portion that they were counting on, unless they're warned.
@@ -31,6 +33,7 @@ pub fn warnings_on(plan: Plan, forecast: Forecast, day: Day, today: Int) -> List
 
   claim warns_of_shortages(forecast, day, result)
   claim warns_of_unticked(plan, forecast, day, today, result)
+  claim warns_of_frozen(forecast, day, today, result)
 
   // There are no false alarms, which would teach a cook to ignore the real ones.
   claim every warning in result { is_true(warning, plan, forecast, day, today) }
@@ -47,6 +50,7 @@ pub fn warnings_on(plan: Plan, forecast: Forecast, day: Day, today: Int) -> List
     + about_portions(forecast.ledger, day)
     + about_groceries(plan, forecast, day)
     + about_past_trips(plan, forecast, day, today)
+    + about_the_freezer(forecast, day, today)
 }
 
 spec fn is_served_or_warned(ledger: Ledger, at: Size, warnings: [Warning]) -> Bool {
@@ -88,6 +92,19 @@ spec fn counts_on_unticked(plan: Plan, grocery: Grocery, trip: Day, day: Day, to
   }
 }
 
+spec fn warns_of_frozen(forecast: Forecast, day: Day, today: Int, warnings: [Warning]) -> Bool {
+  every grocery in forecast.groceries {
+    if may_be_frozen(grocery, day, today) { warnings.has(:still_frozen(grocery.food)) }
+  }
+}
+
+// Today's dinner has food from the freezer, and its reminder isn't ticked.
+spec fn may_be_frozen(grocery: Grocery, day: Day, today: Int) -> Bool {
+  day == today and any lot in grocery.supply.lots {
+    lot.freezing is some(frozen) and frozen.thawed_for == day and not frozen.is_ticked
+  }
+}
+
 spec fn is_true(warning: Warning, plan: Plan, forecast: Forecast, day: Day, today: Int) -> Bool {
   match warning {
     :too_slow(minutes) => plan.nights[day].dinner is some(:cook(cooking))
@@ -104,6 +121,9 @@ spec fn is_true(warning: Warning, plan: Plan, forecast: Forecast, day: Day, toda
       }
     :not_ticked(food, trip) => any grocery in forecast.groceries {
       grocery.food == food and counts_on_unticked(plan, grocery, trip, day, today)
+    }
+    :still_frozen(food) => any grocery in forecast.groceries {
+      grocery.food == food and may_be_frozen(grocery, day, today)
     }
   }
 }
@@ -219,6 +239,20 @@ fn about_past_trips(plan: Plan, forecast: Forecast, day: Day, today: Int) -> Lis
   }
 
   warnings
+}
+
+fn about_the_freezer(forecast: Forecast, day: Day, today: Int) -> List<Warning> {
+  claim warns_of_frozen(forecast, day, today, result)
+  claim every warning in result {
+    any grocery in forecast.groceries {
+      warning == :still_frozen(grocery.food) and may_be_frozen(grocery, day, today)
+    }
+  }
+
+  if day != today { return [] }
+  forecast.groceries.filter_map(
+    grocery => Warning.still_frozen((try thawing_of(grocery, day, false)).food)
+  )
 }
 
 // `freeze_today` is for what's left of a past night's cooking.

@@ -50,6 +50,7 @@ pub data Larder {
   shelf: Shelf,
   ticks: [Ticks; 7],
   freezes: Choices,
+  thaws: Choices,
 }
 
 pub fn Larder.size_of(self, packs: Packs) -> Int { packs.size else @size }
@@ -104,6 +105,7 @@ fn stock_up(edit plan: Plan, at: Size, larder: Larder) {
   }
 
   for chosen in larder.freezes { plan.nights[chosen.night].freezes.push(span_of(plan, food, chosen)) }
+  for chosen in larder.thaws { plan.nights[chosen.night].thaws.push(span_of(plan, food, chosen)) }
   for shelved in larder.shelf {
     (holding, size, use_by, storage): (Holding, Amount?, Int, Storage) = match shelved {
       :open(spoons, day, kept) => (Holding.opened(Hundredths.units(spoons * spoon)), none, day, kept)
@@ -136,6 +138,7 @@ pub data Item {
   line: Int = 0,  // It's 1 if it was bought to freeze.
   serves_from: Int = 0,
   bought_on: Int = 0,
+  ticked_for: Day? = none,
   label: (Line, Int)? = none,  // The line and the number of its package.
 }
 
@@ -190,23 +193,55 @@ pub fn Week.fridge(self, at: Size) -> Fridge {
     if evening.shops { fridge.bring_home(larder, day) }
   }
 
+  fridge.reserve(self, at)
   for day, evening in @evenings {
     if evening.shops {
       fridge.unpack_extras(trip)
       trip = day
     }
 
-    if evening.choice is :cook(dish, scale, _, buys_to_freeze) {
-      for _ in 0..[dish.chicken, dish.cream][at] * scale.halves / 2 {
-        fridge.take_a_spoon(larder, day, trip, buys_to_freeze)
-      }
+    fridge.take_out_ticked(day)
+    for _ in 0..@spoons_needed(at, day) {
+      fridge.take_a_spoon(larder, day, trip, evening.choice is :cook(_, _, _, true))
     }
 
     fridge.freeze(larder, day)
+    fridge.reserve(self, at)
   }
 
   fridge.unpack_extras(trip)
   fridge
+}
+
+fn Week.spoons_needed(self, at: Size, day: Day) -> Int {
+  :cook(dish, scale, _, _) = @evenings[day].choice else return 0
+  [dish.chicken, dish.cream][at] * scale.halves / 2
+}
+
+// Frozen packages that are ticked as thawed wait for the first such night, and keep from it.
+fn Fridge.reserve(edit self, week: Week, at: Size) {
+  for edit item in @freezer { item.reserve(week, at) }
+  for edit item in @ticked { item.reserve(week, at) }
+}
+
+fn Item.reserve(edit self, week: Week, at: Size) {
+  if @storage != :frozen or @ticked_for is not none { return }
+  larder = week.larders[at]
+  night = larder.thaws.filter(it => @is_in(it) and it.night >= @serves_from).map(it => it.night).min() else return
+  @ticked_for = night
+  @good_until = min(@good_until, night + larder.keeps_opened)
+  @serves_from = max(@serves_from, if week.spoons_needed(at, night) > 0 { Int(night) } else { night - 1 })
+}
+
+fn Fridge.take_out_ticked(edit self, day: Day) {
+  @days[day].thawed += (@freezer + @ticked).filter(it => it.ticked_for == day).sum(it => it.spoons)
+  for edit item in @ticked {
+    if item.ticked_for == day { item.storage = :thawed }
+  }
+
+  for item in @freezer.filter(it => it.ticked_for == day) { @put(Item { ..item, storage: :thawed }) }
+  @freezer.retain(it => it.ticked_for != day)
+  @ticked.sort_by(item => (item.good_until, item.storage != :thawed))
 }
 
 // An open package's spoonfuls go in as one remainder.
@@ -273,8 +308,6 @@ fn Fridge.bring_home(edit self, larder: Larder, trip: Day) {
       numbers[item.line] += 1
     }
   }
-
-  @ticked.sort_by(item => item.good_until)
 }
 
 fn Fridge.buy(edit self, larder: Larder, day: Day, trip: Day, may_freeze: Bool) {
@@ -357,6 +390,10 @@ pub fn Week.with_more_freezing(self) -> Week {
       if chosen.line is :fresh(trip) | :to_freeze(trip) {
         chosen.line = :fresh(if week.evenings[trip].shops { trip } else { 0 })
       }
+    }
+
+    for at, chosen in copy larder.freezes {
+      if at % 2 == 1 and at <= larder.thaws.size { larder.thaws[at - 1] = Chosen { ..chosen, night: larder.thaws[at - 1].night } }
     }
   }
 

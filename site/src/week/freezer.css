@@ -16,3 +16,8 @@ button {
   font-weight: 600;
   text-decoration: underline;
 }
+
+label { display: flex; align-items: start; gap: 0.4rem; width: auto; font-weight: 400 }
+label:has(:disabled) { opacity: 1 }
+input { flex: none; margin: 0 }
+:checked + .what { color: var(--muted-foreground); text-decoration: line-through }

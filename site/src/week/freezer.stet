@@ -1,6 +1,6 @@
 // What to put in the freezer on a night, and what to take out. The menu says the same.
 import ../rules/days { Day }
-import ../rules/thawing { thawings_on }
+import ../rules/thawing { Thawing, thawings_on }
 import ../rules/to_freeze { Load, bought_to_freeze, call_off_freezing, rescued_on }
 import ../state
 import ../wording
@@ -14,9 +14,28 @@ pub view FreezerNotes(day: Day) {
   for load in rescued_on(state.plan, state.forecast, day) key load.food.id {
     <Rescued day={day} load={load}/>
   }
-  for at, thawing in thawings_on(state.forecast, day) key at {
-    <p class="chore thaw"><span class="what">{wording.thawing(state.plan, thawing)}</span></p>
-  }
+  for at, thawing in thawings_on(state.forecast, day) key at { <Reminder thawing={thawing}/> }
+}
+
+view Reminder(thawing: Thawing) {
+  <label class="chore">
+    <input
+      type="checkbox"
+      checked={thawing.is_ticked}
+      disabled={not thawing.is_due(state.current_day)}
+      on.change={set_ticked(thawing, checked)}
+    />
+    <span class="what">{wording.thawing(state.plan, thawing)}</span>
+  </label>
+}
+
+fn set_ticked(take thawing: Thawing, is_ticked: Bool) {
+  today = state.today()
+  state.change(plan => if is_ticked {
+    thawing.tick(edit plan, today)
+  } else {
+    thawing.untick(edit plan)
+  })
 }
 
 view Rescued(day: Day, load: Load) {

@@ -227,3 +227,49 @@ test "a short dinner is offered the food that would spoil before it" {
   tab.click(css(".note button", text: offer))
   expect warnings(tab, 4) == [too_slow]
 }
+
+const thaw_for_friday = "Thaw 2 packs of Ground beef for Friday"
+
+fn with_mondays_list_ticked() -> BrowserTab {
+  tab = with_beef_to_freeze()
+  tab.click("Shopping")
+  for name in tab.texts(css("#trip-0 .name")) { tick(tab, 0, name) }
+  tab.click("Week")
+  tab
+}
+
+test "ticked beef stays thawed, and keeps from Friday, wherever its dinner goes" {
+  set_time_limit(120s)
+  tab = with_mondays_list_ticked()
+  wait(24h * 3)
+  tab.click(thaw_for_friday)
+  change_dinner(tab, "Friday", "Swap with Saturday")
+  expect not warnings(tab, 5).any(it => it.contains(beef))
+  expect chores(tab)[1..] == ["Thu: {thaw_for_friday}"] and tab.is_checked(thaw_for_friday)
+
+  change_dinner(tab, "Saturday", "Move to Sunday")
+  expect bars(tab, beef)[0] == "2 lb will spoil after Saturday"
+  expect offers_at_bars(tab).size == 1
+    and tab.is_visible("Freeze 2 cups of Chicken broth on Thursday")
+  expect warnings(tab, 6).any(it => it.contains(beef))
+  expect on_night(tab, 6, ".note button").all(it => it == "Add a trip on Sunday")
+
+  tab.click(thaw_for_friday)
+  expect chores(tab)[1..] == ["Sat: Thaw 2 packs of Ground beef for Sunday"]
+  expect not warnings(tab, 6).any(it => it.contains(beef))
+}
+
+test "a reminder can be ticked from its day on, and until then its dinner is warned on the day" {
+  set_time_limit(120s)
+  tab = with_mondays_list_ticked()
+  wait(24h * 2)
+  expect tab.is_disabled(thaw_for_friday)
+  wait(24h)
+  expect not tab.is_disabled(thaw_for_friday) and warnings(tab, 4) == [too_slow]
+  wait(24h)
+  expect warnings(tab, 4)
+    == [too_slow, "Ground beef may still be frozen. Tick its reminder once it's thawed."]
+  for control in ["Shopping", thaw_for_friday, "Week"] { tab.click(control) }
+  tab.reload()
+  expect warnings(tab, 4) == [too_slow] and tab.is_checked(thaw_for_friday)
+}
