@@ -15,13 +15,14 @@ pub type Saving =
   | finishes(food: Text, is_urgent: Bool)
   | uses_some(food: Text)
   | from_freezer
+  | thaws(food: Text)
 
 fn Saving.worth(self) -> Int {
   match self {
     :portions(_, count) => 4 * count
     :finishes(_, is_urgent) => if is_urgent { 5 } else { 1 }
     :uses_some(_) => 2
-    :from_freezer => 1
+    :from_freezer | :thaws(_) => 1
   }
 }
 
@@ -64,7 +65,7 @@ fn candidates(plan: Plan, forecast: Forecast, day: Day, recipe: Recipe) -> List<
   uses_leftovers = recipe.base is some(base) and forecast.spare_portions(base.recipe, day) > 0
   uses_groceries = forecast.groceries.any(grocery => {
     need = recipe.amount_of(grocery.food.id)
-    need > 0 and not lots_to_finish(grocery, day).is_empty()
+    need > 0 and (not lots_to_finish(grocery, day).is_empty() or left_frozen(grocery, day) > 0)
   })
 
   if (uses_leftovers or uses_groceries) and plan.nights[day].pace.allows(recipe) {
@@ -151,6 +152,10 @@ fn groceries_saved(before: Forecast, after: Forecast, day: Day) -> List<Saving> 
     } else if is_urgent and now.sum(lot => lot.left) < was.sum(lot => lot.left) {
       savings.push(:uses_some(grocery.food.name))
     }
+
+    if left_frozen(after.groceries[at], day) < left_frozen(grocery, day) {
+      savings.push(:thaws(grocery.food.name))
+    }
   }
 
   savings
@@ -159,7 +164,19 @@ fn groceries_saved(before: Forecast, after: Forecast, day: Day) -> List<Saving> 
 // Packages that no dinner finishes, and that are open by this night or else are near their date.
 fn lots_to_finish(grocery: Grocery, day: Day) -> List<Lot> {
   grocery.supply.lots.filter(lot => {
-    is_due = lot.origin == :sealed_at_home and lot.use_by <= last_day
+    is_due = if lot.freezing is some(frozen) {
+      (if frozen.is_ticked { lot.good_until() } else { frozen.until }) <= last_day
+    } else {
+      lot.origin == :sealed_at_home and lot.use_by <= last_day
+    }
+
     lot.usable_on(day) > 0 and (lot.is_open_before(day) or is_due)
+  })
+}
+
+// How much the freezer could give this night, that no dinner thaws.
+fn left_frozen(grocery: Grocery, day: Day) -> Int {
+  grocery.supply.lots.sum(lot => {
+    if lot.stored() == :frozen and not lot.is_fresh_on(day) { lot.usable_on(day) } else { 0 }
   })
 }

@@ -109,3 +109,23 @@ test "an offer that needs a package sooner counts it, though a later trip is spa
   plan.nights[3].dinner = cook(pasta)
   expect offered(plan, 2).first_where(offer => offer.dinner == cook(soup))?.extra_packages == 1
 }
+
+test "the freezer's food is offered and costs nothing, except today, when it may still be frozen" {
+  var plan = small_plan()
+  plan.stock = [
+    Stock { id: 30, food: cream, holding: :sealed(1), use_by: january(30), storage: :frozen },
+  ]
+  [offer] = offered(plan, 2, today: 1) else panic("there should be one offer")
+  expect offer.dinner == cook(pasta) and offer.extra_packages == 0
+  expect offer.savings == [:thaws("Cream")]
+  expect offered(plan, 2, today: 2).is_empty()
+}
+
+test "frozen food is urgent if its date comes this week" {
+  var plan = small_plan()
+  plan.stock = [
+    Stock { id: 30, food: cream, holding: :opened(1.50), use_by: january(15), storage: :frozen },
+  ]
+  expect offered(plan, 2)[0].savings == [:finishes("Cream", true), :thaws("Cream")]
+  expect offered(plan, 5).is_empty()
+}

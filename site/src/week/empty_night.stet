@@ -38,15 +38,18 @@ pub view OfferButton(offer: Offer, on.accept) {
 
 fn describe(offer: Offer) -> Text {
   var sentences = List<Text>(), finished = List<Text>(), begun = List<Text>()
+  var thawed = List<Text>()
   for saving in offer.savings {
     match saving {
       :portions(dish, count) => sentences.push("Saves {wording.portions(count)} of {dish}.")
       :finishes(food, _) => finished.push(unicode.lower(food))
       :uses_some(food) => begun.push(unicode.lower(food))
       :from_freezer => sentences.push("From the freezer.")
+      :thaws(food) => thawed.push(unicode.lower(food))
     }
   }
 
+  if not thawed.is_empty() { sentences.push("Thaws the {wording.list(thawed)}.") }
   if not finished.is_empty() { sentences.push("Finishes the {wording.list(finished)}.") }
   if not begun.is_empty() { sentences.push("Uses some of the {wording.list(begun)}.") }
   sentences.push(

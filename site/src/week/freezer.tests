@@ -128,6 +128,7 @@ test "ticked beef stays frozen when its dinner is dropped, and serves next week"
   expect bars(tab, beef) == ["2 lb left for next week"]
   expect carried_over(tab, beef) == ["2 packs of 1 lb in the freezer | May 30"]
   tab.click("Week")
+  expect on_night(tab, 2, ".offer span").any(it => it.starts_with("Thaws the ground beef."))
   cook(tab, "Wednesday", "Tacos")
   expect chores(tab) == ["Tue: Thaw 1 pack of Ground beef for Wednesday"]
   expect lines(tab, 0, beef).is_empty()
