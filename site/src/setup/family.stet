@@ -71,6 +71,14 @@ view WeekStart() {
 fn agrees_to_lose_ticks(first_night: Date) -> Bool {
   var moved = copy state.plan
   move_week(edit moved, first_night)
+  if count_freezer_choices(moved) < count_freezer_choices(state.plan) {
+    return await dialog.confirm(
+      "Clear the ticks, freezing and thawing of nights that get a new date?",
+      detail: "If you still have any of that food, check its place and its date under At home.",
+      accept: "Clear them",
+    )
+  }
+
   if count_ticks(moved) == count_ticks(state.plan) { return true }
   await dialog.confirm(
     "Clear the ticks of trips that get a new date?",
@@ -78,6 +86,8 @@ fn agrees_to_lose_ticks(first_night: Date) -> Bool {
     accept: "Clear them",
   )
 }
+
+fn count_freezer_choices(plan: Plan) -> Int { plan.nights.sum(night => night.freezes.size + night.thaws.size) }
 
 fn count_ticks(plan: Plan) -> Int { plan.nights.sum(night => night.ticks.size) }
 

@@ -274,3 +274,18 @@ test "a reminder can be ticked from its day on, and until then its dinner is war
   tab.reload()
   expect warnings(tab, 4) == [too_slow] and tab.is_checked(thaw_for_friday)
 }
+
+test "moving the week keeps a night's freezing if its date stays, and otherwise asks first" {
+  set_time_limit(120s)
+  tab = open_tab("/")
+  for control in ["Freeze 2 cups of Chicken broth on Wednesday", "Family"] { tab.click(control) }
+  tab.type("First night", "2027-02-28")
+  for control in ["Move the week", "Week"] { tab.click(control) }
+  expect on_night(tab, 3, ".what") == ["Freeze 2 cups of Chicken broth"]
+  tab.click("Family")
+  tab.type("First night", "2027-03-08")
+  tab.click("Move the week")
+  expect tab.is_visible("Clear the ticks, freezing and thawing of nights that get a new date?")
+  for control in ["Clear them", "Week"] { tab.click(control) }
+  expect chores(tab).is_empty()
+}
