@@ -2,10 +2,12 @@
 import fields
 import extra/data_table
 import ../rules/cookbook_edits { unsaved }
+import ../rules/cookbook { Food }
 import ../rules/days { first_date, last_date, last_day }
 import ../rules/household { remove_from_home }
 import ../rules/plan { Stash, Stock }
 import ../rules/portions { Batch }
+import ../rules/supply { used_during }
 import ../state
 import ../wording
 import ./form_parts { AddButton, EditLink, RemoveButton }
@@ -27,7 +29,26 @@ fn stock_row(stock: Stock) -> Row? {
     :thawed => ", thawed"
   }
 
-  Row { id: stock.id, name: food.name, amount: amount + place, good_until: state.plan.day_of(stock.use_by) }
+  Row { id: stock.id, name: food.name, amount: amount + place + changes(stock, food), good_until: state.plan.day_of(stock.use_by) }
+}
+
+// A line is as the week began, so it adds what the cook has since chosen to freeze or ticked as thawed.
+fn changes(stock: Stock, food: Food) -> Text {
+  grocery = state.forecast.groceries.first_where(it => it.food.id == food.id) else return ""
+  var amounts = Map<Text, Int>()
+  for lot in grocery.supply.lots {
+    frozen = lot.freezing else continue
+    if lot.span?.source != :home(stock.id) or (frozen.on < 0 and not frozen.is_ticked) { continue }
+    note = if frozen.is_ticked and frozen.thawed_for is some(day) {
+      "Thawed for {state.day_name(day)}, until {wording.date(state.plan, lot.good_until())}"
+    } else {
+      "Frozen on {state.day_name(frozen.on)}, until {wording.date(state.plan, frozen.until)}"
+    }
+
+    amounts.get_or_insert(note, 0) += lot.amount - used_during([lot], 0, frozen.on + 1)
+  }
+
+  amounts.map((note, amount) => ". {note}: {wording.amount(amount, food.unit)}").join("")
 }
 
 fn stash_row(batch: Batch) -> Row? {

@@ -289,3 +289,28 @@ test "moving the week keeps a night's freezing if its date stays, and otherwise 
   for control in ["Clear them", "Week"] { tab.click(control) }
   expect chores(tab).is_empty()
 }
+
+test "a trip that's called off leaves its food frozen or thawed, with the same dates" {
+  set_time_limit(120s)
+  tab = with_beef_ticked_early()
+  wait(24h)
+  for control in ["Freeze 2 packs of Ground beef on Tuesday", "Shop on Friday"] {
+    tab.click(control)
+  }
+
+  expect warnings(tab, 4) == [too_slow]
+  expect at_home(tab, beef) == ["2 packs of 1 lb. Frozen on Tuesday, until May 31: 2 lb | Mar 3"]
+  wait(24h * 2)
+  for control in ["Week", thaw_for_friday] { tab.click(control) }
+  expect at_home(tab, beef) == ["2 packs of 1 lb. Thawed for Friday, until Mar 6: 2 lb | Mar 3"]
+}
+
+test "what was bought to freeze goes under At home in the freezer, if its trip is called off" {
+  set_time_limit(120s)
+  tab = with_beef_to_freeze()
+  tab.click("Shopping")
+  tick(tab, 0, "Ground beef, to freeze")
+  for control in ["Week", "Shop on Monday"] { tab.click(control) }
+  expect chores(tab) == ["Thu: {thaw_for_friday}"]
+  expect at_home(tab, beef) == ["2 packs of 1 lb in the freezer | May 30"]
+}
