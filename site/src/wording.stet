@@ -104,14 +104,9 @@ pub fn thawing(plan: Plan, reminder: Thawing) -> Text {
   "Thaw {what} for {day_name(plan, reminder.day)}{when}"
 }
 
-// Takes pairs of a count and a size.
-pub fn assorted_packages(groups: [(Int, Int)], food: Food) -> Text {
-  if food.container == :loose {
-    return amount(groups.sum(((count, size)) => count * size), food.unit)
-  }
-
-  var counts = Map<Int, Int>()
-  for (count, size) in groups { counts.get_or_insert(size, 0) += count }
+// Takes a count for each size.
+pub fn assorted_packages(counts: Map<Int, Int>, food: Food) -> Text {
+  if food.container == :loose { return amount(counts.map((size, count) => count * size).sum(), food.unit) }
   list(counts.map((size, count) => packages(count, size, food)))
 }
 

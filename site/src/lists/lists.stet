@@ -55,7 +55,9 @@ view MenuEntry(day: Day) {
   }
   for at, reminder in reminders(day) key at { <dd class="reminder muted">{reminder}</dd> }
   <dd class="chores"><FreezerNotes day={day}/></dd>
+
   warnings = warnings_on(state.plan, state.forecast, day, state.current_day)
+
   for at, note in wording.notes(state.plan, day, warnings) key at {
     <dd class="warning">{note.text}</dd>
   }

@@ -4,7 +4,7 @@ import widgets/dialog
 import widgets/toasts
 import ../rules/cookbook { Aisle }
 import ../rules/days { Day, week_length }
-import ../rules/shopping { Line, Trip, tick_off, trips, untick }
+import ../rules/shopping { Line, Trip, count_by_size, tick_off, trips, untick }
 import ../state
 import ../wording
 
@@ -89,16 +89,7 @@ fn tick(day: Day, take line: Line) {
 
 fn take_back(day: Day, line: Line) { state.change(plan => untick(edit plan, day, line.food.id, to_freeze: line.to_freeze)) }
 
-// A line that's ticked off shows all that was bought.
-fn to_buy(line: Line) -> Text {
-  if line.is_ticked() { return bought(line) }
-  wording.packages(line.left_to_buy, line.food.package_size.units, line.food)
-}
-
-fn bought(line: Line) -> Text {
-  sizes = line.ticks.map(tick => (Int(tick.packages), Int(tick.package_size(line.food).units)))
-  wording.assorted_packages(sizes, line.food)
-}
+fn to_buy(line: Line) -> Text { wording.assorted_packages(line.shown(), line.food) }
 
 // The sum behind a line, so that it can be checked in the aisle.
 fn working(line: Line) -> Text {
@@ -107,7 +98,7 @@ fn working(line: Line) -> Text {
   if purchase.needed > 0 or purchase.for_later.is_empty() { sentences.push(need(line)) }
   if purchase.reopens { sentences.push("An open one won't keep between dinners") }
   if not line.ticks.is_empty() and not line.is_ticked() {
-    sentences.push("You already bought {bought(line)}")
+    sentences.push("You already bought {wording.assorted_packages(line.bought(), line.food)}")
   }
 
   if line.taken_first_on is some(day) { sentences.push("{state.day_name(day)}'s dinner uses that first") }
@@ -125,7 +116,7 @@ fn working(line: Line) -> Text {
     packages = purchase.for_later.filter(use => use.day == day).map(use => (1, Int(use.amount)))
     if packages.is_empty() { continue }
     sentences.push(
-      "You bought {wording.assorted_packages(packages, line.food)} for {state.day_name(day)}"
+      "You bought {wording.assorted_packages(count_by_size(packages), line.food)} for {state.day_name(day)}"
     )
   }
 

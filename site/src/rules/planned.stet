@@ -126,6 +126,14 @@ pub spec fn ticked(plan: Plan, food: Food, origin: Origin, storage: Storage, siz
   })
 }
 
+// How many packages of this size are ticked off one line of a day's list, whatever their dates.
+pub spec fn ticked_off(plan: Plan, day: Day, food: Food, to_freeze: Bool, size: Int) -> Int {
+  plan.nights[day].ticks.sum(tick => {
+    is_on_line = tick.food == food.id and (tick.purpose != :fresh) == to_freeze
+    if is_on_line and (tick.size else food.package_size).units == size { Int(tick.packages) } else { 0 }
+  })
+}
+
 pub spec fn packaging(food: Food) -> Packaging {
   Packaging {
     size: food.package_size.units,

@@ -6,7 +6,7 @@ import ./next_week { week_after }
 import ./plan { Plan, Stash }
 import ./planned
 import ./portions { Batch, Helping, Ledger, last_good_day, suits, tally }
-import ./shopping { Trip, listed, trips }
+import ./shopping { Line, Trip, listed, trips }
 import ./supply { Lot, Use, on_hand, total_during, used_on }
 import ./warnings { Warning, warnings_on }
 
@@ -137,6 +137,16 @@ proof fn adds_up_its_dinners(plan: Plan, grocery: Grocery, trip: Trip) {
     every to_freeze: Bool {
       to_buy_for(plan, grocery, trip, to_freeze, day) == demand.packages(trip.day, to_freeze, held.packaging)
     }
+  }
+}
+
+// A ticked line shows as many packages of each size as were ticked off it.
+pub proof fn ticked_lines_show_their_ticks(plan: Plan, trip: Trip, line: Line) {
+  require Forecast.of(plan) returns _
+  require trips(plan, Forecast.of(plan)) returns _ and trips(plan, Forecast.of(plan)).has(trip)
+  require trip.to_buy.has(line) and line.is_ticked()
+  claim if line.shown() returns shown {
+    every size: Int { (shown.get(size) else 0) == planned.ticked_off(plan, trip.day, line.food, line.to_freeze, size) }
   }
 }
 

@@ -5,7 +5,7 @@ import ./days { Day, last_date, week_length }
 import ./forecast { Forecast, Grocery }
 import ./household { save_stock }
 import ./plan { Plan, Stock, Tick }
-import ./planned { days_until }
+import ./planned { days_until, ticked_off }
 import ./spans { Span }
 import ./supply { Purchase, max_surplus, nights_using }
 
@@ -23,6 +23,37 @@ pub data Line {
 }
 
 pub fn Line.is_ticked(self) -> Bool { @left_to_buy == 0 }
+
+// How many packages of each size it has had ticked off.
+pub fn Line.bought(self) -> Map<Int, Int> {
+  claim every size: Int { (result.get(size) else 0) == packages_in(@ticks, @food, size) }
+
+  count_by_size(@ticks.map(tick => (Int(tick.packages), Int(tick.package_size(@food).units))))
+}
+
+// The packages that it shows, by size. A line that's ticked off shows all that was bought.
+pub fn Line.shown(self) -> Map<Int, Int> {
+  if @is_ticked() { @bought() } else { count_by_size([(@left_to_buy, Int(@food.package_size.units))]) }
+}
+
+// Takes pairs of a count and a size.
+pub fn count_by_size(groups: [(Int, Int)]) -> Map<Int, Int> {
+  claim every size: Int {
+    (result.get(size) else 0) == groups.sum(group => if group.1 == size { group.0 } else { 0 })
+  }
+
+  var counts = Map<Int, Int>()
+  for (count, size) in groups { counts.get_or_insert(size, 0) += count }
+  counts
+}
+
+pub spec fn packages_in(ticks: [Tick], food: Food, size: Int) -> Int {
+  ticks.sum(tick => if (tick.size else food.package_size).units == size { Int(tick.packages) } else { 0 })
+}
+
+pub spec fn Line.has_its_ticks(self, plan: Plan, day: Day) -> Bool {
+  every size: Int { packages_in(@ticks, @food, size) == ticked_off(plan, day, @food, @to_freeze, size) }
+}
 
 pub fn Line.keeps(self) -> Int { @food.keeps(@to_freeze) }
 
@@ -43,6 +74,10 @@ pub fn trips(plan: Plan, forecast: Forecast) -> List<Trip> {
 
   claim every trip in result {
     trip.lasts_until_the_next(plan) and lists_all(trip.to_buy, forecast.groceries, trip.day)
+  }
+
+  claim every trip in result {
+    every line in trip.to_buy { line.has_its_ticks(plan, trip.day) }
   }
 
   var found = List<Trip>(), next_trip = week_length
@@ -96,6 +131,7 @@ spec fn lists_all(lines: [Line], groceries: [Grocery], day: Day) -> Bool {
 
 fn lines_for(plan: Plan, forecast: Forecast, day: Day, next_trip: Int) -> List<Line> {
   claim lists_all(result, forecast.groceries, day)
+  claim every line in result { line.has_its_ticks(plan, day) }
   claim every line in result { line.purchase.packages >= line.left_to_buy >= 0 }
 
   var lines = List<Line>()
@@ -110,7 +146,7 @@ fn lines_for(plan: Plan, forecast: Forecast, day: Day, next_trip: Int) -> List<L
 fn line_for(plan: Plan, grocery: Grocery, day: Day, next_trip: Int, to_freeze: Bool) -> Line? {
   claim (result?.left_to_buy else 0) == grocery.listed_on(day, to_freeze)
   claim if result is some(line) {
-    line.food == grocery.food
+    line.has_its_ticks(plan, day) and line.food == grocery.food
       and line.to_freeze == to_freeze
       and line.purchase.packages >= line.left_to_buy >= 0
   }
@@ -142,6 +178,12 @@ pub fn tick_off(edit plan: Plan, day: Day, line: Line, today: time.Date) {
   claim plan.nights[day].ticks.last() is some(tick)
     and plan.nights[day].ticks == (old plan).nights[day].ticks + [tick]
     and plan.bought_on(day, tick) == min(Int(day), days_until(plan, today))
+
+  // It adds just the packages that the line asked for.
+  claim every size: Int {
+    ticked_off(plan, day, line.food, line.to_freeze, size) == ticked_off(old plan, day, line.food, line.to_freeze, size)
+      + if size == line.food.package_size.units { line.left_to_buy } else { 0 }
+  }
 
   size = line.food.package_size
   plan.nights[day].ticks.push(Tick {
