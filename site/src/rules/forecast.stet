@@ -196,7 +196,7 @@ pub fn follow(plan: Plan, food: Food) -> Supply {
     // What a trip has to spare is only known once the last of its dinners is provided for.
     is_last_dinner = day == last_day or plan.nights[day + 1].is_shopping_day
     if is_last_dinner and trip is some(on) { held.keep_surplus(on) }
-    held.freeze(day, plan.nights[day].freezes, thaws)
+    if not plan.nights[day].freezes.is_empty() { held.freeze(day, plan.nights[day].freezes, thaws) }
   }
 
   held

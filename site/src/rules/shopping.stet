@@ -26,14 +26,20 @@ pub fn Line.is_ticked(self) -> Bool { @left_to_buy == 0 }
 
 // How many packages of each size it has had ticked off.
 pub fn Line.bought(self) -> Map<Int, Int> {
-  claim every size: Int { (result.get(size) else 0) == packages_in(@ticks, @food, size) }
+  claim every size: Int {
+    (result.get(size) else 0) == packages_in(@ticks, @food, size)
+  }
 
   count_by_size(@ticks.map(tick => (Int(tick.packages), Int(tick.package_size(@food).units))))
 }
 
 // The packages that it shows, by size. A line that's ticked off shows all that was bought.
 pub fn Line.shown(self) -> Map<Int, Int> {
-  if @is_ticked() { @bought() } else { count_by_size([(@left_to_buy, Int(@food.package_size.units))]) }
+  if @is_ticked() {
+    @bought()
+  } else {
+    count_by_size([(@left_to_buy, Int(@food.package_size.units))])
+  }
 }
 
 // Takes pairs of a count and a size.
@@ -48,11 +54,17 @@ pub fn count_by_size(groups: [(Int, Int)]) -> Map<Int, Int> {
 }
 
 pub spec fn packages_in(ticks: [Tick], food: Food, size: Int) -> Int {
-  ticks.sum(tick => if (tick.size else food.package_size).units == size { Int(tick.packages) } else { 0 })
+  ticks.sum(tick => if (tick.size else food.package_size).units == size {
+    Int(tick.packages)
+  } else {
+    0
+  })
 }
 
 pub spec fn Line.has_its_ticks(self, plan: Plan, day: Day) -> Bool {
-  every size: Int { packages_in(@ticks, @food, size) == ticked_off(plan, day, @food, @to_freeze, size) }
+  every size: Int {
+    packages_in(@ticks, @food, size) == ticked_off(plan, day, @food, @to_freeze, size)
+  }
 }
 
 pub fn Line.keeps(self) -> Int { @food.keeps(@to_freeze) }
@@ -146,7 +158,8 @@ fn lines_for(plan: Plan, forecast: Forecast, day: Day, next_trip: Int) -> List<L
 fn line_for(plan: Plan, grocery: Grocery, day: Day, next_trip: Int, to_freeze: Bool) -> Line? {
   claim (result?.left_to_buy else 0) == grocery.listed_on(day, to_freeze)
   claim if result is some(line) {
-    line.has_its_ticks(plan, day) and line.food == grocery.food
+    line.has_its_ticks(plan, day)
+      and line.food == grocery.food
       and line.to_freeze == to_freeze
       and line.purchase.packages >= line.left_to_buy >= 0
   }
@@ -181,8 +194,9 @@ pub fn tick_off(edit plan: Plan, day: Day, line: Line, today: time.Date) {
 
   // It adds just the packages that the line asked for.
   claim every size: Int {
-    ticked_off(plan, day, line.food, line.to_freeze, size) == ticked_off(old plan, day, line.food, line.to_freeze, size)
-      + if size == line.food.package_size.units { line.left_to_buy } else { 0 }
+    ticked_off(plan, day, line.food, line.to_freeze, size)
+      == ticked_off(old plan, day, line.food, line.to_freeze, size)
+        + if size == line.food.package_size.units { line.left_to_buy } else { 0 }
   }
 
   size = line.food.package_size

@@ -856,7 +856,8 @@ pub fn Supply.purchase(self, trip: Int, next_trip: Int, to_freeze: Bool = false)
   claim result.packages >= packages_listed(@lots, trip, to_freeze, @packaging) >= 0
 
   bought = @lots.filter(lot => lot.is_bought(trip, to_freeze))
-  if to_freeze and bought.is_empty() { return Purchase { needed: 0, at_home: 0, packages: 0 } }
+  is_idle = if to_freeze { bought.is_empty() } else { @lots.is_empty() and @shortages.is_empty() }
+  if is_idle { return Purchase { needed: 0, at_home: 0, packages: 0 } }
   counted = @nights_counted(trip, next_trip, to_freeze)
   opened = bought.filter(lot => lot.is_open_before(next_trip)).sorted_by(lot => lot.uses[0].day)
   short = @shortages.filter(lack => counted.has(lack.day)).sum(lack => lack.amount)

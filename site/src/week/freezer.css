@@ -18,6 +18,6 @@ button {
 }
 
 label { display: flex; align-items: start; gap: 0.4rem; width: auto; font-weight: 400 }
-label:has(:disabled) { opacity: 1 }
+label:has(:disabled) { color: inherit; opacity: 1 }
 input { flex: none; margin: 0 }
 :checked + .what { color: var(--muted-foreground); text-decoration: line-through }
