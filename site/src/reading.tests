@@ -51,7 +51,14 @@ pub fn shopping_list(tab: BrowserTab, day: Int) -> List<Text> {
 }
 
 // Enters groceries on the At home screen. An `amount` is of an open package.
-pub fn enter(tab: BrowserTab, food: Str, use_by: Str, packages: Int = 1, amount: Str? = none, is_frozen: Bool = true) {
+pub fn enter(
+  tab: BrowserTab,
+  food: Str,
+  use_by: Str,
+  packages: Int = 1,
+  amount: Str? = none,
+  is_frozen: Bool = true,
+) {
   tab.click("Add groceries")
   tab.type("Which food", food)
   if amount is some(left) {

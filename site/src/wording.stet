@@ -106,7 +106,10 @@ pub fn thawing(plan: Plan, reminder: Thawing) -> Text {
 
 // Takes a count for each size.
 pub fn assorted_packages(counts: Map<Int, Int>, food: Food) -> Text {
-  if food.container == :loose { return amount(counts.map((size, count) => count * size).sum(), food.unit) }
+  if food.container == :loose {
+    return amount(counts.map((size, count) => count * size).sum(), food.unit)
+  }
+
   list(counts.map((size, count) => packages(count, size, food)))
 }
 

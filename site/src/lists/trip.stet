@@ -66,7 +66,9 @@ view Item(day: Day, line: Line) {
   }
 }
 
-fn name_of(line: Line) -> Text { "{line.food.name}{if line.to_freeze { ", to freeze" } else { "" }}" }
+fn name_of(line: Line) -> Text {
+  "{line.food.name}{if line.to_freeze { ", to freeze" } else { "" }}"
+}
 
 fn tick(day: Day, take line: Line) {
   (today, trip_date) = (state.today(), state.plan.date_of(day))
@@ -87,7 +89,9 @@ fn tick(day: Day, take line: Line) {
   state.change(plan => tick_off(edit plan, day, line, today))
 }
 
-fn take_back(day: Day, line: Line) { state.change(plan => untick(edit plan, day, line.food.id, to_freeze: line.to_freeze)) }
+fn take_back(day: Day, line: Line) {
+  state.change(plan => untick(edit plan, day, line.food.id, to_freeze: line.to_freeze))
+}
 
 fn to_buy(line: Line) -> Text { wording.assorted_packages(line.shown(), line.food) }
 
@@ -101,7 +105,9 @@ fn working(line: Line) -> Text {
     sentences.push("You already bought {wording.assorted_packages(line.bought(), line.food)}")
   }
 
-  if line.taken_first_on is some(day) { sentences.push("{state.day_name(day)}'s dinner uses that first") }
+  if line.taken_first_on is some(day) {
+    sentences.push("{state.day_name(day)}'s dinner uses that first")
+  }
 
   if line.mistimed_for is some(day) {
     sentences.push("It's frozen or thawed at the wrong time for {state.day_name(day)}")

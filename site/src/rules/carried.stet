@@ -20,7 +20,14 @@ pub spec fn has_the_groceries(stock: [Stock], plan: Plan, groceries: [Grocery], 
   }
 }
 
-pub spec fn amount_left(lots: [Lot], plan: Plan, days: Int, storage: Storage, size: Int?, date: Int) -> Int {
+pub spec fn amount_left(
+  lots: [Lot],
+  plan: Plan,
+  days: Int,
+  storage: Storage,
+  size: Int?,
+  date: Int,
+) -> Int {
   lots.sum(lot => {
     is_alike = size == sealed_size(lot)
       and storage == final_storage(lot)
@@ -30,7 +37,7 @@ pub spec fn amount_left(lots: [Lot], plan: Plan, days: Int, storage: Storage, si
 }
 
 pub spec fn final_storage(lot: Lot) -> Storage {
-  if lot.storage == :thawed or lot.freezing?.thawed_for is some(_) { return :thawed }
+  if lot.storage == :thawed or lot.freezing?.thawed_for is not none { return :thawed }
   if lot.freezing is none { :fresh } else { :frozen }
 }
 

@@ -149,7 +149,8 @@ spec fn has_the_ticks(plan: Plan, food: Food, held: Supply, current: Int) -> Boo
 
 spec fn lists_the_rest(held: Supply) -> Bool {
   every trip: Day, to_freeze: Bool {
-    packages_listed(held.lots, trip, to_freeze, held.packaging) == held.packages_needed(trip, to_freeze)
+    packages_listed(held.lots, trip, to_freeze, held.packaging)
+      == held.packages_needed(trip, to_freeze)
   }
 }
 
@@ -196,6 +197,7 @@ pub fn follow(plan: Plan, food: Food) -> Supply {
     // What a trip has to spare is only known once the last of its dinners is provided for.
     is_last_dinner = day == last_day or plan.nights[day + 1].is_shopping_day
     if is_last_dinner and trip is some(on) { held.keep_surplus(on) }
+    prove lists_the_rest(held)
     if not plan.nights[day].freezes.is_empty() { held.freeze(day, plan.nights[day].freezes, thaws) }
   }
 
@@ -206,7 +208,9 @@ fn thaws_of(plan: Plan, food: Food) -> List<Thaw> {
   var thaws = List<Thaw>()
   for day, night in plan.nights {
     for span in night.thaws {
-      if span.food == food.id { thaws.push(Thaw { span, day, is_wanted: need_on(plan, day, food.id) > 0 }) }
+      if span.food == food.id {
+        thaws.push(Thaw { span, day, is_wanted: need_on(plan, day, food.id) > 0 })
+      }
     }
   }
 
@@ -234,13 +238,13 @@ fn lots_at_home(plan: Plan, food: Food, packaging: Packaging, thaws: [Thaw]) -> 
   proved require packaging == planned.packaging(food)
   claim starts_from_home(plan, food, result)
   claim every lot in result {
-    lot.is_packed_as(packaging) and lot.uses.is_empty() and lot.origin.trip() is none
+    lot.is_packed_as(packaging) and lot.is_untouched() and lot.origin.trip() is none
   }
 
   var lots = List<Lot>()
   for done, stock in plan.stock {
     invariant every lot in lots {
-      lot.is_packed_as(packaging) and lot.uses.is_empty() and lot.origin.trip() is none
+      lot.is_packed_as(packaging) and lot.is_untouched() and lot.origin.trip() is none
     }
 
     invariant every storage: Storage, size: Int?, day: Int {
@@ -252,10 +256,32 @@ fn lots_at_home(plan: Plan, food: Food, packaging: Packaging, thaws: [Thaw]) -> 
     use_by = plan.day_of(stock.use_by)
     span = Span { food: food.id, source: :home(stock.id), first: 0, count: 1 }
     lots += match stock.holding {
-      :opened(amount) => List.filled(1, Lot(:open_at_home, amount.units, use_by, packaging, storage: stock.storage, span: span, thaws: thaws))
+      :opened(amount) => List.filled(
+        1,
+        Lot(
+          :open_at_home,
+          amount.units,
+          use_by,
+          packaging,
+          storage: stock.storage,
+          span: span,
+          thaws: thaws,
+        ),
+      )
       :sealed(count) => {
         own = Packaging { ..packaging, size: stock.package_size(food).units }
-        List.filled_by(count, first => Lot(:sealed_at_home, own.size, use_by, own, storage: stock.storage, span: Span { ..span, first }, thaws: thaws))
+        List.filled_by(
+          count,
+          first => Lot(
+            :sealed_at_home,
+            own.size,
+            use_by,
+            own,
+            storage: stock.storage,
+            span: Span { ..span, first },
+            thaws: thaws,
+          ),
+        )
       }
     }
   }
@@ -263,9 +289,18 @@ fn lots_at_home(plan: Plan, food: Food, packaging: Packaging, thaws: [Thaw]) -> 
   lots
 }
 
+spec fn are_as_bought(bags: [Bag], food: Food) -> Bool {
+  every bag in bags {
+    bag.sample.is_untouched()
+      and every made_up_on: [Day?; 7] { bag.sample.is_kept_as(planned.packaging(food), made_up_on) }
+  }
+}
+
 fn bags_of(plan: Plan, food: Food, thaws: [Thaw]) -> List<Bag> {
+  claim are_as_bought(result, food)
   claim every origin: Origin, storage: Storage, size: Int {
-    packages_bagged(result, origin, storage, size) == planned.ticked(plan, food, origin, storage, size)
+    packages_bagged(result, origin, storage, size)
+      == planned.ticked(plan, food, origin, storage, size)
   }
 
   var bags = List<Bag>()
@@ -284,6 +319,7 @@ fn bags_of(plan: Plan, food: Food, thaws: [Thaw]) -> List<Bag> {
 
 fn bags_from(plan: Plan, food: Food, trip: Day, thaws: [Thaw]) -> List<Bag> {
   proved require plan.nights[trip].is_shopping_day
+  claim are_as_bought(result, food)
   claim every origin: Origin, storage: Storage, size: Int {
     packages_bagged(result, origin, storage, size)
       == if origin.trip() == trip { planned.ticked(plan, food, origin, storage, size) } else { 0 }
@@ -291,11 +327,65 @@ fn bags_from(plan: Plan, food: Food, trip: Day, thaws: [Thaw]) -> List<Bag> {
 
   var bags = List<Bag>()
   for at, tick in plan.nights[trip].ticks {
-    if tick.food != food.id { continue }
+    invariant are_as_bought(bags, food)
+    invariant every origin: Origin, storage: Storage, size: Int {
+      packages_bagged(bags, origin, storage, size) == plan.nights[trip].ticks[..at].sum(
+        done => packages_of(plan, food, trip, done, origin, storage, size)
+      )
+    }
 
-    // Packages that the cook has chosen something for get a bag of their own.
-    pieces = plan.span_of_tick(trip, at).cut_by(plan.nights.flat_map(night => night.freezes + night.thaws))
-    bags += pieces.map(span => Bag(sample_of(plan, food, trip, tick, span, thaws), span.count))
+    if tick.food == food.id {
+      bags += bags_in(plan, food, trip, tick, plan.span_of_tick(trip, at), thaws)
+    }
+  }
+
+  bags
+}
+
+spec fn packages_of(
+  plan: Plan,
+  food: Food,
+  trip: Day,
+  tick: Tick,
+  origin: Origin,
+  storage: Storage,
+  size: Int,
+) -> Int {
+  is_alike = tick.food == food.id
+    and origin is :ticked(on, bought_on)
+    and on == trip
+    and bought_on == min(
+      Int(trip),
+      if tick.ticked_on is some(date) { planned.days_until(plan, date) } else { trip },
+    )
+    and storage == (if tick.purpose == :fresh { Storage.fresh } else { Storage.frozen })
+    and size == (tick.size else food.package_size).units
+  if is_alike { Int(tick.packages) } else { 0 }
+}
+
+// Packages that the cook has chosen something for get a bag of their own.
+fn bags_in(plan: Plan, food: Food, trip: Day, tick: Tick, whole: Span, thaws: [Thaw]) -> List<Bag> {
+  proved require tick.food == food.id and whole.count == tick.packages
+  claim are_as_bought(result, food)
+  claim every origin: Origin, storage: Storage, size: Int {
+    packages_bagged(result, origin, storage, size)
+      == packages_of(plan, food, trip, tick, origin, storage, size)
+  }
+
+  pieces = whole.cut_by(plan.nights.flat_map(night => night.freezes + night.thaws))
+  var bags = List<Bag>()
+  for at, span in pieces {
+    invariant are_as_bought(bags, food)
+    invariant every origin: Origin, storage: Storage, size: Int {
+      packages_bagged(bags, origin, storage, size)
+        == if packages_of(plan, food, trip, tick, origin, storage, size) > 0 {
+          pieces[..at].sum(piece => piece.count)
+        } else {
+          0
+        }
+    }
+
+    bags.push(Bag(sample_of(plan, food, trip, tick, span, thaws), span.count))
   }
 
   bags

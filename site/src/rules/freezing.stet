@@ -11,7 +11,13 @@ pub data Thaw { span: Span, day: Day, is_wanted: Bool }
 
 // It's frozen on one day, and would keep there until another. `thawed_for` is the day of the dinner
 // that it's taken out for. No dinner before `held_until` may have it.
-pub data Freezing { on: Int, until: Int, thawed_for: Int? = none, is_ticked: Bool = false, held_until: Int = 0 }
+pub data Freezing {
+  on: Int,
+  until: Int,
+  thawed_for: Day? = none,
+  is_ticked: Bool = false,
+  held_until: Int = 0,
+}
 
 // Packages that are ticked as thawed come out on that day, whatever the dinners need.
 pub fn Freezing.with_ticks(self, span: Span?, thaws: [Thaw]) -> Freezing {

@@ -23,7 +23,12 @@ pub fn week_after(plan: Plan, days: Int) -> Plan {
   claim result.foods == plan.foods
     and result.recipes == plan.recipes
     and result.next_id >= plan.next_id
-  claim every night in result.nights { night.dinner is none and night.ticks.is_empty() and night.freezes.is_empty() and night.thaws.is_empty() }
+  claim every night in result.nights {
+    night.dinner is none
+      and night.ticks.is_empty()
+      and night.freezes.is_empty()
+      and night.thaws.is_empty()
+  }
 
   // Nothing that's still good is lost or doubled, and nothing gets a later date.
   claim if Forecast.of(plan) returns made {
@@ -192,7 +197,9 @@ pub fn move_week(edit plan: Plan, starts_on: Date) {
     if 0 <= day + shift < 7 {
       plan.nights[day] == (old plan).nights[day + shift]
     } else {
-      plan.nights[day].ticks.is_empty() and plan.nights[day].freezes.is_empty() and plan.nights[day].thaws.is_empty()
+      plan.nights[day].ticks.is_empty()
+        and plan.nights[day].freezes.is_empty()
+        and plan.nights[day].thaws.is_empty()
     }
   }
 

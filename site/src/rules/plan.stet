@@ -20,7 +20,12 @@ pub table Pace    | minutes: Int? | label: Str {
 pub fn Pace.allows(self, recipe: Recipe) -> Bool { recipe.minutes <= (@minutes else return true) }
 
 // `buys_to_freeze` has the foods to buy and freeze, if they wouldn't keep from their trip.
-pub data Cooking { recipe: Int, scale: Scale = :single, freezes_rest: Bool = false, buys_to_freeze: List<Int> = [] }
+pub data Cooking {
+  recipe: Int,
+  scale: Scale = :single,
+  freezes_rest: Bool = false,
+  buys_to_freeze: List<Int> = [],
+}
 
 pub type Dinner = cook(Cooking) | leftovers(recipe: Int) | out
 
@@ -36,9 +41,14 @@ pub const max_guests = 20
 pub type Guests = Int where 0 <= it <= max_guests
 
 // Some packages that were ticked off a shopping list together. If more are needed later, they get a
-// tick of their own. `size` is as it is for a Stock. Earlier versions saved no date. A tick of packages
-// to freeze notes how many its list had `fresh_beside` them, ticked or not.
-pub data Tick { food: Int, packages: Size, size: Amount? = none, ticked_on: time.Date? = none,  purpose: Purpose = :fresh,
+// tick of their own. `size` is as it is for a Stock. Earlier versions saved no date. A tick of
+// packages to freeze notes how many its list had `fresh_beside` them, ticked or not.
+pub data Tick {
+  food: Int,
+  packages: Size,
+  size: Amount? = none,
+  ticked_on: time.Date? = none,
+  purpose: Purpose = :fresh,
   fresh_beside: Size = 0,
 }
 
@@ -66,7 +76,14 @@ pub type Holding = opened(Amount) | sealed(packages: Count)
 
 // Groceries that are at home as the week begins. Sealed packages that were saved without a `size`
 // have their food's, which `save_food` writes here before it changes.
-pub data Stock { key id: Int, food: Int, holding: Holding, use_by: Date, size: Amount? = none, storage: Storage = :fresh }
+pub data Stock {
+  key id: Int,
+  food: Int,
+  holding: Holding,
+  use_by: Date,
+  size: Amount? = none,
+  storage: Storage = :fresh,
+}
 
 pub fn Stock.package_size(self, food: Food) -> Amount { @size else food.package_size }
 
@@ -133,7 +150,9 @@ pub fn Plan.has_ticks(self, trip: Day) -> Bool {
     tick.purpose is not :thawed_for(_) and any food in @foods { food.id == tick.food }
   }
 
-  @nights[trip].ticks.any(tick => tick.purpose is not :thawed_for(_) and @food(tick.food) is not none)
+  @nights[trip].ticks.any(
+    tick => tick.purpose is not :thawed_for(_) and @food(tick.food) is not none
+  )
 }
 
 // The first later trip that buys afresh what this one left unticked.
@@ -160,8 +179,14 @@ pub fn Plan.bought_on(self, trip: Day, tick: Tick) -> Int {
 
 // The number of the package that follows a line's packages in a trip's first so many ticks.
 pub fn Plan.next_on_line(self, trip: Day, ticks: Size, food: Int, purpose: Purpose) -> Span {
-  earlier = @nights[trip].ticks[..ticks].filter(tick => tick.food == food and tick.purpose == purpose)
-  Span { food, source: :trip(@date_of(trip), purpose), first: earlier.sum(tick => tick.packages), count: 0 }
+  earlier =
+    @nights[trip].ticks[..ticks].filter(tick => tick.food == food and tick.purpose == purpose)
+  Span {
+    food,
+    source: :trip(@date_of(trip), purpose),
+    first: earlier.sum(tick => tick.packages),
+    count: 0,
+  }
 }
 
 pub fn Plan.span_of_tick(self, trip: Day, at: Size) -> Span {

@@ -95,7 +95,13 @@ pub spec fn at_home(plan: Plan, food: Food, storage: Storage, size: Int?, use_by
   amount_in(plan.stock, food, storage, size, first_day(plan) + use_by)
 }
 
-pub spec fn amount_in(stocks: [Stock], food: Food, storage: Storage, size: Int?, epoch_day: Int) -> Int {
+pub spec fn amount_in(
+  stocks: [Stock],
+  food: Food,
+  storage: Storage,
+  size: Int?,
+  epoch_day: Int,
+) -> Int {
   stocks.sum(stock => {
     is_alike = stock.storage == storage and time.epoch_day(stock.use_by) == epoch_day
     if is_alike { held(stock, food, size) } else { 0 }
@@ -130,7 +136,11 @@ pub spec fn ticked(plan: Plan, food: Food, origin: Origin, storage: Storage, siz
 pub spec fn ticked_off(plan: Plan, day: Day, food: Food, to_freeze: Bool, size: Int) -> Int {
   plan.nights[day].ticks.sum(tick => {
     is_on_line = tick.food == food.id and (tick.purpose != :fresh) == to_freeze
-    if is_on_line and (tick.size else food.package_size).units == size { Int(tick.packages) } else { 0 }
+    if is_on_line and (tick.size else food.package_size).units == size {
+      Int(tick.packages)
+    } else {
+      0
+    }
   })
 }
 

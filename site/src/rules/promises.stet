@@ -2,12 +2,14 @@
 import ./cookbook { Food }
 import ./days { Day, last_date }
 import ./forecast { Forecast, Grocery, supplies }
+import ./freezing { Freezing, Storage }
 import ./next_week { week_after }
-import ./plan { Plan, Stash }
+import ./plan { Plan, Stash, Tick }
 import ./planned
 import ./portions { Batch, Helping, Ledger, last_good_day, suits, tally }
-import ./shopping { Line, Trip, listed, trips }
-import ./supply { Lot, Use, on_hand, total_during, used_on }
+import ./shopping { Line, Trip, has_line, listed, trips }
+import ./supply { Lot, Origin, Use, on_hand, packages_unpacked, total_during, used_on }
+import ./thawing { thawings_on }
 import ./warnings { Warning, warnings_on }
 
 // Nobody eats a portion before it's cooked, or after its recipe's keeping time.
@@ -93,19 +95,24 @@ pub proof fn every_portion_is_counted(plan: Plan, ledger: Ledger) {
 }
 
 // A trip's list asks for just the foods that it should, each in the right number of packages.
-pub proof fn lists_subtract_before_rounding(plan: Plan, groceries: [Grocery], trip: Trip) {
+pub proof fn lists_subtract_before_rounding(
+  plan: Plan,
+  groceries: [Grocery],
+  trip: Trip,
+  to_freeze: Bool,
+) {
   require Forecast.of(plan) returns _ and groceries == Forecast.of(plan).groceries
   require trips(plan, Forecast.of(plan)) returns _ and trips(plan, Forecast.of(plan)).has(trip)
-  claim every food: Food, to_freeze: Bool {
+  claim every food: Food {
     listed(trip.to_buy, food, to_freeze) == groceries.sum(grocery => {
       if grocery.food == food { to_buy(plan, grocery, trip, to_freeze) } else { 0 }
     })
   }
 
   prove every grocery in groceries {
-    every to_freeze: Bool { grocery.listed_on(trip.day, to_freeze) == to_buy(plan, grocery, trip, to_freeze) }
+    grocery.listed_on(trip.day, to_freeze) == to_buy(plan, grocery, trip, to_freeze)
   } by {
-    adds_up_its_dinners(plan, grocery, trip)
+    adds_up_its_dinners(plan, grocery, trip, to_freeze)
   }
 }
 
@@ -127,16 +134,15 @@ spec fn to_buy_for(plan: Plan, grocery: Grocery, trip: Trip, to_freeze: Bool, da
   max(0, missing).ceil_div(food.package_size.units)
 }
 
-proof fn adds_up_its_dinners(plan: Plan, grocery: Grocery, trip: Trip) {
+proof fn adds_up_its_dinners(plan: Plan, grocery: Grocery, trip: Trip, to_freeze: Bool) {
   require supplies(plan, grocery.food, grocery.supply) and trip.lasts_until_the_next(plan)
-  claim every to_freeze: Bool { grocery.listed_on(trip.day, to_freeze) == to_buy(plan, grocery, trip, to_freeze) }
+  claim grocery.listed_on(trip.day, to_freeze) == to_buy(plan, grocery, trip, to_freeze)
 
   spec held = grocery.supply
 
   prove every day, demand in held.demands {
-    every to_freeze: Bool {
-      to_buy_for(plan, grocery, trip, to_freeze, day) == demand.packages(trip.day, to_freeze, held.packaging)
-    }
+    to_buy_for(plan, grocery, trip, to_freeze, day)
+      == demand.packages(trip.day, to_freeze, held.packaging)
   }
 }
 
@@ -146,8 +152,35 @@ pub proof fn ticked_lines_show_their_ticks(plan: Plan, trip: Trip, line: Line) {
   require trips(plan, Forecast.of(plan)) returns _ and trips(plan, Forecast.of(plan)).has(trip)
   require trip.to_buy.has(line) and line.is_ticked()
   claim if line.shown() returns shown {
-    every size: Int { (shown.get(size) else 0) == planned.ticked_off(plan, trip.day, line.food, line.to_freeze, size) }
+    every size: Int {
+      (shown.get(size) else 0)
+        == planned.ticked_off(plan, trip.day, line.food, line.to_freeze, size)
+    }
   }
+}
+
+// No tick is left without a line to show it.
+pub proof fn ticks_have_lines(plan: Plan, grocery: Grocery, trip: Trip, tick: Tick) {
+  require Forecast.of(plan) returns _ and Forecast.of(plan).groceries.has(grocery)
+  require trips(plan, Forecast.of(plan)) returns _ and trips(plan, Forecast.of(plan)).has(trip)
+  require plan.nights[trip.day].ticks.has(tick)
+    and tick.food == grocery.food.id
+    and tick.packages > 0
+  claim has_line(trip.to_buy, grocery.food, tick.is_to_freeze())
+
+  is_followed(plan, grocery, trip.day, tick)
+}
+
+proof fn is_followed(plan: Plan, grocery: Grocery, day: Day, tick: Tick) {
+  require supplies(plan, grocery.food, grocery.supply) and plan.nights[day].is_shopping_day
+  require plan.nights[day].ticks.has(tick) and tick.food == grocery.food.id and tick.packages > 0
+  claim grocery.supply.buys_any(day, tick.is_to_freeze())
+
+  spec origin = Origin.ticked(day, plan.bought_on(day, tick))
+  spec storage = if tick.is_to_freeze() { Storage.frozen } else { Storage.fresh }
+  spec size = tick.package_size(grocery.food).units
+  prove planned.ticked(plan, grocery.food, origin, storage, size) > 0
+  prove packages_unpacked(grocery.supply.lots, origin, storage, size) > 0
 }
 
 // A cook has all that she needs of each food, or else is warned of how much is missing.
@@ -174,11 +207,69 @@ pub proof fn foods_are_found_or_warned_of(
 pub proof fn foods_are_used_in_time(plan: Plan, grocery: Grocery, lot: Lot, use: Use) {
   require Forecast.of(plan) returns _ and Forecast.of(plan).groceries.has(grocery)
   require grocery.supply.lots.has(lot) and lot.uses.has(use)
-  claim use.day <= lot.use_by
-  claim if lot.origin.trip() is some(trip) { 0 <= use.day - trip <= grocery.food.keeps_sealed }
-  claim if lot.origin is :ticked(_, bought_on) { use.day - bought_on <= grocery.food.keeps_sealed }
-  claim lot.origin == :open_at_home
-    or every other in lot.uses { use.day - other.day <= grocery.food.keeps_opened }
+  claim if lot.origin.trip() is some(trip) { trip <= use.day }
+  claim if lot.is_fresh_on(use.day) { is_fresh_enough(lot, grocery.food, use.day) }
+
+  // Frozen food serves from the day after it's frozen through its date, and once it's thawed, it
+  // keeps as if it were open.
+  claim if not lot.is_fresh_on(use.day) {
+    lot.freezing is some(frozen)
+      and frozen.on < use.day
+      and use.day
+        <= (if lot.storage == :frozen and lot.origin.trip() is none {
+          lot.use_by
+        } else {
+          frozen.on + (grocery.food.keeps_frozen else grocery.food.keeps_sealed)
+        })
+      and frozen.thawed_for is some(day)
+      and 0 <= use.day - day <= grocery.food.keeps_opened
+  }
+}
+
+// It's within its date, its time from being bought, and its time from being opened.
+spec fn is_fresh_enough(lot: Lot, food: Food, day: Int) -> Bool {
+  day <= lot.use_by
+    and (day - (lot.origin.bought_on() else day) <= food.keeps_sealed)
+    and (lot.origin == :open_at_home
+      or every use in lot.uses { day - use.day <= food.keeps_opened })
+}
+
+// Groceries are frozen as they're bought, or else on a day when they're at home and good. What came
+// into the week frozen or thawed isn't frozen in it, and `Lot.freeze` claims that nothing else is
+// frozen twice.
+pub proof fn foods_are_frozen_while_good(plan: Plan, grocery: Grocery, lot: Lot, frozen: Freezing) {
+  require Forecast.of(plan) returns _ and Forecast.of(plan).groceries.has(grocery)
+  require grocery.supply.lots.has(lot) and lot.freezing == frozen
+  claim match lot.storage {
+    :fresh => (lot.origin.bought_on() else frozen.on) <= frozen.on
+      and is_fresh_enough(lot, grocery.food, frozen.on)
+    :frozen => if lot.origin.bought_on() is some(day) { frozen.on == day } else { frozen.on < 0 }
+    :thawed => false
+  }
+}
+
+// No dinner uses frozen food without a reminder to thaw it, on the night before the dinner that
+// it's thawed for, or else on the first.
+pub proof fn frozen_foods_have_reminders(
+  plan: Plan,
+  forecast: Forecast,
+  grocery: Grocery,
+  lot: Lot,
+  use: Use,
+) {
+  require Forecast.of(plan) returns _ and forecast == Forecast.of(plan)
+  require forecast.groceries.has(grocery) and grocery.supply.lots.has(lot)
+  require lot.uses.has(use) and not lot.is_fresh_on(use.day)
+  claim lot.freezing?.thawed_for is some(day) and day <= use.day
+  claim every day: Day, night: Day {
+    if lot.freezing?.thawed_for == day
+        and night == max(0, day - 1)
+        and thawings_on(forecast, night) returns reminders {
+      any it in reminders {
+        it.food == grocery.food and it.day == day and it.lots.has(lot)
+      }
+    }
+  }
 }
 
 // `week_after` claims that portions are carried over with their dish, their day of cooking and

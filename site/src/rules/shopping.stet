@@ -62,9 +62,15 @@ pub spec fn packages_in(ticks: [Tick], food: Food, size: Int) -> Int {
 }
 
 pub spec fn Line.has_its_ticks(self, plan: Plan, day: Day) -> Bool {
+  opaque
+
   every size: Int {
     packages_in(@ticks, @food, size) == ticked_off(plan, day, @food, @to_freeze, size)
   }
+}
+
+pub spec fn have_their_ticks(lines: [Line], plan: Plan, day: Day) -> Bool {
+  every line in lines { line.has_its_ticks(plan, day) }
 }
 
 pub fn Line.keeps(self) -> Int { @food.keeps(@to_freeze) }
@@ -88,8 +94,9 @@ pub fn trips(plan: Plan, forecast: Forecast) -> List<Trip> {
     trip.lasts_until_the_next(plan) and lists_all(trip.to_buy, forecast.groceries, trip.day)
   }
 
+  claim every trip in result { have_their_ticks(trip.to_buy, plan, trip.day) }
   claim every trip in result {
-    every line in trip.to_buy { line.has_its_ticks(plan, trip.day) }
+    leaves_nothing_out(trip.to_buy, forecast.groceries, trip.day)
   }
 
   var found = List<Trip>(), next_trip = week_length
@@ -104,6 +111,12 @@ pub fn trips(plan: Plan, forecast: Forecast) -> List<Trip> {
     invariant every trip in found {
       trip.lasts_until_the_next(plan) and lists_all(trip.to_buy, forecast.groceries, trip.day)
     }
+
+    invariant every trip in found {
+      leaves_nothing_out(trip.to_buy, forecast.groceries, trip.day)
+    }
+
+    invariant every trip in found { have_their_ticks(trip.to_buy, plan, trip.day) }
 
     if not plan.nights[day].is_shopping_day { continue }
     lines = lines_for(plan, forecast, day, next_trip)
@@ -141,13 +154,30 @@ spec fn lists_all(lines: [Line], groceries: [Grocery], day: Day) -> Bool {
   }
 }
 
+pub spec fn has_line(lines: [Line], food: Food, to_freeze: Bool) -> Bool {
+  any line in lines {
+    line.food == food and line.to_freeze == to_freeze and line.purchase.packages > 0
+  }
+}
+
+spec fn leaves_nothing_out(lines: [Line], groceries: [Grocery], day: Day) -> Bool {
+  every grocery in groceries {
+    every to_freeze: Bool {
+      if grocery.supply.buys_any(day, to_freeze) { has_line(lines, grocery.food, to_freeze) }
+    }
+  }
+}
+
 fn lines_for(plan: Plan, forecast: Forecast, day: Day, next_trip: Int) -> List<Line> {
   claim lists_all(result, forecast.groceries, day)
-  claim every line in result { line.has_its_ticks(plan, day) }
+  claim have_their_ticks(result, plan, day) and leaves_nothing_out(result, forecast.groceries, day)
   claim every line in result { line.purchase.packages >= line.left_to_buy >= 0 }
 
   var lines = List<Line>()
-  for grocery in forecast.groceries {
+  for done, grocery in forecast.groceries {
+    invariant lists_all(lines, forecast.groceries[..done], day)
+    invariant leaves_nothing_out(lines, forecast.groceries[..done], day)
+
     if line_for(plan, grocery, day, next_trip, false) is some(line) { lines.push(line) }
     if line_for(plan, grocery, day, next_trip, true) is some(line) { lines.push(line) }
   }
@@ -157,6 +187,10 @@ fn lines_for(plan: Plan, forecast: Forecast, day: Day, next_trip: Int) -> List<L
 
 fn line_for(plan: Plan, grocery: Grocery, day: Day, next_trip: Int, to_freeze: Bool) -> Line? {
   claim (result?.left_to_buy else 0) == grocery.listed_on(day, to_freeze)
+  claim if grocery.supply.buys_any(day, to_freeze) {
+    result is some(line) and line.purchase.packages > 0
+  }
+
   claim if result is some(line) {
     line.has_its_ticks(plan, day)
       and line.food == grocery.food

@@ -62,6 +62,8 @@ pub type Lot {
   claim if @origin.trip() is some(day) {
     every use in @uses { day <= use.day }
   }
+  // A package's first use is the one that opened it.
+  claim every use in @uses { @uses[0].day <= use.day }
   // Food is only frozen while it's good, and never once it has been thawed.
   claim if @freezing is some(frozen) {
     frozen.is_in_order()
@@ -77,7 +79,9 @@ pub type Lot {
   }
   // Frozen food is thawed before any dinner uses it.
   claim if @freezing is some(frozen) {
-    every use in @uses { @is_fresh_on(use.day) or frozen.is_thawed_by(use.day) }
+    every use in @uses {
+      @is_fresh_on(use.day) or (frozen.can_thaw_for(use.day) and frozen.is_thawed_by(use.day))
+    }
   }
 
 pub fn Lot.new(
@@ -94,7 +98,12 @@ pub fn Lot.new(
 
   // What's in the freezer already was put there before the week began.
   on = origin.bought_on() else min(-1, use_by)
-  freezing = if storage == :frozen { Freezing { on, until: use_by, held_until }.with_ticks(span, thaws) } else { none }
+  freezing = if storage == :frozen {
+    Freezing { on, until: use_by, held_until }.with_ticks(span, thaws)
+  } else {
+    none
+  }
+
   Lot {
     origin,
     size: packaging.size,
@@ -241,8 +250,15 @@ pub spec fn stocked(lots: [Lot], storage: Storage, size: Int?, use_by: Int) -> I
   })
 }
 
-// It's not waiting to be frozen after this night's dinner, or a later one.
-spec fn Lot.is_settled_by(self, day: Int) -> Bool { @freezing is none or not @is_fresh_on(day) }
+// It's as it came into the week.
+pub spec fn Lot.is_untouched(self) -> Bool {
+  @uses.is_empty() and (@freezing is none or @storage == :frozen)
+}
+
+// No later night has used it, and it's not waiting to be frozen after this one's dinner.
+spec fn Lot.is_settled_by(self, day: Int) -> Bool {
+  (every use in @uses { use.day <= day }) and (@freezing is none or not @is_fresh_on(day))
+}
 
 // It's at home by this night, and no dinner from then on has used it yet.
 spec fn Lot.is_ready_for(self, day: Int, trip: Int) -> Bool {
@@ -254,6 +270,8 @@ spec fn Lot.is_ready_for(self, day: Int, trip: Int) -> Bool {
 // Uses as much of what's wanted as this lot can give, and returns how much that was.
 fn Lot.draw(edit self, day: Day, wanted: Size) -> Size {
   proved require @is_settled_by(day)
+  claim @size == old @size and @storage == old @storage
+  claim @freezing?.on == (old @freezing)?.on and @freezing?.until == (old @freezing)?.until
   claim result == min(wanted, (old self).usable_on(day)) and @left == old @left - result
   claim @origin == old @origin and @amount == old @amount
   claim @use_by == old @use_by and @keeps_opened == old @keeps_opened
@@ -319,6 +337,17 @@ fn Bag.lot_of(self, packages: Size, skipped: Size = 0) -> Lot {
   Lot { ..copy @sample, amount, left: amount, span }
 }
 
+// So many of its next packages, each by itself.
+fn Bag.singles(self, packages: Size) -> List<Lot> {
+  claim every lot in result { lot == Lot { ..@sample, span: lot.span } }
+  claim every origin: Origin, storage: Storage, size: Int {
+    is_alike = @sample.origin == origin and @sample.storage == storage and @sample.size == size
+    packages_unpacked(result, origin, storage, size) == if is_alike { packages } else { 0 }
+  }
+
+  List.filled_by(packages, skipped => @lot_of(1, skipped: skipped))
+}
+
 // How much of it a night that relies on this trip could use.
 spec fn Bag.usable_on(self, day: Int, trip: Int) -> Int {
   if @sample.origin.trip() == trip and @sample.is_good_on(day) {
@@ -334,7 +363,23 @@ spec fn have_nothing_for(bags: [Bag], day: Int, trip: Int) -> Bool {
 
 // It was ticked off this trip's list, and only this night has used it.
 spec fn Lot.is_opened_for(self, day: Int, trip: Int) -> Bool {
-  @origin is :ticked(on, _) and on == trip and @uses.size == 1 and @uses[0].day == day
+  @origin is :ticked(on, _)
+    and on == trip
+    and @uses.size == 1
+    and @uses[0].day == day
+    and @is_settled_by(day)
+}
+
+// It has whole packages, with this one's size and dates.
+spec fn Lot.is_like(self, sample: Lot) -> Bool {
+  @origin == sample.origin
+    and @size == sample.size
+    and @amount % @size == 0
+    and @storage == sample.storage
+    and @use_by == sample.use_by
+    and @keeps_opened == sample.keeps_opened
+    and @freezing?.on == sample.freezing?.on
+    and @freezing?.until == sample.freezing?.until
 }
 
 // Opens as few packages as will give what's wanted, or else all of them.
@@ -345,9 +390,13 @@ fn Bag.open(edit self, day: Day, trip: Int, wanted: Size) -> Lot? {
   claim given == wanted or @usable_on(day, trip) == 0
   claim if result is some(lot) {
     lot.is_opened_for(day, trip)
-      and lot.origin == @sample.origin
-      and lot.size == @sample.size
-      and lot.storage == @sample.storage
+      and lot.is_like(@sample)
+      and (every night: Day, on: Int {
+        night >= day
+          or on > trip
+          or lot.on_hand(night, on) == 0
+          or (old self).usable_on(night, on) > 0
+      })
       and lot.packages() + @packages == old @packages
       and lot.uses[0].amount == given
       and given > 0
@@ -404,6 +453,8 @@ pub spec fn Demand.short(self, packaging: Packaging) -> Int {
 }
 
 pub spec fn Demand.packages(self, trip: Int, to_freeze: Bool, packaging: Packaging) -> Int {
+  claim @need != @found or result == 0
+
   is_asked = @trip == trip and @to_freeze(packaging) == to_freeze
   if is_asked { (@need - @found).ceil_div(packaging.size) } else { 0 }
 }
@@ -419,13 +470,7 @@ pub type Supply {
 }
   claim every lot in @lots { lot.is_packed_as(@packaging) }
   claim every lot in @lots { lot.is_dated_by(@packaging, @made_up_on) }
-  claim every bag in @bags {
-    bag.sample.is_packed_as(@packaging) and bag.sample.is_dated_by(@packaging, @made_up_on)
-  }
-  // A package's first use is the one that opened it.
-  claim every lot in @lots {
-    every use in lot.uses { lot.uses[0].day <= use.day }
-  }
+  claim every bag in @bags { bag.sample.is_kept_as(@packaging, @made_up_on) }
   // A night is short of a food at most once, and never by nothing.
   claim every shortage in @shortages {
     0 < shortage.amount
@@ -461,6 +506,22 @@ spec fn Supply.has_the_ticks_of(self, before: Supply) -> Bool {
       and packages_unpacked(@lots, origin, storage, size)
         >= packages_unpacked(before.lots, origin, storage, size)
   }
+}
+
+// Packages may have been used, frozen or thawed, but they're the ones that there were.
+pub spec fn Supply.has_only_moved_since(self, before: Supply) -> Bool {
+  @packaging == before.packaging
+    and @made_up_on == before.made_up_on
+    and @shortages == before.shortages
+    and @demands == before.demands
+    and @has_the_ticks_of(before)
+    and (every storage: Storage, size: Int?, use_by: Int {
+      stocked(@lots, storage, size, use_by) == stocked(before.lots, storage, size, use_by)
+    })
+    and every on: Day, to_freeze: Bool {
+      packages_listed(@lots, on, to_freeze, @packaging)
+        == packages_listed(before.lots, on, to_freeze, @packaging)
+    }
 }
 
 // Nights are provided for in order, and a trip's surplus comes after the last of its nights.
@@ -505,6 +566,10 @@ pub spec fn Lot.is_dated_by(self, packaging: Packaging, made_up_on: [Day?; 7]) -
   }
 }
 
+pub spec fn Lot.is_kept_as(self, packaging: Packaging, made_up_on: [Day?; 7]) -> Bool {
+  @is_packed_as(packaging) and @is_dated_by(packaging, made_up_on)
+}
+
 // The last night that may count on an unticked package, if a later trip makes up for it.
 pub fn counted_until(origin: Origin, made_up_on: [Day?; 7]) -> Int? {
   :listed(trip) = origin else return none
@@ -518,12 +583,10 @@ pub fn Supply.new(
   made_up_on: [Day?; 7] = [none; 7],
 ) -> Supply {
   proved require every lot in at_home {
-    lot.is_packed_as(packaging) and lot.uses.is_empty() and lot.origin.trip() is none
+    lot.is_packed_as(packaging) and lot.is_untouched() and lot.origin.trip() is none
   }
 
-  proved require every bag in bags {
-    bag.sample.is_packed_as(packaging) and bag.sample.is_dated_by(packaging, made_up_on)
-  }
+  proved require every bag in bags { bag.sample.is_kept_as(packaging, made_up_on) }
 
   Supply { packaging, lots: at_home, bags, made_up_on, shortages: [] }
 }
@@ -580,7 +643,9 @@ pub fn Supply.provide(
     @shortages == old @shortages
   }
 
-  claim @packaging == old @packaging and @is_ready_for(day + 1, trip else -1)
+  claim @packaging == old @packaging
+    and @made_up_on == old @made_up_on
+    and @is_ready_for(day + 1, trip else -1)
   claim @demands.size == old @demands.size + 1 and @demands[..old @demands.size] == old @demands
   claim @demands.last() is some(demand)
     and demand.day == day
@@ -599,35 +664,91 @@ pub fn Supply.provide(
 
   claim @has_the_ticks_of(old self)
 
-  prove every lot in @lots { lot.usable_on(day) == lot.on_hand(day, trip else -1) }
-  prove @lots.sum(lot => lot.usable_on(day)) == on_hand(@lots, day, trip else -1)
-  prove every lot in @lots { total_during(lot.uses, day, day + 1) == 0 }
-  prove used_on(@lots, day) == 0
-  (opened, rest) = open_bags(edit @bags, @lots, day, trip else -1, need)
-  lacking = draw_from(edit @lots, day, rest)
-  proof only_ticks_were_opened(opened, day, trip else -1, @packaging)
-  @lots += opened
-  prove every demand in @demands {
-    demand.found == min(demand.need, on_hand(@lots, demand.day, demand.trip))
-  }
-
-  prove need - lacking == min(need, on_hand(@lots, day, trip else -1))
+  lacking = @find(day, need, trip else -1)
+  spec drawn = @lots
   @demands = proof_only(
     @demands + [Demand { day, need, trip: trip else -1, found: need - lacking, may_freeze }]
   )
   if lacking == 0 { return }
   if trip is some(on) and way_to_buy(@packaging, day - on, may_freeze) is some((storage, keeps)) {
-    count = lacking.ceil_div(@packaging.size)
-    amount = count * @packaging.size
-    span = if storage == :fresh { next.map(it => Span { ..it, count }) } else { none }
     var use_by = on + keeps
     if @made_up_on[on] is some(later) { use_by = min(use_by, later - 1) }
-    var lot = Lot(:listed(on), amount, use_by, @packaging, storage: storage, span: span)
-    _ = lot.draw(day, lacking)
+    lot = listed_for(Use { day, amount: lacking }, on, use_by, storage, @packaging, next)
+    prove lot.is_kept_as(@packaging, @made_up_on)
     @lots.push(lot)
+    prove every origin: Origin, kept: Storage, size: Int {
+      packages_unpacked(@lots, origin, kept, size) == packages_unpacked(drawn, origin, kept, size)
+    }
   } else {
     @shortages.push(Use { day, amount: lacking })
   }
+
+  prove @lots[..old @lots.size] == drawn[..old @lots.size]
+}
+
+// Uses what's at home or ticked off, and returns how much is still lacking.
+fn Supply.find(edit self, day: Day, need: Size, trip: Int) -> Size {
+  proved require @is_ready_for(day, trip)
+  spec at_home = (old @lots).sum(lot => lot.usable_on(day))
+  spec ticked = (old @bags).sum(bag => bag.usable_on(day, trip))
+  spec unfrozen = unfrozen_on(old @lots, day)
+  spec before = (old @lots).sum(lot => lot.left)
+  claim result == max(0, need - at_home - ticked) and result <= need
+  claim need - result == min(need, on_hand(@lots, day, trip))
+    and need - result == used_on(@lots, day)
+  claim result == 0 or have_nothing_for(@bags, day, trip)
+  claim @lots.size >= old @lots.size
+  claim min(need, max(unfrozen, min(at_home, need - ticked)))
+    <= before - @lots[..old @lots.size].sum(lot => lot.left)
+    <= min(need, at_home)
+
+  claim @is_ready_for(day + 1, trip) and @has_only_moved_since(old self)
+  claim @lots.count(lot => lot.origin is :listed(_))
+    == (old @lots).count(lot => lot.origin is :listed(_))
+
+  prove every lot in @lots { lot.usable_on(day) == lot.on_hand(day, trip) }
+  prove @lots.sum(lot => lot.usable_on(day)) == on_hand(@lots, day, trip)
+  prove every lot in @lots { total_during(lot.uses, day, day + 1) == 0 }
+  prove used_on(@lots, day) == 0
+  (opened, rest) = open_bags(edit @bags, @lots, day, trip, need)
+  lacking = draw_from(edit @lots, day, rest)
+  spec drawn = @lots
+  prove unfrozen <= at_home and before - drawn.sum(lot => lot.left) == min(rest, at_home)
+  proof only_ticks_were_opened(opened, day, trip, @packaging)
+  @lots += opened
+  prove @lots[..old @lots.size] == drawn
+  prove every lot in @lots { lot.is_kept_as(@packaging, @made_up_on) }
+  prove every demand in @demands {
+    demand.found == min(demand.need, on_hand(@lots, demand.day, demand.trip))
+  }
+
+  lacking
+}
+
+// The fewest whole packages that a trip could buy for this use.
+fn listed_for(
+  use: Use,
+  trip: Day,
+  use_by: Int,
+  storage: Storage,
+  packaging: Packaging,
+  next: Span?,
+) -> Lot {
+  proved require use.amount > 0
+    and trip <= use.day <= use_by
+    and (storage != :frozen or trip < use.day)
+  claim result.origin == :listed(trip) and result.storage == storage and result.use_by == use_by
+  claim result.uses == [use] and result.is_packed_as(packaging)
+  claim result.freezing is none or storage == :frozen
+  claim result.amount / packaging.size == use.amount.ceil_div(packaging.size)
+  claim result.amount % packaging.size == 0 and result.amount < use.amount + packaging.size
+
+  count = use.amount.ceil_div(packaging.size)
+  span = if storage == :fresh { next.map(it => Span { ..it, count }) } else { none }
+  var lot =
+    Lot(:listed(trip), count * packaging.size, use_by, packaging, storage: storage, span: span)
+  _ = lot.draw(use.day, use.amount)
+  lot
 }
 
 // How to store a food that has to last this many days from its trip, and how long it then keeps.
@@ -674,6 +795,12 @@ fn draw_from(edit lots: List<Lot>, day: Day, need: Size) -> Size {
     }
   }
 
+  claim every packaging: Packaging, made_up_on: [Day?; 7] {
+    if (every lot in old lots { lot.is_kept_as(packaging, made_up_on) }) {
+      every lot in lots { lot.is_kept_as(packaging, made_up_on) }
+    }
+  }
+
   lots.sort_by(lot => lot.turn(day))
   var lacking = need
   spec sorted = lots
@@ -711,12 +838,12 @@ fn open_bags(
 ) -> (List<Lot>, Size) {
   proved require trip <= day and every bag in bags { bag.sample.is_settled_by(day) }
   spec beyond_bags = need - (old bags).sum(bag => bag.usable_on(day, trip))
-  spec is_enough = result.1 <= lots.sum(lot => lot.usable_on(day))
+  spec at_home = lots.sum(lot => lot.usable_on(day))
   claim max(beyond_bags, min(need, unfrozen_on(lots, day))) <= result.1 <= need
-  claim is_enough or result.1 == beyond_bags
+  claim result.1 <= at_home or result.1 == beyond_bags
   claim used_on(result.0, day) == need - result.1
   claim every lot in result.0 {
-    lot.is_opened_for(day, trip) and (is_enough or lot.left == 0)
+    lot.is_opened_for(day, trip) and (result.1 <= at_home or lot.left == 0)
   }
 
   claim every origin: Origin, storage: Storage, size: Int {
@@ -726,10 +853,19 @@ fn open_bags(
   }
 
   // A night that lacks something has emptied every bag that it can use, and none is ever refilled.
-  claim is_enough or have_nothing_for(bags, day, trip)
-  claim every night: Int, on: Int {
+  claim result.1 <= at_home or have_nothing_for(bags, day, trip)
+  claim every night: Day, on: Int {
     if have_nothing_for(old bags, night, on) {
-      have_nothing_for(bags, night, on) and (on != trip or night > day or result.0.is_empty())
+      have_nothing_for(bags, night, on)
+        and (night >= day or on > trip or on_hand(result.0, night, on) == 0)
+    }
+  }
+
+  claim every bag in bags { bag.sample.is_settled_by(day) }
+  claim every packaging: Packaging, made_up_on: [Day?; 7] {
+    if (every bag in old bags { bag.sample.is_kept_as(packaging, made_up_on) }) {
+      (every bag in bags { bag.sample.is_kept_as(packaging, made_up_on) })
+        and every lot in result.0 { lot.is_kept_as(packaging, made_up_on) }
     }
   }
 
@@ -737,9 +873,12 @@ fn open_bags(
   var opened = List<Lot>(), lacking = need
   spec sorted = bags
   for at in 0..bags.size {
-    invariant lacking == max(0, need - sorted[..at].sum(bag => bag.usable_on(day, trip)))
+    invariant need - sorted[..at].sum(bag => bag.usable_on(day, trip)) <= lacking <= need
+    invariant lacking >= min(need, unfrozen_on(lots, day))
+    invariant lacking <= at_home
+      or lacking == need - sorted[..at].sum(bag => bag.usable_on(day, trip))
     invariant used_on(opened, day) == need - lacking
-    invariant lacking == 0 or have_nothing_for(bags[..at], day, trip)
+    invariant lacking <= at_home or have_nothing_for(bags[..at], day, trip)
 
     wanted = max(0, lacking - ahead_of(bags[at].sample, lots, day))
     lot = bags[at].open(day, trip, wanted) else continue
@@ -809,17 +948,32 @@ pub fn Supply.keep_surplus(edit self, trip: Day) {
     edit bag = @bags[at]
     if bag.sample.origin.trip() != trip { continue }
     surplus = min(bag.packages, max_surplus)
-    @lots += List.filled_by(surplus, skipped => bag.lot_of(1, skipped: skipped))
+    @lots += bag.singles(surplus)
     bag.packages -= surplus
   }
 }
 
 // Freezes what the cook chose to, after a day's dinner.
 pub fn Supply.freeze(edit self, day: Day, chosen: [Span], thaws: [Thaw]) {
+  proved require (every demand in @demands { demand.day <= day }) and every lot in @lots {
+    every use in lot.uses { use.day <= day }
+  }
+
+  claim every trip: Int {
+    if (old self).is_ready_for(day + 1, trip) { @is_ready_for(day + 1, trip) }
+  }
+
+  // Freezing changes no amount.
+  claim @has_only_moved_since(old self)
+
   keeps = @packaging.keeps_frozen else return
   for edit lot in @lots {
     if lot.span is some(span) and span.is_among(chosen) {
-      lot.freeze(day, min(day + keeps, counted_until(lot.origin, @made_up_on) else day + keeps), thaws)
+      lot.freeze(
+        day,
+        min(day + keeps, counted_until(lot.origin, @made_up_on) else day + keeps),
+        thaws,
+      )
     }
   }
 
@@ -851,9 +1005,14 @@ pub data Purchase {
   reopens: Bool = false,  // Whether fewer would do, if an open one kept between dinners.
 }
 
+pub spec fn Supply.buys_any(self, trip: Int, to_freeze: Bool) -> Bool {
+  any lot in @lots { lot.is_bought(trip, to_freeze) and lot.packages() > 0 }
+}
+
 // The trip on day `trip` has to last until the day `next_trip`.
 pub fn Supply.purchase(self, trip: Int, next_trip: Int, to_freeze: Bool = false) -> Purchase {
   claim result.packages >= packages_listed(@lots, trip, to_freeze, @packaging) >= 0
+  claim if @buys_any(trip, to_freeze) { result.packages > 0 }
 
   bought = @lots.filter(lot => lot.is_bought(trip, to_freeze))
   is_idle = if to_freeze { bought.is_empty() } else { @lots.is_empty() and @shortages.is_empty() }
@@ -936,7 +1095,10 @@ pub fn Supply.mistimed_for(self, trip: Int, to_freeze: Bool) -> Day? {
   nights_using(@listed(trip, to_freeze)).first_where(night => {
     @lots.any(lot => {
       is_chosen = lot.freezing is some(frozen) and (frozen.is_ticked or not to_freeze)
-      is_chosen and lot.origin is :ticked(_, _) and lot.is_bought(trip, to_freeze) and used_during([lot], 0, night + 1) < lot.amount
+      is_chosen
+        and lot.origin is :ticked(_, _)
+        and lot.is_bought(trip, to_freeze)
+        and used_during([lot], 0, night + 1) < lot.amount
     })
   })
 }

@@ -39,6 +39,16 @@ pub fn thawing_of(grocery: Grocery, day: Day, is_ticked: Bool) -> Thawing? {
 
 // A night carries the next one's reminders, and the week's first night carries its own too.
 pub fn thawings_on(forecast: Forecast, night: Day) -> List<Thawing> {
+  claim every grocery in forecast.groceries {
+    every lot in grocery.supply.lots {
+      if lot.freezing?.thawed_for is some(day) and night == max(0, day - 1) {
+        any it in result {
+          it.food == grocery.food and it.day == day and it.lots.has(lot)
+        }
+      }
+    }
+  }
+
   var found = List<Thawing>()
   if night == 0 { found += thawings_for(forecast, 0) }
   if night < last_day { found += thawings_for(forecast, night + 1) }

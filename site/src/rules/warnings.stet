@@ -284,7 +284,7 @@ pub fn remedies_for(
   today: Int,
 ) -> List<Remedy> {
   claim every remedy in result { remedy.done_on(today) >= today }
-  claim if remedy_for(plan, day, warning, today) is some(usual) { result.first() == usual }
+  claim if remedy_for(plan, day, warning, today) returns some(usual) { result.first() == usual }
 
   var remedies = List<Remedy>()
   if remedy_for(plan, day, warning, today) is some(usual) { remedies.push(usual) }

@@ -100,19 +100,39 @@ fn stock_up(edit plan: Plan, at: Size, larder: Larder) {
     for tick in ticked {
       (packages, ticked_on) = (tick.packs.count, tick.on.map(on => plan.date_of(on)))
       purpose: Purpose = if tick.to_freeze { :to_freeze } else { :fresh }
-      plan.nights[day].ticks.push(Tick { food, packages, size: tick.packs.amount(), ticked_on, purpose })
+      plan.nights[day].ticks.push(Tick {
+        food,
+        packages,
+        size: tick.packs.amount(),
+        ticked_on,
+        purpose,
+      })
     }
   }
 
-  for chosen in larder.freezes { plan.nights[chosen.night].freezes.push(span_of(plan, food, chosen)) }
-  for chosen in larder.thaws { plan.nights[chosen.night].thaws.push(span_of(plan, food, chosen)) }
+  for chosen in larder.freezes {
+    plan.nights[chosen.night].freezes.push(span_of(plan, food, chosen))
+  }
+
+  for chosen in larder.thaws {
+    plan.nights[chosen.night].thaws.push(span_of(plan, food, chosen))
+  }
+
   for shelved in larder.shelf {
     (holding, size, use_by, storage): (Holding, Amount?, Int, Storage) = match shelved {
-      :open(spoons, day, kept) => (Holding.opened(Hundredths.units(spoons * spoon)), none, day, kept)
+      :open(spoons, day, kept) =>
+        (Holding.opened(Hundredths.units(spoons * spoon)), none, day, kept)
       :sealed(packs, day, kept) => (Holding.sealed(packs.count), packs.amount(), day, kept)
     }
 
-    plan.stock.push(Stock { id: plan.new_id(), food, holding, use_by: january(11 + use_by), size, storage })
+    plan.stock.push(Stock {
+      id: plan.new_id(),
+      food,
+      holding,
+      use_by: january(11 + use_by),
+      size,
+      storage,
+    })
   }
 }
 
@@ -143,10 +163,14 @@ pub data Item {
 }
 
 fn Item.is_in(self, chosen: Chosen) -> Bool {
-  @label is some((line, number)) and line == chosen.line and chosen.first <= number < chosen.first + chosen.count
+  @label is some((line, number))
+    and line == chosen.line
+    and chosen.first <= number < chosen.first + chosen.count
 }
 
-fn Item.spoonfuls(self) -> List<Item> { List.filled(@spoons, Item { ..self, is_sealed: false, spoons: 1 }) }
+fn Item.spoonfuls(self) -> List<Item> {
+  List.filled(@spoons, Item { ..self, is_sealed: false, spoons: 1 })
+}
 
 // What became of one line of a list. `opened` has the size of each package that the trip's own
 // nights open, and `opened_later` has the night and the size of each that's opened after those.
@@ -182,9 +206,21 @@ pub fn Week.fridge(self, at: Size) -> Fridge {
   for place, shelved in larder.shelf {
     line = Number.of(place).map(number => Line.shelf(number))
     match shelved {
-      :open(spoons, good_until, storage) => fridge.put(Item { good_until, is_sealed: false, spoons, storage, label: line.map(it => (it, 0)) })
+      :open(spoons, good_until, storage) => fridge.put(Item {
+        good_until,
+        is_sealed: false,
+        spoons,
+        storage,
+        label: line.map(it => (it, 0)),
+      })
       :sealed(packs, good_until, storage) => for number in 0..packs.count {
-        fridge.put(Item { good_until, is_sealed: true, spoons: larder.size_of(packs), storage, label: line.map(it => (it, Int(number))) })
+        fridge.put(Item {
+          good_until,
+          is_sealed: true,
+          spoons: larder.size_of(packs),
+          storage,
+          label: line.map(it => (it, Int(number))),
+        })
       }
     }
   }
@@ -227,10 +263,15 @@ fn Fridge.reserve(edit self, week: Week, at: Size) {
 fn Item.reserve(edit self, week: Week, at: Size) {
   if @storage != :frozen or @ticked_for is not none { return }
   larder = week.larders[at]
-  night = larder.thaws.filter(it => @is_in(it) and it.night >= @serves_from).map(it => it.night).min() else return
+  night = larder.thaws
+      .filter(it => @is_in(it) and it.night >= @serves_from)
+      .map(it => it.night)
+      .min()
+    else return
   @ticked_for = night
   @good_until = min(@good_until, night + larder.keeps_opened)
-  @serves_from = max(@serves_from, if week.spoons_needed(at, night) > 0 { Int(night) } else { night - 1 })
+  @serves_from =
+    max(@serves_from, if week.spoons_needed(at, night) > 0 { Int(night) } else { night - 1 })
 }
 
 fn Fridge.take_out_ticked(edit self, day: Day) {
@@ -239,7 +280,10 @@ fn Fridge.take_out_ticked(edit self, day: Day) {
     if item.ticked_for == day { item.storage = :thawed }
   }
 
-  for item in @freezer.filter(it => it.ticked_for == day) { @put(Item { ..item, storage: :thawed }) }
+  for item in @freezer.filter(it => it.ticked_for == day) {
+    @put(Item { ..item, storage: :thawed })
+  }
+
   @freezer.retain(it => it.ticked_for != day)
   @ticked.sort_by(item => (item.good_until, item.storage != :thawed))
 }
@@ -280,16 +324,30 @@ fn Fridge.put(edit self, item: Item) {
 // Takes one package out of the freezer, if any is good. Some may be among the trip's ticks.
 fn Fridge.thaw(edit self, larder: Larder, day: Day, trip: Day?) {
   best = (@freezer + @ticked.filter(item => item.trip == trip))
-    .filter(item => item.storage == :frozen and item.serves_from <= day <= item.good_until)
-    .min_by(item => (item.good_until, item.is_sealed, item.spoons)) else return
-  if @freezer.find(best) is some(at) { _ = @freezer.remove(at) } else { _ = @ticked.remove(@ticked.find(best) else panic("it's in one of them")) }
+      .filter(item => item.storage == :frozen and item.serves_from <= day <= item.good_until)
+      .min_by(item => (item.good_until, item.is_sealed, item.spoons))
+    else return
+  if @freezer.find(best) is some(at) {
+    _ = @freezer.remove(at)
+  } else {
+    _ = @ticked.remove(@ticked.find(best) else panic("it's in one of them"))
+  }
+
   @days[day].thawed += best.spoons
-  @put(Item { ..best, good_until: min(best.good_until, day + larder.keeps_opened), storage: :thawed })
+  @put(Item {
+    ..best,
+    good_until: min(best.good_until, day + larder.keeps_opened),
+    storage: :thawed,
+  })
 }
 
 // All that's left, with what's open in spoonfuls.
 pub fn Fridge.contents(self) -> List<Item> {
-  @items + @freezer.flat_map(item => if item.is_sealed { List.filled(1, item) } else { item.spoonfuls() })
+  @items + @freezer.flat_map(item => if item.is_sealed {
+    List.filled(1, item)
+  } else {
+    item.spoonfuls()
+  })
 }
 
 fn Fridge.bring_home(edit self, larder: Larder, trip: Day) {
@@ -337,7 +395,10 @@ fn Fridge.unpack_extras(edit self, last_trip: Day?) {
 fn Fridge.take_a_spoon(edit self, larder: Larder, day: Day, trip: Day?, may_freeze: Bool) {
   @days[day].needed += 1
   @items.retain(item => item.good_until >= day)
-  if @items.is_empty() and @ticked.find_where(item => item.trip == trip and item.storage != :frozen and item.good_until >= day) is some(at) {
+  if @items.is_empty()
+      and @ticked.find_where(
+        item => item.trip == trip and item.storage != :frozen and item.good_until >= day
+      ) is some(at) {
     @items.push(@ticked.remove(at))
   }
 
@@ -354,7 +415,10 @@ fn Fridge.take_a_spoon(edit self, larder: Larder, day: Day, trip: Day?, may_free
   if first.is_listed and first.trip is some(on) { @days[day].unticked_from.push(on) }
 
   // What was ticked off too early for a dinner is thrown out, and isn't counted as an extra.
-  if first.trip == trip { @ticked.retain(item => item.good_until >= day or item.line != first.line or item.trip != trip) }
+  if first.trip == trip {
+    @ticked.retain(item => item.good_until >= day or item.line != first.line or item.trip != trip)
+  }
+
   if first.is_sealed {
     if first.trip is some(on) {
       // A package is extra only if no dinner opens it all week.
@@ -376,8 +440,8 @@ fn Fridge.take_a_spoon(edit self, larder: Larder, day: Day, trip: Day?, may_free
   }
 }
 
-// Generated weeks seldom use the freezer. In these it's always there, food spoils soon, most choices
-// name a line that exists, and the first night has a trip.
+// Generated weeks seldom use the freezer. In these it's always there, food spoils soon, most
+// choices name a line that exists, and the first night has a trip.
 pub fn Week.with_more_freezing(self) -> Week {
   var week = copy self
   week.evenings[0].shops = true
@@ -393,7 +457,9 @@ pub fn Week.with_more_freezing(self) -> Week {
     }
 
     for at, chosen in copy larder.freezes {
-      if at % 2 == 1 and at <= larder.thaws.size { larder.thaws[at - 1] = Chosen { ..chosen, night: larder.thaws[at - 1].night } }
+      if at % 2 == 1 and at <= larder.thaws.size {
+        larder.thaws[at - 1] = Chosen { ..chosen, night: larder.thaws[at - 1].night }
+      }
     }
   }
 

@@ -29,10 +29,16 @@ fn stock_row(stock: Stock) -> Row? {
     :thawed => ", thawed"
   }
 
-  Row { id: stock.id, name: food.name, amount: amount + place + changes(stock, food), good_until: state.plan.day_of(stock.use_by) }
+  Row {
+    id: stock.id,
+    name: food.name,
+    amount: amount + place + changes(stock, food),
+    good_until: state.plan.day_of(stock.use_by),
+  }
 }
 
-// A line is as the week began, so it adds what the cook has since chosen to freeze or ticked as thawed.
+// A line is as the week began, so it adds what the cook has since chosen to freeze or ticked as
+// thawed.
 fn changes(stock: Stock, food: Food) -> Text {
   grocery = state.forecast.groceries.first_where(it => it.food.id == food.id) else return ""
   var amounts = Map<Text, Int>()

@@ -87,7 +87,9 @@ fn agrees_to_lose_ticks(first_night: Date) -> Bool {
   )
 }
 
-fn count_freezer_choices(plan: Plan) -> Int { plan.nights.sum(night => night.freezes.size + night.thaws.size) }
+fn count_freezer_choices(plan: Plan) -> Int {
+  plan.nights.sum(night => night.freezes.size + night.thaws.size)
+}
 
 fn count_ticks(plan: Plan) -> Int { plan.nights.sum(night => night.ticks.size) }
 

@@ -63,7 +63,7 @@ pub fn place(load: Load, day: Day) {
     recipe = state.plan.recipe(cooking.recipe) else return
     state.set_dinner(day, state.plan.cooking_for(day, recipe))
   } else {
-    state.set_dinner(day, load.dinner)
+    state.set_dinner(day, copy load.dinner)
   }
 }
 

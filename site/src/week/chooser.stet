@@ -21,7 +21,7 @@ pub view Chooser(day: Day, on.close) {
   live offered = offers_for(state.plan, state.forecast, day, state.current_day)
 
   fn choose(dinner: Dinner) {
-    state.set_dinner(day, dinner)
+    state.set_dinner(day, copy dinner)
     on.close()
   }
 

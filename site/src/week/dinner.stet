@@ -86,7 +86,8 @@ view Pot(day: Day, cooking: Cooking, batch: Size) {
         "Freeze the rest"
       </label>
     }
-    for food in state.foods if cooking.buys_to_freeze.has(food.id) and food.keeps_frozen is not none {
+    for food in state.foods
+        if cooking.buys_to_freeze.has(food.id) and food.keeps_frozen is not none {
       <label>
         <input
           type="checkbox"

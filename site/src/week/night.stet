@@ -66,7 +66,8 @@ view DinnerMenu(day: Day, on.choose) {
 view WarningNote(day: Day, note: Note) {
   <div class="note">
     <p><Icon name={icons.triangle_alert}/>{note.text}</p>
-    for at, remedy in remedies_for(state.plan, state.forecast, day, note.warning, state.current_day) key at {
+    for at, remedy in remedies_for(state.plan, state.forecast, day, note.warning, state.current_day)
+        key at {
       <button class="link" on.click={state.change(plan => remedy.apply(edit plan))}>
         {wording.remedy(state.plan, remedy)}
       </button>
