@@ -61,6 +61,7 @@ fn with_size(tick: Tick, food: Food) -> Tick {
 pub fn remove_food(edit plan: Plan, id: Int) {
   plan.foods.retain(food => food.id != id)
   plan.stock.retain(stock => stock.food != id)
+  plan.forget_packages(span => span.food == id)
   for edit recipe in plan.recipes { recipe.ingredients.retain(line => line.food != id) }
 }
 

@@ -13,8 +13,8 @@ pub fn read_plan(text: Str) -> Plan? {
     and are_sound(plan.people.map(person => person.id), plan.next_id)
   if not are_all_sound { return none }
 
-  // Earlier versions could give two things at home one id. Nothing refers to those, so they can be
-  // mended.
+  // Earlier versions could give two things at home one id. Nothing that they saved refers to those,
+  // so they can be mended.
   if not are_sound(plan.stock.map(it => it.id) + plan.stash.map(it => it.id), plan.next_id) {
     for at in 0..plan.stock.size { plan.stock[at].id = plan.new_id() }
     for at in 0..plan.stash.size { plan.stash[at].id = plan.new_id() }

@@ -4,6 +4,7 @@ import ./household { remove_from_home, save_stash, save_stock, set_people }
 import ./kitchen { cream, january, roast, small_plan }
 import ./next_week { week_after }
 import ./plan { Stash, Stock }
+import ./weeks { Week }
 
 type Kind = food | recipe | person | stock | stash
 
@@ -83,4 +84,26 @@ test "things at home that an earlier version gave one id are all kept" {
   save(edit plan, :stock, 0)
   plan.stock += copy plan.stock
   expect read_plan(json.encode(plan)).map(mended => ids_of(mended)[3]) == [101, 102]
+}
+
+test "a plan from before the freezer opens, with nothing frozen and no time for freezing" {
+  night = `{"ticks":[{"food":1,"packages":2}],"dinner":{"cook":{"recipe":2}}}`
+  food = `{"id":1,"name":"Beef","container":"pack","package_size":1.00,"unit":"pound","keeps_sealed":2,"keeps_opened":1,"aisle":"meat"}`
+  stock = `{"id":3,"food":1,"holding":{"sealed":1},"use_by":"2027-01-12"}`
+  text = `{"starts_on":"2027-01-11","next_id":9,`
+    + `"nights":[`
+    + List.filled(7, night).join(",")
+    + `],"foods":[`
+    + food
+    + `],"stock":[`
+    + stock
+    + "]}"
+  plan = read_plan(text) else panic("it should be read")
+  expect plan.foods[0].keeps_frozen is none and plan.stock[0].storage == :fresh
+  expect not plan.nights[0].ticks[0].is_to_freeze() and not plan.buys_to_freeze(0, 1)
+}
+
+test "a week's freezing and thawing read back as they were saved" (week: Week) {
+  plan = week.with_more_freezing().plan()
+  expect read_plan(json.encode(plan)) == plan
 }

@@ -92,3 +92,16 @@ test "ticking a reminder settles it, and leaves its dinner and the earlier ones 
     }
   }
 }
+
+test "the most packages that a dinner can need are bought to freeze, ticked and thawed" {
+  var plan = with_chicken_to_freeze()
+  plan.foods[0].package_size = 0.01
+  plan.recipes[0].ingredients[0].amount = 99_999.00
+  plan.set_scale(4, :quadruple)
+  tick_off(edit plan, 0, trips(plan, Forecast.of(plan))[0].to_buy[0], january(11))
+  reminders(plan, 4)[0].tick(edit plan, january(14))
+  expect trips(plan, Forecast.of(plan))[0].left_to_buy() == 0
+  expect reminders(plan, 4).map(it => it.lots.sum(lot => lot.packages())) == [39_999_600]
+  plan.nights[4].dinner = none
+  expect chickens(plan) == List.filled(99, ("thawed", 1, 5))
+}

@@ -45,6 +45,7 @@ pub fn Rescue.apply(self, edit plan: Plan) {
 // What each food that's chosen for this night comes to, which may be nothing by now.
 pub fn rescued_on(plan: Plan, forecast: Forecast, day: Day) -> List<Load> {
   forecast.groceries.filter_map(grocery => {
+    if grocery.food.keeps_frozen is none { return none }
     if not plan.nights[day].freezes.any(span => span.food == grocery.food.id) { return none }
     lots = grocery.supply.lots.filter(lot => lot.storage != :frozen and lot.freezing?.on == day)
     Load { food: grocery.food, lots }

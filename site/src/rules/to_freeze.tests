@@ -1,6 +1,8 @@
-import ./kitchen { cook, cream, january, pasta, small_plan, soup }
+import ./cookbook_edits { remove_food }
+import ./household { remove_from_home, save_stock }
+import ./kitchen { chicken, cook, cream, january, pasta, roast, small_plan, soup }
 import ./lanes { lanes_of }
-import ./plan { Stock }
+import ./plan { Night, Stock, Tick }
 import ./shopping { call_off_trip, tick_off, trips }
 import ./weeks { Week }
 
@@ -68,4 +70,27 @@ test "an open package and the sealed ones beside it are separate choices" {
   (at, frozen) = each((0, 150), (1, 400))
   rescues(plan, today: 2)[at].apply(edit plan)
   expect frozen_on(plan, 2, cream) == frozen
+}
+
+test "a choice outlasts an edit to its line at home, but not the removal of that line or its food" {
+  var plan = small_plan()
+  plan.foods[1].keeps_frozen = 30
+  stock = Stock { id: 30, food: cream, holding: :sealed(1), use_by: january(16) }
+  plan.stock = [stock]
+  rescues(plan)[0].apply(edit plan)
+  save_stock(edit plan, Stock { ..stock, holding: :sealed(2) })
+  expect frozen_on(plan, 0, cream) == 200
+  if each(false, true) { remove_from_home(edit plan, 30) } else { remove_food(edit plan, cream) }
+  expect plan.nights[0].freezes.is_empty()
+}
+
+test "what's ticked off early serves no night before its trip, even once it's frozen" {
+  var plan = small_plan()
+  plan.foods[0].keeps_frozen = 90
+  tick = Tick { food: chicken, packages: 1, ticked_on: january(11) }
+  plan.nights[4] = Night { is_shopping_day: true, ticks: [tick] }
+  rescues(plan)[0].apply(edit plan)
+  (day, stored) = each((3, "frozen"), (4, "thawed"))
+  plan.nights[day].dinner = cook(roast)
+  expect Forecast.of(plan).groceries[0].supply.lots.map(lot => lot.stored().name) == [stored]
 }

@@ -253,7 +253,7 @@ test "ticked beef stays thawed, and keeps from Friday, wherever its dinner goes"
   expect offers_at_bars(tab).size == 1
     and tab.is_visible("Freeze 2 cups of Chicken broth on Thursday")
   expect warnings(tab, 6).any(it => it.contains(beef))
-  expect on_night(tab, 6, ".note button").all(it => it == "Add a trip on Sunday")
+  expect on_night(tab, 6, ".note button") == ["Add a trip on Sunday"]
 
   tab.click(thaw_for_friday)
   expect chores(tab)[1..] == ["Sat: Thaw 2 packs of Ground beef for Sunday"]
