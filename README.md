@@ -15,11 +15,12 @@ A first visit shows an example family, which you can change or clear under **Fam
 
 - **Week.** Drag a dish onto a night, or press it and pick one. Each night says who's home, how long
   there is to cook, and whether you shop that day. Arrows carry leftovers to the nights that eat
-  them, and bars show each open package running down. An empty night offers dinners that would
-  finish what's open. *Start next week* carries over whatever is still good.
+  them, and bars show each open package running down, and when it's frozen and thawed. Today is
+  marked. An empty night offers dinners that would finish what's open, or use the freezer's
+  food. *Start next week* carries over whatever is still good.
 - **Shopping** has the menu, and a list for each trip to tick off, copy or print.
 - **Recipes**, **Foods** and **At home** have your dishes, your store's package sizes, and what's in
-  the kitchen as the week begins.
+  the kitchen and the freezer as the week begins.
 
 Changes can be undone until the page is reloaded, or another tab changes the plan. A form that's
 been typed in asks before it's closed, except by Cancel, and warns if another tab has changed the
@@ -53,6 +54,24 @@ Nothing is frozen unless you ask, and each choice can be taken back where it's s
 - Frozen food stays frozen and thawed food stays thawed, with the same sizes and dates, next week
   and when a trip is called off.
 
+These were left open, and are decided here:
+
+- Food that's ticked off before its trip serves only nights from that trip on, even once it's
+  frozen.
+- Ticked food is unfrozen food, so an earlier dinner takes it before the freezer's. Now and then a
+  line that's just been ticked asks again for that reason, and says so.
+- A choice to freeze stays with its packages when they're ticked off, or their trip is called off
+  after that. It doesn't pass to other packages, so a larger batch may need a new choice. Taking it
+  back takes back all of that food's freezing on that night.
+- Ticking a reminder also ticks its packages off their list, if they were to be bought to freeze.
+  That doesn't make it a list that has ticks, and unticking the reminder undoes it.
+- If ticked packages' dinner no longer needs that food, a dinner on the reminder's own day may have
+  them. It gets a reminder of its own, and they keep from its day.
+- An empty night isn't offered the freezer's food today, since it would be warned that it's frozen.
+- A line under At home is as the week began, and notes what has since been frozen or ticked as
+  thawed.
+- Moving the week clears the freezing and thawing of nights that get a new date, after asking.
+
 ## The rules that it keeps
 
 The proofs hold for any plan. They run from your recipes, dates, people and food at home to the
@@ -72,18 +91,39 @@ plan cooks or has at home has exactly one of those fates, and that the totals ad
 nobody eats is frozen just when it's in the freezer and outlasts the week.
 
 **Shopping lists subtract usable food at home before rounding up.** It's proved that each shopping
-day has one list, and what it asks for: each of its nights' needs, less what's at home or ticked off
-and is still good that night, rounded up to whole packages. No food is used twice, before its trip,
-after its date or when it's been open too long. A night is warned, and of how much, just when what
-earlier nights left falls short and no trip can supply the rest. Dinners are supplied in order, so a
-cleverer order might sometimes save a package or a warning. Which package is used first is only
-tested, as are the ticks and the sum that a line shows, the copied list and the "Already at home"
-note.
+day has one list, and what it asks for: each of its nights' needs, less what's at home, in the
+freezer or ticked off and is usable that night, rounded up to whole packages. It asks for them to
+freeze just when the dinner chose that, fresh ones wouldn't keep and frozen ones would. No food is
+used twice, before its trip, after its date or when it's been open too long. A night is warned, and
+of how much, just when what earlier nights left falls short and no trip can supply the rest. Dinners
+are supplied in order, so a cleverer order might sometimes save a package or a warning. Which
+package is used first is only tested, as are which frozen ones are held for a later dinner, the sum
+that a line shows, the copied list and the "Already at home" note.
+
+**A ticked line shows as many packages as you ticked.** It's proved that ticking adds just what the
+line asked for, that every tick of a food on a shopping day has a line, and that a ticked line shows
+its ticks' number of each size. Putting those numbers into words is only tested.
+
+**Groceries are frozen only while they're good, and never twice.** It's proved that a package is
+frozen as it's bought, or on a day when it's at home and good, and at most once in a week. What
+began the week thawed is never frozen, and what ends it thawed is carried over so. That only the
+packages you chose are frozen is only tested, as are which are offered, and calling off a trip.
+
+**No dinner uses frozen food without a reminder to thaw it.** It's proved that such food is used
+from the day after it's frozen through its date, within its open time from the dinner that it's
+thawed for, and that the night before that dinner has a reminder with those packages. The week's
+first night has its own. Today's dinner is warned just when its reminder isn't ticked. What ticking
+a reminder does, and that it keeps those packages thawed, are only tested.
+
+**Freezing and thawing never change how much food you have.** It's proved that whatever is frozen or
+thawed, the forecast has just what's at home and ticked off, up to the limit on extras, and that
+each package's amount is what dinners use plus what's left.
 
 **A dinner is warned if it counts on a trip that's over.** Once a trip's day is past and anything on
 its list is ticked, each dinner from today on that uses an unticked package from it is warned, with
 the food and the trip, and is offered a trip on its own day. That's proved, and so is that no other
-dinner is. That taking the offer ends the warning is only tested. A past list with no ticks counts
+dinner is. That taking the offer ends the warning is only tested, and so is that one trip's foods
+share a note. A past list with no ticks counts
 as all bought, since some people shop from paper.
 
 **Ticked food never counts as bought later than the day you ticked it.** It's proved that each
@@ -108,10 +148,10 @@ changes, are only tested. Today is the device's date, also on a page that's left
 change a past night by hand, to record what happened.
 
 **Starting next week loses nothing that's still good, doubles nothing, and makes nothing keep
-longer.** It's proved that each food's amounts, open and sealed, and each dish's uneaten portions
-are carried over exactly, if they're still good, with the same dates. For foods, that supposes
-that no two share an id. That's checked whenever a plan is read, from storage or from a copy, and
-saving a food is proved to keep it true. For other edits, it's only tested.
+longer.** It's proved that each food's amounts, open and sealed, fresh, frozen and thawed, and each
+dish's uneaten portions are carried over exactly, if they're still good, with the same dates. For
+foods, that supposes that no two share an id. That's checked whenever a plan is read, from storage
+or from a copy, and saving a food is proved to keep it true. For other edits, it's only tested.
 
 **When the week is moved, a date that stays in it keeps its dinner, its evening and its ticks.**
 That's proved. Its list and its warnings may change, since the nights are in another order. The
@@ -121,9 +161,9 @@ ticks of a trip that gets a new date are cleared, after asking, since the food m
 date went out of range. They share the tables of paces and batch sizes with the code, and a test
 checks those against their labels. Offers, the packages' bars, the arrows, other edits, saving and
 all that's drawn are only tested. Generated weeks, which have packages of several sizes, food that
-spoils while sealed, and early ticks, compare the lists, the warnings about food, what's shown to
-spoil and the food that's carried over with a plain model of a fridge. They also check what each
-offer adds to the lists, and that it causes no warning.
+spoils while sealed, early ticks and a freezer, compare the lists, the warnings about food, the
+reminders, what's shown to spoil and the food that's carried over with a plain model of a fridge.
+They also check what each offer adds to the lists, and that it causes no warning.
 
 ## What the brief left open
 
@@ -141,9 +181,9 @@ offer adds to the lists, and that it causes no warning.
 - A dinner's warning doesn't pass on to its leftovers. A roast that's short of its chicken is taken
   to make all its portions.
 - Food that's ticked off counts as bought, even if its dinner is dropped (up to 99 extra packages a
-  tick). If its trip is called off, up to 99 packages a tick go under At home, with their size and
-  date, and any night may use them. Unticking a line takes back all of its ticks. A copied list has
-  only what's left to buy.
+  tick, and 99 more if those are frozen). If its trip is called off, up to 99 packages a tick go
+  under At home, with their size and date, and any night may use them. Unticking a line takes back
+  all of its ticks. A copied list has only what's left to buy.
 - A ticked package is called extra only if no dinner this week uses it. If a later trip's dinner
   opens it, its line names that night.
 - The trip that's offered for unticked food may be there already, and an earlier dinner may have
@@ -164,7 +204,9 @@ offer adds to the lists, and that it causes no warning.
 ## The code
 
 site/src/rules has the rules, with no vars or views. Begin at forecast.stet, which feeds a plan to
-portions.stet and supply.stet. state.stet saves the plan, and week/, lists/ and setup/ draw it.
+portions.stet and supply.stet. to_freeze.stet and thawing.stet have the freezer's offers and
+reminders, and spans.stet says how a plan names the packages that they're about. state.stet saves
+the plan, and week/, lists/ and setup/ draw it.
 
 For the proofs, begin at promises.stet, which states the brief's rules for a whole plan.
 planned.stet and carried.stet say what a plan means and what it should leave to next week. They
