@@ -375,7 +375,6 @@ fn bags_in(plan: Plan, food: Food, trip: Day, tick: Tick, whole: Span, thaws: [T
   pieces = whole.cut_by(plan.nights.flat_map(night => night.freezes + night.thaws))
   var bags = List<Bag>()
   for at, span in pieces {
-    invariant are_as_bought(bags, food)
     invariant every origin: Origin, storage: Storage, size: Int {
       packages_bagged(bags, origin, storage, size)
         == if packages_of(plan, food, trip, tick, origin, storage, size) > 0 {

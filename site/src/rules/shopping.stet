@@ -176,7 +176,6 @@ fn lines_for(plan: Plan, forecast: Forecast, day: Day, next_trip: Int) -> List<L
   var lines = List<Line>()
   for done, grocery in forecast.groceries {
     invariant lists_all(lines, forecast.groceries[..done], day)
-    invariant leaves_nothing_out(lines, forecast.groceries[..done], day)
 
     if line_for(plan, grocery, day, next_trip, false) is some(line) { lines.push(line) }
     if line_for(plan, grocery, day, next_trip, true) is some(line) { lines.push(line) }

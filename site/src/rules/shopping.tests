@@ -276,7 +276,10 @@ test "a tick settles its line, unless the cook was asked first and the line then
       // A tick goes before the freezer, so it can change what each dinner has from there. And its
       // own packages may have been chosen to be frozen.
       chosen = plan.nights.flat_map(night => night.freezes + night.thaws)
-      if after.mistimed_for is not none and chosen.any(span => span.food == line.food.id) { continue }
+      if after.mistimed_for is not none and chosen.any(span => span.food == line.food.id) {
+        continue
+      }
+
       if thawed(ticked, line.food) != thawed(plan, line.food) {
         expect after.is_ticked()
           or after.taken_first_on is not none

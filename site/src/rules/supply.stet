@@ -655,7 +655,8 @@ pub fn Supply.provide(
   claim every on: Day, to_freeze: Bool {
     added = @demands[old @demands.size].packages(on, to_freeze, @packaging)
     packages_listed(@lots, on, to_freeze, @packaging)
-      == packages_listed(old @lots, on, to_freeze, @packaging) + added
+        == packages_listed(old @lots, on, to_freeze, @packaging) + added
+      and @packages_needed(on, to_freeze) == (old self).packages_needed(on, to_freeze) + added
   }
 
   claim every storage: Storage, size: Int?, use_by: Int {
