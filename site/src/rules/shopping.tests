@@ -209,6 +209,7 @@ test "each package keeps from its tick or its trip, whichever came first, wherev
   var plan = week.plan(), bought = List<(Int, time.Date)>()
   plan.stock = []
   for edit night in plan.nights { night.ticks = [] }
+  plan.forget_packages(_ => true)
   for errand in errands.sorted_by(it => it.today) {
     plan.nights[errand.night].dinner = cook(errand.dish.id, scale: errand.scale)
     for trip in trips_of(plan).filter(it => it.day <= errand.night <= it.until) {
@@ -221,7 +222,7 @@ test "each package keeps from its tick or its trip, whichever came first, wherev
         }
 
         use_by = plan.date_of(min(Int(trip.day), errand.today) + keeps)
-        bought += List.filled(line.left_to_buy, (line.food.id, use_by))
+        bought += List.filled(min(line.left_to_buy, 99), (line.food.id, use_by))
       }
     }
   }
@@ -245,8 +246,8 @@ test "each package keeps from its tick or its trip, whichever came first, wherev
 
 // How much of a food each dinner has from the freezer.
 fn thawed(plan: Plan, food: Food) -> List<Int> {
-  lots = follow(plan, food).lots.filter(lot => lot.freezing is not none)
-  List.filled_by(7, day => used_during(lots, day, day + 1))
+  lots = follow(plan, food).lots
+  List.filled_by(7, day => used_during(lots.filter(lot => not lot.is_fresh_on(day)), day, day + 1))
 }
 
 test "a tick settles its line, unless the cook was asked first and the line then says why" (

@@ -160,12 +160,15 @@ fn Lot.needs_thawing(self, day: Int) -> Bool {
   @freezing is some(frozen) and not frozen.is_thawed_by(day)
 }
 
-// Unfrozen food goes before the freezer's. In each, what will spoil soonest goes first, and then
-// what's open. Of the rest, the freezer gives up smaller packages, and the fridge thawed ones.
-fn Lot.turn(self, day: Int) -> (Bool, Int, Bool, Int) {
-  is_frozen = @needs_thawing(day)
-  tie = if is_frozen { Int(@left) } else if @stored() == :thawed { 0 } else { 1 }
-  (is_frozen, @good_until(), not @is_open_before(day), tie)
+// Unfrozen food goes before the freezer's. In each, what will spoil soonest goes first, then what's
+// open, and then what's thawed. Of the freezer's packages, even once they're out, smaller ones go
+// first, and then those from an earlier list or line.
+fn Lot.turn(self, day: Int) -> (Bool, Int, Bool, Bool, Int, Int) {
+  (is_frozen, is_sealed, stored) = (@needs_thawing(day), not @is_open_before(day), @stored())
+  if stored == :fresh { return (false, @good_until(), is_sealed, true, 0, 0) }
+  size = if is_frozen or is_sealed { Int(@left) } else { 0 }
+  line = @origin.trip().map(trip => 2 * trip + if @storage == :frozen { 1 } else { 0 }) else -1
+  (is_frozen, @good_until(), is_sealed, stored != :thawed, size, line)
 }
 
 pub fn Lot.is_open_before(self, day: Int) -> Bool {
@@ -1019,7 +1022,13 @@ pub fn Supply.purchase(self, trip: Int, next_trip: Int, to_freeze: Bool = false)
   is_idle = if to_freeze { bought.is_empty() } else { @lots.is_empty() and @shortages.is_empty() }
   if is_idle { return Purchase { needed: 0, at_home: 0, packages: 0 } }
   counted = @nights_counted(trip, next_trip, to_freeze)
-  opened = bought.filter(lot => lot.is_open_before(next_trip)).sorted_by(lot => lot.uses[0].day)
+
+  // A night opens ticked packages before listed ones, and finishes all but its last.
+  opened = bought.filter(lot => lot.is_open_before(next_trip)).sorted_by(lot => {
+    first = lot.uses[0]
+    (first.day, first.amount < lot.amount, lot.origin is :listed(_), not lot.is_fresh_on(first.day))
+  })
+
   short = @shortages.filter(lack => counted.has(lack.day)).sum(lack => lack.amount)
   used = @lots.flat_map(lot => lot.uses).filter(use => counted.has(use.day)).sum(use => use.amount)
   unused = opened.sum(lot => lot.amount) - used_during(opened, trip, next_trip)

@@ -94,3 +94,23 @@ test "thawed food keeps as if it were opened, and never beyond its frozen date" 
   supply.provide(2, 100, none)
   expect supply.lots.map(lot => (lot.left, lot.good_until())) == [(100, good_until)]
 }
+
+test "of thawed packages with one date, the smaller goes first" {
+  sizes: List<Size> = [300, 100]
+  thawed =
+    sizes.map(size => Lot(:sealed_at_home, size, 2, Packaging { ..cream, size }, storage: :thawed))
+  var supply = Supply(cream, thawed)
+  supply.provide(0, 100, none)
+  expect supply.lots.map(lot => (lot.amount, lot.left)) == [(100, 0), (300, 300)]
+}
+
+test "a small package that's thawed isn't taken for the one that a night opened last" {
+  packaging = Packaging { size: 200, keeps_sealed: 1, keeps_opened: 1, keeps_frozen: 9 }
+  span = Span { food: 1, source: :home(1), first: 0, count: 1 }
+  small = Lot(:ticked(0, 0), 100, 1, Packaging { ..packaging, size: 100 }, span: span)
+  var supply = Supply(packaging, [], bags: [Bag(small, 1)])
+  supply.freeze(0, [span], [])
+  supply.provide(1, 200, 0)
+  supply.provide(2, 0, 0)
+  expect supply.left_to_buy(0) == 1 and not supply.purchase(0, 7).reopens
+}

@@ -162,6 +162,13 @@ pub data Item {
   label: (Line, Int)? = none,  // The line and the number of its package.
 }
 
+fn Item.turn(self) -> (Int, Bool, Bool, (Int, Int, Int)) {
+  is_thawed = @storage == :thawed
+  (@good_until, @is_sealed, not is_thawed, if is_thawed { @rank() } else { (0, 0, 0) })
+}
+
+fn Item.rank(self) -> (Int, Int, Int) { (@spoons, @trip else -1, @line) }
+
 fn Item.is_in(self, chosen: Chosen) -> Bool {
   @label is some((line, number))
     and line == chosen.line
@@ -256,11 +263,11 @@ fn Week.spoons_needed(self, at: Size, day: Day) -> Int {
 
 // Frozen packages that are ticked as thawed wait for the first such night, and keep from it.
 fn Fridge.reserve(edit self, week: Week, at: Size) {
-  for edit item in @freezer { item.reserve(week, at) }
-  for edit item in @ticked { item.reserve(week, at) }
+  for edit item in @freezer { item.reserve(week, at, edit @days) }
+  for edit item in @ticked { item.reserve(week, at, edit @days) }
 }
 
-fn Item.reserve(edit self, week: Week, at: Size) {
+fn Item.reserve(edit self, week: Week, at: Size, edit days: List<Record>) {
   if @storage != :frozen or @ticked_for is not none { return }
   larder = week.larders[at]
   night = larder.thaws
@@ -269,13 +276,13 @@ fn Item.reserve(edit self, week: Week, at: Size) {
       .min()
     else return
   @ticked_for = night
+  days[night].thawed += @spoons
   @good_until = min(@good_until, night + larder.keeps_opened)
   @serves_from =
     max(@serves_from, if week.spoons_needed(at, night) > 0 { Int(night) } else { night - 1 })
 }
 
 fn Fridge.take_out_ticked(edit self, day: Day) {
-  @days[day].thawed += (@freezer + @ticked).filter(it => it.ticked_for == day).sum(it => it.spoons)
   for edit item in @ticked {
     if item.ticked_for == day { item.storage = :thawed }
   }
@@ -285,7 +292,7 @@ fn Fridge.take_out_ticked(edit self, day: Day) {
   }
 
   @freezer.retain(it => it.ticked_for != day)
-  @ticked.sort_by(item => (item.good_until, item.storage != :thawed))
+  @ticked.sort_by(item => item.turn())
 }
 
 // An open package's spoonfuls go in as one remainder.
@@ -325,7 +332,7 @@ fn Fridge.put(edit self, item: Item) {
 fn Fridge.thaw(edit self, larder: Larder, day: Day, trip: Day?) {
   best = (@freezer + @ticked.filter(item => item.trip == trip))
       .filter(item => item.storage == :frozen and item.serves_from <= day <= item.good_until)
-      .min_by(item => (item.good_until, item.is_sealed, item.spoons))
+      .min_by(item => (item.good_until, item.is_sealed, item.ticked_for is none, item.rank()))
     else return
   if @freezer.find(best) is some(at) {
     _ = @freezer.remove(at)
@@ -334,6 +341,7 @@ fn Fridge.thaw(edit self, larder: Larder, day: Day, trip: Day?) {
   }
 
   @days[day].thawed += best.spoons
+  if best.ticked_for is some(night) { @days[night].thawed -= best.spoons }
   @put(Item {
     ..best,
     good_until: min(best.good_until, day + larder.keeps_opened),
@@ -409,7 +417,7 @@ fn Fridge.take_a_spoon(edit self, larder: Larder, day: Day, trip: Day?, may_free
     return
   }
 
-  @items.sort_by(item => (item.good_until, item.is_sealed, item.storage != :thawed))
+  @items.sort_by(item => item.turn())
   first = @items.remove(0)
   if first.trip is some(on) and trip == on { @days[day].from_line[first.line] += 1 }
   if first.is_listed and first.trip is some(on) { @days[day].unticked_from.push(on) }
