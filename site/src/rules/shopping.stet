@@ -7,14 +7,14 @@ import ./household { save_stock }
 import ./plan { Plan, Stock, Tick }
 import ./planned { days_until, ticked_off }
 import ./spans { Span }
-import ./supply { Purchase, max_surplus, nights_using }
+import ./supply { Purchase, max_surplus }
 
 pub data Line {
   food: Food,
   to_freeze: Bool,  // Packages that are bought to freeze have a line of their own.
   purchase: Purchase,
   left_to_buy: Int,      // How many of the purchase's packages the shopper is asked for.
-  wanted_on: List<Day>,  // The nights that use those, in order.
+  wanted_on: List<Int>,  // The nights that those have to last until, in order.
   ticks: List<Tick>,
   fresh_beside: Int,            // For a line to freeze, how many packages the fresh one has.
   ticked_too_early: List<Int>,  // The days of ticks that don't last until a dinner that wants them.
@@ -76,7 +76,7 @@ pub spec fn have_their_ticks(lines: [Line], plan: Plan, day: Day) -> Bool {
 pub fn Line.keeps(self) -> Int { @food.keeps(@to_freeze) }
 
 // The first night that what's left to buy wouldn't last until, if it were ticked off today.
-pub fn Line.night_missed(self, today: Int) -> Day? {
+pub fn Line.night_missed(self, today: Int) -> Int? {
   @wanted_on.first_where(night => night > today + @keeps())
 }
 
@@ -205,7 +205,7 @@ fn line_for(plan: Plan, grocery: Grocery, day: Day, next_trip: Int, to_freeze: B
     to_freeze,
     purchase,
     left_to_buy: supply.left_to_buy(day, to_freeze: to_freeze),
-    wanted_on: nights_using(supply.listed(day, to_freeze)),
+    wanted_on: supply.wanted_on(day, to_freeze),
     ticks: plan.nights[day].ticks.filter(
       tick => tick.food == food.id and tick.is_to_freeze() == to_freeze
     ),

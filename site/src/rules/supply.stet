@@ -988,7 +988,7 @@ pub fn Supply.freeze(edit self, day: Day, chosen: [Span], thaws: [Thaw]) {
   }
 }
 
-pub fn Supply.listed(self, trip: Int, to_freeze: Bool) -> List<Lot> {
+fn Supply.listed(self, trip: Int, to_freeze: Bool) -> List<Lot> {
   @lots.filter(lot => lot.origin is :listed(_) and lot.is_bought(trip, to_freeze))
 }
 
@@ -1111,6 +1111,16 @@ pub fn Supply.mistimed_for(self, trip: Int, to_freeze: Bool) -> Day? {
         and used_during([lot], 0, night + 1) < lot.amount
     })
   })
+}
+
+// The nights that what a line asks for has to last until, as it's bought. Once some is frozen, later
+// dinners only need it to have lasted until then.
+pub fn Supply.wanted_on(self, trip: Int, to_freeze: Bool) -> List<Int> {
+  nights = @listed(trip, to_freeze).flat_map(lot => {
+    lot.uses.map(use => if not to_freeze and lot.freezing is some(frozen) { min(Int(use.day), frozen.on) } else { Int(use.day) })
+  })
+
+  nights.sorted()
 }
 
 // In order, with a night repeated for each lot that it uses.

@@ -94,3 +94,11 @@ test "what's ticked off early serves no night before its trip, even once it's fr
   plan.nights[day].dinner = cook(roast)
   expect Forecast.of(plan).groceries[0].supply.lots.map(lot => lot.stored().name) == [stored]
 }
+
+test "ticking off a package that's to be frozen asks only if it wouldn't last until then" {
+  var plan = with_cream_to_freeze()
+  plan.foods[1].keeps_sealed = 2
+  plan.nights[6].dinner = cook(soup)
+  line = trips(plan, Forecast.of(plan))[0].to_buy[0]
+  expect line.night_missed(0) is none and line.night_missed(-1) == 2
+}
