@@ -244,10 +244,15 @@ test "each package keeps from its tick or its trip, whichever came first, wherev
   expect followed.sorted() == bought.sorted()
 }
 
-// How much of a food each dinner has from the freezer.
-fn thawed(plan: Plan, food: Food) -> List<Int> {
-  lots = follow(plan, food).lots
-  List.filled_by(7, day => used_during(lots.filter(lot => not lot.is_fresh_on(day)), day, day + 1))
+// How much of a line's food each dinner has from the freezer, and how much of that is the line's
+// own.
+fn thawed(plan: Plan, trip: Day, line: Line) -> List<(Int, Int)> {
+  lots = follow(plan, line.food).lots
+  List.filled_by(7, day => {
+    frozen = lots.filter(lot => not lot.is_fresh_on(day))
+    own = frozen.filter(lot => lot.is_bought(trip, line.to_freeze))
+    (used_during(frozen, day, day + 1), used_during(own, day, day + 1))
+  })
 }
 
 test "a tick settles its line, unless the cook was asked first and the line then says why" (
@@ -281,7 +286,7 @@ test "a tick settles its line, unless the cook was asked first and the line then
         continue
       }
 
-      if thawed(ticked, line.food) != thawed(plan, line.food) {
+      if thawed(ticked, trip.day, line) != thawed(plan, trip.day, line) {
         expect after.is_ticked()
           or after.taken_first_on is not none
           or after.ticked_too_early.has(today)
@@ -367,4 +372,25 @@ test "a line says if its ticks are frozen at the wrong time, and unticking forge
   expect trips_of(plan)[1].to_buy is [Line { left_to_buy: 1, mistimed_for: some(5), .. }]
   untick(edit plan, 5, chicken)
   expect plan.nights[0].freezes.is_empty()
+}
+
+test "a line says so if its packages are ticked as thawed for a later night, which uses them" {
+  var plan = with_two_lines()
+  plan.nights[1].dinner = none
+  tick_off(edit plan, 0, trips_of(plan)[0].to_buy[0], january(11))
+  plan.nights[6].thaws = [plan.span_of_tick(0, 0)]
+  plan.nights[5].dinner = cook(roast)
+  expect trips_of(plan)[0].to_buy is [Line { left_to_buy: 1, mistimed_for: some(4), .. }]
+}
+
+test "a line to freeze says so if an early tick's date ends a thawed package too soon" {
+  var plan = small_plan()
+  (plan.foods[1].keeps_sealed, plan.foods[1].keeps_frozen) = (0, 5)
+  for day in [4, 5] {
+    plan.nights[day].dinner = cook(soup)
+    plan.set_buying_to_freeze(day, cream, true)
+  }
+
+  tick_off(edit plan, 0, trips_of(plan)[0].to_buy[0], january(10))
+  expect trips_of(plan)[0].to_buy is [Line { left_to_buy: 1, ticked_too_early: [-1], .. }]
 }

@@ -1080,7 +1080,7 @@ pub fn Supply.ticked_too_early(
   for lot in @lots {
     :ticked(on, bought_on) = lot.origin else continue
     if on > trip or lot.left == 0 or lot.good_until() < lot.use_by { continue }
-    if not lot.is_bought(on, to_freeze) or lot.stored() != lot.storage { continue }
+    if not lot.is_bought(on, to_freeze) or (lot.freezing is not none) != to_freeze { continue }
     until = min(on + keeps, next_trip - 1)
     if nights.any(night => lot.use_by < night <= until) and not days.has(bought_on) {
       days.push(bought_on)
@@ -1104,7 +1104,8 @@ pub fn Supply.taken_first_on(self, trip: Int, to_freeze: Bool) -> Day? {
 pub fn Supply.mistimed_for(self, trip: Int, to_freeze: Bool) -> Day? {
   nights_using(@listed(trip, to_freeze)).first_where(night => {
     @lots.any(lot => {
-      is_chosen = lot.freezing is some(frozen) and (frozen.is_ticked or not to_freeze)
+      is_chosen = lot.freezing is some(frozen)
+        and (frozen.is_ticked or night < frozen.held_until or not to_freeze)
       is_chosen
         and lot.origin is :ticked(_, _)
         and lot.is_bought(trip, to_freeze)
@@ -1113,11 +1114,15 @@ pub fn Supply.mistimed_for(self, trip: Int, to_freeze: Bool) -> Day? {
   })
 }
 
-// The nights that what a line asks for has to last until, as it's bought. Once some is frozen, later
-// dinners only need it to have lasted until then.
+// The nights that what a line asks for has to last until, as it's bought. Once some is frozen,
+// later dinners only need it to have lasted until then.
 pub fn Supply.wanted_on(self, trip: Int, to_freeze: Bool) -> List<Int> {
   nights = @listed(trip, to_freeze).flat_map(lot => {
-    lot.uses.map(use => if not to_freeze and lot.freezing is some(frozen) { min(Int(use.day), frozen.on) } else { Int(use.day) })
+    lot.uses.map(use => if not to_freeze and lot.freezing is some(frozen) {
+      min(Int(use.day), frozen.on)
+    } else {
+      Int(use.day)
+    })
   })
 
   nights.sorted()
