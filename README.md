@@ -30,6 +30,28 @@ The plan is in the browser's plain storage, so a browser that's killed can lose 
 changes. A plan that can't be read gives way to the example, and is set aside. Its exact text can be
 downloaded from **Family**, and from a notice that stays until you hide it.
 
+## Lunches
+
+A dinner that's cooked has **Lunches to pack**, from 0 to 20. The number follows its dinner when
+that's moved or swapped, and goes when it's replaced.
+
+- Each lunch is one portion of that night's pot, for the next day that's Monday to Friday.
+- That night's dinner is served first, then its lunches, then later dinners, and *Freeze the rest*
+  gets what remains. If the pot has too few, what there is gets packed, and the night is warned of
+  how many are missing and offered *Cook more*. The number alone changes no shopping list.
+- The night and the menu say how many are really packed. Lunches count as eaten in the week that
+  they're packed, and the next week doesn't show them.
+
+These were left open, and are decided here:
+
+- **A lunch that wouldn't keep until its school day isn't packed,** since no portion is counted as
+  eaten after its keeping time. Friday's fried rice keeps a day, so its lunches for Monday are
+  missing, and the night says why. Their portions stay in the pot. *Freeze the rest* doesn't change
+  that, since it only gets what the lunches leave, and so no remedy is offered.
+- *Cook more* for lunches also makes up what that night's dinner lacks, and for a later dinner it
+  also makes up that pot's missing lunches, since those are served first. As for any dinner, it
+  isn't offered if four batches would be too few.
+
 ## The freezer
 
 Nothing is frozen unless you ask, and each choice can be taken back where it's shown.
