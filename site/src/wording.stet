@@ -44,6 +44,8 @@ pub fn list(items: [Text]) -> Text {
 
 pub fn portions(count: Int) -> Text { count.with_noun("portion", "portions") }
 
+pub fn lunches(count: Int) -> Text { count.with_noun("lunch", "lunches") }
+
 // Writes a number of hundredths as a cook would.
 pub fn number(hundredths: Int) -> Text {
   (whole, part) = (hundredths / 100, hundredths % 100)
@@ -135,6 +137,8 @@ fn warning(plan: Plan, day: Day, about: Warning, all: [Warning]) -> Text {
   match about {
     :too_slow(minutes) => "This takes {minutes} min, and you have {plan.nights[day].pace.label}."
     :nobody_home => "Nobody is home to eat this."
+    :too_few(short) if short.helping.serving is :lunch(_) =>
+      "{short.missing.with_noun("lunch is", "lunches are")} missing. {cause(plan, short)}"
     :too_few(short) => "Short by {portions(short.missing)}. {cause(plan, short)}"
     :runs_short(lack) => shortage(plan, lack)
     :still_frozen(food) => "{food.name} may still be frozen. Tick its reminder once it's thawed."
@@ -151,11 +155,14 @@ fn warning(plan: Plan, day: Day, about: Warning, all: [Warning]) -> Text {
 fn cause(plan: Plan, short: Shortfall) -> Text {
   dish = dish_name(plan, short.helping.dish)
   match short.cause {
-    :used_up(batch) if short.helping.serving == :fresh => "This makes only {batch.portions}."
+    :used_up(batch) if not short.helping.serving.is_left_over() => "This makes only {batch.portions}."
     :used_up(batch) => "{dish} from {origin(plan, batch)} runs out."
     :past_keeping(batch) => "{dish} keeps only until {day_name(plan, batch.good_until())}."
     :not_yet_cooked(batch) => "{dish} isn't cooked until {day_name(plan, batch.cooked_on)}."
     :never_cooked => "No night cooks {dish}."
+    :spoils_before_school(pot, school_day) =>
+      "{dish} keeps only until {day_name(plan, pot.fridge_until)}, "
+        + "and the next school day is {day_name(plan, school_day)}."
   }
 }
 

@@ -4,7 +4,7 @@ import ./days { Day, last_day, week_length }
 import ./freezing { Storage, Thaw }
 import ./plan { Plan, Tick }
 import ./planned
-import ./portions { Batch, Helping, Ledger, is_rightly_left, serve }
+import ./portions { Batch, Helping, Ledger, Serving, is_rightly_left, serve }
 import ./spans { Span }
 import ./supply {
   Bag, Lot, Origin, Packaging, Supply, packages_bagged, packages_listed, packages_unpacked, stocked,
@@ -99,10 +99,19 @@ fn helpings_on(plan: Plan, day: Day) -> List<Helping> {
   match plan.nights[day].dinner {
     some(:leftovers(dish)) => [Helping { day, dish, portions: diners, serving: :reheated }]
     some(:cook(cooking)) => {
-      fresh = Helping { day, dish: cooking.recipe, portions: diners, serving: :fresh }
-      base = plan.recipe(cooking.recipe)?.base else return [fresh]
-      needed = cooking.scale.takes(base.portions)
-      [Helping { day, dish: base.recipe, portions: needed, serving: :ingredient }, fresh]
+      var helpings = List<Helping>()
+      if plan.recipe(cooking.recipe)?.base is some(base) {
+        needed = cooking.scale.takes(base.portions)
+        helpings.push(Helping { day, dish: base.recipe, portions: needed, serving: :ingredient })
+      }
+
+      helpings.push(Helping { day, dish: cooking.recipe, portions: diners, serving: :fresh })
+      if cooking.lunches > 0 {
+        serving = Serving.lunch(plan.next_school_day(day))
+        helpings.push(Helping { day, dish: cooking.recipe, portions: cooking.lunches, serving })
+      }
+
+      helpings
     }
     else => []
   }
@@ -414,7 +423,7 @@ pub fn will_spoil(lot: Lot) -> Bool {
 
 // The place in the ledger of the batch that's cooked for this night's dinner.
 pub fn Forecast.batch_cooked_on(self, day: Day) -> Size? {
-  @ledger.batches.find_where(batch => batch.source == :dinner and batch.cooked_on == day)
+  @ledger.batches.find_where(batch => batch.is_pot_of(day))
 }
 
 // How many portions of a dish no night eats, and would be good to reheat on this one.

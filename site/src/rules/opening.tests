@@ -1,7 +1,7 @@
 import ./cookbook { Food, Recipe }
 import ./cookbook_edits { remove_food, remove_recipe, save_food, save_recipe }
 import ./household { remove_from_home, save_stash, save_stock, set_people }
-import ./kitchen { cream, january, roast, small_plan }
+import ./kitchen { cook, cream, january, roast, small_plan }
 import ./next_week { week_after }
 import ./plan { Stash, Stock }
 import ./weeks { Week }
@@ -101,6 +101,15 @@ test "a plan from before the freezer opens, with nothing frozen and no time for 
   plan = read_plan(text) else panic("it should be read")
   expect plan.foods[0].keeps_frozen is none and plan.stock[0].storage == :fresh
   expect not plan.nights[0].ticks[0].is_to_freeze() and not plan.buys_to_freeze(0, 1)
+}
+
+test "a dinner that was saved before lunches packs none, and one with too many isn't read" {
+  var plan = small_plan()
+  plan.nights[0].dinner = cook(roast)
+  text = json.encode(plan)
+  expect text.contains(`,"lunches":0`)
+  expect read_plan(text.replace(`,"lunches":0`, "")) == plan
+  expect read_plan(text.replace(`"lunches":0`, `"lunches":21`)) is none
 }
 
 test "a week's freezing and thawing read back as they were saved" (week: Week) {

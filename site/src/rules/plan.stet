@@ -19,12 +19,16 @@ pub table Pace    | minutes: Int? | label: Str {
 
 pub fn Pace.allows(self, recipe: Recipe) -> Bool { recipe.minutes <= (@minutes else return true) }
 
+pub const max_lunches = 20
+pub type Lunches = Int where 0 <= it <= max_lunches
+
 // `buys_to_freeze` has the foods to buy and freeze, if they wouldn't keep from their trip.
 pub data Cooking {
   recipe: Int,
   scale: Scale = :single,
   freezes_rest: Bool = false,
   buys_to_freeze: List<Int> = [],
+  lunches: Lunches = 0,
 }
 
 pub type Dinner = cook(Cooking) | leftovers(recipe: Int) | out
@@ -143,6 +147,15 @@ pub fn Plan.day_of(self, date: time.Date) -> Int {
   Int(date.day_number()) - @starts_on.day_number()
 }
 
+// School is from Monday to Friday, so this may be a day of next week.
+pub fn Plan.next_school_day(self, day: Day) -> Int {
+  match @date_of(day).weekday() {
+    5 => day + 3
+    6 => day + 2
+    else => day + 1
+  }
+}
+
 // A food that has been removed is on no list, so its ticks don't count. Nor does one that came from
 // a reminder to thaw, since the list itself may have been on paper.
 pub fn Plan.has_ticks(self, trip: Day) -> Bool {
@@ -239,6 +252,10 @@ pub fn Plan.set_scale(edit self, day: Day, scale: Scale) {
 
 pub fn Plan.set_freezing(edit self, day: Day, freezes_rest: Bool) {
   if edit @nights[day].dinner is some(:cook(cooking)) { cooking.freezes_rest = freezes_rest }
+}
+
+pub fn Plan.set_lunches(edit self, day: Day, lunches: Lunches) {
+  if edit @nights[day].dinner is some(:cook(cooking)) { cooking.lunches = lunches }
 }
 
 pub fn Plan.buys_to_freeze(self, day: Day, food: Int) -> Bool {

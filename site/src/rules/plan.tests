@@ -1,4 +1,4 @@
-import ./kitchen { cook, pasta, roast, small_plan }
+import ./kitchen { cook, january, pasta, roast, small_plan }
 
 test "a new dinner is scaled up for guests, but never down" {
   var plan = small_plan()
@@ -18,9 +18,17 @@ test "swapping moves the dinners, and leaves the evenings as they were" {
   expect plan.nights[2] == Night { dinner: cook(roast) }
 }
 
+test "the next school day goes by the calendar, whichever day the week begins on" {
+  (first, expected) =
+    each((11, [1, 2, 3, 4, 7, 7, 7]), (13, [1, 2, 5, 5, 5, 6, 7]), (16, [2, 2, 3, 4, 5, 6, 9]))
+  plan = Plan { starts_on: january(first) }
+  expect List.filled_by(7, day => plan.next_school_day(day)) == expected
+}
+
 test "a plan reads back as it was saved" {
   var plan = small_plan()
   plan.nights[0].dinner = cook(roast, scale: :half, freezes_rest: true)
+  plan.set_lunches(0, 20)
   plan.nights[1].dinner = :leftovers(roast)
   expect json.try_decode<Plan>(json.encode(plan)) == plan
 }

@@ -52,7 +52,19 @@ pub spec fn batches(plan: Plan, nights: Int) -> [Batch] {
     + range_list(0, nights).filter_map(day => cooked(plan, day))
 }
 
-// Everyone who's home eats a portion, and a dish may also start from another's leftovers.
+// The count of days begins on a Thursday.
+pub spec fn is_school_day(plan: Plan, day: Int) -> Bool {
+  (first_day(plan) + day + 3).floor_mod(7) < 5
+}
+
+pub spec fn is_next_school_day(plan: Plan, night: Int, day: Int) -> Bool {
+  night < day
+    and is_school_day(plan, day)
+    and every between in night + 1..day { not is_school_day(plan, between) }
+}
+
+// Everyone who's home eats a portion. A dish may also start from another's leftovers, and have
+// lunches packed from it.
 pub spec fn calls_for(plan: Plan, helping: Helping) -> Bool {
   if not 0 <= helping.day < 7 { return false }
   dinner = plan.nights[helping.day].dinner else return false
@@ -64,14 +76,20 @@ pub spec fn calls_for(plan: Plan, helping: Helping) -> Bool {
       and plan.recipe(cooking.recipe)?.base is some(base)
       and base.recipe == helping.dish
       and helping.portions == (base.portions * cooking.scale.halves + 1) / 2
+    :lunch(eaten_on) => dinner is :cook(cooking)
+      and cooking.recipe == helping.dish
+      and 0 < helping.portions == cooking.lunches
+      and is_next_school_day(plan, helping.day, eaten_on)
   }
 }
 
-// Night by night, and with no helping twice.
+// Night by night, with a night's lunches last, and with no helping twice.
 pub spec fn are_in_order(helpings: [Helping]) -> Bool {
   every later in 0..helpings.size {
     every earlier in 0..later {
-      helpings[earlier].day <= helpings[later].day and helpings[earlier] != helpings[later]
+      helpings[earlier].day <= helpings[later].day
+        and helpings[earlier] != helpings[later]
+        and (helpings[earlier].serving is not :lunch(_) or helpings[earlier].day < helpings[later].day)
     }
   }
 }

@@ -26,26 +26,34 @@ pub fn Batch.good_until(self) -> Int {
   if @is_frozen { @cooked_on + freezer_days } else { @fridge_until }
 }
 
-pub type Serving = fresh | reheated | ingredient
+pub fn Batch.is_pot_of(self, day: Int) -> Bool { @source == :dinner and @cooked_on == day }
+
+// Lunches are packed on their helping's night, and eaten on a later day.
+pub type Serving = fresh | reheated | ingredient | lunch(eaten_on: Int)
+
+pub fn Serving.is_left_over(self) -> Bool { self is :reheated | :ingredient }
 
 // The portions of one dish that a night calls for.
 pub data Helping { day: Int, dish: Int, portions: Size, serving: Serving }
 
 // The claims judge by this, and never by `can_feed`, so that a slip there can't excuse itself.
-// A fresh helping comes from that night's pot, and any other from what was cooked on an earlier
-// day.
+// A fresh helping or a lunch comes from that night's pot, and any other from what was cooked on an
+// earlier day. A lunch is packed before the rest is frozen, so it has only the fridge's time.
 pub spec fn suits(batch: Batch, helping: Helping) -> Bool {
   age = helping.day - batch.cooked_on
-  batch.dish == helping.dish
-    and helping.day <= last_good_day(batch)
-    and if helping.serving == :fresh { age == 0 and batch.source == :dinner } else { age >= 1 }
+  batch.dish == helping.dish and helping.day <= last_good_day(batch) and match helping.serving {
+    :fresh => age == 0 and batch.source == :dinner
+    :lunch(eaten_on) => age == 0 and batch.source == :dinner and eaten_on <= batch.fridge_until
+    :reheated | :ingredient => age >= 1
+  }
 }
 
 pub fn Batch.can_feed(self, helping: Helping) -> Bool {
   claim result == suits(self, helping)
 
   is_ready = match helping.serving {
-    :fresh => @source == :dinner and @cooked_on == helping.day
+    :fresh => @is_pot_of(helping.day)
+    :lunch(eaten_on) => @is_pot_of(helping.day) and eaten_on <= @fridge_until
     else => @cooked_on < helping.day
   }
 

@@ -11,7 +11,13 @@ import ./thawing { thawing_of }
 import ./to_freeze { Rescue, rescue_for }
 
 // Why a helping can't have all of its portions.
-pub type Cause = past_keeping(Batch) | used_up(Batch) | not_yet_cooked(Batch) | never_cooked
+pub type Cause =
+  | past_keeping(Batch)
+  | used_up(Batch)
+  | not_yet_cooked(Batch)
+  | never_cooked
+  | spoils_before_school(pot: Batch, school_day: Int)
+
 pub data Shortfall { helping: Helping, missing: Int, cause: Cause }
 
 // `trip` is the last shopping day before the food is needed, if there is one.
@@ -143,11 +149,16 @@ spec fn explains(cause: Cause, ledger: Ledger, helping: Helping) -> Bool {
   match cause {
     :used_up(batch) => own.has(batch) and suits(batch, helping)
     :not_yet_cooked(batch) => own.has(batch) and batch.cooked_on >= helping.day
-    // For a fresh helping, any earlier day's cooking is too old.
+    // For a fresh helping or a lunch, any earlier day's cooking is too old.
     :past_keeping(batch) => own.has(batch)
       and helping.day
-        > if helping.serving == :fresh { batch.cooked_on } else { last_good_day(batch) }
+        > if helping.serving is :fresh | :lunch(_) { batch.cooked_on } else { last_good_day(batch) }
     :never_cooked => own.is_empty()
+    :spoils_before_school(pot, school_day) => own.has(pot)
+      and pot.source == :dinner
+      and pot.cooked_on == helping.day
+      and helping.serving == :lunch(school_day)
+      and pot.fridge_until < school_day
   }
 }
 
@@ -193,7 +204,7 @@ fn cause_of(ledger: Ledger, helping: Helping) -> Cause {
     if portion.fate == :wasted
         and batch.dish == helping.dish
         and batch.good_until() < helping.day
-        and helping.serving != :fresh {
+        and helping.serving.is_left_over() {
       return :past_keeping(batch)
     }
   }
@@ -201,6 +212,13 @@ fn cause_of(ledger: Ledger, helping: Helping) -> Cause {
   batches =
     ledger.batches.filter(batch => batch.dish == helping.dish).sorted_by(batch => batch.cooked_on)
   if batches.last_where(batch => batch.can_feed(helping)) is some(batch) { return :used_up(batch) }
+  if helping.serving is :lunch(eaten_on)
+      and batches.first_where(
+        batch => batch.is_pot_of(helping.day) and batch.fridge_until < eaten_on
+      ) is some(pot) {
+    return :spoils_before_school(pot, eaten_on)
+  }
+
   if batches.first_where(batch => batch.cooked_on >= helping.day) is some(batch) {
     return :not_yet_cooked(batch)
   }

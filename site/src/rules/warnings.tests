@@ -67,7 +67,24 @@ test "a dinner for nobody is warned of" {
   expect warnings_of(plan, 0) == [:nobody_home]
 }
 
-type Choice = nothing | roast(freezes: Bool) | reheat | soup
+test "a lunch that wouldn't keep until its school day is warned of, even if the rest is frozen" {
+  (keeps, freezes) = (each(2, 3), each(false, true))
+  var plan = small_plan()
+  plan.recipes[0].keeps = keeps
+  plan.nights[4].is_shopping_day = true
+  plan.nights[4].dinner = cook(roast, freezes_rest: freezes)
+  plan.set_lunches(4, 2)
+  expect tally(Forecast.of(plan).ledger.portions).eaten == if keeps == 3 { 4 } else { 2 }
+  if keeps == 3 {
+    expect warnings_of(plan, 4).is_empty()
+  } else {
+    expect warnings_of(plan, 4)
+      is [:too_few(Shortfall { missing: 2, cause: :spoils_before_school(_, 7), .. })]
+    expect remedy_for(plan, 4, warnings_of(plan, 4)[0], 0) is none
+  }
+}
+
+type Choice = nothing | roast(freezes: Bool, lunches: Day) | reheat | soup
 data Evening { choice: Choice, guests: Day }
 
 // A plain model of the fridge, which has the last good day of each portion of roast. This eats
@@ -84,8 +101,11 @@ fn eat_from(edit fridge: List<Int>, day: Int, wanted: Int) -> Int {
 test "a night is warned of just the roast that a real fridge wouldn't have" (
   evenings: [Evening; 7],
   keeps: Day,
+  first_weekday: Day,
 ) {
-  var plan = small_plan(), fridge = List<Int>(), missing = List.filled(7, 0)
+  var plan = small_plan(), fridge = List<Int>()
+  var missing = List.filled(7, 0), missing_lunches = List.filled(7, 0)
+  plan.starts_on = january(11 + first_weekday)
   plan.recipes[0].keeps = keeps
   for day, evening in evenings {
     diners = 2 + evening.guests
@@ -96,18 +116,31 @@ test "a night is warned of just the roast that a real fridge wouldn't have" (
       :reheat =>
         (night.dinner, missing[day]) = (:leftovers(roast), eat_from(edit fridge, day, diners))
       :soup => (night.dinner, missing[day]) = (cook(soup), eat_from(edit fridge, day, 2))
-      :roast(freezes) => {
+      :roast(freezes, lunches) => {
         (night.dinner, missing[day]) = (cook(roast, freezes_rest: freezes), max(0, diners - 5))
-        fridge += List.filled(max(0, 5 - diners), day + if freezes { 90 } else { keeps })
+        plan.set_lunches(day, lunches)
+        spare = max(0, 5 - diners)
+        days_to_school = [1, 1, 1, 1, 3, 2, 1][(first_weekday + day) % 7]
+        packed = if days_to_school <= keeps { min(spare, lunches) } else { 0 }
+        missing_lunches[day] = lunches - packed
+        fridge += List.filled(spare - packed, day + if freezes { 90 } else { keeps })
       }
     }
   }
 
   forecast = Forecast.of(plan)
   for day in 0..7 {
-    expect missing[day] == warnings_on(plan, forecast, day, 0).sum(warning => {
-      if warning is :too_few(short) and short.helping.dish == roast { short.missing } else { 0 }
-    })
+    var for_dinner = 0, for_lunch = 0
+    for warning in warnings_on(plan, forecast, day, 0) {
+      :too_few(short) = warning else continue
+      if short.helping.serving is :lunch(_) {
+        for_lunch += short.missing
+      } else if short.helping.dish == roast {
+        for_dinner += short.missing
+      }
+    }
+
+    expect (for_dinner, for_lunch) == (missing[day], missing_lunches[day])
   }
 
   ledger = forecast.ledger

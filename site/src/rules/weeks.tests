@@ -22,7 +22,7 @@ pub table Dish | id: Int | chicken: Int | cream: Int {
 }
 
 pub type Choice = nothing | cook(Dish, Scale, freezes: Bool, buys_to_freeze: Bool) | reheat(Dish)
-pub data Evening { shops: Bool, choice: Choice }
+pub data Evening { shops: Bool, choice: Choice, lunches: Few? }
 
 // With no size, they have their food's, as packages that an earlier version saved do.
 pub data Packs { count: Few, size: Spoons? }
@@ -75,6 +75,7 @@ pub fn Week.plan(self) -> Plan {
       :reheat(dish) => :leftovers(dish.id)
     }
 
+    if evening.lunches is some(count) { plan.set_lunches(day, count) }
     if evening.choice is :cook(_, _, _, true) {
       for food in [chicken, cream] { plan.set_buying_to_freeze(day, food, true) }
     }

@@ -22,7 +22,7 @@ fn lay_out(flows: [Flow]) -> List<Trace> {
   for flow in flows.sorted_by(
     flow => flow.helping.day - start_of(flow).to_int_clamped(0, week_length)
   ) {
-    if flow.helping.serving == :fresh { continue }
+    if not flow.helping.serving.is_left_over() { continue }
     (from, to) = (start_of(flow), F64(flow.helping.day) + inset)
     crossed = traces.filter(other => from < other.to and other.from < to)
     track = crossed.map(other => other.track + 1).max() else 0
