@@ -46,6 +46,10 @@ pub fn portions(count: Int) -> Text { count.with_noun("portion", "portions") }
 
 pub fn lunches(count: Int) -> Text { count.with_noun("lunch", "lunches") }
 
+pub fn lunches_for(plan: Plan, count: Int, day: Int) -> Text {
+  "{lunches(count)} for {day_name(plan, day)}"
+}
+
 // Writes a number of hundredths as a cook would.
 pub fn number(hundredths: Int) -> Text {
   (whole, part) = (hundredths / 100, hundredths % 100)

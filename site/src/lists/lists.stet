@@ -7,6 +7,7 @@ import ../rules/warnings { warnings_on }
 import ../state
 import ../wording
 import ../week/freezer { FreezerNotes }
+import ../week/lunches { LunchNote }
 import ./trip { TripCard }
 
 pub view Lists() {
@@ -53,6 +54,7 @@ view MenuEntry(day: Day) {
   } else {
     <dd class="course muted">"Nothing planned"</dd>
   }
+  <dd class="chores"><LunchNote day={day}/></dd>
   for at, reminder in reminders(day) key at { <dd class="reminder muted">{reminder}</dd> }
   <dd class="chores"><FreezerNotes day={day}/></dd>
 

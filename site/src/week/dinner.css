@@ -36,6 +36,13 @@ small { color: inherit; font-size: inherit; opacity: 0.75 }
 .dot.tonight { background: var(--dish-line) }
 .dot.frozen { border: 0; border-radius: 3px; background: var(--ice) }
 
+.dot.lunch {
+  border: 0;
+  border-radius: 0;
+  background: var(--dish-line);
+  clip-path: polygon(50% 0, 100% 100%, 0 100%);
+}
+
 .dot.wasted {
   border: 0;
   border-radius: 0;
@@ -61,6 +68,9 @@ select {
   border-color: transparent;
   font-size: inherit;
 }
+
+.lunches { overflow-wrap: normal }
+.lunches select { flex: none; width: auto; padding-inline-start: 0.3rem }
 
 @media screen and (width < 1000px) {
   .dinner { padding: 0.75rem; font-size: 0.875rem }

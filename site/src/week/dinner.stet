@@ -2,7 +2,7 @@
 import icons { Icon }
 import ../rules/cookbook { Scale }
 import ../rules/days { Day }
-import ../rules/plan { Cooking, Dinner }
+import ../rules/plan { Cooking, Dinner, max_lunches }
 import ../rules/portions { Fate, Flow, Ledger, tally }
 import ../state
 import ../wording
@@ -42,11 +42,19 @@ fn describe_arrival(flow: Flow) -> Text {
   "{wording.portions(flow.portions)}{what} from {from}{if is_thawed { ", thawed" } else { "" }}"
 }
 
-type Outcome = tonight | later | frozen | wasted
+type Outcome = tonight | lunch | later | frozen | wasted
+
+fn Outcome.counted(self, count: Int) -> Text {
+  if self == :lunch { wording.lunches(count) } else { "{count} {@name}" }
+}
 
 fn outcome_of(fate: Fate, ledger: Ledger) -> Outcome {
   match fate {
-    :eaten(helping) => if ledger.helpings[helping].serving == :fresh { :tonight } else { :later }
+    :eaten(helping) => match ledger.helpings[helping].serving {
+      :fresh => :tonight
+      :lunch(_) => :lunch
+      :reheated | :ingredient => :later
+    }
     :frozen => :frozen
     :wasted => :wasted
   }
@@ -63,7 +71,7 @@ view Pot(day: Day, cooking: Cooking, batch: Size) {
   <ul class="outcomes">
     for outcome in Outcome.all if outcomes.has(outcome) {
       <li>
-        <i class="dot {outcome.name}"></i>"{outcomes.count(it => it == outcome)} {outcome.name}"
+        <i class="dot {outcome.name}"></i>{outcome.counted(outcomes.count(it => it == outcome))}
       </li>
     }
   </ul>
@@ -75,6 +83,16 @@ view Pot(day: Day, cooking: Cooking, batch: Size) {
     >
       for scale in Scale.all { <option value={scale.name}>{scale.label}</option> }
     </select>
+    <label class="lunches">
+      "Lunches to pack"
+      <select
+        aria-label="Lunches to pack on {state.day_name(day)}"
+        value={cooking.lunches}
+        on.change={state.change(plan => plan.set_lunches(day, value))}
+      >
+        for count in 0..=max_lunches { <option value={count}>"{count}"</option> }
+      </select>
+    </label>
     if cooking.freezes_rest or outcomes.has(:wasted) {
       <label>
         <input

@@ -25,7 +25,10 @@ fn row_for(plan: Plan, ledger: Ledger, at: Size) -> Row {
   var meals = List<Text>()
   for number, helping in ledger.helpings {
     count = own.count(portion => portion.fate == :eaten(number))
-    if count > 0 {
+    if count == 0 { continue }
+    if helping.serving is :lunch(eaten_on) {
+      meals.push(wording.lunches_for(plan, count, eaten_on))
+    } else {
       meals.push("{count} on {wording.day_name(plan, helping.day)}")
     }
   }

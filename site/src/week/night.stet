@@ -11,6 +11,7 @@ import ./dinner { DinnerTile }
 import ./empty_night { EmptyNight }
 import ./evening { GuestCount, ShoppingToggle, TimeToCook, WhoIsHome }
 import ./freezer { FreezerNotes }
+import ./lunches { LunchNote }
 
 pub view NightCard(day: Day) {
   var is_choosing = false
@@ -40,6 +41,7 @@ pub view NightCard(day: Day) {
     } else {
       <EmptyNight day={day} on.choose={@is_choosing = true}/>
     }
+    <LunchNote day={day}/>
     <FreezerNotes day={day}/>
     for at, note in wording.notes(state.plan, day, @warnings) key at {
       <WarningNote day={day} note={note}/>
