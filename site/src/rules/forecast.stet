@@ -88,7 +88,7 @@ fn batch_on(plan: Plan, day: Day) -> Batch? {
   }
 }
 
-fn helpings_on(plan: Plan, day: Day) -> List<Helping> {
+pub fn helpings_on(plan: Plan, day: Day) -> List<Helping> {
   claim every helping: Helping {
     result.has(helping) == (helping.day == day and planned.calls_for(plan, helping))
   }

@@ -1,7 +1,7 @@
 // What will go wrong on a night, and the change that would put it right.
 import ./cookbook { Food, Scale }
 import ./days { Day }
-import ./forecast { Forecast, Grocery, follow }
+import ./forecast { Forecast, Grocery, follow, helpings_on }
 import ./lanes { lanes_for }
 import ./plan { Plan }
 import ./planned
@@ -379,9 +379,22 @@ fn remedy_for(plan: Plan, day: Day, warning: Warning, today: Int) -> Remedy? {
     }
     :used_up(batch) if batch.source == :dinner and today <= batch.cooked_on => {
       recipe = try plan.recipe(batch.dish)
-      Remedy.cook_more(batch.cooked_on, try recipe.scale_for(batch.portions + shortfall.missing))
+      Remedy.cook_more(batch.cooked_on, try recipe.scale_for(enough_for(plan, shortfall, batch)))
     }
     else => none
+  }
+}
+
+// How many portions a night's pot should make. A larger one goes first to that night's dinner, and
+// then to its lunches, so what those lack has to be cooked too.
+fn enough_for(plan: Plan, short: Shortfall, pot: Batch) -> Int {
+  own = helpings_on(plan, pot.cooked_on).filter(helping => pot.can_feed(helping))
+  wanted = own.sum(helping => helping.portions)
+  has_lunches = own.any(helping => helping.serving is :lunch(_))
+  match short.helping.serving {
+    :lunch(_) => wanted
+    :reheated | :ingredient if has_lunches => max(pot.portions, wanted) + short.missing
+    else => pot.portions + short.missing
   }
 }
 

@@ -67,6 +67,44 @@ test "a dinner for nobody is warned of" {
   expect warnings_of(plan, 0) == [:nobody_home]
 }
 
+test "cooking more for lunches also makes up what their night's dinner lacks" {
+  var plan = small_plan()
+  plan.nights[0].guests = 2
+  plan.nights[0].dinner = cook(pasta)
+  plan.set_lunches(0, 1)
+  offered = warnings_of(plan, 0).filter_map(warning => remedy_for(plan, 0, warning, 0))
+  expect offered == [:cook_more(0, :double), :cook_more(0, :triple)]
+  offered[1].apply(edit plan)
+  expect warnings_of(plan, 0).is_empty()
+}
+
+test "cooking more for a later dinner also makes up the lunches that come ahead of it" {
+  var plan = small_plan()
+  plan.nights[0].dinner = cook(roast)
+  plan.set_lunches(0, 5)
+  plan.nights[1].dinner = :leftovers(roast)
+  expect mend(edit plan, 1) == Remedy.cook_more(0, :double)
+  expect warnings_of(plan, 0).is_empty()
+}
+
+test "cooking more for a later dinner leaves out lunches that wouldn't keep" {
+  var plan = small_plan()
+  plan.recipes[2].keeps = 1
+  plan.nights[4].dinner = cook(pasta)
+  plan.set_lunches(4, 3)
+  plan.nights[5].dinner = :leftovers(pasta)
+  expect mend(edit plan, 5) == Remedy.cook_more(4, :double)
+}
+
+test "lunches are offered a larger batch through their own night, if any batch is enough" {
+  (lunches, today, is_offered) = each((6, 1, true), (6, 2, false), (7, 1, false))
+  var plan = small_plan()
+  plan.nights[1].dinner = cook(pasta)
+  plan.set_lunches(1, lunches)
+  expect remedy_for(plan, 1, warnings_of(plan, 1, today: today)[0], today)
+    == if is_offered { Remedy.cook_more(1, :quadruple) } else { none }
+}
+
 test "a lunch that wouldn't keep until its school day is warned of, even if the rest is frozen" {
   (keeps, freezes) = (each(2, 3), each(false, true))
   var plan = small_plan()

@@ -61,6 +61,25 @@ test "lunches have their own dots and are named in the table, and aren't drawn a
   expect tab.texts(css(".trace")) == ["🍗 2 portions", "🍲 2 portions"]
 }
 
+test "lunches come ahead of a later dinner, which can have more cooked" {
+  tab = packing(3, "Monday")
+  expect notes(tab, 0) == ["Pack 3 lunches for Tuesday"] and warnings(tab, 0).is_empty()
+  expect warnings(tab, 2) == ["Short by 1 portion. Roast chicken from Monday runs out."]
+  tab.click("Cook more on Monday")
+  expect tab.value("How much to cook on Monday") == "one_and_a_half" and warnings(tab, 2).is_empty()
+  expect totals(tab) == "34 cooked, 22 eaten, 9 frozen, 3 wasted"
+}
+
+test "dinner is served first, and its lunches are missing until more is cooked" {
+  tab = packing(2, "Tuesday")
+  expect outcomes(tab, 1) == ["4 tonight"] and tab.count(css(".packing")) == 0
+  expect warnings(tab, 1) == ["2 lunches are missing. This makes only 4."]
+  tab.click("Cook more on Tuesday")
+  expect tab.value("How much to cook on Tuesday") == "one_and_a_half"
+  expect notes(tab, 1) == ["Pack 2 lunches for Wednesday"] and warnings(tab, 1).is_empty()
+  expect totals(tab) == "32 cooked, 21 eaten, 9 frozen, 2 wasted"
+}
+
 test "a night packs what there is, and is warned of the rest" {
   tab = packing(2, "Tuesday")
   tab.click("Joe is home on Tuesday")
