@@ -159,7 +159,8 @@ fn warning(plan: Plan, day: Day, about: Warning, all: [Warning]) -> Text {
 fn cause(plan: Plan, short: Shortfall) -> Text {
   dish = dish_name(plan, short.helping.dish)
   match short.cause {
-    :used_up(batch) if not short.helping.serving.is_left_over() => "This makes only {batch.portions}."
+    :used_up(batch) if not short.helping.serving.is_left_over() =>
+      "This makes only {batch.portions}."
     :used_up(batch) => "{dish} from {origin(plan, batch)} runs out."
     :past_keeping(batch) => "{dish} keeps only until {day_name(plan, batch.good_until())}."
     :not_yet_cooked(batch) => "{dish} isn't cooked until {day_name(plan, batch.cooked_on)}."

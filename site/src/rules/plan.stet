@@ -4,6 +4,7 @@ import time
 import ./cookbook { Amount, Count, Food, Recipe, Scale }
 import ./days { Date, Day, week_length }
 import ./freezing { Storage }
+import ./planned { is_next_school_day, may_freeze, need }
 import ./spans { Purpose, Span }
 
 pub data Person { key id: Int, name: Text }
@@ -149,6 +150,8 @@ pub fn Plan.day_of(self, date: time.Date) -> Int {
 
 // School is from Monday to Friday, so this may be a day of next week.
 pub fn Plan.next_school_day(self, day: Day) -> Int {
+  claim is_next_school_day(self, day, result)
+
   match @date_of(day).weekday() {
     5 => day + 3
     6 => day + 2
@@ -255,6 +258,17 @@ pub fn Plan.set_freezing(edit self, day: Day, freezes_rest: Bool) {
 }
 
 pub fn Plan.set_lunches(edit self, day: Day, lunches: Lunches) {
+  // Nothing changes that a shopping list is worked out from.
+  claim self == Plan { ..old self, nights: @nights }
+  claim every at, night in old @nights {
+    @nights[at] == Night { ..night, dinner: @nights[at].dinner }
+  }
+
+  claim every night: Day, food: Int {
+    need(self, night, food) == need(old self, night, food)
+      and may_freeze(self, night, food) == may_freeze(old self, night, food)
+  }
+
   if edit @nights[day].dinner is some(:cook(cooking)) { cooking.lunches = lunches }
 }
 

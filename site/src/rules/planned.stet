@@ -89,7 +89,8 @@ pub spec fn are_in_order(helpings: [Helping]) -> Bool {
     every earlier in 0..later {
       helpings[earlier].day <= helpings[later].day
         and helpings[earlier] != helpings[later]
-        and (helpings[earlier].serving is not :lunch(_) or helpings[earlier].day < helpings[later].day)
+        and (helpings[earlier].serving is not :lunch(_)
+          or helpings[earlier].day < helpings[later].day)
     }
   }
 }

@@ -6,7 +6,7 @@ import ./freezing { Freezing, Storage }
 import ./next_week { week_after }
 import ./plan { Plan, Stash, Tick }
 import ./planned
-import ./portions { Batch, Helping, Ledger, last_good_day, suits, tally }
+import ./portions { Batch, Helping, Ledger, Portion, last_good_day, suits, tally }
 import ./shopping { Line, Trip, has_line, listed, trips }
 import ./supply { Lot, Origin, Use, on_hand, packages_unpacked, total_during, used_on }
 import ./thawing { thawings_on }
@@ -43,6 +43,14 @@ proof fn keeps_by_its_recipe(plan: Plan, batch: Batch) {
 // This goes by the plan's recipes and dates, and not by the keeping time that the batch was given.
 spec fn is_in_time(plan: Plan, batch: Batch, helping: Helping) -> Bool {
   recipe = plan.recipe(helping.dish) else return false
+  if helping.serving is :lunch(eaten_on) {
+    return batch.source == :dinner
+      and batch.cooked_on == helping.day
+      and plan.nights.get(helping.day)?.dinner is some(:cook(cooking))
+      and cooking.recipe == recipe.id
+      and eaten_on - helping.day <= recipe.keeps
+  }
+
   youngest = if helping.serving == :fresh { 0 } else { 1 }
   match batch.source {
     :dinner => plan.nights.get(batch.cooked_on)?.dinner is some(:cook(cooking))
@@ -81,6 +89,45 @@ pub proof fn dinners_are_served_or_warned_of(
 
     ledger.helpings[at] == helping and (missing == 0 or is_warned)
   }
+}
+
+// A lunch is one portion of its night's pot, and is still good on the next school day.
+pub proof fn lunches_keep_until_school(plan: Plan, ledger: Ledger, portion: Portion, at: Size) {
+  require Forecast.of(plan) returns _ and ledger == Forecast.of(plan).ledger
+  require ledger.portions.has(portion) and portion.fate == :eaten(at)
+
+  spec (pot, helping) = (ledger.batches[portion.batch], ledger.helpings[at])
+  claim if helping.serving is :lunch(eaten_on) {
+    planned.cooked(plan, helping.day) == pot
+      and planned.is_next_school_day(plan, helping.day, eaten_on)
+      and plan.recipe(pot.dish) is some(recipe)
+      and eaten_on - helping.day <= recipe.keeps
+  }
+
+  prove planned.batches(plan, 7).has(pot)
+  prove (any stash in plan.stash { planned.stashed(plan, stash) == pot })
+    or any day in 0..7 { planned.cooked(plan, day) == pot }
+}
+
+// Packing lunches never takes a portion from that night's own dinner: if even one is packed, then
+// everyone who's home has been served.
+pub proof fn dinner_comes_before_lunches(plan: Plan, ledger: Ledger, lunches: Size, dinner: Size) {
+  require Forecast.of(plan) returns _ and ledger == Forecast.of(plan).ledger
+  require lunches < ledger.helpings.size and ledger.helpings[lunches].serving is :lunch(_)
+  require dinner < ledger.helpings.size and ledger.helpings[dinner].serving == :fresh
+  require ledger.helpings[dinner].day == ledger.helpings[lunches].day
+  claim ledger.served(lunches) == 0
+    or ledger.served(dinner) == planned.mouths(plan, ledger.helpings[dinner].day)
+}
+
+// If a lunch is missing, no portion that would have done for it is left for a later night, the
+// freezer or the bin.
+pub proof fn lunches_come_before_the_rest(plan: Plan, ledger: Ledger, at: Size, portion: Portion) {
+  require Forecast.of(plan) returns _ and ledger == Forecast.of(plan).ledger
+  require at < ledger.helpings.size and ledger.helpings[at].serving is :lunch(_)
+  require ledger.served(at) < ledger.helpings[at].portions
+  require ledger.portions.has(portion) and suits(ledger.batches[portion.batch], ledger.helpings[at])
+  claim portion.fate is :eaten(eater) and ledger.helpings[eater].day == ledger.helpings[at].day
 }
 
 // The week's totals have every portion that the plan cooks, or has at home.

@@ -2,7 +2,7 @@ import ./cookbook { Hundredths, Scale }
 import ./forecast { follow }
 import ./kitchen { chicken, cook, cream, january, pasta, roast, small_plan, soup }
 import ./next_week { week_after }
-import ./plan { Holding, Night, Stock }
+import ./plan { Holding, Lunches, Night, Stock }
 import ./supply { Use, used_during }
 import ./weeks { Dish, Record, Ticked, Week, spoon }
 
@@ -15,6 +15,13 @@ test "a tick lapses when more is needed than was bought" {
   expect trips_of(plan)[0].to_buy[0].is_ticked()
   plan.nights[2].dinner = cook(pasta)
   expect not trips_of(plan)[0].to_buy[0].is_ticked()
+}
+
+test "changing only the number of lunches changes no list" (drawn: Week, lunches: [Lunches; 7]) {
+  plan = each(drawn, drawn.with_more_freezing()).plan()
+  var changed = copy plan
+  for day, count in lunches { changed.set_lunches(day, count) }
+  expect trips_of(changed) == trips_of(plan)
 }
 
 type HalfCups = Int where 1 <= it <= 9

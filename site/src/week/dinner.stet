@@ -11,8 +11,9 @@ import ./carrying { Load }
 // The children go in the tile's top corner.
 pub view DinnerTile(day: Day, dinner: Dinner, children: view()) {
   live recipe = state.plan.recipe_of(dinner)
-  live arrivals = state.forecast.ledger.flows()
-    .filter(flow => { flow.helping.day == day and flow.helping.serving.is_left_over() })
+  live arrivals = state.forecast.ledger.flows().filter(flow => {
+    flow.helping.day == day and flow.helping.serving.is_left_over()
+  })
 
   <div class="dinner" class.dish={@recipe is not none} style.--hue={@recipe?.picture.hue}>
     <div class="corner screen-only">children()</div>
