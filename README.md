@@ -101,12 +101,22 @@ forecast, lists and warnings that the page is given to draw.
 
 **A leftover portion is never eaten twice, before it's cooked or after its keeping time without a
 warning.** The page never counts such a portion as eaten. It warns that the night is short, and says
-why. It's proved that a portion goes to at most one dinner, which wants that dish and falls within
-its recipe's keeping time, or the freezer's. It's reheated, or goes into another dish, no sooner
-than the day after it's cooked. It's also proved that a dinner goes short only if every suitable
-portion went to it or to an earlier one, and that just then it gets a warning with the number
-that's missing and a reason that's true. Which of several true reasons is given, and which batch is
-eaten first, are only tested.
+why. It's proved that a portion goes to at most one dinner or lunch, which wants that dish and falls
+within its recipe's keeping time, or for a dinner the freezer's. It's reheated, or goes into another
+dish, no sooner than the day after it's cooked. It's also proved that a dinner goes short only if
+every suitable portion went to it, to an earlier one or to an earlier night's lunches, and that just
+then it gets a warning with the number that's missing and a reason that's true. Which of several
+true reasons is given, and which batch is eaten first, are only tested.
+
+**Packing lunches never takes a portion from that night's own dinner.** It's proved that if even one
+is packed, everyone who's home has a portion. It's also proved that each lunch comes from its
+night's pot and keeps until the next school day, that none is missing while a portion that would do
+is left for anything later, and that the night is warned of just how many are missing. That the
+number follows its dinner, and how much *Cook more* cooks, are only tested.
+
+**Changing only the number of lunches changes no shopping list.** It's proved to change nothing but
+a dinner, and no night's need of any food or choice to buy it to freeze. That the lists then come
+out the same, line for line, is only tested, on generated weeks.
 
 **Every portion cooked is shown as eaten, frozen or wasted.** It's proved that each portion that the
 plan cooks or has at home has exactly one of those fates, and that the totals add up. One that
