@@ -41,11 +41,13 @@ pub data Helping { day: Int, dish: Int, portions: Size, serving: Serving }
 // earlier day. A lunch is packed before the rest is frozen, so it has only the fridge's time.
 pub spec fn suits(batch: Batch, helping: Helping) -> Bool {
   age = helping.day - batch.cooked_on
-  batch.dish == helping.dish and helping.day <= last_good_day(batch) and match helping.serving {
+  is_right_age = match helping.serving {
     :fresh => age == 0 and batch.source == :dinner
     :lunch(eaten_on) => age == 0 and batch.source == :dinner and eaten_on <= batch.fridge_until
     :reheated | :ingredient => age >= 1
   }
+
+  batch.dish == helping.dish and helping.day <= last_good_day(batch) and is_right_age
 }
 
 pub fn Batch.can_feed(self, helping: Helping) -> Bool {
