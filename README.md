@@ -200,8 +200,9 @@ They also check what each offer adds to the lists, and that it causes no warning
 ## What the brief left open
 
 - There's one week at a time, which can start on any day. Starting the next clears this one's menu.
-- A portion that no night eats or freezes counts as wasted, even if it outlasts the week. The table
-  then says "unless eaten next week", and it's carried over. Totals include leftovers from before.
+- A portion that no night eats, packs or freezes counts as wasted, even if it outlasts the week. The
+  table then says "unless eaten next week", and it's carried over. Totals include leftovers from
+  before.
 - Each person eats one portion. If two nights want the same portions, the earlier gets them.
 - Food that keeps three days from Monday is good through Thursday. Frozen portions keep 90 days.
   The example's keeping times are only examples, so go by your own labels.
