@@ -223,8 +223,7 @@ fn cause_of(ledger: Ledger, helping: Helping) -> Cause {
     return :not_yet_cooked(batch)
   }
 
-  prove every at in 0..batches.size { not batches[at].can_feed(helping) }
-  prove every batch in batches { batch.cooked_on < helping.day }
+  prove every batch in batches { not suits(batch, helping) and batch.cooked_on < helping.day }
   :past_keeping(batches.last() else return :never_cooked)
 }
 
