@@ -7,7 +7,8 @@ screen and in print; nights that are past; old and new batches of one dish; movi
 starting the next; a copy that's restored, and one that's cut short; full storage; Ctrl+Z in a form;
 odd names and keeping times; and 1,813 portions in a week. I also ran 1,500 random sequences of up
 to 40 edits, ticks, remedies, freezings and passing days through the rules. None panicked, lunches
-changed no list, and every remedy changed or ended its warning. I didn't try two tabs or dragging.
+changed no list, and every remedy changed or ended its warning. Lunches also held up in two tabs at
+once, and when their dinner was dragged, replaced and brought back by Undo.
 
 Each case starts from the example on Monday, March 1, 2027.
 
