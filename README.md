@@ -97,66 +97,83 @@ These were left open, and are decided here:
 ## The rules that it keeps
 
 The proofs hold for any plan. They run from your recipes, dates, people and food at home to the
-forecast, lists and warnings that the page is given to draw.
+forecast, lists and warnings that the page is given to draw. They take the plan at its word, so all
+of the rules below share these gaps:
+
+- A planned dinner counts as cooked, even if it's short of a food.
+- A package that's already open under At home is good until the date on its line. Its food's days
+  open don't shorten that.
+- Only a tick records what you bought. The plan also counts on what a past list left unticked, and
+  that changes whenever you change a dinner or a package size.
+- If a tick has more than 99 packages to spare, or to put under At home when its trip is called off,
+  the rest can be lost. That matters for food that's sold by the gram.
 
 **A leftover portion is never eaten twice, before it's cooked or after its keeping time without a
-warning.** The page never counts such a portion as eaten. It warns that the night is short, and says
-why. It's proved that a portion goes to at most one dinner or lunch, which wants that dish and falls
-within its recipe's keeping time, or for a dinner the freezer's. It's reheated, or goes into another
-dish, no sooner than the day after it's cooked. It's also proved that a dinner goes short only if
-every suitable portion went to it, to an earlier one or to an earlier night's lunches, and that just
-then it gets a warning with the number that's missing and a reason that's true. Which of several
-true reasons is given, and which batch is eaten first, are only tested.
+warning.** The page never counts such a portion as eaten, and warns that the night is short. It's
+proved that:
+
+- A portion goes to at most one dinner or lunch, of that dish and within its keeping time. A dinner
+  may have a frozen one for 90 days from cooking.
+- It's reheated, or goes into another dish, no sooner than the day after it's cooked.
+- A dinner is short only if every portion that would do went to it, or to an earlier night.
+- A dinner is warned just when it's short, and is told how many portions are missing.
+
+The warning's reason is proved true of some batch of that dish, which may not be the one that ran
+out. Which batch is blamed, and which is eaten first, are only tested.
 
 **Packing lunches never takes a portion from that night's own dinner.** It's proved that if even one
 is packed, everyone who's home has a portion. It's also proved that each lunch comes from its
-night's pot and keeps until the next school day, that none is missing while a portion that would do
-is left for anything later, and that the night is warned of just how many are missing. That the
-number follows its dinner, and how much *Cook more* cooks, are only tested.
+night's pot and keeps until the next school day, that lunches come ahead of later dinners and the
+freezer, and that the night is warned of just how many are missing. That the number follows its
+dinner, and how much *Cook more* cooks, are only tested.
 
-**Changing only the number of lunches changes no shopping list.** It's proved to change nothing but
-a dinner, and no night's need of any food or choice to buy it to freeze. That the lists then come
-out the same, line for line, is only tested, on generated weeks.
+**Changing only the number of lunches changes no shopping list.** It's proved that every night needs
+the same food as before, and that nothing outside the dinners changes. That the lists then come out
+the same, line for line, is only tested.
 
 **Every portion cooked is shown as eaten, frozen or wasted.** It's proved that each portion that the
-plan cooks or has at home has exactly one of those fates, and that the totals add up. One that
-nobody eats is frozen just when it's in the freezer and outlasts the week.
+plan cooks or has at home is exactly one of those, and that the totals add up. One that nobody eats
+counts as frozen just when it's in the freezer and outlasts the week.
 
-**Shopping lists subtract usable food at home before rounding up.** It's proved that each shopping
-day has one list, and what it asks for: each of its nights' needs, less what's at home, in the
-freezer or ticked off and is usable that night, rounded up to whole packages. It asks for them to
-freeze just when the dinner chose that, fresh ones wouldn't keep and frozen ones would. No food is
-used twice, before its trip, after its date or when it's been open too long. A night is warned, and
-of how much, just when what earlier nights left falls short and no trip can supply the rest. Dinners
-are supplied in order, so a cleverer order might sometimes save a package or a warning. Which
-package is used first is only tested, as are which frozen ones are held for a later dinner, the sum
-that a line shows, the copied list and the "Already at home" note.
+**Shopping lists subtract usable food at home before rounding up.** It's proved that:
+
+- Each shopping day has one list. For each of its nights, it asks for what's needed, less what's
+  usable at home, in the freezer or ticked off, rounded up to whole packages.
+- It asks for packages to freeze just when you chose that, fresh ones wouldn't keep and frozen ones
+  would.
+- No food is used twice, before its trip or after its date. A package that a dinner opens is used
+  only within its days open.
+- A night is warned, and of how much, just when it lacks a food that its trip can't supply.
+
+Dinners are supplied in order, so a cleverer order might sometimes save a package or a warning.
+These are only tested: which package is used first, which frozen ones are held for a later dinner,
+the sum that a line shows, the copied list and the "Already at home" note.
 
 **A ticked line shows as many packages as you ticked.** It's proved that ticking adds just what the
-line asked for, that every tick of a food on a shopping day has a line, and that a ticked line shows
-its ticks' number of each size. Putting those numbers into words is only tested.
+line asked for, that every tick has a line, and that a ticked line shows how many of each size were
+ticked. Putting those numbers into words is only tested.
 
 **Groceries are frozen only while they're good, and never twice.** It's proved that a package is
-frozen as it's bought, or on a day when it's at home and good, and at most once in a week. What
-began the week thawed is never frozen, and what ends it thawed is carried over so. That only the
-packages you chose are frozen is only tested, as are which are offered, and calling off a trip.
+frozen as it's bought, or on a day when it's at home and good, and at most once in a week. Thawed
+food is still thawed next week, and can't be frozen then. These are only tested: that just the
+packages you chose are frozen, which are offered, and calling off a trip.
 
-**No dinner uses frozen food without a reminder to thaw it.** It's proved that such food is used
-from the day after it's frozen through its date, within its open time from the dinner that it's
-thawed for, and that the night before that dinner has a reminder with those packages. The week's
-first night has its own. Today's dinner is warned just when its reminder isn't ticked. What ticking
-a reminder does, and that it keeps those packages thawed, are only tested.
+**No dinner uses frozen groceries without a reminder to thaw them.** It's proved that the reminder
+is on the night before the dinner that they're thawed for, or on the week's first night for its own
+dinner. It's also proved that they're used only after the day they're frozen, within both their date
+and their days open, and that today's dinner is warned just when its reminder isn't ticked. What
+ticking a reminder does is only tested. Frozen leftovers get just a note on the menu, on the day
+they're eaten, and that's only tested too.
 
-**Freezing and thawing never change how much food you have.** It's proved that whatever is frozen or
-thawed, the forecast has just what's at home and ticked off, up to the limit on extras, and that
-each package's amount is what dinners use plus what's left.
+**Freezing and thawing never change how much food you have.** It's proved that whatever you freeze
+or thaw, you still have just what was at home and ticked off, and that each package holds what
+dinners use of it plus what's left.
 
-**A dinner is warned if it counts on a trip that's over.** Once a trip's day is past and anything on
-its list is ticked, each dinner from today on that uses an unticked package from it is warned, with
-the food and the trip, and is offered a trip on its own day. That's proved, and so is that no other
-dinner is. That taking the offer ends the warning is only tested, and so is that one trip's foods
-share a note. A past list with no ticks counts
-as all bought, since some people shop from paper.
+**A dinner is warned if it counts on a trip that's over.** This applies once a trip's day is past
+and anything on its list is ticked. A past list with no ticks counts as all bought, since some
+people shop from paper. It's proved that a dinner from today on is warned just when it uses an
+unticked package from such a trip, and that it's offered a trip on its own day. That taking the
+offer ends the warning, and that one trip's foods share a note, are only tested.
 
 **Ticked food never counts as bought later than the day you ticked it.** It's proved that each
 ticked package keeps from its tick or its trip, whichever came first, and serves only nights from
@@ -164,38 +181,38 @@ its trip on. Ticks that an earlier version saved keep from their trip. If an ear
 last until a dinner that it's for, the page asks first, and the list then asks again and says why.
 That question, that reason, and the dates of a trip that's called off are only tested.
 
-**Changing a package size never changes how much food you have.** It's proved that saving a food
-leaves its sealed and ticked packages the size that they were, that the forecast follows them in
-that size, up to the limit on extras, and that they keep it next week. Keeping it when a line is
-edited or a trip is called off is only tested. To correct a typo, remove the line at home or untick
-it, and enter it again. Packages that an earlier version saved have the size that their food had
-then.
+**Changing a package size never changes how much food you have.** That's proved of what's under At
+home or ticked off, this week and next. It doesn't hold yet for what you bought without ticking it
+(see REVIEWS.md). That packages keep their size when a line is edited or a trip is called off is
+only tested. To correct a typo, remove the line at home or untick it, and enter it again. Packages
+that an earlier version saved have the size that their food had then.
 
-**A dish gets a warning just when it's too slow for its evening.** That's proved.
+**A dish is called too slow just when it takes longer than its evening allows.** That's proved.
 
 **No remedy asks you to do something on a day that's past.** That's proved of the day that a remedy
 names, and so is that "Freeze it today" is offered only while a past night's dish is still good.
-After that the warning stays, with no remedy. That a dish's remedy is offered at all, and what it
-changes, are only tested. Today is the device's date, also on a page that's left open. You can still
-change a past night by hand, to record what happened.
+After that the warning stays, with no remedy. Whether a short dish is offered a remedy at all, and
+what that changes, are only tested. Today is the device's date, also on a page that's left open. You
+can still change a past night by hand, to record what happened.
 
 **Starting next week loses nothing that's still good, doubles nothing, and makes nothing keep
-longer.** It's proved that each food's amounts, open and sealed, fresh, frozen and thawed, and each
-dish's uneaten portions are carried over exactly, if they're still good, with the same dates. For
-foods, that supposes that no two share an id. That's checked whenever a plan is read, from storage
-or from a copy, and saving a food is proved to keep it true. For other edits, it's only tested.
+longer.** It's proved that the groceries and portions that the plan leaves are carried over exactly,
+if they're still good. They keep their dates, and stay open or sealed, and fresh, frozen or thawed.
+For groceries, the proof supposes that no two foods share an id. That's checked whenever a plan is
+read, and is proved to stay true when a food is saved. For other edits, it's only tested.
 
 **When the week is moved, a date that stays in it keeps its dinner, its evening and its ticks.**
 That's proved. Its list and its warnings may change, since the nights are in another order. The
 ticks of a trip that gets a new date are cleared, after asking, since the food may have been eaten.
+At home doesn't change, so correct it by hand for what past nights ate or left.
 
 **Where the proofs stop.** They say nothing of a call that panics, as one would if a number or a
 date went out of range. They share the tables of paces and batch sizes with the code, and a test
 checks those against their labels. Offers, the packages' bars, the arrows, other edits, saving and
-all that's drawn are only tested. Generated weeks, which have packages of several sizes, food that
-spoils while sealed, early ticks and a freezer, compare the lists, the warnings about food, the
-reminders, what's shown to spoil and the food that's carried over with a plain model of a fridge.
-They also check what each offer adds to the lists, and that it causes no warning.
+all that's drawn are only tested. Tests also generate weeks, with packages of several sizes, food
+that spoils while sealed, early ticks and a freezer. They compare the lists, the warnings about
+food, the reminders, what spoils and what's carried over with a plain model of a fridge. They also
+check what each offer adds to the lists, and that it causes no warning.
 
 ## What the brief left open
 
