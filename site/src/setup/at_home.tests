@@ -1,4 +1,5 @@
 import test_tabs { css, open_tab, wait }
+import time
 import ../reading { at_home, bars, cook, lines, on_night, outcomes, rows, shopping_list }
 
 with test_tabs
@@ -101,4 +102,45 @@ test "opening a can at home brings its date forward, and sealing the spinach doe
 
   for control in ["At home", "Edit Spinach", open_box] { tab.click(control) }
   expect tab.value("Use by") == "2027-03-04"
+}
+
+// Four of the example's foods, in an order that lets each shorten a saved line's date.
+table Sample | label: Str       | sealed: Int | opened: Int | frozen: Int? {
+  rice       | "Rice"           | 365         | 180         | none
+  broth      | "Chicken broth"  | 365         | 4           | 90
+  beans      | "Black beans"    | 365         | 3           | none
+  fish       | "Salmon fillets" | 2           | 1           | 90
+}
+
+// Days past the 31st run on into later months.
+fn march(day: Int) -> time.Date {
+  time.Date { year: 2027, month: 3, day: 1 }.plus_days(day - 1) else panic("no such day")
+}
+
+test "whatever the food and the boxes, a date that isn't typed never outlasts the food" {
+  set_time_limit(5m)
+  (is_saved, is_typed, today) = (each(false, true), each(false, true), 3)
+  tab = open_tab("/?screen=at_home")
+  wait(24h * (today - 1))
+  tab.click(if is_saved { "Edit Black beans" } else { "Add groceries" })
+  var expected = if is_saved { 201 } else { today + 365 }
+  expect tab.value("Use by") == "{march(expected)}"
+  if is_typed {
+    expected = 100
+    tab.type("Use by", "{march(expected)}")
+  }
+
+  for food in Sample.all {
+    tab.type("Which food", food.label)
+    for box in [none, some(freezer_box), some(open_box), some(freezer_box), some(open_box)] {
+      if box is some(label) { tab.click(label) }
+      unfrozen = if tab.is_checked(open_box) { food.opened } else { food.sealed }
+      days = if tab.is_checked(freezer_box) { food.frozen else unfrozen } else { unfrozen }
+      if not is_typed {
+        expected = if is_saved { min(expected, today + days) } else { today + days }
+      }
+
+      expect tab.value("Use by") == "{march(expected)}"
+    }
+  }
 }
