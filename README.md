@@ -30,6 +30,13 @@ The plan is in the browser's plain storage, so a browser that's killed can lose 
 changes. A plan that can't be read gives way to the example, and is set aside. Its exact text can be
 downloaded from **Family**, and from a notice that stays until you hide it.
 
+## Groceries at home
+
+**The date that the form offers is a guess, so go by the label.** It's today plus the food's days:
+frozen if it's in the freezer and has them, else open or sealed. It follows the food and both boxes
+until you type a date, and then yours stands. On a saved line, changing the food or a box only ever
+makes the date earlier, even if you change it back, so press Cancel after a slip.
+
 ## Lunches
 
 A dinner that's cooked has **Lunches to pack**, from 0 to 20. The number follows its dinner when
@@ -101,8 +108,8 @@ forecast, lists and warnings that the page is given to draw. They take the plan 
 of the rules below share these gaps:
 
 - A planned dinner counts as cooked, even if it's short of a food.
-- A package that's already open under At home is good until the date on its line. Its food's days
-  open don't shorten that.
+- A line under At home is good until its date, which you may have typed. If it's already open, its
+  food's days open don't shorten that. The date that the form offers is only tested.
 - Only a tick records what you bought. The plan also counts on what a past list left unticked, and
   that changes whenever you change a dinner or a package size.
 - If a tick has more than 99 packages to spare, or to put under At home when its trip is called off,

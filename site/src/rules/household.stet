@@ -1,6 +1,16 @@
 // Changes to who's in the family, and to what's at home.
+import time
+import ./cookbook { Food }
 import ./cookbook_edits { unsaved }
+import ./days { Date, first_date, last_date }
 import ./plan { Person, Plan, Stash, Stock }
+
+// A guess at the date on the label, for groceries that are entered today.
+pub fn offered_date(food: Food, is_open: Bool, is_frozen: Bool, today: time.Date) -> Date {
+  unfrozen = if is_open { food.keeps_opened } else { food.keeps_sealed }
+  days = if is_frozen and food.keeps_frozen is some(frozen) { frozen } else { unfrozen }
+  max(first_date, min(today.plus_days(days) else last_date, last_date))
+}
 
 pub fn save_stock(edit plan: Plan, stock: Stock) {
   id = make_room(edit plan, stock.id)

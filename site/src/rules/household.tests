@@ -8,3 +8,9 @@ test "groceries that were undone while their form was open don't share an id wit
   remove_from_home(edit plan, stock.id)
   expect plan.stock.map(it => it.food) == [chicken]
 }
+
+test "the date that's offered stays in the calendar" {
+  (year, offered) = each((1999, first_date), (2999, last_date), (9999, last_date))
+  today = time.Date { year, month: 12, day: 20 }
+  expect offered_date(small_plan().foods[1], year == 1999, false, today) == offered
+}

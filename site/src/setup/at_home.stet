@@ -3,8 +3,8 @@ import fields
 import extra/data_table
 import ../rules/cookbook_edits { unsaved }
 import ../rules/cookbook { Food }
-import ../rules/days { first_date, last_date, last_day }
-import ../rules/household { remove_from_home }
+import ../rules/days { first_date }
+import ../rules/household { offered_date, remove_from_home }
 import ../rules/plan { Stash, Stock }
 import ../rules/portions { Batch }
 import ../rules/supply { used_during }
@@ -134,7 +134,7 @@ pub view AtHome() {
 
 fn new_stock() -> Stock? {
   food = try state.foods.first()
-  use_by = min(state.plan.date_of(last_day), last_date)
+  use_by = offered_date(food, false, false, state.today())
   Stock { id: unsaved, food: food.id, holding: :sealed(1), use_by }
 }
 

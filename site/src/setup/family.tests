@@ -82,12 +82,14 @@ test "every screen of an empty plan says what to do" {
 }
 
 test "food can be added at home in the calendar's first and last weeks" {
-  (date, button, field) =
-    each(("2000-01-01", "Add leftovers", "Cooked on"), ("2999-12-31", "Add groceries", "Use by"))
+  (date, button, field, offered) = each(
+    ("2000-01-01", "Add leftovers", "Cooked on", "2000-01-01"),
+    ("2999-12-31", "Add groceries", "Use by", "2028-02-29"),
+  )
   tab = open_tab("/?screen=family")
   tab.type("First night", date)
   for control in ["Move the week", "At home", button] { tab.click(control) }
-  expect tab.value(field) == date
+  expect tab.value(field) == offered
 }
 
 test "the calendar's last week has no next one" {

@@ -93,7 +93,7 @@ test "a line at home keeps its size when it's edited, unless it becomes another 
   tab.type(field, entry)
   for control in ["Save", "Add groceries", "Save"] { tab.click(control) }
   expect rows(tab, "main", 4).has(row)
-  expect rows(tab, "main", 4).has("Black beans | 1 can of 30 oz | Mar 7")
+  expect rows(tab, "main", 4).has("Black beans | 1 can of 30 oz | Feb 29, 2028")
 }
 
 test "a package size can be typed as a fraction" {

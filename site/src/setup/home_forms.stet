@@ -3,7 +3,7 @@ import ../modal { FormModal }
 import ../rules/cookbook { Count }
 import ../rules/cookbook_edits { unsaved }
 import ../rules/days { Date }
-import ../rules/household { save_stash, save_stock }
+import ../rules/household { offered_date, save_stash, save_stock }
 import ../rules/plan { Holding, Leftovers, Stash, Stock }
 import ../state
 import ../wording
@@ -21,12 +21,21 @@ pub view StockForm(stock: Stock, on.close) {
 
   var packages: Count? = if stock.holding is :sealed(count) { count } else { 1 }
   var use_by: Date? = stock.use_by
+  var is_date_typed = false
   var is_frozen = stock.storage == :frozen
   live is_thawed = stock.storage == :thawed and stock.food == @food
 
   // Packages that are already at home keep the size that they were entered with.
   live saved = state.plan.stock.first_where(it => it.id == stock.id and it.food == @food)
   live size = state.plan.food(@food).map(chosen => @saved?.size else chosen.package_size)
+
+  // A saved line has been at home for a while, so a guess from today mustn't lengthen its life.
+  fn offer_a_date() {
+    if @is_date_typed { return }
+    chosen = state.plan.food(@food) else return
+    offer = offered_date(chosen, @is_open, @is_frozen, state.today())
+    if stock.id == unsaved or @use_by is some(date) and offer < date { @use_by = offer }
+  }
 
   fn save() {
     holding: Holding = if @is_open {
@@ -52,15 +61,21 @@ pub view StockForm(stock: Stock, on.close) {
     <form on.submit={save()}>
       <label>
         "Which food"
-        <select autofocus value={edit @food}>
+        <select autofocus value={edit @food} on.change={offer_a_date()}>
           for choice in state.foods { <option value={choice.id}>{choice.name}</option> }
         </select>
       </label>
-      <label><input type="checkbox" checked={edit @is_open}/>"It's already open"</label>
+      <label>
+        <input type="checkbox" checked={edit @is_open} on.change={offer_a_date()}/>
+        "It's already open"
+      </label>
       if @is_thawed {
         <p class="muted">"It has been thawed, so it can't be frozen again."</p>
       } else {
-        <label><input type="checkbox" checked={edit @is_frozen}/>"It's in the freezer"</label>
+        <label>
+          <input type="checkbox" checked={edit @is_frozen} on.change={offer_a_date()}/>
+          "It's in the freezer"
+        </label>
       }
       <div class="fields">
         if @is_open {
@@ -71,7 +86,10 @@ pub view StockForm(stock: Stock, on.close) {
         } else {
           <label>"Packages" <input required inputmode="numeric" value={edit @packages}/></label>
         }
-        <label>"Use by" <input required type="date" value={edit @use_by}/></label>
+        <label>
+          "Use by"
+          <input required type="date" value={edit @use_by} on.input={@is_date_typed = true}/>
+        </label>
       </div>
       if not @is_open and state.plan.food(@food) is some(chosen) and @size is some(size) {
         <p class="muted">"Each package holds {wording.amount(size.units, chosen.unit)}."</p>
