@@ -314,3 +314,46 @@ test "what was bought to freeze goes under At home in the freezer, if its trip i
   expect chores(tab) == ["Thu: {thaw_for_friday}"]
   expect at_home(tab, beef) == ["2 packs of 1 lb in the freezer | May 30"]
 }
+
+const freezer_box = "It's in the freezer"
+const cannot_refreeze = "It has been thawed, so it can't be frozen again."
+
+// It's Thursday, and the chili is gone, though its beef from the freezer is ticked as thawed.
+fn with_beef_thawed_for_nothing() -> BrowserTab {
+  tab = open_tab("/?screen=at_home")
+  enter(tab, beef, "2027-05-01", packages: 2)
+  wait(24h * 3)
+  for control in ["Week", thaw_for_friday] { tab.click(control) }
+  change_dinner(tab, "Friday", "Remove")
+  tab
+}
+
+test "beef that's taken out of the freezer under At home is thawed, and keeps as its tick allowed" {
+  set_time_limit(5m)
+  (days_later, is_typed) = each((1, false), (3, false), (1, true))
+  tab = with_beef_thawed_for_nothing()
+  wait(24h * days_later)
+  for control in ["At home", "Edit {beef}"] { tab.click(control) }
+  expect not tab.is_visible(cannot_refreeze)
+  tab.click(freezer_box)
+  expect tab.value("Use by") == "2027-03-06" and tab.is_visible(cannot_refreeze)
+  if is_typed { tab.type("Use by", "2027-05-01") }
+  tab.click("Save")
+  expect at_home(tab, beef) == ["2 packs of 1 lb, thawed | Mar 6"]
+  tab.click("Week")
+  expect bars(tab, beef) == ["2 lb will spoil after Saturday"]
+  expect tab.count(css(`.lane button[aria-label*="Ground beef"]`)) == 0
+  expect carried_over(tab, beef).is_empty()
+}
+
+test "salmon that's taken out of the freezer with no reminder is thawed, and keeps as if open" {
+  set_time_limit(120s)
+  tab = open_tab("/?screen=at_home")
+  enter(tab, salmon, "2027-05-01", packages: 2)
+  for control in ["Edit {salmon}", freezer_box, "Save"] { tab.click(control) }
+  expect at_home(tab, salmon) == ["2 packs of 2, thawed | Mar 2"]
+  tab.click("Week")
+  expect bars(tab, salmon) == ["4 will spoil after Tuesday"]
+  expect offers_at_bars(tab) == ["Freeze it on Wednesday"]
+    and tab.is_visible("Freeze 2 cups of Chicken broth on Wednesday")
+}
