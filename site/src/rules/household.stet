@@ -13,6 +13,16 @@ pub fn offered_date(food: Food, is_open: Bool, is_frozen: Bool, today: time.Date
 }
 
 pub fn save_stock(edit plan: Plan, stock: Stock) {
+  // No correction makes frozen or thawed food fresh, or puts thawed food back in the freezer.
+  claim if (old plan.stock).first_where(it => it.id == stock.id) is some(was) {
+    every line in plan.stock {
+      (old plan.stock).has(line)
+        or was.storage == :fresh
+        or line.storage == :thawed
+        or line.storage == was.storage
+    }
+  }
+
   id = make_room(edit plan, stock.id)
   plan.stock.push(Stock { ..stock, id })
 }
