@@ -37,6 +37,16 @@ frozen if it's in the freezer and has them, else open or sealed. It follows the 
 until you type a date, and then yours stands. On a saved line, changing the food or a box only ever
 makes the date earlier, even if you change it back, so press Cancel after a slip.
 
+**Taking a saved line out of the freezer makes it thawed,** and the form says so before you save.
+It's offered an open package's date. Packages that you ticked as thawed never keep longer than that
+tick allowed, whatever you type, then or in a later week. To correct a mistake, remove the line and
+enter it again. These were left open, and are decided here:
+
+- A thawed line stays thawed if its food is changed.
+- If only some of a line's packages were ticked, those get a line of their own, and the rest have
+  the date in the form. They also get one if the line stays in the freezer, and a new food or a later
+  date would let them outlast their tick.
+
 ## Lunches
 
 A dinner that's cooked has **Lunches to pack**, from 0 to 20. The number follows its dinner when
@@ -162,8 +172,10 @@ ticked. Putting those numbers into words is only tested.
 
 **Groceries are frozen only while they're good, and never twice.** It's proved that a package is
 frozen as it's bought, or on a day when it's at home and good, and at most once in a week. Thawed
-food is still thawed next week, and can't be frozen then. These are only tested: that just the
-packages you chose are frozen, which are offered, and calling off a trip.
+food is still thawed next week, and can't be frozen then. No correction under At home makes a frozen
+or thawed line fresh, or a thawed one frozen. These are only tested: that just the packages you
+chose are frozen, which are offered, calling off a trip, and that packages which were ticked as
+thawed are held to their tick when their line is corrected.
 
 **No dinner uses frozen groceries without a reminder to thaw them.** It's proved that the reminder
 is on the night before the dinner that they're thawed for, or on the week's first night for its own

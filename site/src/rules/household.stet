@@ -3,7 +3,9 @@ import time
 import ./cookbook { Food }
 import ./cookbook_edits { unsaved }
 import ./days { Date, first_date, last_date }
-import ./plan { Person, Plan, Stash, Stock }
+import ./freezing { corrected }
+import ./plan { Holding, Person, Plan, Stash, Stock }
+import ./thawing { thaw_limits }
 
 // A guess at the date on the label, for groceries that are entered today.
 pub fn offered_date(food: Food, is_open: Bool, is_frozen: Bool, today: time.Date) -> Date {
@@ -23,8 +25,52 @@ pub fn save_stock(edit plan: Plan, stock: Stock) {
     }
   }
 
-  id = make_room(edit plan, stock.id)
-  plan.stock.push(Stock { ..stock, id })
+  was = copy plan.stock.first_where(it => it.id == stock.id) else {
+    id = make_room(edit plan, stock.id)
+    plan.stock.push(Stock { ..stock, id })
+    return
+  }
+
+  allowed = thaw_limits(plan, was)
+  storage = corrected(was.storage, stock.storage == :frozen)
+  line = Stock { ..stock, id: make_room(edit plan, stock.id), storage, thawed_until: none }
+  plan.stock.push(line)
+  if storage != :thawed and stay_within(thaw_limits(plan, line), allowed) { return }
+
+  // The reminders no longer hold these packages to their dates, so their lines have to.
+  remove_from_home(edit plan, line.id)
+  count = if line.holding is :sealed(packages) { packages } else { 1 }
+  add_by_limit(edit plan, line, List.filled_by(count, at => allowed.get(at) else was.thawed_until))
+}
+
+fn stay_within(limits: [Date?], allowed: [Date?]) -> Bool {
+  for at, limit in limits {
+    if allowed.get(at) is some(some(last)) and not (limit is some(date) and date <= last) {
+      return false
+    }
+  }
+
+  true
+}
+
+// Takes a limit for each of the line's packages, and adds a line for those that share one.
+fn add_by_limit(edit plan: Plan, line: Stock, limits: [Date?]) {
+  claim every it in plan.stock {
+    (old plan.stock).has(it) or it.storage == :thawed or it.storage == line.storage
+  }
+
+  for at, limit in Set.of(limits) {
+    count = limits.count(other => other == limit)
+    holding: Holding = if line.holding is :sealed(_) { :sealed(count) } else { line.holding }
+    plan.stock.push(Stock {
+      ..line,
+      id: if at == 0 { line.id } else { plan.new_id() },
+      holding,
+      use_by: min(line.use_by, limit else line.use_by),
+      storage: if limit is none { line.storage } else { :thawed },
+      thawed_until: limit,
+    })
+  }
 }
 
 pub fn save_stash(edit plan: Plan, stash: Stash) {
@@ -41,6 +87,8 @@ fn make_room(edit plan: Plan, id: Int) -> Int {
 }
 
 pub fn remove_from_home(edit plan: Plan, id: Int) {
+  claim plan.stock == (old plan.stock).filter(stock => stock.id != id)
+
   remove_line(edit plan, id)
   plan.forget_packages(span => span.source == :home(id))
 }

@@ -73,3 +73,30 @@ test "no run of corrections lets a ticked package be refrozen, or keep longer th
       <= 3 - thawed.ticked
   }
 }
+
+fn lines_at_home(plan: Plan) -> List<(Holding, Str, Int)> {
+  plan.stock.map(stock => (stock.holding, stock.storage.name, Int(stock.use_by.day)))
+}
+
+const two_of_three = Thawed { ticked: 2, use_by: 31, keeps_opened: 1, was_fresh: false }
+
+test "only the ticked packages of a line are held to their tick, and the rest have the date typed" {
+  var plan = two_of_three.plan()
+  save_stock(edit plan, Stock { ..copy plan.stock[0], storage: :thawed, use_by: january(20) })
+  expect lines_at_home(plan) == [(:sealed(2), "thawed", 16), (:sealed(1), "thawed", 20)]
+  for (typed, ticked_until) in [(15, 15), (25, 16)] {
+    for stock in copy plan.stock {
+      save_stock(edit plan, Stock { ..stock, use_by: january(typed), thawed_until: none })
+    }
+
+    expect lines_at_home(plan)
+      == [(:sealed(2), "thawed", ticked_until), (:sealed(1), "thawed", typed)]
+  }
+}
+
+test "a line that's corrected and left in the freezer keeps its ticked reminder" {
+  var plan = two_of_three.plan()
+  save_stock(edit plan, Stock { ..copy plan.stock[0], holding: :sealed(5), use_by: january(25) })
+  expect lines_at_home(plan) == [(:sealed(5), "frozen", 25)]
+  expect thawings_for(Forecast.of(plan), 4).map(it => (it.is_ticked, it.lots.size)) == [(true, 2)]
+}

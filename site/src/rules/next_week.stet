@@ -9,6 +9,7 @@ import ./plan { Holding, Night, Plan, Stash, Stock }
 import ./planned { amount_in, first_day, packaging }
 import ./portions { Ledger }
 import ./supply { Lot }
+import ./thawing { thaw_limit }
 
 // How many days ahead the next week starts. Weeks that are already over are skipped.
 pub fn days_to_next_week(today: Int) -> Int { max(1, today / week_length) * week_length }
@@ -110,7 +111,8 @@ fn carry_food(edit next: Plan, plan: Plan, grocery: Grocery, days: Int) {
 
   for lot in grocery.supply.lots {
     if lot.left > 0 and lot.good_until() >= days {
-      shelve(edit next, grocery.food, lot, min(plan.date_of(lot.good_until()), last_date))
+      use_by = min(plan.date_of(lot.good_until()), last_date)
+      shelve(edit next, grocery.food, lot, use_by, thaw_limit(plan, lot))
     }
   }
 }
@@ -153,7 +155,7 @@ fn carry_leftovers(edit next: Plan, plan: Plan, ledger: Ledger, days: Int) {
 }
 
 // Sealed packages that share a size, a date and a place go back on one line.
-fn shelve(edit plan: Plan, food: Food, lot: Lot, use_by: Date) {
+fn shelve(edit plan: Plan, food: Food, lot: Lot, use_by: Date, thawed_until: Date?) {
   proved require sealed_size(lot) is none or lot.left == lot.size
   claim only_stocked(old plan, plan)
   claim every other: Food, storage: Storage, of_size: Int?, date: Int {
@@ -176,7 +178,7 @@ fn shelve(edit plan: Plan, food: Food, lot: Lot, use_by: Date) {
   size: Amount? = if is_open { none } else { Hundredths.units(lot.size) }
   for edit stock in plan.stock {
     if stock.food != food.id or stock.use_by != use_by or stock.size != size or is_open { continue }
-    if stock.storage != lot.stored() { continue }
+    if stock.storage != lot.stored() or stock.thawed_until != thawed_until { continue }
     :sealed(count) = stock.holding else continue
     stock.holding = :sealed(Count.of(count + 1) else continue)
     return
@@ -184,7 +186,15 @@ fn shelve(edit plan: Plan, food: Food, lot: Lot, use_by: Date) {
 
   holding: Holding = if is_open { :opened(Hundredths.units(lot.left)) } else { :sealed(1) }
   id = plan.new_id()
-  plan.stock.push(Stock { id, food: food.id, holding, use_by, size, storage: lot.stored() })
+  plan.stock.push(Stock {
+    id,
+    food: food.id,
+    holding,
+    use_by,
+    size,
+    storage: lot.stored(),
+    thawed_until,
+  })
 }
 
 // Gives this week other dates. Each evening and its dinner stay on their day of the week.

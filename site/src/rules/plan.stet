@@ -80,7 +80,8 @@ pub data Night {
 pub type Holding = opened(Amount) | sealed(packages: Count)
 
 // Groceries that are at home as the week begins. Sealed packages that were saved without a `size`
-// have their food's, which `save_food` writes here before it changes.
+// have their food's, which `save_food` writes here before it changes. If they were ticked as
+// thawed, `thawed_until` is the last date that the tick allowed.
 pub data Stock {
   key id: Int,
   food: Int,
@@ -88,7 +89,8 @@ pub data Stock {
   use_by: Date,
   size: Amount? = none,
   storage: Storage = :fresh,
-}
+  thawed_until: Date? = none,
+} where thawed_until is none or (storage == :thawed and use_by <= (thawed_until else use_by))
 
 pub fn Stock.package_size(self, food: Food) -> Amount { @size else food.package_size }
 

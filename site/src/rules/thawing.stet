@@ -1,9 +1,9 @@
 // The reminders to take groceries out of the freezer.
 import time
 import ./cookbook { Food, Hundredths }
-import ./days { Day, last_day }
-import ./forecast { Forecast, Grocery }
-import ./plan { Plan, Tick }
+import ./days { Date, Day, last_date, last_day }
+import ./forecast { Forecast, Grocery, follow }
+import ./plan { Plan, Stock, Tick }
 import ./supply { Lot }
 
 // What to thaw of one food for the dinner on `day`. It's due on the day before. If more is needed
@@ -83,4 +83,23 @@ pub fn Thawing.untick(self, edit plan: Plan) {
   for edit night in plan.nights {
     night.ticks.retain(tick => tick.food != @food.id or tick.purpose != :thawed_for(date))
   }
+}
+
+// The last date that a ticked reminder allows these packages, if they've had one in any week.
+pub fn thaw_limit(plan: Plan, lot: Lot) -> Date? {
+  span = try lot.span
+  if lot.freezing?.thawed_for is not none and plan.nights.any(night => span.is_among(night.thaws)) {
+    return min(plan.date_of(lot.good_until()), last_date)
+  }
+
+  plan.stock.first_where(stock => span.source == :home(stock.id))?.thawed_until
+}
+
+// The same for each package of a line at home, in the order of their numbers.
+pub fn thaw_limits(plan: Plan, stock: Stock) -> List<Date?> {
+  lots = follow(plan, plan.food(stock.food) else return []).lots
+  lots
+    .filter(lot => lot.span?.source == :home(stock.id))
+    .sorted_by(lot => lot.span?.first else 0)
+    .map(lot => thaw_limit(plan, lot))
 }

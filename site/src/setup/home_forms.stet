@@ -3,8 +3,10 @@ import ../modal { FormModal }
 import ../rules/cookbook { Count }
 import ../rules/cookbook_edits { unsaved }
 import ../rules/days { Date }
+import ../rules/freezing { corrected }
 import ../rules/household { offered_date, save_stash, save_stock }
 import ../rules/plan { Holding, Leftovers, Stash, Stock }
+import ../rules/thawing { thaw_limits }
 import ../state
 import ../wording
 import ./form_parts { FormFooter }
@@ -23,7 +25,12 @@ pub view StockForm(stock: Stock, on.close) {
   var use_by: Date? = stock.use_by
   var is_date_typed = false
   var is_frozen = stock.storage == :frozen
-  live is_thawed = stock.storage == :thawed and stock.food == @food
+
+  // Another tab may have changed or removed the line.
+  live latest = state.plan.stock.first_where(it => it.id == stock.id) else stock
+  live storage = corrected(@latest.storage, @is_frozen)
+  live limits = thaw_limits(state.plan, @latest)
+  live ticked_until = @limits.filter_map(limit => limit).max()
 
   // Packages that are already at home keep the size that they were entered with.
   live saved = state.plan.stock.first_where(it => it.id == stock.id and it.food == @food)
@@ -33,7 +40,12 @@ pub view StockForm(stock: Stock, on.close) {
   fn offer_a_date() {
     if @is_date_typed { return }
     chosen = state.plan.food(@food) else return
-    offer = offered_date(chosen, @is_open, @is_frozen, state.today())
+    is_thawed = @storage == :thawed
+    var offer = offered_date(chosen, @is_open or is_thawed, @storage == :frozen, state.today())
+    if is_thawed and not @limits.has(none) and @ticked_until is some(last) {
+      offer = min(offer, last)
+    }
+
     if stock.id == unsaved or @use_by is some(date) and offer < date { @use_by = offer }
   }
 
@@ -50,7 +62,7 @@ pub view StockForm(stock: Stock, on.close) {
       holding,
       use_by: @use_by else return,
       size: if @is_open { none } else { @size },
-      storage: if @is_thawed { :thawed } else if @is_frozen { :frozen } else { :fresh },
+      storage: @storage,
     }
 
     state.change(plan => save_stock(edit plan, entered))
@@ -69,13 +81,14 @@ pub view StockForm(stock: Stock, on.close) {
         <input type="checkbox" checked={edit @is_open} on.change={offer_a_date()}/>
         "It's already open"
       </label>
-      if @is_thawed {
-        <p class="muted">"It has been thawed, so it can't be frozen again."</p>
-      } else {
+      if @latest.storage != :thawed {
         <label>
           <input type="checkbox" checked={edit @is_frozen} on.change={offer_a_date()}/>
           "It's in the freezer"
         </label>
+      }
+      if @storage == :thawed {
+        <p class="muted" role="status">"It has been thawed, so it can't be frozen again."</p>
       }
       <div class="fields">
         if @is_open {
@@ -91,6 +104,10 @@ pub view StockForm(stock: Stock, on.close) {
           <input required type="date" value={edit @use_by} on.input={@is_date_typed = true}/>
         </label>
       </div>
+      if @ticked_until is some(last) {
+        date = wording.date(state.plan, state.plan.day_of(last))
+        <p class="muted">"What you ticked as thawed won't keep past {date}, whatever you enter."</p>
+      }
       if not @is_open and state.plan.food(@food) is some(chosen) and @size is some(size) {
         <p class="muted">"Each package holds {wording.amount(size.units, chosen.unit)}."</p>
       }

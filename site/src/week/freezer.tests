@@ -357,3 +357,15 @@ test "salmon that's taken out of the freezer with no reminder is thawed, and kee
   expect offers_at_bars(tab) == ["Freeze it on Wednesday"]
     and tab.is_visible("Freeze 2 cups of Chicken broth on Wednesday")
 }
+
+test "a form that's open in another tab can't put a thawed line back in the freezer" {
+  set_time_limit(120s)
+  tab = with_beef_thawed_for_nothing()
+  other = open_tab("/?screen=at_home")
+  other.click("Edit {beef}")
+  for control in ["At home", "Edit {beef}", freezer_box, "Save"] { tab.click(control) }
+  expect other.is_visible(cannot_refreeze) and not other.is_visible(freezer_box)
+  expect other.is_visible("What you ticked as thawed won't keep past Mar 6, whatever you enter.")
+  other.click("Save")
+  expect at_home(tab, beef) == ["2 packs of 1 lb, thawed | Mar 6"]
+}
