@@ -369,3 +369,30 @@ test "a form that's open in another tab can't put a thawed line back in the free
   other.click("Save")
   expect at_home(tab, beef) == ["2 packs of 1 lb, thawed | Mar 6"]
 }
+
+test "beef that's ticked off before the week begins keeps its note to freeze, with its date" {
+  set_time_limit(5m)
+  tab = open_tab("/")
+  tab.click("Shop on Friday")
+  wait(24h * 6)
+  for control in ["Start next week", "Start it"] { tab.click(control) }
+  cook(tab, "Friday", "Tacos")
+  tab.click("Buy it on Monday and freeze it")
+  (freeze, thaw) = ("Freeze 1 pack of Ground beef", "Thaw 1 pack of Ground beef for Friday")
+  expect chores(tab) == ["Mon: {freeze}", "Thu: {thaw}"]
+
+  tab.click("Shopping")
+  tick(tab, 0, "Ground beef, to freeze")
+  tab.reload()
+  tab.set_printing(true)
+  expect tab.texts(css(".menu .what")) == ["{freeze} on Mar 7", "{thaw}"]
+  expect tab.is_visible("{freeze} on Mar 7")
+  tab.set_printing(false)
+  tab.click("Week")
+  expect chores(tab) == ["Mon: {freeze} on Mar 7", "Thu: {thaw}"]
+
+  tab.click("Shopping")
+  tick(tab, 0, "Ground beef, to freeze")
+  tab.click("Week")
+  expect chores(tab) == ["Mon: {freeze}", "Thu: {thaw}"]
+}
