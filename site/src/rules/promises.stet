@@ -10,6 +10,7 @@ import ./portions { Batch, Helping, Ledger, Portion, last_good_day, suits, tally
 import ./shopping { Line, Trip, has_line, listed, trips }
 import ./supply { Lot, Origin, Use, on_hand, packages_unpacked, total_during, used_on }
 import ./thawing { thawings_on }
+import ./to_freeze { bought_to_freeze, rescued_on }
 import ./warnings { Warning, warnings_on }
 
 // Nobody eats a portion before it's cooked, or after its recipe's keeping time.
@@ -292,6 +293,25 @@ pub proof fn foods_are_frozen_while_good(plan: Plan, grocery: Grocery, lot: Lot,
       and is_fresh_enough(lot, grocery.food, frozen.on)
     :frozen => if lot.origin.bought_on() is some(day) { frozen.on == day } else { frozen.on < 0 }
     :thawed => false
+  }
+}
+
+// Whatever this week freezes has a note, on the night that it's frozen, or on the first if that's
+// before the week. Only what was under At home in the freezer has none.
+pub proof fn frozen_foods_have_notes(plan: Plan, forecast: Forecast, grocery: Grocery, lot: Lot) {
+  require Forecast.of(plan) returns _ and forecast == Forecast.of(plan)
+  require forecast.groceries.has(grocery) and grocery.supply.lots.has(lot)
+  require lot.storage != :frozen or lot.origin.trip() is not none
+  claim if lot.freezing is some(frozen) { frozen.on < 7 }
+  claim every night: Day {
+    if lot.freezing is some(frozen)
+        and night == max(0, frozen.on)
+        and bought_to_freeze(forecast, night) returns bought
+        and rescued_on(plan, forecast, night) returns rescued {
+      any load in if lot.storage == :frozen { bought } else { rescued } {
+        load.food == grocery.food and load.lots.has(lot)
+      }
+    }
   }
 }
 

@@ -102,3 +102,22 @@ test "ticking off a package that's to be frozen asks only if it wouldn't last un
   line = trips(plan, Forecast.of(plan))[0].to_buy[0]
   expect line.night_missed(0) is none and line.night_missed(-1) == 2
 }
+
+test "each package that a week freezes is in one note, on its night or else on the first" (
+  week: Week,
+) {
+  plan = week.with_more_freezing().plan()
+  forecast = Forecast.of(plan)
+  for night in 0..7 {
+    loads = bought_to_freeze(forecast, night) + rescued_on(plan, forecast, night)
+    for grocery in forecast.groceries {
+      noted = loads.filter(load => load.food == grocery.food).flat_map(load => load.lots)
+      frozen = grocery.supply.lots.filter(lot => {
+        was_at_home_frozen = lot.storage == :frozen and lot.origin.trip() is none
+        lot.freezing is some(it) and max(0, it.on) == night and not was_at_home_frozen
+      })
+
+      expect noted.size == frozen.size and frozen.all(lot => noted.has(lot))
+    }
+  }
+}
