@@ -80,6 +80,8 @@ Nothing is frozen unless you ask, and each choice can be taken back where it's s
   would keep. The packages have their own line and tick, are frozen on the day they count as bought,
   and once ticked stay frozen if the dinner is dropped. If they're ticked before the same food's
   fresh line, they're held for their dinner until that's ticked too, so the order doesn't matter.
+- **A note to freeze** is on the night and on the menu. What's to be frozen before the week begins
+  is noted on the first night, with its date.
 - **Saving what would spoil** is offered at its bar, and to any short dinner that it would help. The
   day is the latest of today, the week's first day, the day it counts as bought and its last dinner.
   Only what's left of that bar's packages, and good, after that day's dinner is frozen.
@@ -176,6 +178,11 @@ food is still thawed next week, and can't be frozen then. No correction under At
 or thawed line fresh, or a thawed one frozen. These are only tested: that just the packages you
 chose are frozen, which are offered, calling off a trip, and that packages which were ticked as
 thawed are held to their tick when their line is corrected.
+
+**A note tells you of any groceries that this week freezes.** It's proved that each such package is
+in a note with its day, on that night or else on the first. Its wording, and that it's drawn and
+printed, are only tested. What's under At home as in the freezer has no note, even if it got there
+when its trip was called off.
 
 **No dinner uses frozen groceries without a reminder to thaw them.** It's proved that the reminder
 is on the night before the dinner that they're thawed for, or on the week's first night for its own

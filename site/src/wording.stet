@@ -5,7 +5,7 @@ import ./rules/plan { Dinner, Plan }
 import ./rules/portions { Batch }
 import ./rules/supply { Lot, used_during }
 import ./rules/thawing { Thawing }
-import ./rules/to_freeze { Rescue }
+import ./rules/to_freeze { Load, Rescue }
 import ./rules/warnings { Lack, Remedy, Shortfall, Warning }
 
 const weekdays: List<Text> = [
@@ -98,6 +98,11 @@ pub fn groceries(lots: [Lot], day: Int, food: Food) -> Text {
 
   if loose > 0 { parts.push(amount(loose, food.unit)) }
   "{list(parts)} {if loose > 0 and food.unit == :item { "" } else { "of " }}{food.name}"
+}
+
+pub fn freezing(plan: Plan, load: Load) -> Text {
+  when = if load.day < 0 { " on {date(plan, load.day)}" } else { "" }
+  "Freeze {groceries(load.lots, load.day, load.food)}{when}"
 }
 
 pub fn rescue(plan: Plan, offer: Rescue) -> Text {

@@ -309,7 +309,7 @@ pub proof fn frozen_foods_have_notes(plan: Plan, forecast: Forecast, grocery: Gr
         and bought_to_freeze(forecast, night) returns bought
         and rescued_on(plan, forecast, night) returns rescued {
       any load in if lot.storage == :frozen { bought } else { rescued } {
-        load.food == grocery.food and load.lots.has(lot)
+        load.food == grocery.food and load.day == frozen.on and load.lots.has(lot)
       }
     }
   }

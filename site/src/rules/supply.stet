@@ -69,6 +69,7 @@ pub type Lot {
     frozen.is_in_order()
       and frozen.on <= @last_fresh_day()
       and @storage != :thawed
+      and (@storage == :frozen or 0 <= frozen.on < 7)
       and (@origin.bought_on() else frozen.on) <= frozen.on
   } else {
     @storage != :frozen

@@ -1,19 +1,49 @@
 // The groceries that a week puts in the freezer.
 import ./cookbook { Food }
 import ./days { Day }
-import ./forecast { Forecast }
+import ./forecast { Forecast, Grocery }
 import ./lanes { Lane }
 import ./plan { Plan }
 import ./supply { Lot }
 
-// Packages of one food that are frozen together.
-pub data Load { food: Food, lots: List<Lot> }
+// Packages of one food that are frozen together, on a day that may be before the week.
+pub data Load { food: Food, day: Int, lots: List<Lot> }
 
-pub fn bought_to_freeze(forecast: Forecast, day: Day) -> List<Load> {
-  forecast.groceries.filter_map(grocery => {
-    lots = grocery.supply.lots.filter(lot => lot.storage == :frozen and lot.freezing?.on == day)
-    if lots.is_empty() { none } else { Load { food: grocery.food, lots } }
-  })
+// The week's first night also carries what's ticked off before it.
+pub fn bought_to_freeze(forecast: Forecast, night: Day) -> List<Load> {
+  forecast.groceries.flat_map(grocery => loads_of(grocery, night)).sorted_by(load => load.day)
+}
+
+fn loads_of(grocery: Grocery, night: Day) -> List<Load> {
+  claim every lot in grocery.supply.lots {
+    if lot.storage == :frozen and lot.origin.bought_on() is some(day) and night == max(0, day) {
+      any load in result {
+        load.food == grocery.food and load.day == day and load.lots.has(lot)
+      }
+    }
+  }
+
+  lots = grocery.supply.lots.filter(lot => lot.storage == :frozen)
+  var loads = List<Load>()
+  for at, lot in lots {
+    invariant every load in loads {
+      load.food == grocery.food
+        and load.lots == lots.filter(it => it.origin.bought_on() == load.day)
+    }
+
+    invariant every done in lots[..at] {
+      if done.origin.bought_on() is some(day) and night == max(0, day) {
+        any load in loads { load.day == day }
+      }
+    }
+
+    day = lot.origin.bought_on() else continue
+    if night != max(0, day) or loads.any(load => load.day == day) { continue }
+    together = lots.filter(it => it.origin.bought_on() == day)
+    loads.push(Load { food: grocery.food, day, lots: together })
+  }
+
+  loads
 }
 
 // An offer to freeze packages that would spoil, after a day's dinner.
@@ -45,10 +75,10 @@ pub fn Rescue.apply(self, edit plan: Plan) {
 // What each food that's chosen for this night comes to, which may be nothing by now.
 pub fn rescued_on(plan: Plan, forecast: Forecast, day: Day) -> List<Load> {
   forecast.groceries.filter_map(grocery => {
-    if grocery.food.keeps_frozen is none { return none }
-    if not plan.nights[day].freezes.any(span => span.food == grocery.food.id) { return none }
+    is_chosen = grocery.food.keeps_frozen is not none
+      and plan.nights[day].freezes.any(span => span.food == grocery.food.id)
     lots = grocery.supply.lots.filter(lot => lot.storage != :frozen and lot.freezing?.on == day)
-    Load { food: grocery.food, lots }
+    if is_chosen or not lots.is_empty() { Load { food: grocery.food, day, lots } } else { none }
   })
 }
 

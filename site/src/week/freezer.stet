@@ -6,10 +6,8 @@ import ../state
 import ../wording
 
 pub view FreezerNotes(day: Day) {
-  for load in bought_to_freeze(state.forecast, day) key load.food.id {
-    <p class="chore">
-      <span class="what">"Freeze {wording.groceries(load.lots, day, load.food)}"</span>
-    </p>
+  for load in bought_to_freeze(state.forecast, day) key (load.food.id, load.day) {
+    <p class="chore"><span class="what">{wording.freezing(state.plan, load)}</span></p>
   }
   for load in rescued_on(state.plan, state.forecast, day) key load.food.id {
     <Rescued day={day} load={load}/>
@@ -43,7 +41,7 @@ view Rescued(day: Day, load: Load) {
     if load.lots.is_empty() {
       <span class="what muted">"None of that {load.food.name} is left to freeze"</span>
     } else {
-      <span class="what">"Freeze {wording.groceries(load.lots, day, load.food)}"</span>
+      <span class="what">{wording.freezing(state.plan, load)}</span>
     }
     <button
       class="link screen-only"
