@@ -1,5 +1,5 @@
-import test_tabs { css, open_tab, wait }
-import ../reading { menu, outcomes, totals, warnings }
+import test_tabs { BrowserTab, css, open_tab, wait }
+import ../reading { menu, outcomes, tick, totals, warnings }
 
 with test_tabs
 
@@ -32,6 +32,56 @@ test "the week can start on another day" {
   expect tab.is_visible("Mar 5 to Mar 11")
   expect menu(tab)[..4] == ["Beef chili", "Chicken soup", "-", "Roast chicken"]
   expect warnings(tab, 1) == ["Short by 2 portions. Chicken soup isn't cooked until Wednesday."]
+}
+
+fn with_ziti_on_tuesday() -> BrowserTab {
+  tab = open_tab("/")
+  for control in ["Change Tuesday's dinner", "Choose another"] { tab.click(control) }
+  tab.click(css(".reheat strong", text: "Baked ziti"))
+  tab
+}
+
+fn move_to_wednesday(tab: BrowserTab) {
+  tab.click("Family")
+  tab.type("First night", "2027-03-03")
+  tab.click("Move the week")
+}
+
+test "moving the week asks once before it plans past dinners again, and also speaks of any ticks" {
+  set_time_limit(5m)
+  has_ticks = each(false, true)
+  tab = with_ziti_on_tuesday()
+  if has_ticks {
+    tab.click("Shopping")
+    for name in tab.texts(css("#trip-0 .name")) { tick(tab, 0, name) }
+  }
+
+  wait(24h * 2)
+  before = tab.stored(:local, "plan")
+  var detail = "What was eaten then will count as uneaten, so correct At home afterwards."
+  if has_ticks {
+    detail += " The ticks of trips that get a new date will be cleared too."
+      + " If you still have any of that food, add it under At home."
+  }
+
+  for (answer, dates) in [("Cancel", "Mar 1 to Mar 7"), ("Move it", "Mar 3 to Mar 9")] {
+    move_to_wednesday(tab)
+    expect tab.is_visible("Monday and Tuesday are past, and will be planned again. Move the week?")
+    expect tab.is_visible(detail)
+    tab.click(answer)
+    expect tab.count(css("dialog")) == 0
+    expect (tab.stored(:local, "plan") == before) == (answer == "Cancel")
+    tab.click("Week")
+    expect tab.is_visible(dates)
+  }
+}
+
+test "moving the week asks nothing if no past dinner gets a new date, and nothing is ticked" {
+  tab = with_ziti_on_tuesday()
+  move_to_wednesday(tab)
+  expect tab.count(css("dialog")) == 0
+  tab.click("Week")
+  expect tab.is_visible("Mar 3 to Mar 9")
 }
 
 test "a copy brings back a plan that was cleared, and any other file is refused" {
