@@ -2,7 +2,7 @@
 import time
 import ./carried { amount_left, final_storage, has_the_groceries, has_the_leftovers, sealed_size }
 import ./cookbook { Amount, Count, Food, Hundredths }
-import ./days { Date, last_date, week_length }
+import ./days { Date, Day, last_date, week_length }
 import ./forecast { Forecast, Grocery }
 import ./freezing { Storage }
 import ./plan { Holding, Night, Plan, Stash, Stock }
@@ -225,5 +225,32 @@ pub fn move_week(edit plan: Plan, starts_on: Date) {
 
   plan.starts_on = starts_on
 }
+
+// What to ask about before the week is moved. Only the cook knows what has been eaten, so nothing
+// is put under At home for her, or taken from there.
+pub data Upset { past_dinners: List<Day>, clears_ticks: Bool, clears_freezing: Bool }
+
+pub fn upset_by_moving(plan: Plan, starts_on: Date, today: Int) -> Upset {
+  // A dinner that has been eaten is named just when its date isn't in the new week.
+  claim every day: Day {
+    keeps_its_date = 0 <= first_day(plan) + day - time.epoch_day(starts_on) < 7
+    was_eaten = day < today and plan.nights[day].dinner is not none
+    result.past_dinners.has(day) == (was_eaten and not keeps_its_date)
+  }
+
+  var moved = copy plan
+  move_week(edit moved, starts_on)
+  Upset {
+    past_dinners: [],
+    clears_ticks: count_ticks(moved) < count_ticks(plan),
+    clears_freezing: count_freezer_choices(moved) < count_freezer_choices(plan),
+  }
+}
+
+fn count_freezer_choices(plan: Plan) -> Int {
+  plan.nights.sum(night => night.freezes.size + night.thaws.size)
+}
+
+fn count_ticks(plan: Plan) -> Int { plan.nights.sum(night => night.ticks.size) }
 
 expect [-3, 6, 13, 14, 30].map(today => days_to_next_week(today)) == [7, 7, 7, 14, 28]

@@ -134,3 +134,25 @@ test "sealed packages of two sizes stay on two lines" {
   expect week_after(plan, 7).stock.map(stock => (stock.holding, stock.size?.units else 0))
     == [(Holding.sealed(2), 200), (Holding.sealed(2), 300)]
 }
+
+type Near = Int where -9 <= it <= 16
+
+test "moving the week serves no past dinner on another date, unless it's named first" (
+  week: Week,
+  first_night: Near,
+  today: Near,
+) {
+  plan = week.plan()
+  var moved = copy plan
+  move_week(edit moved, january(11 + first_night))
+  var redated = List<Day>()
+  for day, night in moved.nights {
+    was = moved.date_of(day).weekday() - 1
+    expect night.dinner == plan.nights[was].dinner
+    if night.dinner is not none and was < today and moved.date_of(day) != plan.date_of(was) {
+      redated.push(was)
+    }
+  }
+
+  expect upset_by_moving(plan, moved.starts_on, today).past_dinners == redated.sorted()
+}

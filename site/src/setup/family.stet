@@ -7,7 +7,7 @@ import widgets/dialog
 import widgets/toasts
 import ../rules/days { Date }
 import ../rules/household { set_people }
-import ../rules/next_week { move_week }
+import ../rules/next_week { move_week, upset_by_moving }
 import ../rules/opening { read_plan }
 import ../rules/plan { Plan }
 import ../state
@@ -67,11 +67,9 @@ view WeekStart() {
   </section>
 }
 
-// Only the cook knows whether a trip's food has been eaten, so it isn't put under At home for her.
 fn agrees_to_lose_ticks(first_night: Date) -> Bool {
-  var moved = copy state.plan
-  move_week(edit moved, first_night)
-  if count_freezer_choices(moved) < count_freezer_choices(state.plan) {
+  upset = upset_by_moving(state.plan, first_night, state.plan.day_of(state.today()))
+  if upset.clears_freezing {
     return await dialog.confirm(
       "Clear the ticks, freezing and thawing of nights that get a new date?",
       detail: "If you still have any of that food, check its place and its date under At home.",
@@ -79,19 +77,13 @@ fn agrees_to_lose_ticks(first_night: Date) -> Bool {
     )
   }
 
-  if count_ticks(moved) == count_ticks(state.plan) { return true }
+  if not upset.clears_ticks { return true }
   await dialog.confirm(
     "Clear the ticks of trips that get a new date?",
     detail: "If you still have any of that food, add it under At home.",
     accept: "Clear them",
   )
 }
-
-fn count_freezer_choices(plan: Plan) -> Int {
-  plan.nights.sum(night => night.freezes.size + night.thaws.size)
-}
-
-fn count_ticks(plan: Plan) -> Int { plan.nights.sum(night => night.ticks.size) }
 
 view Backup() {
   <section>
