@@ -230,7 +230,11 @@ read, and is proved to stay true when a food is saved. For other edits, it's onl
 **When the week is moved, a date that stays in it keeps its dinner, its evening and its ticks.**
 That's proved. Its list and its warnings may change, since the nights are in another order. The
 ticks of a trip that gets a new date are cleared, after asking, since the food may have been eaten.
-At home doesn't change, so correct it by hand for what past nights ate or left.
+
+**Moving the week asks first if a past night's dinner would get a new date.** Those nights are
+planned again, and what they ate counts as uneaten. At home doesn't change, so correct it by hand for
+what they ate or left. It's proved that just those nights are picked out, and eating out counts as a
+dinner. That the page names them, in one question with any ticks, is only tested.
 
 **Where the proofs stop.** They say nothing of a call that panics, as one would if a number or a
 date went out of range. They share the tables of paces and batch sizes with the code, and a test

@@ -238,10 +238,16 @@ pub fn upset_by_moving(plan: Plan, starts_on: Date, today: Int) -> Upset {
     result.past_dinners.has(day) == (was_eaten and not keeps_its_date)
   }
 
+  var past_dinners = List<Day>()
+  for day, night in plan.nights {
+    is_kept = 0 <= day - plan.day_of(starts_on) < week_length
+    if day < today and night.dinner is not none and not is_kept { past_dinners.push(day) }
+  }
+
   var moved = copy plan
   move_week(edit moved, starts_on)
   Upset {
-    past_dinners: [],
+    past_dinners,
     clears_ticks: count_ticks(moved) < count_ticks(plan),
     clears_freezing: count_freezer_choices(moved) < count_freezer_choices(plan),
   }

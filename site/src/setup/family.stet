@@ -11,6 +11,7 @@ import ../rules/next_week { move_week, upset_by_moving }
 import ../rules/opening { read_plan }
 import ../rules/plan { Plan }
 import ../state
+import ../wording
 import ./set_aside { SetAsideDownloads }
 
 pub view Family() {
@@ -50,7 +51,7 @@ view WeekStart() {
 
   fn save() {
     date = @first_night else return
-    if not await agrees_to_lose_ticks(date) { return }
+    if not await agrees_to_move(date) { return }
     state.change(plan => move_week(edit plan, date))
     toasts.show("The week now starts on {state.day_name(0)}.")
   }
@@ -67,21 +68,33 @@ view WeekStart() {
   </section>
 }
 
-fn agrees_to_lose_ticks(first_night: Date) -> Bool {
+fn agrees_to_move(first_night: Date) -> Bool {
   upset = upset_by_moving(state.plan, first_night, state.plan.day_of(state.today()))
-  if upset.clears_freezing {
+  (cleared, remedy) = if upset.clears_freezing {
+    ("ticks, freezing and thawing of nights", "check its place and its date")
+  } else {
+    ("ticks of trips", "add it")
+  }
+
+  clears_any = upset.clears_ticks or upset.clears_freezing
+  advice = "If you still have any of that food, {remedy} under At home."
+  if upset.past_dinners.is_empty() {
+    if not clears_any { return true }
     return await dialog.confirm(
-      "Clear the ticks, freezing and thawing of nights that get a new date?",
-      detail: "If you still have any of that food, check its place and its date under At home.",
+      "Clear the {cleared} that get a new date?",
+      detail: advice,
       accept: "Clear them",
     )
   }
 
-  if not upset.clears_ticks { return true }
+  nights = wording.list(upset.past_dinners.map(day => state.day_name(day)))
+  are = if upset.past_dinners.size == 1 { "is" } else { "are" }
+  var detail = "What was eaten then will count as uneaten, so correct At home afterwards."
+  if clears_any { detail += " The {cleared} that get a new date will be cleared too. {advice}" }
   await dialog.confirm(
-    "Clear the ticks of trips that get a new date?",
-    detail: "If you still have any of that food, add it under At home.",
-    accept: "Clear them",
+    "{nights} {are} past, and will be planned again. Move the week?",
+    detail: detail,
+    accept: "Move it",
   )
 }
 
