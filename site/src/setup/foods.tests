@@ -1,5 +1,5 @@
-import test_tabs { BrowserTab, css, open_tab, role }
-import ../reading { rows, shopping_list, tick }
+import test_tabs { BrowserTab, css, open_tab, role, wait }
+import ../reading { at_home, carried_over, lines, rows, shopping_list, tick }
 
 with test_tabs
 
@@ -78,6 +78,48 @@ test "cartons that are ticked off keep their size, and only the rest take the ne
   // This is how a typo is corrected.
   tick(tab, 0, "Chicken broth")
   expect shopping_list(tab, 0)[7] == "Chicken broth: 6 cartons of 2 cups (Need 12 cups)"
+}
+
+fn with_a_double_chili() -> BrowserTab {
+  tab = open_tab("/")
+  tab.type("How much to cook on Friday", "2 batches")
+  tab
+}
+
+fn celery(tab: BrowserTab) -> List<Text> { lines(tab, 0, "Celery") + lines(tab, 4, "Celery") }
+
+test "what a past list left unticked keeps the size that it had on that day" {
+  set_time_limit(5m)
+  tab = with_a_double_chili()
+  lists: List<Text> = [
+    "Celery: 1 bunch of 8 stalks (Need 4 stalks)",
+    "Celery: 1 bunch of 12 stalks (Need 8 stalks, less 4 stalks at home)",
+  ]
+  wait(24h * 3)
+  resize(tab, "Celery", "12")
+  expect celery(tab) == lists
+  wait(24h * 2)
+  resize(tab, "Celery", "6")
+  expect celery(tab) == lists
+  tab.reload()
+  expect celery(tab) == lists
+
+  // Ticking it off late changes nothing either.
+  tick(tab, 0, "Celery")
+  expect celery(tab) == lists
+  tick(tab, 0, "Celery")
+
+  wait(24h * 2)
+  resize(tab, "Carrots", "20")
+  expect carried_over(tab, "Celery") == ["8 stalks, open | Mar 15"]
+  expect at_home(tab, "Carrots") == ["2, open | Mar 15"]
+}
+
+test "today's trip takes a new size" {
+  set_time_limit(120s)
+  tab = with_a_double_chili()
+  resize(tab, "Celery", "12")
+  expect celery(tab) == ["Celery: 1 bunch of 12 stalks (Need 4 stalks)"]
 }
 
 test "a line at home keeps its size when it's edited, unless it becomes another food" {
