@@ -1,10 +1,11 @@
-import ./cookbook { Amount }
+import ./cookbook { Amount, Hundredths }
 import ./forecast { Forecast }
 import ./kitchen { cream, january, roast, small_plan }
 import ./next_week { week_after }
 import ./plan { Stash }
-import ./shopping { call_off_trip }
-import ./weeks { Week }
+import ./shopping { call_off_trip, trips }
+import ./supply { Origin }
+import ./weeks { Week, spoon }
 
 test "removing a dish also removes its leftovers, wherever they're wanted" {
   var plan = small_plan()
@@ -49,5 +50,50 @@ test "no new size changes a package that the family has, wherever it goes afterw
   for at, package_size in sizes {
     _ = save_food(edit plan, Food { ..copy plan.foods[at % 2], package_size })
     expect owned(plan, sequel) == owned(week.plan(), sequel)
+  }
+}
+
+type Today = Int where -2 <= it <= 9
+type Spoons = Int where 1 <= it <= 10
+data Resizing { today: Today, is_cream: Bool, spoons: Spoons }
+
+// How much has come into the house, by its food, where it came from and its size. A past list
+// counts as bought.
+fn brought_home(plan: Plan, today: Int) -> Map<(Int, Origin, Int), Int> {
+  var amounts = Map<(Int, Origin, Int), Int>()
+  for grocery in Forecast.of(plan).groceries {
+    for lot in grocery.supply.lots {
+      if lot.origin is :listed(trip) and trip >= today { continue }
+      size = if lot.origin == :open_at_home { 0 } else { Int(lot.size) }
+      amounts.get_or_insert((grocery.food.id, lot.origin, size), 0) += lot.amount
+    }
+  }
+
+  amounts
+}
+
+test "a new size changes nothing that's bought, ticked or not, and all that's still to buy" (
+  drawn: Week,
+  changes: [Resizing; 3],
+) {
+  var plan = each(drawn, drawn.with_more_freezing()).plan()
+  for Resizing { today, is_cream, spoons } in changes {
+    before = copy plan
+    package_size = Hundredths.units(spoons * spoon)
+    food = Food { ..copy plan.foods[if is_cream { 1 } else { 0 }], package_size }
+    _ = save_food(edit plan, food)
+    expect brought_home(plan, today) == brought_home(before, today)
+
+    were = trips(before, Forecast.of(before))
+    for at, trip in trips(plan, Forecast.of(plan)) {
+      if trip.day < today {
+        expect trip.to_buy.map(line => line.shown()) == were[at].to_buy.map(line => line.shown())
+        continue
+      }
+
+      for line in trip.to_buy.filter(it => it.food.id == food.id and not it.is_ticked()) {
+        expect line.shown().keys() == [package_size.units]
+      }
+    }
   }
 }
