@@ -47,6 +47,18 @@ enter it again. These were left open, and are decided here:
   the date in the form. They also get one if the line stays in the freezer, and a new food or a later
   date would let them outlast their tick.
 
+## Package sizes
+
+A past trip's unticked packages have the size that their food had on that trip's day, and keep it if
+you tick them later. Today's trip and later ones take a new size. If the unit changes, all unticked
+packages take the food's size, since their own was in the old unit. Packages that an earlier version
+saved have the size that their food had when it saved them.
+
+**To correct an old typo** on a past list, save the food with the right size and any other unit, and
+then save it again with its own unit. No amounts are converted, so nothing else changes, but every
+past list of that food takes that size. Ticked packages keep theirs, so untick them and tick them
+again. Under At home, remove the line and enter it again.
+
 ## Lunches
 
 A dinner that's cooked has **Lunches to pack**, from 0 to 20. The number follows its dinner when
@@ -123,7 +135,7 @@ of the rules below share these gaps:
 - A line under At home is good until its date, which you may have typed. If it's already open, its
   food's days open don't shorten that. The date that the form offers is only tested.
 - Only a tick records what you bought. The plan also counts on what a past list left unticked, and
-  that changes whenever you change a dinner or a package size.
+  that changes whenever you change a dinner.
 - If a tick has more than 99 packages to spare, or to put under At home when its trip is called off,
   the rest can be lost. That matters for food that's sold by the gram.
 
@@ -207,11 +219,11 @@ its trip on. Ticks that an earlier version saved keep from their trip. If an ear
 last until a dinner that it's for, the page asks first, and the list then asks again and says why.
 That question, that reason, and the dates of a trip that's called off are only tested.
 
-**Changing a package size never changes how much food you have.** That's proved of what's under At
-home or ticked off, this week and next. It doesn't hold yet for what you bought without ticking it
-(see REVIEWS.md). That packages keep their size when a line is edited or a trip is called off is
-only tested. To correct a typo, remove the line at home or untick it, and enter it again. Packages
-that an earlier version saved have the size that their food had then.
+**Changing only a package size never changes how much food you have, ticked or not.** That's proved
+of what's under At home or ticked off, this week and next. For the rest, it's proved that each list
+is in the size that its food had on that trip's day, and that a new size leaves past days' sizes as
+they were. That a past list then comes out the same, line for line, is only tested. So is that
+packages keep their size when a line is edited or a trip is called off.
 
 **A dish is called too slow just when it takes longer than its evening allows.** That's proved.
 

@@ -1,15 +1,16 @@
 // Changes to a plan's foods and recipes. Removing one also removes whatever refers to it.
+import time
 import ./cookbook { Food, Recipe }
 import ./freezing { Storage }
-import ./plan { Plan, Tick }
-import ./planned { amount_in, ticked }
+import ./plan { EarlierSize, Plan, Tick }
+import ./planned { amount_in, days_until, size_on, ticked }
 import ./supply { Origin }
 
 // This is the id of something that isn't in the plan yet.
 pub const unsaved = 0
 
 // Returns the food's id.
-pub fn save_food(edit plan: Plan, food: Food) -> Int {
+pub fn save_food(edit plan: Plan, food: Food, today: time.Date) -> Int {
   claim if (old plan).has_distinct_foods() { plan.has_distinct_foods() }
   claim plan.foods.has(Food { ..food, id: result })
   claim every other in old plan.foods { other.id == food.id or plan.foods.has(other) }
@@ -28,9 +29,32 @@ pub fn save_food(edit plan: Plan, food: Food) -> Int {
     }
   }
 
+  // Past days keep the size that they had, unless it was in another unit. The rest take the new
+  // one.
+  claim if (old plan).food(food.id) is some(was) {
+    every day: Int {
+      if food.unit != was.unit {
+        size_on(plan, food, day) == food.package_size.units
+      } else if day < days_until(plan, today) or food.package_size == was.package_size {
+        size_on(plan, food, day) == size_on(old plan, was, day)
+      } else {
+        size_on(plan, food, day) == food.package_size.units
+      }
+    }
+  }
+
+  claim every other: Food, day: Int {
+    other.id == food.id or size_on(plan, other, day) == size_on(old plan, other, day)
+  }
+
   if plan.foods.find_where(other => other.id == food.id) is some(at) {
     was = replace(edit plan.foods[at], food)
-    if was.package_size != food.package_size { record_sizes(edit plan, was) }
+    if was.package_size != food.package_size {
+      record_sizes(edit plan, was)
+      retire_size(edit plan.earlier_sizes, was, today)
+    }
+
+    if was.unit != food.unit { plan.earlier_sizes.retain(it => it.food != food.id) }
     return food.id
   }
 
@@ -54,6 +78,15 @@ fn record_sizes(edit plan: Plan, food: Food) {
   for edit night in plan.nights { night.ticks = night.ticks.map(tick => with_size(tick, food)) }
 }
 
+fn retire_size(edit sizes: List<EarlierSize>, food: Food, today: time.Date) {
+  // A change can seem to be from the future, if a device's clock was wrong.
+  for edit earlier in sizes {
+    if earlier.food == food.id { earlier.changed_on = min(earlier.changed_on, today) }
+  }
+
+  sizes.push(EarlierSize { food: food.id, size: food.package_size, changed_on: today })
+}
+
 fn with_size(tick: Tick, food: Food) -> Tick {
   if tick.food == food.id { Tick { ..tick, size: tick.package_size(food) } } else { tick }
 }
@@ -61,6 +94,7 @@ fn with_size(tick: Tick, food: Food) -> Tick {
 pub fn remove_food(edit plan: Plan, id: Int) {
   plan.foods.retain(food => food.id != id)
   plan.stock.retain(stock => stock.food != id)
+  plan.earlier_sizes.retain(earlier => earlier.food != id)
   plan.forget_packages(span => span.food == id)
   for edit recipe in plan.recipes { recipe.ingredients.retain(line => line.food != id) }
 }

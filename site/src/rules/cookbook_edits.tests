@@ -1,7 +1,9 @@
+import json
 import ./cookbook { Amount, Hundredths }
 import ./forecast { Forecast }
-import ./kitchen { cream, january, roast, small_plan }
-import ./next_week { week_after }
+import ./kitchen { cook, cream, january, pasta, roast, small_plan }
+import ./next_week { move_week, week_after }
+import ./opening { read_plan }
 import ./plan { Stash }
 import ./shopping { call_off_trip, trips }
 import ./supply { Origin }
@@ -48,7 +50,7 @@ test "no new size changes a package that the family has, wherever it goes afterw
 ) {
   var plan = week.plan()
   for at, package_size in sizes {
-    _ = save_food(edit plan, Food { ..copy plan.foods[at % 2], package_size })
+    _ = save_food(edit plan, Food { ..copy plan.foods[at % 2], package_size }, january(14))
     expect owned(plan, sequel) == owned(week.plan(), sequel)
   }
 }
@@ -81,12 +83,12 @@ test "a new size changes nothing that's bought, ticked or not, and all that's st
     before = copy plan
     package_size = Hundredths.units(spoons * spoon)
     food = Food { ..copy plan.foods[if is_cream { 1 } else { 0 }], package_size }
-    _ = save_food(edit plan, food)
+    _ = save_food(edit plan, food, january(11 + today))
     expect brought_home(plan, today) == brought_home(before, today)
 
     were = trips(before, Forecast.of(before))
     for at, trip in trips(plan, Forecast.of(plan)) {
-      if trip.day < today {
+      if trip.day < today or before.foods.has(food) {
         expect trip.to_buy.map(line => line.shown()) == were[at].to_buy.map(line => line.shown())
         continue
       }
@@ -96,4 +98,39 @@ test "a new size changes nothing that's bought, ticked or not, and all that's st
       }
     }
   }
+}
+
+// The size that each day's trip would ask for, if every night shopped and cooked with cream.
+fn sizes_listed(take plan: Plan) -> List<Int> {
+  plan.foods[1].keeps_opened = 0
+  for edit night in plan.nights { (night.is_shopping_day, night.dinner) = (true, cook(pasta)) }
+  trips(plan, Forecast.of(plan)).flat_map(trip => trip.to_buy[0].shown().keys())
+}
+
+// Cream went from 2 to 3 on Wednesday, and then to 4 on Friday.
+fn twice_resized() -> Plan {
+  var plan = small_plan()
+  _ = save_food(edit plan, Food { ..copy plan.foods[1], package_size: 3.00 }, january(13))
+  _ = save_food(edit plan, Food { ..copy plan.foods[1], package_size: 4.00 }, january(15))
+  plan
+}
+
+test "a trip has its own date's size, even if it's added later or the week is moved" {
+  var plan = twice_resized()
+  expect sizes_listed(plan) == [200, 200, 300, 300, 400, 400, 400]
+  expect sizes_listed(week_after(plan, 7)) == List.filled(7, 400)
+  expect read_plan(json.encode(plan)) == plan
+  move_week(edit plan, january(9))
+  expect sizes_listed(plan) == [200, 200, 200, 200, 300, 300, 400]
+}
+
+test "with a new unit, past trips take the food's size too" {
+  var plan = twice_resized()
+  package_size: Amount = Hundredths.units(each(400, 500))
+  _ = save_food(edit plan, Food { ..copy plan.foods[1], package_size, unit: :cup }, january(16))
+  expect sizes_listed(plan) == List.filled(7, package_size.units)
+
+  // This is how an old typo is corrected.
+  _ = save_food(edit plan, Food { ..copy plan.foods[1], unit: :item }, january(16))
+  expect sizes_listed(plan) == List.filled(7, package_size.units)
 }

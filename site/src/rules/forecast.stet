@@ -2,12 +2,13 @@
 import ./cookbook { Food }
 import ./days { Day, last_day, week_length }
 import ./freezing { Storage, Thaw }
-import ./plan { Plan, Tick }
+import ./plan { Plan, Stock, Tick }
 import ./planned
 import ./portions { Batch, Helping, Ledger, Serving, is_rightly_left, serve }
 import ./spans { Span }
 import ./supply {
-  Bag, Lot, Origin, Packaging, Supply, packages_bagged, packages_listed, packages_unpacked, stocked,
+  Bag, Lot, Origin, PackageSize, Packaging, Supply, packages_bagged, packages_listed,
+  packages_unpacked, stocked,
 }
 
 pub data Grocery { food: Food, supply: Supply }
@@ -120,7 +121,7 @@ pub fn helpings_on(plan: Plan, day: Day) -> List<Helping> {
 // The supply starts from just what's at home, has each night's need of the food put to it, and
 // holds just what each trip has to buy or has ticked off.
 pub spec fn supplies(plan: Plan, food: Food, held: Supply) -> Bool {
-  held.packaging == planned.packaging(food)
+  planned.is_packaged(plan, food, held.packaging)
     and starts_from_home(plan, food, held.lots)
     and has_the_ticks(plan, food, held, 7)
     and (every trip in 0..7 { held.made_up_on[trip] == plan.made_up_on(trip) })
@@ -163,19 +164,27 @@ spec fn lists_the_rest(held: Supply) -> Bool {
   }
 }
 
-fn packaging_of(food: Food) -> Packaging {
+fn packaging_of(plan: Plan, food: Food) -> Packaging {
+  claim planned.is_packaged(plan, food, result)
+
+  var earlier_sizes: [PackageSize?; 7] = [none; 7]
+  for day in 0..week_length {
+    if plan.earlier_size(food.id, day) is some(size) { earlier_sizes[day] = size.units }
+  }
+
   Packaging {
     size: food.package_size.units,
     keeps_sealed: food.keeps_sealed,
     keeps_opened: food.keeps_opened,
     keeps_frozen: food.keeps_frozen,
+    earlier_sizes,
   }
 }
 
 pub fn follow(plan: Plan, food: Food) -> Supply {
   claim supplies(plan, food, result)
 
-  packaging = packaging_of(food)
+  packaging = packaging_of(plan, food)
   var made_up_on: [Day?; 7] = [none; 7]
   for trip in 0..week_length { made_up_on[trip] = plan.made_up_on(trip) }
 
@@ -244,7 +253,6 @@ fn need_on(plan: Plan, day: Day, food: Int) -> Size {
 }
 
 fn lots_at_home(plan: Plan, food: Food, packaging: Packaging, thaws: [Thaw]) -> List<Lot> {
-  proved require packaging == planned.packaging(food)
   claim starts_from_home(plan, food, result)
   claim every lot in result {
     lot.is_packed_as(packaging) and lot.is_untouched() and lot.origin.trip() is none
@@ -261,52 +269,73 @@ fn lots_at_home(plan: Plan, food: Food, packaging: Packaging, thaws: [Thaw]) -> 
         == planned.amount_in(plan.stock[..done], food, storage, size, planned.first_day(plan) + day)
     }
 
-    if stock.food != food.id { continue }
-    use_by = plan.day_of(stock.use_by)
-    span = Span { food: food.id, source: :home(stock.id), first: 0, count: 1 }
-    lots += match stock.holding {
-      :opened(amount) => List.filled(
-        1,
-        Lot(
-          :open_at_home,
-          amount.units,
-          use_by,
-          packaging,
-          storage: stock.storage,
-          span: span,
-          thaws: thaws,
-        ),
-      )
-      :sealed(count) => {
-        own = Packaging { ..packaging, size: stock.package_size(food).units }
-        List.filled_by(
-          count,
-          first => Lot(
-            :sealed_at_home,
-            own.size,
-            use_by,
-            own,
-            storage: stock.storage,
-            span: Span { ..span, first },
-            thaws: thaws,
-          ),
-        )
-      }
-    }
+    if stock.food == food.id { lots += lots_on_line(plan, food, packaging, stock, thaws) }
   }
 
   lots
 }
 
-spec fn are_as_bought(bags: [Bag], food: Food) -> Bool {
+fn lots_on_line(
+  plan: Plan,
+  food: Food,
+  packaging: Packaging,
+  stock: Stock,
+  thaws: [Thaw],
+) -> List<Lot> {
+  proved require stock.food == food.id
+  claim every lot in result {
+    lot.is_packed_as(packaging) and lot.is_untouched() and lot.origin.trip() is none
+  }
+
+  claim every storage: Storage, size: Int?, day: Int {
+    is_alike = stock.storage == storage and planned.days_until(plan, stock.use_by) == day
+    stocked(result, storage, size, day)
+      == if is_alike { planned.held(stock, food, size) } else { 0 }
+  }
+
+  use_by = plan.day_of(stock.use_by)
+  span = Span { food: food.id, source: :home(stock.id), first: 0, count: 1 }
+  match stock.holding {
+    :opened(amount) => List.filled(
+      1,
+      Lot(
+        :open_at_home,
+        amount.units,
+        use_by,
+        packaging,
+        storage: stock.storage,
+        span: span,
+        thaws: thaws,
+      ),
+    )
+    :sealed(count) => {
+      own = Packaging { ..packaging, size: stock.package_size(food).units }
+      List.filled_by(
+        count,
+        first => Lot(
+          :sealed_at_home,
+          own.size,
+          use_by,
+          own,
+          storage: stock.storage,
+          span: Span { ..span, first },
+          thaws: thaws,
+        ),
+      )
+    }
+  }
+}
+
+spec fn are_as_bought(bags: [Bag], plan: Plan, food: Food) -> Bool {
   every bag in bags {
-    bag.sample.is_untouched()
-      and every made_up_on: [Day?; 7] { bag.sample.is_kept_as(planned.packaging(food), made_up_on) }
+    bag.sample.is_untouched() and every packaging: Packaging, made_up_on: [Day?; 7] {
+      if planned.is_packaged(plan, food, packaging) { bag.sample.is_kept_as(packaging, made_up_on) }
+    }
   }
 }
 
 fn bags_of(plan: Plan, food: Food, thaws: [Thaw]) -> List<Bag> {
-  claim are_as_bought(result, food)
+  claim are_as_bought(result, plan, food)
   claim every origin: Origin, storage: Storage, size: Int {
     packages_bagged(result, origin, storage, size)
       == planned.ticked(plan, food, origin, storage, size)
@@ -328,7 +357,7 @@ fn bags_of(plan: Plan, food: Food, thaws: [Thaw]) -> List<Bag> {
 
 fn bags_from(plan: Plan, food: Food, trip: Day, thaws: [Thaw]) -> List<Bag> {
   proved require plan.nights[trip].is_shopping_day
-  claim are_as_bought(result, food)
+  claim are_as_bought(result, plan, food)
   claim every origin: Origin, storage: Storage, size: Int {
     packages_bagged(result, origin, storage, size)
       == if origin.trip() == trip { planned.ticked(plan, food, origin, storage, size) } else { 0 }
@@ -336,7 +365,7 @@ fn bags_from(plan: Plan, food: Food, trip: Day, thaws: [Thaw]) -> List<Bag> {
 
   var bags = List<Bag>()
   for at, tick in plan.nights[trip].ticks {
-    invariant are_as_bought(bags, food)
+    invariant are_as_bought(bags, plan, food)
     invariant every origin: Origin, storage: Storage, size: Int {
       packages_bagged(bags, origin, storage, size) == plan.nights[trip].ticks[..at].sum(
         done => packages_of(plan, food, trip, done, origin, storage, size)
@@ -375,7 +404,7 @@ spec fn packages_of(
 // Packages that the cook has chosen something for get a bag of their own.
 fn bags_in(plan: Plan, food: Food, trip: Day, tick: Tick, whole: Span, thaws: [Thaw]) -> List<Bag> {
   proved require tick.food == food.id and whole.count == tick.packages
-  claim are_as_bought(result, food)
+  claim are_as_bought(result, plan, food)
   claim every origin: Origin, storage: Storage, size: Int {
     packages_bagged(result, origin, storage, size)
       == packages_of(plan, food, trip, tick, origin, storage, size)
@@ -401,7 +430,7 @@ fn bags_in(plan: Plan, food: Food, trip: Day, tick: Tick, whole: Span, thaws: [T
 
 fn sample_of(plan: Plan, food: Food, trip: Day, tick: Tick, span: Span, thaws: [Thaw]) -> Lot {
   bought_on = plan.bought_on(trip, tick)
-  own = Packaging { ..packaging_of(food), size: tick.package_size(food).units }
+  own = Packaging { ..packaging_of(plan, food), size: tick.package_size(food).units }
   Lot(
     :ticked(trip, bought_on),
     own.size,

@@ -30,12 +30,13 @@ test "all the food that doesn't last until next week is shown to spoil" (drawn: 
   lanes = lanes_of(Forecast.of(plan))
   for at, larder in week.larders {
     fridge = week.fridge(at)
-    var ticked = List<Packs>()
+    var ticked = List<Packs>(), listed = 0
     for day, evening in week.evenings {
       if evening.shops { ticked += larder.ticks[day].map(tick => tick.packs) }
+      listed += larder.size_on(day) * fridge.days[day].lines.sum(line => line.listed)
     }
 
-    had = larder.size * fridge.days.sum(day => day.lines.sum(line => line.listed))
+    had = listed
       + ticked.sum(packs => packs.count * larder.size_of(packs))
       + larder.shelf.sum(shelved => match shelved {
         :open(spoons, _, _) => spoons

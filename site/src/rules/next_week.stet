@@ -6,7 +6,7 @@ import ./days { Date, Day, last_date, week_length }
 import ./forecast { Forecast, Grocery }
 import ./freezing { Storage }
 import ./plan { Holding, Night, Plan, Stash, Stock }
-import ./planned { amount_in, first_day, packaging }
+import ./planned { amount_in, first_day, is_packaged }
 import ./portions { Ledger }
 import ./supply { Lot }
 import ./thawing { thaw_limit }
@@ -66,7 +66,10 @@ spec fn are_distinct(groceries: [Grocery]) -> Bool {
 
 fn carry_groceries(edit next: Plan, plan: Plan, groceries: [Grocery], days: Int) {
   proved require days >= 7 and next.stock.is_empty()
-  proved require every grocery in groceries { grocery.supply.packaging == packaging(grocery.food) }
+  proved require every grocery in groceries {
+    is_packaged(plan, grocery.food, grocery.supply.packaging)
+  }
+
   claim only_stocked(old next, next)
   claim if are_distinct(groceries) { has_the_groceries(next.stock, plan, groceries, days) }
 
@@ -94,7 +97,7 @@ spec fn only_stocked(before: Plan, after: Plan) -> Bool {
 }
 
 fn carry_food(edit next: Plan, plan: Plan, grocery: Grocery, days: Int) {
-  proved require days >= 7 and grocery.supply.packaging == packaging(grocery.food)
+  proved require days >= 7 and is_packaged(plan, grocery.food, grocery.supply.packaging)
   claim only_stocked(old next, next)
   claim every food: Food, storage: Storage, size: Int?, date: Int {
     gains(

@@ -14,7 +14,7 @@ type Pick = Int where 0 <= it < 11
 
 fn save(edit plan: Plan, kind: Kind, id: Int) {
   match kind {
-    :food => _ = save_food(edit plan, Food { ..small_plan().foods[0], id })
+    :food => _ = save_food(edit plan, Food { ..small_plan().foods[0], id }, january(14))
     :recipe => save_recipe(edit plan, Recipe { ..small_plan().recipes[0], id })
     :person => {
       names = plan.people.map(person => person.name) + ["Number {plan.next_id}"]

@@ -99,6 +99,10 @@ pub type Leftovers = Int where 1 <= it <= 999, "Enter from 1 to 999 portions."
 // Cooked portions that are at home as the week begins.
 pub data Stash { key id: Int, recipe: Int, portions: Leftovers, cooked_on: Date, is_frozen: Bool }
 
+// The size that a food was sold in until it was changed.
+pub data EarlierSize { food: Int, size: Amount, changed_on: time.Date }
+
+// `earlier_sizes` has the oldest first.
 pub data Plan {
   starts_on: Date,
   nights: List<Night> = List.filled(week_length, Night {}),
@@ -108,6 +112,7 @@ pub data Plan {
   stock: List<Stock> = [],
   stash: List<Stash> = [],
   next_id: Int = 1,
+  earlier_sizes: List<EarlierSize> = [],
 } where nights.size == week_length
 
 pub Plan is Json
@@ -139,6 +144,11 @@ pub fn Plan.recipe(self, id: Int) -> Recipe? {
 
 pub fn Plan.recipe_of(self, dinner: Dinner) -> Recipe? { @recipe(try dinner.dish()) }
 pub fn Plan.food(self, id: Int) -> Food? { @foods.first_where(food => food.id == id) }
+
+// The size that a food was sold in on a day, if that has been changed since.
+pub fn Plan.earlier_size(self, food: Int, day: Int) -> Amount? {
+  @earlier_sizes.first_where(it => it.food == food and day < @day_of(it.changed_on))?.size
+}
 
 pub fn Plan.date_of(self, day: Int) -> time.Date {
   claim time.epoch_day(result) == time.epoch_day(@starts_on) + day

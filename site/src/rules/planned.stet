@@ -163,11 +163,18 @@ pub spec fn ticked_off(plan: Plan, day: Day, food: Food, to_freeze: Bool, size: 
   })
 }
 
-pub spec fn packaging(food: Food) -> Packaging {
-  Packaging {
-    size: food.package_size.units,
-    keeps_sealed: food.keeps_sealed,
-    keeps_opened: food.keeps_opened,
-    keeps_frozen: food.keeps_frozen,
-  }
+// A food's size on a day is the one that the next change replaced, or else the one that it has now.
+pub spec fn size_on(plan: Plan, food: Food, day: Int) -> Int {
+  next = plan.earlier_sizes.first_where(
+    it => it.food == food.id and days_until(plan, it.changed_on) > day
+  )
+  (next?.size else food.package_size).units
+}
+
+pub spec fn is_packaged(plan: Plan, food: Food, packaging: Packaging) -> Bool {
+  packaging.size == food.package_size.units
+    and packaging.keeps_sealed == food.keeps_sealed
+    and packaging.keeps_opened == food.keeps_opened
+    and packaging.keeps_frozen == food.keeps_frozen
+    and every trip in 0..7 { packaging.size_on(trip) == size_on(plan, food, trip) }
 }

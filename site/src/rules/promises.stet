@@ -168,7 +168,8 @@ spec fn to_buy(plan: Plan, grocery: Grocery, trip: Trip, to_freeze: Bool) -> Int
   range_list(0, 7).sum(day => to_buy_for(plan, grocery, trip, to_freeze, day))
 }
 
-// A night's need, less what's at home or ticked off and is good that night, in whole packages.
+// A night's need, less what's at home or ticked off and is good that night, in whole packages of
+// the size that the food had on the trip's day.
 // Nothing is bought that would have gone off by then, and nothing is bought to freeze unless the
 // cook asked for that and fresh food wouldn't keep.
 spec fn to_buy_for(plan: Plan, grocery: Grocery, trip: Trip, to_freeze: Bool, day: Int) -> Int {
@@ -179,7 +180,7 @@ spec fn to_buy_for(plan: Plan, grocery: Grocery, trip: Trip, to_freeze: Bool, da
   is_frozen = not keeps_fresh and keeps_frozen and planned.may_freeze(plan, day, food.id)
   if not (if to_freeze { is_frozen } else { keeps_fresh }) { return 0 }
   missing = planned.need(plan, day, food.id) - on_hand(grocery.supply.lots, day, trip.day)
-  max(0, missing).ceil_div(food.package_size.units)
+  max(0, missing).ceil_div(planned.size_on(plan, food, trip.day))
 }
 
 proof fn adds_up_its_dinners(plan: Plan, grocery: Grocery, trip: Trip, to_freeze: Bool) {

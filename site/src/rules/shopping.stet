@@ -1,11 +1,11 @@
 // The shopping list for each trip.
 import time
-import ./cookbook { Count, Food }
+import ./cookbook { Amount, Count, Food }
 import ./days { Day, last_date, week_length }
 import ./forecast { Forecast, Grocery }
 import ./household { save_stock }
 import ./plan { Plan, Stock, Tick }
-import ./planned { days_until, ticked_off }
+import ./planned { days_until, size_on, ticked_off }
 import ./spans { Span }
 import ./supply { Purchase, max_surplus }
 
@@ -14,6 +14,7 @@ pub data Line {
   to_freeze: Bool,  // Packages that are bought to freeze have a line of their own.
   purchase: Purchase,
   left_to_buy: Int,      // How many of the purchase's packages the shopper is asked for.
+  size: Amount,          // Of each of those.
   wanted_on: List<Int>,  // The nights that those have to last until, in order.
   ticks: List<Tick>,
   fresh_beside: Int,            // For a line to freeze, how many packages the fresh one has.
@@ -35,11 +36,7 @@ pub fn Line.bought(self) -> Map<Int, Int> {
 
 // The packages that it shows, by size. A line that's ticked off shows all that was bought.
 pub fn Line.shown(self) -> Map<Int, Int> {
-  if @is_ticked() {
-    @bought()
-  } else {
-    count_by_size([(@left_to_buy, Int(@food.package_size.units))])
-  }
+  if @is_ticked() { @bought() } else { count_by_size([(@left_to_buy, Int(@size.units))]) }
 }
 
 // Takes pairs of a count and a size.
@@ -193,6 +190,7 @@ fn line_for(plan: Plan, grocery: Grocery, day: Day, next_trip: Int, to_freeze: B
   claim if result is some(line) {
     line.has_its_ticks(plan, day)
       and line.food == grocery.food
+      and line.size.units == size_on(plan, grocery.food, day)
       and line.to_freeze == to_freeze
       and line.purchase.packages >= line.left_to_buy >= 0
   }
@@ -205,6 +203,7 @@ fn line_for(plan: Plan, grocery: Grocery, day: Day, next_trip: Int, to_freeze: B
     to_freeze,
     purchase,
     left_to_buy: supply.left_to_buy(day, to_freeze: to_freeze),
+    size: plan.earlier_size(food.id, day) else food.package_size,
     wanted_on: supply.wanted_on(day, to_freeze),
     ticks: plan.nights[day].ticks.filter(
       tick => tick.food == food.id and tick.is_to_freeze() == to_freeze
@@ -229,14 +228,13 @@ pub fn tick_off(edit plan: Plan, day: Day, line: Line, today: time.Date) {
   claim every size: Int {
     ticked_off(plan, day, line.food, line.to_freeze, size)
       == ticked_off(old plan, day, line.food, line.to_freeze, size)
-        + if size == line.food.package_size.units { line.left_to_buy } else { 0 }
+        + if size == line.size.units { line.left_to_buy } else { 0 }
   }
 
-  size = line.food.package_size
   plan.nights[day].ticks.push(Tick {
     food: line.food.id,
     packages: line.left_to_buy,
-    size,
+    size: line.size,
     ticked_on: today,
     purpose: if line.to_freeze { :to_freeze } else { :fresh },
     fresh_beside: line.fresh_beside,

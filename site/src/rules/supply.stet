@@ -7,12 +7,20 @@ import ./spans { Span }
 // Each sealed package is followed by itself, so there is a limit, as there is under At home.
 pub const max_surplus = 99
 
+pub type PackageSize = Size where it > 0
+
+// `earlier_sizes` has the size that it was sold in on each of the week's days, if that's another.
 pub data Packaging {
   size: Size,
   keeps_sealed: KeepingTime,
   keeps_opened: KeepingTime,
   keeps_frozen: FrozenTime? = none,
+  earlier_sizes: [PackageSize?; 7] = [none; 7],
 } where size > 0
+
+pub fn Packaging.size_on(self, trip: Int) -> PackageSize {
+  if @earlier_sizes.get(trip) is some(some(size)) { size } else { @size }
+}
 
 // How long a sealed package keeps from the day that it's bought.
 pub spec fn Packaging.keeps(self, storage: Storage) -> Int {
@@ -235,7 +243,7 @@ pub spec fn used_on(lots: [Lot], day: Int) -> Int {
 
 pub spec fn packages_listed(lots: [Lot], trip: Int, to_freeze: Bool, packaging: Packaging) -> Int {
   lots.sum(lot => if lot.origin is :listed(_) and lot.is_bought(trip, to_freeze) {
-    Int(lot.amount / packaging.size)
+    Int(lot.amount / packaging.size_on(trip))
   } else {
     0
   })
@@ -460,7 +468,7 @@ pub spec fn Demand.packages(self, trip: Int, to_freeze: Bool, packaging: Packagi
   claim @need != @found or result == 0
 
   is_asked = @trip == trip and @to_freeze(packaging) == to_freeze
-  if is_asked { (@need - @found).ceil_div(packaging.size) } else { 0 }
+  if is_asked { (@need - @found).ceil_div(packaging.size_on(trip)) } else { 0 }
 }
 
 pub type Supply {
@@ -542,7 +550,7 @@ pub spec fn Supply.is_ready_for(self, day: Int, trip: Int) -> Bool {
 pub spec fn Lot.is_packed_as(self, packaging: Packaging) -> Bool {
   @keeps_opened == packaging.keeps_opened
     and (@origin == :open_at_home or @uses.size > 0 or @amount == @size)
-    and (@origin is not :listed(_) or @size == packaging.size)
+    and (if @origin is :listed(trip) { @size == packaging.size_on(trip) } else { true })
     and if @origin.trip() is some(trip) { 0 <= trip < 7 and @amount % @size == 0 } else { true }
 }
 
@@ -628,8 +636,8 @@ pub fn Supply.provide(
     bought.origin is :listed(on)
       and trip == on
       and (bought.storage == :frozen) == not will_keep
-      and bought.amount % @packaging.size == 0
-      and missing <= bought.amount < missing + @packaging.size
+      and bought.amount % @packaging.size_on(on) == 0
+      and missing <= bought.amount < missing + @packaging.size_on(on)
       and bought.left == bought.amount - missing
   }
 
@@ -745,13 +753,13 @@ fn listed_for(
   claim result.origin == :listed(trip) and result.storage == storage and result.use_by == use_by
   claim result.uses == [use] and result.is_packed_as(packaging)
   claim result.freezing is none or storage == :frozen
-  claim result.amount / packaging.size == use.amount.ceil_div(packaging.size)
-  claim result.amount % packaging.size == 0 and result.amount < use.amount + packaging.size
+  claim result.amount / result.size == use.amount.ceil_div(result.size)
+  claim result.amount % result.size == 0 and result.amount < use.amount + result.size
 
-  count = use.amount.ceil_div(packaging.size)
+  own = Packaging { ..packaging, size: packaging.size_on(trip) }
+  count = use.amount.ceil_div(own.size)
   span = if storage == :fresh { next.map(it => Span { ..it, count }) } else { none }
-  var lot =
-    Lot(:listed(trip), count * packaging.size, use_by, packaging, storage: storage, span: span)
+  var lot = Lot(:listed(trip), count * own.size, use_by, own, storage: storage, span: span)
   _ = lot.draw(use.day, use.amount)
   lot
 }

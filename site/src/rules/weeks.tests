@@ -3,7 +3,7 @@ import ./cookbook { Amount, Hundredths, Scale }
 import ./days { Day }
 import ./freezing { Storage }
 import ./kitchen { chicken, cook, cream, january, pasta, roast, small_plan, soup }
-import ./plan { Holding, Plan, Stash, Stock, Tick }
+import ./plan { EarlierSize, Holding, Plan, Stash, Stock, Tick }
 import ./spans { Purpose, Source, Span }
 
 // Food is counted in spoons, each of which is this many hundredths of its unit.
@@ -41,9 +41,12 @@ pub type Line = shelf(Number) | fresh(trip: Day) | to_freeze(trip: Day)
 pub data Chosen { night: Day, line: Line, first: Number, count: Few }
 type Choices = List<Chosen> where it.size <= 4
 
+pub data Resized { from: Spoons, on: Day }
+
 // All about one food. `ticks` has the packages that were ticked off on each day.
 pub data Larder {
   size: Spoons,
+  resized: Resized?,
   keeps_sealed: Days,
   keeps_opened: Days,
   keeps_frozen: FrozenDays?,
@@ -54,6 +57,10 @@ pub data Larder {
 }
 
 pub fn Larder.size_of(self, packs: Packs) -> Int { packs.size else @size }
+
+pub fn Larder.size_on(self, trip: Day) -> Int {
+  if @resized is some(it) and trip < it.on { it.from } else { @size }
+}
 
 pub data Tub { dish: Dish, portions: Few, cooked_on: NearDay, is_frozen: Bool }
 
@@ -97,6 +104,11 @@ fn stock_up(edit plan: Plan, at: Size, larder: Larder) {
   plan.foods[at].keeps_sealed = larder.keeps_sealed
   plan.foods[at].keeps_opened = larder.keeps_opened
   plan.foods[at].keeps_frozen = larder.keeps_frozen
+  if larder.resized is some(Resized { from, on }) {
+    size = Hundredths.units(from * spoon)
+    plan.earlier_sizes.push(EarlierSize { food, size, changed_on: january(11 + on) })
+  }
+
   for day, ticked in larder.ticks {
     for tick in ticked {
       (packages, ticked_on) = (tick.packs.count, tick.on.map(on => plan.date_of(on)))
@@ -379,7 +391,8 @@ fn Fridge.bring_home(edit self, larder: Larder, trip: Day) {
 
 fn Fridge.buy(edit self, larder: Larder, day: Day, trip: Day, may_freeze: Bool) {
   good_until = trip + larder.keeps_sealed
-  item = Item { good_until, is_sealed: true, spoons: larder.size, trip, is_listed: true }
+  spoons = larder.size_on(trip)
+  item = Item { good_until, is_sealed: true, spoons, trip, is_listed: true }
   ticked = larder.ticks[trip].filter(tick => not tick.to_freeze).sum(tick => tick.packs.count)
   if day <= good_until {
     @items.push(Item { ..item, label: (Line.fresh(trip), ticked + @days[trip].lines[0].listed) })

@@ -90,7 +90,10 @@ fn agrees_to_move(first_night: Date) -> Bool {
   nights = wording.list(upset.past_dinners.map(day => state.day_name(day)))
   are = if upset.past_dinners.size == 1 { "is" } else { "are" }
   var detail = "What was eaten then will count as uneaten, so correct At home afterwards."
-  if clears_any { detail += " The {cleared} that get a new date will be cleared too. {advice}" }
+  if clears_any {
+    detail += " The {cleared} that get a new date will be cleared too. {advice}"
+  }
+
   await dialog.confirm(
     "{nights} {are} past, and will be planned again. Move the week?",
     detail: detail,
@@ -161,7 +164,12 @@ fn Replacement.of(self, take plan: Plan) -> Plan {
   empty = Plan { starts_on: plan.starts_on, next_id: plan.next_id }
   match self {
     :empty => empty
-    :cookbook => Plan { ..empty, foods: plan.foods, recipes: plan.recipes }
+    :cookbook => Plan {
+      ..empty,
+      foods: plan.foods,
+      earlier_sizes: plan.earlier_sizes,
+      recipes: plan.recipes,
+    }
     :other(other) => other
   }
 }

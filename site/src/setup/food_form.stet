@@ -47,7 +47,8 @@ pub view FoodForm(food: Food, on.save: Int, on.cancel) {
       keeps_frozen: @frozen,
     }
 
-    on.save(state.change(plan => save_food(edit plan, entered)))
+    today = state.today()
+    on.save(state.change(plan => save_food(edit plan, entered, today)))
   }
 
   <FormModal
