@@ -167,18 +167,28 @@ spec fn lists_the_rest(held: Supply) -> Bool {
 fn packaging_of(plan: Plan, food: Food) -> Packaging {
   claim planned.is_packaged(plan, food, result)
 
-  var earlier_sizes: [PackageSize?; 7] = [none; 7]
-  for day in 0..week_length {
-    if plan.earlier_size(food.id, day) is some(size) { earlier_sizes[day] = size.units }
-  }
-
   Packaging {
     size: food.package_size.units,
     keeps_sealed: food.keeps_sealed,
     keeps_opened: food.keeps_opened,
     keeps_frozen: food.keeps_frozen,
-    earlier_sizes,
+    daily_sizes: daily_sizes(plan, food),
   }
+}
+
+fn daily_sizes(plan: Plan, food: Food) -> [PackageSize; 7]? {
+  claim every day in 0..7 {
+    (result?.get(day) else food.package_size.units) == planned.size_on(plan, food, day)
+  }
+
+  // Most foods haven't changed since the week began, and every offer follows them all again.
+  if plan.earlier_size(food.id, 0) is none { return none }
+  var sizes: [PackageSize; 7] = [food.package_size.units; 7]
+  for day in 0..week_length {
+    sizes[day] = (plan.earlier_size(food.id, day) else food.package_size).units
+  }
+
+  sizes
 }
 
 pub fn follow(plan: Plan, food: Food) -> Supply {

@@ -9,18 +9,16 @@ pub const max_surplus = 99
 
 pub type PackageSize = Size where it > 0
 
-// `earlier_sizes` has the size that it was sold in on each of the week's days, if that's another.
+// `daily_sizes` has its size on each of the week's days, if that has changed since the first.
 pub data Packaging {
   size: Size,
   keeps_sealed: KeepingTime,
   keeps_opened: KeepingTime,
   keeps_frozen: FrozenTime? = none,
-  earlier_sizes: [PackageSize?; 7] = [none; 7],
+  daily_sizes: [PackageSize; 7]? = none,
 } where size > 0
 
-pub fn Packaging.size_on(self, trip: Int) -> PackageSize {
-  if @earlier_sizes.get(trip) is some(some(size)) { size } else { @size }
-}
+pub fn Packaging.size_on(self, trip: Int) -> PackageSize { @daily_sizes?.get(trip) else @size }
 
 // How long a sealed package keeps from the day that it's bought.
 pub spec fn Packaging.keeps(self, storage: Storage) -> Int {
