@@ -44,8 +44,8 @@ enter it again. These were left open, and are decided here:
 
 - A thawed line stays thawed if its food is changed.
 - If only some of a line's packages were ticked, those get a line of their own, and the rest have
-  the date in the form. They also get one if the line stays in the freezer, and a new food or a later
-  date would let them outlast their tick.
+  the date in the form. They also get one if the line isn't taken out of the freezer, but a new food
+  or date would let them escape their tick.
 
 ## Package sizes
 
@@ -136,6 +136,8 @@ of the rules below share these gaps:
   food's days open don't shorten that. The date that the form offers is only tested.
 - Only a tick records what you bought. The plan also counts on what a past list left unticked, and
   that changes whenever you change a dinner.
+- Past nights follow the plan too. Removing a person or a recipe in midweek changes what they're
+  taken to have eaten, without asking.
 - If a tick has more than 99 packages to spare, or to put under At home when its trip is called off,
   the rest can be lost. That matters for food that's sold by the gram.
 
@@ -244,9 +246,9 @@ That's proved. Its list and its warnings may change, since the nights are in ano
 ticks of a trip that gets a new date are cleared, after asking, since the food may have been eaten.
 
 **Moving the week asks first if a past night's dinner would get a new date.** Those nights are
-planned again, and what they ate counts as uneaten. At home doesn't change, so correct it by hand for
-what they ate or left. It's proved that just those nights are picked out, and eating out counts as a
-dinner. That the page names them, in one question with any ticks, is only tested.
+planned again, and what they ate counts as uneaten. At home doesn't change, so correct it by hand
+for what they ate or left. Eating out counts as a dinner. It's proved that just those nights are
+picked out. That the page names them, in one question with any ticks, is only tested.
 
 **Where the proofs stop.** They say nothing of a call that panics, as one would if a number or a
 date went out of range. They share the tables of paces and batch sizes with the code, and a test
@@ -297,8 +299,9 @@ check what each offer adds to the lists, and that it causes no warning.
 
 site/src/rules has the rules, with no vars or views. Begin at forecast.stet, which feeds a plan to
 portions.stet and supply.stet. to_freeze.stet and thawing.stet have the freezer's offers and
-reminders, and spans.stet says how a plan names the packages that they're about. state.stet saves
-the plan, and week/, lists/ and setup/ draw it.
+reminders, and spans.stet says how a plan names the packages that they're about. household.stet has
+the rules for correcting a line at home. state.stet saves the plan, and week/, lists/ and setup/
+draw it.
 
 For the proofs, begin at promises.stet, which states the brief's rules for a whole plan.
 planned.stet and carried.stet say what a plan means and what it should leave to next week. They

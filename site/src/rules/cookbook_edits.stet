@@ -29,8 +29,7 @@ pub fn save_food(edit plan: Plan, food: Food, today: time.Date) -> Int {
     }
   }
 
-  // Past days keep the size that they had, unless it was in another unit. The rest take the new
-  // one.
+  // Past days keep the size that they had, unless it was in another unit. The rest take this one.
   claim if (old plan).food(food.id) is some(was) {
     every day: Int {
       if food.unit != was.unit {

@@ -14,6 +14,7 @@ pub fn offered_date(food: Food, is_open: Bool, is_frozen: Bool, today: time.Date
   max(first_date, min(today.plus_days(days) else last_date, last_date))
 }
 
+// A line that's in the plan already is corrected, so its storage and its limit come from there too.
 pub fn save_stock(edit plan: Plan, stock: Stock) {
   // No correction makes frozen or thawed food fresh, or puts thawed food back in the freezer.
   claim if (old plan.stock).first_where(it => it.id == stock.id) is some(was) {
@@ -43,6 +44,7 @@ pub fn save_stock(edit plan: Plan, stock: Stock) {
   add_by_limit(edit plan, line, List.filled_by(count, at => allowed.get(at) else was.thawed_until))
 }
 
+// Every package that had a limit still has one, and no later.
 fn stay_within(limits: [Date?], allowed: [Date?]) -> Bool {
   for at, limit in limits {
     if allowed.get(at) is some(some(last)) and not (limit is some(date) and date <= last) {

@@ -42,11 +42,13 @@ pub view StockForm(stock: Stock, on.close) {
     chosen = state.plan.food(@food) else return
     is_thawed = @storage == :thawed
     var offer = offered_date(chosen, @is_open or is_thawed, @storage == :frozen, state.today())
+
+    // Any packages that weren't ticked can keep longer than the rest.
     if is_thawed and not @limits.has(none) and @ticked_until is some(last) {
       offer = min(offer, last)
     }
 
-    if stock.id == unsaved or @use_by is some(date) and offer < date { @use_by = offer }
+    if stock.id == unsaved or (@use_by is some(date) and offer < date) { @use_by = offer }
   }
 
   fn save() {
