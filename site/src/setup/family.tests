@@ -84,6 +84,24 @@ test "moving the week asks nothing if no past dinner gets a new date, and nothin
   expect tab.is_visible("Mar 3 to Mar 9")
 }
 
+test "moving the week asks about a past night of eating out, unless it keeps its date" {
+  set_time_limit(120s)
+  tab = open_tab("/")
+  for control in ["Change Monday's dinner", "Choose another", "Eat out"] { tab.click(control) }
+  wait(24h)
+  tab.click("Family")
+  tab.type("First night", "2027-03-02")
+  tab.click("Move the week")
+  expect tab.is_visible("Monday is past, and will be planned again. Move the week?")
+  tab.click("Cancel")
+
+  tab.type("First night", "2027-02-27")
+  tab.click("Move the week")
+  expect tab.count(css("dialog")) == 0
+  tab.click("Week")
+  expect tab.is_visible("Feb 27 to Mar 5")
+}
+
 test "a copy brings back a plan that was cleared, and any other file is refused" {
   tab = open_tab("/?screen=family")
   tab.click("Download a copy")

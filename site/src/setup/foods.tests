@@ -115,6 +115,22 @@ test "what a past list left unticked keeps the size that it had on that day" {
   expect at_home(tab, "Carrots") == ["2, open | Mar 15"]
 }
 
+test "saving a food in another unit and back gives a past list its present size" {
+  set_time_limit(120s)
+  tab = open_tab("/")
+  wait(24h * 3)
+  resize(tab, "Celery", "12")
+  expect lines(tab, 0, "Celery") == ["Celery: 1 bunch of 8 stalks (Need 4 stalks)"]
+  for unit in ["cups", "stalks"] {
+    for control in ["Foods", "Edit Celery"] { tab.click(control) }
+    tab.type("Unit", unit)
+    tab.click("Save")
+  }
+
+  expect lines(tab, 0, "Celery") == ["Celery: 1 bunch of 12 stalks (Need 4 stalks)"]
+  expect lines(tab, 4, "Celery").is_empty()
+}
+
 test "today's trip takes a new size" {
   set_time_limit(120s)
   tab = with_a_double_chili()

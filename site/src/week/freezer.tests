@@ -396,3 +396,23 @@ test "beef that's ticked off before the week begins keeps its note to freeze, wi
   tab.click("Week")
   expect chores(tab) == ["Mon: {freeze}", "Thu: {thaw}"]
 }
+
+test "a dinner that grows after its beef is ticked off early has a second note to freeze" {
+  set_time_limit(5m)
+  tab = open_tab("/")
+  tab.click("Shop on Friday")
+  wait(24h * 5)
+  for control in ["Start next week", "Start it"] { tab.click(control) }
+  cook(tab, "Friday", "Tacos")
+  for control in ["Buy it on Monday and freeze it", "Shopping"] { tab.click(control) }
+  tick(tab, 0, "Ground beef, to freeze")
+  tab.click("Week")
+  tab.type("How much to cook on Friday", "2 batches")
+  expect chores(tab) == [
+    "Mon: Freeze 1 pack of Ground beef on Mar 6",
+    "Mon: Freeze 1 pack of Ground beef",
+    "Thu: Thaw 2 packs of Ground beef for Friday",
+  ]
+  expect lines(tab, 0, beef)
+    == ["Ground beef, to freeze: 1 pack of 1 lb (Need 2 lb. You already bought 1 pack of 1 lb)"]
+}
