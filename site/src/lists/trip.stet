@@ -97,7 +97,7 @@ fn to_buy(line: Line) -> Text { wording.assorted_packages(line.shown(), line.foo
 
 // The sum behind a line, so that it can be checked in the aisle.
 fn working(line: Line) -> Text {
-  purchase = line.purchase
+  (purchase, timing) = (line.purchase, line.timing)
   var sentences = List<Text>()
   if purchase.needed > 0 or purchase.for_later.is_empty() { sentences.push(need(line)) }
   if purchase.reopens { sentences.push("An open one won't keep between dinners") }
@@ -105,15 +105,15 @@ fn working(line: Line) -> Text {
     sentences.push("You already bought {wording.assorted_packages(line.bought(), line.food)}")
   }
 
-  if line.taken_first_on is some(day) {
+  if timing.taken_first_on is some(day) {
     sentences.push("{state.day_name(day)}'s dinner uses that first")
   }
 
-  if line.mistimed_for is some(day) {
+  if timing.mistimed_for is some(day) {
     sentences.push("It's frozen or thawed at the wrong time for {state.day_name(day)}")
   }
 
-  for day in line.ticked_too_early {
+  for day in timing.ticked_too_early {
     until = state.day_name(day + line.keeps())
     sentences.push("What you ticked off on {state.day_name(day)} keeps only until {until}")
   }

@@ -6,21 +6,20 @@ import ./forecast { Forecast, Grocery }
 import ./household { save_stock }
 import ./plan { Plan, Stock, Tick }
 import ./planned { days_until, size_on, ticked_off }
+import ./purchases { Purchase, purchase_of }
 import ./spans { Span }
-import ./supply { Purchase, max_surplus }
+import ./supply { max_surplus }
+import ./timing { Timing, timing_of }
 
 pub data Line {
   food: Food,
-  to_freeze: Bool,  // Packages that are bought to freeze have a line of their own.
-  purchase: Purchase,
-  left_to_buy: Int,      // How many of the purchase's packages the shopper is asked for.
-  size: Amount,          // Of each of those.
-  wanted_on: List<Int>,  // The nights that those have to last until, in order.
+  to_freeze: Bool,   // Packages that are bought to freeze have a line of their own.
+  left_to_buy: Int,  // How many of the purchase's packages the shopper is asked for.
+  size: Amount,      // Of each of those.
   ticks: List<Tick>,
-  fresh_beside: Int,            // For a line to freeze, how many packages the fresh one has.
-  ticked_too_early: List<Int>,  // The days of ticks that don't last until a dinner that wants them.
-  taken_first_on: Day?,
-  mistimed_for: Day?,
+  fresh_beside: Int,  // For a line to freeze, how many packages the fresh one has.
+  purchase: Purchase,
+  timing: Timing,
 }
 
 pub fn Line.is_ticked(self) -> Bool { @left_to_buy == 0 }
@@ -74,7 +73,7 @@ pub fn Line.keeps(self) -> Int { @food.keeps(@to_freeze) }
 
 // The first night that what's left to buy wouldn't last until, if it were ticked off today.
 pub fn Line.night_missed(self, today: Int) -> Int? {
-  @wanted_on.first_where(night => night > today + @keeps())
+  @timing.wanted_on.first_where(night => night > today + @keeps())
 }
 
 // A trip buys for the nights from `day` to `until`. `at_home` has the foods that those nights need,
@@ -196,22 +195,19 @@ fn line_for(plan: Plan, grocery: Grocery, day: Day, next_trip: Int, to_freeze: B
   }
 
   Grocery { food, supply } = grocery
-  purchase = supply.purchase(day, next_trip, to_freeze: to_freeze)
+  purchase = purchase_of(supply, day, next_trip, to_freeze: to_freeze)
   if purchase.needed == 0 and purchase.packages == 0 { return none }
   Line {
     food,
     to_freeze,
-    purchase,
     left_to_buy: supply.left_to_buy(day, to_freeze: to_freeze),
     size: plan.earlier_size(food.id, day) else food.package_size,
-    wanted_on: supply.wanted_on(day, to_freeze),
     ticks: plan.nights[day].ticks.filter(
       tick => tick.food == food.id and tick.is_to_freeze() == to_freeze
     ),
-    fresh_beside: if to_freeze { supply.purchase(day, next_trip).packages } else { 0 },
-    ticked_too_early: supply.ticked_too_early(day, next_trip, to_freeze, food.keeps(to_freeze)),
-    taken_first_on: supply.taken_first_on(day, to_freeze),
-    mistimed_for: supply.mistimed_for(day, to_freeze),
+    fresh_beside: if to_freeze { purchase_of(supply, day, next_trip).packages } else { 0 },
+    purchase,
+    timing: timing_of(grocery, day, next_trip, to_freeze),
   }
 }
 

@@ -289,19 +289,19 @@ test "a tick settles its line, unless the cook was asked first and the line then
       // A tick goes before the freezer, so it can change what each dinner has from there. And its
       // own packages may have been chosen to be frozen.
       chosen = plan.nights.flat_map(night => night.freezes + night.thaws)
-      if after.mistimed_for is not none and chosen.any(span => span.food == line.food.id) {
+      if after.timing.mistimed_for is not none and chosen.any(span => span.food == line.food.id) {
         continue
       }
 
       if thawed(ticked, trip.day, line) != thawed(plan, trip.day, line) {
         expect after.is_ticked()
-          or after.taken_first_on is not none
-          or after.ticked_too_early.has(today)
+          or after.timing.taken_first_on is not none
+          or after.timing.ticked_too_early.has(today)
         continue
       }
 
       expect after.is_ticked() == not is_missed
-      expect after.is_ticked() or after.ticked_too_early.has(today)
+      expect after.is_ticked() or after.timing.ticked_too_early.has(today)
     }
   }
 }
@@ -316,7 +316,8 @@ test "a later list asks for what an early tick won't last for, and says why" {
   expect trips_of(plan)[2].to_buy.is_empty()
   expect [0, 1].map(today => trips_of(plan)[1].to_buy[0].night_missed(today) else -1) == [4, -1]
   tick_off(edit plan, 2, trips_of(plan)[1].to_buy[0], january(11))
-  expect trips_of(plan)[2].to_buy is [Line { left_to_buy: 1, ticked_too_early: [0], .. }]
+  expect trips_of(plan)[2].to_buy
+    is [Line { left_to_buy: 1, timing: Timing { ticked_too_early: [0], .. }, .. }]
 }
 
 // Tuesday's chicken is bought fresh on Monday, and Friday's to freeze.
@@ -367,7 +368,8 @@ test "a tick goes to an earlier dinner before the freezer does, and its line say
   ]
   for day in [1, 2] { plan.nights[day].dinner = cook(roast) }
   tick_off(edit plan, 0, trips_of(plan)[0].to_buy[0], january(11))
-  expect trips_of(plan)[0].to_buy is [Line { left_to_buy: 1, taken_first_on: some(1), .. }]
+  expect trips_of(plan)[0].to_buy
+    is [Line { left_to_buy: 1, timing: Timing { taken_first_on: some(1), .. }, .. }]
 }
 
 test "a line says if its ticks are frozen at the wrong time, and unticking forgets an early choice" {
@@ -376,7 +378,8 @@ test "a line says if its ticks are frozen at the wrong time, and unticking forge
   plan.nights[5] = Night { is_shopping_day: true, dinner: cook(roast) }
   tick_off(edit plan, 5, trips_of(plan)[1].to_buy[0], january(11))
   plan.nights[0].freezes = [plan.span_of_tick(5, 0)]
-  expect trips_of(plan)[1].to_buy is [Line { left_to_buy: 1, mistimed_for: some(5), .. }]
+  expect trips_of(plan)[1].to_buy
+    is [Line { left_to_buy: 1, timing: Timing { mistimed_for: some(5), .. }, .. }]
   untick(edit plan, 5, chicken)
   expect plan.nights[0].freezes.is_empty()
 }
@@ -387,7 +390,8 @@ test "a line says so if its packages are ticked as thawed for a later night, whi
   tick_off(edit plan, 0, trips_of(plan)[0].to_buy[0], january(11))
   plan.nights[6].thaws = [plan.span_of_tick(0, 0)]
   plan.nights[5].dinner = cook(roast)
-  expect trips_of(plan)[0].to_buy is [Line { left_to_buy: 1, mistimed_for: some(4), .. }]
+  expect trips_of(plan)[0].to_buy
+    is [Line { left_to_buy: 1, timing: Timing { mistimed_for: some(4), .. }, .. }]
 }
 
 test "a line to freeze says so if an early tick's date ends a thawed package too soon" {
@@ -399,5 +403,6 @@ test "a line to freeze says so if an early tick's date ends a thawed package too
   }
 
   tick_off(edit plan, 0, trips_of(plan)[0].to_buy[0], january(10))
-  expect trips_of(plan)[0].to_buy is [Line { left_to_buy: 1, ticked_too_early: [-1], .. }]
+  expect trips_of(plan)[0].to_buy
+    is [Line { left_to_buy: 1, timing: Timing { ticked_too_early: [-1], .. }, .. }]
 }

@@ -995,7 +995,8 @@ pub fn Supply.freeze(edit self, day: Day, chosen: [Span], thaws: [Thaw]) {
   }
 }
 
-fn Supply.listed(self, trip: Int, to_freeze: Bool) -> List<Lot> {
+// What a trip's list still asks for, either fresh or to freeze.
+pub fn Supply.listed(self, trip: Int, to_freeze: Bool) -> List<Lot> {
   @lots.filter(lot => lot.origin is :listed(_) and lot.is_bought(trip, to_freeze))
 }
 
@@ -1005,134 +1006,8 @@ pub fn Supply.left_to_buy(self, trip: Int, to_freeze: Bool = false) -> Int {
   @listed(trip, to_freeze).sum(lot => lot.packages())
 }
 
-// What one trip has to get of a food, either fresh or to freeze.
-pub data Purchase {
-  needed: Int,
-  at_home: Int,    // The part that's there already, from before the week or from an earlier trip.
-  short: Int = 0,  // The part that's needed too late for this trip's food to keep.
-  packages: Int,
-  surplus: Int = 0,  // How many of the packages are ticked off, and wanted by no dinner this week.
-  for_later: List<Use> = [],  // The night and size of each that a later trip's dinner opens.
-  reopens: Bool = false,  // Whether fewer would do, if an open one kept between dinners.
-}
-
 pub spec fn Supply.buys_any(self, trip: Int, to_freeze: Bool) -> Bool {
   any lot in @lots { lot.is_bought(trip, to_freeze) and lot.packages() > 0 }
-}
-
-// The trip on day `trip` has to last until the day `next_trip`.
-pub fn Supply.purchase(self, trip: Int, next_trip: Int, to_freeze: Bool = false) -> Purchase {
-  claim result.packages >= packages_listed(@lots, trip, to_freeze, @packaging) >= 0
-  claim if @buys_any(trip, to_freeze) { result.packages > 0 }
-
-  bought = @lots.filter(lot => lot.is_bought(trip, to_freeze))
-  is_idle = if to_freeze { bought.is_empty() } else { @lots.is_empty() and @shortages.is_empty() }
-  if is_idle { return Purchase { needed: 0, at_home: 0, packages: 0 } }
-  counted = @nights_counted(trip, next_trip, to_freeze)
-
-  // A night opens ticked packages before listed ones, and finishes all but its last.
-  opened = bought.filter(lot => lot.is_open_before(next_trip)).sorted_by(lot => {
-    first = lot.uses[0]
-    (first.day, first.amount < lot.amount, lot.origin is :listed(_), not lot.is_fresh_on(first.day))
-  })
-
-  short = @shortages.filter(lack => counted.has(lack.day)).sum(lack => lack.amount)
-  used = @lots.flat_map(lot => lot.uses).filter(use => counted.has(use.day)).sum(use => use.amount)
-  unused = opened.sum(lot => lot.amount) - used_during(opened, trip, next_trip)
-  nights = nights_using(opened).filter(night => night < next_trip)
-  for_later = bought.filter_map(lot => {
-    day = (try lot.uses.first()).day
-    if day >= next_trip { Use { day, amount: lot.amount } } else { none }
-  })
-
-  Purchase {
-    needed: used + short,
-    at_home: used - used_during(bought, trip, next_trip),
-    short,
-    packages: bought.sum(lot => lot.packages()),
-    // A package that has gone off before a dinner that wanted it isn't one too many.
-    surplus: bought.count(
-      lot => lot.uses.is_empty() and nights.all(night => night <= lot.good_until())
-    ),
-    for_later: for_later.sorted_by(use => (use.day, use.amount)),
-    reopens: opened.last() is some(last) and unused >= last.size,
-  }
-}
-
-// The nights whose needs a line adds up. If a food has two lines, each has the nights that use its
-// packages, and the fresh one has any others.
-fn Supply.nights_counted(self, trip: Int, next_trip: Int, to_freeze: Bool) -> List<Int> {
-  nights = List.filled_by(next_trip - trip, at => trip + at)
-  twins = @lots.filter(lot => lot.is_bought(trip, not to_freeze))
-  if twins.is_empty() { return nights }
-  own = @lots.filter(lot => lot.is_bought(trip, to_freeze))
-  has_others = not to_freeze and not own.is_empty()
-  nights.filter(night => {
-    used_during(own, night, night + 1) > 0
-      or (has_others and used_during(twins, night, night + 1) == 0)
-  })
-}
-
-// The days on which packages were ticked off that don't last until one of this trip's dinners, and
-// would have if they'd been bought on their trip.
-pub fn Supply.ticked_too_early(
-  self,
-  trip: Int,
-  next_trip: Int,
-  to_freeze: Bool,
-  keeps: Int,
-) -> List<Int> {
-  nights = nights_using(@lots.filter(lot => lot.is_bought(trip, to_freeze)))
-  var days = List<Int>()
-  for lot in @lots {
-    :ticked(on, bought_on) = lot.origin else continue
-    if on > trip or lot.left == 0 or lot.good_until() < lot.use_by { continue }
-    if not lot.is_bought(on, to_freeze) or (lot.freezing is not none) != to_freeze { continue }
-    until = min(on + keeps, next_trip - 1)
-    if nights.any(night => lot.use_by < night <= until) and not days.has(bought_on) {
-      days.push(bought_on)
-    }
-  }
-
-  days.sorted()
-}
-
-// With some of a food in the freezer, what's ticked off for one dinner may go to an earlier one,
-// which uses unfrozen food first. This is that dinner's night, if a later one still wants more.
-pub fn Supply.taken_first_on(self, trip: Int, to_freeze: Bool) -> Day? {
-  if @lots.all(lot => lot.freezing is none) { return none }
-  ticked = @lots.filter(lot => lot.origin is :ticked(_, _) and lot.is_bought(trip, to_freeze))
-  night = try nights_using(ticked).first()
-  if night < try nights_using(@listed(trip, to_freeze)).first() { night } else { none }
-}
-
-// The first night that wants more, though some of what's ticked off is left, since the cook has
-// frozen or thawed that so that it's no use then.
-pub fn Supply.mistimed_for(self, trip: Int, to_freeze: Bool) -> Day? {
-  nights_using(@listed(trip, to_freeze)).first_where(night => {
-    @lots.any(lot => {
-      is_chosen = lot.freezing is some(frozen)
-        and (frozen.is_ticked or night < frozen.held_until or not to_freeze)
-      is_chosen
-        and lot.origin is :ticked(_, _)
-        and lot.is_bought(trip, to_freeze)
-        and used_during([lot], 0, night + 1) < lot.amount
-    })
-  })
-}
-
-// The nights that what a line asks for has to last until, as it's bought. Once some is frozen,
-// later dinners only need it to have lasted until then.
-pub fn Supply.wanted_on(self, trip: Int, to_freeze: Bool) -> List<Int> {
-  nights = @listed(trip, to_freeze).flat_map(lot => {
-    lot.uses.map(use => if not to_freeze and lot.freezing is some(frozen) {
-      min(Int(use.day), frozen.on)
-    } else {
-      Int(use.day)
-    })
-  })
-
-  nights.sorted()
 }
 
 // In order, with a night repeated for each lot that it uses.

@@ -1,15 +1,17 @@
+import ./purchases { Purchase, purchase_of }
+
 const cream = Packaging { size: 250, keeps_sealed: 4, keeps_opened: 2 }
 
 test "what's at home is subtracted before rounding up" {
   var supply = Supply(cream, [Lot(:open_at_home, 60, 3, cream)])
   supply.provide(1, 300, 0)
-  expect supply.purchase(0, 7) == Purchase { needed: 300, at_home: 60, packages: 1 }
+  expect purchase_of(supply, 0, 7) == Purchase { needed: 300, at_home: 60, packages: 1 }
 }
 
 test "food that will have spoiled isn't subtracted" {
   var supply = Supply(cream, [Lot(:open_at_home, 60, 0, cream)])
   supply.provide(1, 300, 0)
-  expect supply.purchase(0, 7) == Purchase { needed: 300, at_home: 0, packages: 2 }
+  expect purchase_of(supply, 0, 7) == Purchase { needed: 300, at_home: 0, packages: 2 }
 }
 
 test "two dinners share a package for as long as it keeps once it's open" {
@@ -17,7 +19,7 @@ test "two dinners share a package for as long as it keeps once it's open" {
   var supply = Supply(cream, [])
   supply.provide(0, 100, 0)
   supply.provide(second_day, 150, 0)
-  expect supply.purchase(0, 7).packages == packages
+  expect purchase_of(supply, 0, 7).packages == packages
 }
 
 test "bought food goes off by the day of the trip, and not of the dinner that opens it" {
@@ -40,8 +42,8 @@ test "a later trip counts what's left from an earlier one" {
   var supply = Supply(cream, [])
   supply.provide(2, 100, 0)
   supply.provide(4, 400, 3)
-  expect supply.purchase(0, 3) == Purchase { needed: 100, at_home: 0, packages: 1 }
-  expect supply.purchase(3, 7) == Purchase { needed: 400, at_home: 150, packages: 1 }
+  expect purchase_of(supply, 0, 3) == Purchase { needed: 100, at_home: 0, packages: 1 }
+  expect purchase_of(supply, 3, 7) == Purchase { needed: 400, at_home: 150, packages: 1 }
 }
 
 test "food runs short if there's no trip, or if it wouldn't keep from the last one" {
@@ -49,7 +51,7 @@ test "food runs short if there's no trip, or if it wouldn't keep from the last o
   var supply = Supply(cream, [Lot(:open_at_home, 30, 6, cream)])
   supply.provide(5, 100, trip)
   expect supply.shortages == [Use { day: 5, amount: 70 }]
-  expect supply.purchase(0, 7) == Purchase { needed: 100, at_home: 30, packages: 0, short: 70 }
+  expect purchase_of(supply, 0, 7) == Purchase { needed: 100, at_home: 30, packages: 0, short: 70 }
 }
 
 test "an open package is used before a sealed one with the same date" {
@@ -64,9 +66,9 @@ test "a line says that an open package won't keep if that costs it one of a smal
   large = Lot(:ticked(0, 0), 500, 4, Packaging { ..cream, size: 500 })
   var supply = Supply(cream, [], bags: [Bag(large, 2)])
   supply.provide(0, 250, 0)
-  expect not supply.purchase(0, 7).reopens
+  expect not purchase_of(supply, 0, 7).reopens
   supply.provide(3, 750, 0)
-  expect supply.purchase(0, 7).reopens and supply.left_to_buy(0) == 1
+  expect purchase_of(supply, 0, 7).reopens and supply.left_to_buy(0) == 1
 }
 
 fn frozen(origin: Origin, amount: Size, use_by: Int) -> Lot {
@@ -112,5 +114,5 @@ test "a small package that's thawed isn't taken for the one that a night opened 
   supply.freeze(0, [span], [])
   supply.provide(1, 200, 0)
   supply.provide(2, 0, 0)
-  expect supply.left_to_buy(0) == 1 and not supply.purchase(0, 7).reopens
+  expect supply.left_to_buy(0) == 1 and not purchase_of(supply, 0, 7).reopens
 }
