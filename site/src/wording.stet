@@ -1,9 +1,9 @@
 // How days, amounts and warnings are put into words.
 import ./rules/cookbook { Food, Unit }
 import ./rules/days { Day, last_day }
+import ./rules/lots { Lot, used_during }
 import ./rules/plan { Dinner, Plan }
 import ./rules/portions { Batch }
-import ./rules/supply { Lot, used_during }
 import ./rules/thawing { Thawing }
 import ./rules/to_freeze { Load, Rescue }
 import ./rules/warnings { Lack, Remedy, Shortfall, Warning }

@@ -4,10 +4,10 @@ import time
 import ./days { last_date }
 import ./forecast { Grocery }
 import ./freezing { Storage }
+import ./lots { Lot }
 import ./plan { Plan, Stash, Stock }
 import ./planned { amount_in, first_day }
 import ./portions { Ledger, last_good_day }
-import ./supply { Lot }
 
 // For each food and date, just as much is at home, open and sealed in each size, and fresh, frozen
 // and thawed, as was left and is still good.

@@ -2,9 +2,9 @@
 import time
 import ./cookbook { Food, Recipe }
 import ./freezing { Storage }
+import ./lots { Origin }
 import ./plan { EarlierSize, Plan, Tick }
 import ./planned { amount_in, days_until, size_on, ticked }
-import ./supply { Origin }
 
 // This is the id of something that isn't in the plan yet.
 pub const unsaved = 0

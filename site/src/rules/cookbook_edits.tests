@@ -2,11 +2,11 @@ import json
 import ./cookbook { Amount, Hundredths }
 import ./forecast { Forecast }
 import ./kitchen { cook, cream, january, pasta, roast, small_plan }
+import ./lots { Origin }
 import ./next_week { move_week, week_after }
 import ./opening { read_plan }
 import ./plan { Stash }
 import ./shopping { call_off_trip, trips }
-import ./supply { Origin }
 import ./weeks { Week, spoon }
 
 test "removing a dish also removes its leftovers, wherever they're wanted" {

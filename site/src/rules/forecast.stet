@@ -1,15 +1,16 @@
 // Plays a plan through, night by night, to see what becomes of the food.
+import ./bags { Bag, packages_bagged }
 import ./cookbook { Food }
+import ./counted { packages_listed, packages_unpacked, stocked }
 import ./days { Day, last_day, week_length }
 import ./freezing { Storage, Thaw }
+import ./lots { Lot, Origin }
+import ./packaging { PackageSize, Packaging }
 import ./plan { Plan, Stock, Tick }
 import ./planned
 import ./portions { Batch, Helping, Ledger, Serving, is_rightly_left, serve }
 import ./spans { Span }
-import ./supply {
-  Bag, Lot, Origin, PackageSize, Packaging, Supply, packages_bagged, packages_listed,
-  packages_unpacked, stocked,
-}
+import ./supply { Supply }
 
 pub data Grocery { food: Food, supply: Supply }
 pub data Forecast { ledger: Ledger, groceries: List<Grocery> }
@@ -451,13 +452,6 @@ fn sample_of(plan: Plan, food: Food, trip: Day, tick: Tick, span: Span, thaws: [
     span: span,
     thaws: thaws,
   )
-}
-
-// A lot spoils this week if some of it is left, and it won't be good on next week's first night.
-pub fn will_spoil(lot: Lot) -> Bool {
-  claim result == (lot.left != 0 and lot.last_good_day() < 7)
-
-  lot.left > 0 and lot.good_until() <= last_day
 }
 
 // The place in the ledger of the batch that's cooked for this night's dinner.

@@ -1,5 +1,6 @@
 import ./cookbook { Base }
 import ./kitchen { cook, cream, january, pasta, roast, small_plan, soup }
+import ./lots { will_spoil }
 import ./plan { Stash, Stock }
 import ./portions { Tally, tally }
 

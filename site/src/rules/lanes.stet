@@ -1,9 +1,10 @@
 // The packages that are worth watching this week, with how much is in each from night to night.
 import ./cookbook { Food }
 import ./days { Day, week_length }
-import ./forecast { Forecast, Grocery, will_spoil }
+import ./forecast { Forecast, Grocery }
 import ./freezing { Storage }
-import ./supply { Lot, Supply, Use, used_during }
+import ./lots { Lot, Use, used_during, will_spoil }
+import ./supply { Supply }
 
 // What's in a package after one night's dinner, and where it spends that night.
 pub data Level { used: Int, left: Int, is_open: Bool, storage: Storage = :fresh }

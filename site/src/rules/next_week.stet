@@ -5,10 +5,10 @@ import ./cookbook { Amount, Count, Food, Hundredths }
 import ./days { Date, Day, last_date, week_length }
 import ./forecast { Forecast, Grocery }
 import ./freezing { Storage }
+import ./lots { Lot }
 import ./plan { Holding, Night, Plan, Stash, Stock }
 import ./planned { amount_in, first_day, is_packaged }
 import ./portions { Ledger }
-import ./supply { Lot }
 import ./thawing { thaw_limit }
 
 // How many days ahead the next week starts. Weeks that are already over are skipped.

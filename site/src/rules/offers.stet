@@ -2,11 +2,11 @@
 // just what the page will show once it's taken.
 import ./cookbook { Recipe }
 import ./days { Day, last_day, week_length }
-import ./forecast { Forecast, Grocery, will_spoil }
+import ./forecast { Forecast, Grocery }
+import ./lots { Lot, will_spoil }
 import ./plan { Dinner, Plan }
 import ./portions { Tally, tally }
 import ./shopping { Trip, trips }
-import ./supply { Lot }
 import ./warnings { Warning, warnings_on }
 
 // What a dinner would make use of. A food is urgent if it would otherwise spoil this week.

@@ -4,9 +4,10 @@ import time
 import ./cookbook { Food }
 import ./days { Day }
 import ./freezing { Storage }
+import ./lots { Origin }
+import ./packaging { Packaging }
 import ./plan { Plan, Stash, Stock }
 import ./portions { Batch, Helping }
-import ./supply { Origin, Packaging }
 
 pub spec fn first_day(plan: Plan) -> Int { time.epoch_day(plan.starts_on) }
 

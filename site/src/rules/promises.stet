@@ -1,14 +1,15 @@
 // The brief's rules, proved for any plan, of the functions that the page calls.
 import ./cookbook { Food }
+import ./counted { on_hand, packages_unpacked, used_on }
 import ./days { Day, last_date }
 import ./forecast { Forecast, Grocery, supplies }
 import ./freezing { Freezing, Storage }
+import ./lots { Lot, Origin, Use, total_during }
 import ./next_week { week_after }
 import ./plan { Plan, Stash, Tick }
 import ./planned
 import ./portions { Batch, Helping, Ledger, Portion, last_good_day, suits, tally }
 import ./shopping { Line, Trip, has_line, listed, trips }
-import ./supply { Lot, Origin, Use, on_hand, packages_unpacked, total_during, used_on }
 import ./thawing { thawings_on }
 import ./to_freeze { bought_to_freeze, rescued_on }
 import ./warnings { Warning, warnings_on }

@@ -1,6 +1,8 @@
 // The sum behind a line of a shopping list. It only reads a supply that has been followed through
 // the week, and changes nothing that's bought.
-import ./supply { Supply, Use, nights_using, packages_listed, used_during }
+import ./counted { packages_listed }
+import ./lots { Use, nights_using, used_during }
+import ./supply { Supply }
 
 // What one trip has to get of a food, either fresh or to freeze.
 pub data Purchase {

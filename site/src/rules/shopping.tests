@@ -1,9 +1,9 @@
 import ./cookbook { Hundredths, Scale }
 import ./forecast { follow }
 import ./kitchen { chicken, cook, cream, january, pasta, roast, small_plan, soup }
+import ./lots { Use, used_during }
 import ./next_week { week_after }
 import ./plan { Holding, Lunches, Night, Stock }
-import ./supply { Use, used_during }
 import ./weeks { Dish, Record, Ticked, Week, spoon }
 
 fn trips_of(plan: Plan) -> List<Trip> { trips(plan, Forecast.of(plan)) }

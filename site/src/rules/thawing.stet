@@ -3,8 +3,8 @@ import time
 import ./cookbook { Food, Hundredths }
 import ./days { Date, Day, last_date, last_day }
 import ./forecast { Forecast, Grocery, follow }
+import ./lots { Lot }
 import ./plan { Plan, Stock, Tick }
-import ./supply { Lot }
 
 // What to thaw of one food for the dinner on `day`. It's due on the day before. If more is needed
 // once it's ticked, that gets a reminder of its own.

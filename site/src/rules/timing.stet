@@ -1,7 +1,8 @@
 // When a line of a shopping list is wanted, and why what's been ticked off it won't do.
 import ./days { Day }
 import ./forecast { Grocery }
-import ./supply { Supply, nights_using, used_during }
+import ./lots { nights_using, used_during }
+import ./supply { Supply }
 
 pub data Timing {
   wanted_on: List<Int>,         // The nights that what's left to buy has to last until, in order.

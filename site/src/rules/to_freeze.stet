@@ -3,8 +3,8 @@ import ./cookbook { Food }
 import ./days { Day }
 import ./forecast { Forecast, Grocery }
 import ./lanes { Lane }
+import ./lots { Lot }
 import ./plan { Plan }
-import ./supply { Lot }
 
 // Packages of one food that are frozen together, on a day that may be before the week.
 pub data Load { food: Food, day: Int, lots: List<Lot> }

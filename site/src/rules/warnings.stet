@@ -3,10 +3,11 @@ import ./cookbook { Food, Scale }
 import ./days { Day }
 import ./forecast { Forecast, Grocery, follow, helpings_on }
 import ./lanes { lanes_for }
+import ./lots { total_during, used_during }
 import ./plan { Plan }
 import ./planned
 import ./portions { Batch, Helping, Ledger, last_good_day, suits }
-import ./supply { Supply, total_during, used_during }
+import ./supply { Supply }
 import ./thawing { thawing_of }
 import ./to_freeze { Rescue, rescue_for }
 

@@ -1,13 +1,13 @@
 // The screen that lists what's in the kitchen as the week begins.
 import fields
 import extra/data_table
-import ../rules/cookbook_edits { unsaved }
 import ../rules/cookbook { Food }
+import ../rules/cookbook_edits { unsaved }
 import ../rules/days { first_date }
 import ../rules/household { offered_date, remove_from_home }
+import ../rules/lots { used_during }
 import ../rules/plan { Stash, Stock }
 import ../rules/portions { Batch }
-import ../rules/supply { used_during }
 import ../state
 import ../wording
 import ./form_parts { AddButton, EditLink, RemoveButton }

@@ -1,0 +1,43 @@
+// What a food's lots add up to, for the claims. None of this runs.
+import ./freezing { Storage }
+import ./lots { Lot, Origin, total_during }
+import ./packaging { Packaging }
+
+pub spec fn on_hand(lots: [Lot], day: Int, trip: Int) -> Int {
+  lots.sum(lot => lot.on_hand(day, trip))
+}
+
+pub spec fn used_on(lots: [Lot], day: Int) -> Int {
+  lots.sum(lot => total_during(lot.uses, day, day + 1))
+}
+
+pub spec fn packages_listed(lots: [Lot], trip: Int, to_freeze: Bool, packaging: Packaging) -> Int {
+  lots.sum(lot => if lot.origin is :listed(_) and lot.is_bought(trip, to_freeze) {
+    Int(lot.amount / packaging.size_on(trip))
+  } else {
+    0
+  })
+}
+
+// How much with this date was at home as the week began, sealed in this size or, with none, open.
+pub spec fn stocked(lots: [Lot], storage: Storage, size: Int?, use_by: Int) -> Int {
+  lots.sum(lot => {
+    is_alike = if size is some(sealed) {
+      lot.origin == :sealed_at_home and lot.size == sealed
+    } else {
+      lot.origin == :open_at_home
+    }
+
+    if is_alike and lot.storage == storage and lot.use_by == use_by { Int(lot.amount) } else { 0 }
+  })
+}
+
+pub spec fn packages_unpacked(lots: [Lot], origin: Origin, storage: Storage, size: Int) -> Int {
+  lots.sum(lot => {
+    is_alike = origin is :ticked(_, _)
+      and lot.origin == origin
+      and lot.storage == storage
+      and lot.size == size
+    if is_alike { Int(lot.packages()) } else { 0 }
+  })
+}
