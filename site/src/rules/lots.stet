@@ -161,17 +161,6 @@ internal fn Lot.needs_thawing(self, day: Int) -> Bool {
   @freezing is some(frozen) and not frozen.is_thawed_by(day)
 }
 
-// Unfrozen food goes before the freezer's. In each, what will spoil soonest goes first, then what's
-// open, and then what's thawed. Of the freezer's packages, even once they're out, smaller ones go
-// first, and then those from an earlier list or line.
-internal fn Lot.turn(self, day: Int) -> (Bool, Int, Bool, Bool, Int, Int) {
-  (is_frozen, is_sealed, stored) = (@needs_thawing(day), not @is_open_before(day), @stored())
-  if stored == :fresh { return (false, @good_until(), is_sealed, true, 0, 0) }
-  size = if is_frozen or is_sealed { Int(@left) } else { 0 }
-  line = @origin.trip().map(trip => 2 * trip + if @storage == :frozen { 1 } else { 0 }) else -1
-  (is_frozen, @good_until(), is_sealed, stored != :thawed, size, line)
-}
-
 pub fn Lot.is_open_before(self, day: Int) -> Bool {
   @origin == :open_at_home or @uses.any(use => use.day < day)
 }

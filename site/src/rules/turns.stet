@@ -6,6 +6,40 @@ import ./freezing { Storage }
 import ./lots { Lot, Origin }
 import ./packaging { Packaging }
 
+// A package's place in the line for one dinner. The fields are compared from first to last, and
+// the lesser goes first. So unfrozen food goes before the freezer's. In each, what will spoil
+// soonest goes first, then what's open, and then what's thawed.
+data Turn {
+  needs_thawing: Bool,
+  good_until: Int,
+  is_sealed: Bool,
+  is_unthawed: Bool = true,
+
+  // These only tell the freezer's packages apart, even once they're out. Smaller ones go first,
+  // and then those from an earlier list or line.
+  size: Size = 0,
+  trip: Int = -1,  // What was at home has no trip, and so comes before any.
+  is_bought_to_freeze: Bool = false,
+}
+
+Turn is Ordered
+
+fn turn_of(lot: Lot, day: Int) -> Turn {
+  (needs_thawing, is_sealed) = (lot.needs_thawing(day), not lot.is_open_before(day))
+  (stored, good_until) = (lot.stored(), lot.good_until())
+  if stored == :fresh { return Turn { needs_thawing, good_until, is_sealed } }
+  trip = lot.origin.trip()
+  Turn {
+    needs_thawing,
+    good_until,
+    is_sealed,
+    is_unthawed: stored != :thawed,
+    size: if needs_thawing or is_sealed { lot.left } else { 0 },
+    trip: trip else -1,
+    is_bought_to_freeze: trip is not none and lot.storage == :frozen,
+  }
+}
+
 // Uses the lots in their turn, and returns how much is still lacking.
 internal fn draw_from(edit lots: List<Lot>, day: Day, need: Size) -> Size {
   proved require every lot in lots { lot.is_settled_by(day) }
@@ -49,7 +83,7 @@ internal fn draw_from(edit lots: List<Lot>, day: Day, need: Size) -> Size {
     }
   }
 
-  lots.sort_by(lot => lot.turn(day))
+  lots.sort_by(lot => turn_of(lot, day))
   var lacking = need
   spec sorted = lots
   for at in 0..lots.size {
@@ -70,7 +104,7 @@ fn ahead_of(sample: Lot, lots: [Lot], day: Day) -> Int {
   claim 0 <= unfrozen_on(lots, day) <= result <= lots.sum(lot => lot.usable_on(day))
 
   lots.sum(lot => {
-    is_ahead = not lot.needs_thawing(day) or lot.turn(day) <= sample.turn(day)
+    is_ahead = not lot.needs_thawing(day) or turn_of(lot, day) <= turn_of(sample, day)
     if is_ahead { Int(lot.usable_on(day)) } else { 0 }
   })
 }
@@ -117,7 +151,7 @@ internal fn open_bags(
     }
   }
 
-  bags.sort_by(bag => bag.sample.turn(day))
+  bags.sort_by(bag => turn_of(bag.sample, day))
   var opened = List<Lot>(), lacking = need
   spec sorted = bags
   for at in 0..bags.size {
