@@ -1,4 +1,5 @@
 // What a food's lots add up to, for the claims. None of this runs.
+import ./days { Day }
 import ./freezing { Storage }
 import ./lots { Lot, Origin, total_during }
 import ./packaging { Packaging }
@@ -19,6 +20,13 @@ pub spec fn packages_listed(lots: [Lot], trip: Int, to_freeze: Bool, packaging: 
   })
 }
 
+pub spec fn has_the_lists_of(lots: [Lot], before: [Lot], packaging: Packaging) -> Bool {
+  every trip: Day, to_freeze: Bool {
+    packages_listed(lots, trip, to_freeze, packaging)
+      == packages_listed(before, trip, to_freeze, packaging)
+  }
+}
+
 // How much with this date was at home as the week began, sealed in this size or, with none, open.
 pub spec fn stocked(lots: [Lot], storage: Storage, size: Int?, use_by: Int) -> Int {
   lots.sum(lot => {
@@ -30,6 +38,13 @@ pub spec fn stocked(lots: [Lot], storage: Storage, size: Int?, use_by: Int) -> I
 
     if is_alike and lot.storage == storage and lot.use_by == use_by { Int(lot.amount) } else { 0 }
   })
+}
+
+// What was at home as the week began is neither lost nor made up, and keeps its sizes and dates.
+pub spec fn has_the_stock_of(lots: [Lot], before: [Lot]) -> Bool {
+  every storage: Storage, size: Int?, use_by: Int {
+    stocked(lots, storage, size, use_by) == stocked(before, storage, size, use_by)
+  }
 }
 
 pub spec fn packages_unpacked(lots: [Lot], origin: Origin, storage: Storage, size: Int) -> Int {

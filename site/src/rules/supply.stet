@@ -1,7 +1,9 @@
 // Follows one food through the week, package by package, and buys more of it as it runs out.
 // Amounts are in hundredths of the food's unit, and days are counted from the week's first night.
 import ./bags { Bag, have_nothing_for, packages_bagged }
-import ./counted { on_hand, packages_listed, packages_unpacked, stocked, used_on }
+import ./counted {
+  has_the_lists_of, has_the_stock_of, on_hand, packages_listed, packages_unpacked, stocked, used_on,
+}
 import ./days { Day }
 import ./freezing { Storage, Thaw }
 import ./lots { Lot, Origin, Use, counted_until, total_during }
@@ -94,13 +96,8 @@ pub spec fn Supply.has_only_moved_since(self, before: Supply) -> Bool {
     and @shortages == before.shortages
     and @demands == before.demands
     and @has_the_ticks_of(before)
-    and (every storage: Storage, size: Int?, use_by: Int {
-      stocked(@lots, storage, size, use_by) == stocked(before.lots, storage, size, use_by)
-    })
-    and every on: Day, to_freeze: Bool {
-      packages_listed(@lots, on, to_freeze, @packaging)
-        == packages_listed(before.lots, on, to_freeze, @packaging)
-    }
+    and has_the_stock_of(@lots, before.lots)
+    and has_the_lists_of(@lots, before.lots, @packaging)
 }
 
 // Nights are provided for in order, and a trip's surplus comes after the last of its nights.
@@ -195,10 +192,7 @@ pub fn Supply.provide(
       and @packages_needed(on, to_freeze) == (old self).packages_needed(on, to_freeze) + added
   }
 
-  claim every storage: Storage, size: Int?, use_by: Int {
-    stocked(@lots, storage, size, use_by) == stocked(old @lots, storage, size, use_by)
-  }
-
+  claim has_the_stock_of(@lots, old @lots)
   claim @has_the_ticks_of(old self)
 
   lacking = @find(day, need, trip else -1)
@@ -330,15 +324,8 @@ pub fn Supply.keep_surplus(edit self, trip: Day) {
     }
   }
 
-  claim every on: Day, to_freeze: Bool {
-    packages_listed(@lots, on, to_freeze, @packaging)
-      == packages_listed(old @lots, on, to_freeze, @packaging)
-  }
-
-  claim every storage: Storage, size: Int?, use_by: Int {
-    stocked(@lots, storage, size, use_by) == stocked(old @lots, storage, size, use_by)
-  }
-
+  claim has_the_lists_of(@lots, old @lots, @packaging)
+  claim has_the_stock_of(@lots, old @lots)
   claim every day: Day {
     if day > trip and (old self).is_ready_for(day, trip) { @is_ready_for(day, day) }
   }

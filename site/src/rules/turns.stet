@@ -1,6 +1,8 @@
 // The order in which a dinner uses what's at home and what's been ticked off.
 import ./bags { Bag, have_nothing_for, packages_bagged }
-import ./counted { on_hand, packages_listed, packages_unpacked, stocked, used_on }
+import ./counted {
+  has_the_lists_of, has_the_stock_of, on_hand, packages_listed, packages_unpacked, stocked, used_on,
+}
 import ./days { Day }
 import ./freezing { Storage }
 import ./lots { Lot, Origin }
@@ -57,15 +59,8 @@ internal fn draw_from(edit lots: List<Lot>, day: Day, need: Size) -> Size {
     if night <= day { on_hand(lots, night, trip) == on_hand(old lots, night, trip) }
   }
 
-  claim every trip: Day, to_freeze: Bool, packaging: Packaging {
-    packages_listed(lots, trip, to_freeze, packaging)
-      == packages_listed(old lots, trip, to_freeze, packaging)
-  }
-
-  claim every storage: Storage, size: Int?, use_by: Int {
-    stocked(lots, storage, size, use_by) == stocked(old lots, storage, size, use_by)
-  }
-
+  claim every packaging: Packaging { has_the_lists_of(lots, old lots, packaging) }
+  claim has_the_stock_of(lots, old lots)
   claim every origin: Origin, storage: Storage, size: Int {
     packages_unpacked(lots, origin, storage, size)
       == packages_unpacked(old lots, origin, storage, size)
