@@ -2,8 +2,8 @@
 // date here is a count of days since 1970, so that it means the same in both weeks.
 import time
 import ./days { last_date }
-import ./forecast { Grocery }
 import ./freezing { Storage }
+import ./groceries { Grocery }
 import ./lots { Lot }
 import ./plan { Plan, Stash, Stock }
 import ./planned { amount_in, first_day }

@@ -3,6 +3,7 @@ import ./kitchen { cook, cream, january, pasta, roast, small_plan, soup }
 import ./lots { will_spoil }
 import ./plan { Stash, Stock }
 import ./portions { Tally, tally }
+import ./servings { helpings_on }
 
 test "Monday's roast goes into Wednesday's soup" {
   var plan = small_plan()

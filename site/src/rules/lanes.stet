@@ -1,8 +1,9 @@
 // The packages that are worth watching this week, with how much is in each from night to night.
 import ./cookbook { Food }
 import ./days { Day, week_length }
-import ./forecast { Forecast, Grocery }
+import ./forecast { Forecast }
 import ./freezing { Storage }
+import ./groceries { Grocery }
 import ./lots { Lot, Use, used_during, will_spoil }
 import ./supply { Supply }
 

@@ -3,8 +3,9 @@ import time
 import ./carried { amount_left, final_storage, has_the_groceries, has_the_leftovers, sealed_size }
 import ./cookbook { Amount, Count, Food, Hundredths }
 import ./days { Date, Day, last_date, week_length }
-import ./forecast { Forecast, Grocery }
+import ./forecast { Forecast }
 import ./freezing { Storage }
+import ./groceries { Grocery }
 import ./lots { Lot }
 import ./plan { Holding, Night, Plan, Stash, Stock }
 import ./planned { amount_in, first_day, is_packaged }

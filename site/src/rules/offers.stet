@@ -2,7 +2,8 @@
 // just what the page will show once it's taken.
 import ./cookbook { Recipe }
 import ./days { Day, last_day, week_length }
-import ./forecast { Forecast, Grocery }
+import ./forecast { Forecast }
+import ./groceries { Grocery }
 import ./lots { Lot, will_spoil }
 import ./plan { Dinner, Plan }
 import ./portions { Tally, tally }

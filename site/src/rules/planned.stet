@@ -1,5 +1,5 @@
-// What a plan means, said again for the claims. None of this runs. It's kept apart from the code in
-// forecast.stet, which it judges, so that one slip can't change both.
+// What a plan means, said again for the claims. None of this runs. It's kept apart from the code
+// that it judges, so that one slip can't change both.
 import time
 import ./cookbook { Food }
 import ./days { Day }

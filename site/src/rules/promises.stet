@@ -2,8 +2,9 @@
 import ./cookbook { Food }
 import ./counted { on_hand, packages_unpacked, used_on }
 import ./days { Day, last_date }
-import ./forecast { Forecast, Grocery, supplies }
+import ./forecast { Forecast }
 import ./freezing { Freezing, Storage }
+import ./groceries { Grocery, supplies }
 import ./lots { Lot, Origin, Use, total_during }
 import ./next_week { week_after }
 import ./plan { Plan, Stash, Tick }

@@ -2,7 +2,8 @@
 import time
 import ./cookbook { Amount, Count, Food }
 import ./days { Day, last_date, week_length }
-import ./forecast { Forecast, Grocery }
+import ./forecast { Forecast }
+import ./groceries { Grocery }
 import ./household { save_stock }
 import ./plan { Plan, Stock, Tick }
 import ./planned { days_until, size_on, ticked_off }

@@ -1,5 +1,5 @@
 import ./cookbook { Hundredths, Scale }
-import ./forecast { follow }
+import ./groceries { follow }
 import ./kitchen { chicken, cook, cream, january, pasta, roast, small_plan, soup }
 import ./lots { Use, used_during }
 import ./next_week { week_after }

@@ -2,7 +2,8 @@
 import time
 import ./cookbook { Food, Hundredths }
 import ./days { Date, Day, last_date, last_day }
-import ./forecast { Forecast, Grocery, follow }
+import ./forecast { Forecast }
+import ./groceries { Grocery, follow }
 import ./lots { Lot }
 import ./plan { Plan, Stock, Tick }
 

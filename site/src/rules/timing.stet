@@ -1,6 +1,6 @@
 // When a line of a shopping list is wanted, and why what's been ticked off it won't do.
 import ./days { Day }
-import ./forecast { Grocery }
+import ./groceries { Grocery }
 import ./lots { nights_using, used_during }
 import ./supply { Supply }
 

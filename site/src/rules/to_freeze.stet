@@ -1,7 +1,8 @@
 // The groceries that a week puts in the freezer.
 import ./cookbook { Food }
 import ./days { Day }
-import ./forecast { Forecast, Grocery }
+import ./forecast { Forecast }
+import ./groceries { Grocery }
 import ./lanes { Lane }
 import ./lots { Lot }
 import ./plan { Plan }

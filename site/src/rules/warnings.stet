@@ -1,12 +1,14 @@
 // What will go wrong on a night, and the change that would put it right.
 import ./cookbook { Food, Scale }
 import ./days { Day }
-import ./forecast { Forecast, Grocery, follow, helpings_on }
+import ./forecast { Forecast }
+import ./groceries { Grocery, follow }
 import ./lanes { lanes_for }
 import ./lots { total_during, used_during }
 import ./plan { Plan }
 import ./planned
 import ./portions { Batch, Helping, Ledger, last_good_day, suits }
+import ./servings { helpings_on }
 import ./supply { Supply }
 import ./thawing { thawing_of }
 import ./to_freeze { Rescue, rescue_for }
