@@ -45,6 +45,10 @@ pub data Food {
 
 pub Food is fields.Fields
 
+// The size of packages that are at home or ticked off. If they were saved without one, it's the
+// food's present size.
+pub fn Food.owned_size(self, saved: Amount?) -> Amount { saved else @package_size }
+
 // How long a sealed package keeps from the day that it's bought. Only a damaged plan buys a food to
 // freeze that has no time for that, and then it's given no longer than in the fridge.
 pub fn Food.keeps(self, to_freeze: Bool) -> KeepingTime {

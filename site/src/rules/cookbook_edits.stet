@@ -70,7 +70,7 @@ fn record_sizes(edit plan: Plan, food: Food) {
 
   for edit stock in plan.stock {
     if stock.food == food.id and stock.holding is :sealed(_) {
-      stock.size = stock.package_size(food)
+      stock.size = food.owned_size(stock.size)
     }
   }
 
@@ -87,7 +87,7 @@ fn retire_size(edit sizes: List<EarlierSize>, food: Food, today: time.Date) {
 }
 
 fn with_size(tick: Tick, food: Food) -> Tick {
-  if tick.food == food.id { Tick { ..tick, size: tick.package_size(food) } } else { tick }
+  if tick.food == food.id { Tick { ..tick, size: food.owned_size(tick.size) } } else { tick }
 }
 
 pub fn remove_food(edit plan: Plan, id: Int) {

@@ -12,9 +12,9 @@ pub spec fn used_on(lots: [Lot], day: Int) -> Int {
   lots.sum(lot => total_during(lot.uses, day, day + 1))
 }
 
-pub spec fn packages_listed(lots: [Lot], trip: Int, to_freeze: Bool, packaging: Packaging) -> Int {
+pub spec fn packages_listed(lots: [Lot], trip: Day, to_freeze: Bool, packaging: Packaging) -> Int {
   lots.sum(lot => if lot.origin is :listed(_) and lot.is_bought(trip, to_freeze) {
-    Int(lot.amount / packaging.size_on(trip))
+    Int(lot.amount / packaging.sizes[trip])
   } else {
     0
   })

@@ -4,7 +4,7 @@ import ./counted { packages_listed, packages_unpacked }
 import ./days { Day, last_day, week_length }
 import ./freezing { Storage, Thaw }
 import ./lots { Origin }
-import ./packaging { PackageSize, Packaging }
+import ./packaging { Packaging }
 import ./plan { Plan }
 import ./planned
 import ./spans { Span }
@@ -13,7 +13,7 @@ import ./supply { Supply }
 
 pub data Grocery { food: Food, supply: Supply }
 
-pub spec fn Grocery.listed_on(self, trip: Int, to_freeze: Bool) -> Int {
+pub spec fn Grocery.listed_on(self, trip: Day, to_freeze: Bool) -> Int {
   packages_listed(@supply.lots, trip, to_freeze, @supply.packaging)
 }
 
@@ -57,31 +57,15 @@ spec fn lists_the_rest(held: Supply) -> Bool {
   }
 }
 
-pub fn packaging_of(plan: Plan, food: Food) -> Packaging {
+fn packaging_of(plan: Plan, food: Food) -> Packaging {
   claim planned.is_packaged(plan, food, result)
 
   Packaging {
-    size: food.package_size.units,
+    sizes: plan.sizes_this_week(food),
     keeps_sealed: food.keeps_sealed,
     keeps_opened: food.keeps_opened,
     keeps_frozen: food.keeps_frozen,
-    daily_sizes: daily_sizes(plan, food),
   }
-}
-
-fn daily_sizes(plan: Plan, food: Food) -> [PackageSize; 7]? {
-  claim every day in 0..7 {
-    (result?.get(day) else food.package_size.units) == planned.size_on(plan, food, day)
-  }
-
-  // Most foods haven't changed since the week began, and every offer follows them all again.
-  if plan.earlier_size(food.id, 0) is none { return none }
-  var sizes: [PackageSize; 7] = [food.package_size.units; 7]
-  for day in 0..week_length {
-    sizes[day] = (plan.earlier_size(food.id, day) else food.package_size).units
-  }
-
-  sizes
 }
 
 pub fn follow(plan: Plan, food: Food) -> Supply {
@@ -94,7 +78,7 @@ pub fn follow(plan: Plan, food: Food) -> Supply {
   thaws = thaws_of(plan, food)
   var held = Supply(
     packaging,
-    lots_at_home(plan, food, packaging, thaws),
+    lots_at_home(plan, food, thaws),
     bags: bags_of(plan, food, thaws),
     made_up_on: made_up_on,
   )

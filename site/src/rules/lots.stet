@@ -2,7 +2,7 @@
 // hundredths of the food's unit, and days are counted from the week's first night.
 import ./days { Day, KeepingTime, last_day }
 import ./freezing { Freezing, Storage, Thaw }
-import ./packaging { Packaging }
+import ./packaging { PackageSize, Packaging }
 import ./spans { Span }
 
 pub data Use { day: Day, amount: Size }
@@ -37,7 +37,7 @@ pub fn counted_until(origin: Origin, made_up_on: [Day?; 7]) -> Int? {
 // One package of a food, or several that share a size and a date and are opened for one dinner.
 pub type Lot {
   pub readonly origin: Origin,
-  pub readonly size: Size,  // Of each of its packages.
+  pub readonly size: Size,  // Of each of its packages, or what an open one at home had in it.
   pub readonly amount: Size,
   pub readonly left: Size,
   pub readonly uses: List<Use>,
@@ -79,9 +79,10 @@ pub type Lot {
 
 pub fn Lot.new(
   origin: Origin,
-  amount: Size,
+  size: PackageSize,
   use_by: Int,
-  packaging: Packaging,
+  keeps_opened: KeepingTime,
+  packages: Size = 1,
   storage: Storage = :fresh,
   held_until: Int = 0,
   span: Span? = none,
@@ -97,14 +98,15 @@ pub fn Lot.new(
     none
   }
 
+  amount = packages * size
   Lot {
     origin,
-    size: packaging.size,
+    size,
     amount,
     left: amount,
     uses: [],
     use_by,
-    keeps_opened: packaging.keeps_opened,
+    keeps_opened,
     storage,
     freezing,
     span,
@@ -319,8 +321,12 @@ pub spec fn Lot.is_like(self, sample: Lot) -> Bool {
 pub spec fn Lot.is_packed_as(self, packaging: Packaging) -> Bool {
   @keeps_opened == packaging.keeps_opened
     and (@origin == :open_at_home or @uses.size > 0 or @amount == @size)
-    and (if @origin is :listed(trip) { @size == packaging.size_on(trip) } else { true })
-    and if @origin.trip() is some(trip) { 0 <= trip < 7 and @amount % @size == 0 } else { true }
+    and (if @origin.trip() is some(trip) { 0 <= trip < 7 and @amount % @size == 0 } else { true })
+    and if @origin is :listed(trip) {
+      0 <= trip < 7 and @size == packaging.sizes[trip]
+    } else {
+      true
+    }
 }
 
 // A food's time runs from when it's bought, however late it's used. What's left unticked is only

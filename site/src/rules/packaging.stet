@@ -4,16 +4,14 @@ import ./freezing { Storage }
 
 pub type PackageSize = Size where it > 0
 
-// `daily_sizes` has its size on each of the week's days, if that has changed since the first.
+// `sizes` has the size that a trip would buy on each of the week's days. A package that the family
+// already has carries its own, in its Lot.
 pub data Packaging {
-  size: Size,
+  sizes: [PackageSize; 7],
   keeps_sealed: KeepingTime,
   keeps_opened: KeepingTime,
   keeps_frozen: FrozenTime? = none,
-  daily_sizes: [PackageSize; 7]? = none,
-} where size > 0
-
-pub fn Packaging.size_on(self, trip: Int) -> PackageSize { @daily_sizes?.get(trip) else @size }
+}
 
 // How long a sealed package keeps from the day that it's bought.
 pub spec fn Packaging.keeps(self, storage: Storage) -> Int {

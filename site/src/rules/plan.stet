@@ -4,7 +4,8 @@ import time
 import ./cookbook { Amount, Count, Food, Recipe, Scale }
 import ./days { Date, Day, week_length }
 import ./freezing { Storage }
-import ./planned { is_next_school_day, may_freeze, need }
+import ./packaging { PackageSize }
+import ./planned { is_next_school_day, may_freeze, need, size_on }
 import ./spans { Purpose, Span }
 
 pub data Person { key id: Int, name: Text }
@@ -59,8 +60,6 @@ pub data Tick {
 
 pub fn Tick.is_to_freeze(self) -> Bool { @purpose != :fresh }
 
-pub fn Tick.package_size(self, food: Food) -> Amount { @size else food.package_size }
-
 // `makes_up_for` has the dates of earlier trips whose unticked food isn't counted on from this
 // night's trip onward, even if a dinner before it was planned to open that food. `freezes` has the
 // packages to freeze after its dinner, as far as they're left and good, and `thaws` has
@@ -91,8 +90,6 @@ pub data Stock {
   storage: Storage = :fresh,
   thawed_until: Date? = none,
 } where thawed_until is none or (storage == :thawed and use_by <= (thawed_until else use_by))
-
-pub fn Stock.package_size(self, food: Food) -> Amount { @size else food.package_size }
 
 pub type Leftovers = Int where 1 <= it <= 999, "Enter from 1 to 999 portions."
 
@@ -145,9 +142,27 @@ pub fn Plan.recipe(self, id: Int) -> Recipe? {
 pub fn Plan.recipe_of(self, dinner: Dinner) -> Recipe? { @recipe(try dinner.dish()) }
 pub fn Plan.food(self, id: Int) -> Food? { @foods.first_where(food => food.id == id) }
 
-// The size that a food was sold in on a day, if that has been changed since.
-pub fn Plan.earlier_size(self, food: Int, day: Int) -> Amount? {
-  @earlier_sizes.first_where(it => it.food == food and day < @day_of(it.changed_on))?.size
+// The first change to a food's size that came after a day.
+fn Plan.resizing_after(self, food: Food, day: Int) -> EarlierSize? {
+  @earlier_sizes.first_where(it => it.food == food.id and day < @day_of(it.changed_on))
+}
+
+// The size that a trip on this day buys.
+pub fn Plan.size_on(self, food: Food, day: Int) -> Amount {
+  claim result.units == size_on(self, food, day)
+
+  @resizing_after(food, day)?.size else food.package_size
+}
+
+pub fn Plan.sizes_this_week(self, food: Food) -> [PackageSize; 7] {
+  claim every day in 0..7 { result[day] == size_on(self, food, day) }
+
+  var sizes: [PackageSize; 7] = [food.package_size.units; 7]
+
+  // Most foods haven't changed since the week began, and every offer follows them all again.
+  if @resizing_after(food, 0) is none { return sizes }
+  for day in 0..week_length { sizes[day] = @size_on(food, day).units }
+  sizes
 }
 
 pub fn Plan.date_of(self, day: Int) -> time.Date {

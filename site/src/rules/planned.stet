@@ -173,9 +173,8 @@ pub spec fn size_on(plan: Plan, food: Food, day: Int) -> Int {
 }
 
 pub spec fn is_packaged(plan: Plan, food: Food, packaging: Packaging) -> Bool {
-  packaging.size == food.package_size.units
-    and packaging.keeps_sealed == food.keeps_sealed
+  packaging.keeps_sealed == food.keeps_sealed
     and packaging.keeps_opened == food.keeps_opened
     and packaging.keeps_frozen == food.keeps_frozen
-    and every trip in 0..7 { packaging.size_on(trip) == size_on(plan, food, trip) }
+    and every trip in 0..7 { packaging.sizes[trip] == size_on(plan, food, trip) }
 }

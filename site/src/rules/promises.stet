@@ -229,7 +229,7 @@ proof fn is_followed(plan: Plan, grocery: Grocery, day: Day, tick: Tick) {
 
   spec origin = Origin.ticked(day, plan.bought_on(day, tick))
   spec storage = if tick.is_to_freeze() { Storage.frozen } else { Storage.fresh }
-  spec size = tick.package_size(grocery.food).units
+  spec size = grocery.food.owned_size(tick.size).units
   prove planned.ticked(plan, grocery.food, origin, storage, size) > 0
   prove packages_unpacked(grocery.supply.lots, origin, storage, size) > 0
 }

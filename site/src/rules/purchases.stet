@@ -1,6 +1,7 @@
 // The sum behind a line of a shopping list. It only reads a supply that has been followed through
 // the week, and changes nothing that's bought.
 import ./counted { packages_listed }
+import ./days { Day }
 import ./lots { Use, nights_using, used_during }
 import ./supply { Supply }
 
@@ -16,7 +17,7 @@ pub data Purchase {
 }
 
 // The trip on day `trip` has to last until the day `next_trip`.
-pub fn purchase_of(supply: Supply, trip: Int, next_trip: Int, to_freeze: Bool = false) -> Purchase {
+pub fn purchase_of(supply: Supply, trip: Day, next_trip: Int, to_freeze: Bool = false) -> Purchase {
   claim result.packages >= packages_listed(supply.lots, trip, to_freeze, supply.packaging) >= 0
   claim if supply.buys_any(trip, to_freeze) { result.packages > 0 }
 

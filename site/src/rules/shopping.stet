@@ -31,7 +31,7 @@ pub fn Line.bought(self) -> Map<Int, Int> {
     (result.get(size) else 0) == packages_in(@ticks, @food, size)
   }
 
-  count_by_size(@ticks.map(tick => (Int(tick.packages), Int(tick.package_size(@food).units))))
+  count_by_size(@ticks.map(tick => (Int(tick.packages), Int(@food.owned_size(tick.size).units))))
 }
 
 // The packages that it shows, by size. A line that's ticked off shows all that was bought.
@@ -202,7 +202,7 @@ fn line_for(plan: Plan, grocery: Grocery, day: Day, next_trip: Int, to_freeze: B
     food,
     to_freeze,
     left_to_buy: supply.left_to_buy(day, to_freeze: to_freeze),
-    size: plan.earlier_size(food.id, day) else food.package_size,
+    size: plan.size_on(food, day),
     ticks: plan.nights[day].ticks.filter(
       tick => tick.food == food.id and tick.is_to_freeze() == to_freeze
     ),
@@ -278,7 +278,7 @@ pub fn call_off_trip(edit plan: Plan, day: Day, today: time.Date) {
       food: tick.food,
       holding: :sealed(packages),
       use_by,
-      size: tick.package_size(food),
+      size: food.owned_size(tick.size),
       storage: if tick.is_to_freeze() { :frozen } else { :fresh },
     })
   }

@@ -1,10 +1,9 @@
 // Turns what a plan has of one food into packages: lots for what's at home, and bags for its ticks.
 import ./bags { Bag, packages_bagged }
-import ./cookbook { Food }
+import ./cookbook { Amount, Food }
 import ./counted { stocked }
 import ./days { Day }
 import ./freezing { Storage, Thaw }
-import ./groceries { packaging_of }
 import ./lots { Lot, Origin }
 import ./packaging { Packaging }
 import ./plan { Plan, Stock, Tick }
@@ -17,78 +16,67 @@ pub spec fn starts_from_home(plan: Plan, food: Food, lots: [Lot]) -> Bool {
   }
 }
 
-pub fn lots_at_home(plan: Plan, food: Food, packaging: Packaging, thaws: [Thaw]) -> List<Lot> {
-  claim starts_from_home(plan, food, result)
-  claim every lot in result {
-    lot.is_packed_as(packaging) and lot.is_untouched() and lot.origin.trip() is none
+spec fn are_as_stocked(lots: [Lot], plan: Plan, food: Food) -> Bool {
+  every lot in lots {
+    lot.is_untouched() and lot.origin.trip() is none and every packaging: Packaging {
+      if planned.is_packaged(plan, food, packaging) { lot.is_packed_as(packaging) }
+    }
   }
+}
+
+pub fn lots_at_home(plan: Plan, food: Food, thaws: [Thaw]) -> List<Lot> {
+  claim starts_from_home(plan, food, result)
+  claim are_as_stocked(result, plan, food)
 
   var lots = List<Lot>()
   for done, stock in plan.stock {
-    invariant every lot in lots {
-      lot.is_packed_as(packaging) and lot.is_untouched() and lot.origin.trip() is none
-    }
-
+    invariant are_as_stocked(lots, plan, food)
     invariant every storage: Storage, size: Int?, day: Int {
       stocked(lots, storage, size, day)
         == planned.amount_in(plan.stock[..done], food, storage, size, planned.first_day(plan) + day)
     }
 
-    if stock.food == food.id { lots += lots_on_line(plan, food, packaging, stock, thaws) }
+    if stock.food == food.id { lots += lots_on_line(plan, food, stock, thaws) }
   }
 
   lots
 }
 
-fn lots_on_line(
-  plan: Plan,
-  food: Food,
-  packaging: Packaging,
-  stock: Stock,
-  thaws: [Thaw],
-) -> List<Lot> {
+fn lots_on_line(plan: Plan, food: Food, stock: Stock, thaws: [Thaw]) -> List<Lot> {
   proved require stock.food == food.id
-  claim every lot in result {
-    lot.is_packed_as(packaging) and lot.is_untouched() and lot.origin.trip() is none
-  }
-
+  claim are_as_stocked(result, plan, food)
   claim every storage: Storage, size: Int?, day: Int {
     is_alike = stock.storage == storage and planned.days_until(plan, stock.use_by) == day
     stocked(result, storage, size, day)
       == if is_alike { planned.held(stock, food, size) } else { 0 }
   }
 
-  use_by = plan.day_of(stock.use_by)
-  span = Span { food: food.id, source: :home(stock.id), first: 0, count: 1 }
   match stock.holding {
-    :opened(amount) => List.filled(
-      1,
-      Lot(
-        :open_at_home,
-        amount.units,
-        use_by,
-        packaging,
-        storage: stock.storage,
-        span: span,
-        thaws: thaws,
-      ),
-    )
+    :opened(left) => [package_on_line(plan, food, stock, 0, left, thaws)]
     :sealed(count) => {
-      own = Packaging { ..packaging, size: stock.package_size(food).units }
-      List.filled_by(
-        count,
-        first => Lot(
-          :sealed_at_home,
-          own.size,
-          use_by,
-          own,
-          storage: stock.storage,
-          span: Span { ..span, first },
-          thaws: thaws,
-        ),
-      )
+      size = food.owned_size(stock.size)
+      List.filled_by(count, number => package_on_line(plan, food, stock, number, size, thaws))
     }
   }
+}
+
+fn package_on_line(
+  plan: Plan,
+  food: Food,
+  stock: Stock,
+  number: Size,
+  size: Amount,
+  thaws: [Thaw],
+) -> Lot {
+  Lot(
+    if stock.holding is :opened(_) { :open_at_home } else { :sealed_at_home },
+    size.units,
+    plan.day_of(stock.use_by),
+    food.keeps_opened,
+    storage: stock.storage,
+    span: Span { food: food.id, source: :home(stock.id), first: number, count: 1 },
+    thaws: thaws,
+  )
 }
 
 spec fn are_as_bought(bags: [Bag], plan: Plan, food: Food) -> Bool {
@@ -195,12 +183,11 @@ fn bags_in(plan: Plan, food: Food, trip: Day, tick: Tick, whole: Span, thaws: [T
 
 fn sample_of(plan: Plan, food: Food, trip: Day, tick: Tick, span: Span, thaws: [Thaw]) -> Lot {
   bought_on = plan.bought_on(trip, tick)
-  own = Packaging { ..packaging_of(plan, food), size: tick.package_size(food).units }
   Lot(
     :ticked(trip, bought_on),
-    own.size,
+    food.owned_size(tick.size).units,
     bought_on + food.keeps(tick.is_to_freeze()),
-    own,
+    food.keeps_opened,
     storage: if tick.is_to_freeze() { :frozen } else { :fresh },
     held_until: plan.held_until(trip, tick, food),
     span: span,

@@ -33,11 +33,11 @@ pub spec fn Demand.short(self, packaging: Packaging) -> Int {
   if @to_freeze(packaging) is none { @need - @found } else { 0 }
 }
 
-pub spec fn Demand.packages(self, trip: Int, to_freeze: Bool, packaging: Packaging) -> Int {
+pub spec fn Demand.packages(self, trip: Day, to_freeze: Bool, packaging: Packaging) -> Int {
   claim @need != @found or result == 0
 
   is_asked = @trip == trip and @to_freeze(packaging) == to_freeze
-  if is_asked { (@need - @found).ceil_div(packaging.size_on(trip)) } else { 0 }
+  if is_asked { (@need - @found).ceil_div(packaging.sizes[trip]) } else { 0 }
 }
 
 pub type Supply {
@@ -72,7 +72,7 @@ pub type Supply {
   }
 
 // How many packages the dinners that rely on a trip still need from it.
-pub spec fn Supply.packages_needed(self, trip: Int, to_freeze: Bool) -> Int {
+pub spec fn Supply.packages_needed(self, trip: Day, to_freeze: Bool) -> Int {
   @demands.sum(demand => demand.packages(trip, to_freeze, @packaging))
 }
 
@@ -154,11 +154,11 @@ pub fn Supply.provide(
   // What's usable is subtracted first, and the rest is rounded up to the fewest whole packages.
   claim if is_bought {
     bought = @lots[@lots.size - 1]
-    bought.origin is :listed(on)
-      and trip == on
+    trip is some(on)
+      and bought.origin == :listed(on)
       and (bought.storage == :frozen) == not will_keep
-      and bought.amount % @packaging.size_on(on) == 0
-      and missing <= bought.amount < missing + @packaging.size_on(on)
+      and bought.amount % @packaging.sizes[on] == 0
+      and missing <= bought.amount < missing + @packaging.sizes[on]
       and bought.left == bought.amount - missing
   }
 
@@ -274,10 +274,18 @@ fn listed_for(
   claim result.amount / result.size == use.amount.ceil_div(result.size)
   claim result.amount % result.size == 0 and result.amount < use.amount + result.size
 
-  own = Packaging { ..packaging, size: packaging.size_on(trip) }
-  count = use.amount.ceil_div(own.size)
+  size = packaging.sizes[trip]
+  count = use.amount.ceil_div(size)
   span = if storage == :fresh { next.map(it => Span { ..it, count }) } else { none }
-  var lot = Lot(:listed(trip), count * own.size, use_by, own, storage: storage, span: span)
+  var lot = Lot(
+    :listed(trip),
+    size,
+    use_by,
+    packaging.keeps_opened,
+    packages: count,
+    storage: storage,
+    span: span,
+  )
   _ = lot.draw(use.day, use.amount)
   lot
 }
@@ -380,7 +388,7 @@ pub fn Supply.listed(self, trip: Int, to_freeze: Bool) -> List<Lot> {
   @lots.filter(lot => lot.origin is :listed(_) and lot.is_bought(trip, to_freeze))
 }
 
-pub fn Supply.left_to_buy(self, trip: Int, to_freeze: Bool = false) -> Int {
+pub fn Supply.left_to_buy(self, trip: Day, to_freeze: Bool = false) -> Int {
   claim result == packages_listed(@lots, trip, to_freeze, @packaging)
 
   @listed(trip, to_freeze).sum(lot => lot.packages())

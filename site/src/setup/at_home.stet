@@ -20,7 +20,7 @@ fn stock_row(stock: Stock) -> Row? {
   food = try state.plan.food(stock.food)
   amount = match stock.holding {
     :opened(left) => "{wording.amount(left.units, food.unit)}, open"
-    :sealed(count) => wording.packages(count, stock.package_size(food).units, food)
+    :sealed(count) => wording.packages(count, food.owned_size(stock.size).units, food)
   }
 
   place = match stock.storage {

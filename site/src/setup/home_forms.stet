@@ -34,7 +34,7 @@ pub view StockForm(stock: Stock, on.close) {
 
   // Packages that are already at home keep the size that they were entered with.
   live saved = state.plan.stock.first_where(it => it.id == stock.id and it.food == @food)
-  live size = state.plan.food(@food).map(chosen => @saved?.size else chosen.package_size)
+  live size = state.plan.food(@food).map(chosen => chosen.owned_size(@saved?.size))
 
   // A saved line has been at home for a while, so a guess from today mustn't lengthen its life.
   fn offer_a_date() {
