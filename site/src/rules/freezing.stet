@@ -5,14 +5,6 @@ import ./spans { Span }
 // How groceries are kept as the week begins.
 pub type Storage = fresh | frozen | thawed
 
-// How a line at home is kept once its freezer box is set or cleared.
-pub table corrected(was: Storage, is_frozen: Bool) -> Storage {
-  :thawed | _     => :thawed
-  _       | true  => :frozen
-  :frozen | false => :thawed
-  :fresh  | false => :fresh
-}
-
 // A reminder that's ticked, for some packages and the dinner on `day`. If that dinner no longer
 // wants the food, one on the day before may have it.
 pub data Thaw { span: Span, day: Day, is_wanted: Bool }

@@ -1,6 +1,7 @@
 import ./cookbook { Food, Recipe }
 import ./cookbook_edits { remove_food, remove_recipe, save_food, save_recipe }
-import ./household { remove_from_home, save_stash, save_stock, set_people }
+import ./correcting { save_stock }
+import ./household { remove_from_home, save_stash, set_people }
 import ./kitchen { cook, cream, january, roast, small_plan }
 import ./next_week { week_after }
 import ./plan { Stash, Stock }

@@ -4,7 +4,7 @@ import ./cookbook { Amount, Count, Food }
 import ./days { Day, last_date, week_length }
 import ./forecast { Forecast }
 import ./groceries { Grocery }
-import ./household { save_stock }
+import ./household { add_stock }
 import ./plan { Plan, Stock, Tick }
 import ./planned { days_until, size_on, ticked_off }
 import ./purchases { Purchase, purchase_of }
@@ -273,7 +273,7 @@ pub fn call_off_trip(edit plan: Plan, day: Day, today: time.Date) {
       follow_home(edit night.thaws, moved, id)
     }
 
-    save_stock(edit plan, Stock {
+    add_stock(edit plan, Stock {
       id,
       food: tick.food,
       holding: :sealed(packages),

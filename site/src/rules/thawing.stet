@@ -3,9 +3,9 @@ import time
 import ./cookbook { Food, Hundredths }
 import ./days { Date, Day, last_date, last_day }
 import ./forecast { Forecast }
-import ./groceries { Grocery, follow }
+import ./groceries { Grocery }
 import ./lots { Lot }
-import ./plan { Plan, Stock, Tick }
+import ./plan { Plan, Tick }
 
 // What to thaw of one food for the dinner on `day`. It's due on the day before. If more is needed
 // once it's ticked, that gets a reminder of its own.
@@ -94,13 +94,4 @@ pub fn thaw_limit(plan: Plan, lot: Lot) -> Date? {
   }
 
   plan.stock.first_where(stock => span.source == :home(stock.id))?.thawed_until
-}
-
-// The same for each package of a line at home, in the order of their numbers.
-pub fn thaw_limits(plan: Plan, stock: Stock) -> List<Date?> {
-  lots = follow(plan, plan.food(stock.food) else return []).lots
-  lots
-    .filter(lot => lot.span?.source == :home(stock.id))
-    .sorted_by(lot => lot.span?.first else 0)
-    .map(lot => thaw_limit(plan, lot))
 }

@@ -1,5 +1,6 @@
 import ./cookbook_edits { remove_food }
-import ./household { remove_from_home, save_stock }
+import ./correcting { save_stock }
+import ./household { remove_from_home }
 import ./kitchen { chicken, cook, cream, january, pasta, roast, small_plan, soup }
 import ./lanes { lanes_of }
 import ./plan { Night, Stock, Tick }

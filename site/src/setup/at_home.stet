@@ -3,8 +3,9 @@ import fields
 import extra/data_table
 import ../rules/cookbook { Food }
 import ../rules/cookbook_edits { unsaved }
+import ../rules/correcting { guessed_date }
 import ../rules/days { first_date }
-import ../rules/household { offered_date, remove_from_home }
+import ../rules/household { remove_from_home }
 import ../rules/lots { used_during }
 import ../rules/plan { Stash, Stock }
 import ../rules/portions { Batch }
@@ -134,7 +135,7 @@ pub view AtHome() {
 
 fn new_stock() -> Stock? {
   food = try state.foods.first()
-  use_by = offered_date(food, false, false, state.today())
+  use_by = guessed_date(food, false, false, state.today())
   Stock { id: unsaved, food: food.id, holding: :sealed(1), use_by }
 }
 

@@ -1,12 +1,11 @@
 // The forms for groceries and leftovers that are at home.
-import ../modal { FormModal }
 import ../rules/cookbook { Count }
 import ../rules/cookbook_edits { unsaved }
+import ../rules/correcting { Original, corrected, save_stock }
 import ../rules/days { Date }
-import ../rules/freezing { corrected }
-import ../rules/household { offered_date, save_stash, save_stock }
+import ../rules/household { save_stash }
 import ../rules/plan { Holding, Leftovers, Stash, Stock }
-import ../rules/thawing { thaw_limits }
+import ../modal { FormModal }
 import ../state
 import ../wording
 import ./form_parts { FormFooter }
@@ -28,27 +27,18 @@ pub view StockForm(stock: Stock, on.close) {
 
   // Another tab may have changed or removed the line.
   live latest = state.plan.stock.first_where(it => it.id == stock.id) else stock
+  live original = Original.of(state.plan, @latest)
   live storage = corrected(@latest.storage, @is_frozen)
-  live limits = thaw_limits(state.plan, @latest)
-  live ticked_until = @limits.filter_map(limit => limit).max()
 
   // Packages that are already at home keep the size that they were entered with.
   live saved = state.plan.stock.first_where(it => it.id == stock.id and it.food == @food)
   live size = state.plan.food(@food).map(chosen => chosen.owned_size(@saved?.size))
 
-  // A saved line has been at home for a while, so a guess from today mustn't lengthen its life.
   fn offer_a_date() {
     if @is_date_typed { return }
     chosen = state.plan.food(@food) else return
-    is_thawed = @storage == :thawed
-    var offer = offered_date(chosen, @is_open or is_thawed, @storage == :frozen, state.today())
-
-    // Any packages that weren't ticked can keep longer than the rest.
-    if is_thawed and not @limits.has(none) and @ticked_until is some(last) {
-      offer = min(offer, last)
-    }
-
-    if stock.id == unsaved or (@use_by is some(date) and offer < date) { @use_by = offer }
+    shown = @use_by else return
+    @use_by = @original.offered_date(chosen, @is_open, @is_frozen, shown, state.today())
   }
 
   fn save() {
@@ -106,7 +96,7 @@ pub view StockForm(stock: Stock, on.close) {
           <input required type="date" value={edit @use_by} on.input={@is_date_typed = true}/>
         </label>
       </div>
-      if @ticked_until is some(last) {
+      if @original.latest_limit() is some(last) {
         date = wording.date(state.plan, state.plan.day_of(last))
         <p class="muted">"What you ticked as thawed won't keep past {date}, whatever you enter."</p>
       }
