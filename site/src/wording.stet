@@ -5,7 +5,7 @@ import ./rules/lots { Lot, used_during }
 import ./rules/plan { Dinner, Plan }
 import ./rules/portions { Batch }
 import ./rules/thawing { Thawing }
-import ./rules/to_freeze { Load, Rescue }
+import ./rules/to_freeze { FreezerLoad }
 import ./rules/warnings { Lack, Remedy, Shortfall, Warning }
 
 const weekdays: List<Text> = [
@@ -100,13 +100,10 @@ pub fn groceries(lots: [Lot], day: Int, food: Food) -> Text {
   "{list(parts)} {if loose > 0 and food.unit == :item { "" } else { "of " }}{food.name}"
 }
 
-pub fn freezing(plan: Plan, load: Load) -> Text {
-  when = if load.day < 0 { " on {date(plan, load.day)}" } else { "" }
+// An offer always names its day. A note is on that night, unless the day is before the week.
+pub fn freezing(plan: Plan, load: FreezerLoad, is_offer: Bool = false) -> Text {
+  when = if is_offer or load.day < 0 { " on {day_name(plan, load.day)}" } else { "" }
   "Freeze {groceries(load.lots, load.day, load.food)}{when}"
-}
-
-pub fn rescue(plan: Plan, offer: Rescue) -> Text {
-  "Freeze {groceries(offer.lots, offer.day, offer.food)} on {day_name(plan, offer.day)}"
 }
 
 pub fn thawing(plan: Plan, reminder: Thawing) -> Text {
@@ -196,7 +193,7 @@ pub fn remedy(plan: Plan, change: Remedy) -> Text {
     :freeze(day) => "Freeze it on {day_name(plan, day)}"
     :freeze_today(_) => "Freeze it today"
     :buy_to_freeze(_, _, trip) => "Buy it on {day_name(plan, trip)} and freeze it"
-    :rescue(offer) => rescue(plan, offer)
+    :rescue(offer) => freezing(plan, offer, is_offer: true)
     :shop_again(day, _) if plan.nights[day].is_shopping_day =>
       "Add it to {day_name(plan, day)}'s trip"
     :shop(day) | :shop_again(day, _) => "Add a trip on {day_name(plan, day)}"

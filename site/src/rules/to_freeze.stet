@@ -8,14 +8,14 @@ import ./lots { Lot }
 import ./plan { Plan }
 
 // Packages of one food that are frozen together, on a day that may be before the week.
-pub data Load { food: Food, day: Int, lots: List<Lot> }
+pub data FreezerLoad { food: Food, day: Int, lots: List<Lot> }
 
 // The week's first night also carries what's ticked off before it.
-pub fn bought_to_freeze(forecast: Forecast, night: Day) -> List<Load> {
+pub fn bought_to_freeze(forecast: Forecast, night: Day) -> List<FreezerLoad> {
   forecast.groceries.flat_map(grocery => loads_of(grocery, night)).sorted_by(load => load.day)
 }
 
-fn loads_of(grocery: Grocery, night: Day) -> List<Load> {
+fn loads_of(grocery: Grocery, night: Day) -> List<FreezerLoad> {
   claim every lot in grocery.supply.lots {
     if lot.storage == :frozen and lot.origin.bought_on() is some(day) and night == max(0, day) {
       any load in result {
@@ -25,7 +25,7 @@ fn loads_of(grocery: Grocery, night: Day) -> List<Load> {
   }
 
   lots = grocery.supply.lots.filter(lot => lot.storage == :frozen)
-  var loads = List<Load>()
+  var loads = List<FreezerLoad>()
   for at, lot in lots {
     invariant every load in loads {
       load.food == grocery.food
@@ -41,19 +41,17 @@ fn loads_of(grocery: Grocery, night: Day) -> List<Load> {
     day = lot.origin.bought_on() else continue
     if night != max(0, day) or loads.any(load => load.day == day) { continue }
     together = lots.filter(it => it.origin.bought_on() == day)
-    loads.push(Load { food: grocery.food, day, lots: together })
+    loads.push(FreezerLoad { food: grocery.food, day, lots: together })
   }
 
   loads
 }
 
 // An offer to freeze packages that would spoil, after a day's dinner.
-pub data Rescue { food: Food, day: Day, lots: List<Lot> }
-
-pub fn rescue_for(lane: Lane, today: Int) -> Rescue? {
+pub fn rescue_for(lane: Lane, today: Int) -> FreezerLoad? {
   // Nobody is asked to freeze food on a day that's past, once it has gone off, or a second time.
   claim if result is some(rescue) {
-    today <= rescue.day
+    max(0, today) <= rescue.day < 7
       and lane.food.keeps_frozen is not none
       and rescue.lots.first() is some(lot)
       and rescue.day <= lot.last_good_day()
@@ -66,20 +64,25 @@ pub fn rescue_for(lane: Lane, today: Int) -> Rescue? {
   last_dinner = lot.uses.last()?.day else 0
   day = try Day.of(max(max(today, last_dinner), lot.origin.bought_on() else 0))
   if lot.stored() != :fresh or day > lot.good_until() { return none }
-  Rescue { food: lane.food, day, lots: lane.lots }
+  FreezerLoad { food: lane.food, day, lots: lane.lots }
 }
 
-pub fn Rescue.apply(self, edit plan: Plan) {
-  plan.nights[@day].freezes += @lots.filter_map(lot => lot.span)
+// Takes an offer from `rescue_for`.
+pub fn choose_to_freeze(edit plan: Plan, load: FreezerLoad) {
+  plan.nights[load.day].freezes += load.lots.filter_map(lot => lot.span)
 }
 
 // What each food that's chosen for this night comes to, which may be nothing by now.
-pub fn rescued_on(plan: Plan, forecast: Forecast, day: Day) -> List<Load> {
+pub fn rescued_on(plan: Plan, forecast: Forecast, day: Day) -> List<FreezerLoad> {
   forecast.groceries.filter_map(grocery => {
     is_chosen = grocery.food.keeps_frozen is not none
       and plan.nights[day].freezes.any(span => span.food == grocery.food.id)
     lots = grocery.supply.lots.filter(lot => lot.storage != :frozen and lot.freezing?.on == day)
-    if is_chosen or not lots.is_empty() { Load { food: grocery.food, day, lots } } else { none }
+    if is_chosen or not lots.is_empty() {
+      FreezerLoad { food: grocery.food, day, lots }
+    } else {
+      none
+    }
   })
 }
 

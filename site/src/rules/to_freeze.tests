@@ -7,7 +7,7 @@ import ./plan { Night, Stock, Tick }
 import ./shopping { call_off_trip, tick_off, trips }
 import ./weeks { Week }
 
-fn rescues(plan: Plan, today: Int = 0) -> List<Rescue> {
+fn rescues(plan: Plan, today: Int = 0) -> List<FreezerLoad> {
   lanes_of(Forecast.of(plan)).filter_map(lane => rescue_for(lane, today))
 }
 
@@ -22,7 +22,7 @@ test "taking an offer freezes just what its bar said would spoil" (week: Week, t
   plan = week.with_more_freezing().plan()
   for rescue in rescues(plan, today: today) {
     var taken = copy plan
-    rescue.apply(edit taken)
+    choose_to_freeze(edit taken, rescue)
     expect frozen_on(taken, rescue.day, rescue.food.id)
         - frozen_on(plan, rescue.day, rescue.food.id)
       == rescue.lots.sum(lot => lot.left)
@@ -34,7 +34,7 @@ fn with_cream_to_freeze() -> Plan {
   var plan = small_plan()
   plan.foods[1].keeps_frozen = 30
   plan.nights[2].dinner = cook(pasta)
-  rescues(plan)[0].apply(edit plan)
+  choose_to_freeze(edit plan, rescues(plan)[0])
   plan
 }
 
@@ -69,7 +69,7 @@ test "an open package and the sealed ones beside it are separate choices" {
   plan.stock = [Stock { id: 30, food: cream, holding: :sealed(3), use_by: january(16) }]
   plan.nights[1].dinner = cook(soup)
   (at, frozen) = each((0, 150), (1, 400))
-  rescues(plan, today: 2)[at].apply(edit plan)
+  choose_to_freeze(edit plan, rescues(plan, today: 2)[at])
   expect frozen_on(plan, 2, cream) == frozen
 }
 
@@ -78,7 +78,7 @@ test "a choice outlasts an edit to its line at home, but not the removal of that
   plan.foods[1].keeps_frozen = 30
   stock = Stock { id: 30, food: cream, holding: :sealed(1), use_by: january(16) }
   plan.stock = [stock]
-  rescues(plan)[0].apply(edit plan)
+  choose_to_freeze(edit plan, rescues(plan)[0])
   save_stock(edit plan, Stock { ..stock, holding: :sealed(2) })
   expect frozen_on(plan, 0, cream) == 200
   if each(false, true) { remove_from_home(edit plan, 30) } else { remove_food(edit plan, cream) }
@@ -90,7 +90,7 @@ test "what's ticked off early serves no night before its trip, even once it's fr
   plan.foods[0].keeps_frozen = 90
   tick = Tick { food: chicken, packages: 1, ticked_on: january(11) }
   plan.nights[4] = Night { is_shopping_day: true, ticks: [tick] }
-  rescues(plan)[0].apply(edit plan)
+  choose_to_freeze(edit plan, rescues(plan)[0])
   (day, stored) = each((3, "frozen"), (4, "thawed"))
   plan.nights[day].dinner = cook(roast)
   expect Forecast.of(plan).groceries[0].supply.lots.map(lot => lot.stored().name) == [stored]

@@ -11,7 +11,7 @@ import ./portions { Batch, Helping, Ledger, last_good_day, suits }
 import ./servings { helpings_on }
 import ./supply { Supply }
 import ./thawing { thawing_of }
-import ./to_freeze { Rescue, rescue_for }
+import ./to_freeze { FreezerLoad, choose_to_freeze, rescue_for }
 
 // Why a helping can't have all of its portions.
 pub type Cause =
@@ -284,7 +284,7 @@ pub type Remedy =
   | shop(day: Day)
   | shop_again(day: Day, missed: Day)
   | buy_to_freeze(day: Day, food: Int, trip: Day)
-  | rescue(Rescue)
+  | rescue(FreezerLoad)
 
 // The day on which the cook has to do something.
 pub spec fn Remedy.done_on(self, today: Int) -> Int {
@@ -339,7 +339,7 @@ fn rescues_that_help(
   lanes_for(grocery).filter_map(lane => {
     rescue = try rescue_for(lane, today)
     var trial = copy plan
-    rescue.apply(edit trial)
+    choose_to_freeze(edit trial, rescue)
     does_help = lacking(follow(trial, food), day, warning) < lacking(grocery.supply, day, warning)
     if does_help { Remedy.rescue(rescue) } else { none }
   })
@@ -407,7 +407,7 @@ pub fn Remedy.apply(self, edit plan: Plan) {
     :freeze(day) | :freeze_today(day) => plan.set_freezing(day, true)
     :shop(day) => plan.nights[day].is_shopping_day = true
     :buy_to_freeze(day, food, _) => plan.set_buying_to_freeze(day, food, true)
-    :rescue(rescue) => rescue.apply(edit plan)
+    :rescue(rescue) => choose_to_freeze(edit plan, rescue)
     :shop_again(day, missed) => {
       date = plan.date_of(missed)
       plan.nights[day].is_shopping_day = true

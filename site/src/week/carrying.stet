@@ -7,25 +7,25 @@ import ../state
 import ../wording
 
 // `from` is the night that the dinner was lifted off, or none if it came from the shelf.
-pub data Load { dinner: Dinner, from: Day? = none }
+pub data DraggedDinner { dinner: Dinner, from: Day? = none }
 
-live drag = dragging.drag<Load>(
+live drag = dragging.drag<DraggedDinner>(
   on.lift: lift(value),
   on.follow: aim(),
   on.drop: put_down(),
   on.cancel: let_go(),
 )
 
-pub var held: Load? = none
+pub var held: DraggedDinner? = none
 pub var target: Day? = none
 
 // A mouse can drag by a button, but a finger has to rest there first, so that it can also scroll.
-pub fn press(load: Load, event: PointerEvent) {
-  @drag.begin(load, event.handle, on_handle: not event.touch)
+pub fn press(dragged: DraggedDinner, event: PointerEvent) {
+  @drag.begin(dragged, event.handle, on_handle: not event.touch)
 }
 
-fn lift(load: Load) {
-  @held = load
+fn lift(dragged: DraggedDinner) {
+  @held = dragged
   aim()
 }
 
@@ -42,7 +42,7 @@ fn aim() {
 
 fn put_down() {
   aim()
-  if @held is some(load) and @target is some(day) { place(load, day) }
+  if @held is some(dragged) and @target is some(day) { place(dragged, day) }
   let_go()
 }
 
@@ -56,14 +56,14 @@ task cancel_on_escape {
   let_go()
 }
 
-pub fn place(load: Load, day: Day) {
-  if load.from is some(from) {
+pub fn place(dragged: DraggedDinner, day: Day) {
+  if dragged.from is some(from) {
     state.change(plan => plan.swap_dinners(from, day))
-  } else if load.dinner is :cook(cooking) {
+  } else if dragged.dinner is :cook(cooking) {
     recipe = state.plan.recipe(cooking.recipe) else return
     state.set_dinner(day, state.plan.cooking_for(day, recipe))
   } else {
-    state.set_dinner(day, copy load.dinner)
+    state.set_dinner(day, copy dragged.dinner)
   }
 }
 
@@ -74,8 +74,8 @@ pub fn is_too_slow_for(day: Day) -> Bool {
 }
 
 pub view HeldDish() {
-  load = @held else return
-  picture = state.plan.recipe_of(load.dinner)?.picture
+  dragged = @held else return
+  picture = state.plan.recipe_of(dragged.dinner)?.picture
 
   <div
     class="held dish"
@@ -83,6 +83,6 @@ pub view HeldDish() {
     style.left="{@drag.pointer.x}px"
     style.top="{@drag.pointer.y}px"
   >
-    "{picture?.emoji else "🥡"} {wording.dinner(state.plan, load.dinner)}"
+    "{picture?.emoji else "🥡"} {wording.dinner(state.plan, dragged.dinner)}"
   </div>
 }

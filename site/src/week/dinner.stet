@@ -6,7 +6,7 @@ import ../rules/plan { Cooking, Dinner, max_lunches }
 import ../rules/portions { Fate, Flow, Ledger, tally }
 import ../state
 import ../wording
-import ./carrying { Load }
+import ./carrying { DraggedDinner }
 
 // The children go in the tile's top corner.
 pub view DinnerTile(day: Day, dinner: Dinner, children: view()) {
@@ -17,7 +17,7 @@ pub view DinnerTile(day: Day, dinner: Dinner, children: view()) {
 
   <div class="dinner" class.dish={@recipe is not none} style.--hue={@recipe?.picture.hue}>
     <div class="corner screen-only">children()</div>
-    <div class="title" on.pointerdown={carrying.press(Load { dinner, from: day }, event)}>
+    <div class="title" on.pointerdown={carrying.press(DraggedDinner { dinner, from: day }, event)}>
       <span class="picture" aria-hidden="true">{@recipe?.picture.emoji else "🥡"}</span>
       <h4>{@recipe?.name else "Eating out"}</h4>
       match dinner {

@@ -1,7 +1,7 @@
 // What to put in the freezer on a night, and what to take out. The menu says the same.
 import ../rules/days { Day }
 import ../rules/thawing { Thawing, thawings_on }
-import ../rules/to_freeze { Load, bought_to_freeze, call_off_freezing, rescued_on }
+import ../rules/to_freeze { FreezerLoad, bought_to_freeze, call_off_freezing, rescued_on }
 import ../state
 import ../wording
 
@@ -36,7 +36,7 @@ fn set_ticked(take thawing: Thawing, is_ticked: Bool) {
   })
 }
 
-view Rescued(day: Day, load: Load) {
+view Rescued(day: Day, load: FreezerLoad) {
   <p class="chore" class.screen-only={load.lots.is_empty()}>
     if load.lots.is_empty() {
       <span class="what muted">"None of that {load.food.name} is left to freeze"</span>

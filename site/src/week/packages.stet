@@ -2,7 +2,7 @@
 import icons { Icon }
 import ../rules/days { week_length }
 import ../rules/lanes { Lane, Level, lanes_of }
-import ../rules/to_freeze { rescue_for }
+import ../rules/to_freeze { choose_to_freeze, rescue_for }
 import ../state
 import ../wording
 
@@ -40,8 +40,8 @@ view Row(lane: Lane) {
       if rescue_for(lane, state.current_day) is some(rescue) {
         <button
           class="link"
-          aria-label={wording.rescue(state.plan, rescue)}
-          on.click={state.change(plan => rescue.apply(edit plan))}
+          aria-label={wording.freezing(state.plan, rescue, is_offer: true)}
+          on.click={state.change(plan => choose_to_freeze(edit plan, rescue))}
         >
           "Freeze it on {state.day_name(rescue.day)}"
         </button>

@@ -5,7 +5,7 @@ import ../rules/days { week_length }
 import ../rules/plan { Cooking }
 import ../state
 import ../wording
-import ./carrying { Load }
+import ./carrying { DraggedDinner }
 
 pub view Shelf() {
   live spare = state.recipes.filter(recipe => most_to_spare(recipe) > 0)
@@ -16,15 +16,15 @@ pub view Shelf() {
       for recipe in @spare {
         <Dish
           recipe={recipe}
-          load={Load { dinner: :leftovers(recipe.id) }}
+          dragged={DraggedDinner { dinner: :leftovers(recipe.id) }}
           detail="{most_to_spare(recipe)} spare"
         />
       }
       <h3>"Recipes"</h3>
       if state.recipes.is_empty() { <p class="muted">"Add your favorites under Recipes."</p> }
       for recipe in state.recipes {
-        load = Load { dinner: :cook(Cooking { recipe: recipe.id }) }
-        <Dish recipe={recipe} load={load} detail="{recipe.minutes} min"/>
+        dragged = DraggedDinner { dinner: :cook(Cooking { recipe: recipe.id }) }
+        <Dish recipe={recipe} dragged={dragged} detail="{recipe.minutes} min"/>
       }
     </div>
   </aside>
@@ -34,12 +34,12 @@ fn most_to_spare(recipe: Recipe) -> Size {
   List.filled_by(week_length, day => state.forecast.spare_portions(recipe.id, day)).max() else 0
 }
 
-view Dish(recipe: Recipe, load: Load, detail: Str) {
+view Dish(recipe: Recipe, dragged: DraggedDinner, detail: Str) {
   <menus.Menu
     class="plain item dish"
-    aria-label="Plan {wording.dinner(state.plan, load.dinner)}"
+    aria-label="Plan {wording.dinner(state.plan, dragged.dinner)}"
     style.--hue={recipe.picture.hue}
-    on.pointerdown={carrying.press(load, event)}
+    on.pointerdown={carrying.press(dragged, event)}
   >
     view label() {
       <span class="picture">{recipe.picture.emoji}</span>
@@ -47,7 +47,7 @@ view Dish(recipe: Recipe, load: Load, detail: Str) {
       <small>{detail}</small>
     }
     for day in 0..week_length {
-      <menus.MenuItem on.click={carrying.place(load, day)}>
+      <menus.MenuItem on.click={carrying.place(dragged, day)}>
         "On {state.day_name(day)}"
         if state.plan.nights[day].dinner is some(other) {
           <small>" instead of {wording.dinner(state.plan, other)}"</small>
