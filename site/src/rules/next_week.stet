@@ -42,16 +42,7 @@ pub fn week_after(plan: Plan, days: Int) -> Plan {
   }
 
   forecast = Forecast.of(plan)
-  nights = plan.nights.map(night => Night {
-    ..night,
-    guests: 0,
-    ticks: [],
-    makes_up_for: [],
-    freezes: [],
-    thaws: [],
-    dinner: none,
-  })
-
+  nights = plan.nights.map(night => Night { ..night.redated(), guests: 0, dinner: none })
   var next = Plan { ..copy plan, starts_on: plan.date_of(days), nights, stock: [], stash: [] }
 
   carry_groceries(edit next, plan, forecast.groceries, days)
@@ -201,6 +192,9 @@ fn shelve(edit plan: Plan, food: Food, lot: Lot, use_by: Date, thawed_until: Dat
   })
 }
 
+// Whether one of this week's days is also in a week that starts on the day `first`.
+fn keeps_its_date(day: Int, first: Int) -> Bool { first <= day < first + week_length }
+
 // Gives this week other dates. Each evening and its dinner stay on their day of the week.
 pub fn move_week(edit plan: Plan, starts_on: Date) {
   spec shift = time.epoch_day(starts_on) - first_day(old plan)
@@ -219,12 +213,8 @@ pub fn move_week(edit plan: Plan, starts_on: Date) {
 
   first = plan.day_of(starts_on)
   plan.nights = List.filled_by(week_length, day => {
-    night = plan.nights[(first + day).floor_mod(week_length)]
-    if 0 <= first + day < week_length {
-      night
-    } else {
-      Night { ..night, ticks: [], makes_up_for: [], freezes: [], thaws: [] }
-    }
+    was = (first + day).floor_mod(week_length)
+    if keeps_its_date(was, first) { plan.nights[was] } else { plan.nights[was].redated() }
   })
 
   plan.starts_on = starts_on
@@ -232,35 +222,30 @@ pub fn move_week(edit plan: Plan, starts_on: Date) {
 
 // What to ask about before the week is moved. Only the cook knows what has been eaten, so nothing
 // is put under At home for her, or taken from there.
-pub data Upset { past_dinners: List<Day>, clears_ticks: Bool, clears_freezing: Bool }
+pub data Upset {
+  past_dinners: List<Day> = [],
+  clears_ticks: Bool = false,
+  clears_freezing: Bool = false,
+}
 
 pub fn upset_by_moving(plan: Plan, starts_on: Date, today: Int) -> Upset {
   // A dinner that has been eaten is named just when its date isn't in the new week.
   claim every day: Day {
-    keeps_its_date = 0 <= first_day(plan) + day - time.epoch_day(starts_on) < 7
+    is_in_new_week = 0 <= first_day(plan) + day - time.epoch_day(starts_on) < 7
     was_eaten = day < today and plan.nights[day].dinner is not none
-    result.past_dinners.has(day) == (was_eaten and not keeps_its_date)
+    result.past_dinners.has(day) == (was_eaten and not is_in_new_week)
   }
 
-  var past_dinners = List<Day>()
+  first = plan.day_of(starts_on)
+  var upset = Upset {}
   for day, night in plan.nights {
-    is_kept = 0 <= day - plan.day_of(starts_on) < week_length
-    if day < today and night.dinner is not none and not is_kept { past_dinners.push(day) }
+    if keeps_its_date(day, first) { continue }
+    if day < today and night.dinner is not none { upset.past_dinners.push(day) }
+    if not night.ticks.is_empty() { upset.clears_ticks = true }
+    if not night.freezes.is_empty() or not night.thaws.is_empty() { upset.clears_freezing = true }
   }
 
-  var moved = copy plan
-  move_week(edit moved, starts_on)
-  Upset {
-    past_dinners,
-    clears_ticks: count_ticks(moved) < count_ticks(plan),
-    clears_freezing: count_freezer_choices(moved) < count_freezer_choices(plan),
-  }
+  upset
 }
-
-fn count_freezer_choices(plan: Plan) -> Int {
-  plan.nights.sum(night => night.freezes.size + night.thaws.size)
-}
-
-fn count_ticks(plan: Plan) -> Int { plan.nights.sum(night => night.ticks.size) }
 
 expect [-3, 6, 13, 14, 30].map(today => days_to_next_week(today)) == [7, 7, 7, 14, 28]

@@ -156,3 +156,21 @@ test "moving the week serves no past dinner on another date, unless it's named f
 
   expect upset_by_moving(plan, moved.starts_on, today).past_dinners == redated.sorted()
 }
+
+fn count_ticks(plan: Plan) -> Int { plan.nights.sum(night => night.ticks.size) }
+
+fn count_freezer_choices(plan: Plan) -> Int {
+  plan.nights.sum(night => night.freezes.size + night.thaws.size)
+}
+
+test "moving the week asks about ticks and the freezer just when it clears some" (
+  week: Week,
+  first_night: Near,
+) {
+  plan = week.plan()
+  var moved = copy plan
+  move_week(edit moved, january(11 + first_night))
+  upset = upset_by_moving(plan, moved.starts_on, 0)
+  expect upset.clears_ticks == (count_ticks(moved) < count_ticks(plan))
+  expect upset.clears_freezing == (count_freezer_choices(moved) < count_freezer_choices(plan))
+}

@@ -76,6 +76,11 @@ pub data Night {
   thaws: List<Span> = [],
 }
 
+// What was bought, frozen or thawed belongs to a date, so a night that gets another forgets it.
+pub fn Night.redated(self) -> Night {
+  Night { ..copy self, ticks: [], makes_up_for: [], freezes: [], thaws: [] }
+}
+
 pub type Holding = opened(Amount) | sealed(packages: Count)
 
 // Groceries that are at home as the week begins. Sealed packages that were saved without a `size`
