@@ -1,6 +1,7 @@
 // How days, amounts and warnings are put into words.
 import ./rules/cookbook { Food, Unit }
 import ./rules/days { Day, last_day }
+import ./rules/leftovers { LeftoverStep }
 import ./rules/lots { Lot, used_during }
 import ./rules/plan { Dinner, Plan }
 import ./rules/portions { Batch }
@@ -48,6 +49,14 @@ pub fn lunches(count: Int) -> Text { count.with_noun("lunch", "lunches") }
 
 pub fn lunches_for(plan: Plan, count: Int, day: Int) -> Text {
   "{lunches(count)} for {day_name(plan, day)}"
+}
+
+pub fn leftover_step(plan: Plan, step: LeftoverStep) -> Text {
+  match step {
+    :thaw(count, dish) => "Thaw {portions(count)} of {dish_name(plan, dish)}."
+    :keep(count, day) => "Keep {portions(count)} for {day_name(plan, day)}."
+    :freeze(count) => "Freeze {portions(count)}."
+  }
 }
 
 // Writes a number of hundredths as a cook would.

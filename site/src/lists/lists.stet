@@ -1,7 +1,7 @@
 // What the planning comes to: a menu for the fridge door, and a list for each trip.
 import icons { Icon }
 import ../rules/days { Day, last_day, week_length }
-import ../rules/portions { tally }
+import ../rules/leftovers { leftover_steps }
 import ../rules/shopping { trips }
 import ../rules/warnings { warnings_on }
 import ../state
@@ -55,7 +55,9 @@ view MenuEntry(day: Day) {
     <dd class="course muted">"Nothing planned"</dd>
   }
   <dd class="chores"><LunchNote day={day}/></dd>
-  for at, reminder in reminders(day) key at { <dd class="reminder muted">{reminder}</dd> }
+  for at, step in leftover_steps(state.forecast, day) key at {
+    <dd class="reminder muted">{wording.leftover_step(state.plan, step)}</dd>
+  }
   <dd class="chores"><FreezerNotes day={day}/></dd>
 
   warnings = warnings_on(state.plan, state.forecast, day, state.current_day)
@@ -63,29 +65,4 @@ view MenuEntry(day: Day) {
   for at, note in wording.notes(state.plan, day, warnings) key at {
     <dd class="warning">{note.text}</dd>
   }
-}
-
-// What the cook has to do with the leftovers, for the plan to come true.
-fn reminders(day: Day) -> List<Text> {
-  ledger = state.forecast.ledger
-  var notes = List<Text>()
-  var to_freeze =
-    state.forecast.batch_cooked_on(day).map(at => tally(ledger.portions_of(at)).frozen) else 0
-  for flow in ledger.flows() {
-    (count, is_thawed) = (wording.portions(flow.portions), flow.is_thawed())
-    if flow.helping.day == day {
-      if is_thawed {
-        notes.push("Thaw {count} of {wording.dish_name(state.plan, flow.batch.dish)}.")
-      }
-    } else if flow.batch.source == :dinner and flow.batch.cooked_on == day {
-      if is_thawed {
-        to_freeze += flow.portions
-      } else {
-        notes.push("Keep {count} for {state.day_name(flow.helping.day)}.")
-      }
-    }
-  }
-
-  if to_freeze > 0 { notes.push("Freeze {wording.portions(to_freeze)}.") }
-  notes
 }
