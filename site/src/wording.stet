@@ -5,9 +5,10 @@ import ./rules/leftovers { LeftoverStep }
 import ./rules/lots { Lot, used_during }
 import ./rules/plan { Dinner, Plan }
 import ./rules/portions { Batch }
+import ./rules/remedies { Remedy }
 import ./rules/thawing { Thawing }
 import ./rules/to_freeze { FreezerLoad }
-import ./rules/warnings { Lack, Remedy, Shortfall, Warning }
+import ./rules/warnings { Lack, Shortfall, Warning }
 
 const weekdays: List<Text> = [
   "Monday", "Tuesday", "Wednesday", "Thursday", "Friday", "Saturday", "Sunday",

@@ -2,7 +2,8 @@
 import icons { Icon }
 import widgets/menus
 import ../rules/days { Day, week_length }
-import ../rules/warnings { remedies_for, warnings_on }
+import ../rules/remedies { remedies_for }
+import ../rules/warnings { warnings_on }
 import ../state
 import ../wording { Note }
 import ./carrying
