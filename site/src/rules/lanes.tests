@@ -1,3 +1,4 @@
+import ./fridge { Fridge }
 import ./kitchen { chicken, cook, january, pasta, small_plan }
 import ./plan { Night, Tick }
 import ./weeks { Packs, Week, spoon }
@@ -29,11 +30,12 @@ test "all the food that doesn't last until next week is shown to spoil" (drawn: 
   plan = week.plan()
   lanes = lanes_of(Forecast.of(plan))
   for at, larder in week.larders {
-    fridge = week.fridge(at)
+    fridge = Fridge.after(week, at)
     var ticked = List<Packs>(), listed = 0
     for day, evening in week.evenings {
       if evening.shops { ticked += larder.ticks[day].map(tick => tick.packs) }
-      listed += larder.size_on(day) * fridge.days[day].lines.sum(line => line.listed)
+      lines = fridge.days[day].lines
+      listed += larder.size_on(day) * (lines.fresh.listed + lines.to_freeze.listed)
     }
 
     had = listed

@@ -1,3 +1,4 @@
+import ./fridge { Fridge }
 import ./kitchen { cook, cream, january, pasta, roast, small_plan }
 import ./plan { Tick }
 import ./weeks { Week, spoon }
@@ -66,7 +67,7 @@ test "next week has just the good food that a plain fridge is left with" (
   (plan, days) = (week.plan(), if skips { 14 } else { 7 })
   next = week_after(plan, days)
   for at, food in plan.foods {
-    good = week.fridge(at).contents().filter(item => item.good_until >= days)
+    good = Fridge.after(week, at).contents().filter(item => item.good_until >= days)
     expect unpacked(next, food.id, plan)
       == good
         .map(item => (item.good_until, item.is_sealed, item.spoons, Int(item.storage)))

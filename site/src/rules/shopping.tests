@@ -1,12 +1,17 @@
 import ./cookbook { Hundredths, Scale }
+import ./fridge { Fridge, Kind, Record }
 import ./groceries { follow }
 import ./kitchen { chicken, cook, cream, january, pasta, roast, small_plan, soup }
 import ./lots { Use, used_during }
 import ./next_week { week_after }
 import ./plan { Holding, Lunches, Night, Stock }
-import ./weeks { Dish, Record, Ticked, Week, spoon }
+import ./weeks { Dish, Ticked, Week, spoon }
 
 fn trips_of(plan: Plan) -> List<Trip> { trips(plan, Forecast.of(plan)) }
+
+fn kind_of(line: Line) -> Kind {
+  if line.to_freeze { :to_freeze } else { :fresh }
+}
 
 test "a tick lapses when more is needed than was bought" {
   var plan = small_plan()
@@ -87,30 +92,35 @@ test "each list is what's needed, less what's at home, in the fewest whole packa
   }
 }
 
-fn sums_for(food: Food, to_freeze: Bool, lines: [Line]) -> List<(Purchase, Int)> {
+fn sums_for(food: Food, kind: Kind, lines: [Line]) -> List<(Purchase, Int)> {
   lines
-    .filter(line => line.food == food and line.to_freeze == to_freeze)
+    .filter(line => line.food == food and kind_of(line) == kind)
     .map(line => (line.purchase, line.left_to_buy))
 }
 
-// What the plain fridge makes of a trip's fresh line, which is 0, or of its line to freeze.
-fn plain_purchase(days: [Record], ticks: [Ticked], kind: Int) -> Purchase {
-  packages = [0, 1].map(of => {
-    days[0].lines[of].listed
-      + ticks.filter(tick => tick.to_freeze == (of == 1)).sum(tick => tick.packs.count)
+// How many packages one of a trip's lines has, ticked or not.
+fn plain_packages(trip: Record, ticks: [Ticked], kind: Kind) -> Int {
+  own = ticks.filter(tick => tick.to_freeze == (kind == :to_freeze))
+  trip.lines.of(kind).listed + own.sum(tick => tick.packs.count)
+}
+
+// What the plain fridge makes of one of a trip's lines.
+fn plain_purchase(days: [Record], ticks: [Ticked], kind: Kind) -> Purchase {
+  // One line also has the nights that use neither's packages.
+  is_all_to_freeze =
+    plain_packages(days[0], ticks, :fresh) == 0 and plain_packages(days[0], ticks, :to_freeze) > 0
+  main: Kind = if is_all_to_freeze { :to_freeze } else { :fresh }
+  own = days.filter(day => {
+    uses_neither = day.from_line.fresh == 0 and day.from_line.to_freeze == 0
+    day.from_line.of(kind) > 0 or (kind == main and uses_neither)
   })
 
-  // One line also has the nights that use neither's packages.
-  main = if packages[0] == 0 and packages[1] > 0 { 1 } else { 0 }
-  own = days.filter(
-    day => day.from_line[kind] > 0 or (kind == main and day.from_line[1 - kind] == 0)
-  )
-  (bought, used) = (days[0].lines[kind], own.sum(day => day.from_line[kind]))
+  (bought, used) = (days[0].lines.of(kind), own.sum(day => day.from_line.of(kind)))
   Purchase {
     needed: spoon * own.sum(day => day.needed),
     at_home: spoon * (own.sum(day => day.needed - day.short) - used),
     short: spoon * own.sum(day => day.short),
-    packages: packages[kind],
+    packages: plain_packages(days[0], ticks, kind),
     surplus: bought.extra,
     for_later: bought.opened_later.sorted()
       .map(((day, spoons)) => Use { day, amount: spoon * spoons }),
@@ -127,17 +137,16 @@ test "each line agrees with a plain fridge that has sealed packages, spoiling an
   expect lists.map(trip => Int(trip.day))
     == List.filled_by(7, day => Int(day)).filter(day => week.evenings[day].shops)
   for at, food in plan.foods {
-    days = week.fridge(at).days
+    days = Fridge.after(week, at).days
     for trip in lists {
-      for kind in 0..2 {
+      for kind in Kind.all {
         purchase =
           plain_purchase(days[trip.day..=trip.until], week.larders[at].ticks[trip.day], kind)
         is_at_home =
           purchase.packages == 0 and purchase.needed > 0 and purchase.at_home == purchase.needed
-        line: List<(Purchase, Int)> = [(purchase, days[trip.day].lines[kind].listed)]
-        expect sums_for(food, kind == 1, trip.to_buy)
-          == if purchase.packages > 0 { line } else { [] }
-        expect sums_for(food, kind == 1, trip.at_home) == if is_at_home { line } else { [] }
+        line: List<(Purchase, Int)> = [(purchase, days[trip.day].lines.of(kind).listed)]
+        expect sums_for(food, kind, trip.to_buy) == if purchase.packages > 0 { line } else { [] }
+        expect sums_for(food, kind, trip.at_home) == if is_at_home { line } else { [] }
       }
     }
   }
@@ -329,26 +338,36 @@ fn with_two_lines() -> Plan {
   plan
 }
 
-fn asked_for(plan: Plan) -> List<(Bool, Int)> {
-  trips_of(plan)[0].to_buy.map(line => (line.to_freeze, line.left_to_buy))
+fn asked_for(plan: Plan) -> List<(Kind, Int)> {
+  trips_of(plan)[0].to_buy.map(line => (kind_of(line), line.left_to_buy))
+}
+
+fn asking_only_for(wanted: Kind) -> List<(Kind, Int)> {
+  Kind.all.map(kind => (kind, if kind == wanted { 1 } else { 0 }))
+}
+
+fn tick_on_monday(edit plan: Plan, kind: Kind) {
+  line = trips_of(plan)[0].to_buy.first_where(it => kind_of(it) == kind)
+    else panic("there should be such a line")
+  tick_off(edit plan, 0, line, january(11))
 }
 
 test "a food's two lines can be ticked and unticked in either order" {
   var plan = with_two_lines()
-  first = each(0, 1)
-  tick_off(edit plan, 0, trips_of(plan)[0].to_buy[first], january(11))
-  expect asked_for(plan) == [(false, first), (true, 1 - first)]
-  tick_off(edit plan, 0, trips_of(plan)[0].to_buy[1 - first], january(11))
-  expect asked_for(plan) == [(false, 0), (true, 0)]
-  untick(edit plan, 0, chicken, to_freeze: first == 1)
-  expect asked_for(plan) == [(false, 1 - first), (true, first)]
+  (first, second) = each((Kind.fresh, Kind.to_freeze), (Kind.to_freeze, Kind.fresh))
+  tick_on_monday(edit plan, first)
+  expect asked_for(plan) == asking_only_for(second)
+  tick_on_monday(edit plan, second)
+  expect asked_for(plan) == [(:fresh, 0), (:to_freeze, 0)]
+  untick(edit plan, 0, chicken, to_freeze: first == :to_freeze)
+  expect asked_for(plan) == asking_only_for(first)
 }
 
 test "ticked packages to freeze aren't held for a dinner that's dropped" {
   var plan = with_two_lines()
-  tick_off(edit plan, 0, trips_of(plan)[0].to_buy[1], january(11))
+  tick_on_monday(edit plan, :to_freeze)
   plan.nights[4].dinner = none
-  expect asked_for(plan) == [(true, 0)]
+  expect asked_for(plan) == [(:to_freeze, 0)]
 }
 
 test "a dinner that's planned later takes them, from the day after they're frozen" {
@@ -357,7 +376,7 @@ test "a dinner that's planned later takes them, from the day after they're froze
   tick_off(edit plan, 0, trips_of(plan)[0].to_buy[0], january(11))
   (day, fresh, frozen) = each((0, 1, 0), (1, 0, 1))
   plan.nights[day].dinner = cook(roast)
-  expect asked_for(plan).last() == (true, frozen)
+  expect asked_for(plan).last() == (Kind.to_freeze, frozen)
     and trips_of(plan)[0].left_to_buy() == fresh + frozen
 }
 

@@ -1,3 +1,4 @@
+import ./fridge { Fridge }
 import ./kitchen { chicken, cook, january, pasta, roast, small_plan }
 import ./next_week { week_after }
 import ./shopping { call_off_trip, tick_off, trips }
@@ -9,7 +10,7 @@ test "each dinner has reminders for just what a plain fridge has to thaw" (drawn
   plan = week.plan()
   forecast = Forecast.of(plan)
   for at, food in plan.foods {
-    for day, record in week.fridge(at).days {
+    for day, record in Fridge.after(week, at).days {
       lots = thawings_for(forecast, day).filter(it => it.food == food).flat_map(it => it.lots)
       expect spoon * record.thawed
         == lots.sum(lot => lot.left + lot.uses.filter(use => use.day >= day).sum(use => use.amount))

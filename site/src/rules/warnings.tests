@@ -1,4 +1,5 @@
 import ./cookbook_edits { remove_food }
+import ./fridge { Fridge }
 import ./kitchen { chicken, cook, january, pasta, roast, small_plan, soup }
 import ./plan { Stash, Tick }
 import ./portions { tally }
@@ -104,7 +105,7 @@ test "a night is warned of just the food that a plain fridge runs out of" (drawn
   plan = week.plan()
   forecast = Forecast.of(plan)
   for at, food in plan.foods {
-    for day, record in week.fridge(at).days {
+    for day, record in Fridge.after(week, at).days {
       expect spoon * record.short == warnings_on(plan, forecast, day, 0).sum(warning => {
         if warning is :runs_short(lack) and lack.food == food { lack.amount } else { 0 }
       })
@@ -139,7 +140,7 @@ test "a night is warned once of each past trip whose unticked food a plain fridg
 ) {
   plan = week.plan()
   for at, food in plan.foods {
-    for day, record in week.fridge(at).days {
+    for day, record in Fridge.after(week, at).days {
       shown = warnings_of(plan, day, today: today)
       for trip in 0..7 {
         is_over = trip < today and week.larders.any(larder => not larder.ticks[trip].is_empty())
