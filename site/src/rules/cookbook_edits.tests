@@ -1,11 +1,12 @@
 import json
 import ./cookbook { Amount, Hundredths }
 import ./forecast { Forecast }
-import ./kitchen { cook, cream, january, pasta, roast, small_plan }
+import ./kitchen { cook, cream, date_of_day, january, pasta, roast, small_plan }
 import ./lots { Origin }
 import ./next_week { move_week, week_after }
 import ./opening { read_plan }
 import ./plan { Stash }
+import ./sequels { Sequel }
 import ./shopping { call_off_trip, trips }
 import ./weeks { Week, spoon }
 
@@ -27,17 +28,9 @@ test "a recipe is saved without whatever was removed while its form was open" {
   expect plan.recipe(soup.id) == Recipe { ..soup, ingredients: [], base: none }
 }
 
-type Sequel = nothing | trips_called_off | next_week
-
 // The food and the amount of each package that the family has, if it cooks nothing.
 fn owned(take plan: Plan, sequel: Sequel) -> List<(Int, Size)> {
-  for edit night in plan.nights { night.dinner = none }
-  match sequel {
-    :nothing => {}
-    :trips_called_off => for day in 0..7 { call_off_trip(edit plan, day, january(17)) }
-    :next_week => plan = week_after(plan, 7)
-  }
-
+  sequel.play(edit plan, january(17))
   Forecast.of(plan).groceries
     .flat_map(grocery => grocery.supply.lots.map(lot => (grocery.food.id, lot.amount)))
     .sorted()
@@ -83,7 +76,7 @@ test "a new size changes nothing that's bought, ticked or not, and all that's st
     before = copy plan
     package_size = Hundredths.units(spoons * spoon)
     food = Food { ..copy plan.foods[if is_cream { 1 } else { 0 }], package_size }
-    _ = save_food(edit plan, food, january(11 + today))
+    _ = save_food(edit plan, food, date_of_day(today))
     expect brought_home(plan, today) == brought_home(before, today)
 
     were = trips(before, Forecast.of(before))

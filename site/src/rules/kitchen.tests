@@ -13,6 +13,9 @@ pub const pasta = 22
 // The week begins on Monday, January 11.
 pub fn january(day: Int) -> Date { time.Date.of(2027, 1, day) else panic("no such day") }
 
+// The date of a day that's counted from that Monday.
+pub fn date_of_day(day: Int) -> Date { january(11 + day) }
+
 fn food(id: Int, name: Str, size: Amount, sealed: KeepingTime, opened: KeepingTime) -> Food {
   Food {
     id,

@@ -1,5 +1,5 @@
 import ./fridge { Fridge }
-import ./kitchen { cook, cream, january, pasta, roast, small_plan }
+import ./kitchen { cook, cream, date_of_day, january, pasta, roast, small_plan }
 import ./plan { Tick }
 import ./weeks { Week, spoon }
 
@@ -145,7 +145,7 @@ test "moving the week serves no past dinner on another date, unless it's named f
 ) {
   plan = week.plan()
   var moved = copy plan
-  move_week(edit moved, january(11 + first_night))
+  move_week(edit moved, date_of_day(first_night))
   var redated = List<Day>()
   for day, night in moved.nights {
     was = moved.date_of(day).weekday() - 1
@@ -170,7 +170,7 @@ test "moving the week asks about ticks and the freezer just when it clears some"
 ) {
   plan = week.plan()
   var moved = copy plan
-  move_week(edit moved, january(11 + first_night))
+  move_week(edit moved, date_of_day(first_night))
   upset = upset_by_moving(plan, moved.starts_on, 0)
   expect upset.clears_ticks == (count_ticks(moved) < count_ticks(plan))
   expect upset.clears_freezing == (count_freezer_choices(moved) < count_freezer_choices(plan))

@@ -1,10 +1,10 @@
 import ./cookbook { Hundredths, Scale }
 import ./fridge { Fridge, Kind, Record }
 import ./groceries { follow }
-import ./kitchen { chicken, cook, cream, january, pasta, roast, small_plan, soup }
+import ./kitchen { chicken, cook, cream, date_of_day, january, pasta, roast, small_plan, soup }
 import ./lots { Use, used_during }
-import ./next_week { week_after }
 import ./plan { Holding, Lunches, Night, Stock }
+import ./sequels { Sequel }
 import ./weeks { Dish, Ticked, Week, spoon }
 
 fn trips_of(plan: Plan) -> List<Trip> { trips(plan, Forecast.of(plan)) }
@@ -67,7 +67,7 @@ test "each list is what's needed, less what's at home, in the fewest whole packa
       id: plan.new_id(),
       food: cream,
       holding: :opened(amount),
-      use_by: january(11 + day),
+      use_by: date_of_day(day),
     })
   }
 
@@ -215,7 +215,6 @@ type Today = Int where -3 <= it <= 8
 
 // On some day, the cook changes a night's dinner and ticks off all of that night's list.
 data Errand { today: Today, night: Day, dish: Dish, scale: Scale }
-type Sequel = nothing | trips_called_off | next_week
 
 test "each package keeps from its tick or its trip, whichever came first, wherever it goes" (
   week: Week,
@@ -230,7 +229,7 @@ test "each package keeps from its tick or its trip, whichever came first, wherev
     plan.nights[errand.night].dinner = cook(errand.dish.id, scale: errand.scale)
     for trip in trips_of(plan).filter(it => it.day <= errand.night <= it.until) {
       for line in trip.to_buy.filter(it => not it.is_ticked()) {
-        tick_off(edit plan, trip.day, line, january(11 + errand.today))
+        tick_off(edit plan, trip.day, line, date_of_day(errand.today))
         keeps = if line.to_freeze {
           line.food.keeps_frozen else panic("it can't be frozen")
         } else {
@@ -243,16 +242,8 @@ test "each package keeps from its tick or its trip, whichever came first, wherev
     }
   }
 
-  for edit night in plan.nights { night.dinner = none }
-  match sequel {
-    :nothing => {}
-    :trips_called_off => for day in 0..7 { call_off_trip(edit plan, day, january(19)) }
-    :next_week => {
-      plan = week_after(plan, 7)
-      bought.retain(((_, use_by)) => use_by >= january(18))
-    }
-  }
-
+  sequel.play(edit plan, january(19))
+  if sequel == :next_week { bought.retain(((_, use_by)) => use_by >= january(18)) }
   followed = Forecast.of(plan).groceries.flat_map(grocery => {
     grocery.supply.lots.map(lot => (grocery.food.id, plan.date_of(lot.use_by)))
   })
@@ -281,14 +272,14 @@ test "a tick settles its line, unless the cook was asked first and the line then
   var plan = week.plan()
   for edit food in plan.foods { food.keeps_sealed %= 6 }
   for edit night in plan.nights {
-    night.ticks.retain(tick => tick.ticked_on is some(date) and date <= january(11 + today))
+    night.ticks.retain(tick => tick.ticked_on is some(date) and date <= date_of_day(today))
   }
 
   for at, trip in trips_of(plan) {
     for line in trip.to_buy {
       if line.is_ticked() { continue }
       var ticked = copy plan
-      tick_off(edit ticked, trip.day, line, january(11 + today))
+      tick_off(edit ticked, trip.day, line, date_of_day(today))
       lists = trips_of(ticked)
       after = lists[at].to_buy.first_where(
         it => it.food == line.food and it.to_freeze == line.to_freeze

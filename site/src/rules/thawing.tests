@@ -1,5 +1,5 @@
 import ./fridge { Fridge }
-import ./kitchen { chicken, cook, january, pasta, roast, small_plan }
+import ./kitchen { chicken, cook, date_of_day, january, pasta, roast, small_plan }
 import ./next_week { week_after }
 import ./shopping { call_off_trip, tick_off, trips }
 import ./warnings { warnings_on }
@@ -83,7 +83,7 @@ test "ticking a reminder settles it, and leaves its dinner and the earlier ones 
   for day in 0..7 {
     for reminder in reminders(plan, day).filter(it => not it.is_ticked) {
       var ticked = copy plan
-      reminder.tick(edit ticked, january(10 + day))
+      reminder.tick(edit ticked, date_of_day(day - 1))
       expect reminders(ticked, day).filter(it => it.food == reminder.food).map(it => it.is_ticked)
         == [true]
       for night in 0..=day {

@@ -1,6 +1,6 @@
 import ./cookbook_edits { remove_food }
 import ./fridge { Fridge }
-import ./kitchen { chicken, cook, january, pasta, roast, small_plan, soup }
+import ./kitchen { chicken, cook, date_of_day, january, pasta, roast, small_plan, soup }
 import ./plan { Stash, Tick }
 import ./portions { tally }
 import ./weeks { Week, spoon }
@@ -56,7 +56,7 @@ test "a night is warned of just the roast that a real fridge wouldn't have" (
 ) {
   var plan = small_plan(), fridge = List<Int>()
   var missing = List.filled(7, 0), missing_lunches = List.filled(7, 0)
-  plan.starts_on = january(11 + first_weekday)
+  plan.starts_on = date_of_day(first_weekday)
   plan.recipes[0].keeps = keeps
   for day, evening in evenings {
     diners = 2 + evening.guests

@@ -2,7 +2,7 @@
 import ./cookbook { Amount, Hundredths, Scale }
 import ./days { Day }
 import ./freezing { Storage }
-import ./kitchen { chicken, cook, cream, january, pasta, roast, small_plan, soup }
+import ./kitchen { chicken, cook, cream, date_of_day, january, pasta, roast, small_plan, soup }
 import ./plan { EarlierSize, Holding, Plan, Stash, Stock, Tick }
 import ./spans { Purpose, Source, Span }
 
@@ -91,7 +91,7 @@ pub fn Week.plan(self) -> Plan {
   for at, larder in @larders { stock_up(edit plan, at, larder) }
   for slot in @tubs {
     Tub { dish, portions, cooked_on, is_frozen } = slot else continue
-    (id, date) = (plan.new_id(), january(11 + cooked_on))
+    (id, date) = (plan.new_id(), date_of_day(cooked_on))
     plan.stash.push(Stash { id, recipe: dish.id, portions, cooked_on: date, is_frozen })
   }
 
@@ -106,7 +106,7 @@ fn stock_up(edit plan: Plan, at: Size, larder: Larder) {
   plan.foods[at].keeps_frozen = larder.keeps_frozen
   if larder.resized is some(Resized { from, on }) {
     size = Hundredths.units(from * spoon)
-    plan.earlier_sizes.push(EarlierSize { food, size, changed_on: january(11 + on) })
+    plan.earlier_sizes.push(EarlierSize { food, size, changed_on: date_of_day(on) })
   }
 
   for day, ticked in larder.ticks {
@@ -142,7 +142,7 @@ fn stock_up(edit plan: Plan, at: Size, larder: Larder) {
       id: plan.new_id(),
       food,
       holding,
-      use_by: january(11 + use_by),
+      use_by: date_of_day(use_by),
       size,
       storage,
     })
@@ -153,8 +153,8 @@ fn stock_up(edit plan: Plan, at: Size, larder: Larder) {
 fn span_of(plan: Plan, food: Int, chosen: Chosen) -> Span {
   source: Source = match chosen.line {
     :shelf(at) => :home(plan.next_id + at)
-    :fresh(trip) => :trip(january(11 + trip), :fresh)
-    :to_freeze(trip) => :trip(january(11 + trip), :to_freeze)
+    :fresh(trip) => :trip(date_of_day(trip), :fresh)
+    :to_freeze(trip) => :trip(date_of_day(trip), :to_freeze)
   }
 
   Span { food, source, first: chosen.first, count: chosen.count }
