@@ -35,6 +35,16 @@ pub fn reheat(tab: BrowserTab, day: Str, dish: Str) {
   tab.click(css(".reheat strong", text: dish))
 }
 
+// Goes to the week, and picks from the menu on a night's dinner.
+pub fn change_dinner(tab: BrowserTab, day: Str, choice: Str) {
+  for control in ["Week", "Change {day}'s dinner", choice] { tab.click(control) }
+}
+
+pub fn cook_instead(tab: BrowserTab, day: Str, dish: Str) {
+  change_dinner(tab, day, "Choose another")
+  tab.click(css(".cook strong", text: dish))
+}
+
 // The rows of the table in an element, without the cells that are empty.
 pub fn rows(tab: BrowserTab, within: Str, columns: Int) -> List<Text> {
   cells = tab.texts(css("{within} tbody td[data-label]"))

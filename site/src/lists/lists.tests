@@ -1,5 +1,5 @@
 import test_tabs { css, open_tab, wait }
-import ../reading { cook, reheat, shopping_list, tick }
+import ../reading { change_dinner, cook, cook_instead, reheat, shopping_list, tick }
 
 with test_tabs
 
@@ -77,9 +77,7 @@ test "with no shopping day, there are no lists and the menu says what's short" {
 test "food that's ticked off is still at home when its dinner moves to a later trip" {
   tab = open_tab("/?screen=shopping")
   tab.click(css(".item .name", text: "Mushrooms"))
-  tab.click("Week")
-  tab.click("Change Tuesday's dinner")
-  tab.click("Move to Sunday")
+  change_dinner(tab, "Tuesday", "Move to Sunday")
   tab.click("Shopping")
   expect shopping_list(tab, 0)[2]
     == "Mushrooms: 1 box of 16 oz (You bought 1 box of 16 oz for Sunday)"
@@ -91,9 +89,7 @@ test "food that's ticked off and then not cooked is shown to spoil" {
   tab = open_tab("/?screen=shopping")
   wait(24h * 4)
   tab.click(css(".item .name", text: "Ground beef"))
-  tab.click("Week")
-  tab.click("Change Friday's dinner")
-  tab.click("Remove")
+  change_dinner(tab, "Friday", "Remove")
   expect tab.is_visible("Ground beef × 2") and tab.is_visible("2 lb will spoil after Sunday")
   tab.click("Shopping")
   expect shopping_list(tab, 4) == ["Ground beef: 2 packs of 1 lb (Need 0 lb. You bought 2 extra)"]
@@ -103,9 +99,7 @@ test "a line explains itself when food won't keep until it's needed" {
   tab = open_tab("/")
   tab.click("Shop on Friday")
   for (day, dish) in [("Tuesday", "Tacos"), ("Monday", "Spinach frittata")] {
-    tab.click("Change {day}'s dinner")
-    tab.click("Choose another")
-    tab.click(css(".cook strong", text: dish))
+    cook_instead(tab, day, dish)
   }
 
   cook(tab, "Sunday", "Pizza")
@@ -200,10 +194,8 @@ test "beef that's ticked off on Wednesday does for Friday, but not for Sunday" {
   tick(tab, 4, "Ground beef")
   expect tab.count(css("dialog")) == 0
     and tab.texts(css("input:checked + .name")) == ["Ground beef"]
-  for control in ["Week", "Change Friday's dinner", "Move to Sunday", "Shopping"] {
-    tab.click(control)
-  }
-
+  change_dinner(tab, "Friday", "Move to Sunday")
+  tab.click("Shopping")
   why = "What you ticked off on Wednesday keeps only until Friday"
   expect tab.count(css("input:checked")) == 0
   expect shopping_list(tab, 4)[1]

@@ -1,5 +1,5 @@
 import test_tabs { BrowserTab, css, open_tab, wait }
-import ../reading { menu, outcomes, tick, totals, warnings }
+import ../reading { change_dinner, menu, outcomes, tick, totals, warnings }
 
 with test_tabs
 
@@ -36,7 +36,7 @@ test "the week can start on another day" {
 
 fn with_ziti_on_tuesday() -> BrowserTab {
   tab = open_tab("/")
-  for control in ["Change Tuesday's dinner", "Choose another"] { tab.click(control) }
+  change_dinner(tab, "Tuesday", "Choose another")
   tab.click(css(".reheat strong", text: "Baked ziti"))
   tab
 }
@@ -87,7 +87,8 @@ test "moving the week asks nothing if no past dinner gets a new date, and nothin
 test "moving the week asks about a past night of eating out, unless it keeps its date" {
   set_time_limit(120s)
   tab = open_tab("/")
-  for control in ["Change Monday's dinner", "Choose another", "Eat out"] { tab.click(control) }
+  change_dinner(tab, "Monday", "Choose another")
+  tab.click("Eat out")
   wait(24h)
   tab.click("Family")
   tab.type("First night", "2027-03-02")

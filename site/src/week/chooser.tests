@@ -1,5 +1,5 @@
 import test_tabs { css, open_tab }
-import ../reading { cook, menu, on_night, outcomes, reheat, totals, warnings }
+import ../reading { change_dinner, cook, menu, on_night, outcomes, reheat, totals, warnings }
 
 with test_tabs
 
@@ -34,11 +34,9 @@ test "the same leftovers can't feed two nights" {
 
 test "moving the soup before its roast is warned of, and so is removing the roast" {
   tab = open_tab("/")
-  tab.click("Change Monday's dinner")
-  tab.click("Swap with Wednesday")
+  change_dinner(tab, "Monday", "Swap with Wednesday")
   expect warnings(tab, 0) == ["Short by 2 portions. Roast chicken isn't cooked until Wednesday."]
-  tab.click("Change Wednesday's dinner")
-  tab.click("Remove")
+  change_dinner(tab, "Wednesday", "Remove")
   expect menu(tab)[..3] == ["Chicken soup", "Mushroom pasta", "-"]
   expect warnings(tab, 0) == ["Short by 2 portions. No night cooks Roast chicken."]
 }
@@ -68,8 +66,7 @@ test "the chooser says what's spare on its own night, and offers what's frozen" 
 
 test "an offer to replace a dinner says what has to be bought for it" {
   tab = open_tab("/")
-  tab.click("Change Friday's dinner")
-  tab.click("Choose another")
+  change_dinner(tab, "Friday", "Choose another")
 
   // The frittata needs eggs and fresh spinach.
   expect tab.texts(css("dialog .offer"))
@@ -78,7 +75,6 @@ test "an offer to replace a dinner says what has to be bought for it" {
 
 test "the portions that a dinner would give up are spare for the one that replaces it" {
   tab = open_tab("/")
-  tab.click("Change Wednesday's dinner")
-  tab.click("Choose another")
+  change_dinner(tab, "Wednesday", "Choose another")
   expect tab.texts(css(".reheat")).has("🍗 Roast chicken 4 portions to spare that night")
 }

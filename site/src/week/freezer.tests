@@ -1,7 +1,8 @@
 // The freezer, from one screen to another.
 import test_tabs { BrowserTab, css, open_tab, wait }
 import ../reading {
-  at_home, bars, carried_over, chores, cook, enter, lines, on_night, tick, warnings,
+  at_home, bars, carried_over, change_dinner, chores, cook, cook_instead, enter, lines, on_night,
+  tick, warnings,
 }
 
 with test_tabs
@@ -71,15 +72,6 @@ fn with_beef_to_freeze() -> BrowserTab {
   tab = open_tab("/")
   for control in ["Shop on Friday", "Buy it on Monday and freeze it"] { tab.click(control) }
   tab
-}
-
-fn change_dinner(tab: BrowserTab, day: Str, change: Str) {
-  for control in ["Week", "Change {day}'s dinner", change] { tab.click(control) }
-}
-
-fn cook_instead(tab: BrowserTab, day: Str, dish: Str) {
-  change_dinner(tab, day, "Choose another")
-  tab.click(css(".cook strong", text: dish))
 }
 
 test "beef that won't keep can be bought to freeze, until its trip is past" {

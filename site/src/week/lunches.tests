@@ -1,5 +1,8 @@
 import test_tabs { BrowserTab, css, open_tab }
-import ../reading { at_home, cook, on_night, outcomes, rows, shopping_list, totals, warnings }
+import ../reading {
+  at_home, change_dinner, cook, cook_instead, on_night, outcomes, rows, shopping_list, totals,
+  warnings,
+}
 
 with test_tabs
 
@@ -10,10 +13,6 @@ fn packing(count: Int, day: Str) -> BrowserTab {
 }
 
 fn notes(tab: BrowserTab, day: Int) -> List<Text> { on_night(tab, day, ".packing") }
-
-fn change_dinner(tab: BrowserTab, day: Str, choice: Str) {
-  for control in ["Change {day}'s dinner", choice] { tab.click(control) }
-}
 
 test "only a dinner that's cooked has lunches to pack, from 0 to 20, and it begins with none" {
   tab = open_tab("/")
@@ -110,8 +109,7 @@ test "the number follows its dinner, and goes when that's replaced" {
   change_dinner(tab, "Thursday", "Move to Sunday")
   expect notes(tab, 6) == ["Pack 2 lunches for Mar 8"]
   expect outcomes(tab, 6) == ["4 tonight", "2 lunches", "2 frozen"]
-  change_dinner(tab, "Sunday", "Choose another")
-  tab.click(css(".cook strong", text: "Tacos"))
+  cook_instead(tab, "Sunday", "Tacos")
   expect tab.value("Lunches to pack on Sunday") == "0" and tab.count(css(".packing")) == 0
   expect not warnings(tab, 6).any(warning => warning.contains("lunch"))
 }
