@@ -105,6 +105,8 @@ pub fn bars(tab: BrowserTab, food: Str) -> List<Text> {
   found
 }
 
+pub fn offers_at_bars(tab: BrowserTab) -> List<Text> { tab.texts(css(".lane button")) }
+
 // Goes to Shopping, and returns a food's lines on one trip's list.
 pub fn lines(tab: BrowserTab, day: Int, food: Str) -> List<Text> {
   tab.click("Shopping")

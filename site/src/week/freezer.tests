@@ -1,8 +1,8 @@
 // The freezer, from one screen to another.
 import test_tabs { BrowserTab, css, open_tab, wait }
 import ../reading {
-  at_home, bars, carried_over, change_dinner, chores, cook, cook_instead, enter, lines, on_night,
-  tick, warnings,
+  at_home, bars, carried_over, change_dinner, chores, cook, cook_instead, enter, lines,
+  offers_at_bars, on_night, tick, warnings,
 }
 
 with test_tabs
@@ -11,6 +11,29 @@ const beef = "Ground beef"
 const broth = "Chicken broth"
 const salmon = "Salmon fillets"
 const too_slow = "This takes 75 min, and you have 30 min."
+const thaw_for_friday = "Thaw 2 packs of Ground beef for Friday"
+
+// Friday's trip is called off, and its chili's beef is bought on Monday to freeze.
+fn with_beef_to_freeze() -> BrowserTab {
+  tab = open_tab("/")
+  for control in ["Shop on Friday", "Buy it on Monday and freeze it"] { tab.click(control) }
+  tab
+}
+
+fn with_mondays_list_ticked() -> BrowserTab {
+  tab = with_beef_to_freeze()
+  tab.click("Shopping")
+  for name in tab.texts(css("#trip-0 .name")) { tick(tab, 0, name) }
+  tab.click("Week")
+  tab
+}
+
+fn with_beef_ticked_early() -> BrowserTab {
+  tab = open_tab("/?screen=shopping")
+  tick(tab, 4, beef)
+  for control in ["Tick it off", "Week"] { tab.click(control) }
+  tab
+}
 
 test "a dinner uses the fridge's pack, and then one from the freezer that's still good" {
   set_time_limit(120s)
@@ -65,13 +88,6 @@ test "the week's first night carries its own reminder, and the next night's" {
     "Mon: Thaw 1 Whole chicken for Monday, on the day before",
     "Mon: Thaw 1 carton and ½ cup of Heavy cream for Tuesday",
   ]
-}
-
-// Friday's trip is called off, and its chili's beef is bought on Monday to freeze.
-fn with_beef_to_freeze() -> BrowserTab {
-  tab = open_tab("/")
-  for control in ["Shop on Friday", "Buy it on Monday and freeze it"] { tab.click(control) }
-  tab
 }
 
 test "beef that won't keep can be bought to freeze, until its trip is past" {
@@ -146,8 +162,6 @@ test "a food's time in the freezer can't be blanked while the week freezes it" {
   expect on_night(tab, 4, ".note button") == ["Add a trip on Friday"]
 }
 
-fn offers_at_bars(tab: BrowserTab) -> List<Text> { tab.texts(css(".lane button")) }
-
 test "the soup's broth can be frozen after its dinner, or today if that's later" {
   tab = open_tab("/")
   expect offers_at_bars(tab) == ["Freeze it on Wednesday"]
@@ -185,13 +199,6 @@ test "only what's left is frozen, and the choice can be taken back" {
   expect chores(tab).is_empty() and bars(tab, broth) == ["2 cups will spoil after Sunday"]
 }
 
-fn with_beef_ticked_early() -> BrowserTab {
-  tab = open_tab("/?screen=shopping")
-  tick(tab, 4, beef)
-  for control in ["Tick it off", "Week"] { tab.click(control) }
-  tab
-}
-
 test "beef that's ticked off too early can be frozen while it's good" {
   set_time_limit(120s)
   tab = with_beef_ticked_early()
@@ -219,16 +226,6 @@ test "a short dinner is offered the food that would spoil before it" {
     == ["Add a trip on Friday", "Buy it on Monday and freeze it", offer]
   tab.click(css(".note button", text: offer))
   expect warnings(tab, 4) == [too_slow]
-}
-
-const thaw_for_friday = "Thaw 2 packs of Ground beef for Friday"
-
-fn with_mondays_list_ticked() -> BrowserTab {
-  tab = with_beef_to_freeze()
-  tab.click("Shopping")
-  for name in tab.texts(css("#trip-0 .name")) { tick(tab, 0, name) }
-  tab.click("Week")
-  tab
 }
 
 test "ticked beef stays thawed, and keeps from Friday, wherever its dinner goes" {
@@ -305,61 +302,6 @@ test "what was bought to freeze goes under At home in the freezer, if its trip i
   for control in ["Week", "Shop on Monday"] { tab.click(control) }
   expect chores(tab) == ["Thu: {thaw_for_friday}"]
   expect at_home(tab, beef) == ["2 packs of 1 lb in the freezer | May 30"]
-}
-
-const freezer_box = "It's in the freezer"
-const cannot_refreeze = "It has been thawed, so it can't be frozen again."
-
-// It's Thursday, and the chili is gone, though its beef from the freezer is ticked as thawed.
-fn with_beef_thawed_for_nothing() -> BrowserTab {
-  tab = open_tab("/?screen=at_home")
-  enter(tab, beef, "2027-05-01", packages: 2)
-  wait(24h * 3)
-  for control in ["Week", thaw_for_friday] { tab.click(control) }
-  change_dinner(tab, "Friday", "Remove")
-  tab
-}
-
-test "beef that's taken out of the freezer under At home is thawed, and keeps as its tick allowed" {
-  set_time_limit(5m)
-  (days_later, is_typed) = each((1, false), (3, false), (1, true))
-  tab = with_beef_thawed_for_nothing()
-  wait(24h * days_later)
-  for control in ["At home", "Edit {beef}"] { tab.click(control) }
-  expect not tab.is_visible(cannot_refreeze)
-  tab.click(freezer_box)
-  expect tab.value("Use by") == "2027-03-06" and tab.is_visible(cannot_refreeze)
-  if is_typed { tab.type("Use by", "2027-05-01") }
-  tab.click("Save")
-  expect at_home(tab, beef) == ["2 packs of 1 lb, thawed | Mar 6"]
-  tab.click("Week")
-  expect bars(tab, beef) == ["2 lb will spoil after Saturday"]
-  expect tab.count(css(`.lane button[aria-label*="Ground beef"]`)) == 0
-  expect carried_over(tab, beef).is_empty()
-}
-
-test "salmon that's taken out of the freezer with no reminder is thawed, and keeps as if open" {
-  set_time_limit(120s)
-  tab = open_tab("/?screen=at_home")
-  enter(tab, salmon, "2027-05-01", packages: 2)
-  for control in ["Edit {salmon}", freezer_box, "Save"] { tab.click(control) }
-  expect at_home(tab, salmon) == ["2 packs of 2, thawed | Mar 2"]
-  tab.click("Week")
-  expect bars(tab, salmon) == ["4 will spoil after Tuesday"]
-  expect offers_at_bars(tab) == ["Freeze it on Wednesday"]
-    and tab.is_visible("Freeze 2 cups of Chicken broth on Wednesday")
-}
-
-test "a form that's open in another tab can't put a thawed line back in the freezer" {
-  set_time_limit(120s)
-  tab = with_beef_thawed_for_nothing()
-  other = open_tab("/?screen=at_home")
-  other.click("Edit {beef}")
-  for control in ["At home", "Edit {beef}", freezer_box, "Save"] { tab.click(control) }
-  expect other.is_visible(cannot_refreeze) and not other.is_visible(freezer_box)
-  expect other.is_visible("What you ticked as thawed won't keep past Mar 6, whatever you enter.")
-  other.click("Save")
-  expect at_home(tab, beef) == ["2 packs of 1 lb, thawed | Mar 6"]
 }
 
 test "beef that's ticked off before the week begins keeps its note to freeze, with its date" {
