@@ -321,9 +321,10 @@ pub spec fn Lot.is_like(self, sample: Lot) -> Bool {
 pub spec fn Lot.is_packed_as(self, packaging: Packaging) -> Bool {
   @keeps_opened == packaging.keeps_opened
     and (@origin == :open_at_home or @uses.size > 0 or @amount == @size)
-    and (if @origin.trip() is some(trip) { 0 <= trip < 7 and @amount % @size == 0 } else { true })
-    and if @origin is :listed(trip) {
-      0 <= trip < 7 and @size == packaging.sizes[trip]
+    and if @origin.trip() is some(trip) {
+      0 <= trip < 7
+        and @amount % @size == 0
+        and (@origin is not :listed(_) or @size == packaging.sizes[trip])
     } else {
       true
     }

@@ -1,6 +1,6 @@
 // Turns what a plan has of one food into packages: lots for what's at home, and bags for its ticks.
 import ./bags { Bag, packages_bagged }
-import ./cookbook { Amount, Food }
+import ./cookbook { Food }
 import ./counted { stocked }
 import ./days { Day }
 import ./freezing { Storage, Thaw }
@@ -51,32 +51,36 @@ fn lots_on_line(plan: Plan, food: Food, stock: Stock, thaws: [Thaw]) -> List<Lot
       == if is_alike { planned.held(stock, food, size) } else { 0 }
   }
 
+  (use_by, keeps) = (plan.day_of(stock.use_by), food.keeps_opened)
+  span = Span { food: food.id, source: :home(stock.id), first: 0, count: 1 }
   match stock.holding {
-    :opened(left) => [package_on_line(plan, food, stock, 0, left, thaws)]
+    :opened(left) => [
+      Lot(
+        :open_at_home,
+        left.units,
+        use_by,
+        keeps,
+        storage: stock.storage,
+        span: span,
+        thaws: thaws,
+      ),
+    ]
     :sealed(count) => {
-      size = food.owned_size(stock.size)
-      List.filled_by(count, number => package_on_line(plan, food, stock, number, size, thaws))
+      size = food.owned_size(stock.size).units
+      List.filled_by(count, first => {
+        numbered = Span { ..span, first }
+        Lot(
+          :sealed_at_home,
+          size,
+          use_by,
+          keeps,
+          storage: stock.storage,
+          span: numbered,
+          thaws: thaws,
+        )
+      })
     }
   }
-}
-
-fn package_on_line(
-  plan: Plan,
-  food: Food,
-  stock: Stock,
-  number: Size,
-  size: Amount,
-  thaws: [Thaw],
-) -> Lot {
-  Lot(
-    if stock.holding is :opened(_) { :open_at_home } else { :sealed_at_home },
-    size.units,
-    plan.day_of(stock.use_by),
-    food.keeps_opened,
-    storage: stock.storage,
-    span: Span { food: food.id, source: :home(stock.id), first: number, count: 1 },
-    thaws: thaws,
-  )
 }
 
 spec fn are_as_bought(bags: [Bag], plan: Plan, food: Food) -> Bool {
