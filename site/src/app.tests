@@ -1,7 +1,30 @@
-import test_tabs { css, open_tab }
-import ./reading { totals }
+import test_tabs { css, open_tab, wait }
+import ./reading { change_dinner, on_night, outcomes, shopping_list, totals, warnings }
 
 with test_tabs
+
+test "README.md's example runs as shown, whatever day the first visit is on" {
+  set_time_limit(120s)
+  wait(24h * each(0, 1, 6))
+  tab = open_tab("/")
+  expect warnings(tab, 4) == ["This takes 75 min, and you have 30 min."]
+  change_dinner(tab, "Friday", "Move to Sunday")
+  expect tab.count(css(".note")) == 0
+
+  expect outcomes(tab, 0).last() == "2 wasted"
+  for control in ["Plan Quesadillas", "On Thursday"] { tab.click(control) }
+  expect on_night(tab, 3, ".arrival") == ["2 portions of Roast chicken from Monday"]
+  expect totals(tab) == "34 cooked, 26 eaten, 8 frozen, 0 wasted"
+
+  tab.click("Shopping")
+  expect shopping_list(tab, 4) == [
+    "Onions: 2 (Need 2)",
+    "Ground beef: 2 packs of 1 lb (Need 2 lb)",
+    "Black beans: 1 can of 15 oz (Need 30 oz, less 15 oz at home)",
+    "Crushed tomatoes: 2 cans of 28 oz (Need 42 oz)",
+  ]
+  expect tab.texts(css("#trip-4 .at-home")) == ["Already at home: Celery."]
+}
 
 test "a change is saved, and can be undone and redone" {
   tab = open_tab("/")
